@@ -1,0 +1,80 @@
+// One version of a routine. Its frame has a 64-bit slot for each variable, in the order declared.
+import ./ops { Op, Type, Value }
+
+pub type Slot = u32
+pub type Operand = slot(Slot) | literal(Value)
+
+// An operation that takes one operand is given it twice.
+pub type Expression = just(Operand) | apply(Op, Operand, Operand)
+
+// Channels and checkpoints are positions in the routine's lists of them. A jump's target is the
+// address of a label.
+pub type Instruction =
+  | assign(Slot, Expression)
+  | input(Slot, channel: u32)
+  | output(channel: u32, Operand)
+  | keep(Slot)
+  | checkpoint(u32)
+  | label
+  | jump(target: u32)
+  | branch(condition: Slot, target: u32)
+  | stop
+
+pub data Routine {
+  variables: Set<Text> = Set(),  // A name's position is its slot.
+  types: List<Type> = [],  // by slot
+  channels: Set<Text> = Set(),
+  checkpoints: Map<Text, u32> = Map(),  // the address of each
+  code: List<Instruction> = [],  // It begins with a label that nothing jumps to, and ends with a stop.
+  lines: List<u32> = [],  // the listing's line for each address
+}
+
+pub fn Routine.name(self, slot: Slot) -> Str { @variables.key_at(slot) }
+
+pub fn Routine.slot(self, name: Str) -> Slot? { Slot(try @variables.position(name)) }
+
+pub fn Operand.type_in(self, types: [Type]) -> Type {
+  match self {
+    :slot(slot) => types[slot]
+    :literal(value) => value.of
+  }
+}
+
+pub fn Operand.bits_in(self, frame: [u64]) -> u64 {
+  match self {
+    :slot(slot) => frame[slot]
+    :literal(value) => value.bits
+  }
+}
+
+pub fn Expression.evaluate(self, frame: [u64]) -> u64 {
+  match self {
+    :just(a) => a.bits_in(frame)
+    :apply(op, a, b) => op.evaluate(a.bits_in(frame), b.bits_in(frame))
+  }
+}
+
+pub fn Expression.each_slot(self, visit: fn(Slot)) {
+  match self {
+    :just(a) => if a is :slot(slot) { visit(slot) }
+    :apply(_, a, b) => {
+      if a is :slot(slot) { visit(slot) }
+      if b is :slot(slot) { visit(slot) }
+    }
+  }
+}
+
+pub fn Instruction.each_slot_read(self, visit: fn(Slot)) {
+  match self {
+    :assign(_, expression) => expression.each_slot(visit)
+    :output(_, :slot(slot)) | :keep(slot) | :branch(slot, _) => visit(slot)
+    :output(_, :literal(_)) | :input(_, _) | :checkpoint(_) | :label | :jump(_) | :stop => {}
+  }
+}
+
+pub fn Instruction.slot_written(self) -> Slot? {
+  match self {
+    :assign(slot, _) | :input(slot, _) => slot
+    :output(_, _) | :keep(_) | :checkpoint(_) | :label | :jump(_) | :branch(_, _) | :stop => none
+  }
+}
