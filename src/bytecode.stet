@@ -22,10 +22,11 @@ pub type Instruction =
 
 pub data Routine {
   variables: Set<Text> = Set(),  // A name's position is its slot.
-  types: List<Type> = [],  // by slot
+  types: List<Type> = [],        // by slot
   channels: Set<Text> = Set(),
   checkpoints: Map<Text, u32> = Map(),  // the address of each
-  code: List<Instruction> = [],  // It begins with a label that nothing jumps to, and ends with a stop.
+  // It begins with a label that nothing jumps to, and ends with a stop.
+  code: List<Instruction> = [],
   lines: List<u32> = [],  // the listing's line for each address
 }
 

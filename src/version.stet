@@ -1,0 +1,47 @@
+// A routine that has passed every check, so that it can be run or planned for.
+import ./bytecode { Routine, Slot }
+import ./flow { BlockId, Graph }
+import ./lines { BadLine }
+import ./listing
+import ./liveness
+
+// No path through it reads a variable before setting it. So a live variable always has a value.
+pub type Version { pub readonly routine: Routine, pub readonly graph: Graph }
+
+pub fn load(text: Str) -> Version fails BadLine {
+  routine = listing.parse(text)
+  graph = flow.graph(routine.code)
+  var unset = List<Slot>()
+  liveness.each_strip(routine, graph, (first, live) => {
+    liveness.each_slot(first, live[0], slot => unset.push(slot))
+  })
+
+  if unset.first() is some(slot) {
+    fail BadLine {
+      line: routine.lines[early_read(routine, graph, slot)],
+      message: "`{routine.name(slot)}` may be read before it's set",
+    }
+  }
+
+  Version { routine, graph }
+}
+
+// Returns the address of a read that can come before the variable is set.
+fn early_read(routine: Routine, graph: Graph, slot: Slot) -> Int {
+  var is_seen = List.filled(graph.blocks.size, false)
+  var waiting: List<BlockId> = [0]
+  while waiting.pop() is some(id) {
+    if replace(edit is_seen[id], true) { continue }
+    block = graph.blocks[id]
+    var is_read = false, is_set = false
+    for address in block.start..block.end {
+      routine.code[address].each_slot_read(other => if other == slot { is_read = true })
+      if is_read and not is_set { return address }
+      if routine.code[address].slot_written() == slot { is_set = true }
+    }
+
+    if not is_set { block.each_successor(to => waiting.push(to)) }
+  }
+
+  panic("a variable that's live at the entry has a read that it reaches")
+}
