@@ -1,0 +1,89 @@
+// Runs a routine on recorded readings, so that an update can be tried away from the telescope.
+import ./bytecode { Routine }
+import ./lines { BadLine, Mistake }
+import ./ops { Type, Value }
+import ./version { Version }
+
+data Reading { value: Value, line: Int }
+
+// What each channel will give, in order.
+pub type Readings { queues: Map<Text, Deque<Reading>> = Map() }
+
+// Each line has a channel's name, and one or more values for it.
+pub fn parse_readings(text: Str) -> Readings fails BadLine {
+  var readings = Readings {}
+  lines.each_line(text, (line, words) => {
+    lines.check_name(words[0])
+    for word in words[1..] {
+      value = ops.parse_literal(word) else fail Mistake { message: "`{word}` isn't a literal" }
+      readings.queues.get_or_insert_by(words[0], () => Deque()).push_back(Reading { value, line })
+    }
+  })
+
+  readings
+}
+
+// Returns none if the channel has run out.
+fn Readings.next(edit self, channel: Str, wanted: Type) -> u64? fails BadLine {
+  edit queue = @queues.get(channel) else return none
+  Reading { value, line } = try queue.pop_front()
+  if value.of != wanted {
+    fail BadLine {
+      line,
+      message: "`{channel}` is read as {wanted.name}, but has {value.literal()}",
+    }
+  }
+
+  value.bits
+}
+
+pub data Machine { frame: List<u64>, address: Int }
+
+pub fn start(version: Version) -> Machine {
+  Machine { frame: List.filled(version.routine.types.size, u64(0)), address: 0 }
+}
+
+// Runs until it has just passed a checkpoint, and returns that checkpoint's name. Returns none once
+// the routine stops, or wants a reading that isn't there.
+pub fn Machine.advance<E>(
+  edit self,
+  routine: Routine,
+  edit readings: Readings,
+  write: fn(Str, Value) fails E,
+) -> Str? {
+  loop {
+    var next = @address + 1
+    match routine.code[@address] {
+      :assign(slot, expression) => @frame[slot] = expression.evaluate(@frame)
+      :input(slot, channel) =>
+        @frame[slot] = try readings.next(routine.channels.key_at(channel), routine.types[slot])
+      :output(channel, operand) => {
+        value = Value { of: operand.type_in(routine.types), bits: operand.bits_in(@frame) }
+        write(routine.channels.key_at(channel), value)
+      }
+      :checkpoint(id) => {
+        @address = next
+        return routine.checkpoints.key_at(id)
+      }
+      :jump(target) => next = target
+      :branch(condition, target) => if @frame[condition] != 0 { next = target }
+      :keep(_) | :label => {}
+      :stop => return none
+    }
+
+    @address = next
+  }
+}
+
+// Runs to the end, and prints a line for each value that the routine writes.
+pub fn Machine.finish<E>(
+  edit self,
+  routine: Routine,
+  edit readings: Readings,
+  print: fn(Str) fails E,
+) {
+  while @advance(routine, edit readings, (to, value) => print(output_line(to, value)))
+    is not none {}
+}
+
+pub fn output_line(channel: Str, value: Value) -> Text { "{channel} {value.literal()}\n" }
