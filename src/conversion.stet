@@ -1,0 +1,96 @@
+// The code that turns an old frame into a new one, in place, and the check that it's right.
+import ./bytecode { Expression, Operand, Slot }
+import ./recipe { Formula, Recipe, Source }
+
+pub data Step { slot: Slot, expression: Expression }
+
+// Steps that haven't been checked, with what each of them is meant to leave in its slot.
+pub data Proposal { steps: List<Step> = [], results: List<Source> = [] }
+
+pub fn apply(steps: [Step], edit frame: [u64]) {
+  claim every slot in 0..frame.size { frame[slot] == slot_after(steps, old frame, slot) }
+
+  for at, step in steps {
+    invariant every slot in 0..frame.size {
+      frame[slot] == slot_after(steps[..at], old frame, slot)
+    }
+
+    frame[step.slot] = step.expression.evaluate(frame)
+  }
+}
+
+// Follows the steps with sources in place of values, and returns true if they reach every goal. A
+// step that needs an old value which was overwritten finds some other source in its slot.
+pub fn Proposal.carries_out(self, recipe: Recipe) -> Bool {
+  // The steps give just what the recipe would if it could read the untouched old frame throughout.
+  claim if result {
+    every frame: List<u64> {
+      every goal in recipe.goals {
+        slot_after(@steps, frame, goal.slot) == recipe.value_of(goal.source, frame)
+      }
+    }
+  }
+
+  if @results.size != @steps.size { return false }
+  var written = Map<Slot, Source>()
+  for at, step in @steps {
+    invariant every frame: List<u64> {
+      every slot: Slot {
+        slot_after(@steps[..at], frame, slot) == recipe.value_of(source_in(written, slot), frame)
+      }
+    }
+
+    if not yields(step.expression, @results[at], written, recipe) { return false }
+    written[step.slot] = @results[at]
+  }
+
+  recipe.goals.all(goal => source_in(written, goal.slot) == goal.source)
+}
+
+fn yields(
+  expression: Expression,
+  source: Source,
+  written: Map<Slot, Source>,
+  recipe: Recipe,
+) -> Bool {
+  match expression {
+    :just(operand) => source_of(operand, written) == source
+    :apply(op, first, second) => {
+      :formula(index) = source else return false
+      (a, b) = (source_of(first, written), source_of(second, written))
+      recipe.formulas.get(index) == Formula { op, a, b } and a.rank() <= index and b.rank() <= index
+    }
+  }
+}
+
+fn source_of(operand: Operand, written: Map<Slot, Source>) -> Source {
+  match operand {
+    :slot(slot) => source_in(written, slot)
+    :literal(value) => :literal(value)
+  }
+}
+
+fn source_in(written: Map<Slot, Source>, slot: Slot) -> Source {
+  written.get(slot) else :original(slot)
+}
+
+// What a slot holds once the steps have run on a frame.
+pub spec fn slot_after(steps: [Step], frame: [u64], slot: Int) -> u64 {
+  last = steps.last() else return frame.get(slot) else 0
+  before = steps[..steps.size - 1]
+  if last.slot != slot { return slot_after(before, frame, slot) }
+  match last.expression {
+    :just(:literal(value)) => value.bits
+    :just(:slot(from)) => slot_after(before, frame, from)
+    :apply(op, a, b) => op.evaluate(
+      match a {
+        :slot(from) => slot_after(before, frame, from)
+        :literal(value) => value.bits
+      },
+      match b {
+        :slot(from) => slot_after(before, frame, from)
+        :literal(value) => value.bits
+      },
+    )
+  }
+}
