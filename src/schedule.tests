@@ -1,0 +1,121 @@
+import random { Rng }
+import ./recipe { Formula, Goal }
+
+// Slot n is to get the value that's now in slot `from[n]`.
+fn moves(from: [Int]) -> Recipe {
+  Recipe {
+    goals: List.filled_by(from.size, n => Goal { slot: Slot(n), source: :original(Slot(from[n])) }),
+  }
+}
+
+// A copy is needed for each slot that changes. A cycle needs one more, unless one of its values is
+// also copied to a slot outside it.
+fn fewest_steps(from: [Int]) -> Int {
+  var total = 0
+  for start in 0..from.size {
+    if from[start] == start { continue }
+    total += 1
+    var cycle: List<Int> = [start], at = from[start]
+    while not cycle.has(at) {
+      cycle.push(at)
+      at = from[at]
+    }
+
+    is_closed = at == start and from.count(other => cycle.has(other)) == cycle.size
+    if is_closed and cycle.min() == start { total += 1 }
+  }
+
+  total
+}
+
+test "every way to fill five slots from each other takes the fewest steps possible" {
+  for code in 0..Int(5).pow(5) {
+    from = List.filled_by(5, n => code / Int(5).pow(n) % 5)
+    proposal = schedule(moves(from))
+    var frame: List<u64> = [0, 1, 2, 3, 4, 99]
+    conversion.apply(proposal.steps, edit frame)
+    expect frame[..5] == from.map(n => u64(n))
+    expect proposal.steps.size == fewest_steps(from)
+  }
+}
+
+test "a formula goes straight to its slot, after the old value there has been saved elsewhere" {
+  doubled = Formula { op: :add_int, a: :original(0), b: :original(0) }
+  goals: List<Goal> = [
+    Goal { slot: 0, source: :formula(0) },
+    Goal { slot: 1, source: :original(0) },
+  ]
+  expect schedule(Recipe { formulas: [doubled], goals }).steps == [
+    Step { slot: 1, expression: :just(:slot(0)) },
+    Step { slot: 0, expression: :apply(:add_int, :slot(1), :slot(1)) },
+  ]
+}
+
+test "a long chain of formulas reuses one slot" {
+  one: Source = :literal(ops.int(1))
+  formulas = List.filled_by(100, n => {
+    Formula { op: :add_int, a: if n == 0 { :original(0) } else { :formula(u32(n - 1)) }, b: one }
+  })
+
+  steps = schedule(Recipe { formulas, goals: [Goal { slot: 1, source: :formula(99) }] }).steps
+  expect steps.size == 100 and steps.all(step => step.slot <= 1)
+}
+
+const slot_count = 6
+
+fn any_source(edit rng: Rng, formula_count: Int) -> Source {
+  match rng.below(6) {
+    0 => :literal(ops.int(rng.below(100)))
+    1..=2 if formula_count > 0 => :formula(u32(rng.below(formula_count)))
+    else => :original(Slot(rng.below(slot_count)))
+  }
+}
+
+fn any_recipe(edit rng: Rng) -> Recipe {
+  var made = Recipe {}
+  for index in 0..rng.below(slot_count) {
+    op: Op = if rng.chance(0.5) { :sub_int } else { :mul_int }
+    made.formulas.push(Formula {
+      op,
+      a: any_source(edit rng, index),
+      b: any_source(edit rng, index),
+    })
+  }
+
+  var sources = List.filled_by(made.formulas.size, n => Source.formula(u32(n)))
+  sources.retain(source => not made.formulas.any(user => user.a == source or user.b == source))
+  for _ in 0..rng.below(slot_count) { sources.push(any_source(edit rng, made.formulas.size)) }
+
+  var slots = List.filled_by(max(sources.size, slot_count), n => Slot(n))
+  rng.shuffle(edit slots)
+  for n, source in sources { made.goals.push(Goal { slot: slots[n], source }) }
+  made
+}
+
+// Reads from a frame that's never written.
+fn plain_value(made: Recipe, source: Source, frame: [u64]) -> u64 {
+  match source {
+    :original(slot) => frame[slot]
+    :literal(value) => value.bits
+    :formula(index) => {
+      Formula { op, a, b } = made.formulas[index]
+      op.evaluate(plain_value(made, a, frame), plain_value(made, b, frame))
+    }
+  }
+}
+
+test "converting in place gives what filling a second frame would" (seed: u32) {
+  var rng = random.new(seed)
+  for _ in 0..20 {
+    made = any_recipe(edit rng)
+    proposal = schedule(made)
+    expect proposal.carries_out(made)
+
+    before = List.filled_by(24, _ => rng.next())
+    var frame = copy before
+    conversion.apply(proposal.steps, edit frame)
+    for goal in made.goals {
+      expect frame[goal.slot] == plain_value(made, goal.source, before)
+    }
+  }
+}
