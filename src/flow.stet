@@ -13,10 +13,13 @@ pub data Block { start: u32, end: u32, next: BlockId?, taken: BlockId? }
 // edge leads to a later block unless it closes a loop.
 pub data Graph { blocks: List<Block>, predecessors: Rows<BlockId> }
 
-pub fn Block.each_successor(self, visit: fn(BlockId)) {
-  if @next is some(next) { visit(next) }
-  if @taken is some(taken) { visit(taken) }
+// Calls `visit` with each successor, and whether it's reached by jumping.
+pub fn Block.each_edge(self, visit: fn(BlockId, Bool)) {
+  if @next is some(next) { visit(next, false) }
+  if @taken is some(taken) { visit(taken, true) }
 }
+
+pub fn Block.each_successor(self, visit: fn(BlockId)) { @each_edge((to, _) => visit(to)) }
 
 pub fn graph(code: [Instruction]) -> Graph {
   listed = split(code)

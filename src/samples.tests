@@ -32,3 +32,14 @@ pub fn tangle(edit rng: Rng, size: Int) -> Text {
   rng.shuffle(edit body)
   text + body.join("\n")
 }
+
+// With these, even a loop that never ends keeps returning to the test.
+pub fn with_checkpoint_at_each_label(listing: Str) -> Text {
+  listing.lines().map(line => {
+    if line.strip_suffix(":") is some(label) { "{line}\ncheckpoint {label}" } else { "{line}" }
+  }).join("\n")
+}
+
+pub fn dials(edit rng: Rng) -> Text {
+  "dial {List.filled_by(100, _ => "{rng.between(-9, 9)}").join(" ")}"
+}

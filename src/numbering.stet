@@ -1,0 +1,215 @@
+// Gives a term to each variable that's live at each checkpoint. It's global value numbering, in one
+// walk down the dominator tree.
+import ./bytecode { Operand, Routine, Slot }
+import ./dominators
+import ./flow { Block, BlockId }
+import ./merges { Merge }
+import ./ops
+import ./routes { Routes }
+import ./rows { Rows }
+import ./terms { Name, Term, TermId, Terms }
+import ./version { Version }
+
+pub data Held { slot: Slot, term: TermId }
+
+// Where a value that has no formula comes into being.
+pub data Origin { slot: Slot, line: u32 }
+
+pub data Numbering {
+  names: List<Name>,             // by slot
+  snapshots: List<List<Held>?>,  // by checkpoint, in rising slots. It's none if it can't be reached
+  origins: Map<TermId, Origin> = Map(),
+}
+
+// The values that have reached a merge so far. Only a change from one edge to the next is listed,
+// with its edge's number, so a label with many edges costs little.
+data Arrivals { last: TermId, listed: TermId, owner: Name? }
+
+// An instruction that reads a channel into a variable is the nth of `count` that do.
+data Site { nth: u32, count: u32 }
+
+type Walker {
+  numbering: Numbering,
+  merges: List<Merge>,
+  merges_at: Rows<u32>,
+  arrivals: List<Arrivals?>,  // by merge
+  edges_seen: List<u32>,      // by block
+  sites: Map<Int, Site>,      // by address
+  repeats: Map<TermId, u32> = Map(),
+  current: List<TermId?>,  // by slot. It's only right for a live variable
+  undo: List<(Slot, TermId?)> = [],
+}
+
+pub fn number(version: Version, edit table: Terms) -> Numbering {
+  Version { routine, graph } = version
+  tree = dominators.tree(graph)
+  survey = merges.survey(version, tree)
+  var ways = Routes(graph, tree, edit table)
+  var walker = Walker(routine, graph.blocks.size, survey.merges, edit table)
+
+  // The blocks from the entry down to this one, with the size of the undo log as each began.
+  var path = List<(BlockId, Size)>()
+  for id in tree.order {
+    while path.last() is some((above, size)) and above != tree.parents[id] {
+      walker.undo_to(size)
+      path.truncate(path.size - 1)
+    }
+
+    path.push((id, walker.undo.size))
+    block = graph.blocks[id]
+    walker.merge(id, ways.enter(id, edit table), routine, routine.lines[block.start], edit table)
+    if routine.code[block.start] is :checkpoint(at) { walker.snapshot(at, survey.live_slots[at]) }
+    walker.execute(block, routine, edit table)
+    if routine.code[block.end - 1] is :branch(slot, _) { ways.branch_on(id, walker.term_in(slot)) }
+    block.each_successor(to => if to > id { walker.arrive(to, edit table) })
+  }
+
+  take walker.numbering
+}
+
+fn Walker.new(routine: Routine, block_count: Size, found: [Merge], edit table: Terms) -> Walker {
+  Walker {
+    numbering: Numbering {
+      names: routine.variables.map(name => table.name(name)),
+      snapshots: List.filled(routine.checkpoints.size, none),
+    },
+    merges: copy found,
+    merges_at: rows.group(block_count, List.filled_by(found.size, at => (found[at].join, u32(at)))),
+    arrivals: List.filled(found.size, none),
+    edges_seen: List.filled(block_count, u32(0)),
+    sites: sites(routine),
+    current: List.filled(routine.types.size, none),
+  }
+}
+
+fn sites(routine: Routine) -> Map<Int, Site> {
+  var alike = Map<(Slot, u32), List<Int>>(), found = Map<Int, Site>()
+  for address, instruction in routine.code {
+    if instruction is :input(slot, channel) {
+      alike.get_or_insert((slot, channel), []).push(address)
+    }
+  }
+
+  for _, addresses in alike {
+    for nth, address in addresses {
+      found[address] = Site { nth: u32(nth), count: u32(addresses.size) }
+    }
+  }
+
+  found
+}
+
+fn Walker.term_in(self, slot: Slot) -> TermId {
+  @current[slot] else panic("a Version sets a variable before it's live")
+}
+
+fn Walker.set(edit self, slot: Slot, term: TermId) {
+  @undo.push((slot, replace(edit @current[slot], term)))
+}
+
+fn Walker.undo_to(edit self, size: Size) {
+  for (slot, term) in reverse @undo[size..] { @current[slot] = term }
+  @undo.truncate(size)
+}
+
+fn Walker.snapshot(edit self, checkpoint: u32, live_slots: [Slot]) {
+  @numbering.snapshots[checkpoint] = live_slots.map(slot => Held { slot, term: @term_in(slot) })
+}
+
+fn Walker.execute(edit self, block: Block, routine: Routine, edit table: Terms) {
+  for address in block.start..block.end {
+    match routine.code[address] {
+      :assign(slot, :just(operand)) => @set(slot, @term_of(operand, edit table))
+      :assign(slot, :apply(op, first, second)) => {
+        (a, b) = (@term_of(first, edit table), @term_of(second, edit table))
+        owner = @owner_if_updated(slot, a, table) else @owner_if_updated(slot, b, table)
+        @set(slot, table.apply(op, a, b, owner))
+      }
+      :input(slot, channel) => {
+        Site { nth, count } = @sites[address]
+        channel_name = table.name(routine.channels.key_at(channel))
+        form: terms.Form = :reading(@numbering.names[slot], channel_name, nth, count)
+        @originate(slot, table.add(Term { form, of: routine.types[slot] }), routine.lines[address])
+      }
+      :output(_, _) | :keep(_) | :checkpoint(_) | :label | :jump(_) | :branch(_, _) | :stop => {}
+    }
+  }
+}
+
+fn Walker.term_of(self, operand: Operand, edit table: Terms) -> TermId {
+  match operand {
+    :slot(slot) => @term_in(slot)
+    :literal(value) => table.constant(value)
+  }
+}
+
+// Returns the variable's name if the term is its own running value.
+fn Walker.owner_if_updated(self, slot: Slot, term: TermId, table: Terms) -> Name? {
+  name = @numbering.names[slot]
+  if table.at(term).owner == name { name } else { none }
+}
+
+fn Walker.originate(edit self, slot: Slot, term: TermId, line: u32) {
+  @numbering.origins[term] = Origin { slot, line }
+  @set(slot, term)
+}
+
+// Passes the current values along an edge, to the merges at its end.
+fn Walker.arrive(edit self, join: BlockId, edit table: Terms) {
+  edge = @edges_seen[join]
+  @edges_seen[join] += 1
+  for at in @merges_at.of(join) {
+    Merge { slot, is_running, .. } = @merges[at]
+    if is_running { continue }
+    term = @term_in(slot)
+    if @arrivals[at]?.last == term { continue }
+    owner = @owner_if_updated(slot, term, table)
+    @arrivals[at] = if @arrivals[at] is some(before) {
+      change = table.pair(table.constant(ops.int(edge)), term)
+      Arrivals {
+        last: term,
+        listed: table.pair(before.listed, change),
+        owner: owner else before.owner,
+      }
+    } else {
+      Arrivals { last: term, listed: term, owner }
+    }
+  }
+}
+
+fn Walker.merge(
+  edit self,
+  join: BlockId,
+  ways_in: TermId,
+  routine: Routine,
+  line: u32,
+  edit table: Terms,
+) {
+  for position in 0..@merges_at.of(join).size {
+    at = @merges_at.of(join)[position]
+    Merge { slot, is_running, .. } = @merges[at]
+    of = routine.types[slot]
+    if is_running {
+      owner = @numbering.names[slot]
+      @originate(
+        slot,
+        @fresh(edit table, nth => Term { form: :earlier_pass(nth), of, owner }),
+        line,
+      )
+      continue
+    }
+
+    Arrivals { listed, owner, .. } = @arrivals[at] else panic("a block follows a predecessor")
+    paths = table.pair(ways_in, listed)
+    term = @fresh(edit table, nth => Term { form: :choice(paths, nth), of, owner })
+    @originate(slot, term, line)
+  }
+}
+
+// Returns a term that this version hasn't used yet, since two merges that look alike can still hold
+// different values.
+fn Walker.fresh(edit self, edit table: Terms, make: fn(u32) -> Term) -> TermId {
+  edit count = @repeats.get_or_insert(table.add(make(0)), 0)
+  count += 1
+  table.add(make(count - 1))
+}

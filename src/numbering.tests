@@ -1,0 +1,69 @@
+import random
+import ./machine
+import ./samples
+
+// Whether x has the same term in both at the end of the code.
+fn are_alike(first: Str, second: Str) -> Bool {
+  var table = Terms()
+  found = [first, second].map(code => {
+    loaded = version.load("int x, y\nbool c, d\n{code.replace("; ", "\n")}\ncheckpoint end\nkeep x")
+    (number(loaded, edit table).snapshots.last() else none)?.first()?.term else panic("x is live")
+  })
+
+  found[0] == found[1]
+}
+
+test "terms see through copies, constants and the names of intermediate values" {
+  expect are_alike("x = 6", "y = 2; x = mul y, 3")
+  expect are_alike("y = read a; x = add y, 1", "y = read a; y = add y, 1; x = y")
+  expect not are_alike("y = read a; x = add y, 1", "y = read a; x = add y, 2")
+}
+
+test "readings are alike if it's plain which read made each" {
+  expect are_alike("x = read a", "y = read a; x = read a")
+  expect not are_alike("x = read a", "x = read b")
+  expect not are_alike("x = read a", "x = read a; y = x; x = read a; x = y")
+}
+
+test "choices are alike if their values and their conditions are" {
+  base = "c = read a; d = read b; x = 1; branch c, on; x = 2; on:"
+  expect are_alike(base, "c = read a; x = 1; branch c, on; checkpoint new; extra:; x = 2; on:")
+  expect not are_alike(base, base.replace("x = 2", "x = 3"))
+  expect not are_alike(base, base.replace("branch c", "branch d"))
+  expect not are_alike(base, "c = read a; x = 2; branch c, on; x = 1; on:")
+
+  chain = "c = read a; d = read b; x = 1; branch c, on; x = 2; branch d, on; x = 3; on:"
+  expect are_alike(chain, chain) and not are_alike(chain, chain.replace("read b", "read e"))
+
+  fixed = "c = true; x = 1; branch c, on; x = 2; on:"
+  expect not are_alike(fixed, fixed.replace("true", "false"))
+}
+
+// Returns a term's value, if it follows from constants and from terms whose values are known.
+fn derive(table: Terms, id: TermId, known: Map<TermId, u64>) -> u64? {
+  match table.at(id).form {
+    :constant(value) => value.bits
+    :apply(op, a, b) => op.evaluate(
+      try (known.get(a) else derive(table, a, known)),
+      try (known.get(b) else derive(table, b, known)),
+    )
+    else => none
+  }
+}
+
+test "what the terms say is true each time that a running routine passes a checkpoint" (seed: u32) {
+  var rng = random.new(seed), table = Terms()
+  loaded = version.load(samples.with_checkpoint_at_each_label(samples.tangle(edit rng, 20)))
+  numbering = number(loaded, edit table)
+  var running = machine.start(loaded), readings = machine.parse_readings(samples.dials(edit rng))
+  for _ in 0..60 {
+    name = running.advance(loaded.routine, edit readings, (_, _) => {}) else break
+    at = loaded.routine.checkpoints.position(name) else panic("it was passed")
+    snapshot = numbering.snapshots[at] else panic("it was reached")
+    known = Map.of(snapshot, held => (held.term, running.frame[held.slot]))
+    for held in snapshot {
+      expect known[held.term] == running.frame[held.slot]
+      if derive(table, held.term, known) is some(bits) { expect bits == running.frame[held.slot] }
+    }
+  }
+}

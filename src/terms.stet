@@ -1,0 +1,58 @@
+// A term says how a value was arrived at. Both versions share one table that stores each term once,
+// so two values were worked out in the same way exactly when their terms have the same number.
+import ./ops { Op, Type, Value }
+
+// A term's parts always have lower numbers than it does.
+pub type TermId = u32
+
+// The name of a variable or a channel, which has the same number in both versions.
+pub type Name = u32
+
+pub type Form =
+  | constant(Value)
+  | apply(Op, TermId, TermId)
+  // The nth of the `count` instructions that read this channel into this variable. If a version
+  // adds one there's no telling which is which, so the count keeps them all from matching.
+  | reading(variable: Name, channel: Name, nth: u32, count: u32)
+  // What a variable held as the current pass of a loop began, for the nth loop that changes it.
+  | earlier_pass(nth: u32)
+  // One of several values, depending on which branches were taken. `paths` lists both.
+  | choice(paths: TermId, nth: u32)
+  // A part of such a list.
+  | pair(TermId, TermId)
+
+// A term with an owner is a running value: what that variable brought from an earlier pass of a
+// loop, or an update of it in place.
+pub data Term { form: Form, of: Type, owner: Name? = none }
+
+pub type Terms { ids: Map<Term, TermId> = Map(), names: Set<Text> = Set() }
+
+pub fn Terms.new() -> Terms { Terms {} }
+
+pub fn Terms.size(self) -> Size { @ids.size }
+
+pub fn Terms.at(self, id: TermId) -> Term { @ids.key_at(id) }
+
+pub fn Terms.add(edit self, term: Term) -> TermId { @ids.get_or_insert(term, TermId(@ids.size)) }
+
+pub fn Terms.name(edit self, text: Str) -> Name {
+  @names.add(text)
+  Name(@names.position(text) else panic("it was just added"))
+}
+
+pub fn Terms.constant(edit self, value: Value) -> TermId {
+  @add(Term { form: :constant(value), of: value.of })
+}
+
+// An operation on constants is done now, so that a conversion won't have to.
+pub fn Terms.apply(edit self, op: Op, a: TermId, b: TermId, owner: Name? = none) -> TermId {
+  if @at(a).form is :constant(first) and @at(b).form is :constant(second) {
+    return @constant(Value { of: op.gives, bits: op.evaluate(first.bits, second.bits) })
+  }
+
+  @add(Term { form: :apply(op, a, b), of: op.gives, owner })
+}
+
+pub fn Terms.pair(edit self, a: TermId, b: TermId) -> TermId {
+  @add(Term { form: :pair(a, b), of: :bool })
+}
