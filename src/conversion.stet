@@ -1,11 +1,36 @@
 // The code that turns an old frame into a new one, in place, and the check that it's right.
 import ./bytecode { Expression, Operand, Slot }
-import ./recipe { Formula, Recipe, Source }
+import ./recipe { Formula, Layout, Recipe, Source }
 
 pub data Step { slot: Slot, expression: Expression }
 
 // Steps that haven't been checked, with what each of them is meant to leave in its slot.
 pub data Proposal { steps: List<Step> = [], results: List<Source> = [] }
+
+// Steps that have passed both checks. Only `certify` can make one.
+pub type Conversion { pub readonly steps: List<Step> }
+
+pub fn certify(take proposal: Proposal, recipe: Recipe, needed: Layout, available: Layout) -> Conversion? {
+  // Each variable that the new code needs ends up with the value of a source of its own type.
+  claim if result is some(conversion) {
+    every slot, of in needed {
+      any goal in recipe.goals {
+        goal.slot == slot and recipe.has_type(goal.source, of, available) and every frame: List<u64> {
+          slot_after(conversion.steps, frame, slot) == recipe.value_of(goal.source, frame)
+        }
+      }
+    }
+  }
+  claim if result is not none {
+    every formula in recipe.formulas {
+      recipe.has_type(formula.a, formula.op.takes, available)
+        and recipe.has_type(formula.b, formula.op.takes, available)
+    }
+  }
+
+  if not recipe.supplies(needed, available) or not proposal.carries_out(recipe) { return none }
+  Conversion { steps: take proposal.steps }
+}
 
 pub fn apply(steps: [Step], edit frame: [u64]) {
   claim every slot in 0..frame.size { frame[slot] == slot_after(steps, old frame, slot) }

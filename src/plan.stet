@@ -1,0 +1,141 @@
+// Decides, for each checkpoint, whether a routine can switch versions there, and how.
+import ./bytecode { Routine, Slot }
+import ./conversion { Conversion }
+import ./marks { Marks }
+import ./numbering { Held, Numbering, Origin }
+import ./ops { Type }
+import ./recipe { Layout, Source }
+import ./schedule
+import ./sources { Finder, Need }
+import ./terms { Form, TermId, Terms }
+import ./version { Version }
+
+pub data Verdict { checkpoint: Text, outcome: Outcome }
+
+pub type Outcome =
+  | approved(Conversion, List<Supply>)
+  | lacking(List<Gap>)
+  | absent_from(Side)
+  | unreachable_in(Side)
+
+pub type Side = outgoing | incoming
+
+// How a variable of the new version gets its value.
+pub data Supply { slot: Slot, means: Means }
+pub type Means = carried | copied | recalculated
+
+// A variable of the new version that has no source. `obstacle` is why its namesake won't do, and
+// `lost` is something that recalculating it would take, which comes from `origin`.
+pub data Gap { slot: Slot, obstacle: Obstacle, lost: Lost, origin: Origin }
+pub type Obstacle = no_namesake | other_type(Type) | not_live | differs
+pub type Lost = reading | earlier_pass | choice
+
+type Planner {
+  outgoing: read Routine,
+  incoming: read Routine,
+  table: Terms,
+  old_values: Numbering,
+  new_values: Numbering,
+  namesakes: List<Slot?>,                  // the old slot with the name of each new one
+  old_terms: Marks<TermId> = marks.new(),  // by old slot, at the checkpoint in hand
+  finder: Finder = Finder(),
+}
+
+// Returns the verdicts on the old version's checkpoints, and then on any that only the new one has.
+pub fn plan(outgoing: Version, incoming: Version) -> List<Verdict> {
+  var table = Terms()
+  old_values = numbering.number(outgoing, edit table)
+  new_values = numbering.number(incoming, edit table)
+  var planner = Planner {
+    outgoing: outgoing.routine,
+    incoming: incoming.routine,
+    table,
+    old_values,
+    new_values,
+    namesakes: incoming.routine.variables.map(name => outgoing.routine.slot(name)),
+  }
+
+  var names = Set.of(outgoing.routine.checkpoints.keys())
+  names.extend(incoming.routine.checkpoints.keys())
+  names.map(name => Verdict { checkpoint: name, outcome: planner.judge(name) })
+}
+
+fn Planner.judge(edit self, checkpoint: Str) -> Outcome {
+  old_at = @outgoing.checkpoints.position(checkpoint) else return :absent_from(:outgoing)
+  new_at = @incoming.checkpoints.position(checkpoint) else return :absent_from(:incoming)
+  available = @old_values.snapshots[old_at].take() else return :unreachable_in(:outgoing)
+  needed = @new_values.snapshots[new_at].take() else return :unreachable_in(:incoming)
+
+  @old_terms.clear()
+  for held in available { @old_terms.put(held.slot, held.term) }
+  needs = needed.map(held => @need(held))
+
+  var wanted = List<Held>(), gaps = List<Gap>()
+  for at, finding in @finder.find(needs, available, edit @table) {
+    match finding {
+      :found(term) => wanted.push(Held { slot: needs[at].slot, term })
+      :missing(lost) => gaps.push(@gap(needs[at], lost))
+    }
+  }
+
+  if not gaps.is_empty() { return :lacking(gaps) }
+
+  made = @finder.recipe(wanted, @table)
+  (after, before) = (layout(needed, @incoming), layout(available, @outgoing))
+  checked = conversion.certify(schedule.schedule(made), made, after, before)
+  supplies =
+    List.filled_by(needs.size, at => @supply(needs[at], wanted[at].term, made.goals[at].source))
+  :approved(checked else panic("the conversion at {checkpoint} failed its check"), supplies)
+}
+
+fn layout(live: [Held], routine: Routine) -> Layout {
+  Map.of(live, held => (held.slot, routine.types[held.slot]))
+}
+
+fn Planner.need(self, held: Held) -> Need {
+  var namesake: Held? = none
+  if @namesakes[held.slot] is some(slot) and @old_terms.get(slot) is some(term) {
+    namesake = Held { slot, term }
+  }
+
+  is_running = @table.at(held.term).owner == @new_values.names[held.slot]
+  Need { slot: held.slot, term: held.term, is_running, namesake }
+}
+
+fn Planner.supply(self, need: Need, found: TermId, source: Source) -> Supply {
+  means: Means = if need.carried_from(@table) is not none {
+    :carried
+  } else if need.namesake?.term == found or source is :original(_) {
+    :copied
+  } else {
+    :recalculated
+  }
+
+  Supply { slot: need.slot, means }
+}
+
+fn Planner.gap(self, need: Need, lost: TermId) -> Gap {
+  obstacle: Obstacle = match @namesakes[need.slot] {
+    none => :no_namesake
+    some(slot) if @outgoing.types[slot] != @incoming.types[need.slot] =>
+      :other_type(@outgoing.types[slot])
+    some(_) => if need.namesake is none { :not_live } else { :differs }
+  }
+
+  Gap {
+    slot: need.slot,
+    obstacle,
+    lost: kind_of(@table.at(lost).form),
+    origin: @new_values.origins[lost],
+  }
+}
+
+fn kind_of(form: Form) -> Lost {
+  match form {
+    :reading(_, _, _, _) => :reading
+    :earlier_pass(_) => :earlier_pass
+    :choice(_, _) => :choice
+    :constant(_) | :apply(_, _, _) | :pair(_, _) =>
+      panic("only a value with no formula can be lost")
+  }
+}

@@ -1,0 +1,108 @@
+// Plans for two listings that have one checkpoint, and `; ` between their lines. Returns how each
+// variable is supplied and the number of steps, or else what's lacking.
+fn outcome(old_code: Str, new_code: Str) -> Text {
+  [outgoing, incoming] =
+    [old_code, new_code].map(code => version.load(code.replace("; ", "\n"))) else panic("two")
+  routine = incoming.routine
+  match plan(outgoing, incoming)[0].outcome {
+    :approved(made, supplies) => {
+      listed = supplies.map(supply => "{routine.name(supply.slot)} {supply.means}")
+      "{listed.join(", ")} in {made.steps.size}"
+    }
+    :lacking(gaps) => gaps
+      .map(gap => {
+        "{routine.name(gap.slot)} {gap.obstacle}, lost {gap.lost} {routine.name(gap.origin.slot)}"
+      })
+      .join("; ")
+    :absent_from(side) => "absent_from({side})"
+    :unreachable_in(side) => "unreachable_in({side})"
+  }
+}
+
+const counter = "int n, step; n = 0; step = 2; top:; n = add n, step; checkpoint p; jump top"
+
+test "the same code needs no steps" {
+  expect outcome(counter, counter) == "n carried, step copied in 0"
+}
+
+test "a corrected constant is recalculated, and the running value beside it is kept" {
+  expect outcome(counter, counter.replace("step = 2", "step = 1; step = mul step, 3"))
+    == "n carried, step recalculated in 1"
+}
+
+test "a new running value has no source" {
+  expect outcome(
+    counter,
+    counter
+      .replace("n, step; n = 0", "n, step, sum; n = 0; sum = 0")
+      .replace("jump", "sum = add sum, n; jump"),
+  ) == "sum no_namesake, lost earlier_pass sum"
+}
+
+test "a running value isn't taken from a variable of another type" {
+  as_float = "float n; n = 0.0; top:; n = add n, 2.0; checkpoint p; jump top"
+  expect outcome(counter, as_float) == "n other_type(int), lost earlier_pass n"
+}
+
+test "a value of another type is recalculated if the new code says how" {
+  expect outcome(
+    "int raw, x; raw = read a; x = raw; checkpoint p; write out, x",
+    "int raw; float x; raw = read a; x = to_float raw; checkpoint p; write out, x",
+  ) == "x recalculated in 1"
+}
+
+test "a value that was fixed may start running" {
+  fixed = "int n; n = 5; top:; checkpoint p; write out, n; jump top"
+  expect outcome(fixed, fixed.replace("jump", "n = add n, 1; jump")) == "n carried in 0"
+}
+
+const calibrated = "int raw, zero; raw = read a; zero = add raw, 5; checkpoint p; write out, zero"
+
+test "a corrected formula needs its operands to be live, and `keep` makes them so" {
+  corrected = calibrated.replace("5", "7")
+  expect outcome(calibrated, calibrated) == "zero copied in 0"
+  expect outcome(calibrated, corrected) == "zero differs, lost reading raw"
+  expect outcome("{calibrated}; keep raw", corrected) == "zero recalculated in 1"
+}
+
+test "a reading that the old code has finished with, or hasn't made yet, has no source" {
+  early = "int x; x = read a; checkpoint p; write out, x"
+  expect outcome("int x; x = read a; write out, x; checkpoint p", early)
+    == "x not_live, lost reading x"
+  expect outcome("int x; checkpoint p; x = read a; write out, x", early)
+    == "x not_live, lost reading x"
+  expect outcome(early.replace("read a", "read b"), early) == "x differs, lost reading x"
+}
+
+test "a value that a corrected branch would choose isn't carried over" {
+  sign = "int h, s; bool c; h = read a; c = lt h, 0; s = 1; branch c, on; s = -1; on:; checkpoint p; write out, s"
+  expect outcome(sign, sign) == "s copied in 0"
+  expect outcome(sign, sign.replace("lt h, 0", "lt 0, h")) == "s differs, lost choice s"
+}
+
+test "a result that the old frame has under another name is copied, and not recalculated" {
+  code = "int x, y; x = read a; y = mul x, x; y = add y, x; checkpoint p; write out, y; keep x"
+  expect outcome(code, code.replace("y", "z")) == "x copied, z copied in 0"
+}
+
+test "a part that two formulas share is calculated once" {
+  expect outcome(
+    "int x; x = read a; checkpoint p; keep x",
+    "int x, y, z; x = read a; y = mul x, x; z = mul x, x; y = add y, 1; z = add z, 2; checkpoint p; keep y; keep z",
+  ) == "y recalculated, z recalculated in 3"
+}
+
+test "a formula agrees with the running value that's carried over beside it" {
+  code = "int n, twice; n = 0; top:; twice = mul n, 2; n = add n, 1; checkpoint p; write out, twice; jump top"
+  later = code.replace("n = add n, 1; checkpoint p", "checkpoint p; n = add n, 5")
+  expect outcome(code, later) == "n carried, twice recalculated in 1"
+}
+
+test "a checkpoint has to be reachable in both versions" {
+  (there, cut_off) = ("checkpoint p", "stop; checkpoint p")
+  expect outcome(there, there) == " in 0"
+  expect outcome(there, "") == "absent_from(incoming)"
+    and outcome("", there) == "absent_from(outgoing)"
+  expect outcome(there, cut_off) == "unreachable_in(incoming)"
+  expect outcome(cut_off, there) == "unreachable_in(outgoing)"
+}

@@ -1,0 +1,134 @@
+// Finds a source in the old frame for each value that the new code needs at a checkpoint.
+//
+// Only the old code's live variables are used. The others may hold anything, since an earlier
+// conversion will have left them out.
+import ./bytecode { Slot }
+import ./marks { Marks }
+import ./numbering { Held }
+import ./recipe { Formula, Goal, Recipe, Source }
+import ./terms { TermId, Terms }
+
+// A variable of the new version. `namesake` is the old variable with its name, if that's live, and
+// `is_running` says that the term is this variable's own running value.
+pub data Need { slot: Slot, term: TermId, is_running: Bool, namesake: Held? }
+
+// `missing` names a reading, a choice or an earlier pass that the value depends on, and that the old
+// frame doesn't hold.
+pub type Finding = found(TermId) | missing(TermId)
+
+pub type Finder {
+  by_slot: Marks<TermId> = marks.new(),
+  holders: Marks<Slot> = marks.new(),
+  findings: Marks<Finding> = marks.new(),
+  formulas: Marks<u32> = marks.new(),
+  waiting: List<TermId> = [],
+
+  // No term below this one can depend on a running value that the versions have updated differently.
+  first_diverged: TermId = 0,
+}
+
+pub fn Finder.new() -> Finder { Finder {} }
+
+// A running value can't be worked out again, so it goes by its name and type. Returns the old term
+// that takes its place.
+pub fn Need.carried_from(self, table: Terms) -> TermId? {
+  if not @is_running { return none }
+  old_term = (try @namesake).term
+  if table.at(old_term).of == table.at(@term).of { old_term } else { none }
+}
+
+// Returns each need's value as a term over what the old frame holds.
+pub fn Finder.find(edit self, needs: [Need], available: [Held], edit table: Terms) -> List<Finding> {
+  @by_slot.clear()
+  @holders.clear()
+  @findings.clear()
+  for held in available {
+    @by_slot.put(held.slot, held.term)
+    @holders.put(held.term, held.slot)
+  }
+
+  @first_diverged = TermId.max_value()
+  for need in needs {
+    old_term = need.carried_from(table) else continue
+    @findings.put(need.term, :found(old_term))
+    if old_term != need.term { @first_diverged = min(@first_diverged, need.term) }
+  }
+
+  needs.map(need => @resolve(need.term, edit table))
+}
+
+// A formula can be as deep as the routine is long, so this keeps its own stack.
+fn Finder.resolve(edit self, root: TermId, edit table: Terms) -> Finding {
+  @waiting.push(root)
+  while @waiting.last() is some(id) {
+    if @findings.get(id) is not none {
+      @waiting.truncate(@waiting.size - 1)
+    } else if @decide(id, edit table) is some(finding) {
+      @findings.put(id, finding)
+    }
+  }
+
+  @findings.get(root) else panic("the stack is empty")
+}
+
+// Returns none if an operand has to be resolved first, and has been put on the stack.
+fn Finder.decide(edit self, id: TermId, edit table: Terms) -> Finding? {
+  term = table.at(id)
+  is_held = @holders.get(id) is not none
+  if term.form is :constant(_) { return :found(id) }
+  :apply(op, a, b) = term.form else return if is_held { :found(id) } else { :missing(id) }
+
+  // Past `first_diverged`, a formula is followed down even if the old frame has its result, so that
+  // it agrees with the running values that are carried over beside it.
+  if is_held and id < @first_diverged { return :found(id) }
+  match (try @finding_or_wait(a), try @finding_or_wait(b)) {
+    (:found(first), :found(second)) =>
+      :found(if first == a and second == b { id } else { table.apply(op, first, second, term.owner) })
+    (:missing(lost), _) | (_, :missing(lost)) => if is_held { :found(id) } else { :missing(lost) }
+  }
+}
+
+fn Finder.finding_or_wait(edit self, id: TermId) -> Finding? {
+  finding = @findings.get(id)
+  if finding is none { @waiting.push(id) }
+  finding
+}
+
+// Turns what `find` just found into a recipe. Each item is a new slot and the term that it's to get.
+pub fn Finder.recipe(edit self, wanted: [Held], table: Terms) -> Recipe {
+  var made = Recipe {}
+  for index, id in @terms_to_calculate(wanted, table) {
+    :apply(op, a, b) = table.at(id).form else panic("anything else was found in the old frame")
+    @formulas.put(id, u32(index))
+    made.formulas.push(Formula { op, a: @source(a, table), b: @source(b, table) })
+  }
+
+  made.goals = wanted.map(held => {
+    is_in_place = @by_slot.get(held.slot) == held.term
+    Goal { slot: held.slot, source: if is_in_place { :original(held.slot) } else { @source(held.term, table) } }
+  })
+  made
+}
+
+// Returns each term once, after those that it uses.
+fn Finder.terms_to_calculate(edit self, wanted: [Held], table: Terms) -> List<TermId> {
+  @formulas.clear()
+  var found = List<TermId>()
+  for held in wanted { @waiting.push(held.term) }
+  while @waiting.pop() is some(id) {
+    if @holders.get(id) is not none or @formulas.get(id) is not none { continue }
+    :apply(_, a, b) = table.at(id).form else continue
+    @formulas.put(id, 0)
+    found.push(id)
+    @waiting.extend([a, b])
+  }
+
+  found.sort()
+  found
+}
+
+fn Finder.source(self, id: TermId, table: Terms) -> Source {
+  if table.at(id).form is :constant(value) { return :literal(value) }
+  if @holders.get(id) is some(slot) { return :original(slot) }
+  :formula(@formulas.get(id) else panic("what isn't held is calculated"))
+}
