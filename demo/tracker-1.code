@@ -6,7 +6,6 @@ int passes
   rate = 15.0                 ; arcseconds a second. The sky turns a little faster than this
   step = mul rate, 0.5        ; a pass takes half a second
   passes = 0
-  checkpoint ready
 track:
   checkpoint top
   target = add target, step

@@ -10,17 +10,25 @@ pub data Proposal { steps: List<Step> = [], results: List<Source> = [] }
 // Steps that have passed both checks. Only `certify` can make one.
 pub type Conversion { pub readonly steps: List<Step> }
 
-pub fn certify(take proposal: Proposal, recipe: Recipe, needed: Layout, available: Layout) -> Conversion? {
+pub fn certify(
+  take proposal: Proposal,
+  recipe: Recipe,
+  needed: Layout,
+  available: Layout,
+) -> Conversion? {
   // Each variable that the new code needs ends up with the value of a source of its own type.
   claim if result is some(conversion) {
     every slot, of in needed {
       any goal in recipe.goals {
-        goal.slot == slot and recipe.has_type(goal.source, of, available) and every frame: List<u64> {
-          slot_after(conversion.steps, frame, slot) == recipe.value_of(goal.source, frame)
-        }
+        goal.slot == slot
+          and recipe.has_type(goal.source, of, available)
+          and every frame: List<u64> {
+            slot_after(conversion.steps, frame, slot) == recipe.value_of(goal.source, frame)
+          }
       }
     }
   }
+
   claim if result is not none {
     every formula in recipe.formulas {
       recipe.has_type(formula.a, formula.op.takes, available)

@@ -3,13 +3,16 @@ import io
 import system
 import ./lines { BadLine }
 import ./machine { Readings }
+import ./plan
+import ./report
 import ./version { Version }
 
 // Plans the switch of a running routine from one version of its bytecode to another.
 data Options { command: Command }
 
 type Command =
-  | run(code: cli.File, Run)  // run one version, and print what it writes
+  | plan(old_code: cli.File, new_code: cli.File)  // say where and how the routine can switch
+  | run(code: cli.File, Run)                      // run one version, and print what it writes
 
 data Run {
   readings: cli.File?,  // what each channel gives when it's read
@@ -40,6 +43,13 @@ fn with_readings(file: cli.File?, use: fn(edit Readings) fails BadLine | io.Erro
   }
 }
 
+fn plan_update(old_code: cli.File, new_code: cli.File) -> u8 {
+  (outgoing, incoming) = (load_version(old_code), load_version(new_code))
+  verdicts = plan.plan(outgoing, incoming)
+  io.write_stdout(report.report(verdicts, incoming.routine))
+  if verdicts.any(verdict => verdict.outcome is :approved(_, _)) { 0 } else { 1 }
+}
+
 fn run(code: cli.File, options: Run) -> u8 {
   loaded = load_version(code)
   var running = machine.start(loaded)
@@ -56,6 +66,7 @@ fn complain(exit_code: u8, message: Str) -> u8 {
 
 fn perform(command: Command) -> u8 {
   match command {
+    :plan(old_code, new_code) => plan_update(old_code, new_code)
     :run(code, options) => run(code, options)
   }
 }

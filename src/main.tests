@@ -2,10 +2,17 @@
 import server/scenarios { CommandResult, run_command, write_file }
 
 const tracker_1: Str = embed "../demo/tracker-1.code"
+const tracker_2: Str = embed "../demo/tracker-2.code"
+const tracker_3: Str = embed "../demo/tracker-3.code"
 const night: Str = embed "../demo/night.readings"
 
 fn with_tool(scene: fn()) {
-  scenarios.run(main, autostart: false, files: [("v1", tracker_1), ("night", night)], scene)
+  scenarios.run(
+    main,
+    autostart: false,
+    files: [("v1", tracker_1), ("v2", tracker_2), ("v3", tracker_3), ("night", night)],
+    scene,
+  )
 }
 
 fn refused(message: Str) -> CommandResult {
@@ -50,5 +57,89 @@ test "a file that's missing or wrong is named" with scenarios {
     expect run_command("run v1 -r x") == refused("x: line 2: `catalog` is read as float, but has 7")
     write_file("x", "catalog far")
     expect run_command("run v1 -r x") == refused("x: line 1: `far` isn't a literal")
+  })
+}
+
+const report_for_2 = """
+  top: approved, 4 steps
+    carried on: target, passes
+    recalculated: rate, step
+  measured: approved, 5 steps
+    carried on: target, passes
+    recalculated: rate, step, pull
+  computed: unusable
+    `drive` can't be copied: the old version works it out differently.
+      Recalculating it takes the reading into `gust` at line 16, which the old frame lacks.
+  2 of 3 checkpoints can be used.
+
+  """
+
+test "plan says how each checkpoint is converted, or why it can't be" with scenarios {
+  with_tool(() => {
+    expect run_command("plan v1 v2") == CommandResult { stdout: report_for_2 }
+  })
+}
+
+test "plan explains each kind of refusal, and exits with 1 if that's all there are" with scenarios {
+  with_tool(() => {
+    write_file(
+      "a",
+      """
+        int n, done
+        n = read dial
+        done = n
+        checkpoint p
+        keep n
+        checkpoint gone
+        checkpoint late
+        stop
+        checkpoint early
+        """,
+    )
+    write_file(
+      "b",
+      """
+        float n
+        int done, extra
+        bool c
+        checkpoint early
+        c = read key
+        n = 0.0
+        extra = read dial
+        done = 0
+        branch c, on
+        done = 1
+        on:
+        checkpoint p
+        n = add n, 1.0
+        keep done
+        keep extra
+        checkpoint added
+        jump on
+        checkpoint late
+        """,
+    )
+    expect run_command("plan a b") == CommandResult {
+      exit_code: 1,
+      stdout: """
+        p: unusable
+          `n` can't be copied: its type was int, and is now float.
+            Recalculating it takes `n` from an earlier pass of the loop at line 11, which the old frame lacks.
+          `done` can't be copied: the old version doesn't keep it here.
+            Recalculating it takes the `done` that the branches to line 11 choose, which the old frame lacks.
+          `extra` can't be copied: the old version has no such variable.
+            Recalculating it takes the reading into `extra` at line 7, which the old frame lacks.
+        gone: unusable
+          The new version has no such checkpoint.
+        late: unusable
+          The new version never reaches it.
+        early: unusable
+          The old version never reaches it.
+        added: unusable
+          The old version has no such checkpoint.
+        0 of 5 checkpoints can be used.
+
+        """,
+    }
   })
 }

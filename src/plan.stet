@@ -72,10 +72,8 @@ fn Planner.judge(edit self, checkpoint: Str) -> Outcome {
 
   var wanted = List<Held>(), gaps = List<Gap>()
   for at, finding in @finder.find(needs, available, edit @table) {
-    match finding {
-      :found(term) => wanted.push(Held { slot: needs[at].slot, term })
-      :missing(lost) => gaps.push(@gap(needs[at], lost))
-    }
+    wanted.push(Held { slot: needs[at].slot, term: finding.term })
+    if finding.lost is some(lost) { gaps.push(@gap(needs[at], lost)) }
   }
 
   if not gaps.is_empty() { return :lacking(gaps) }

@@ -98,6 +98,12 @@ test "a formula agrees with the running value that's carried over beside it" {
   expect outcome(code, later) == "n carried, twice recalculated in 1"
 }
 
+test "a formula of a running value and a lost reading is copied, though the value's step changes" {
+  code = "int n, gap; n = 0; top:; n = add n, 1; gap = read a; gap = sub n, gap; checkpoint p; keep gap; jump top"
+  expect outcome(code, code.replace("add n, 1", "add n, 2")) == "n carried, gap copied in 0"
+  expect outcome(code, code.replace("sub n, gap", "sub gap, n")) == "gap differs, lost reading gap"
+}
+
 test "a checkpoint has to be reachable in both versions" {
   (there, cut_off) = ("checkpoint p", "stop; checkpoint p")
   expect outcome(there, there) == " in 0"

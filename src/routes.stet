@@ -12,8 +12,8 @@ pub type Routes {
   parents: List<BlockId>,
   edges: Rows<Edge>,  // those into each block that don't close a loop, in the tree's order
   always: TermId,
-  conditions: List<TermId?>,  // what each block's branch tests
-  gates: List<TermId>,  // when each block is reached from its nearest dominator
+  conditions: List<TermId?>,       // what each block's branch tests
+  gates: List<TermId>,             // when each block is reached from its nearest dominator
   known: List<(BlockId, TermId)>,  // a later block, and when this one is reached from its dominator
   chain: List<BlockId> = [],
 }
@@ -37,7 +37,9 @@ pub fn Routes.new(graph: Graph, tree: Tree, edit table: Terms) -> Routes {
   }
 }
 
-pub fn Routes.branch_on(edit self, block: BlockId, condition: TermId) { @conditions[block] = condition }
+pub fn Routes.branch_on(edit self, block: BlockId, condition: TermId) {
+  @conditions[block] = condition
+}
 
 // Has to be called for the blocks in the tree's order. Returns a list of the conditions under which
 // each of the block's edges is the way in.
@@ -58,8 +60,8 @@ pub fn Routes.enter(edit self, block: BlockId, edit table: Terms) -> TermId {
   listed
 }
 
-// Returns when `from` is reached from the nearest dominator of `join`. The parts that several of the
-// join's edges share are worked out once.
+// Returns when `from` is reached from the nearest dominator of `join`. The parts that several of
+// the join's edges share are worked out once.
 fn Routes.reaching(edit self, from: BlockId, join: BlockId, edit table: Terms) -> TermId {
   var block = from
   while block != @parents[join] and @known[block].0 != join {

@@ -35,9 +35,11 @@ pub fn tangle(edit rng: Rng, size: Int) -> Text {
 
 // With these, even a loop that never ends keeps returning to the test.
 pub fn with_checkpoint_at_each_label(listing: Str) -> Text {
-  listing.lines().map(line => {
-    if line.strip_suffix(":") is some(label) { "{line}\ncheckpoint {label}" } else { "{line}" }
-  }).join("\n")
+  listing.lines()
+    .map(line => {
+      if line.strip_suffix(":") is some(label) { "{line}\ncheckpoint {label}" } else { "{line}" }
+    })
+    .join("\n")
 }
 
 pub fn dials(edit rng: Rng) -> Text {

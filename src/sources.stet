@@ -12,9 +12,10 @@ import ./terms { TermId, Terms }
 // `is_running` says that the term is this variable's own running value.
 pub data Need { slot: Slot, term: TermId, is_running: Bool, namesake: Held? }
 
-// `missing` names a reading, a choice or an earlier pass that the value depends on, and that the old
-// frame doesn't hold.
-pub type Finding = found(TermId) | missing(TermId)
+// `term` is the value in the old version's terms, where each running value is the one carried on.
+// If the value has no source, `lost` is a reading, a choice or an earlier pass that it depends on,
+// and that the old frame doesn't hold.
+pub data Finding { term: TermId, lost: TermId? = none }
 
 pub type Finder {
   by_slot: Marks<TermId> = marks.new(),
@@ -23,7 +24,8 @@ pub type Finder {
   formulas: Marks<u32> = marks.new(),
   waiting: List<TermId> = [],
 
-  // No term below this one can depend on a running value that the versions have updated differently.
+  // No term below this one can depend on a running value that the versions have updated
+  // differently.
   first_diverged: TermId = 0,
 }
 
@@ -38,7 +40,12 @@ pub fn Need.carried_from(self, table: Terms) -> TermId? {
 }
 
 // Returns each need's value as a term over what the old frame holds.
-pub fn Finder.find(edit self, needs: [Need], available: [Held], edit table: Terms) -> List<Finding> {
+pub fn Finder.find(
+  edit self,
+  needs: [Need],
+  available: [Held],
+  edit table: Terms,
+) -> List<Finding> {
   @by_slot.clear()
   @holders.clear()
   @findings.clear()
@@ -50,7 +57,7 @@ pub fn Finder.find(edit self, needs: [Need], available: [Held], edit table: Term
   @first_diverged = TermId.max_value()
   for need in needs {
     old_term = need.carried_from(table) else continue
-    @findings.put(need.term, :found(old_term))
+    @findings.put(need.term, Finding { term: old_term })
     if old_term != need.term { @first_diverged = min(@first_diverged, need.term) }
   }
 
@@ -74,19 +81,22 @@ fn Finder.resolve(edit self, root: TermId, edit table: Terms) -> Finding {
 // Returns none if an operand has to be resolved first, and has been put on the stack.
 fn Finder.decide(edit self, id: TermId, edit table: Terms) -> Finding? {
   term = table.at(id)
-  is_held = @holders.get(id) is not none
-  if term.form is :constant(_) { return :found(id) }
-  :apply(op, a, b) = term.form else return if is_held { :found(id) } else { :missing(id) }
+  if term.form is :constant(_) { return Finding { term: id } }
+  :apply(op, a, b) = term.form
+    else return Finding { term: id, lost: if @is_held(id) { none } else { id } }
 
   // Past `first_diverged`, a formula is followed down even if the old frame has its result, so that
-  // it agrees with the running values that are carried over beside it.
-  if is_held and id < @first_diverged { return :found(id) }
-  match (try @finding_or_wait(a), try @finding_or_wait(b)) {
-    (:found(first), :found(second)) =>
-      :found(if first == a and second == b { id } else { table.apply(op, first, second, term.owner) })
-    (:missing(lost), _) | (_, :missing(lost)) => if is_held { :found(id) } else { :missing(lost) }
-  }
+  // it agrees with the running values that are carried on beside it.
+  if id < @first_diverged and @is_held(id) { return Finding { term: id } }
+  (first, second) = (try @finding_or_wait(a), try @finding_or_wait(b))
+  is_unchanged = first.term == a and second.term == b
+  restated = if is_unchanged { id } else { table.apply(op, first.term, second.term, term.owner) }
+  lost = first.lost else second.lost
+  if lost is none or @is_held(restated) { return Finding { term: restated } }
+  if @is_held(id) { Finding { term: id } } else { Finding { term: restated, lost } }
 }
+
+fn Finder.is_held(self, id: TermId) -> Bool { @holders.get(id) is not none }
 
 fn Finder.finding_or_wait(edit self, id: TermId) -> Finding? {
   finding = @findings.get(id)
@@ -94,7 +104,8 @@ fn Finder.finding_or_wait(edit self, id: TermId) -> Finding? {
   finding
 }
 
-// Turns what `find` just found into a recipe. Each item is a new slot and the term that it's to get.
+// Turns what `find` just found into a recipe. Each item is a new slot and the term that it's to
+// get.
 pub fn Finder.recipe(edit self, wanted: [Held], table: Terms) -> Recipe {
   var made = Recipe {}
   for index, id in @terms_to_calculate(wanted, table) {
@@ -105,8 +116,12 @@ pub fn Finder.recipe(edit self, wanted: [Held], table: Terms) -> Recipe {
 
   made.goals = wanted.map(held => {
     is_in_place = @by_slot.get(held.slot) == held.term
-    Goal { slot: held.slot, source: if is_in_place { :original(held.slot) } else { @source(held.term, table) } }
+    Goal {
+      slot: held.slot,
+      source: if is_in_place { :original(held.slot) } else { @source(held.term, table) },
+    }
   })
+
   made
 }
 
@@ -116,7 +131,7 @@ fn Finder.terms_to_calculate(edit self, wanted: [Held], table: Terms) -> List<Te
   var found = List<TermId>()
   for held in wanted { @waiting.push(held.term) }
   while @waiting.pop() is some(id) {
-    if @holders.get(id) is not none or @formulas.get(id) is not none { continue }
+    if @is_held(id) or @formulas.get(id) is not none { continue }
     :apply(_, a, b) = table.at(id).form else continue
     @formulas.put(id, 0)
     found.push(id)

@@ -1,0 +1,68 @@
+// Explains a plan to the person who asked for it.
+import ./bytecode { Routine }
+import ./plan { Gap, Means, Side, Supply, Verdict }
+
+pub fn report(verdicts: [Verdict], incoming: Routine) -> Text {
+  var out = ""
+  for Verdict { checkpoint, outcome } in verdicts {
+    match outcome {
+      :approved(conversion, supplies) => {
+        out.add("{checkpoint}: approved, {Int(conversion.steps.size).with_noun("step")}\n")
+        for means in Means.all { list_supplies(edit out, means, supplies, incoming) }
+      }
+      :lacking(gaps) => {
+        out.add("{checkpoint}: unusable\n")
+        for gap in gaps { explain(edit out, gap, incoming) }
+      }
+      :absent_from(side) =>
+        out.add("{checkpoint}: unusable\n  The {age(side)} version has no such checkpoint.\n")
+      :unreachable_in(side) =>
+        out.add("{checkpoint}: unusable\n  The {age(side)} version never reaches it.\n")
+    }
+  }
+
+  approved = verdicts.count(verdict => verdict.outcome is :approved(_, _))
+  out.add("{approved} of {Int(verdicts.size).with_noun("checkpoint")} can be used.\n")
+  out
+}
+
+table age(side: Side) -> Str {
+  :outgoing => "old"
+  :incoming => "new"
+}
+
+table heading(means: Means) -> Str {
+  :carried      => "carried on"
+  :copied       => "copied"
+  :recalculated => "recalculated"
+}
+
+fn list_supplies(edit out: Text, means: Means, supplies: [Supply], incoming: Routine) {
+  var is_first = true
+  for supply in supplies {
+    if supply.means != means { continue }
+    if replace(edit is_first, false) { out.add("  {heading(means)}: ") } else { out.add(", ") }
+    out.add(incoming.name(supply.slot))
+  }
+
+  if not is_first { out.add("\n") }
+}
+
+fn explain(edit out: Text, gap: Gap, incoming: Routine) {
+  obstacle = match gap.obstacle {
+    :no_namesake => "the old version has no such variable"
+    :other_type(was) => "its type was {was.name}, and is now {incoming.types[gap.slot].name}"
+    :not_live => "the old version doesn't keep it here"
+    :differs => "the old version works it out differently"
+  }
+
+  (name, line) = (incoming.name(gap.origin.slot), gap.origin.line)
+  lost = match gap.lost {
+    :reading => "the reading into `{name}` at line {line}"
+    :earlier_pass => "`{name}` from an earlier pass of the loop at line {line}"
+    :choice => "the `{name}` that the branches to line {line} choose"
+  }
+
+  out.add("  `{incoming.name(gap.slot)}` can't be copied: {obstacle}.\n")
+  out.add("    Recalculating it takes {lost}, which the old frame lacks.\n")
+}
