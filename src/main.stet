@@ -5,21 +5,36 @@ import ./lines { BadLine }
 import ./machine { Readings }
 import ./plan
 import ./report
+import ./update
 import ./version { Version }
 
 // Plans the switch of a running routine from one version of its bytecode to another.
 data Options { command: Command }
 
 type Command =
-  | plan(old_code: cli.File, new_code: cli.File)  // say where and how the routine can switch
-  | run(code: cli.File, Run)                      // run one version, and print what it writes
+  | plan(old_code: cli.File, new_code: cli.File, Plan)  // say where and how the routine can switch
+  | run(code: cli.File, Run)                            // run one version, and print what it writes
+
+data Plan {
+  output: cli.File?,  // save the update here, if a checkpoint can be used
+}
 
 data Run {
   readings: cli.File?,  // what each channel gives when it's read
 }
 
 Options is cli.Cli { command as "COMMAND" }
+Plan is cli.Cli { output as "-o --output UPDATE" }
 Run is cli.Cli { readings as "-r --readings FILE" }
+
+// Nothing is saved unless the plan has approved a checkpoint.
+claim before io.save(_, _, _) {
+  any plan.plan(_, _) returned verdicts {
+    verdicts.any(verdict => verdict.outcome is :approved(_, _))
+  }
+}
+
+claim never uses files except [io.read_text, io.is_same_file, io.save]
 
 data Failure { message: Text }
 
@@ -43,11 +58,28 @@ fn with_readings(file: cli.File?, use: fn(edit Readings) fails BadLine | io.Erro
   }
 }
 
-fn plan_update(old_code: cli.File, new_code: cli.File) -> u8 {
+fn plan_update(old_code: cli.File, new_code: cli.File, options: Plan) -> u8 {
   (outgoing, incoming) = (load_version(old_code), load_version(new_code))
+  if options.output is some(output) { refuse_if_input(output, [old_code, new_code]) }
+
   verdicts = plan.plan(outgoing, incoming)
+  is_possible = verdicts.any(verdict => verdict.outcome is :approved(_, _))
+  if is_possible and options.output is some(output) {
+    io.save(output.path(), update.write(verdicts, outgoing, incoming))
+  }
+
   io.write_stdout(report.report(verdicts, incoming.routine))
-  if verdicts.any(verdict => verdict.outcome is :approved(_, _)) { 0 } else { 1 }
+  if is_possible {
+    0
+  } else {
+    complain(1, "no checkpoint can be used, so there's no update")
+  }
+}
+
+fn refuse_if_input(output: cli.File, inputs: [cli.File]) {
+  if inputs.any(input => io.is_same_file(input.path(), output.path())) {
+    fail Failure { message: "{output.path()}: the update would replace the code that it's for" }
+  }
 }
 
 fn run(code: cli.File, options: Run) -> u8 {
@@ -66,7 +98,7 @@ fn complain(exit_code: u8, message: Str) -> u8 {
 
 fn perform(command: Command) -> u8 {
   match command {
-    :plan(old_code, new_code) => plan_update(old_code, new_code)
+    :plan(old_code, new_code, options) => plan_update(old_code, new_code, options)
     :run(code, options) => run(code, options)
   }
 }

@@ -1,5 +1,5 @@
 // These tests run the real main on a simulated machine.
-import server/scenarios { CommandResult, run_command, write_file }
+import server/scenarios { CommandResult, read_file, run_command, write_file }
 
 const tracker_1: Str = embed "../demo/tracker-1.code"
 const tracker_2: Str = embed "../demo/tracker-2.code"
@@ -80,6 +80,8 @@ test "plan says how each checkpoint is converted, or why it can't be" with scena
   })
 }
 
+const no_update = "switchover: no checkpoint can be used, so there's no update\n"
+
 test "plan explains each kind of refusal, and exits with 1 if that's all there are" with scenarios {
   with_tool(() => {
     write_file(
@@ -121,6 +123,7 @@ test "plan explains each kind of refusal, and exits with 1 if that's all there a
     )
     expect run_command("plan a b") == CommandResult {
       exit_code: 1,
+      stderr: no_update,
       stdout: """
         p: unusable
           `n` can't be copied: its type was int, and is now float.
@@ -141,5 +144,52 @@ test "plan explains each kind of refusal, and exits with 1 if that's all there a
 
         """,
     }
+  })
+}
+
+test "the update has a conversion for each approved checkpoint, and no others" with scenarios {
+  with_tool(() => {
+    expect run_command("plan v1 v2 -o update") == CommandResult { stdout: report_for_2 }
+    body = """
+      switchover 1
+      old {version.digest(tracker_1)}
+      new {version.digest(tracker_2)}
+      slots 8
+      at top
+        s0 = s2
+        s2 = 7.5205
+        s1 = 15.041
+        s7 = s6
+      at measured
+        s3 = mul_float s4, 0.75
+        s0 = s2
+        s2 = 7.5205
+        s1 = 15.041
+        s7 = s6
+
+      """
+    expect read_file("update") == "{body}end {version.digest(body)}\n"
+  })
+}
+
+test "if no checkpoint qualifies, no update is produced" with scenarios {
+  with_tool(() => {
+    write_file("empty", "")
+    for files in ["v1 v3", "v1 empty", "empty empty"] {
+      expect run_command("plan {files} -o update").exit_code == 1 and read_file("update") is none
+    }
+
+    write_file("update", "an earlier one")
+    expect run_command("plan v1 v3 -o update").exit_code == 1
+    expect read_file("update") == "an earlier one"
+  })
+}
+
+test "the update doesn't replace either version" with scenarios {
+  with_tool(() => {
+    expect run_command("plan v1 v2 -o ./v2")
+      == refused("./v2: the update would replace the code that it's for")
+    expect run_command("plan v1 v2 -o v1").exit_code == 2
+    expect read_file("v1") == tracker_1 and read_file("v2") == tracker_2
   })
 }

@@ -16,7 +16,7 @@ pub data Survey {
 }
 
 pub fn survey(version: Version, tree: Tree) -> Survey {
-  Version { routine, graph } = version
+  Version { routine, graph, .. } = version
   var checkpoints = List<(u32, BlockId)>(), writes = List<(u32, BlockId)>()
   for id, block in graph.blocks {
     if routine.code[block.start] is :checkpoint(number) { checkpoints.push((number, BlockId(id))) }

@@ -41,7 +41,7 @@ type Walker {
 }
 
 pub fn number(version: Version, edit table: Terms) -> Numbering {
-  Version { routine, graph } = version
+  Version { routine, graph, .. } = version
   tree = dominators.tree(graph)
   survey = merges.survey(version, tree)
   var ways = Routes(graph, tree, edit table)

@@ -1,4 +1,6 @@
 // A routine that has passed every check, so that it can be run or planned for.
+import codec
+import sha256
 import ./bytecode { Routine, Slot }
 import ./flow { BlockId, Graph }
 import ./lines { BadLine }
@@ -6,7 +8,13 @@ import ./listing
 import ./liveness
 
 // No path through it reads a variable before setting it. So a live variable always has a value.
-pub type Version { pub readonly routine: Routine, pub readonly graph: Graph }
+pub type Version {
+  pub readonly routine: Routine,
+  pub readonly graph: Graph,
+  pub readonly digest: Text,
+}
+
+pub fn digest(text: Str) -> Text { codec.hex(sha256.sha256(text)) }
 
 pub fn load(text: Str) -> Version fails BadLine {
   routine = listing.parse(text)
@@ -23,7 +31,7 @@ pub fn load(text: Str) -> Version fails BadLine {
     }
   }
 
-  Version { routine, graph }
+  Version { routine, graph, digest: digest(text) }
 }
 
 // Returns the address of a read that can come before the variable is set.
