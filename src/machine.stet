@@ -1,7 +1,9 @@
 // Runs a routine on recorded readings, so that an update can be tried away from the telescope.
 import ./bytecode { Routine }
+import ./conversion
 import ./lines { BadLine, Mistake }
 import ./ops { Type, Value }
+import ./update { Update }
 import ./version { Version }
 
 data Reading { value: Value, line: Int }
@@ -75,6 +77,17 @@ pub fn Machine.advance<E>(
   }
 }
 
+// If the update has a conversion for the checkpoint that was just passed, this converts the frame,
+// moves to the same checkpoint of the new routine, and returns the number of steps that it took.
+pub fn Machine.switch(edit self, checkpoint: Str, pending: Update, incoming: Routine) -> Size? {
+  steps = try pending.conversions.get(checkpoint)
+  @frame.grow_to(pending.slots, 0)
+  conversion.apply(steps, edit @frame)
+  @frame.truncate(incoming.types.size)
+  @address = incoming.checkpoints[checkpoint] + 1
+  steps.size
+}
+
 // Runs to the end, and prints a line for each value that the routine writes.
 pub fn Machine.finish<E>(
   edit self,
@@ -86,4 +99,31 @@ pub fn Machine.finish<E>(
     is not none {}
 }
 
-pub fn output_line(channel: Str, value: Value) -> Text { "{channel} {value.literal()}\n" }
+// Runs the old version past `delay` checkpoints, and switches at the next one that the update has.
+// Returns false if it ends without switching.
+pub fn rehearse<E>(
+  outgoing: Version,
+  incoming: Version,
+  pending: Update,
+  delay: Size,
+  edit readings: Readings,
+  print: fn(Str) fails E,
+) -> Bool {
+  var running = start(outgoing), passed = 0
+  while running.advance(
+    outgoing.routine,
+    edit readings,
+    (to, value) => print(output_line(to, value)),
+  ) is some(checkpoint) {
+    passed += 1
+    if passed > delay and running.switch(checkpoint, pending, incoming.routine) is some(steps) {
+      print("; switched at {checkpoint} in {Int(steps).with_noun("step")}\n")
+      running.finish(incoming.routine, edit readings, line => print(line))
+      return true
+    }
+  }
+
+  false
+}
+
+fn output_line(channel: Str, value: Value) -> Text { "{channel} {value.literal()}\n" }

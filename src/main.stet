@@ -13,10 +13,17 @@ data Options { command: Command }
 
 type Command =
   | plan(old_code: cli.File, new_code: cli.File, Plan)  // say where and how the routine can switch
-  | run(code: cli.File, Run)                            // run one version, and print what it writes
+  // run the old version, and switch it to the new one as it goes
+  | rehearse(old_code: cli.File, new_code: cli.File, update: cli.File, Rehearse)
+  | run(code: cli.File, Run)  // run one version, and print what it writes
 
 data Plan {
   output: cli.File?,  // save the update here, if a checkpoint can be used
+}
+
+data Rehearse {
+  readings: cli.File?,  // what each channel gives when it's read
+  after: Size = 0,      // pass this many checkpoints before the update arrives
 }
 
 data Run {
@@ -25,6 +32,7 @@ data Run {
 
 Options is cli.Cli { command as "COMMAND" }
 Plan is cli.Cli { output as "-o --output UPDATE" }
+Rehearse is cli.Cli { readings as "-r --readings FILE", after as "--after N" }
 Run is cli.Cli { readings as "-r --readings FILE" }
 
 // Nothing is saved unless the plan has approved a checkpoint.
@@ -92,6 +100,32 @@ fn run(code: cli.File, options: Run) -> u8 {
   0
 }
 
+fn rehearse(
+  old_code: cli.File,
+  new_code: cli.File,
+  update_file: cli.File,
+  options: Rehearse,
+) -> u8 {
+  (outgoing, incoming) = (load_version(old_code), load_version(new_code))
+  text = io.read_text(update_file.path())
+  pending = update.parse(text, outgoing, incoming) catch e { fail in_file(update_file, e) }
+  var has_switched = false
+  with_readings(options.readings, (edit readings) => {
+    io.with_stdout(add => {
+      has_switched = machine.rehearse(
+        outgoing,
+        incoming,
+        pending,
+        options.after,
+        edit readings,
+        line => add(line),
+      )
+    })
+  })
+
+  if has_switched { 0 } else { complain(1, "the old version ended before it could switch") }
+}
+
 fn complain(exit_code: u8, message: Str) -> u8 {
   io.report(exit_code, "switchover: {system.unquoted_line(message)}")
 }
@@ -99,6 +133,7 @@ fn complain(exit_code: u8, message: Str) -> u8 {
 fn perform(command: Command) -> u8 {
   match command {
     :plan(old_code, new_code, options) => plan_update(old_code, new_code, options)
+    :rehearse(old_code, new_code, file, options) => rehearse(old_code, new_code, file, options)
     :run(code, options) => run(code, options)
   }
 }

@@ -193,3 +193,34 @@ test "the update doesn't replace either version" with scenarios {
     expect read_file("v1") == tracker_1 and read_file("v2") == tracker_2
   })
 }
+
+test "a rehearsal switches at the first usable checkpoint, and keeps its count" with scenarios {
+  with_tool(() => {
+    _ = run_command("plan v1 v2 -o update")
+    before = "motor 15.5\npasses 1\nmotor 15.5\npasses 2\n"
+
+    // The sixth checkpoint to be passed is `computed`, which can't be used.
+    output = run_command("rehearse v1 v2 update -r night --after 5").stdout
+    expect output.starts_with("{before}; switched at top in 4 steps\nmotor 16.306")
+    expect output.lines().size == 9 and output.ends_with("passes 4\n")
+
+    // The error was 1, so the drive is 0.25 * 2 for the wind, 0.75 * 1 and the rate.
+    expect run_command("rehearse v1 v2 update -r night --after 7").stdout
+      .starts_with("{before}; switched at measured in 5 steps\nmotor 16.291\npasses 3\n")
+
+    late = run_command("rehearse v1 v2 update -r night --after 99")
+    expect late.exit_code == 1 and late.stdout == run_command("run v1 -r night").stdout
+  })
+}
+
+test "an update is refused for any other versions, before anything runs" with scenarios {
+  with_tool(() => {
+    _ = run_command("plan v1 v2 -o update")
+    expect run_command("rehearse v3 v2 update -r night")
+      == refused("update: line 2: the update was planned for a different old version")
+    expect run_command("rehearse v1 v3 update -r night")
+      == refused("update: line 3: the update was planned for a different new version")
+    expect run_command("rehearse v1 v2 night")
+      == refused("night: line 3: this isn't an update, or it's damaged")
+  })
+}

@@ -8,10 +8,15 @@
 //     s8 = s1
 //     s1 = mul_float s4, 0.75
 //   end SHA-256 of all the lines above
-import ./bytecode { Operand }
+import ./bytecode { Expression, Operand, Slot }
 import ./conversion { Step }
+import ./lines { BadLine, Mistake }
+import ./ops { Op }
 import ./plan { Verdict }
 import ./version { Version }
+
+// An update that has been read, and that's for the versions it was read with.
+pub type Update { pub readonly slots: Slot, pub readonly conversions: Map<Text, List<Step>> }
 
 pub fn write(verdicts: [Verdict], outgoing: Version, incoming: Version) -> Text {
   var slots = frame_size(outgoing, incoming)
@@ -58,4 +63,83 @@ fn write_operand(edit out: Text, operand: Operand) {
     :slot(slot) => out.add("s{slot}")
     :literal(value) => out.add(value.literal())
   }
+}
+
+// The checksum shows up damage, but anyone can work it out. So this also checks that the steps stay
+// inside the frame.
+pub fn parse(text: Str, outgoing: Version, incoming: Version) -> Update fails BadLine {
+  var update = Update { slots: 0, conversions: Map() }, lines_seen = 0
+  lines.each_line(without_checksum(text), (_, words) => {
+    lines_seen += 1
+    match (lines_seen, words) {
+      (1, ["switchover", "1"]) => {}
+      (2, ["old", digest]) => check_digest(digest, outgoing, "old")
+      (3, ["new", digest]) => check_digest(digest, incoming, "new")
+      (4, ["slots", count]) =>
+        update.slots = parse_size(count, frame_size(outgoing, incoming), text)
+      (_, ["at", name]) if lines_seen > 4 => update.begin(name, outgoing, incoming)
+      (_, [slot, "=", _, ..]) if lines_seen > 5 => update.add_step(slot, words[2..])
+      else => fail Mistake { message: "this doesn't belong in an update" }
+    }
+  })
+
+  if update.conversions.is_empty() {
+    fail BadLine { line: text.lines().size, message: "the update has no checkpoint" }
+  }
+
+  update
+}
+
+fn without_checksum(text: Str) -> Str fails BadLine {
+  body = text[..(text.trim_suffix("\n").find_last('\n') else -1) + 1]
+  if text[body.size..] != "end {version.digest(body)}\n" {
+    fail BadLine { line: body.count("\n") + 1, message: "this isn't an update, or it's damaged" }
+  }
+
+  body
+}
+
+fn check_digest(digest: Str, given: Version, age: Str) {
+  if digest != given.digest {
+    fail Mistake { message: "the update was planned for a different {age} version" }
+  }
+}
+
+// A step adds at most one spare slot, so a short file can't ask for a huge frame.
+fn parse_size(word: Str, least: Int, whole_file: Str) -> Slot {
+  if word.to_int() is some(size) and least <= size <= least + whole_file.size { return Slot(size) }
+  fail Mistake { message: "the frame can't have {word} slots" }
+}
+
+fn Update.begin(edit self, checkpoint: Str, outgoing: Version, incoming: Version) {
+  is_shared =
+    outgoing.routine.checkpoints.has(checkpoint) and incoming.routine.checkpoints.has(checkpoint)
+  if not is_shared or @conversions.has(checkpoint) {
+    fail Mistake { message: "checkpoint `{checkpoint}` is unknown, or comes twice" }
+  }
+
+  @conversions[checkpoint] = []
+}
+
+fn Update.add_step(edit self, slot: Str, words: [Str]) {
+  step = Step { slot: @parse_slot(slot), expression: @parse_expression(words) }
+  @conversions.value_at(@conversions.size - 1).push(step)
+}
+
+fn Update.parse_expression(self, words: [Str]) -> Expression {
+  if words is [word] { return :just(@parse_operand(word)) }
+  if Op.from_name(words[0]) is some(op) and op.arity == words.size - 1 {
+    return :apply(op, @parse_operand(words[1]), @parse_operand(words[op.arity]))
+  }
+
+  fail Mistake { message: "`{words.join(" ")}` isn't an operation" }
+}
+
+fn Update.parse_operand(self, word: Str) -> Operand {
+  if ops.parse_literal(word) is some(value) { :literal(value) } else { :slot(@parse_slot(word)) }
+}
+
+fn Update.parse_slot(self, word: Str) -> Slot {
+  if word.strip_prefix("s")?.parse_digits(10) is some(slot) and slot < @slots { return Slot(slot) }
+  fail Mistake { message: "`{word}` isn't a slot of the frame" }
 }

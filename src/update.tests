@@ -1,0 +1,58 @@
+const old_code = "int n\nfloat x\nn = read a\nx = read b\ncheckpoint p\nkeep n\nkeep x"
+const new_code = """
+  float x, root, zero
+  int n
+  n = read a
+  x = read b
+  root = sqrt x
+  zero = mul 0.0, -1.0
+  n = sub -3, n
+  checkpoint p
+  keep n
+  keep x
+  keep root
+  keep zero
+  """
+
+fn planned() -> Text {
+  (outgoing, incoming) = (version.load(old_code), version.load(new_code))
+  write(plan.plan(outgoing, incoming), outgoing, incoming)
+}
+
+fn read_back(text: Str) -> Update { parse(text, version.load(old_code), version.load(new_code)) }
+
+test "an update reads back as the steps that were planned" {
+  verdicts = plan.plan(version.load(old_code), version.load(new_code))
+  :approved(made, _) = verdicts[0].outcome else panic("it's approved")
+  expect made.steps.size == 4 and read_back(planned()).conversions["p"] == made.steps
+}
+
+test "an update with any byte changed, or cut short anywhere, is refused" {
+  text = planned()
+  for at in 0..text.size {
+    expect read_back(text[..at]) fails BadLine { .. }
+    changed = if text[at] == '1' { "2" } else { "1" }
+    expect read_back("{text[..at]}{changed}{text[at + 1..]}") fails BadLine { .. }
+  }
+}
+
+// Puts these lines after a true header, and gives them a true checksum.
+fn forged(rest: Str) -> Text {
+  body = "switchover 1\nold {version.digest(old_code)}\nnew {version.digest(new_code)}\n{rest}\n"
+  _ = read_back("{body}end {version.digest(body)}\n") catch e { return e.message }
+  "accepted"
+}
+
+test "a true checksum doesn't excuse impossible contents" {
+  expect forged("slots 4\nat p\ns3 = s0") == "accepted"
+  expect forged("slots 4\nat p\ns4 = s0") == "`s4` isn't a slot of the frame"
+  expect forged("slots 4\nat p\ns0 = add_int s0, s4") == "`s4` isn't a slot of the frame"
+  expect forged("slots 4\nat p\ns0 = add_int s0") == "`add_int s0` isn't an operation"
+  expect forged("slots 3\nat p") == "the frame can't have 3 slots"
+  expect forged("slots 4000000000\nat p") == "the frame can't have 4000000000 slots"
+  expect forged("slots 4\nat q") == "checkpoint `q` is unknown, or comes twice"
+  expect forged("slots 4\nat p\nat p") == "checkpoint `p` is unknown, or comes twice"
+  expect forged("slots 4\ns0 = s1") == "this doesn't belong in an update"
+  expect forged("at p") == "this doesn't belong in an update"
+  expect forged("slots 4") == "the update has no checkpoint"
+}
