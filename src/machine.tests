@@ -1,0 +1,197 @@
+// These tests plan updates for random routines, and judge them only by running the code.
+import random { Rng }
+import ./plan
+import ./samples
+
+// Goes through the file, as a real update would. Returns none if no checkpoint can be used.
+fn update_between(outgoing: Version, incoming: Version) -> Update? {
+  verdicts = plan.plan(outgoing, incoming)
+  if not verdicts.any(verdict => verdict.outcome is :approved(_, _)) { return none }
+  update.parse(update.write(verdicts, outgoing, incoming), outgoing, incoming)
+}
+
+// Declares the same variables in another order, so that they have other slots.
+fn reordered(edit rng: Rng, listing: Str) -> Text {
+  var declarations = List<Text>(), code = List<Text>()
+  for line in listing.lines() {
+    (first, rest) = line.cut(' ')
+    if Type.from_name(first) is not none and rest is some(names) {
+      for name in names.split_text(", ") {
+        if not name.starts_with("unused") { declarations.push("{first} {name}") }
+      }
+    } else {
+      code.push(line)
+    }
+  }
+
+  rng.shuffle(edit declarations)
+  (declarations + code).join("\n")
+}
+
+// Moves some calculations from just after a checkpoint to just before it, by way of a new variable.
+fn hoisted(edit rng: Rng, listing: Str) -> Text {
+  var code: List<Text> = ["int early"]
+  for line in listing.lines() {
+    (target, value) = line.cut_text(" = ")
+    last = code.size - 1
+    is_movable = target.starts_with("v") and code[last].starts_with("checkpoint")
+    if is_movable
+        and value is some(formula)
+        and not formula.starts_with("read")
+        and rng.chance(0.7) {
+      code.insert(last, "early = {formula}")
+      code.push("{target} = early")
+    } else {
+      code.push(line)
+    }
+  }
+
+  code.join("\n")
+}
+
+// Runs past 60 checkpoints, switching to the next version in the ring at every chance. Returns what
+// was written, and how many chances were refused.
+fn run_ring(ring: [Version], dials: Str) -> (Text, Int) {
+  updates = List.filled_by(ring.size, n => update_between(ring[n], ring[(n + 1) % ring.size]))
+  var running = start(ring[0]), readings = parse_readings(dials), output = "", at = 0, refused = 0
+  for _ in 0..60 {
+    checkpoint = running.advance(
+      ring[at].routine,
+      edit readings,
+      (to, value) => output.add(output_line(to, value)),
+    ) else break
+    next = (at + 1) % ring.size
+    if updates[at] is some(pending)
+        and running.switch(checkpoint, pending, ring[next].routine) is not none {
+      at = next
+    } else {
+      refused += 1
+    }
+  }
+
+  (output, refused)
+}
+
+fn run_alone(listing: Str, dials: Str) -> Text {
+  loaded = version.load(listing)
+  var running = start(loaded), readings = parse_readings(dials), output = ""
+  for _ in 0..60 {
+    _ = running.advance(
+      loaded.routine,
+      edit readings,
+      (to, value) => output.add(output_line(to, value)),
+    ) else break
+  }
+
+  output
+}
+
+test "a new frame layout is approved everywhere, and switching changes no output" (seed: u32) {
+  var rng = random.new(seed)
+  listing = samples.with_checkpoint_at_each_label(samples.tangle(edit rng, 20))
+  dials = samples.dials(edit rng)
+  ring = List.filled_by(3, _ => version.load(reordered(edit rng, listing)))
+  expect run_ring(ring, dials) == (run_alone(listing, dials), 0)
+}
+
+test "switching again and again among versions that do the same changes no output" (seed: u32) {
+  var rng = random.new(seed)
+  listing = samples.with_checkpoint_at_each_label(samples.tangle(edit rng, 20))
+  dials = samples.dials(edit rng)
+  ring = List.filled_by(3, _ => {
+    moved = hoisted(edit rng, listing)
+    version.load(reordered(edit rng, moved))
+  })
+
+  expect run_ring(ring, dials).0 == run_alone(listing, dials)
+}
+
+fn any_operand(edit rng: Rng) -> Text {
+  match rng.below(8) {
+    0 => "{rng.below(4)}"
+    1 => "clock"
+    else => "v{rng.below(4)}"
+  }
+}
+
+// Returns a line for position `at` of a loop's body. It only jumps forward, and doesn't set
+// `clock`.
+fn any_statement(edit rng: Rng, at: Int, size: Int) -> Text {
+  (a, b, to) = (any_operand(edit rng), any_operand(edit rng), "v{rng.below(4)}")
+  match rng.below(10) {
+    0..=1 => "c = lt {a}, {b}\nbranch c, l{at + 1 + rng.below(min(4, size - at))}"
+    2 => "{to} = read in{rng.below(2)}"
+    3 => "{to} = {a}"
+    4 => "write out, {a}"
+    5 => "{to} = add {a}, {b}"
+    6 => "{to} = mul {a}, {b}"
+    7 => "{to} = sub {a}, {b}"
+    else => "keep {to}"
+  }
+}
+
+// A loop whose only running value is `clock`, with a checkpoint before each statement.
+fn loop_around(statements: [Text]) -> Version {
+  var text = "int clock, v0, v1, v2, v3\nbool c\nclock = 0\ntop:\nclock = add clock, 1\n"
+  text.add("v0 = read in0\nv1 = read in1\nv2 = 2\nv3 = clock\n")
+  for at, statement in statements { text.add("l{at}:\ncheckpoint p{at}\n{statement}\n") }
+  text.add("l{statements.size}:\nwrite out, v0\nwrite out, v1\ncheckpoint end\njump top")
+  version.load(text)
+}
+
+// Runs one pass, and returns the machine as it was at each checkpoint.
+fn run_pass(edit running: Machine, loaded: Version, dials: Str) -> Map<Text, Machine> {
+  var readings = parse_readings(dials), seen = Map<Text, Machine>()
+  while not seen.has("end") {
+    name = running.advance(loaded.routine, edit readings, (_, _) => {}) else panic("it never stops")
+    seen[name] = running
+  }
+
+  seen
+}
+
+// Returns how many times it compared the frames.
+fn check_random_fix(seed: Int) -> Int {
+  var rng = random.new(seed), compared = 0
+  size = 10
+  var statements = List.filled_by(size, at => any_statement(edit rng, at, size))
+  outgoing = loop_around(statements)
+  for _ in 0..1 + rng.below(2) {
+    at = rng.below(size)
+    statements[at] = any_statement(edit rng, at, size)
+  }
+
+  incoming = loop_around(statements)
+  verdicts = plan.plan(outgoing, incoming)
+  pending = update_between(outgoing, incoming) else return 0
+  var old_run = start(outgoing), new_run = start(incoming)
+  for _ in 0..3 {
+    dials = [0, 1].map(n => "in{n}{" {rng.between(-5, 5)}".repeat(size + 1)}").join("\n")
+    old_states = run_pass(edit old_run, outgoing, dials)
+    new_states = run_pass(edit new_run, incoming, dials)
+    for verdict in verdicts {
+      :approved(_, supplies) = verdict.outcome else continue
+      var switched = copy old_states.get(verdict.checkpoint) else continue
+      expected = new_states.get(verdict.checkpoint) else continue
+      expect switched.switch(verdict.checkpoint, pending, incoming.routine) is not none
+      expect switched.address == expected.address
+      for supply in supplies {
+        expect switched.frame[supply.slot] == expected.frame[supply.slot]
+      }
+
+      compared += 1
+    }
+  }
+
+  compared
+}
+
+test "after a fix, the frame is what the new code would have had if it had run all along" (
+  seed: u32,
+) {
+  _ = check_random_fix(seed)
+}
+
+test "those random fixes leave many checkpoints to compare" {
+  expect List.filled_by(50, seed => check_random_fix(seed)).sum() > 500
+}
