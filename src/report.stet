@@ -22,7 +22,9 @@ pub fn report(verdicts: [Verdict], incoming: Routine) -> Text {
   }
 
   approved = verdicts.count(verdict => verdict.outcome is :approved(_, _))
-  out.add("{approved} of {Int(verdicts.size).with_noun("checkpoint")} can be used.\n")
+  out.add(
+    "{Int(approved).with_commas()} of {Int(verdicts.size).with_noun("checkpoint")} can be used.\n"
+  )
   out
 }
 

@@ -1,0 +1,56 @@
+#!/bin/sh
+# Plans updates for large routines of awkward shapes, and prints how long each takes.
+set -eu
+
+# Prints version $2 (1 or 2) of a routine whose code is the awk program $1.
+generate() { awk -v version="$2" "BEGIN { $1 }"; }
+
+# Plans the switch between two versions, and checks the report's last line.
+check() {
+  generate "$3" 1 > old
+  generate "$3" 2 > new
+  start=$(date +%s%N)
+  "$PROGRAM" plan old new -o update > report 2> errors || [ $? = 1 ]
+  echo "$1: $(wc -l < new) lines in $(( ($(date +%s%N) - start) / 1000000 )) ms"
+  [ "$(tail -n 1 report)" = "$2" ] || { echo "$1: $(tail -n 1 report)"; exit 1; }
+}
+
+# The new version does the same with its frame reversed, so every value moves at every checkpoint.
+check 'a long loop' '1,000 of 1,000 checkpoints can be used.' '
+  for (i = 0; i < 1000; i++) print "int v" (version == 1 ? i : 999 - i)
+  print "bool c"
+  for (i = 0; i < 1000; i++) print "v" i " = " i
+  print "top:\nv0 = read dial"
+  for (i = 0; i < 200000; i++) {
+    a = "v" (i * 7 % 1000); b = "v" (i * 13 % 999)
+    if (i % 200 == 0) print "checkpoint p" i "\nwrite out, " a
+    print a " = add " a ", " b "\nc = lt " a ", " b "\nbranch c, l" i "\n" b " = mul " b ", 3\nl" i ":"
+  }
+  print "jump top"'
+echo 'dial 1 2' > readings
+"$PROGRAM" run old -r readings > expected
+"$PROGRAM" rehearse old new update -r readings --after 700 > switched
+grep -q '^; switched at p140000 ' switched
+grep -v '^;' switched | cmp - expected
+
+check 'a huge frame' '10,000 of 10,000 checkpoints can be used.' '
+  for (i = 0; i <= 100000; i++) print "int v" (version == 1 ? i : 100000 - i)
+  print "v0 = read dial"
+  for (i = 1; i <= 100000; i++) print "v" i " = mul v" i - 1 ", 3" (i % 10 ? "" : "\ncheckpoint p" i)
+  print "write out, v100000"'
+
+check 'a deep formula' '1 of 1 checkpoint can be used.' '
+  print "int x, y\nx = read dial\ny = add x, " version
+  for (i = 0; i < 500000; i++) print "y = mul y, x"
+  print "checkpoint p\nkeep x\nwrite out, y"'
+
+check 'many ways to one label' '1 of 1 checkpoint can be used.' '
+  print "int x, y\nbool c\nx = read dial"
+  for (i = 0; i < 100000; i++) print "y = " i "\nc = eq x, " i "\nbranch c, out"
+  print "out:\ncheckpoint p\nwrite out, y"'
+
+check 'nested loops' '1 of 1 checkpoint can be used.' '
+  print "int x\nbool c\nx = 0"
+  for (i = 0; i < 2000; i++) print "l" i ":"
+  print "checkpoint p\nx = add x, " version
+  for (i = 1999; i >= 0; i--) print "c = lt x, " i "\nbranch c, l" i'
