@@ -45,3 +45,38 @@ pub fn with_checkpoint_at_each_label(listing: Str) -> Text {
 pub fn dials(edit rng: Rng) -> Text {
   "dial {List.filled_by(100, _ => "{rng.between(-9, 9)}").join(" ")}"
 }
+
+// Returns a loop of arithmetic, with many checkpoints and few branches, so that its formulas are
+// deep.
+pub fn looping(edit rng: Rng, size: Int) -> Text {
+  var text = "int v0, v1, v2, v3, v4\n"
+  for n in 0..5 { text.add("v{n} = read dial\n") }
+  text.add("top:\n")
+  for n in 0..size {
+    (a, b, to) = ("v{rng.below(5)}", "v{rng.below(5)}", "v{rng.below(5)}")
+    text.add(match rng.below(10) {
+      0..=2 => "checkpoint p{n}\n"
+      3 => "{to} = read dial\n"
+      4..=5 => "{to} = add {to}, 1\n"
+      6..=7 => "{to} = sub {a}, {b}\n"
+      8 => "{to} = {a}\n"
+      else => "write out, {a}\n"
+    })
+  }
+
+  text + "jump top"
+}
+
+// Changes or drops a few of the additions and subtractions.
+pub fn with_a_fix(edit rng: Rng, listing: Str) -> Text {
+  changed = listing.lines().map(line => {
+    match rng.below(8) {
+      0 => line.replace(", 1", ", 2")
+      1 => line.replace("sub", "mul")
+      2 if line.contains("add") => ""
+      else => "{line}"
+    }
+  })
+
+  changed.join("\n")
+}

@@ -4,6 +4,7 @@
 // conversion will have left them out.
 import ./bytecode { Slot }
 import ./marks { Marks }
+import ./memo { Memo }
 import ./numbering { Held }
 import ./recipe { Formula, Goal, Recipe, Source }
 import ./terms { TermId, Terms }
@@ -17,16 +18,23 @@ pub data Need { slot: Slot, term: TermId, is_running: Bool, namesake: Held? }
 // and that the old frame doesn't hold.
 pub data Finding { term: TermId, lost: TermId? = none }
 
+// A running value of the new version, and the old one that takes its place.
+data Carry { new_term: TermId, old_term: TermId }
+
+// Findings last from one checkpoint to the next, until something that they depend on changes.
+// Otherwise a deep formula would be followed down again at each of them.
 pub type Finder {
-  by_slot: Marks<TermId> = marks.new(),
-  holders: Marks<Slot> = marks.new(),
-  findings: Marks<Finding> = marks.new(),
-  formulas: Marks<u32> = marks.new(),
+  findings: Memo<Finding> = memo.new(),
+  last_restated: Marks<TermId> = marks.new(),  // for each formula that has been linked
   waiting: List<TermId> = [],
 
-  // No term below this one can depend on a running value that the versions have updated
-  // differently.
-  first_diverged: TermId = 0,
+  // The rest is about the latest checkpoint.
+  available: List<Held> = [],
+  by_slot: Marks<TermId> = marks.new(),
+  holders: Marks<Slot> = marks.new(),
+  carries: List<Carry> = [],
+  carried: Marks<TermId> = marks.new(),
+  formulas: Marks<u32> = marks.new(),
 }
 
 pub fn Finder.new() -> Finder { Finder {} }
@@ -46,22 +54,51 @@ pub fn Finder.find(
   available: [Held],
   edit table: Terms,
 ) -> List<Finding> {
+  @set_available(available)
+  @set_carries(needs.filter_map(need => Carry {
+    new_term: need.term,
+    old_term: try need.carried_from(table),
+  }))
+
+  // Nothing below this term can depend on a running value that the versions update differently.
+  var first_diverged = TermId.max_value()
+  for carry in @carries {
+    if carry.new_term != carry.old_term { first_diverged = min(first_diverged, carry.new_term) }
+  }
+
+  needs.map(need => {
+    is_plain_copy = need.term < first_diverged and @is_held(need.term)
+    if is_plain_copy { Finding { term: need.term } } else { @resolve(need.term, edit table) }
+  })
+}
+
+fn Finder.set_available(edit self, available: [Held]) {
+  for held in available {
+    if not @is_held(held.term) { @findings.forget(held.term) }
+  }
+
   @by_slot.clear()
   @holders.clear()
-  @findings.clear()
   for held in available {
     @by_slot.put(held.slot, held.term)
     @holders.put(held.term, held.slot)
   }
 
-  @first_diverged = TermId.max_value()
-  for need in needs {
-    old_term = need.carried_from(table) else continue
-    @findings.put(need.term, Finding { term: old_term })
-    if old_term != need.term { @first_diverged = min(@first_diverged, need.term) }
+  for held in replace(edit @available, copy available) {
+    if not @is_held(held.term) { @findings.forget(held.term) }
+  }
+}
+
+fn Finder.set_carries(edit self, take carries: List<Carry>) {
+  for carry in carries {
+    if @carried.get(carry.new_term) != carry.old_term { @findings.forget(carry.new_term) }
   }
 
-  needs.map(need => @resolve(need.term, edit table))
+  @carried.clear()
+  for carry in carries { @carried.put(carry.new_term, carry.old_term) }
+  for carry in replace(edit @carries, carries) {
+    if @carried.get(carry.new_term) is none { @findings.forget(carry.new_term) }
+  }
 }
 
 // A formula can be as deep as the routine is long, so this keeps its own stack.
@@ -80,20 +117,34 @@ fn Finder.resolve(edit self, root: TermId, edit table: Terms) -> Finding {
 
 // Returns none if an operand has to be resolved first, and has been put on the stack.
 fn Finder.decide(edit self, id: TermId, edit table: Terms) -> Finding? {
+  if @carried.get(id) is some(old_term) { return Finding { term: old_term } }
   term = table.at(id)
   if term.form is :constant(_) { return Finding { term: id } }
   :apply(op, a, b) = term.form
     else return Finding { term: id, lost: if @is_held(id) { none } else { id } }
 
-  // Past `first_diverged`, a formula is followed down even if the old frame has its result, so that
-  // it agrees with the running values that are carried on beside it.
-  if id < @first_diverged and @is_held(id) { return Finding { term: id } }
+  // A formula is followed down even if the old frame has its result, so that it agrees with the
+  // running values that are carried on beside it.
   (first, second) = (try @finding_or_wait(a), try @finding_or_wait(b))
   is_unchanged = first.term == a and second.term == b
   restated = if is_unchanged { id } else { table.apply(op, first.term, second.term, term.owner) }
+  @link(id, a, b, restated)
+
   lost = first.lost else second.lost
   if lost is none or @is_held(restated) { return Finding { term: restated } }
   if @is_held(id) { Finding { term: id } } else { Finding { term: restated, lost } }
+}
+
+// A formula's finding depends on its operands', and on whether its restated term is held.
+fn Finder.link(edit self, id: TermId, a: TermId, b: TermId, restated: TermId) {
+  before = @last_restated.get(id)
+  if before is none {
+    @findings.link(id, depends_on: a)
+    @findings.link(id, depends_on: b)
+  }
+
+  if before != restated and restated != id { @findings.link(id, depends_on: restated) }
+  @last_restated.put(id, restated)
 }
 
 fn Finder.is_held(self, id: TermId) -> Bool { @holders.get(id) is not none }

@@ -44,6 +44,16 @@ check 'a deep formula' '1 of 1 checkpoint can be used.' '
   for (i = 0; i < 500000; i++) print "y = mul y, x"
   print "checkpoint p\nkeep x\nwrite out, y"'
 
+check 'a lost formula' '0 of 10,000 checkpoints can be used.' '
+  print "int y\ny = read dial\ny = add y, " version
+  for (i = 0; i < 200000; i++) print "y = mul y, 3" (i % 20 ? "" : "\ncheckpoint p" i)
+  print "write out, y"'
+
+check 'a formula of a changed counter' '10,000 of 10,000 checkpoints can be used.' '
+  print "int n, y\nn = 0\ntop:\nn = add n, " version "\ny = mul n, 3"
+  for (i = 0; i < 200000; i++) print "y = mul y, 3" (i % 20 ? "" : "\ncheckpoint p" i)
+  print "write out, y\njump top"'
+
 check 'many ways to one label' '1 of 1 checkpoint can be used.' '
   print "int x, y\nbool c\nx = read dial"
   for (i = 0; i < 100000; i++) print "y = " i "\nc = eq x, " i "\nbranch c, out"
