@@ -95,8 +95,17 @@ pub fn Machine.finish<E>(
   edit readings: Readings,
   print: fn(Str) fails E,
 ) {
-  while @advance(routine, edit readings, (to, value) => print(output_line(to, value)))
-    is not none {}
+  loop {
+    _ = @advance(routine, edit readings, (to, value) => print(output_line(to, value))) else break
+  }
+
+  if @ending(routine) is some(note) { print(note) }
+}
+
+// Says why a routine has ended, unless it came to a stop.
+fn Machine.ending(self, routine: Routine) -> Text? {
+  :input(_, channel) = routine.code[@address] else return none
+  "; line {routine.lines[@address]}: no more readings of {routine.channels.key_at(channel)}\n"
 }
 
 // Runs the old version past `delay` checkpoints, and switches at the next one that the update has.
@@ -110,11 +119,12 @@ pub fn rehearse<E>(
   print: fn(Str) fails E,
 ) -> Bool {
   var running = start(outgoing), passed = 0
-  while running.advance(
-    outgoing.routine,
-    edit readings,
-    (to, value) => print(output_line(to, value)),
-  ) is some(checkpoint) {
+  loop {
+    checkpoint = running.advance(
+      outgoing.routine,
+      edit readings,
+      (to, value) => print(output_line(to, value)),
+    ) else break
     passed += 1
     if passed > delay and running.switch(checkpoint, pending, incoming.routine) is some(steps) {
       print("; switched at {checkpoint} in {Int(steps).with_noun("step")}\n")
@@ -123,6 +133,7 @@ pub fn rehearse<E>(
     }
   }
 
+  if running.ending(outgoing.routine) is some(note) { print(note) }
   false
 }
 

@@ -22,8 +22,10 @@ fn refused(message: Str) -> CommandResult {
 test "run prints what a routine writes, until its readings run out" with scenarios {
   with_tool(() => {
     passes = [1, 2, 3, 4].map(n => "motor 15.5\npasses {n}\n").join("")
-    expect run_command("run v1 -r night") == CommandResult { stdout: passes }
-    expect run_command("run v1") == CommandResult {}
+    expect run_command("run v1 -r night")
+      == CommandResult { stdout: "{passes}; line 12: no more readings of encoder\n" }
+    expect run_command("run v1")
+      == CommandResult { stdout: "; line 5: no more readings of catalog\n" }
   })
 }
 
@@ -55,6 +57,12 @@ test "a file that's missing or wrong is named" with scenarios {
     write_file("x", "\ncatalog 7")
     expect run_command("run x") == refused("x: line 2: `catalog 7` isn't an instruction")
     expect run_command("run v1 -r x") == refused("x: line 2: `catalog` is read as float, but has 7")
+    write_file("x", "catalog 1000.0\nencoder 1006.5 7")
+    expect run_command("run v1 -r x") == CommandResult {
+      ..refused("x: line 2: `encoder` is read as float, but has 7"),
+      stdout: "motor 15.5\npasses 1\n",
+    }
+
     write_file("x", "catalog far")
     expect run_command("run v1 -r x") == refused("x: line 1: `far` isn't a literal")
   })
@@ -202,7 +210,8 @@ test "a rehearsal switches at the first usable checkpoint, and keeps its count" 
     // The sixth checkpoint to be passed is `computed`, which can't be used.
     output = run_command("rehearse v1 v2 update -r night --after 5").stdout
     expect output.starts_with("{before}; switched at top in 4 steps\nmotor 16.306")
-    expect output.lines().size == 9 and output.ends_with("passes 4\n")
+    expect output.lines().size == 10
+      and output.ends_with("passes 4\n; line 12: no more readings of encoder\n")
 
     // The error was 1, so the drive is 0.25 * 2 for the wind, 0.75 * 1 and the rate.
     expect run_command("rehearse v1 v2 update -r night --after 7").stdout

@@ -29,8 +29,6 @@ pub type Terms { ids: Map<Term, TermId> = Map(), names: Set<Text> = Set() }
 
 pub fn Terms.new() -> Terms { Terms {} }
 
-pub fn Terms.size(self) -> Size { @ids.size }
-
 pub fn Terms.at(self, id: TermId) -> Term { @ids.key_at(id) }
 
 pub fn Terms.add(edit self, term: Term) -> TermId { @ids.get_or_insert(term, TermId(@ids.size)) }

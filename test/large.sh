@@ -31,7 +31,7 @@ echo 'dial 1 2' > readings
 "$PROGRAM" run old -r readings > expected
 "$PROGRAM" rehearse old new update -r readings --after 700 > switched
 grep -q '^; switched at p140000 ' switched
-grep -v '^;' switched | cmp - expected
+grep -v '^; switched' switched | cmp - expected
 
 check 'a huge frame' '10,000 of 10,000 checkpoints can be used.' '
   for (i = 0; i <= 100000; i++) print "int v" (version == 1 ? i : 100000 - i)
