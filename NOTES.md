@@ -11,3 +11,15 @@
 4. My fix takes effect: apart from running values, nothing that the new code works out differently is carried over.
 5. The telescope keeps its target: switching to code that does the same thing changes nothing that it writes, even after an earlier switch.
 6. An update is never applied if it's damaged, or to any versions but the two that it was planned for.
+
+## Other rules
+- A checkpoint's name is its author's word that both versions are at the same point in their work. The planner doesn't notice if a `write` has moved across one, or that the running routine has passed one for the last time.
+- A variable that a loop sets on only some passes, or after its use, is a running value, even if it's set to a constant. It keeps its old value until the new code next sets it. So does one that an earlier loop left behind.
+- Two readings are the same if they read the same channel into the same variable, and are the nth of as many such instructions in both versions.
+- A value that a branch chose is copied only if the conditions and the choices are unchanged. How many times a loop has gone round isn't compared.
+- No operation can fail. Ints wrap at 64 bits, an int divided by 0 is 0, and its remainder is itself. `to_int` rounds toward 0, stops at an int's limits and gives 0 for a NaN. `min` and `max` ignore a NaN.
+- A conversion may need more slots than either frame has. The update says how many.
+- An update names its two listings by the SHA-256 of their whole text, so even a changed comment calls for a new plan. Its checksum catches damage, and isn't a signature.
+- When there's no update, a file that's already at the output path is left as it is. The output can't be one of the two listings.
+- Code that can't be reached is checked for its types, but may read a variable that isn't set.
+- A run ends, with exit code 0, at the first read of a channel that has no readings left. A reading of the wrong type is an error.
