@@ -9,11 +9,11 @@
 2. A conversion never overwrites an old value before its last use.
 3. If no checkpoint qualifies, no update is produced.
 4. My fix takes effect: apart from running values, nothing that the new code works out differently is carried over.
-5. The telescope keeps its target: switching to code that does the same thing changes nothing that it writes, even after an earlier switch.
+5. The telescope keeps its target: switching to code that does the same thing between its checkpoints changes nothing that it writes, even after an earlier switch.
 6. An update is never applied if it's damaged, or to any versions but the two that it was planned for.
 
 ## Other rules
-- A checkpoint's name is its author's word that both versions are at the same point in their work. The planner doesn't notice if a `write` has moved across one, or that the running routine has passed one for the last time.
+- A checkpoint's name is its author's word that both versions are at the same point in their work. It's refused if one version updates a running value more often before it, and less often after it. The planner doesn't notice other moves across one, such as of a `write` or of two updates that trade places, or that the running routine has passed it for the last time.
 - A variable that a loop sets on only some passes, or after its use, is a running value, even if it's set to a constant. It keeps its old value until the new code next sets it. So does one that an earlier loop left behind.
 - Two readings are the same if they read the same channel into the same variable, and are the nth of as many such instructions in both versions.
 - A value that a branch chose is copied only if the conditions and the choices are unchanged. How many times a loop has gone round isn't compared.

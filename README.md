@@ -59,7 +59,7 @@ Each line of a readings file has a channel's name and the values that it gives, 
 ## Where values come from
 The new code needs the variables that it may read before setting them. Only the old variables that are live in the same sense can supply them. Each is:
 
-- **carried on,** if it's a running value: one that came from an earlier pass of a loop, and has since been updated only in place, as by `target = add target, step`. It's taken from the old variable of the same name and type, so rename it if you change its meaning or its unit.
+- **carried on,** if it's a running value: one that came from an earlier pass of a loop, and has since been updated only in place, as by `target = add target, step`. It's taken from the old variable of the same name and type, so rename it if you change its meaning or its unit. A checkpoint is unusable if such an update has moved across it.
 - **copied,** if the old frame has a value that was worked out in the same way, from the same readings and by the same branches.
 - **recalculated** by the new code's own instructions, from constants and the values above. Nothing is read again, and no branch is taken again.
 

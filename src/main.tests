@@ -155,6 +155,16 @@ test "plan explains each kind of refusal, and exits with 1 if that's all there a
   })
 }
 
+test "a checkpoint is refused if the target would move twice in one pass" with scenarios {
+  with_tool(() => {
+    advance = "  target = add target, step\n"
+    write_file("later", tracker_1.replace(advance, "").replace("  jump", "{advance}  jump"))
+    expect run_command("plan v1 later").stdout.contains(
+      "computed: unusable\n  An update of `target` has moved across it, and might be repeated or skipped.\n"
+    )
+  })
+}
+
 test "the update has a conversion for each approved checkpoint, and no others" with scenarios {
   with_tool(() => {
     expect run_command("plan v1 v2 -o update") == CommandResult { stdout: report_for_2 }

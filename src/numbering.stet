@@ -16,6 +16,7 @@ pub data Held { slot: Slot, term: TermId }
 pub data Origin { slot: Slot, line: u32 }
 
 pub data Numbering {
+  update_counts: List<u32>,      // by slot, the instructions that update its running value in place
   names: List<Name>,             // by slot
   snapshots: List<List<Held>?>,  // by checkpoint, in rising slots. It's none if it can't be reached
   origins: Map<TermId, Origin> = Map(),
@@ -23,7 +24,7 @@ pub data Numbering {
 
 // The values that have reached a merge so far. Only a change from one edge to the next is listed,
 // with its edge's number, so a label with many edges costs little.
-data Arrivals { last: TermId, listed: TermId, owner: Name? }
+data Arrivals { last: TermId, listed: TermId, owner: Name?, updates: u32 }
 
 // An instruction that reads a channel into a variable is the nth of `count` that do.
 data Site { nth: u32, count: u32 }
@@ -70,6 +71,7 @@ pub fn number(version: Version, edit table: Terms) -> Numbering {
 fn Walker.new(routine: Routine, block_count: Size, found: [Merge], edit table: Terms) -> Walker {
   Walker {
     numbering: Numbering {
+      update_counts: List.filled(routine.types.size, u32(0)),
       names: routine.variables.map(name => table.name(name)),
       snapshots: List.filled(routine.checkpoints.size, none),
     },
@@ -123,6 +125,7 @@ fn Walker.execute(edit self, block: Block, routine: Routine, edit table: Terms) 
       :assign(slot, :apply(op, first, second)) => {
         (a, b) = (@term_of(first, edit table), @term_of(second, edit table))
         owner = @owner_if_updated(slot, a, table) else @owner_if_updated(slot, b, table)
+        if owner is not none { @numbering.update_counts[slot] += 1 }
         @set(slot, table.apply(op, a, b, owner))
       }
       :input(slot, channel) => {
@@ -164,16 +167,21 @@ fn Walker.arrive(edit self, join: BlockId, edit table: Terms) {
     term = @term_in(slot)
     if @arrivals[at]?.last == term { continue }
     owner = @owner_if_updated(slot, term, table)
-    @arrivals[at] = if @arrivals[at] is some(before) {
-      change = table.pair(table.constant(ops.int(edge)), term)
-      Arrivals {
-        last: term,
-        listed: table.pair(before.listed, change),
-        owner: owner else before.owner,
-      }
-    } else {
-      Arrivals { last: term, listed: term, owner }
+    var arrivals = Arrivals {
+      last: term,
+      listed: term,
+      owner,
+      updates: table.updates_of(term, @numbering.names[slot]),
     }
+
+    if @arrivals[at] is some(before) {
+      change = table.pair(table.constant(ops.int(edge)), term)
+      arrivals.listed = table.pair(before.listed, change)
+      arrivals.owner = owner else before.owner
+      arrivals.updates = max(arrivals.updates, before.updates)
+    }
+
+    @arrivals[at] = arrivals
   }
 }
 
@@ -199,9 +207,10 @@ fn Walker.merge(
       continue
     }
 
-    Arrivals { listed, owner, .. } = @arrivals[at] else panic("a block follows a predecessor")
+    Arrivals { listed, owner, updates, .. } =
+      @arrivals[at] else panic("a block follows a predecessor")
     paths = table.pair(ways_in, listed)
-    term = @fresh(edit table, nth => Term { form: :choice(paths, nth), of, owner })
+    term = @fresh(edit table, nth => Term { form: :choice(paths, nth), of, owner, updates })
     @originate(slot, term, line)
   }
 }

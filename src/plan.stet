@@ -15,6 +15,7 @@ pub data Verdict { checkpoint: Text, outcome: Outcome }
 pub type Outcome =
   | approved(Conversion, List<Supply>)
   | lacking(List<Gap>)
+  | out_of_step(List<Slot>)
   | absent_from(Side)
   | unreachable_in(Side)
 
@@ -69,6 +70,8 @@ fn Planner.judge(edit self, checkpoint: Str) -> Outcome {
   @old_terms.clear()
   for held in available { @old_terms.put(held.slot, held.term) }
   needs = needed.map(held => @need(held))
+  moved = needs.filter_map(need => if @is_out_of_step(need) { need.slot } else { none })
+  if not moved.is_empty() { return :out_of_step(moved) }
 
   var wanted = List<Held>(), gaps = List<Gap>()
   for at, finding in @finder.find(needs, available, edit @table) {
@@ -98,6 +101,17 @@ fn Planner.need(self, held: Held) -> Need {
 
   is_running = @table.at(held.term).owner == @new_values.names[held.slot]
   Need { slot: held.slot, term: held.term, is_running, namesake }
+}
+
+// Returns true if one version updates a running value more often before the checkpoint, and less
+// often after it. An update has then moved across, and a switch might repeat it or skip it.
+fn Planner.is_out_of_step(self, need: Need) -> Bool {
+  namesake = need.namesake else return false
+  if need.carried_from(@table) is none { return false }
+  name = @new_values.names[need.slot]
+  more_before = Int(@table.updates_of(need.term, name)) - @table.updates_of(namesake.term, name)
+  more_in_all = Int(@new_values.update_counts[need.slot]) - @old_values.update_counts[namesake.slot]
+  more_before.sign() * (more_in_all - more_before).sign() < 0
 }
 
 fn Planner.supply(self, need: Need, found: TermId, source: Source) -> Supply {

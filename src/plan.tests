@@ -17,6 +17,7 @@ fn outcome(old_code: Str, new_code: Str) -> Text {
         "{routine.name(gap.slot)} {gap.obstacle}, lost {gap.lost} {routine.name(gap.origin.slot)}"
       })
       .join("; ")
+    :out_of_step(slots) => "{slots.map(slot => routine.name(slot)).join(", ")} out of step"
     :absent_from(side) => "absent_from({side})"
     :unreachable_in(side) => "unreachable_in({side})"
   }
@@ -95,10 +96,27 @@ test "a part that two formulas share is calculated once" {
   ) == "y recalculated, z recalculated in 3"
 }
 
-test "a formula agrees with the running value that's carried over beside it" {
-  code = "int n, twice; n = 0; top:; twice = mul n, 2; n = add n, 1; checkpoint p; write out, twice; jump top"
-  later = code.replace("n = add n, 1; checkpoint p", "checkpoint p; n = add n, 5")
-  expect outcome(code, later) == "n carried, twice recalculated in 1"
+test "a formula agrees with the running value that's carried on beside it" {
+  code = "int n, twice; n = 0; top:; n = add n, 1; twice = mul n, 2; n = add n, 5; checkpoint p; write out, twice; jump top"
+  expect outcome(code, code.replace("n = add n, 5; ", "")) == "n carried, twice recalculated in 1"
+}
+
+test "a running value's update may be added or removed, but not moved across the checkpoint" {
+  moved = counter.replace("n = add n, step; checkpoint p", "checkpoint p; n = add n, step")
+  expect outcome(counter, moved) == "n out of step" and outcome(moved, counter) == "n out of step"
+  expect outcome(counter, moved.replace("step = 2", "step = 3")) == "n out of step"
+
+  for place in ["checkpoint p", "jump"] {
+    limited = counter.replace(place, "n = min n, 99; {place}")
+    expect outcome(counter, limited) == "n carried, step copied in 0"
+    expect outcome(limited, counter) == "n carried, step copied in 0"
+  }
+
+  sometimes = "c = read a; branch c, on; n = add n, 1; on:"
+  expect outcome(
+    "int n; bool c; n = 0; top:; {sometimes}; checkpoint p; jump top",
+    "int n; bool c; n = 0; top:; checkpoint p; {sometimes}; jump top",
+  ) == "n out of step"
 }
 
 test "a formula of a running value and a lost reading is copied, though the value's step changes" {
@@ -125,7 +143,7 @@ fn effect(found: Outcome) -> (List<Gap>, List<(Supply, u64)>) {
       ([], supplies.map(supply => (supply, frame[supply.slot])))
     }
     :lacking(gaps) => (gaps, [])
-    :absent_from(_) | :unreachable_in(_) => ([], [])
+    :out_of_step(_) | :absent_from(_) | :unreachable_in(_) => ([], [])
   }
 }
 

@@ -14,6 +14,13 @@ pub fn report(verdicts: [Verdict], incoming: Routine) -> Text {
         out.add("{checkpoint}: unusable\n")
         for gap in gaps { explain(edit out, gap, incoming) }
       }
+      :out_of_step(slots) => {
+        out.add("{checkpoint}: unusable\n")
+        for slot in slots {
+          out.add("  An update of `{incoming.name(slot)}` has moved across it, ")
+          out.add("and might be repeated or skipped.\n")
+        }
+      }
       :absent_from(side) =>
         out.add("{checkpoint}: unusable\n  The {age(side)} version has no such checkpoint.\n")
       :unreachable_in(side) =>
