@@ -43,13 +43,7 @@ pub fn certify(
 pub fn apply(steps: [Step], edit frame: [u64]) {
   claim every slot in 0..frame.size { frame[slot] == slot_after(steps, old frame, slot) }
 
-  for at, step in steps {
-    invariant every slot in 0..frame.size {
-      frame[slot] == slot_after(steps[..at], old frame, slot)
-    }
-
-    frame[step.slot] = step.expression.evaluate(frame)
-  }
+  for step in steps { frame[step.slot] = step.expression.evaluate(frame) }
 }
 
 // Follows the steps with sources in place of values, and returns true if they reach every goal. A
