@@ -76,4 +76,4 @@ The rest is only tested. That includes finding the live variables, choosing the 
 - A conversion that only copies takes the fewest steps possible, in every case with five slots. One with formulas may take a few more than it has to.
 - An update is refused if it's damaged, or for other versions.
 
-test/large.sh plans for large routines. Two versions of a million lines each, with 1,000 checkpoints that each move 1,000 values, take about 3 seconds and 370 MB.
+test/large.sh plans for large routines. Two versions of a million lines each, with 1,000 checkpoints that each move 1,000 values, take about 3 seconds and 400 MB.
