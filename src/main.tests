@@ -243,3 +243,63 @@ test "an update is refused for any other versions, before anything runs" with sc
       == refused("night: line 3: this isn't an update, or it's damaged")
   })
 }
+
+// Plans for two listings that have `; ` between their lines.
+fn plan_for(old_code: Str, new_code: Str) -> CommandResult {
+  write_file("old", old_code.replace("; ", "\n"))
+  write_file("new", new_code.replace("; ", "\n"))
+  run_command("plan old new -o update")
+}
+
+fn unusable(reason: Str) -> CommandResult {
+  CommandResult {
+    exit_code: 1,
+    stdout: "p: unusable\n{reason}\n0 of 1 checkpoint can be used.\n",
+    stderr: no_update,
+  }
+}
+
+// Adds up two readings in `zero`, runs `averaging` once, and then tracks.
+fn calibrating(averaging: Str) -> Text {
+  [
+    "int i, zero, e; bool more; i = 0; zero = 0",
+    "sample:; e = read encoder; zero = add zero, e; i = add i, 1; more = lt i, 2",
+    "branch more, sample",
+    averaging,
+    "top:; checkpoint p; e = read encoder; e = sub e, zero; write motor, e; jump top",
+  ].join("; ")
+}
+
+test "an average that's corrected or dropped after a loop isn't carried on" with scenarios {
+  with_tool(() => {
+    refusal = unusable(
+      "  `zero` can't be copied: the old version works it out differently.\n"
+        + "    Recalculating it takes `zero` from an earlier pass of the loop at line 5, "
+        + "which the old frame lacks."
+    )
+    for averaging in ["zero = div zero, 2", ""] {
+      expect plan_for(calibrating("zero = div zero, 3"), calibrating(averaging)) == refusal
+      expect read_file("update") is none
+    }
+  })
+}
+
+test "an average that's added after a loop takes effect at the switch" with scenarios {
+  with_tool(() => {
+    expect plan_for(calibrating(""), calibrating("zero = div zero, 2")) == CommandResult {
+      stdout: "p: approved, 1 step\n  recalculated: zero\n1 of 1 checkpoint can be used.\n",
+    }
+
+    write_file("night", "encoder 10 20 30 40 50\n")
+    expect run_command("rehearse old new update -r night --after 1") == CommandResult {
+      stdout: """
+        motor 0
+        ; switched at p in 1 step
+        motor 25
+        motor 35
+        ; line 14: no more readings of encoder
+
+        """,
+    }
+  })
+}
