@@ -195,3 +195,45 @@ test "after a fix, the frame is what the new code would have had if it had run a
 test "those random fixes leave many checkpoints to compare" {
   expect List.filled_by(50, seed => check_random_fix(seed)).sum() > 500
 }
+
+// Puts the first step where no loop updates its result, though there's a loop on another path or
+// before it. The other steps follow.
+fn startup_around(sampling: Str, layout: Int, steps: [Text]) -> Text {
+  guard = "c = lt e, 0\nbranch c, skip"
+  first = match layout {
+    0 => "{sampling}\n{steps[0]}"
+    1 => "{guard}\n{sampling}\nskip:\n{steps[0]}"
+    2 => "{guard}\n{sampling}\njump done\nskip:\n{steps[0]}\ndone:"
+    else => "{steps[0]}\n{guard}\nv0 = 0\nv1 = 0\nv2 = 0\n{sampling}\nskip:"
+  }
+
+  "{samples.prologue}\n{first}\n{steps[1..].join("\n")}\n{samples.tracking}"
+}
+
+// Returns true if the switch was approved.
+fn check_startup_fix(edit rng: Rng) -> Bool {
+  (sampling, layout) = (samples.sampling(edit rng), rng.below(4))
+  var steps = List.filled_by(1 + rng.below(3), at => samples.startup_step(edit rng, at))
+  outgoing = version.load(startup_around(sampling, layout, steps))
+  at = rng.below(steps.size)
+  steps[at] = samples.startup_step(edit rng, at)
+  fixed = startup_around(sampling, layout, steps)
+  incoming = version.load(fixed)
+  if update_between(outgoing, incoming) is none { return false }
+
+  // The switch comes before anything is written, and there's no switching back.
+  dials = "{samples.dials(edit rng)}\nfixed0 7 7 7\nfixed1 8 8 8"
+  expect run_ring([outgoing, incoming, version.load("")], dials).0 == run_alone(fixed, dials)
+  true
+}
+
+test "a fix that's in no loop takes effect, or else the checkpoint is unusable" (seed: u32) {
+  var rng = random.new(seed)
+  for _ in 0..5 { _ = check_startup_fix(edit rng) }
+}
+
+test "many of those fixes take effect" {
+  var rng = random.new(1)
+  expect List.filled_by(100, _ => check_startup_fix(edit rng)).count(is_approved => is_approved)
+    > 25
+}

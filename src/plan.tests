@@ -164,3 +164,25 @@ test "what's remembered from other checkpoints changes no verdict" (seed: u32) {
     expect effect(alone[0].outcome) == effect(verdict.outcome)
   }
 }
+
+// From here on, the code uses w0 in place of v0, and so on for each of `numbers`.
+fn renamed(code: Str, numbers: [Int]) -> Text {
+  var text: Text = code
+  for n in numbers { text = "w{n} = v{n}\n" + text.replace("v{n}", "w{n}") }
+  text
+}
+
+test "a result in no loop is judged as if it had gone into a variable of another name" (seed: u32) {
+  var rng = random.new(seed)
+  head = "{samples.prologue}\n{samples.sampling(edit rng)}\n"
+  var steps = List.filled_by(3, at => samples.startup_step(edit rng, at))
+  old_tail = "{steps.join("\n")}\n{samples.tracking}"
+  at = rng.below(steps.size)
+  steps[at] = samples.startup_step(edit rng, at)
+  new_tail = "{steps.join("\n")}\n{samples.tracking}"
+
+  // A variable that neither version sets is still what the loop left, so it keeps its name.
+  set = [0, 1, 2, 3].filter(n => (old_tail + new_tail).contains("v{n} ="))
+  expect outcome(head + old_tail, head + new_tail)
+    == outcome(head + renamed(old_tail, set), head + renamed(new_tail, set)).replace("w", "v")
+}

@@ -80,3 +80,42 @@ pub fn with_a_fix(edit rng: Rng, listing: Str) -> Text {
 
   changed.join("\n")
 }
+
+// Returns code that sets one of v0 to v3 in no loop, perhaps only on some nights. It may instead do
+// nothing, or wait in a loop that sets none of them. Its label has the number `at`.
+pub fn startup_step(edit rng: Rng, at: Int) -> Text {
+  (a, to) = ("v{rng.below(4)}", "v{rng.below(4)}")
+  setting = match rng.below(8) {
+    0 => "{to} = {rng.below(3)}"
+    1 => "{to} = {a}"
+    2 => "{to} = read fixed{rng.below(2)}"
+    3 => "{to} = sub {to}, {a}"
+    4 => "{to} = add {a}, {rng.below(3)}"
+    else => "{to} = mul {to}, {2 + rng.below(3)}"
+  }
+
+  match rng.below(8) {
+    0 => ""
+    1 => "i = 0\nwait{at}:\ni = add i, 1\nc = lt i, 2\nbranch c, wait{at}"
+    2..=3 => "c = lt e, {rng.between(-4, 4)}\nbranch c, past{at}\n{setting}\npast{at}:"
+    else => setting
+  }
+}
+
+// Returns a loop that adds two readings to each of v0, v1 and v2, and tests for its end first or
+// last.
+pub fn sampling(edit rng: Rng) -> Text {
+  body = "e = read dial\nv0 = add v0, e\nv1 = sub v1, e\nv2 = add v2, v0\ni = add i, 1"
+  if rng.chance(0.5) {
+    "i = 0\nsample:\n{body}\nc = lt i, 2\nbranch c, sample"
+  } else {
+    "i = 0\nsample:\nc = eq i, 2\nbranch c, sampled\n{body}\njump sample\nsampled:"
+  }
+}
+
+// What comes before and after that startup code. The variables w0 to w3 are spare.
+pub const prologue =
+  "int i, e, v0, w0, v1, w1, v2, w2, v3, w3\nbool c\ne = read dial\nv0 = 0\nv1 = 1\nv2 = e\nv3 = 3"
+
+pub const tracking =
+  "top:\ncheckpoint p\nwrite a, v0\nwrite b, v1\nwrite c, v2\nwrite d, v3\njump top"
