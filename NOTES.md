@@ -1,8 +1,7 @@
 # Notes
 
 ## Open questions
-- **When does an old variable count as the source of a new one?** The spec says only "a source of the right type". Going by name and type alone would carry a wrong constant across the very update that fixes it. So only a running value, such as a position or a counter, goes by its name. Any other value is recalculated, or copied if the old code worked it out in the same way. This refuses some checkpoints that a person might accept.
-- **Can a new running value start from a default?** The spec allows only copying and recalculating, so it can't. An update that adds an accumulator has no usable checkpoint inside that loop.
+None.
 
 ## Rules that must always hold
 1. A checkpoint is approved only if every value that the new code needs has a source of the right type.
@@ -11,10 +10,14 @@
 4. My fix takes effect: apart from running values, nothing that the new code works out differently is carried over.
 5. The telescope keeps its target: switching to code that does the same thing between its checkpoints changes nothing that it writes, even after an earlier switch.
 6. An update is never applied if it's damaged, or to any versions but the two that it was planned for.
+7. A fix to a calculation that's in no loop either takes effect at the switch or makes the checkpoint unusable, unless a later loop updates its result.
 
 ## Other rules
 - A checkpoint's name is its author's word that both versions are at the same point in their work. It's refused if one version updates a running value more often before it, and less often after it. The planner doesn't notice other moves across one, such as of a `write` or of two updates that trade places, or that the running routine has passed it for the last time.
-- A variable that a loop sets on only some passes, or after its use, is a running value, even if it's set to a constant. It keeps its old value until the new code next sets it. So does one that an earlier loop left behind.
+- A variable that a loop sets on only some passes, or after its use, is a running value, even if it's set to a constant. It keeps its old value until the new code next sets it.
+- A result in no loop becomes a running value only when a loop that updates it begins. At a checkpoint before that loop, it's copied, recalculated or refused.
+- If a branch may skip a loop, what comes out counts as left by that loop only if the other path brings the loop's own starting value.
+- If only the new version's finished loop updates a variable, the old value is carried on only if it's that loop's starting value. Likewise, both versions have to give it the same starting value if the checkpoint is in a loop in only one of them.
 - Two readings are the same if they read the same channel into the same variable, and are the nth of as many such instructions in both versions.
 - A value that a branch chose is copied only if the conditions and the choices are unchanged. How many times a loop has gone round isn't compared.
 - No operation can fail. Ints wrap at 64 bits, an int divided by 0 is 0, and its remainder is itself. `to_int` rounds toward 0, stops at an int's limits and gives 0 for a NaN. `min` and `max` ignore a NaN.

@@ -59,9 +59,15 @@ Each line of a readings file has a channel's name and the values that it gives, 
 ## Where values come from
 The new code needs the variables that it may read before setting them. Only the old variables that are live in the same sense can supply them. Each is:
 
-- **carried on,** if it's a running value: one that came from an earlier pass of a loop, and has since been updated only in place, as by `target = add target, step`. It's taken from the old variable of the same name and type, so rename it if you change its meaning or its unit. A checkpoint is unusable if such an update has moved across it.
+- **carried on,** if it's a running value: one that came from an earlier pass of a loop, and that loops have since updated only in place, as by `target = add target, step`. It's taken from the old variable of the same name and type, so rename it if you change its meaning or its unit. A checkpoint is unusable if such an update has moved across it.
 - **copied,** if the old frame has a value that was worked out in the same way, from the same readings and by the same branches.
 - **recalculated** by the new code's own instructions, from constants and the values above. Nothing is read again, and no branch is taken again.
+
+Only a running value goes by its name, and a new one has no default. So an update that adds an accumulator has no usable checkpoint inside that loop.
+
+An instruction that's in no loop isn't an update. Its result is copied, recalculated or refused, just as if it had gone into a variable of another name, and isn't handed on if the new version drops the instruction. So a fix to it takes effect or makes the checkpoint unusable, unless a later loop updates its result.
+
+**A fix to the work of a loop that has already finished, or to a running value's starting value, doesn't take effect.** A value that a finished loop left behind is carried on if neither version has set it since, and so is one that a later loop goes on to update.
 
 ## What's proved, and what's tested
 Every conversion is checked before its checkpoint is approved, and `plan` panics if one fails. It's proved of any that passes that:
@@ -71,8 +77,9 @@ Every conversion is checked before its checkpoint is approved, and `plan` panics
 It's also proved that no file is saved unless the plan has approved a checkpoint.
 
 The rest is only tested. That includes finding the live variables, choosing the right source for each, that conversions pass their check, and writing and reading the update file.
-- Liveness and dominators are compared with plain versions, on random code.
+- Liveness, dominators and loops are compared with plain versions, on random code.
 - Random routines switch versions at every checkpoint, and have to write what they would have anyway. After a random fix, the converted frame has to be the one that the new code would have built for itself.
+- After a random fix to code that's in no loop, an approved switch has to write what the new version writes alone. The verdict has to be the one that variables of other names would get.
 - A conversion that only copies takes the fewest steps possible, in every case with five slots. One with formulas may take a few more than it has to.
 - An update is refused if it's damaged, or for other versions.
 

@@ -204,7 +204,18 @@ fn startup_around(sampling: Str, layout: Int, steps: [Text]) -> Text {
     0 => "{sampling}\n{steps[0]}"
     1 => "{guard}\n{sampling}\nskip:\n{steps[0]}"
     2 => "{guard}\n{sampling}\njump done\nskip:\n{steps[0]}\ndone:"
-    else => "{steps[0]}\n{guard}\nv0 = 0\nv1 = 0\nv2 = 0\n{sampling}\nskip:"
+    3 => "{steps[0]}\n{guard}\nv0 = 0\nv1 = 0\nv2 = 0\n{sampling}\nskip:"
+    else => {
+      // The sums are kept, so that a fix can be worked out from them.
+      tracking = samples.tracking.replace("jump", "keep w0\nkeep w1\nkeep w2\nkeep e\njump")
+      return [
+        samples.prologue,
+        sampling,
+        "w0 = v0\nw1 = v1\nw2 = v2",
+        steps.join("\n"),
+        tracking,
+      ].join("\n")
+    }
   }
 
   "{samples.prologue}\n{first}\n{steps[1..].join("\n")}\n{samples.tracking}"
@@ -212,7 +223,7 @@ fn startup_around(sampling: Str, layout: Int, steps: [Text]) -> Text {
 
 // Returns true if the switch was approved.
 fn check_startup_fix(edit rng: Rng) -> Bool {
-  (sampling, layout) = (samples.sampling(edit rng), rng.below(4))
+  (sampling, layout) = (samples.sampling(edit rng), rng.below(6))
   var steps = List.filled_by(1 + rng.below(3), at => samples.startup_step(edit rng, at))
   outgoing = version.load(startup_around(sampling, layout, steps))
   at = rng.below(steps.size)

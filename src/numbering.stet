@@ -3,6 +3,8 @@
 import ./bytecode { Operand, Routine, Slot }
 import ./dominators
 import ./flow { Block, BlockId }
+import ./history { Confluence, History, Standing }
+import ./loops
 import ./merges { Merge }
 import ./ops
 import ./routes { Routes }
@@ -10,7 +12,7 @@ import ./rows { Rows }
 import ./terms { Name, Term, TermId, Terms }
 import ./version { Version }
 
-pub data Held { slot: Slot, term: TermId }
+pub data Held { slot: Slot, term: TermId, standing: Standing }
 
 // Where a value that has no formula comes into being.
 pub data Origin { slot: Slot, line: u32 }
@@ -24,7 +26,9 @@ pub data Numbering {
 
 // The values that have reached a merge so far. Only a change from one edge to the next is listed,
 // with its edge's number, so a label with many edges costs little.
-data Arrivals { last: TermId, listed: TermId, owner: Name?, updates: u32 }
+data Arrivals { last: TermId, listed: TermId, owner: Name?, updates: u32, histories: Confluence }
+
+data Content { term: TermId, history: History }
 
 // An instruction that reads a channel into a variable is the nth of `count` that do.
 data Site { nth: u32, count: u32 }
@@ -37,14 +41,16 @@ type Walker {
   edges_seen: List<u32>,      // by block
   sites: Map<Int, Site>,      // by address
   repeats: Map<TermId, u32> = Map(),
-  current: List<TermId?>,  // by slot. It's only right for a live variable
-  undo: List<(Slot, TermId?)> = [],
+  current: List<Content?>,  // by slot. It's only right for a live variable
+  undo: List<(Slot, Content?)> = [],
+  in_loop: BlockId? = none,  // the outermost one around the block in hand
 }
 
 pub fn number(version: Version, edit table: Terms) -> Numbering {
   Version { routine, graph, .. } = version
   tree = dominators.tree(graph)
   survey = merges.survey(version, tree)
+  outermost = loops.outermost(graph)
   var ways = Routes(graph, tree, edit table)
   var walker = Walker(routine, graph.blocks.size, survey.merges, edit table)
 
@@ -58,6 +64,7 @@ pub fn number(version: Version, edit table: Terms) -> Numbering {
 
     path.push((id, walker.undo.size))
     block = graph.blocks[id]
+    walker.in_loop = outermost[id]
     walker.merge(id, ways.enter(id, edit table), routine, routine.lines[block.start], edit table)
     if routine.code[block.start] is :checkpoint(at) { walker.snapshot(at, survey.live_slots[at]) }
     walker.execute(block, routine, edit table)
@@ -101,38 +108,52 @@ fn sites(routine: Routine) -> Map<Int, Site> {
   found
 }
 
-fn Walker.term_in(self, slot: Slot) -> TermId {
+fn Walker.content(self, slot: Slot) -> Content {
   @current[slot] else panic("a Version sets a variable before it's live")
 }
 
-fn Walker.set(edit self, slot: Slot, term: TermId) {
-  @undo.push((slot, replace(edit @current[slot], term)))
+fn Walker.term_in(self, slot: Slot) -> TermId { @content(slot).term }
+
+fn Walker.set(edit self, slot: Slot, content: Content) {
+  @undo.push((slot, replace(edit @current[slot], content)))
+}
+
+fn Walker.assign(edit self, slot: Slot, term: TermId, line: u32) {
+  before = @current[slot]?.history else History()
+  @set(slot, Content { term, history: before.after(term, line, @in_loop) })
 }
 
 fn Walker.undo_to(edit self, size: Size) {
-  for (slot, term) in reverse @undo[size..] { @current[slot] = term }
+  for (slot, content) in reverse @undo[size..] { @current[slot] = content }
   @undo.truncate(size)
 }
 
 fn Walker.snapshot(edit self, checkpoint: u32, live_slots: [Slot]) {
-  @numbering.snapshots[checkpoint] = live_slots.map(slot => Held { slot, term: @term_in(slot) })
+  @numbering.snapshots[checkpoint] = live_slots.map(slot => {
+    Content { term, history } = @content(slot)
+    Held { slot, term, standing: Standing { history, in_loop: @in_loop } }
+  })
 }
 
 fn Walker.execute(edit self, block: Block, routine: Routine, edit table: Terms) {
   for address in block.start..block.end {
+    line = routine.lines[address]
     match routine.code[address] {
-      :assign(slot, :just(operand)) => @set(slot, @term_of(operand, edit table))
+      :assign(slot, :just(operand)) => @assign(slot, @term_of(operand, edit table), line)
       :assign(slot, :apply(op, first, second)) => {
         (a, b) = (@term_of(first, edit table), @term_of(second, edit table))
-        owner = @owner_if_updated(slot, a, table) else @owner_if_updated(slot, b, table)
+        in_place = @owner_if_updated(slot, a, table) else @owner_if_updated(slot, b, table)
+        owner = if @in_loop is none { none } else { in_place }
         if owner is not none { @numbering.update_counts[slot] += 1 }
-        @set(slot, table.apply(op, a, b, owner))
+        @assign(slot, table.apply(op, a, b, owner), line)
       }
       :input(slot, channel) => {
         Site { nth, count } = @sites[address]
         channel_name = table.name(routine.channels.key_at(channel))
         form: terms.Form = :reading(@numbering.names[slot], channel_name, nth, count)
-        @originate(slot, table.add(Term { form, of: routine.types[slot] }), routine.lines[address])
+        term = table.add(Term { form, of: routine.types[slot] })
+        @numbering.origins[term] = Origin { slot, line }
+        @assign(slot, term, line)
       }
       :output(_, _) | :keep(_) | :checkpoint(_) | :label | :jump(_) | :branch(_, _) | :stop => {}
     }
@@ -152,36 +173,27 @@ fn Walker.owner_if_updated(self, slot: Slot, term: TermId, table: Terms) -> Name
   if table.at(term).owner == name { name } else { none }
 }
 
-fn Walker.originate(edit self, slot: Slot, term: TermId, line: u32) {
-  @numbering.origins[term] = Origin { slot, line }
-  @set(slot, term)
-}
-
 // Passes the current values along an edge, to the merges at its end.
 fn Walker.arrive(edit self, join: BlockId, edit table: Terms) {
   edge = @edges_seen[join]
   @edges_seen[join] += 1
   for at in @merges_at.of(join) {
-    Merge { slot, is_running, .. } = @merges[at]
-    if is_running { continue }
-    term = @term_in(slot)
-    if @arrivals[at]?.last == term { continue }
+    slot = @merges[at].slot
+    Content { term, history } = @content(slot)
     owner = @owner_if_updated(slot, term, table)
-    var arrivals = Arrivals {
-      last: term,
-      listed: term,
-      owner,
-      updates: table.updates_of(term, @numbering.names[slot]),
+    updates = table.updates_of(term, @numbering.names[slot])
+    edit arrivals = @arrivals[at] else {
+      histories = Confluence(history)
+      @arrivals[at] = Arrivals { last: term, listed: term, owner, updates, histories }
+      continue
     }
 
-    if @arrivals[at] is some(before) {
-      change = table.pair(table.constant(ops.int(edge)), term)
-      arrivals.listed = table.pair(before.listed, change)
-      arrivals.owner = owner else before.owner
-      arrivals.updates = max(arrivals.updates, before.updates)
-    }
-
-    @arrivals[at] = arrivals
+    arrivals.histories.add(history)
+    if replace(edit arrivals.last, term) == term { continue }
+    change = table.pair(table.constant(ops.int(edge)), term)
+    arrivals.listed = table.pair(arrivals.listed, change)
+    arrivals.owner = owner else arrivals.owner
+    arrivals.updates = max(arrivals.updates, updates)
   }
 }
 
@@ -197,21 +209,20 @@ fn Walker.merge(
     at = @merges_at.of(join)[position]
     Merge { slot, is_running, .. } = @merges[at]
     of = routine.types[slot]
-    if is_running {
+    arrivals = @arrivals[at] else panic("a block follows a predecessor")
+    updated_in = if is_running { @in_loop } else { arrivals.histories.updater(@in_loop) }
+    term = if is_running {
       owner = @numbering.names[slot]
-      @originate(
-        slot,
-        @fresh(edit table, nth => Term { form: :earlier_pass(nth), of, owner }),
-        line,
-      )
-      continue
+      @fresh(edit table, nth => Term { form: :earlier_pass(nth), of, owner })
+    } else {
+      paths = table.pair(ways_in, arrivals.listed)
+      owner = if updated_in is none { none } else { arrivals.owner }
+      updates = if owner is none { 0 } else { arrivals.updates }
+      @fresh(edit table, nth => Term { form: :choice(paths, nth), of, owner, updates })
     }
 
-    Arrivals { listed, owner, updates, .. } =
-      @arrivals[at] else panic("a block follows a predecessor")
-    paths = table.pair(ways_in, listed)
-    term = @fresh(edit table, nth => Term { form: :choice(paths, nth), of, owner, updates })
-    @originate(slot, term, line)
+    @numbering.origins[term] = Origin { slot, line }
+    @set(slot, Content { term, history: arrivals.histories.merged(term, line, updated_in) })
   }
 }
 

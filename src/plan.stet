@@ -1,6 +1,7 @@
 // Decides, for each checkpoint, whether a routine can switch versions there, and how.
 import ./bytecode { Routine, Slot }
 import ./conversion { Conversion }
+import ./history
 import ./marks { Marks }
 import ./numbering { Held, Numbering, Origin }
 import ./ops { Type }
@@ -37,8 +38,8 @@ type Planner {
   table: Terms,
   old_values: Numbering,
   new_values: Numbering,
-  namesakes: List<Slot?>,                  // the old slot with the name of each new one
-  old_terms: Marks<TermId> = marks.new(),  // by old slot, at the checkpoint in hand
+  namesakes: List<Slot?>,               // the old slot with the name of each new one
+  old_held: Marks<Held> = marks.new(),  // by old slot, at the checkpoint in hand
   finder: Finder = Finder(),
 }
 
@@ -67,15 +68,15 @@ fn Planner.judge(edit self, checkpoint: Str) -> Outcome {
   available = @old_values.snapshots[old_at].take() else return :unreachable_in(:outgoing)
   needed = @new_values.snapshots[new_at].take() else return :unreachable_in(:incoming)
 
-  @old_terms.clear()
-  for held in available { @old_terms.put(held.slot, held.term) }
+  @old_held.clear()
+  for held in available { @old_held.put(held.slot, held) }
   needs = needed.map(held => @need(held))
   moved = needs.filter_map(need => if @is_out_of_step(need) { need.slot } else { none })
   if not moved.is_empty() { return :out_of_step(moved) }
 
   var wanted = List<Held>(), gaps = List<Gap>()
   for at, finding in @finder.find(needs, available, edit @table) {
-    wanted.push(Held { slot: needs[at].slot, term: finding.term })
+    wanted.push(Held { ..needed[at], term: finding.term })
     if finding.lost is some(lost) { gaps.push(@gap(needs[at], lost)) }
   }
 
@@ -94,20 +95,25 @@ fn layout(live: [Held], routine: Routine) -> Layout {
 }
 
 fn Planner.need(self, held: Held) -> Need {
-  var namesake: Held? = none
-  if @namesakes[held.slot] is some(slot) and @old_terms.get(slot) is some(term) {
-    namesake = Held { slot, term }
-  }
+  namesake = if @namesakes[held.slot] is some(slot) { @old_held.get(slot) } else { none }
+  is_carried = namesake is some(old_held) and @is_carried(old_held, held)
+  Need { slot: held.slot, term: held.term, is_carried, namesake }
+}
 
-  is_running = @table.at(held.term).owner == @new_values.names[held.slot]
-  Need { slot: held.slot, term: held.term, is_running, namesake }
+// A running value can't be worked out again, so it goes by its name and type.
+fn Planner.is_carried(self, namesake: Held, held: Held) -> Bool {
+  term = @table.at(held.term)
+  is_running = term.owner == @new_values.names[held.slot] and held.standing.history.is_updated()
+  is_running
+    and term.of == @table.at(namesake.term).of
+    and history.may_carry(namesake.standing, held.standing)
 }
 
 // Returns true if one version updates a running value more often before the checkpoint, and less
 // often after it. An update has then moved across, and a switch might repeat it or skip it.
 fn Planner.is_out_of_step(self, need: Need) -> Bool {
   namesake = need.namesake else return false
-  if need.carried_from(@table) is none { return false }
+  if not need.is_carried { return false }
   name = @new_values.names[need.slot]
   more_before = Int(@table.updates_of(need.term, name)) - @table.updates_of(namesake.term, name)
   more_in_all = Int(@new_values.update_counts[need.slot]) - @old_values.update_counts[namesake.slot]
@@ -115,7 +121,7 @@ fn Planner.is_out_of_step(self, need: Need) -> Bool {
 }
 
 fn Planner.supply(self, need: Need, found: TermId, source: Source) -> Supply {
-  means: Means = if need.carried_from(@table) is not none {
+  means: Means = if need.is_carried {
     :carried
   } else if need.namesake?.term == found or source is :original(_) {
     :copied

@@ -186,3 +186,54 @@ test "a result in no loop is judged as if it had gone into a variable of another
   expect outcome(head + old_tail, head + new_tail)
     == outcome(head + renamed(old_tail, set), head + renamed(new_tail, set)).replace("w", "v")
 }
+
+const started = "int z, e, saved; bool c; e = read a; c = lt e, 0; z = 0"
+const summed = "sum:; e = read a; z = add z, e; c = read more; branch c, sum"
+const used = "top:; checkpoint p; write out, z; jump top"
+
+test "what a finished loop left is carried on, though its work or its starting value is fixed" {
+  for code in [
+    "{started}; {summed}; {used}",
+    "{started}; {summed}; checkpoint p; write out, z",
+    "{started}; branch c, skip; {summed}; skip:; {used}",
+    "{started}; branch c, on; z = 1; on:; {summed}; {used}",
+  ] {
+    expect outcome(code, code) == "z carried in 0"
+    expect outcome(code, code.replace("add z", "sub z")) == "z carried in 0"
+    expect outcome(code, code.replace("z = 0", "z = 5")) == "z carried in 0"
+    expect outcome(code.replace("z = add z, e", ""), code) == "z carried in 0"
+    expect outcome(code.replace("z = add z, e", "saved = add z, e; z = saved"), code)
+      == "z carried in 0"
+  }
+}
+
+test "a result that a later loop updates is carried on, once that loop has begun" {
+  drifting = used.replace("jump", "z = add z, 1; jump")
+  code = "{started}; {summed}; z = div z, 3; {drifting}"
+  expect outcome(code, code.replace("div z, 3", "div z, 2")) == "z carried in 0"
+  expect outcome(code, code.replace("z = div z, 3", "")) == "z carried in 0"
+  expect outcome(code.replace("z = add z, 1", ""), code.replace("z = div z, 3", ""))
+    == "z carried in 0"
+
+  early = code.replace("top:; checkpoint p", "checkpoint p; top:")
+  expect outcome(early, early) == "z copied in 0"
+  expect outcome(early, early.replace("div z, 3", "div z, 2")) == "z differs, lost earlier_pass z"
+
+  // Carrying it on would skip the division, or repeat it.
+  earlier = code.replace("checkpoint p", "").replace("z = div", "checkpoint p; z = div")
+  expect outcome(earlier, code) == "z differs, lost earlier_pass z"
+  expect outcome(code, earlier) == "z differs, lost earlier_pass z"
+}
+
+test "a result in no loop isn't handed on as the value that a loop left" {
+  left = "{started}; {summed}; {used}"
+  for setting in ["z = 0", "z = e", "z = read a", "branch c, on; z = div z, 3; on:"] {
+    expect outcome(left.replace("top:", "{setting}; top:"), left)
+      == "z differs, lost earlier_pass z"
+  }
+
+  expect outcome("{started}; z = 7; {used}", left) == "z differs, lost earlier_pass z"
+  with_sum =
+    "{started}; {summed}; saved = z; z = div z, 3; {used.replace("jump", "keep saved; jump")}"
+  expect outcome(with_sum, left) == "z copied in 1"
+}

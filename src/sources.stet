@@ -10,8 +10,8 @@ import ./recipe { Formula, Goal, Recipe, Source }
 import ./terms { TermId, Terms }
 
 // A variable of the new version. `namesake` is the old variable with its name, if that's live, and
-// `is_running` says that the term is this variable's own running value.
-pub data Need { slot: Slot, term: TermId, is_running: Bool, namesake: Held? }
+// `is_carried` says that it takes the place of this variable's running value.
+pub data Need { slot: Slot, term: TermId, is_carried: Bool, namesake: Held? }
 
 // `term` is the value in the old version's terms, where each running value is the one carried on.
 // If the value has no source, `lost` is a reading, a choice or an earlier pass that it depends on,
@@ -39,12 +39,8 @@ pub type Finder {
 
 pub fn Finder.new() -> Finder { Finder {} }
 
-// A running value can't be worked out again, so it goes by its name and type. Returns the old term
-// that takes its place.
-pub fn Need.carried_from(self, table: Terms) -> TermId? {
-  if not @is_running { return none }
-  old_term = (try @namesake).term
-  if table.at(old_term).of == table.at(@term).of { old_term } else { none }
+fn Need.carry(self) -> Carry? {
+  if @is_carried { Carry { new_term: @term, old_term: (try @namesake).term } } else { none }
 }
 
 // Returns each need's value as a term over what the old frame holds.
@@ -55,10 +51,7 @@ pub fn Finder.find(
   edit table: Terms,
 ) -> List<Finding> {
   @set_available(available)
-  @set_carries(needs.filter_map(need => Carry {
-    new_term: need.term,
-    old_term: try need.carried_from(table),
-  }))
+  @set_carries(needs.filter_map(need => need.carry()))
 
   // Nothing below this term can depend on a running value that the versions update differently.
   var first_diverged = TermId.max_value()

@@ -22,8 +22,8 @@ pub type Form =
   | pair(TermId, TermId)
 
 // A term with an owner is a running value: what that variable brought from an earlier pass of a
-// loop, or an update of it in place. `updates` counts those since the pass began, by the path that
-// has the most.
+// loop, or a loop's update of it in place. `updates` counts those since the pass began, by the path
+// that has the most.
 pub data Term { form: Form, of: Type, owner: Name? = none, updates: u32 = 0 }
 
 pub type Terms { ids: Map<Term, TermId> = Map(), names: Set<Text> = Set() }

@@ -1,0 +1,77 @@
+// What has set a variable on the way to some place. A term can't say, since a copy changes no term.
+// It decides whether a running value may be carried on, or would hide a fix to code in no loop.
+import ./flow { BlockId }
+import ./terms { TermId }
+
+// The latest result that code in no loop has given a variable, which is the nth on the way here.
+// `line` tells it from the results on other paths.
+data Start { term: TermId, nth: u32, line: u32 }
+
+pub type History {
+  start: Start? = none,
+  updated_in: BlockId? = none,  // the outermost loop that has last updated it since
+}
+
+pub fn History.new() -> History { History {} }
+
+pub fn History.is_updated(self) -> Bool { @updated_in is not none }
+
+// Returns the history after an instruction has set the variable.
+pub fn History.after(self, term: TermId, line: u32, in_loop: BlockId?) -> History {
+  if in_loop is not none { return History { ..self, updated_in: in_loop } }
+  History { start: Start { term, nth: @nth() + 1, line } }
+}
+
+fn History.nth(self) -> u32 { @start?.nth else 0 }
+
+// The histories that have come to a label so far.
+pub type Confluence {
+  start: Start?,
+  nth: u32 = 0,
+  do_starts_differ: Bool = false,
+  is_any_not_updated: Bool = false,
+  updated_in: BlockId? = none,
+}
+
+pub fn Confluence.new(first: History) -> Confluence {
+  var confluence = Confluence { start: first.start }
+  confluence.add(first)
+  confluence
+}
+
+pub fn Confluence.add(edit self, history: History) {
+  @nth = max(@nth, history.nth())
+  if history.start != @start { @do_starts_differ = true }
+  match history.updated_in {
+    none => @is_any_not_updated = true
+    some(head) => @updated_in = max(head, @updated_in else head)
+  }
+}
+
+// Returns the loop that has updated what leaves the label. A path that skips a finished loop
+// doesn't count against it, so long as it brings the value that the loop would have started from.
+pub fn Confluence.updater(self, in_loop: BlockId?) -> BlockId? {
+  has_other_result = @is_any_not_updated and @do_starts_differ
+  if has_other_result and @updated_in != in_loop { none } else { @updated_in }
+}
+
+// Returns the history of `term`, the value that leaves the label.
+pub fn Confluence.merged(self, term: TermId, line: u32, updated_in: BlockId?) -> History {
+  start = if @do_starts_differ { Start { term, nth: @nth, line } } else { @start }
+  History { start, updated_in }
+}
+
+// A variable at one version's checkpoint, with the outermost loop that the checkpoint is in.
+pub data Standing { history: History, in_loop: BlockId? }
+
+// Returns true if the old variable may stand for the new one, which has a running value.
+pub fn may_carry(outgoing: Standing, incoming: Standing) -> Bool {
+  (old_start, new_start) = (outgoing.history.start, incoming.history.start)
+  if old_start?.term == new_start?.term and old_start?.nth == new_start?.nth { return true }
+
+  // The difference may be work that's still ahead of the checkpoint that's in no loop.
+  if (outgoing.in_loop is none) != (incoming.in_loop is none) { return false }
+
+  // Only the starting values differ, if a loop has updated the old one or is updating the new one.
+  outgoing.history.is_updated() or incoming.history.updated_in == incoming.in_loop
+}

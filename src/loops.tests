@@ -1,0 +1,26 @@
+import random
+import ./listing
+import ./samples
+
+// Returns, for each block, whether a path of one edge or more leads there from `start`.
+fn reached_from(graph: Graph, start: Int) -> List<Bool> {
+  var is_reached = List.filled(graph.blocks.size, false), waiting = List<BlockId>()
+  graph.blocks[start].each_successor(to => waiting.push(to))
+  while waiting.pop() is some(id) {
+    if replace(edit is_reached[id], true) { continue }
+    graph.blocks[id].each_successor(to => waiting.push(to))
+  }
+
+  is_reached
+}
+
+test "a block's outermost loop begins at the first block that it can go to and return from" (
+  seed: u32,
+) {
+  var rng = random.new(seed)
+  graph = flow.graph(listing.parse(samples.tangle(edit rng, 24)).code)
+  ids = List.filled_by(graph.blocks.size, id => BlockId(id))
+  reaches = ids.map(id => reached_from(graph, id))
+  expect outermost(graph)
+    == ids.map(id => ids.filter(other => reaches[id][other] and reaches[other][id]).min())
+}
