@@ -237,3 +237,11 @@ test "a result in no loop isn't handed on as the value that a loop left" {
     "{started}; {summed}; saved = z; z = div z, 3; {used.replace("jump", "keep saved; jump")}"
   expect outcome(with_sum, left) == "z copied in 1"
 }
+
+test "a value that a loop never sets isn't running, though the loop has two ways in" {
+  code = "int e, gain; bool c; e = read a; c = lt e, 0; gain = 1; branch c, on; gain = 2; top:; write out, 0; on:; checkpoint p; write out, gain; jump top"
+  expect outcome(code, code) == "gain copied in 0"
+  for (was, now) in [("gain = 1", "gain = 3"), ("gain = 2", "gain = 3"), ("lt e, 0", "lt e, 5")] {
+    expect outcome(code, code.replace(was, now)) == "gain differs, lost choice gain"
+  }
+}
