@@ -248,3 +248,37 @@ test "many of those fixes take effect" {
   expect List.filled_by(100, _ => check_startup_fix(edit rng)).count(is_approved => is_approved)
     > 25
 }
+
+// Enters a tangle at one of several labels, with a `gain` for each that nothing else sets.
+fn with_entries(tangle: Str, entries: [(Int, Int)]) -> Version {
+  var code = tangle.lines().map(line => {
+    if line.starts_with("checkpoint") { "{line}\nkeep gain" } else { "{line}" }
+  })
+
+  ways_in = entries.map(((label, gain)) => "gain = {gain}\nc = read way\nbranch c, l{label}")
+  code.insert(samples.tangle_start, "int gain\n{ways_in.join("\n")}\ngain = 0")
+  version.load(code.join("\n"))
+}
+
+test "a fix that's in no loop isn't lost, however the loops after it are entered" (seed: u32) {
+  var rng = random.new(seed)
+  tangle = samples.with_checkpoint_at_each_label(samples.tangle(edit rng, 20))
+  var entries = List.filled_by(3, n => (rng.below(6), n + 1))
+  outgoing = with_entries(tangle, entries)
+  fixed = rng.below(3)
+  entries[fixed].1 = 9
+  incoming = with_entries(tangle, entries)
+  pending = update_between(outgoing, incoming) else return
+
+  // The routine goes in by the way that was fixed.
+  var readings = parse_readings("{samples.dials(edit rng)}\nway {"false ".repeat(fixed)}true")
+  var running = start(outgoing)
+  gain = incoming.routine.slot("gain") else panic("it's declared")
+  for _ in 0..30 {
+    checkpoint = running.advance(outgoing.routine, edit readings, (_, _) => {}) else break
+    var switched = copy running
+    if switched.switch(checkpoint, pending, incoming.routine) is not none {
+      expect switched.frame[gain] == 9
+    }
+  }
+}

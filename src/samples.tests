@@ -33,6 +33,9 @@ pub fn tangle(edit rng: Rng, size: Int) -> Text {
   text + body.join("\n")
 }
 
+// How many lines of a tangle declare its variables and set them.
+pub const tangle_start = 8
+
 // With these, even a loop that never ends keeps returning to the test.
 pub fn with_checkpoint_at_each_label(listing: Str) -> Text {
   listing.lines()
