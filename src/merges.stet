@@ -4,18 +4,24 @@ import ./bytecode { Slot }
 import ./dominators { Tree }
 import ./flow { BlockId }
 import ./liveness
+import ./loops
+import ./marks { Marks }
 import ./rows { Rows }
 import ./version { Version }
 
-// It's running if a loop that comes back to this label changes the variable.
-pub data Merge { join: BlockId, slot: Slot, is_running: Bool }
+pub data Merge { join: BlockId, slot: Slot, kind: Kind }
+
+pub type Kind =
+  | chosen      // by the branches that lead to the label
+  | running     // A loop that comes back to the label changes the variable.
+  | brought_in  // Its loop never sets it, but has several ways in, which bring different values.
 
 pub data Survey {
   merges: List<Merge>,
   live_slots: List<List<Slot>>,  // by checkpoint, in rising order
 }
 
-pub fn survey(version: Version, tree: Tree) -> Survey {
+pub fn survey(version: Version, tree: Tree, outermost: [BlockId?]) -> Survey {
   Version { routine, graph, .. } = version
   var checkpoints = List<(u32, BlockId)>(), writes = List<(u32, BlockId)>()
   for id, block in graph.blocks {
@@ -35,7 +41,9 @@ pub fn survey(version: Version, tree: Tree) -> Survey {
 
     for slot in first..min(first + liveness.strip_width, routine.types.size) {
       mask = u64(1) << (slot - first)
+      placed = placer.merges.size
       placer.place(Slot(slot), writers.of(slot), tree, join => live[join] & mask != 0)
+      placer.find_brought_in(placed, writers.of(slot), outermost)
     }
   })
 
@@ -46,6 +54,7 @@ type Placer {
   merges: List<Merge> = [],
   latest: List<u32?>,  // the position of each block's last merge
   waiting: List<BlockId> = [],
+  is_set_in: Marks<Bool> = marks.new(),  // by outermost loop
 }
 
 // A merge sets the variable too, so it can call for more of them further on.
@@ -62,13 +71,35 @@ fn Placer.place(
     for meeting in tree.frontiers.of(block) {
       if not is_live(meeting.join) { continue }
       if @latest[meeting.join] is some(at) and @merges[at].slot == slot {
-        if meeting.closes_loop { @merges[at].is_running = true }
+        if meeting.closes_loop { @merges[at].kind = :running }
         continue
       }
 
       @latest[meeting.join] = u32(@merges.size)
-      @merges.push(Merge { join: meeting.join, slot, is_running: meeting.closes_loop })
+      kind: Kind = if meeting.closes_loop { :running } else { :chosen }
+      @merges.push(Merge { join: meeting.join, slot, kind })
       @waiting.push(meeting.join)
+    }
+  }
+}
+
+// Looks over one variable's merges, from `first` on. A merge at a second way into a loop comes
+// round to its head just as an update would, so it takes the writers to tell them apart.
+fn Placer.find_brought_in(edit self, first: Size, writers: [BlockId], outermost: [BlockId?]) {
+  @is_set_in.clear()
+  for merge in @merges[first..] {
+    if merge.kind is :running and outermost[merge.join] is some(head) {
+      @is_set_in.put(head, false)
+    }
+  }
+
+  for block in writers {
+    if outermost[block] is some(head) { @is_set_in.put(head, true) }
+  }
+
+  for edit merge in @merges[first..] {
+    if outermost[merge.join] is some(head) and @is_set_in.get(head) == false {
+      merge.kind = :brought_in
     }
   }
 }
@@ -89,8 +120,8 @@ test "only a variable that the loop changes and needs again is running" {
       count = add count, scratch
       jump top
     """)
-  found = survey(loaded, dominators.tree(loaded.graph))
-  expect found.merges.map(merge => (loaded.routine.name(merge.slot), merge.is_running))
-    == [("chosen", false), ("count", true)]
+  found = survey(loaded, dominators.tree(loaded.graph), loops.outermost(loaded.graph))
+  expect found.merges.map(merge => (loaded.routine.name(merge.slot), merge.kind))
+    == [("chosen", :chosen), ("count", :running)]
   expect found.live_slots == [[0, 1, 2]]
 }

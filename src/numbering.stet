@@ -37,9 +37,10 @@ type Walker {
   numbering: Numbering,
   merges: List<Merge>,
   merges_at: Rows<u32>,
-  arrivals: List<Arrivals?>,  // by merge
-  edges_seen: List<u32>,      // by block
-  sites: Map<Int, Site>,      // by address
+  arrivals: List<Arrivals?>,                         // by merge
+  edges_seen: List<u32>,                             // by block
+  sites: Map<Int, Site>,                             // by address
+  brought_in: Map<(BlockId, Slot), TermId> = Map(),  // a list of a loop's ways in, and their values
   repeats: Map<TermId, u32> = Map(),
   current: List<Content?>,  // by slot. It's only right for a live variable
   undo: List<(Slot, Content?)> = [],
@@ -49,8 +50,8 @@ type Walker {
 pub fn number(version: Version, edit table: Terms) -> Numbering {
   Version { routine, graph, .. } = version
   tree = dominators.tree(graph)
-  survey = merges.survey(version, tree)
   outermost = loops.outermost(graph)
+  survey = merges.survey(version, tree, outermost)
   var ways = Routes(graph, tree, edit table)
   var walker = Walker(routine, graph.blocks.size, survey.merges, edit table)
 
@@ -69,7 +70,12 @@ pub fn number(version: Version, edit table: Terms) -> Numbering {
     if routine.code[block.start] is :checkpoint(at) { walker.snapshot(at, survey.live_slots[at]) }
     walker.execute(block, routine, edit table)
     if routine.code[block.end - 1] is :branch(slot, _) { ways.branch_on(id, walker.term_in(slot)) }
-    block.each_successor(to => if to > id { walker.arrive(to, edit table) })
+    block.each_edge((to, is_taken) => {
+      if to > id { walker.arrive(to, edit table) }
+      if outermost[to] is some(head) and outermost[id] != head {
+        walker.bring_in(head, to, ways.way(id, is_taken, to, edit table), edit table)
+      }
+    })
   }
 
   take walker.numbering
@@ -197,6 +203,22 @@ fn Walker.arrive(edit self, join: BlockId, edit table: Terms) {
   }
 }
 
+// Notes what an edge from outside brings to a loop that has several ways in. The walk passes all
+// such edges before any block of the loop.
+fn Walker.bring_in(edit self, head: BlockId, join: BlockId, way: TermId, edit table: Terms) {
+  for at in @merges_at.of(join) {
+    Merge { slot, kind, .. } = @merges[at]
+    if kind is not :brought_in { continue }
+    entry = table.pair(way, @term_in(slot))
+    before = @brought_in.get((head, slot))
+    @brought_in[(head, slot)] = if before is some(listed) {
+      table.pair(listed, entry)
+    } else {
+      entry
+    }
+  }
+}
+
 fn Walker.merge(
   edit self,
   join: BlockId,
@@ -207,22 +229,32 @@ fn Walker.merge(
 ) {
   for position in 0..@merges_at.of(join).size {
     at = @merges_at.of(join)[position]
-    Merge { slot, is_running, .. } = @merges[at]
+    Merge { slot, kind, .. } = @merges[at]
     of = routine.types[slot]
     arrivals = @arrivals[at] else panic("a block follows a predecessor")
-    updated_in = if is_running { @in_loop } else { arrivals.histories.updater(@in_loop) }
-    term = if is_running {
-      owner = @numbering.names[slot]
-      @fresh(edit table, nth => Term { form: :earlier_pass(nth), of, owner })
-    } else {
-      paths = table.pair(ways_in, arrivals.listed)
-      owner = if updated_in is none { none } else { arrivals.owner }
-      updates = if owner is none { 0 } else { arrivals.updates }
-      @fresh(edit table, nth => Term { form: :choice(paths, nth), of, owner, updates })
+    content = match kind {
+      :running => {
+        owner = @numbering.names[slot]
+        term = @fresh(edit table, nth => Term { form: :earlier_pass(nth), of, owner })
+        Content { term, history: arrivals.histories.merged(term, line, @in_loop) }
+      }
+      :chosen => {
+        paths = table.pair(ways_in, arrivals.listed)
+        updated_in = arrivals.histories.updater(@in_loop)
+        owner = if updated_in is none { none } else { arrivals.owner }
+        updates = if owner is none { 0 } else { arrivals.updates }
+        term = @fresh(edit table, nth => Term { form: :choice(paths, nth), of, owner, updates })
+        Content { term, history: arrivals.histories.merged(term, line, updated_in) }
+      }
+      :brought_in => {
+        paths = @brought_in[(@in_loop else panic("it was brought into one"), slot)]
+        term = @fresh(edit table, nth => Term { form: :choice(paths, nth), of })
+        Content { term, history: History().after(term, line, in_loop: none) }
+      }
     }
 
-    @numbering.origins[term] = Origin { slot, line }
-    @set(slot, Content { term, history: arrivals.histories.merged(term, line, updated_in) })
+    @numbering.origins[content.term] = Origin { slot, line }
+    @set(slot, content)
   }
 }
 

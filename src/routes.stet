@@ -47,17 +47,26 @@ pub fn Routes.enter(edit self, block: BlockId, edit table: Terms) -> TermId {
   var listed = @always
   for at in 0..@edges.of(block).size {
     Edge { from, is_taken } = @edges.of(block)[at]
-    var way = @reaching(from, block, edit table)
-    if @conditions[from] is some(tested) {
-      outcome = if is_taken { tested } else { table.apply(:invert, tested, tested) }
-      way = @both(way, outcome, edit table)
-    }
-
+    way = @way(from, is_taken, block, edit table)
     @gates[block] = if at == 0 { way } else { table.apply(:either, @gates[block], way) }
     listed = if at == 0 { way } else { table.pair(listed, way) }
   }
 
   listed
+}
+
+// Returns when an edge is the way into `to` from that block's nearest dominator.
+pub fn Routes.way(
+  edit self,
+  from: BlockId,
+  is_taken: Bool,
+  to: BlockId,
+  edit table: Terms,
+) -> TermId {
+  reached = @reaching(from, to, edit table)
+  tested = @conditions[from] else return reached
+  outcome = if is_taken { tested } else { table.apply(:invert, tested, tested) }
+  @both(reached, outcome, edit table)
 }
 
 // Returns when `from` is reached from the nearest dominator of `join`. The parts that several of
