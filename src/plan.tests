@@ -245,3 +245,8 @@ test "a value that a loop never sets isn't running, though the loop has two ways
     expect outcome(code, code.replace(was, now)) == "gain differs, lost choice gain"
   }
 }
+
+test "two values that a branch chooses alike are copied, in whatever order they're declared" {
+  code = "int x, y; bool c; c = read a; x = 0; y = 0; branch c, on; x = 1; y = 1; on:; write out, x; checkpoint p; write out, y"
+  expect outcome(code, code.replace("int x, y", "int y, x")) == "y copied in 1"
+}
