@@ -82,14 +82,19 @@ pub fn number(version: Version, edit table: Terms) -> Numbering {
 }
 
 fn Walker.new(routine: Routine, block_count: Size, found: [Merge], edit table: Terms) -> Walker {
+  // Merges that look alike are told apart by their order, so it has to be the same in both
+  // versions.
+  names = routine.variables.map(name => table.name(name))
+  var by_name = List.filled_by(found.size, at => (found[at].join, u32(at)))
+  by_name.sort_by_int(((_, at)) => names[found[at].slot])
   Walker {
     numbering: Numbering {
       update_counts: List.filled(routine.types.size, u32(0)),
-      names: routine.variables.map(name => table.name(name)),
+      names,
       snapshots: List.filled(routine.checkpoints.size, none),
     },
     merges: copy found,
-    merges_at: rows.group(block_count, List.filled_by(found.size, at => (found[at].join, u32(at)))),
+    merges_at: rows.group(block_count, by_name),
     arrivals: List.filled(found.size, none),
     edges_seen: List.filled(block_count, u32(0)),
     sites: sites(routine),
