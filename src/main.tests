@@ -303,3 +303,53 @@ test "an average that's added after a loop takes effect at the switch" with scen
     }
   })
 }
+
+fn has_moved(name: Str) -> Text {
+  "  An update of `{name}` has moved across it, and might be repeated or skipped."
+}
+
+fn advancing(body: Str) -> Text {
+  "int t, e, next; t = read catalog; top:; e = read encoder; {body}; write motor, t; jump top"
+}
+
+test "a step by way of another variable isn't taken twice, or skipped" with scenarios {
+  with_tool(() => {
+    step_first = advancing("next = add t, 5; t = next; checkpoint p")
+    step_last = advancing("checkpoint p; next = add t, 5; t = next")
+    expect plan_for(step_first, step_last) == unusable(has_moved("t"))
+    expect plan_for(step_last, advancing("t = add t, 5; checkpoint p")) == unusable(has_moved("t"))
+    expect read_file("update") is none
+
+    expect plan_for(step_last, step_first) == CommandResult {
+      stdout: "p: approved, 1 step\n  recalculated: t\n1 of 1 checkpoint can be used.\n",
+    }
+  })
+}
+
+test "a checkpoint is refused if a copy has moved across it" with scenarios {
+  with_tool(() => {
+    [old_code, new_code] = [
+      "d = sub e, prev; prev = e; checkpoint p",
+      "checkpoint p; d = sub e, prev; prev = e",
+    ].map(body => {
+      "int prev, e, d; prev = 0; top:; checkpoint q; e = read encoder; {body}; "
+        + "write speed, d; write position, e; jump top"
+    }) else panic("two")
+
+    expect plan_for(old_code, new_code) == CommandResult {
+      stdout: "q: approved, 0 steps\n  carried on: prev\n"
+        + "p: unusable\n{has_moved("prev")}\n1 of 2 checkpoints can be used.\n",
+    }
+  })
+}
+
+test "a checkpoint is refused if a reset has moved across it" with scenarios {
+  with_tool(() => {
+    sum = "int n, e; bool c; n = 0; top:; e = read encoder; n = add n, e"
+    reset = "write sum, n; c = lt n, 40; branch c, on; n = 0; on:"
+    expect plan_for(
+      "{sum}; {reset}; checkpoint p; jump top",
+      "{sum}; checkpoint p; {reset}; jump top",
+    ) == unusable(has_moved("n"))
+  })
+}
