@@ -282,3 +282,34 @@ test "a fix that's in no loop isn't lost, however the loops after it are entered
     }
   }
 }
+
+fn is_calculation(line: Str) -> Bool { line.contains(" = ") and not line.contains("read") }
+
+// Moves each checkpoint up or down a few lines, past nothing but calculations.
+fn with_checkpoints_moved(edit rng: Rng, listing: Str) -> Text {
+  var code = listing.lines().map(line => "{line}")
+  for checkpoint in code.filter(line => line.starts_with("checkpoint")) {
+    var at = code.find(checkpoint) else panic("it was listed")
+    step = if rng.chance(0.5) { 1 } else { -1 }
+    for _ in 0..rng.below(4) {
+      if not is_calculation(code.get(at + step) else break) { break }
+      code.swap(at, at + step)
+      at += step
+    }
+  }
+
+  code.join("\n")
+}
+
+test "wherever checkpoints stand among the calculations, switching changes no output" (seed: u32) {
+  var rng = random.new(seed)
+  steps = List.filled_by(3, at => "{samples.startup_step(edit rng, at)}\ncheckpoint s{at}")
+  startup = [samples.prologue, samples.sampling(edit rng), steps.join("\n"), samples.tracking]
+  dials = "{samples.dials(edit rng)}\nfixed0 7 7 7\nfixed1 8 8 8"
+  loops = List.filled_by(6, _ => samples.calculating(edit rng))
+  for code in loops + [samples.tangle(edit rng, 20), startup.join("\n")] {
+    listing = samples.with_checkpoint_at_each_label(code)
+    ring = List.filled_by(3, _ => version.load(with_checkpoints_moved(edit rng, listing)))
+    expect run_ring(ring, dials).0 == run_alone(listing, dials)
+  }
+}

@@ -70,6 +70,26 @@ pub fn looping(edit rng: Rng, size: Int) -> Text {
   text + "jump top"
 }
 
+// Returns a line that sets v0, v1 or v2 in place, from the others or to a constant.
+pub fn calculation(edit rng: Rng) -> Text {
+  (a, b, to) = ("v{rng.below(3)}", "v{rng.below(3)}", "v{rng.below(3)}")
+  match rng.below(6) {
+    0 => "{to} = {rng.below(3)}"
+    1 => "{to} = {a}"
+    2 => "{to} = sub {a}, {b}"
+    3 => "{to} = add {a}, e"
+    else => "{to} = add {a}, 5"
+  }
+}
+
+// Returns a short loop with a checkpoint among its calculations. There are so few variables that
+// one is often read and then set again.
+pub fn calculating(edit rng: Rng) -> Text {
+  var body = List.filled_by(6, _ => calculation(edit rng))
+  body.insert(3, "checkpoint p")
+  "{prologue}\ntop:\ne = read dial\n{body.join("\n")}\nwrite a, v0\nwrite b, v1\njump top"
+}
+
 // Changes or drops a few of the additions and subtractions.
 pub fn with_a_fix(edit rng: Rng, listing: Str) -> Text {
   changed = listing.lines().map(line => {
