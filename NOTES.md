@@ -11,6 +11,7 @@ None.
 5. The telescope keeps its target: switching to code that does the same thing between its checkpoints changes nothing that it writes, even after an earlier switch.
 6. An update is never applied if it's damaged, or to any versions but the two that it was planned for.
 7. A fix to a calculation that's in no loop either takes effect at the switch or makes the checkpoint unusable, unless a later loop updates its result.
+8. If two versions differ only in where a checkpoint stands among their calculations, an approved switch there changes nothing that the routine writes.
 
 ## Other rules
 - A checkpoint's name is its author's word that both versions are at the same point in their work. It's refused if one version updates a running value more often before it, and less often after it. The planner doesn't notice other moves across one, such as of a `write` or of two updates that trade places, or that the running routine has passed it for the last time.

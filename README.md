@@ -59,9 +59,11 @@ Each line of a readings file has a channel's name and the values that it gives, 
 ## Where values come from
 The new code needs the variables that it may read before setting them. Only the old variables that are live in the same sense can supply them. Each is:
 
-- **carried on,** if it's a running value: one that came from an earlier pass of a loop, and that loops have since updated only in place, as by `target = add target, step`. It's taken from the old variable of the same name and type, so rename it if you change its meaning or its unit. A checkpoint is unusable if such an update has moved across it.
+- **carried on,** if it's a running value: one that came from an earlier pass of a loop, and that loops have since updated only in place, as by `target = add target, step`. It's taken from the old variable of the same name and type, so rename it if you change its meaning or its unit.
 - **copied,** if the old frame has a value that was worked out in the same way, from the same readings and by the same branches.
 - **recalculated** by the new code's own instructions, from constants and the values above. Nothing is read again, and no branch is taken again.
+
+Every instruction in a loop that sets a variable is an update of it, whether it works in place, copies, calculates, takes a reading or sets a constant. A variable is never carried on where one version updates it more often before the checkpoint and less often after it: the checkpoint is unusable.
 
 Only a running value goes by its name, and a new one has no default. So an update that adds an accumulator has no usable checkpoint inside that loop.
 
@@ -78,7 +80,7 @@ It's also proved that no file is saved unless the plan has approved a checkpoint
 
 The rest is only tested. That includes finding the live variables, choosing the right source for each, that conversions pass their check, and writing and reading the update file.
 - Liveness, dominators and loops are compared with plain versions, on random code.
-- Random routines switch versions at every checkpoint, and have to write what they would have anyway. After a random fix, the converted frame has to be the one that the new code would have built for itself.
+- Random routines switch versions at every checkpoint, and have to write what they would have anyway, even if the checkpoints have moved among the calculations. After a random fix, the converted frame has to be the one that the new code would have built for itself.
 - After a random fix to code that's in no loop, an approved switch has to write what the new version writes alone. The verdict has to be the one that variables of other names would get.
 - A conversion that only copies takes the fewest steps possible, in every case with five slots. One with formulas may take a few more than it has to.
 - An update is refused if it's damaged, or for other versions.

@@ -10,6 +10,8 @@ data Start { term: TermId, nth: u32, line: u32 }
 pub type History {
   start: Start? = none,
   updated_in: BlockId? = none,  // the outermost loop that has last updated it since
+  // how many instructions in loops have set it, by the path with the most
+  pub readonly updates: u32 = 0,
 }
 
 pub fn History.new() -> History { History {} }
@@ -18,8 +20,11 @@ pub fn History.is_updated(self) -> Bool { @updated_in is not none }
 
 // Returns the history after an instruction has set the variable.
 pub fn History.after(self, term: TermId, line: u32, in_loop: BlockId?) -> History {
-  if in_loop is not none { return History { ..self, updated_in: in_loop } }
-  History { start: Start { term, nth: @nth() + 1, line } }
+  if in_loop is not none {
+    return History { ..self, updated_in: in_loop, updates: @updates + 1 }
+  }
+
+  History { start: Start { term, nth: @nth() + 1, line }, updates: @updates }
 }
 
 fn History.nth(self) -> u32 { @start?.nth else 0 }
@@ -28,6 +33,7 @@ fn History.nth(self) -> u32 { @start?.nth else 0 }
 pub type Confluence {
   start: Start?,
   nth: u32 = 0,
+  updates: u32 = 0,
   do_starts_differ: Bool = false,
   is_any_not_updated: Bool = false,
   updated_in: BlockId? = none,
@@ -41,6 +47,7 @@ pub fn Confluence.new(first: History) -> Confluence {
 
 pub fn Confluence.add(edit self, history: History) {
   @nth = max(@nth, history.nth())
+  @updates = max(@updates, history.updates)
   if history.start != @start { @do_starts_differ = true }
   match history.updated_in {
     none => @is_any_not_updated = true
@@ -58,7 +65,7 @@ pub fn Confluence.updater(self, in_loop: BlockId?) -> BlockId? {
 // Returns the history of `term`, the value that leaves the label.
 pub fn Confluence.merged(self, term: TermId, line: u32, updated_in: BlockId?) -> History {
   start = if @do_starts_differ { Start { term, nth: @nth, line } } else { @start }
-  History { start, updated_in }
+  History { start, updated_in, updates: @updates }
 }
 
 // A variable at one version's checkpoint, with the outermost loop that the checkpoint is in.

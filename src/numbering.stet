@@ -18,7 +18,7 @@ pub data Held { slot: Slot, term: TermId, standing: Standing }
 pub data Origin { slot: Slot, line: u32 }
 
 pub data Numbering {
-  update_counts: List<u32>,      // by slot, the instructions that update its running value in place
+  update_counts: List<u32>,      // by slot, the instructions in loops that set it
   names: List<Name>,             // by slot
   snapshots: List<List<Held>?>,  // by checkpoint, in rising slots. It's none if it can't be reached
   origins: Map<TermId, Origin> = Map(),
@@ -26,7 +26,7 @@ pub data Numbering {
 
 // The values that have reached a merge so far. Only a change from one edge to the next is listed,
 // with its edge's number, so a label with many edges costs little.
-data Arrivals { last: TermId, listed: TermId, owner: Name?, updates: u32, histories: Confluence }
+data Arrivals { last: TermId, listed: TermId, owner: Name?, histories: Confluence }
 
 data Content { term: TermId, history: History }
 
@@ -130,6 +130,7 @@ fn Walker.set(edit self, slot: Slot, content: Content) {
 }
 
 fn Walker.assign(edit self, slot: Slot, term: TermId, line: u32) {
+  if @in_loop is not none { @numbering.update_counts[slot] += 1 }
   before = @current[slot]?.history else History()
   @set(slot, Content { term, history: before.after(term, line, @in_loop) })
 }
@@ -155,7 +156,6 @@ fn Walker.execute(edit self, block: Block, routine: Routine, edit table: Terms) 
         (a, b) = (@term_of(first, edit table), @term_of(second, edit table))
         in_place = @owner_if_updated(slot, a, table) else @owner_if_updated(slot, b, table)
         owner = if @in_loop is none { none } else { in_place }
-        if owner is not none { @numbering.update_counts[slot] += 1 }
         @assign(slot, table.apply(op, a, b, owner), line)
       }
       :input(slot, channel) => {
@@ -192,10 +192,9 @@ fn Walker.arrive(edit self, join: BlockId, edit table: Terms) {
     slot = @merges[at].slot
     Content { term, history } = @content(slot)
     owner = @owner_if_updated(slot, term, table)
-    updates = table.updates_of(term, @numbering.names[slot])
     edit arrivals = @arrivals[at] else {
       histories = Confluence(history)
-      @arrivals[at] = Arrivals { last: term, listed: term, owner, updates, histories }
+      @arrivals[at] = Arrivals { last: term, listed: term, owner, histories }
       continue
     }
 
@@ -204,7 +203,6 @@ fn Walker.arrive(edit self, join: BlockId, edit table: Terms) {
     change = table.pair(table.constant(ops.int(edge)), term)
     arrivals.listed = table.pair(arrivals.listed, change)
     arrivals.owner = owner else arrivals.owner
-    arrivals.updates = max(arrivals.updates, updates)
   }
 }
 
@@ -247,8 +245,7 @@ fn Walker.merge(
         paths = table.pair(ways_in, arrivals.listed)
         updated_in = arrivals.histories.updater(@in_loop)
         owner = if updated_in is none { none } else { arrivals.owner }
-        updates = if owner is none { 0 } else { arrivals.updates }
-        term = @fresh(edit table, nth => Term { form: :choice(paths, nth), of, owner, updates })
+        term = @fresh(edit table, nth => Term { form: :choice(paths, nth), of, owner })
         Content { term, history: arrivals.histories.merged(term, line, updated_in) }
       }
       :brought_in => {

@@ -71,7 +71,7 @@ fn Planner.judge(edit self, checkpoint: Str) -> Outcome {
   @old_held.clear()
   for held in available { @old_held.put(held.slot, held) }
   needs = needed.map(held => @need(held))
-  moved = needs.filter_map(need => if @is_out_of_step(need) { need.slot } else { none })
+  moved = needed.filter_map(held => if @is_out_of_step(held) { held.slot } else { none })
   if not moved.is_empty() { return :out_of_step(moved) }
 
   var wanted = List<Held>(), gaps = List<Gap>()
@@ -94,8 +94,10 @@ fn layout(live: [Held], routine: Routine) -> Layout {
   Map.of(live, held => (held.slot, routine.types[held.slot]))
 }
 
+fn Planner.namesake(self, held: Held) -> Held? { @old_held.get(try @namesakes[held.slot]) }
+
 fn Planner.need(self, held: Held) -> Need {
-  namesake = if @namesakes[held.slot] is some(slot) { @old_held.get(slot) } else { none }
+  namesake = @namesake(held)
   is_carried = namesake is some(old_held) and @is_carried(old_held, held)
   Need { slot: held.slot, term: held.term, is_carried, namesake }
 }
@@ -111,12 +113,11 @@ fn Planner.is_carried(self, namesake: Held, held: Held) -> Bool {
 
 // Returns true if one version updates a running value more often before the checkpoint, and less
 // often after it. An update has then moved across, and a switch might repeat it or skip it.
-fn Planner.is_out_of_step(self, need: Need) -> Bool {
-  namesake = need.namesake else return false
-  if not need.is_carried { return false }
-  name = @new_values.names[need.slot]
-  more_before = Int(@table.updates_of(need.term, name)) - @table.updates_of(namesake.term, name)
-  more_in_all = Int(@new_values.update_counts[need.slot]) - @old_values.update_counts[namesake.slot]
+fn Planner.is_out_of_step(self, held: Held) -> Bool {
+  namesake = @namesake(held) else return false
+  if not @is_carried(namesake, held) { return false }
+  more_before = Int(held.standing.history.updates) - namesake.standing.history.updates
+  more_in_all = Int(@new_values.update_counts[held.slot]) - @old_values.update_counts[namesake.slot]
   more_before.sign() * (more_in_all - more_before).sign() < 0
 }
 

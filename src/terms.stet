@@ -22,9 +22,8 @@ pub type Form =
   | pair(TermId, TermId)
 
 // A term with an owner is a running value: what that variable brought from an earlier pass of a
-// loop, or a loop's update of it in place. `updates` counts those since the pass began, by the path
-// that has the most.
-pub data Term { form: Form, of: Type, owner: Name? = none, updates: u32 = 0 }
+// loop, or a loop's update of it in place.
+pub data Term { form: Form, of: Type, owner: Name? = none }
 
 pub type Terms { ids: Map<Term, TermId> = Map(), names: Set<Text> = Set() }
 
@@ -49,18 +48,7 @@ pub fn Terms.apply(edit self, op: Op, a: TermId, b: TermId, owner: Name? = none)
     return @constant(Value { of: op.gives, bits: op.evaluate(first.bits, second.bits) })
   }
 
-  updates = if owner is some(name) {
-    max(@updates_of(a, name), @updates_of(b, name)) + 1
-  } else {
-    0
-  }
-
-  @add(Term { form: :apply(op, a, b), of: op.gives, owner, updates })
-}
-
-pub fn Terms.updates_of(self, id: TermId, variable: Name) -> u32 {
-  term = @at(id)
-  if term.owner == variable { term.updates } else { 0 }
+  @add(Term { form: :apply(op, a, b), of: op.gives, owner })
 }
 
 pub fn Terms.pair(edit self, a: TermId, b: TermId) -> TermId {
