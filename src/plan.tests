@@ -250,3 +250,65 @@ test "two values that a branch chooses alike are copied, in whatever order they'
   code = "int x, y; bool c; c = read a; x = 0; y = 0; branch c, on; x = 1; y = 1; on:; write out, x; checkpoint p; write out, y"
   expect outcome(code, code.replace("int x, y", "int y, x")) == "y copied in 1"
 }
+
+fn pass_of(body: Str) -> Text {
+  "int n; bool c; n = 0; top:; c = read a; {body}; write out, n; jump top"
+}
+
+test "an update can't move across a checkpoint from one arm of a branch, or from an inner loop" {
+  (one, two) = ("n = add n, 1", "n = add n, 2")
+  for (first, second) in [
+    (
+      "branch c, other; {one}; jump on; other:; {two}; on:; checkpoint p",
+      "branch c, other; {one}; other:; checkpoint p; c = not c; branch c, on; {two}; on:",
+    ),
+    (
+      "branch c, other; {one}; checkpoint p; jump on; other:; {one}; on:",
+      "branch c, other; checkpoint p; other:; {one}",
+    ),
+    (
+      "inner:; c = read b; branch c, on; {one}; jump inner; on:; checkpoint p",
+      "checkpoint p; inner:; c = read b; branch c, on; {one}; jump inner; on:",
+    ),
+    (
+      "{one}; inner:; {two}; c = read b; branch c, inner; checkpoint p",
+      "inner:; {two}; c = read b; branch c, inner; checkpoint p; {one}",
+    ),
+    (
+      "branch c, other; {one}; jump on; other:; {one}; on:; checkpoint p; {two}",
+      "{one}; {two}; checkpoint p",
+    ),
+  ] {
+    expect outcome(pass_of(first), pass_of(second)) == "n out of step"
+    expect outcome(pass_of(second), pass_of(first)) == "n out of step"
+  }
+}
+
+test "an update that's rewritten, or listed elsewhere, hasn't moved" {
+  (one, two) = ("n = add n, 1", "n = add n, 2")
+  for (first, second) in [
+    (
+      "branch c, other; {one}; jump on; other:; {two}; on:; checkpoint p",
+      "{one}; branch c, on; {one}; on:; checkpoint p",
+    ),
+    (
+      "branch c, other; {one}; checkpoint p; jump on; other:; {two}; on:",
+      "c = not c; branch c, other; {two}; jump on; other:; {one}; checkpoint p; on:",
+    ),
+    (
+      "{one}; checkpoint p",
+      "jump step; back:; checkpoint p; jump on; step:; {one}; jump back; on:",
+    ),
+  ] {
+    expect outcome(pass_of(first), pass_of(second)) == "n carried in 0"
+    expect outcome(pass_of(second), pass_of(first)) == "n carried in 0"
+  }
+}
+
+test "a line that's in no loop isn't counted as an update" {
+  code = pass_of("n = add n, 1; checkpoint p")
+  longer_start = code.replace("top:", "n = add n, 7; top:")
+  limited = code.replace("write", "n = min n, 99; write")
+  expect outcome(longer_start, limited) == "n carried in 0"
+  expect outcome(limited, longer_start) == "n carried in 0"
+}
