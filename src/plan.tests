@@ -1,4 +1,4 @@
-import random
+import random { Rng }
 import ./samples
 
 // Plans for two listings that have one checkpoint, and `; ` between their lines. Returns how each
@@ -260,7 +260,7 @@ test "an update can't move across a checkpoint from one arm of a branch, or from
   for (first, second) in [
     (
       "branch c, other; {one}; jump on; other:; {two}; on:; checkpoint p",
-      "branch c, other; {one}; other:; checkpoint p; c = not c; branch c, on; {two}; on:",
+      "branch c, other; {one}; other:; checkpoint p; c = read b; branch c, on; {two}; on:",
     ),
     (
       "branch c, other; {one}; checkpoint p; jump on; other:; {one}; on:",
@@ -311,4 +311,50 @@ test "a line that's in no loop isn't counted as an update" {
   limited = code.replace("write", "n = min n, 99; write")
   expect outcome(longer_start, limited) == "n carried in 0"
   expect outcome(limited, longer_start) == "n carried in 0"
+}
+
+// Fills in the places of a `samples.nest`. Those in other arms get an update or not, at random.
+fn with_updates(edit rng: Rng, nest: Str, updates: [Text]) -> Text {
+  var left = updates.reversed()
+  filled = nest.lines().map(line => match line {
+    "@" => left.pop() else panic("there's one for each place")
+    "|" => if rng.chance(0.5) { "n = add n, 9" } else { "" }
+    else => "{line}"
+  })
+
+  pass_of("{filled.join("\n")}; n = mul n, 3")
+}
+
+fn any_update(edit rng: Rng) -> Text {
+  match rng.below(8) {
+    0 => "n = 0"
+    1 => "n = read b"
+    2 => "other = add n, 1; n = other"
+    else => "n = add n, 1"
+  }
+}
+
+test "in any nest of branches and loops, just the updates that cross the checkpoint have moved" (
+  seed: u32,
+) {
+  var rng = random.new(seed)
+  nest = "int other\n{samples.nest(edit rng, "l", depth: 3, has_checkpoint: true)}"
+  before = nest.cut_text("checkpoint").0.count("@")
+  (early, late) = (rng.below(before), before + rng.below(nest.count("@") - before))
+  var updates: List<Text> =
+    List.filled_by(nest.count("@"), _ => if rng.chance(0.3) { any_update(edit rng) } else { "" })
+  updates[early] = ""
+  updates[late] = ""
+  without = with_updates(edit rng, nest, updates)
+  [with_early, with_late] = [early, late].map(at => {
+    var added = copy updates
+    added[at] = any_update(edit rng)
+    with_updates(edit rng, nest, added)
+  }) else panic("two")
+
+  expect not outcome(with_early, with_late).contains("carried")
+  expect not outcome(with_late, with_early).contains("carried")
+  for code in [with_early, with_late] {
+    expect outcome(code, without) != "n out of step" and outcome(without, code) != "n out of step"
+  }
 }

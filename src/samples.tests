@@ -142,3 +142,32 @@ pub const prologue =
 
 pub const tracking =
   "top:\ncheckpoint p\nwrite a, v0\nwrite b, v1\nwrite c, v2\nwrite d, v3\njump top"
+
+// Returns nested branches and loops that set nothing. A line `@` marks each place for an update,
+// and those come in the order that they run. If the code has the checkpoint, the arms that don't
+// lead to it have `|` instead. Its labels begin with `name`.
+pub fn nest(edit rng: Rng, name: Str, depth: Int, has_checkpoint: Bool) -> Text {
+  if depth == 0 {
+    return if has_checkpoint { "@\ncheckpoint p\n@" } else { "@" }
+  }
+
+  is_in_first = has_checkpoint and rng.chance(0.5)
+  first = nest(edit rng, "{name}a", depth - 1, is_in_first)
+  second = nest(edit rng, "{name}b", depth - 1, has_checkpoint and not is_in_first)
+  (head, body, end) = ("{name}_head", "{name}_body", "{name}_end")
+  branch = "c = read a\nbranch c,"
+  match rng.below(6) {
+    0 => "{first}\n{second}"
+    1 => "{branch} {end}\n{first}\n{end}:\n{second}"
+    2 => {
+      [one, other] = [first, second].map(arm => {
+        if has_checkpoint and not arm.contains("checkpoint") { arm.replace("@", "|") } else { arm }
+      }) else panic("two")
+
+      "@\n{branch} {body}\n{one}\njump {end}\n{body}:\n{other}\n{end}:\n@"
+    }
+    3 => "{head}:\n{first}\n{branch} {head}\n{second}"
+    4 => "{head}:\n{first}\n{branch} {end}\n{second}\njump {head}\n{end}:\n@"
+    else => "{head}:\n{branch} {body}\njump {end}\n{body}:\n{first}\njump {head}\n{end}:\n{second}"
+  }
+}
