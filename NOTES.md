@@ -14,7 +14,8 @@ None.
 8. If two versions differ only in where a checkpoint stands among their calculations, an approved switch there changes nothing that the routine writes.
 
 ## Other rules
-- A checkpoint's name is its author's word that both versions are at the same point in their work. It's refused if one version updates a running value more often before it, and less often after it. The planner doesn't notice other moves across one, such as of a `write` or of two updates that trade places, or that the running routine has passed it for the last time.
+- A checkpoint's name is its author's word that both versions are at the same point in their work. The planner notices only the updates of a carried variable that move across one. It doesn't notice a move across a `write`, a branch or a loop's label, two updates that trade places, or that the running routine has passed it for the last time.
+- Updates before a checkpoint are those earlier in the same pass and in loops that have finished, and updates after it are those later in the pass and in later loops. Those in another arm of a branch are neither. A version has more before it if it has more such instructions, or more on one path. So removing an update on one side, and adding one on the other, counts as a move.
 - A variable that a loop sets on only some passes, or after its use, is a running value, even if it's set to a constant. It keeps its old value until the new code next sets it.
 - A result in no loop becomes a running value only when a loop that updates it begins. At a checkpoint before that loop, it's copied, recalculated or refused.
 - If a branch may skip a loop, what comes out counts as left by that loop only if the other path brings the loop's own starting value.

@@ -78,11 +78,12 @@ Every conversion is checked before its checkpoint is approved, and `plan` panics
 
 It's also proved that no file is saved unless the plan has approved a checkpoint.
 
-The rest is only tested. That includes finding the live variables, choosing the right source for each, that conversions pass their check, and writing and reading the update file.
+The rest is only tested. That includes finding the live variables, choosing the right source for each, noticing a moved update, that a fix takes effect, that conversions pass their check, and writing and reading the update file.
 - Liveness, dominators and loops are compared with plain versions, on random code.
 - Random routines switch versions at every checkpoint, and have to write what they would have anyway, even if the checkpoints have moved among the calculations. After a random fix, the converted frame has to be the one that the new code would have built for itself.
+- An update that's moved across a checkpoint, in a random nest of branches and loops, has to stop its variable being carried on. One that's only added or removed mustn't count as moved.
 - After a random fix to code that's in no loop, an approved switch has to write what the new version writes alone. The verdict has to be the one that variables of other names would get.
 - A conversion that only copies takes the fewest steps possible, in every case with five slots. One with formulas may take a few more than it has to.
 - An update is refused if it's damaged, or for other versions.
 
-test/large.sh plans for large routines. Two versions of a million lines each, with 1,000 checkpoints that each move 1,000 values, take about 3 seconds and 400 MB.
+test/large.sh plans for large routines. Two versions of a million lines each, with 1,000 checkpoints that each move 1,000 values, take about 3 seconds and 450 MB.

@@ -1,6 +1,7 @@
 // What has set a variable on the way to some place. A term can't say, since a copy changes no term.
 // It decides whether a running value may be carried on, or would hide a fix to code in no loop.
 import ./flow { BlockId }
+import ./tallies { Tally }
 import ./terms { TermId }
 
 // The latest result that code in no loop has given a variable, which is the nth on the way here.
@@ -11,7 +12,7 @@ pub type History {
   start: Start? = none,
   updated_in: BlockId? = none,  // the outermost loop that has last updated it since
   // how many instructions in loops have set it, by the path with the most
-  pub readonly updates: u32 = 0,
+  updates: u32 = 0,
 }
 
 pub fn History.new() -> History { History {} }
@@ -69,7 +70,15 @@ pub fn Confluence.merged(self, term: TermId, line: u32, updated_in: BlockId?) ->
 }
 
 // A variable at one version's checkpoint, with the outermost loop that the checkpoint is in.
-pub data Standing { history: History, in_loop: BlockId? }
+pub data Standing { history: History, in_loop: BlockId?, tally: Tally }
+
+// Returns true if the first updates the variable more often before the checkpoint, and less often
+// after it. Two arms of a branch have two instructions but run only one, so paths are compared too.
+pub fn is_ahead(first: Standing, second: Standing) -> Bool {
+  is_more_before =
+    first.tally.before > second.tally.before or first.history.updates > second.history.updates
+  is_more_before and first.tally.after < second.tally.after
+}
 
 // Returns true if the old variable may stand for the new one, which has a running value.
 pub fn may_carry(outgoing: Standing, incoming: Standing) -> Bool {

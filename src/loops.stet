@@ -1,29 +1,87 @@
 // Finds a routine's loops. A loop is named by its head, the block that an edge goes back to. It has
 // every block that can get back there without passing an earlier one, so loops nest.
 import ./flow { BlockId, Graph }
-import ./marks { Marks }
 
-// Returns the outermost loop that each block is in, if any. Along any path, their heads only rise.
-pub fn outermost(graph: Graph) -> List<BlockId?> {
-  var found: List<BlockId?> = List.filled(graph.blocks.size, none), inside = marks.new<Bool>()
-  for id in 0..found.size {
-    if found[id] is not none { continue }
-    for member in members(graph, BlockId(id), edit inside) { found[member] = BlockId(id) }
-  }
+// A block, or after those the end of a loop.
+pub type Node = u32
 
-  found
+// `order` is a graph with no cycles, in which one block leads to another if it runs first in a pass
+// of the loops that they share. An edge back to a loop's head goes to its end instead, and the end
+// leads to wherever the loop can be left for. So all of a loop comes before what follows it, even
+// if its test is at the top.
+pub data Loops {
+  outermost: List<BlockId?>,  // by block. Along any path, these heads only rise
+  order: List<(Node, Node)>,
+  node_count: Size,
 }
 
-// Returns the blocks of the loop that `head` begins, if it does, and marks just those in `inside`.
-fn members(graph: Graph, head: BlockId, edit inside: Marks<Bool>) -> List<BlockId> {
-  inside.clear()
-  var found = List<BlockId>(), waiting = graph.predecessors.of(head).filter(from => from > head)
-  while waiting.pop() is some(id) {
-    if id < head or inside.get(id) is not none { continue }
-    inside.put(id, true)
-    found.push(id)
-    waiting.extend(graph.predecessors.of(id))
+// Takes inner loops first, and from then on treats each as one block, as Havlak's algorithm does.
+type Finder {
+  around: List<BlockId>,  // the head of a loop that each block is in, or else the block itself
+  ends: Map<BlockId, Node> = Map(),
+  // edges into a loop that miss its head
+  side_entries: Map<BlockId, List<(BlockId, Node)>> = Map(),
+  order: List<(Node, Node)> = [],
+}
+
+pub fn find(graph: Graph) -> Loops {
+  count = graph.blocks.size
+  var finder = Finder { around: List.filled_by(count, id => BlockId(id)) }
+  for id in reverse 0..count {
+    if graph.predecessors.of(id).any(from => from > id) { finder.gather(graph, BlockId(id)) }
   }
 
-  found
+  var outermost = List<BlockId?>()
+  for id, block in graph.blocks {
+    head = finder.largest_around(BlockId(id))
+    outermost.push(if finder.ends.has(head) { head } else { none })
+    block.each_successor(to => {
+      if to > id { finder.order.push((Node(id), to)) }
+      if finder.largest_around(to) != head { finder.leave(head, to) }
+    })
+  }
+
+  Loops { outermost, node_count: count + finder.ends.size, order: take finder.order }
+}
+
+// Follows edges backward from the loop's end to its head.
+fn Finder.gather(edit self, graph: Graph, head: BlockId) {
+  end = Node(graph.blocks.size + @ends.size)
+  var waiting = graph.predecessors.of(head).filter(from => from > head).map(from => (from, end))
+  @order.extend(waiting)
+  var members = Set.of([head])
+  while waiting.pop() is some((from, to)) {
+    if from < head {
+      @side_entries.get_or_insert(head, []).push((from, to))
+      continue
+    }
+
+    member = @largest_around(from)
+    @leave(member, to)
+    if members.has(member) { continue }
+    members.add(member)
+    for earlier in graph.predecessors.of(member) {
+      if earlier < member { waiting.push((earlier, member)) }
+    }
+
+    if @side_entries.swap_remove(member) is some(entries) { waiting.extend(entries) }
+  }
+
+  for member in members { @around[member] = head }
+  @ends[head] = end
+}
+
+// If `head` begins a loop, this notes that an edge leaves it.
+fn Finder.leave(edit self, head: BlockId, to: Node) {
+  if @ends.get(head) is some(end) { @order.push((end, to)) }
+}
+
+fn Finder.largest_around(edit self, block: BlockId) -> BlockId {
+  var id = block
+  while @around[id] != id {
+    @around[id] = @around[@around[id]]
+    id = @around[id]
+  }
+
+  id
 }

@@ -21,6 +21,6 @@ test "a block's outermost loop begins at the first block that it can go to and r
   graph = flow.graph(listing.parse(samples.tangle(edit rng, 24)).code)
   ids = List.filled_by(graph.blocks.size, id => BlockId(id))
   reaches = ids.map(id => reached_from(graph, id))
-  expect outermost(graph)
+  expect find(graph).outermost
     == ids.map(id => ids.filter(other => reaches[id][other] and reaches[other][id]).min())
 }

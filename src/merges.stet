@@ -120,7 +120,7 @@ test "only a variable that the loop changes and needs again is running" {
       count = add count, scratch
       jump top
     """)
-  found = survey(loaded, dominators.tree(loaded.graph), loops.outermost(loaded.graph))
+  found = survey(loaded, dominators.tree(loaded.graph), loops.find(loaded.graph).outermost)
   expect found.merges.map(merge => (loaded.routine.name(merge.slot), merge.kind))
     == [("chosen", :chosen), ("count", :running)]
   expect found.live_slots == [[0, 1, 2]]

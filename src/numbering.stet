@@ -9,6 +9,7 @@ import ./merges { Merge }
 import ./ops
 import ./routes { Routes }
 import ./rows { Rows }
+import ./tallies { Tally }
 import ./terms { Name, Term, TermId, Terms }
 import ./version { Version }
 
@@ -18,7 +19,6 @@ pub data Held { slot: Slot, term: TermId, standing: Standing }
 pub data Origin { slot: Slot, line: u32 }
 
 pub data Numbering {
-  update_counts: List<u32>,      // by slot, the instructions in loops that set it
   names: List<Name>,             // by slot
   snapshots: List<List<Held>?>,  // by checkpoint, in rising slots. It's none if it can't be reached
   origins: Map<TermId, Origin> = Map(),
@@ -50,8 +50,10 @@ type Walker {
 pub fn number(version: Version, edit table: Terms) -> Numbering {
   Version { routine, graph, .. } = version
   tree = dominators.tree(graph)
-  outermost = loops.outermost(graph)
+  nest = loops.find(graph)
+  outermost = nest.outermost
   survey = merges.survey(version, tree, outermost)
+  counted = tallies.count(version, nest, survey.live_slots)
   var ways = Routes(graph, tree, edit table)
   var walker = Walker(routine, graph.blocks.size, survey.merges, edit table)
 
@@ -67,7 +69,7 @@ pub fn number(version: Version, edit table: Terms) -> Numbering {
     block = graph.blocks[id]
     walker.in_loop = outermost[id]
     walker.merge(id, ways.enter(id, edit table), routine, routine.lines[block.start], edit table)
-    if routine.code[block.start] is :checkpoint(at) { walker.snapshot(at, survey.live_slots[at]) }
+    if routine.code[block.start] is :checkpoint(at) { walker.snapshot(at, counted[at]) }
     walker.execute(block, routine, edit table)
     if routine.code[block.end - 1] is :branch(slot, _) { ways.branch_on(id, walker.term_in(slot)) }
     block.each_edge((to, is_taken) => {
@@ -88,11 +90,7 @@ fn Walker.new(routine: Routine, block_count: Size, found: [Merge], edit table: T
   var by_name = List.filled_by(found.size, at => (found[at].join, u32(at)))
   by_name.sort_by_int(((_, at)) => names[found[at].slot])
   Walker {
-    numbering: Numbering {
-      update_counts: List.filled(routine.types.size, u32(0)),
-      names,
-      snapshots: List.filled(routine.checkpoints.size, none),
-    },
+    numbering: Numbering { names, snapshots: List.filled(routine.checkpoints.size, none) },
     merges: copy found,
     merges_at: rows.group(block_count, by_name),
     arrivals: List.filled(found.size, none),
@@ -130,7 +128,6 @@ fn Walker.set(edit self, slot: Slot, content: Content) {
 }
 
 fn Walker.assign(edit self, slot: Slot, term: TermId, line: u32) {
-  if @in_loop is not none { @numbering.update_counts[slot] += 1 }
   before = @current[slot]?.history else History()
   @set(slot, Content { term, history: before.after(term, line, @in_loop) })
 }
@@ -140,10 +137,10 @@ fn Walker.undo_to(edit self, size: Size) {
   @undo.truncate(size)
 }
 
-fn Walker.snapshot(edit self, checkpoint: u32, live_slots: [Slot]) {
-  @numbering.snapshots[checkpoint] = live_slots.map(slot => {
+fn Walker.snapshot(edit self, checkpoint: u32, live: [(Slot, Tally)]) {
+  @numbering.snapshots[checkpoint] = live.map(((slot, tally)) => {
     Content { term, history } = @content(slot)
-    Held { slot, term, standing: Standing { history, in_loop: @in_loop } }
+    Held { slot, term, standing: Standing { history, in_loop: @in_loop, tally } }
   })
 }
 

@@ -115,10 +115,8 @@ fn Planner.is_carried(self, namesake: Held, held: Held) -> Bool {
 // often after it. An update has then moved across, and a switch might repeat it or skip it.
 fn Planner.is_out_of_step(self, held: Held) -> Bool {
   namesake = @namesake(held) else return false
-  if not @is_carried(namesake, held) { return false }
-  more_before = Int(held.standing.history.updates) - namesake.standing.history.updates
-  more_in_all = Int(@new_values.update_counts[held.slot]) - @old_values.update_counts[namesake.slot]
-  more_before.sign() * (more_in_all - more_before).sign() < 0
+  (was, now) = (namesake.standing, held.standing)
+  @is_carried(namesake, held) and (history.is_ahead(was, now) or history.is_ahead(now, was))
 }
 
 fn Planner.supply(self, need: Need, found: TermId, source: Source) -> Supply {

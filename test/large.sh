@@ -64,3 +64,20 @@ check 'nested loops' '1 of 1 checkpoint can be used.' '
   for (i = 0; i < 2000; i++) print "l" i ":"
   print "checkpoint p\nx = add x, " version
   for (i = 1999; i >= 0; i--) print "c = lt x, " i "\nbranch c, l" i'
+
+check 'nested loops that test first' '1 of 1 checkpoint can be used.' '
+  print "int x\nbool c\nx = 0"
+  for (i = 0; i < 50000; i++) print "l" i ":\nc = lt x, " i "\nbranch c, out" i
+  print "checkpoint p\nx = add x, " version
+  for (i = 49999; i >= 0; i--) print "jump l" i "\nout" i ":"'
+
+# The update in each arm moves across its checkpoint.
+check 'a ladder of branches' '0 of 50,000 checkpoints can be used.' '
+  print "int n\nbool c\nn = 0\ntop:"
+  for (i = 0; i < 50000; i++) {
+    print "c = read key\nbranch c, l" i
+    print (version == 1 ? "n = add n, 1\ncheckpoint p" i : "checkpoint p" i "\nn = add n, 1")
+    print "jump end" i "\nl" i ":"
+  }
+  for (i = 49999; i >= 0; i--) print "end" i ":"
+  print "jump top"'
