@@ -1,7 +1,8 @@
 # Notes
 
 ## Open questions
-None.
+- **Does rule 8 cover a checkpoint that moves past more than calculations?** I took it not to, since the report has no line for such a move. One that crosses a `write`, a `read`, a branch or a loop's label can still be approved, if no update of a carried variable crosses too. For instance, moving one from the top of a loop to just before it starts the loop's counter again.
+- **Is a result that a later loop will update carried on at a checkpoint before that loop?** I took it not to be: there it's copied, recalculated or refused, so a fix to it isn't lost. It's carried on once that loop has begun.
 
 ## Rules that must always hold
 1. A checkpoint is approved only if every value that the new code needs has a source of the right type.
@@ -14,10 +15,9 @@ None.
 8. If two versions differ only in where a checkpoint stands among their calculations, an approved switch there changes nothing that the routine writes.
 
 ## Other rules
-- A checkpoint's name is its author's word that both versions are at the same point in their work. The planner notices only the updates of a carried variable that move across one. It doesn't notice a move across a `write`, a branch or a loop's label, two updates that trade places, or that the running routine has passed it for the last time.
+- A checkpoint's name is its author's word that both versions are at the same point in their work. The planner notices only the updates of a carried variable that move across one. It doesn't notice two updates that trade places, or that the running routine has passed it for the last time.
 - Updates before a checkpoint are those earlier in the same pass and in loops that have finished, and updates after it are those later in the pass and in later loops. Those in another arm of a branch are neither. A version has more before it if it has more such instructions, or more on one path. So removing an update on one side, and adding one on the other, counts as a move.
 - A variable that a loop sets on only some passes, or after its use, is a running value, even if it's set to a constant. It keeps its old value until the new code next sets it.
-- A result in no loop becomes a running value only when a loop that updates it begins. At a checkpoint before that loop, it's copied, recalculated or refused.
 - If a branch may skip a loop, what comes out counts as left by that loop only if the other path brings the loop's own starting value.
 - If only the new version's finished loop updates a variable, the old value is carried on only if it's that loop's starting value. Likewise, both versions have to give it the same starting value if the checkpoint is in a loop in only one of them.
 - Two readings are the same if they read the same channel into the same variable, and are the nth of as many such instructions in both versions.

@@ -69,7 +69,7 @@ Only a running value goes by its name, and a new one has no default. So an updat
 
 An instruction that's in no loop isn't an update. Its result is copied, recalculated or refused, just as if it had gone into a variable of another name, and isn't handed on if the new version drops the instruction. So a fix to it takes effect or makes the checkpoint unusable, unless a later loop updates its result.
 
-**A fix to the work of a loop that has already finished, or to a running value's starting value, doesn't take effect.** A value that a finished loop left behind is carried on if neither version has set it since, and so is one that a later loop goes on to update.
+**A fix to the work of a loop that has already finished, or to a running value's starting value, doesn't take effect.** A running value that a finished loop left behind is carried on if neither version has set it since, and so is one that a later loop goes on to update.
 
 ## What's proved, and what's tested
 Every conversion is checked before its checkpoint is approved, and `plan` panics if one fails. It's proved of any that passes that:

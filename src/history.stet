@@ -1,5 +1,5 @@
 // What has set a variable on the way to some place. A term can't say, since a copy changes no term.
-// It decides whether a running value may be carried on, or would hide a fix to code in no loop.
+// It decides whether carrying a running value on would lose a fix, or repeat or skip an update.
 import ./flow { BlockId }
 import ./tallies { Tally }
 import ./terms { TermId }
@@ -11,8 +11,7 @@ data Start { term: TermId, nth: u32, line: u32 }
 pub type History {
   start: Start? = none,
   updated_in: BlockId? = none,  // the outermost loop that has last updated it since
-  // how many instructions in loops have set it, by the path with the most
-  updates: u32 = 0,
+  updates: u32 = 0,             // how often loops have set it, by the path with the most
 }
 
 pub fn History.new() -> History { History {} }
