@@ -30,6 +30,30 @@ pub data Routine {
   lines: List<u32> = [],  // the listing's line for each address
 }
 
+// No path runs off the end of the code, and each jump lands on a label.
+pub spec fn is_linked(code: [Instruction]) -> Bool {
+  code.first() is some(:label) and code.last() is some(:stop) and every instruction in code {
+    if instruction.target() is some(target) { target < code.size and code[target] is :label }
+  }
+}
+
+// The list of checkpoints agrees with the code.
+pub spec fn Routine.lists_its_checkpoints(self) -> Bool {
+  listed = @checkpoints.entry_list()
+  (every id, entry in listed {
+    entry.value < @code.size and @code[entry.value] is :checkpoint(other) and other == id
+  })
+    and every address, instruction in @code {
+      if instruction is :checkpoint(id) { id < listed.size and listed[id].value == address }
+    }
+}
+
+pub spec fn Instruction.target(self) -> u32? {
+  if self is :jump(target) | :branch(_, target) { target } else { none }
+}
+
+pub spec fn Instruction.falls_through(self) -> Bool { self is not :jump(_) | :stop }
+
 pub fn Routine.name(self, slot: Slot) -> Str { @variables.key_at(slot) }
 
 pub fn Routine.slot(self, name: Str) -> Slot? { Slot(try @variables.position(name)) }

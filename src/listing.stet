@@ -10,21 +10,51 @@ type Assembler {
 }
 
 pub fn parse(text: Str) -> Routine fails BadLine {
+  claim if succeeds {
+    bytecode.is_linked(result.code) and result.lists_its_checkpoints()
+  }
+
   var assembler = Assembler {}
   assembler.emit(:label, 0)
   lines.each_line(text, (line, words) => {
+    invariant assembler.routine.code.first() is some(:label) and assembler.is_in_order()
+
     match words {
       [first, _, ..]
         if words[1] != "=" and Type.from_name(first) is some(of) => for name in words[1..] {
           assembler.declare(name, of)
         }
-      else => assembler.emit(assembler.instruction(words), line)
+      else => assembler.add(words, line)
     }
   })
 
   assembler.emit(:stop, 0)
   assembler.link()
   take assembler.routine
+}
+
+// Each label and checkpoint is where its list says, and each jump is listed for `link`.
+spec fn Assembler.is_in_order(self) -> Bool {
+  code = @routine.code
+  @routine.lists_its_checkpoints()
+    and (every _, address in @labels { address < code.size and code[address] is :label })
+    and (every jump in @jumps {
+      0 <= jump.0 < code.size and code[jump.0].target() is not none
+    })
+    and every address, instruction in code {
+      if instruction.target() is not none {
+        any jump in @jumps { jump.0 == address }
+      }
+    }
+}
+
+fn Assembler.add(edit self, words: [Str], line: Int) {
+  proved require @is_in_order()
+  claim if succeeds {
+    @is_in_order() and (old @routine.code).is_prefix_of(@routine.code)
+  }
+
+  @emit(@instruction(words), line)
 }
 
 fn Assembler.emit(edit self, instruction: Instruction, line: Int) {
@@ -130,7 +160,26 @@ fn Assembler.channel(edit self, name: Str) -> u32 {
 
 // Points each jump at its label, which may come later in the listing.
 fn Assembler.link(edit self) {
-  for (address, label) in @jumps {
+  proved require @is_in_order()
+    and @routine.code.first() is some(:label)
+    and @routine.code.last() is some(:stop)
+  claim if succeeds {
+    bytecode.is_linked(@routine.code) and @routine.lists_its_checkpoints()
+  }
+
+  for done, (address, label) in @jumps {
+    invariant @routine.code.size == old @routine.code.size
+    invariant every at, instruction in @routine.code {
+      instruction == (old @routine.code)[at]
+        or (instruction.target() is not none and (old @routine.code)[at].target() is not none)
+    }
+
+    invariant every jump in @jumps[..done] {
+      @routine.code[jump.0].target() is some(target)
+        and target < @routine.code.size
+        and (old @routine.code)[target] is :label
+    }
+
     target = @labels.get(label)
       else fail BadLine { line: @routine.lines[address], message: "there's no label `{label}`" }
 

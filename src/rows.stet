@@ -8,15 +8,16 @@ pub spec fn in_row<T: Exact>(pairs: [(u32, T)], row: Int) -> [T] {
   pairs.filter(pair => pair.0 == row).map(pair => pair.1)
 }
 
-pub spec fn Rows.holds(self, row: Int, items: [T]) -> Bool {
-  0 <= row < @starts.size - 1
-    and @starts[row] <= @starts[row + 1] <= @items.size
-    and identical(@items[@starts[row]..@starts[row + 1]], items)
+// What `of` gives, or no items where that would panic.
+pub spec fn Rows.row(self, row: Int) -> [T] {
+  opaque
+  is_there = 0 <= row < @starts.size - 1 and @starts[row] <= @starts[row + 1] <= @items.size
+  if is_there { @items[@starts[row]..@starts[row + 1]] } else { [] }
 }
 
 // Puts each item in the row that its pair names, keeping their order. It's a counting sort.
 pub fn group<T: Plain + Copy>(row_count: Size, pairs: [(u32, T)]) -> Rows<T> {
-  claim every row in 0..row_count { result.holds(row, in_row(pairs, row)) }
+  claim every row in 0..row_count { identical(result.row(row), in_row(pairs, row)) }
 
   var starts = List.filled(row_count + 1, u32(0))
   for at, (row, _) in pairs {
@@ -47,7 +48,11 @@ pub fn group<T: Plain + Copy>(row_count: Size, pairs: [(u32, T)]) -> Rows<T> {
   Rows { starts, items }
 }
 
-pub fn Rows.of(self, row: Int) -> [T] { @items[@starts[row]..@starts[row + 1]] }
+pub fn Rows.of(self, row: Int) -> [T] {
+  claim identical(result, @row(row))
+
+  @items[@starts[row]..@starts[row + 1]]
+}
 
 test "each row has its own items, in order" (given: List<(Bool, u8)>) {
   pairs = given.map(((is_last, item)) => (if is_last { u32(2) } else { u32(0) }, item))
