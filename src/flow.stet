@@ -35,7 +35,8 @@ pub spec fn Block.has_edge(self, to: Int) -> Bool {
   @next is some(next) and next == to or @taken is some(taken) and taken == to
 }
 
-// The blocks have every path from the code's first instruction, and no others.
+// Every path from the code's first instruction runs through these blocks, and each edge is one that
+// the code has.
 pub spec fn cover(blocks: [Block], code: [Instruction]) -> Bool {
   blocks.size > 0 and blocks[0].start == 0 and every block in blocks { block.fits(blocks, code) }
 }
@@ -81,6 +82,7 @@ pub fn graph(code: [Instruction]) -> Graph {
   Graph { blocks, predecessors: rows.group(blocks.size, edges) }
 }
 
+// Returns the blocks that can be reached, renumbered in reverse postorder.
 fn reachable(listed: [Block], code: [Instruction]) -> List<Block> {
   proved require cover(listed, code)
   claim cover(result, code)

@@ -32,11 +32,7 @@ test "agrees with a search of every path" (seed: u32) {
   var rng = random.new(seed)
   routine = listing.parse(samples.tangle(edit rng, 24))
   graph = flow.graph(routine.code)
-  var found = List.filled(graph.blocks.size, List<Slot>())
-  each_strip(routine, graph, (first, live) => {
-    for id, word in live { each_slot(first, word, slot => found[id].push(slot)) }
-  })
-
+  found = find(routine, graph, List.filled_by(graph.blocks.size, id => BlockId(id)), (_, _) => {})
   slots: List<Slot> = [0, 62, 63, 64, 65, 66]
   for id, block in graph.blocks {
     expect found[id] == slots.filter(slot => is_live(routine, block.start, slot))

@@ -23,9 +23,13 @@ pub data Survey {
 
 pub fn survey(version: Version, tree: Tree, outermost: [BlockId?]) -> Survey {
   Version { routine, graph, .. } = version
-  var checkpoints = List<(u32, BlockId)>(), writes = List<(u32, BlockId)>()
+  var numbers = List<u32>(), checkpoints = List<BlockId>(), writes = List<(u32, BlockId)>()
   for id, block in graph.blocks {
-    if routine.code[block.start] is :checkpoint(number) { checkpoints.push((number, BlockId(id))) }
+    if routine.code[block.start] is :checkpoint(number) {
+      numbers.push(number)
+      checkpoints.push(BlockId(id))
+    }
+
     for instruction in routine.code[block.start..block.end] {
       if instruction.slot_written() is some(slot) { writes.push((slot, BlockId(id))) }
     }
@@ -34,11 +38,7 @@ pub fn survey(version: Version, tree: Tree, outermost: [BlockId?]) -> Survey {
   writers = rows.group(routine.types.size, writes)
   var live_slots = List.filled(routine.checkpoints.size, List<Slot>())
   var placer = Placer { latest: List.filled(graph.blocks.size, none) }
-  liveness.each_strip(routine, graph, (first, live) => {
-    for (number, id) in checkpoints {
-      liveness.each_slot(first, live[id], slot => live_slots[number].push(slot))
-    }
-
+  found = liveness.find(routine, graph, checkpoints, (first, live) => {
     for slot in first..min(first + liveness.strip_width, routine.types.size) {
       mask = u64(1) << (slot - first)
       placed = placer.merges.size
@@ -47,6 +47,7 @@ pub fn survey(version: Version, tree: Tree, outermost: [BlockId?]) -> Survey {
     }
   })
 
+  for at, slots in take found { live_slots[numbers[at]] = slots }
   Survey { merges: take placer.merges, live_slots }
 }
 

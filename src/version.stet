@@ -13,17 +13,16 @@ pub type Version {
   pub readonly graph: Graph,
   pub readonly digest: Text,
 }
+  claim flow.cover(@graph.blocks, @routine.code) and @graph.lists_predecessors()
+  claim @routine.lists_its_checkpoints()
+  claim every slot in 0..@routine.types.size { not liveness.is_live(@routine.code, 0, slot) }
 
 pub fn digest(text: Str) -> Text { codec.hex(sha256.sha256(text)) }
 
 pub fn load(text: Str) -> Version fails BadLine {
   routine = listing.parse(text)
   graph = flow.graph(routine.code)
-  var unset = List<Slot>()
-  liveness.each_strip(routine, graph, (first, live) => {
-    liveness.each_slot(first, live[0], slot => unset.push(slot))
-  })
-
+  unset = liveness.find(routine, graph, [0], (_, _) => {})[0]
   if unset.first() is some(slot) {
     fail BadLine {
       line: routine.lines[early_read(routine, graph, slot)],
