@@ -1,5 +1,6 @@
 // The code that turns an old frame into a new one, in place, and the check that it's right.
 import ./bytecode { Expression, Operand, Slot }
+import ./ops { Type }
 import ./recipe { Formula, Layout, Recipe, Source }
 
 pub data Step { slot: Slot, expression: Expression }
@@ -7,8 +8,25 @@ pub data Step { slot: Slot, expression: Expression }
 // Steps that haven't been checked, with what each of them is meant to leave in its slot.
 pub data Proposal { steps: List<Step> = [], results: List<Source> = [] }
 
-// Steps that have passed both checks. Only `certify` can make one.
-pub type Conversion { pub readonly steps: List<Step> }
+// Steps that have passed both checks. Only `certify` can make one. The claims about it name the
+// recipe that it carries out, and the old variables that the recipe may use.
+pub type Conversion {
+  pub readonly steps: List<Step>,
+  pub readonly recipe: ProofOnly<Recipe>,
+  pub readonly available: ProofOnly<Layout>,
+}
+  claim @recipe.is_well_typed(@available)
+
+// The slot has a source of this type. Whatever the old frame holds, running the steps in place
+// gives the slot what that source would from an untouched copy.
+pub spec fn Conversion.supplies(self, slot: Int, of: Type) -> Bool {
+  opaque
+  any goal in @recipe.goals {
+    goal.slot == slot and @recipe.has_type(goal.source, of, @available) and every frame: List<u64> {
+      slot_after(@steps, frame, slot) == @recipe.value_of(goal.source, frame)
+    }
+  }
+}
 
 pub fn certify(
   take proposal: Proposal,
@@ -18,26 +36,17 @@ pub fn certify(
 ) -> Conversion? {
   // Each variable that the new code needs ends up with the value of a source of its own type.
   claim if result is some(conversion) {
-    every slot, of in needed {
-      any goal in recipe.goals {
-        goal.slot == slot
-          and recipe.has_type(goal.source, of, available)
-          and every frame: List<u64> {
-            slot_after(conversion.steps, frame, slot) == recipe.value_of(goal.source, frame)
-          }
-      }
-    }
-  }
-
-  claim if result is not none {
-    every formula in recipe.formulas {
-      recipe.has_type(formula.a, formula.op.takes, available)
-        and recipe.has_type(formula.b, formula.op.takes, available)
-    }
+    identical(conversion.recipe, recipe)
+      and identical(conversion.available, available)
+      and every slot, of in needed { conversion.supplies(slot, of) }
   }
 
   if not recipe.supplies(needed, available) or not proposal.carries_out(recipe) { return none }
-  Conversion { steps: take proposal.steps }
+  Conversion {
+    steps: take proposal.steps,
+    recipe: proof_only(recipe),
+    available: proof_only(available),
+  }
 }
 
 pub fn apply(steps: [Step], edit frame: [u64]) {

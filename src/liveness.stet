@@ -56,6 +56,34 @@ pub spec fn are_live(slots: [Slot], routine: Routine, address: Int) -> Bool {
     }
 }
 
+pub spec fn are_live_at_checkpoints(found: [List<Slot>?], routine: Routine) -> Bool {
+  found.size == routine.checkpoints.size
+    and every number, entry in routine.checkpoints.entry_list() {
+      if found[number] is some(slots) { are_live(slots, routine, entry.value) }
+    }
+}
+
+// Returns the variables that are live at each checkpoint, or none if it can't be reached. It calls
+// `visit` as `find` does.
+pub fn at_checkpoints(routine: Routine, graph: Graph, visit: fn(Int, [u64])) -> List<List<Slot>?> {
+  proved require flow.cover(graph.blocks, routine.code) and graph.lists_predecessors()
+  proved require routine.lists_its_checkpoints()
+  claim are_live_at_checkpoints(result, routine)
+
+  wanted = List
+    .filled_by(graph.blocks.size, id => BlockId(id))
+    .filter(id => routine.code[graph.blocks[id].start] is :checkpoint(_))
+  lists = find(routine, graph, wanted, (first, live) => visit(first, live))
+  var found: List<List<Slot>?> = List.filled(routine.checkpoints.size, none)
+  for at, id in wanted {
+    invariant are_live_at_checkpoints(found, routine)
+
+    if routine.code[graph.blocks[id].start] is :checkpoint(number) { found[number] = lists[at] }
+  }
+
+  found
+}
+
 // Returns the variables that are live where each of the `wanted` blocks begins, in rising order.
 //
 // On the way it calls `visit` with each strip's first slot, and a word for every block. Bit n of

@@ -18,27 +18,24 @@ pub type Kind =
 
 pub data Survey {
   merges: List<Merge>,
-  live_slots: List<List<Slot>>,  // by checkpoint, in rising order
+  // by checkpoint, in rising order. It's none if it can't be reached
+  live_slots: List<List<Slot>?>,
 }
 
 pub fn survey(version: Version, tree: Tree, outermost: [BlockId?]) -> Survey {
-  Version { routine, graph, .. } = version
-  var numbers = List<u32>(), checkpoints = List<BlockId>(), writes = List<(u32, BlockId)>()
-  for id, block in graph.blocks {
-    if routine.code[block.start] is :checkpoint(number) {
-      numbers.push(number)
-      checkpoints.push(BlockId(id))
-    }
+  claim liveness.are_live_at_checkpoints(result.live_slots, version.routine)
 
+  Version { routine, graph, .. } = version
+  var writes = List<(u32, BlockId)>()
+  for id, block in graph.blocks {
     for instruction in routine.code[block.start..block.end] {
       if instruction.slot_written() is some(slot) { writes.push((slot, BlockId(id))) }
     }
   }
 
   writers = rows.group(routine.types.size, writes)
-  var live_slots = List.filled(routine.checkpoints.size, List<Slot>())
   var placer = Placer { latest: List.filled(graph.blocks.size, none) }
-  found = liveness.find(routine, graph, checkpoints, (first, live) => {
+  live_slots = liveness.at_checkpoints(routine, graph, (first, live) => {
     for slot in first..min(first + liveness.strip_width, routine.types.size) {
       mask = u64(1) << (slot - first)
       placed = placer.merges.size
@@ -47,7 +44,6 @@ pub fn survey(version: Version, tree: Tree, outermost: [BlockId?]) -> Survey {
     }
   })
 
-  for at, slots in take found { live_slots[numbers[at]] = slots }
   Survey { merges: take placer.merges, live_slots }
 }
 
@@ -124,5 +120,5 @@ test "only a variable that the loop changes and needs again is running" {
   found = survey(loaded, dominators.tree(loaded.graph), loops.find(loaded.graph).outermost)
   expect found.merges.map(merge => (loaded.routine.name(merge.slot), merge.kind))
     == [("chosen", :chosen), ("count", :running)]
-  expect found.live_slots == [[0, 1, 2]]
+  expect found.live_slots is [some([0, 1, 2])]
 }

@@ -4,6 +4,7 @@ import ./bytecode { Operand, Routine, Slot }
 import ./dominators
 import ./flow { Block, BlockId }
 import ./history { Confluence, History, Standing }
+import ./liveness
 import ./loops
 import ./merges { Merge }
 import ./ops
@@ -22,6 +23,7 @@ pub data Numbering {
   names: List<Name>,             // by slot
   snapshots: List<List<Held>?>,  // by checkpoint, in rising slots. It's none if it can't be reached
   origins: Map<TermId, Origin> = Map(),
+  live_slots: List<List<Slot>?> = [],  // the same slots, just as `liveness` found them
 }
 
 // The values that have reached a merge so far. Only a change from one edge to the next is listed,
@@ -48,6 +50,8 @@ type Walker {
 }
 
 pub fn number(version: Version, edit table: Terms) -> Numbering {
+  claim liveness.are_live_at_checkpoints(result.live_slots, version.routine)
+
   Version { routine, graph, .. } = version
   tree = dominators.tree(graph)
   nest = loops.find(graph)
@@ -80,7 +84,7 @@ pub fn number(version: Version, edit table: Terms) -> Numbering {
     })
   }
 
-  take walker.numbering
+  Numbering { ..take walker.numbering, live_slots: take survey.live_slots }
 }
 
 fn Walker.new(routine: Routine, block_count: Size, found: [Merge], edit table: Terms) -> Walker {

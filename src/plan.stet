@@ -2,10 +2,11 @@
 import ./bytecode { Routine, Slot }
 import ./conversion { Conversion }
 import ./history
+import ./liveness { is_live }
 import ./marks { Marks }
 import ./numbering { Held, Numbering, Origin }
 import ./ops { Type }
-import ./recipe { Layout, Source }
+import ./recipe { Layout, Recipe, Source }
 import ./schedule
 import ./sources { Finder, Need }
 import ./terms { Form, TermId, Terms }
@@ -43,8 +44,34 @@ type Planner {
   finder: Finder = Finder(),
 }
 
+// Every variable that the new code may read before setting it has a source of its own type, and
+// gets that source's value. The sources use only the old variables that are live in the same sense.
+pub spec fn is_safe(
+  made: Conversion,
+  checkpoint: Str,
+  outgoing: Routine,
+  incoming: Routine,
+) -> Bool {
+  old_address = outgoing.checkpoints.get(checkpoint) else return false
+  new_address = incoming.checkpoints.get(checkpoint) else return false
+  (every slot, of in incoming.types {
+    if is_live(incoming.code, new_address, slot) { made.supplies(slot, of) }
+  })
+    and every slot, of in made.available {
+      outgoing.types.get(slot) == of and is_live(outgoing.code, old_address, slot)
+    }
+}
+
 // Returns the verdicts on the old version's checkpoints, and then on any that only the new one has.
 pub fn plan(outgoing: Version, incoming: Version) -> List<Verdict> {
+  // A checkpoint is approved only if every value that the new code needs has a source of the right
+  // type, and its conversion overwrites no old value before its last use.
+  claim every verdict in result {
+    if verdict.outcome is :approved(made, _) {
+      is_safe(made, verdict.checkpoint, outgoing.routine, incoming.routine)
+    }
+  }
+
   var table = Terms()
   old_values = numbering.number(outgoing, edit table)
   new_values = numbering.number(incoming, edit table)
@@ -59,10 +86,33 @@ pub fn plan(outgoing: Version, incoming: Version) -> List<Verdict> {
 
   var names = Set.of(outgoing.routine.checkpoints.keys())
   names.extend(incoming.routine.checkpoints.keys())
-  names.map(name => Verdict { checkpoint: name, outcome: planner.judge(name) })
+  var verdicts = List<Verdict>()
+  for name in names {
+    invariant planner.knows_what_is_live()
+    invariant identical(planner.outgoing, outgoing.routine)
+      and identical(planner.incoming, incoming.routine)
+    invariant every verdict in verdicts {
+      if verdict.outcome is :approved(made, _) {
+        is_safe(made, verdict.checkpoint, outgoing.routine, incoming.routine)
+      }
+    }
+
+    verdicts.push(Verdict { checkpoint: name, outcome: planner.judge(name) })
+  }
+
+  verdicts
+}
+
+spec fn Planner.knows_what_is_live(self) -> Bool {
+  liveness.are_live_at_checkpoints(@old_values.live_slots, @outgoing)
+    and liveness.are_live_at_checkpoints(@new_values.live_slots, @incoming)
 }
 
 fn Planner.judge(edit self, checkpoint: Str) -> Outcome {
+  proved require @knows_what_is_live()
+  claim @knows_what_is_live()
+  claim if result is :approved(made, _) { is_safe(made, checkpoint, @outgoing, @incoming) }
+
   old_at = @outgoing.checkpoints.position(checkpoint) else return :absent_from(:outgoing)
   new_at = @incoming.checkpoints.position(checkpoint) else return :absent_from(:incoming)
   available = @old_values.snapshots[old_at].take() else return :unreachable_in(:outgoing)
@@ -83,15 +133,42 @@ fn Planner.judge(edit self, checkpoint: Str) -> Outcome {
   if not gaps.is_empty() { return :lacking(gaps) }
 
   made = @finder.recipe(wanted, @table)
-  (after, before) = (layout(needed, @incoming), layout(available, @outgoing))
-  checked = conversion.certify(schedule.schedule(made), made, after, before)
+  checked = @certify(made, checkpoint)
   supplies =
     List.filled_by(needs.size, at => @supply(needs[at], wanted[at].term, made.goals[at].source))
   :approved(checked else panic("the conversion at {checkpoint} failed its check"), supplies)
 }
 
-fn layout(live: [Held], routine: Routine) -> Layout {
-  Map.of(live, held => (held.slot, routine.types[held.slot]))
+// Checks the conversion against what `liveness` found, so that it takes nothing else on trust.
+fn Planner.certify(self, made: Recipe, checkpoint: Str) -> Conversion? {
+  proved require @knows_what_is_live()
+  claim if result is some(checked) { is_safe(checked, checkpoint, @outgoing, @incoming) }
+
+  needed = try layout(@new_values.live_slots, @incoming, checkpoint)
+  available = try layout(@old_values.live_slots, @outgoing, checkpoint)
+  conversion.certify(schedule.schedule(made), made, needed, available)
+}
+
+// Returns the variables that are live at a checkpoint, with their types.
+fn layout(live_slots: [List<Slot>?], routine: Routine, checkpoint: Str) -> Layout? {
+  proved require liveness.are_live_at_checkpoints(live_slots, routine)
+  claim if result is some(found) {
+    routine.checkpoints.get(checkpoint) is some(address)
+      and (every slot, of in found {
+        routine.types.get(slot) == of and is_live(routine.code, address, slot)
+      })
+      and every slot, of in routine.types {
+        if is_live(routine.code, address, slot) {
+          any other, given in found { other == slot and given == of }
+        }
+      }
+  }
+
+  at = try routine.checkpoints.position(checkpoint)
+  slots = try live_slots[at]
+  prove routine.checkpoints.get(checkpoint) is some(address)
+    and liveness.are_live(slots, routine, address)
+  Map.of(slots, slot => (slot, routine.types[slot]))
 }
 
 fn Planner.namesake(self, held: Held) -> Held? { @old_held.get(try @namesakes[held.slot]) }

@@ -25,14 +25,10 @@ pub fn Recipe.supplies(self, needed: Layout, available: Layout) -> Bool {
     }
   }
 
-  claim if result {
-    every formula in @formulas {
-      @has_type(formula.a, formula.op.takes, available)
-        and @has_type(formula.b, formula.op.takes, available)
-    }
-  }
+  claim if result { @is_well_typed(available) }
 
-  for formula in @formulas {
+  for index, formula in @formulas {
+    if formula.a.rank() > index or formula.b.rank() > index { return false }
     takes = formula.op.takes
     if @type_of(formula.a, available) != takes or @type_of(formula.b, available) != takes {
       return false
@@ -63,6 +59,16 @@ pub spec fn Recipe.has_type(self, source: Source, of: Type, available: Layout) -
     :original(slot) => available.has(slot) and available[slot] == of
     :literal(value) => value.of == of
     :formula(index) => index < @formulas.size and @formulas[index].op.gives == of
+  }
+}
+
+// Each formula is given operands of its type, and uses only the formulas before it.
+pub spec fn Recipe.is_well_typed(self, available: Layout) -> Bool {
+  every index, formula in @formulas {
+    @has_type(formula.a, formula.op.takes, available)
+      and @has_type(formula.b, formula.op.takes, available)
+      and formula.a.rank() <= index
+      and formula.b.rank() <= index
   }
 }
 

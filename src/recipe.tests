@@ -21,4 +21,7 @@ test "each needed variable has to have a source of its type" {
 
   mistyped = Formula { op: :add_float, a: :original(1), b: :original(0) }
   expect not Recipe { formulas: [mistyped] }.supplies(Map(), available)
+
+  circular = Formula { op: :add_float, a: :original(1), b: :formula(0) }
+  expect not Recipe { formulas: [circular] }.supplies(Map(), available)
 }

@@ -9,7 +9,11 @@ import ./version { Version }
 pub data Tally { before: u32 = 0, after: u32 = 0 }
 
 // Returns `live_slots`, which are by checkpoint and in rising order, each with its tally.
-pub fn count(version: Version, nest: Loops, live_slots: [List<Slot>]) -> List<List<(Slot, Tally)>> {
+pub fn count(
+  version: Version,
+  nest: Loops,
+  live_slots: [List<Slot>?],
+) -> List<List<(Slot, Tally)>> {
   Version { routine, graph, .. } = version
   var checkpoints = Map<u32, u32>(), writes = List<(u32, Slot)>()
   for id, block in graph.blocks {
@@ -20,7 +24,7 @@ pub fn count(version: Version, nest: Loops, live_slots: [List<Slot>]) -> List<Li
     }
   }
 
-  var found = live_slots.map(slots => slots.map(slot => (slot, Tally {})))
+  var found = live_slots.map(slots => (slots else []).map(slot => (slot, Tally {})))
   if writes.is_empty() { return found }
 
   (size, edges) = (nest.node_count, nest.order)
