@@ -39,10 +39,14 @@ fn Readings.next(edit self, channel: Str, wanted: Type) -> u64? fails BadLine {
   value.bits
 }
 
-pub data Machine { frame: List<u64>, address: Int }
+// `routine` is the code that the frame and the address belong to.
+pub type Machine { frame: List<u64>, address: Int, pub readonly routine: ProofOnly<Routine> }
 
 pub fn start(version: Version) -> Machine {
-  Machine { frame: List.filled(version.routine.types.size, u64(0)), address: 0 }
+  claim identical(result.routine, version.routine)
+
+  frame = List.filled(version.routine.types.size, u64(0))
+  Machine { frame, address: 0, routine: proof_only(version.routine) }
 }
 
 // Runs until it has just passed a checkpoint, and returns that checkpoint's name. Returns none once
@@ -53,6 +57,8 @@ pub fn Machine.advance<E>(
   edit readings: Readings,
   write: fn(Str, Value) fails E,
 ) -> Str? {
+  proved require identical(@routine, routine)
+
   loop {
     var next = @address + 1
     match routine.code[@address] {
@@ -80,11 +86,17 @@ pub fn Machine.advance<E>(
 // If the update has a conversion for the checkpoint that was just passed, this converts the frame,
 // moves to the same checkpoint of the new routine, and returns the number of steps that it took.
 pub fn Machine.switch(edit self, checkpoint: Str, pending: Update, incoming: Routine) -> Size? {
+  // An update is applied only between the two versions that it names.
+  proved require identical(pending.outgoing.routine, @routine)
+    and identical(pending.incoming.routine, incoming)
+  claim if result is none { identical(self, old self) } else { identical(@routine, incoming) }
+
   steps = try pending.conversions.get(checkpoint)
   @frame.grow_to(pending.slots, 0)
   conversion.apply(steps, edit @frame)
   @frame.truncate(incoming.types.size)
   @address = incoming.checkpoints[checkpoint] + 1
+  @routine = proof_only(incoming)
   steps.size
 }
 
@@ -95,6 +107,8 @@ pub fn Machine.finish<E>(
   edit readings: Readings,
   print: fn(Str) fails E,
 ) {
+  proved require identical(@routine, routine)
+
   loop {
     _ = @advance(routine, edit readings, (to, value) => print(output_line(to, value))) else break
   }
@@ -118,6 +132,8 @@ pub fn rehearse<E>(
   edit readings: Readings,
   print: fn(Str) fails E,
 ) -> Bool {
+  proved require identical(pending.outgoing, outgoing) and identical(pending.incoming, incoming)
+
   var running = start(outgoing), passed = 0
   loop {
     checkpoint = running.advance(

@@ -1,6 +1,7 @@
 import cli
 import io
 import system
+import ./conversion
 import ./lines { BadLine }
 import ./machine { Readings }
 import ./plan
@@ -41,6 +42,9 @@ claim before io.save(_, _, _) {
     verdicts.any(verdict => verdict.outcome is :approved(_, _))
   }
 }
+
+// A frame is converted only by a switch, which takes an update that has passed its checks.
+claim never uses conversion.apply except [machine.Machine.switch]
 
 claim never uses files except [io.read_text, io.is_same_file, io.save]
 

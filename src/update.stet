@@ -15,8 +15,28 @@ import ./ops { Op }
 import ./plan { Verdict }
 import ./version { Version }
 
-// An update that has been read, and that's for the versions it was read with.
-pub type Update { pub readonly slots: Slot, pub readonly conversions: Map<Text, List<Step>> }
+// An update that has been read from `text`, for these two versions.
+pub type Update {
+  pub readonly slots: Slot,
+  pub readonly conversions: Map<Text, List<Step>>,
+  pub readonly text: ProofOnly<Text>,
+  pub readonly outgoing: ProofOnly<Version>,
+  pub readonly incoming: ProofOnly<Version>,
+}
+  // It isn't damaged, and it names both versions.
+  claim is_sealed(@text)
+  claim @text.starts_with(
+    "switchover 1\nold " + @outgoing.digest + "\nnew " + @incoming.digest + "\n"
+  )
+
+// The last line is the SHA-256 of all that's above it.
+spec fn is_sealed(text: [u8]) -> Bool {
+  end = text.size - "end \n".size - 64
+  end >= 0 and text[end..] == "end " + version.digest_of(text[..end]) + "\n"
+}
+
+// What has been read of an update so far.
+type Draft { slots: Slot = 0, conversions: Map<Text, List<Step>> = Map() }
 
 pub fn write(verdicts: [Verdict], outgoing: Version, incoming: Version) -> Text {
   var slots = frame_size(outgoing, incoming)
@@ -68,29 +88,44 @@ fn write_operand(edit out: Text, operand: Operand) {
 // The checksum shows up damage, but anyone can work it out. So this also checks that the steps stay
 // inside the frame.
 pub fn parse(text: Str, outgoing: Version, incoming: Version) -> Update fails BadLine {
-  var update = Update { slots: 0, conversions: Map() }, lines_seen = 0
-  lines.each_line(without_checksum(text), (_, words) => {
+  claim if succeeds {
+    result.text == text
+      and identical(result.outgoing, outgoing)
+      and identical(result.incoming, incoming)
+  }
+
+  body = without_checksum(text)
+  check_header(body, outgoing, incoming)
+  var draft = Draft {}, lines_seen = 0
+  lines.each_line(body, (_, words) => {
     lines_seen += 1
     match (lines_seen, words) {
-      (1, ["switchover", "1"]) => {}
-      (2, ["old", digest]) => check_digest(digest, outgoing, "old")
-      (3, ["new", digest]) => check_digest(digest, incoming, "new")
-      (4, ["slots", count]) =>
-        update.slots = parse_size(count, frame_size(outgoing, incoming), text)
-      (_, ["at", name]) if lines_seen > 4 => update.begin(name, outgoing, incoming)
-      (_, [slot, "=", _, ..]) if lines_seen > 5 => update.add_step(slot, words[2..])
-      else => fail Mistake { message: "this doesn't belong in an update" }
+      (1..=3, _) => {}
+      (4, ["slots", count]) => draft.slots = parse_size(count, frame_size(outgoing, incoming), text)
+      (_, ["at", name]) if lines_seen > 4 => draft.begin(name, outgoing, incoming)
+      (_, [slot, "=", _, ..]) if lines_seen > 5 => draft.add_step(slot, words[2..])
+      else => fail Mistake { message: out_of_place }
     }
   })
 
-  if update.conversions.is_empty() {
+  if draft.conversions.is_empty() {
     fail BadLine { line: text.lines().size, message: "the update has no checkpoint" }
   }
 
-  update
+  Update {
+    slots: draft.slots,
+    conversions: take draft.conversions,
+    text: proof_only(text),
+    outgoing: proof_only(outgoing),
+    incoming: proof_only(incoming),
+  }
 }
 
+const out_of_place = "this doesn't belong in an update"
+
 fn without_checksum(text: Str) -> Str fails BadLine {
+  claim if succeeds { is_sealed(text) and text.starts_with(result) }
+
   body = text[..(text.trim_suffix("\n").find_last('\n') else -1) + 1]
   if text[body.size..] != "end {version.digest(body)}\n" {
     fail BadLine { line: body.count("\n") + 1, message: "this isn't an update, or it's damaged" }
@@ -99,10 +134,19 @@ fn without_checksum(text: Str) -> Str fails BadLine {
   body
 }
 
-fn check_digest(digest: Str, given: Version, age: Str) {
-  if digest != given.digest {
-    fail Mistake { message: "the update was planned for a different {age} version" }
+fn check_header(body: Str, outgoing: Version, incoming: Version) fails BadLine {
+  claim if succeeds {
+    body.starts_with("switchover 1\nold " + outgoing.digest + "\nnew " + incoming.digest + "\n")
   }
+
+  from_old = body.strip_prefix("switchover 1\n")
+    else fail BadLine { line: 1, message: out_of_place }
+  from_new = from_old.strip_prefix("old {outgoing.digest}\n") else fail mismatch(2, "old")
+  if not from_new.starts_with("new {incoming.digest}\n") { fail mismatch(3, "new") }
+}
+
+fn mismatch(line: Int, age: Str) -> BadLine {
+  BadLine { line, message: "the update was planned for a different {age} version" }
 }
 
 // A step adds at most one spare slot, so a short file can't ask for a huge frame.
@@ -111,7 +155,7 @@ fn parse_size(word: Str, least: Int, whole_file: Str) -> Slot {
   fail Mistake { message: "the frame can't have {word} slots" }
 }
 
-fn Update.begin(edit self, checkpoint: Str, outgoing: Version, incoming: Version) {
+fn Draft.begin(edit self, checkpoint: Str, outgoing: Version, incoming: Version) {
   is_shared =
     outgoing.routine.checkpoints.has(checkpoint) and incoming.routine.checkpoints.has(checkpoint)
   if not is_shared or @conversions.has(checkpoint) {
@@ -121,12 +165,12 @@ fn Update.begin(edit self, checkpoint: Str, outgoing: Version, incoming: Version
   @conversions[checkpoint] = []
 }
 
-fn Update.add_step(edit self, slot: Str, words: [Str]) {
+fn Draft.add_step(edit self, slot: Str, words: [Str]) {
   step = Step { slot: @parse_slot(slot), expression: @parse_expression(words) }
   @conversions.value_at(@conversions.size - 1).push(step)
 }
 
-fn Update.parse_expression(self, words: [Str]) -> Expression {
+fn Draft.parse_expression(self, words: [Str]) -> Expression {
   if words is [word] { return :just(@parse_operand(word)) }
   if Op.from_name(words[0]) is some(op) and op.arity == words.size - 1 {
     return :apply(op, @parse_operand(words[1]), @parse_operand(words[op.arity]))
@@ -135,11 +179,11 @@ fn Update.parse_expression(self, words: [Str]) -> Expression {
   fail Mistake { message: "`{words.join(" ")}` isn't an operation" }
 }
 
-fn Update.parse_operand(self, word: Str) -> Operand {
+fn Draft.parse_operand(self, word: Str) -> Operand {
   if ops.parse_literal(word) is some(value) { :literal(value) } else { :slot(@parse_slot(word)) }
 }
 
-fn Update.parse_slot(self, word: Str) -> Slot {
+fn Draft.parse_slot(self, word: Str) -> Slot {
   if word.strip_prefix("s")?.parse_digits(10) is some(slot) and slot < @slots { return Slot(slot) }
   fail Mistake { message: "`{word}` isn't a slot of the frame" }
 }

@@ -39,7 +39,7 @@ test "an update with any byte changed, or cut short anywhere, is refused" {
 // Puts these lines after a true header, and gives them a true checksum.
 fn forged(rest: Str) -> Text {
   body = "switchover 1\nold {version.digest(old_code)}\nnew {version.digest(new_code)}\n{rest}\n"
-  _ = read_back("{body}end {version.digest(body)}\n") catch e { return e.message }
+  _ = read_back(sealed(body)) catch e { return e.message }
   "accepted"
 }
 
@@ -55,4 +55,37 @@ test "a true checksum doesn't excuse impossible contents" {
   expect forged("slots 4\ns0 = s1") == "this doesn't belong in an update"
   expect forged("at p") == "this doesn't belong in an update"
   expect forged("slots 4") == "the update has no checkpoint"
+}
+
+// Gives these lines a true checksum.
+fn sealed(body: Str) -> Text { "{body}end {version.digest(body)}\n" }
+
+test "an update has to begin by naming both versions, each in its place" {
+  (old_line, new_line) = ("old {version.digest(old_code)}\n", "new {version.digest(new_code)}\n")
+  rest = "slots 4\nat p\n"
+  expect read_back(sealed("switchover 1\n{old_line}{new_line}{rest}")) succeeds
+  for (header, line) in [
+    ("switchover 2\n{old_line}{new_line}", 1),
+    ("switchover 1\n{new_line}{old_line}", 2),
+    ("switchover 1\n{old_line}", 3),
+    ("switchover 1\n{old_line}{new_line.replace("\n", "0\n")}", 3),
+  ] {
+    _ = read_back(sealed(header + rest)) catch e {
+      expect e.line == line
+      continue
+    }
+
+    panic("it was accepted")
+  }
+}
+
+test "an update can't be run backward, or for a listing with another comment" {
+  (outgoing, incoming) = (version.load(old_code), version.load(new_code))
+  expect parse(planned(), incoming, outgoing) fails BadLine { line: 2, .. }
+  expect parse(planned(), version.load("{old_code} ; same"), incoming) fails BadLine { line: 2, .. }
+  expect parse(planned(), outgoing, version.load("{new_code} ; same")) fails BadLine { line: 3, .. }
+}
+
+test "a version's digest is its SHA-256" {
+  expect version.digest("abc") == "ba7816bf8f01cfea414140de5dae2223b00361a396177a9cb410ff61f20015ad"
 }

@@ -17,9 +17,20 @@ pub type Version {
   claim @routine.lists_its_checkpoints()
   claim every slot in 0..@routine.types.size { not liveness.is_live(@routine.code, 0, slot) }
 
-pub fn digest(text: Str) -> Text { codec.hex(sha256.sha256(text)) }
+// The text's SHA-256, in hex.
+pub spec fn digest_of(text: [u8]) -> [u8] { codec.hex_of(sha256.sha256_of(text)) }
+
+pub fn digest(text: Str) -> Text {
+  claim result == digest_of(text)
+
+  codec.hex(sha256.sha256(text))
+}
 
 pub fn load(text: Str) -> Version fails BadLine {
+  claim if succeeds {
+    result.digest == digest_of(text) and identical(result.routine, listing.parse(text))
+  }
+
   routine = listing.parse(text)
   graph = flow.graph(routine.code)
   unset = liveness.find(routine, graph, [0], (_, _) => {})[0]
