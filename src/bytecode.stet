@@ -72,6 +72,18 @@ pub fn Operand.bits_in(self, frame: [u64]) -> u64 {
   }
 }
 
+// It reads no slot beyond a frame of this size.
+pub spec fn Expression.fits(self, size: Int) -> Bool {
+  match self {
+    :just(a) => a.fits(size)
+    :apply(_, a, b) => a.fits(size) and b.fits(size)
+  }
+}
+
+pub spec fn Operand.fits(self, size: Int) -> Bool {
+  if self is :slot(slot) { slot < size } else { true }
+}
+
 pub fn Expression.evaluate(self, frame: [u64]) -> u64 {
   match self {
     :just(a) => a.bits_in(frame)

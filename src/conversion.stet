@@ -49,7 +49,14 @@ pub fn certify(
   }
 }
 
+// The steps read and write only the slots of a frame of this size.
+pub spec fn fit(steps: [Step], size: Int) -> Bool {
+  every step in steps { step.slot < size and step.expression.fits(size) }
+}
+
 pub fn apply(steps: [Step], edit frame: [u64]) {
+  proved require fit(steps, frame.size)
+  claim never panics
   claim every slot in 0..frame.size { frame[slot] == slot_after(steps, old frame, slot) }
 
   for step in steps { frame[step.slot] = step.expression.evaluate(frame) }
@@ -128,5 +135,17 @@ pub spec fn slot_after(steps: [Step], frame: [u64], slot: Int) -> u64 {
         :literal(value) => value.bits
       },
     )
+  }
+}
+
+// Spare slots start as zeros, which is what `slot_after` finds beyond a frame's end.
+pub proof fn spare_slots_change_nothing(steps: [Step], frame: [u64], grown: [u64]) {
+  require frame.is_prefix_of(grown), every slot in frame.size..grown.size { grown[slot] == 0 }
+  claim every slot: Int {
+    slot_after(steps, grown, slot) == slot_after(steps, frame, slot)
+  }
+
+  if steps.size > 0 {
+    spare_slots_change_nothing(steps[..steps.size - 1], frame, grown)
   }
 }

@@ -41,12 +41,17 @@ fn Readings.next(edit self, channel: Str, wanted: Type) -> u64? fails BadLine {
 
 // `routine` is the code that the frame and the address belong to.
 pub type Machine { frame: List<u64>, address: Int, pub readonly routine: ProofOnly<Routine> }
+  claim @frame.size == @routine.types.size and @routine.lists_its_checkpoints()
 
 pub fn start(version: Version) -> Machine {
   claim identical(result.routine, version.routine)
 
   frame = List.filled(version.routine.types.size, u64(0))
   Machine { frame, address: 0, routine: proof_only(version.routine) }
+}
+
+pub spec fn Machine.has_just_passed(self, checkpoint: Str) -> Bool {
+  @routine.checkpoints.get(checkpoint) is some(address) and @address == address + 1
 }
 
 // Runs until it has just passed a checkpoint, and returns that checkpoint's name. Returns none once
@@ -58,6 +63,7 @@ pub fn Machine.advance<E>(
   write: fn(Str, Value) fails E,
 ) -> Str? {
   proved require identical(@routine, routine)
+  claim if succeeds and result is some(checkpoint) { @has_just_passed(checkpoint) }
 
   loop {
     var next = @address + 1
@@ -89,10 +95,25 @@ pub fn Machine.switch(edit self, checkpoint: Str, pending: Update, incoming: Rou
   // An update is applied only between the two versions that it names.
   proved require identical(pending.outgoing.routine, @routine)
     and identical(pending.incoming.routine, incoming)
-  claim if result is none { identical(self, old self) } else { identical(@routine, incoming) }
+  proved require @has_just_passed(checkpoint)
+  claim (result is none) == not pending.conversions.has(checkpoint)
+  claim if result is none { identical(self, old self) }
+
+  // It runs just the update's steps, and goes on from the same checkpoint of the new code.
+  claim if pending.conversions.get(checkpoint) is some(steps) {
+    identical(@routine, incoming)
+      and @has_just_passed(checkpoint)
+      and every slot in 0..incoming.types.size {
+        @frame[slot] == conversion.slot_after(steps, old @frame, slot)
+      }
+  }
+
+  // It can't stop halfway, and leave a frame that belongs to neither version.
+  claim never panics
 
   steps = try pending.conversions.get(checkpoint)
   @frame.grow_to(pending.slots, 0)
+  proof conversion.spare_slots_change_nothing(steps, old @frame, @frame)
   conversion.apply(steps, edit @frame)
   @frame.truncate(incoming.types.size)
   @address = incoming.checkpoints[checkpoint] + 1

@@ -8,7 +8,7 @@
 //     s8 = s1
 //     s1 = mul_float s4, 0.75
 //   end SHA-256 of all the lines above
-import ./bytecode { Expression, Operand, Slot }
+import ./bytecode { Expression, Operand, Routine, Slot }
 import ./conversion { Step }
 import ./lines { BadLine, Mistake }
 import ./ops { Op }
@@ -28,6 +28,11 @@ pub type Update {
   claim @text.starts_with(
     "switchover 1\nold " + @outgoing.digest + "\nnew " + @incoming.digest + "\n"
   )
+  // The frame has room for both versions and for every step.
+  claim @slots >= @outgoing.routine.types.size and @slots >= @incoming.routine.types.size
+  claim every checkpoint, steps in @conversions {
+    @incoming.routine.checkpoints.has(checkpoint) and conversion.fit(steps, @slots)
+  }
 
 // The last line is the SHA-256 of all that's above it.
 spec fn is_sealed(text: [u8]) -> Bool {
@@ -37,6 +42,12 @@ spec fn is_sealed(text: [u8]) -> Bool {
 
 // What has been read of an update so far.
 type Draft { slots: Slot = 0, conversions: Map<Text, List<Step>> = Map() }
+
+spec fn Draft.fits(self, incoming: Routine) -> Bool {
+  every checkpoint, steps in @conversions {
+    incoming.checkpoints.has(checkpoint) and conversion.fit(steps, @slots)
+  }
+}
 
 pub fn write(verdicts: [Verdict], outgoing: Version, incoming: Version) -> Text {
   var slots = frame_size(outgoing, incoming)
@@ -98,6 +109,15 @@ pub fn parse(text: Str, outgoing: Version, incoming: Version) -> Update fails Ba
   check_header(body, outgoing, incoming)
   var draft = Draft {}, lines_seen = 0
   lines.each_line(body, (_, words) => {
+    invariant lines_seen >= 0
+    invariant if lines_seen < 4 {
+      draft.conversions.is_empty()
+    } else {
+      draft.slots >= frame_size(outgoing, incoming)
+    }
+
+    invariant draft.fits(incoming.routine)
+
     lines_seen += 1
     match (lines_seen, words) {
       (1..=3, _) => {}
@@ -171,6 +191,8 @@ fn Draft.add_step(edit self, slot: Str, words: [Str]) {
 }
 
 fn Draft.parse_expression(self, words: [Str]) -> Expression {
+  claim if succeeds { result.fits(@slots) }
+
   if words is [word] { return :just(@parse_operand(word)) }
   if Op.from_name(words[0]) is some(op) and op.arity == words.size - 1 {
     return :apply(op, @parse_operand(words[1]), @parse_operand(words[op.arity]))
