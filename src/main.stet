@@ -36,10 +36,14 @@ Plan is cli.Cli { output as "-o --output UPDATE" }
 Rehearse is cli.Cli { readings as "-r --readings FILE", after as "--after N" }
 Run is cli.Cli { readings as "-r --readings FILE" }
 
-// Nothing is saved unless the plan has approved a checkpoint.
-claim before io.save(_, _, _) {
-  any plan.plan(_, _) returned verdicts {
+// Nothing is saved unless the plan has approved a checkpoint. What's saved reads back, for the same
+// two versions, as just the steps that were approved.
+claim before io.save(_, saved, _) {
+  any plan.plan(outgoing, incoming) returned verdicts {
     verdicts.any(verdict => verdict.outcome is :approved(_, _))
+      and saved.utf8() is some(text)
+      and update.parse(text, outgoing, incoming) returns pending
+      and pending.has_just(verdicts)
   }
 }
 

@@ -1,5 +1,6 @@
 // Random listings for the tests.
 import random { Rng }
+import ./ops { Op, Type }
 
 // Returns `size` lines of code with jumps in all directions, so loops overlap and have several ways
 // in. It uses the ints v0 to v4, which straddle the end of the first 64 slots, and sets them first.
@@ -171,3 +172,26 @@ pub fn nest(edit rng: Rng, name: Str, depth: Int, has_checkpoint: Bool) -> Text 
     else => "{head}:\n{branch} {body}\njump {end}\n{body}:\n{first}\njump {head}\n{end}:\n{second}"
   }
 }
+
+// Literals of each type, with those that are the hardest to write down or to calculate with.
+pub fn literal(edit rng: Rng, of: Type) -> Text {
+  awkward = match of {
+    :int => "0 -1 9223372036854775807 -9223372036854775808 {Int.wrap(rng.next())}"
+    :float => "0.0 -0.0 nan inf -inf 5e-324 1.7976931348623157e308 1e21 1e-7 0.1"
+    :bool => "true false"
+  }
+
+  if of is :int and rng.chance(0.7) { return "{rng.between(-4, 4)}" }
+  if of is :float and rng.chance(0.7) { return "{rng.between(-4, 4)}.{rng.below(1000)}" }
+  rng.choice(awkward.words().list()) else panic("there are some")
+}
+
+// Returns any operation that gives this type, or else a copy. `operand` picks an operand of a type.
+pub fn expression(edit rng: Rng, gives: Type, operand: fn(edit Rng, Type) -> Text) -> Text {
+  if rng.chance(0.15) { return operand(edit rng, gives) }
+  choices = Op.all.filter(op => op.gives == gives)
+  op = choices[rng.below(choices.size)]
+  "{op.mnemonic} {List.filled_by(op.arity, _ => operand(edit rng, op.takes)).join(", ")}"
+}
+
+pub fn any_type(edit rng: Rng) -> Type { Type.all[rng.below(3)] }

@@ -49,7 +49,55 @@ spec fn Draft.fits(self, incoming: Routine) -> Bool {
   }
 }
 
+// The update has the steps of each approved checkpoint, and nothing else.
+pub spec fn Update.has_just(self, verdicts: [Verdict]) -> Bool {
+  (every verdict in verdicts {
+    if verdict.outcome is :approved(made, _) { @conversions.get(verdict.checkpoint) == made.steps }
+  })
+    and every checkpoint, _ in @conversions {
+      any verdict in verdicts {
+        verdict.checkpoint == checkpoint and verdict.outcome is :approved(_, _)
+      }
+    }
+}
+
+// At least one checkpoint has to be approved. The steps were checked, but their text wasn't, so
+// this reads it back just as a switch will, and panics if anything has changed.
 pub fn write(verdicts: [Verdict], outgoing: Version, incoming: Version) -> Text {
+  claim parse(result, outgoing, incoming) returns pending and pending.has_just(verdicts)
+
+  text = text_of(verdicts, outgoing, incoming)
+  pending = parse(text, outgoing, incoming) catch e { panic("the update can't be read back: {e}") }
+  if not pending.matches(verdicts) { panic("the update reads back as other steps") }
+  text
+}
+
+fn Update.matches(self, verdicts: [Verdict]) -> Bool {
+  claim result == @has_just(verdicts)
+
+  var approved = Set<Text>()
+  for at, verdict in verdicts {
+    invariant every done in verdicts[..at] {
+      if done.outcome is :approved(made, _) {
+        @conversions.get(done.checkpoint) == made.steps and approved.has(done.checkpoint)
+      }
+    }
+
+    invariant every checkpoint in approved {
+      any done in verdicts {
+        done.checkpoint == checkpoint and done.outcome is :approved(_, _)
+      }
+    }
+
+    :approved(made, _) = verdict.outcome else continue
+    if @conversions.get(verdict.checkpoint) != made.steps { return false }
+    approved.add(verdict.checkpoint)
+  }
+
+  @conversions.all((checkpoint, _) => approved.has(checkpoint))
+}
+
+fn text_of(verdicts: [Verdict], outgoing: Version, incoming: Version) -> Text {
   var slots = frame_size(outgoing, incoming)
   for verdict in verdicts {
     :approved(made, _) = verdict.outcome else continue

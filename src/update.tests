@@ -1,3 +1,7 @@
+import random { Rng }
+import ./ops { Type }
+import ./samples
+
 const old_code = "int n\nfloat x\nn = read a\nx = read b\ncheckpoint p\nkeep n\nkeep x"
 const new_code = """
   float x, root, zero
@@ -25,6 +29,59 @@ test "an update reads back as the steps that were planned" {
   verdicts = plan.plan(version.load(old_code), version.load(new_code))
   :approved(made, _) = verdicts[0].outcome else panic("it's approved")
   expect made.steps.size == 4 and read_back(planned()).conversions["p"] == made.steps
+}
+
+// Reads int0, int1, float0 and so on, which are declared in any order, and keeps them at `p`.
+fn around(edit rng: Rng, calculations: [Text]) -> Version {
+  var variables = Type.all.flat_map(of => [0, 1].map(n => (of, "{of.name}{n}")))
+  rng.shuffle(edit variables)
+  code = variables.map(((of, name)) => "{of.name} {name}\n{name} = read dial")
+    + calculations
+    + ["checkpoint p", "checkpoint q"]
+    + variables.map(((_, name)) => "keep {name}")
+  version.load(code.join("\n"))
+}
+
+fn any_operand(edit rng: Rng, of: Type) -> Text {
+  if rng.chance(0.3) { samples.literal(edit rng, of) } else { "{of.name}{rng.below(2)}" }
+}
+
+// Returns the steps that it has checked, and the size of their frame.
+fn check_reading_back(edit rng: Rng) -> (List<Step>, Slot) {
+  calculations = List.filled_by(rng.below(12), _ => {
+    of = samples.any_type(edit rng)
+    "{of.name}{rng.below(2)} = {samples.expression(edit rng, of, any_operand)}"
+  })
+
+  (outgoing, incoming) = (around(edit rng, []), around(edit rng, calculations))
+  verdicts = plan.plan(outgoing, incoming)
+  pending = parse(text_of(verdicts, outgoing, incoming), outgoing, incoming)
+  :approved(made, _) = verdicts[0].outcome else panic("all of its operands are kept")
+  expect pending.conversions == Map.of_pairs([("p", made.steps), ("q", made.steps)])
+  (made.steps, pending.slots)
+}
+
+test "any conversion reads back as it was planned" (seed: u32) {
+  var rng = random.new(seed)
+  for _ in 0..5 { _ = check_reading_back(edit rng) }
+}
+
+test "those conversions use every operation, and spare slots" {
+  var rng = random.new(1)
+  checked = List.filled_by(200, _ => check_reading_back(edit rng))
+  steps = checked.flat_map(((made, _)) => made)
+  expect Op.all.all(op => steps.any(step => step.expression is :apply(used, _, _) and used == op))
+  expect checked.any(((_, slots)) => slots > 7)
+}
+
+test "an update doesn't match a plan with other steps or other checkpoints" {
+  (outgoing, incoming) = (version.load(old_code), version.load(new_code))
+  verdicts = plan.plan(outgoing, incoming)
+  pending = read_back(planned())
+  expect pending.matches(verdicts)
+  expect not pending.matches([])
+  expect not pending.matches(plan.plan(outgoing, outgoing))
+  expect not pending.matches(verdicts + [Verdict { ..verdicts[0], checkpoint: "q" }])
 }
 
 test "an update with any byte changed, or cut short anywhere, is refused" {
