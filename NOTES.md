@@ -20,7 +20,7 @@
 - A variable that a loop sets on only some passes, or after its use, is a running value, even if it's set to a constant. It keeps its old value until the new code next sets it.
 - If a branch may skip a loop, what comes out counts as left by that loop only if the other path brings the loop's own starting value.
 - If only the new version's finished loop updates a variable, the old value is carried on only if it's that loop's starting value. Likewise, both versions have to give it the same starting value if the checkpoint is in a loop in only one of them.
-- Two readings are the same if they read the same channel into the same variable, and are the nth of as many such instructions in both versions.
+- Two readings are the same if they read the same channel into the same variable, and are the nth of as many such instructions in both versions, with as many of those on every path to them. They're counted along the code's paths, and not down the listing. Those that can't be reached don't count.
 - A value that a branch chose is copied only if the conditions and the choices are unchanged. How many times a loop has gone round isn't compared.
 - No operation can fail. Ints wrap at 64 bits, an int divided by 0 is 0, and its remainder is itself. `to_int` rounds toward 0, stops at an int's limits and gives 0 for a NaN. `min` and `max` ignore a NaN.
 - A conversion may need more slots than either frame has. The update says how many.

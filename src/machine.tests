@@ -106,6 +106,79 @@ test "switching again and again among versions that do the same changes no outpu
   expect run_ring(ring, dials).0 == run_alone(listing, dials)
 }
 
+// Cuts a tangle into pieces, and lists them in another order, with jumps to run them as before.
+fn listed_in_pieces(edit rng: Rng, tangle: Str) -> Text {
+  code = tangle.lines()
+  var pieces: List<Text> = ["piece0:"]
+  for line in code[samples.tangle_declarations..] {
+    last = pieces.size - 1
+    pieces[last].add("\n{line}")
+    if rng.chance(0.3) {
+      pieces[last].add("\njump piece{last + 1}")
+      pieces.push("piece{last + 1}:")
+    }
+  }
+
+  pieces[pieces.size - 1].add("\nstop")
+  rng.shuffle(edit pieces)
+  "{code[..samples.tangle_declarations].join("\n")}\njump piece0\n{pieces.join("\n")}"
+}
+
+// Has v0 take more readings, and the other variables save them, so that there are some to confuse.
+fn with_more_readings(edit rng: Rng, tangle: Str) -> Text {
+  var code = tangle.lines().map(line => "{line}")
+  for _ in 0..5 {
+    at = rng.between(samples.tangle_start, code.size)
+    code.insert(at, "v0 = read dial\nv{rng.below(5)} = v0")
+  }
+
+  samples.with_checkpoint_at_each_label(code.join("\n"))
+}
+
+// Returns how many chances to switch were refused.
+fn check_listing_order(seed: Int) -> Int {
+  var rng = random.new(seed)
+  listing = with_more_readings(edit rng, samples.tangle(edit rng, 20))
+  dials = samples.dials(edit rng)
+  ring = List.filled_by(3, _ => version.load(listed_in_pieces(edit rng, listing)))
+  (output, refused) = run_ring(ring, dials)
+  expect output == run_alone(listing, dials)
+  refused
+}
+
+test "switching to code that's listed in another order changes no output" (seed: u32) {
+  _ = check_listing_order(seed)
+}
+
+// An added jump can reorder the ways into a label, and then what they choose isn't recognized.
+test "nearly all such code is approved everywhere" {
+  expect List.filled_by(40, seed => check_listing_order(seed)).count(refused => refused == 0) >= 36
+}
+
+// Tests some conditions the other way round, and keeps some variables that nothing needs.
+fn with_branches_turned(edit rng: Rng, tangle: Str) -> Text {
+  var code = List<Text>()
+  for at, line in tangle.lines() {
+    if line.strip_prefix("branch c, ") is some(label) and rng.chance(0.5) {
+      code.push("c = not c\nbranch c, turned{at}\njump {label}\nturned{at}:")
+    } else {
+      code.push(line)
+    }
+
+    if line.starts_with("checkpoint") and rng.chance(0.5) { code.push("keep v{rng.below(5)}") }
+  }
+
+  code.join("\n")
+}
+
+test "branches that are turned round, and values that are kept, change no output" (seed: u32) {
+  var rng = random.new(seed)
+  listing = with_more_readings(edit rng, samples.tangle(edit rng, 20))
+  dials = samples.dials(edit rng)
+  ring = List.filled_by(3, _ => version.load(with_branches_turned(edit rng, listing)))
+  expect run_ring(ring, dials).0 == run_alone(listing, dials)
+}
+
 fn any_operand(edit rng: Rng) -> Text {
   match rng.below(8) {
     0 => "{rng.below(4)}"

@@ -1,7 +1,7 @@
 // Gives a term to each variable that's live at each checkpoint. It's global value numbering, in one
 // walk down the dominator tree.
 import ./bytecode { Operand, Routine, Slot }
-import ./dominators
+import ./dominators { Tree }
 import ./flow { Block, BlockId }
 import ./history { Confluence, History, Standing }
 import ./liveness
@@ -10,6 +10,7 @@ import ./merges { Merge }
 import ./ops
 import ./routes { Routes }
 import ./rows { Rows }
+import ./sites { Site }
 import ./tallies { Tally }
 import ./terms { Name, Term, TermId, Terms }
 import ./version { Version }
@@ -31,9 +32,6 @@ pub data Numbering {
 data Arrivals { last: TermId, listed: TermId, owner: Name?, histories: Confluence }
 
 data Content { term: TermId, history: History }
-
-// An instruction that reads a channel into a variable is the nth of `count` that do.
-data Site { nth: u32, count: u32 }
 
 type Walker {
   numbering: Numbering,
@@ -59,7 +57,7 @@ pub fn number(version: Version, edit table: Terms) -> Numbering {
   survey = merges.survey(version, tree, outermost)
   counted = tallies.count(version, nest, survey.live_slots)
   var ways = Routes(graph, tree, edit table)
-  var walker = Walker(routine, graph.blocks.size, survey.merges, edit table)
+  var walker = Walker(version, tree, survey.merges, edit table)
 
   // The blocks from the entry down to this one, with the size of the undo log as each began.
   var path = List<(BlockId, Size)>()
@@ -87,7 +85,10 @@ pub fn number(version: Version, edit table: Terms) -> Numbering {
   Numbering { ..take walker.numbering, live_slots: take survey.live_slots }
 }
 
-fn Walker.new(routine: Routine, block_count: Size, found: [Merge], edit table: Terms) -> Walker {
+fn Walker.new(version: Version, tree: Tree, found: [Merge], edit table: Terms) -> Walker {
+  Version { routine, graph, .. } = version
+  block_count = graph.blocks.size
+
   // Merges that look alike are told apart by their order, so it has to be the same in both
   // versions.
   names = routine.variables.map(name => table.name(name))
@@ -99,26 +100,9 @@ fn Walker.new(routine: Routine, block_count: Size, found: [Merge], edit table: T
     merges_at: rows.group(block_count, by_name),
     arrivals: List.filled(found.size, none),
     edges_seen: List.filled(block_count, u32(0)),
-    sites: sites(routine),
+    sites: sites.find(routine, graph, tree),
     current: List.filled(routine.types.size, none),
   }
-}
-
-fn sites(routine: Routine) -> Map<Int, Site> {
-  var alike = Map<(Slot, u32), List<Int>>(), found = Map<Int, Site>()
-  for address, instruction in routine.code {
-    if instruction is :input(slot, channel) {
-      alike.get_or_insert((slot, channel), []).push(address)
-    }
-  }
-
-  for _, addresses in alike {
-    for nth, address in addresses {
-      found[address] = Site { nth: u32(nth), count: u32(addresses.size) }
-    }
-  }
-
-  found
 }
 
 fn Walker.content(self, slot: Slot) -> Content {
@@ -160,9 +144,8 @@ fn Walker.execute(edit self, block: Block, routine: Routine, edit table: Terms) 
         @assign(slot, table.apply(op, a, b, owner), line)
       }
       :input(slot, channel) => {
-        Site { nth, count } = @sites[address]
         channel_name = table.name(routine.channels.key_at(channel))
-        form: terms.Form = :reading(@numbering.names[slot], channel_name, nth, count)
+        form: terms.Form = :reading(@numbering.names[slot], channel_name, @sites[address])
         term = table.add(Term { form, of: routine.types[slot] })
         @numbering.origins[term] = Origin { slot, line }
         @assign(slot, term, line)

@@ -78,6 +78,22 @@ test "a reading that the old code has finished with, or hasn't made yet, has no 
   expect outcome(early.replace("read a", "read b"), early) == "x differs, lost reading x"
 }
 
+test "two readings into one variable are told apart by when they run, and not where they're listed" {
+  rest = "checkpoint p; write out, x; write out, y"
+  in_order = "int x, y; x = read a; y = x; x = read a; {rest}"
+  reversed = "int x, y; jump first; second:; x = read a; jump on; first:; x = read a; y = x; jump second; on:; {rest}"
+  expect outcome(in_order, reversed) == "x copied, y copied in 0"
+}
+
+test "a reading isn't taken for the one before it, when its arm of a branch changes places" {
+  start = "int x, y; bool c; c = read key"
+  (once, twice) = ("x = read a; stop", "x = read a; y = x; x = read a; checkpoint p; write out, x")
+  expect outcome(
+    "{start}; branch c, other; {once}; other:; {twice}; keep y",
+    "{start}; c = not c; branch c, other; {twice}; stop; other:; {once}",
+  ) == "x differs, lost reading x"
+}
+
 test "a value that a corrected branch would choose isn't carried over" {
   sign = "int h, s; bool c; h = read a; c = lt h, 0; s = 1; branch c, on; s = -1; on:; checkpoint p; write out, s"
   expect outcome(sign, sign) == "s copied in 0"

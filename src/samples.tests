@@ -34,7 +34,8 @@ pub fn tangle(edit rng: Rng, size: Int) -> Text {
   text + body.join("\n")
 }
 
-// How many lines of a tangle declare its variables and set them.
+// How many lines of a tangle declare its variables, and how many declare them and set them.
+pub const tangle_declarations = 3
 pub const tangle_start = 8
 
 // With these, even a loop that never ends keeps returning to the test.

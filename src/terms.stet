@@ -1,6 +1,7 @@
 // A term says how a value was arrived at. Both versions share one table that stores each term once,
 // so two values were worked out in the same way exactly when their terms have the same number.
 import ./ops { Op, Type, Value }
+import ./sites { Site }
 
 // A term's parts always have lower numbers than it does.
 pub type TermId = u32
@@ -11,9 +12,7 @@ pub type Name = u32
 pub type Form =
   | constant(Value)
   | apply(Op, TermId, TermId)
-  // The nth of the `count` instructions that read this channel into this variable. If a version
-  // adds one there's no telling which is which, so the count keeps them all from matching.
-  | reading(variable: Name, channel: Name, nth: u32, count: u32)
+  | reading(variable: Name, channel: Name, Site)
   // What a variable held as the current pass of a loop began, for the nth loop that changes it.
   | earlier_pass(nth: u32)
   // One of several values, depending on which branches were taken. `paths` lists both.
