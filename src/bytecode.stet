@@ -25,6 +25,7 @@ pub data Routine {
   types: List<Type> = [],        // by slot
   channels: Set<Text> = Set(),
   checkpoints: Map<Text, u32> = Map(),  // the address of each
+  labels: Map<Text, u32> = Map(),       // the address of each, in rising order
   // It begins with a label that nothing jumps to, and ends with a stop.
   code: List<Instruction> = [],
   lines: List<u32> = [],  // the listing's line for each address
@@ -55,6 +56,10 @@ pub spec fn Instruction.target(self) -> u32? {
 pub spec fn Instruction.falls_through(self) -> Bool { self is not :jump(_) | :stop }
 
 pub fn Routine.name(self, slot: Slot) -> Str { @variables.key_at(slot) }
+
+pub fn Routine.label_at(self, address: u32) -> Str {
+  @labels.key_at(@labels.size.partition_point(at => @labels.value_at(at) < address))
+}
 
 pub fn Routine.slot(self, name: Str) -> Slot? { Slot(try @variables.position(name)) }
 

@@ -5,7 +5,6 @@ import ./ops { Op, Type }
 
 type Assembler {
   routine: Routine = Routine {},
-  labels: Map<Text, u32> = Map(),
   jumps: List<(Int, Text)> = [],  // the address of each jump or branch, and the label that it names
 }
 
@@ -37,7 +36,7 @@ pub fn parse(text: Str) -> Routine fails BadLine {
 spec fn Assembler.is_in_order(self) -> Bool {
   code = @routine.code
   @routine.lists_its_checkpoints()
-    and (every _, address in @labels { address < code.size and code[address] is :label })
+    and (every _, address in @routine.labels { address < code.size and code[address] is :label })
     and (every jump in @jumps {
       0 <= jump.0 < code.size and code[jump.0].target() is not none
     })
@@ -92,7 +91,7 @@ fn Assembler.instruction(edit self, words: [Str]) -> Instruction {
     }
     ["stop"] => :stop
     [word] if word.strip_suffix(":") is some(label) => {
-      name_address(edit @labels, "label", label, address)
+      name_address(edit @routine.labels, "label", label, address)
       :label
     }
     else => fail Mistake { message: "`{words.join(" ")}` isn't an instruction" }
@@ -180,7 +179,7 @@ fn Assembler.link(edit self) {
         and (old @routine.code)[target] is :label
     }
 
-    target = @labels.get(label)
+    target = @routine.labels.get(label)
       else fail BadLine { line: @routine.lines[address], message: "there's no label `{label}`" }
 
     edit jump = @routine.code[address]

@@ -322,6 +322,36 @@ test "many of those fixes take effect" {
     > 25
 }
 
+// Runs the numbered loops, which all work in v0 and save what they leave, and then counts in v0.
+fn after_loops(numbers: [Int], counting: Str) -> Text {
+  loops = numbers.map(n => {
+    "v0 = 1\ni = 0\nloop{n}:\nv0 = mul v0, 3\ni = add i, 1\nc = lt i, {n + 2}\nbranch c, loop{n}\nw{n} = v0"
+  })
+
+  writes = numbers.sorted().map(n => "write out{n}, w{n}")
+  tracking =
+    "v0 = 1\ntop:\n{counting}\ncheckpoint p\nwrite count, v0\n{writes.join("\n")}\njump top"
+  "{samples.prologue}\n{loops.join("\n")}\n{tracking}"
+}
+
+test "when loops are added, dropped or reordered, none is given another's result" {
+  counting = each("v0 = mul v0, 3", "v0 = add v0, 1", "")
+  orders: List<List<Int>> = [[], [0], [0, 1], [1, 0], [0, 1, 2], [2, 0, 1], [1, 2]]
+  for was in orders {
+    for now in orders {
+      // A loop that takes another's place can't be told from a fix to that loop's work.
+      if was.size == now.size and was.sorted() != now.sorted() { continue }
+      (old_code, new_code) = (after_loops(was, counting), after_loops(now, counting))
+      ring = [old_code, new_code, ""].map(code => version.load(code))
+      is_approved = update_between(ring[0], ring[1]) is not none
+      if was.first_items(now.size) == now { expect is_approved }
+      if is_approved {
+        expect run_ring(ring, "dial 1").0 == run_alone(new_code, "dial 1")
+      }
+    }
+  }
+}
+
 // Enters a tangle at one of several labels, with a `gain` for each that nothing else sets.
 fn with_entries(tangle: Str, entries: [(Int, Int)]) -> Version {
   var code = tangle.lines().map(line => {

@@ -40,6 +40,7 @@ type Walker {
   arrivals: List<Arrivals?>,                         // by merge
   edges_seen: List<u32>,                             // by block
   sites: Map<Int, Site>,                             // by address
+  loop_numbers: Map<u32, u32>,                       // by running merge
   brought_in: Map<(BlockId, Slot), TermId> = Map(),  // a list of a loop's ways in, and their values
   repeats: Map<TermId, u32> = Map(),
   current: List<Content?>,  // by slot. It's only right for a live variable
@@ -94,15 +95,42 @@ fn Walker.new(version: Version, tree: Tree, found: [Merge], edit table: Terms) -
   names = routine.variables.map(name => table.name(name))
   var by_name = List.filled_by(found.size, at => (found[at].join, u32(at)))
   by_name.sort_by_int(((_, at)) => names[found[at].slot])
+  merges_at = rows.group(block_count, by_name)
   Walker {
+    loop_numbers: number_loops(version, tree, found, merges_at, edit table),
     numbering: Numbering { names, snapshots: List.filled(routine.checkpoints.size, none) },
     merges: copy found,
-    merges_at: rows.group(block_count, by_name),
+    merges_at,
     arrivals: List.filled(found.size, none),
     edges_seen: List.filled(block_count, u32(0)),
     sites: sites.find(routine, graph, tree),
     current: List.filled(routine.types.size, none),
   }
+}
+
+fn number_loops(
+  version: Version,
+  tree: Tree,
+  found: [Merge],
+  merges_at: Rows<u32>,
+  edit table: Terms,
+) -> Map<u32, u32> {
+  Version { routine, graph, .. } = version
+  var running = Map<Slot, List<u32>>(), numbers = Map<u32, u32>()
+  for id in tree.order {
+    for at in merges_at.of(id) {
+      if found[at].kind is :running { running.get_or_insert(found[at].slot, []).push(at) }
+    }
+  }
+
+  for slot, positions in running {
+    labels: List<Text> = positions.map(at => routine.label_at(graph.blocks[found[at].join].start))
+    for nth, given in table.loops.number(routine.name(slot), labels, routine) {
+      numbers[positions[nth]] = given
+    }
+  }
+
+  numbers
 }
 
 fn Walker.content(self, slot: Slot) -> Content {
@@ -222,7 +250,7 @@ fn Walker.merge(
     content = match kind {
       :running => {
         owner = @numbering.names[slot]
-        term = @fresh(edit table, nth => Term { form: :earlier_pass(nth), of, owner })
+        term = table.add(Term { form: :earlier_pass(@loop_numbers[at]), of, owner })
         Content { term, history: arrivals.histories.merged(term, line, @in_loop) }
       }
       :chosen => {

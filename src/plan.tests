@@ -254,6 +254,26 @@ test "a result in no loop isn't handed on as the value that a loop left" {
   expect outcome(with_sum, left) == "z copied in 1"
 }
 
+test "a new loop's result isn't copied from another loop that updates the same variable" {
+  counting = "top:; n = add n, 1; checkpoint p; write out, n"
+  warming = "bool c; warm:; n = add n, 1; c = lt n, 3; branch c, warm; int saved; saved = n; n = 0"
+  old_code = "int n; n = 0; {counting}; jump top"
+  new_code = "int n; n = 0; {warming}; {counting}; write out, saved; jump top"
+  refusal = "saved no_namesake, lost earlier_pass n"
+  expect outcome(old_code, new_code) == refusal
+  expect outcome(old_code, new_code.replace("top:; n = add n, 1", "top:")) == refusal
+}
+
+test "a loop's result is still copied if its label is renamed, or a later loop is added" {
+  code = "{started}; {summed}; saved = z; {used.replace("jump", "keep saved; jump")}"
+  expect outcome(code, code.replace("sum", "total")) == "z carried, saved copied in 0"
+  drifting = code.replace("jump", "z = add z, 1; jump")
+  expect outcome(code, drifting) == "z carried, saved copied in 0"
+
+  // The new code never lets the two differ, so `saved` follows the value that's carried on.
+  expect outcome(drifting, code) == "z carried, saved copied in 1"
+}
+
 test "a value that a loop never sets isn't running, though the loop has two ways in" {
   code = "int e, gain; bool c; e = read a; c = lt e, 0; gain = 1; branch c, on; gain = 2; top:; write out, 0; on:; checkpoint p; write out, gain; jump top"
   expect outcome(code, code) == "gain copied in 0"

@@ -1,12 +1,14 @@
-// Tells apart the instructions that read one channel into one variable, in a way that another
-// version can match. It goes by the paths through the code, and not by the order of the listing.
+// Tells apart the places where values with no formula come from, in a way that another version can
+// match: the instructions that read one channel into one variable, and the loops that change one
+// variable. It goes by the paths through the code, and not by the order of the listing.
 import ./bytecode { Routine, Slot }
 import ./dominators { Tree }
 import ./flow { Graph }
 
-// The nth of `count` such instructions, of which `earlier` are on every path to it. If a version
-// adds one there's no telling which is which, so the count keeps them all from matching. If the
-// arms of a branch change places, `earlier` keeps one from being taken for its neighbor.
+// The nth of `count` instructions that read a channel into a variable, of which `earlier` are on
+// every path to it. If a version adds one there's no telling which is which, so the count keeps
+// them all from matching. If the arms of a branch change places, `earlier` keeps one from being
+// taken for its neighbor.
 pub data Site { nth: u32, count: u32, earlier: u32 }
 
 // `open` counts those that dominate the block in hand.
@@ -41,4 +43,25 @@ pub fn find(routine: Routine, graph: Graph, tree: Tree) -> Map<Int, Site> {
   }
 
   found
+}
+
+// The labels of the loops that change each variable, in the first version that has any.
+pub type KnownLoops { by_variable: Map<Text, Set<Text>> = Map() }
+
+pub fn KnownLoops.new() -> KnownLoops { KnownLoops {} }
+
+// Returns a number for each loop that changes a variable, given their labels in the order that they
+// run. A loop shares its number with the other version's loop in the same position only if it has
+// that loop's label, or if the label was just renamed. Otherwise one that's added, dropped or moved
+// would be given its neighbor's values.
+pub fn KnownLoops.number(edit self, variable: Str, labels: [Text], routine: Routine) -> List<u32> {
+  known = @by_variable.get_or_insert_by(variable, () => Set.of(labels))
+  List.filled_by(labels.size, nth => {
+    is_same = match known.position(labels[nth]) {
+      some(position) => position == nth
+      none => known.size == labels.size and not routine.labels.has(known.key_at(nth))
+    }
+
+    u32(if is_same { nth } else { known.size + nth })
+  })
 }

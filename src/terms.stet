@@ -1,7 +1,7 @@
 // A term says how a value was arrived at. Both versions share one table that stores each term once,
 // so two values were worked out in the same way exactly when their terms have the same number.
 import ./ops { Op, Type, Value }
-import ./sites { Site }
+import ./sites { KnownLoops, Site }
 
 // A term's parts always have lower numbers than it does.
 pub type TermId = u32
@@ -13,8 +13,8 @@ pub type Form =
   | constant(Value)
   | apply(Op, TermId, TermId)
   | reading(variable: Name, channel: Name, Site)
-  // What a variable held as the current pass of a loop began, for the nth loop that changes it.
-  | earlier_pass(nth: u32)
+  // What a variable held as the current pass of a loop began, by the number of that loop.
+  | earlier_pass(loop_number: u32)
   // One of several values, depending on which branches were taken. `paths` lists both.
   | choice(paths: TermId, nth: u32)
   // A part of such a list.
@@ -24,7 +24,11 @@ pub type Form =
 // loop, or a loop's update of it in place.
 pub data Term { form: Form, of: Type, owner: Name? = none }
 
-pub type Terms { ids: Map<Term, TermId> = Map(), names: Set<Text> = Set() }
+pub type Terms {
+  ids: Map<Term, TermId> = Map(),
+  names: Set<Text> = Set(),
+  pub loops: KnownLoops = KnownLoops(),
+}
 
 pub fn Terms.new() -> Terms { Terms {} }
 
