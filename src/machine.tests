@@ -1,5 +1,6 @@
 // These tests plan updates for random routines, and judge them only by running the code.
 import random { Rng }
+import ./ops { Op }
 import ./plan
 import ./samples
 
@@ -267,6 +268,152 @@ test "after a fix, the frame is what the new code would have had if it had run a
 
 test "those random fixes leave many checkpoints to compare" {
   expect List.filled_by(50, seed => check_random_fix(seed)).sum() > 500
+}
+
+const running_values: List<(Type, Text)> = [
+  (:float, "target"),
+  (:int, "count"),
+  (:bool, "flag"),
+  (:float, "drift"),
+  (:int, "turns"),
+]
+
+// A literal, a running value, one that's set before the loop, or one that each pass sets.
+fn typed_operand(edit rng: Rng, of: Type) -> Text {
+  match rng.below(8) {
+    0 => samples.literal(edit rng, of)
+    1..=3 => rng.choice(running_values.filter(value => value.0 == of))?.1 else panic("it has one")
+    4 => "fixed_{of.name}"
+    else => "{of.name}{rng.below(2)}"
+  }
+}
+
+// Updates a running value in place, perhaps only on some passes.
+fn typed_update(edit rng: Rng, at: Int, of: Type, name: Str) -> Text {
+  choices = Op.all.filter(op => op.takes == of and op.gives == of)
+  op = choices[rng.below(choices.size)]
+  line = "{name} = {op.mnemonic} {name}{if op.arity == 2 { ", {typed_operand(edit rng, of)}" } else { "" }}"
+  if rng.chance(0.3) { "branch bool{rng.below(2)}, skip{at}\n{line}\nskip{at}:" } else { line }
+}
+
+// Every third line of this loop updates a running value, and no branch passes one of those.
+fn typed_statement(edit rng: Rng, at: Int) -> Text {
+  if at % 3 == 2 {
+    (of, name) = running_values[at / 3]
+    return typed_update(edit rng, at, of, name)
+  }
+
+  of = samples.any_type(edit rng)
+  to = "{of.name}{rng.below(2)}"
+  match rng.below(10) {
+    0 => "branch bool{rng.below(2)}, l{at / 3 * 3 + 2}"
+    1 => "{to} = read {of.name}_dial"
+    2..=3 => "write out, {to}"
+    4 => "keep {to}"
+    else => "{to} = {samples.expression(edit rng, of, typed_operand)}"
+  }
+}
+
+// Sets the running values, and those that the loop leaves alone.
+fn typed_startup(edit rng: Rng) -> List<Text> {
+  fixed = Type.all.map(of => (of, Text("fixed_{of.name}")))
+  (running_values + fixed).map(
+    ((of, name)) => "{of.name} {name}\n{name} = {samples.literal(edit rng, of)}"
+  )
+}
+
+fn typed_loop(edit rng: Rng, startup: [Text], statements: [Text]) -> Version {
+  var text = "{startup.join("\n")}\ntop:\n"
+  for of in Type.all {
+    text.add(
+      "{of.name} {of.name}0, {of.name}1\n{of.name}0 = read {of.name}_dial\n{of.name}1 = fixed_{of.name}\n"
+    )
+  }
+
+  for at, statement in statements { text.add("l{at}:\ncheckpoint p{at}\n{statement}\n") }
+  text.add(
+    "checkpoint p{statements.size}\nkeep int1\nkeep float1\nkeep bool1\ncheckpoint end\njump top"
+  )
+  version.load(reordered(edit rng, text))
+}
+
+// Runs one pass of the new version, but has each running value take the steps that it took in the
+// old one. That's the frame which a switch should give, however the updates have been fixed.
+fn run_pass_following(
+  edit running: Machine,
+  incoming: Routine,
+  dials: Str,
+  old_states: Map<Text, Machine>,
+  outgoing: Routine,
+) -> Map<Text, Machine> {
+  var readings = parse_readings(dials), seen = Map<Text, Machine>()
+  while not seen.has("end") {
+    name = running.advance(incoming, edit readings, (_, _) => {}) else panic("it never stops")
+    if old_states.get(name) is some(state) {
+      running.take_running_values(incoming, state, outgoing)
+    }
+
+    seen[name] = running
+  }
+
+  seen
+}
+
+fn Machine.take_running_values(edit self, own: Routine, other: Machine, its: Routine) {
+  for (_, name) in running_values {
+    (some(to), some(from)) = (own.slot(name), its.slot(name)) else panic("both declare it")
+    @frame[to] = other.frame[from]
+  }
+}
+
+// Returns how many values it compared that had been recalculated.
+fn check_typed_fix(seed: Int) -> Int {
+  var rng = random.new(seed), recalculated = 0
+  var startup = typed_startup(edit rng)
+  var statements = List.filled_by(3 * running_values.size, at => typed_statement(edit rng, at))
+  outgoing = typed_loop(edit rng, startup, statements)
+  for _ in 0..1 + rng.below(3) {
+    at = rng.below(statements.size)
+    statements[at] = typed_statement(edit rng, at)
+  }
+
+  setting = rng.below(startup.size)
+  startup[setting] = typed_startup(edit rng)[setting]
+  incoming = typed_loop(edit rng, startup, statements)
+  verdicts = plan.plan(outgoing, incoming)
+  expect not verdicts.any(verdict => verdict.outcome is :out_of_step(_))
+  pending = update_between(outgoing, incoming) else return 0
+
+  var old_run = start(outgoing), new_run = start(incoming)
+  for _ in 0..3 {
+    dials =
+      Type.all.map(of => "{of.name}_dial{" {samples.literal(edit rng, of)}".repeat(16)}").join("\n")
+    old_states = run_pass(edit old_run, outgoing, dials)
+    new_states =
+      run_pass_following(edit new_run, incoming.routine, dials, old_states, outgoing.routine)
+    for verdict in verdicts {
+      :approved(_, supplies) = verdict.outcome else continue
+      var switched = copy old_states.get(verdict.checkpoint) else continue
+      expected = new_states.get(verdict.checkpoint) else continue
+      expect switched.switch(verdict.checkpoint, pending, incoming.routine) is not none
+      for supply in supplies {
+        name = incoming.routine.name(supply.slot)
+        expect (supply.means is :carried) == running_values.any(value => value.1 == name)
+        expect (name, switched.frame[supply.slot]) == (name, expected.frame[supply.slot])
+        if supply.means is :recalculated { recalculated += 1 }
+      }
+    }
+  }
+
+  recalculated
+}
+
+test "running values of every type are carried on, and the rest follow the fix" (seed: u32) {
+  _ = check_typed_fix(seed)
+}
+
+test "those fixes leave many recalculated values to compare" {
+  expect List.filled_by(30, seed => check_typed_fix(seed)).sum() > 500
 }
 
 // Puts the first step where no loop updates its result, though there's a loop on another path or
