@@ -180,6 +180,37 @@ test "branches that are turned round, and values that are kept, change no output
   expect run_ring(ring, dials).0 == run_alone(listing, dials)
 }
 
+// Rewrites some of the lines that set a variable, in longer ways that leave the same in it.
+fn with_detours(edit rng: Rng, listing: Str) -> Text {
+  rewritten = listing.lines().map(line => {
+    (to, some(value)) = line.cut_text(" = ") else return "{line}"
+    if not to.starts_with("v") { return "{line}" }
+    spare = "spare{rng.below(2)}"
+    match rng.below(8) {
+      0..=2 => "{spare} = {value}\n{to} = {spare}"
+      3 => "{line}\n{spare} = {to}\n{to} = 7\n{to} = {spare}"
+      4 => "{line}\n{to} = add {to}, 0"
+      else => "{line}"
+    }
+  })
+
+  "int spare0, spare1\n{rewritten.join("\n")}"
+}
+
+test "code that reaches the same values by other steps changes no output" (seed: u32) {
+  var rng = random.new(seed)
+  dials = samples.dials(edit rng)
+  for code in [
+    samples.tangle(edit rng, 20),
+    samples.looping(edit rng, 12),
+    samples.calculating(edit rng),
+  ] {
+    listing = samples.with_checkpoint_at_each_label(code)
+    ring = List.filled_by(3, _ => version.load(with_detours(edit rng, listing)))
+    expect run_ring(ring, dials).0 == run_alone(listing, dials)
+  }
+}
+
 fn any_operand(edit rng: Rng) -> Text {
   match rng.below(8) {
     0 => "{rng.below(4)}"
@@ -562,4 +593,38 @@ test "wherever checkpoints stand among the calculations, switching changes no ou
     ring = List.filled_by(3, _ => version.load(with_checkpoints_moved(edit rng, listing)))
     expect run_ring(ring, dials).0 == run_alone(listing, dials)
   }
+}
+
+// Returns a loop that sets running values and others of every type, in any way.
+fn typed_calculating(edit rng: Rng) -> Text {
+  var code = typed_startup(edit rng)
+  for of in Type.all {
+    code.push("{of.name} {of.name}0, {of.name}1\n{of.name}1 = fixed_{of.name}")
+  }
+
+  code.push("top:")
+  for of in Type.all { code.push("{of.name}0 = read {of.name}_dial") }
+  for at in 0..9 {
+    (of, name) = running_values[rng.below(running_values.size)]
+    to = if rng.chance(0.6) { "{name}" } else { "{of.name}{rng.below(2)}" }
+    code.push("{to} = {samples.expression(edit rng, of, typed_operand)}")
+    if at % 3 == 1 { code.push("checkpoint p{at}") }
+  }
+
+  for (_, name) in running_values { code.push("write {name}, {name}") }
+  "{code.join("\n")}\njump top"
+}
+
+test "moving checkpoints among calculations of every type changes no output" (seed: u32) {
+  var rng = random.new(seed)
+  listing = samples.with_checkpoint_at_each_label(typed_calculating(edit rng))
+  dials = Type.all
+    .map(of => "{of.name}_dial {List.filled_by(20, _ => samples.literal(edit rng, of)).join(" ")}")
+    .join("\n")
+  ring = List.filled_by(3, _ => {
+    moved = with_checkpoints_moved(edit rng, listing)
+    version.load(reordered(edit rng, moved))
+  })
+
+  expect run_ring(ring, dials).0 == run_alone(listing, dials)
 }

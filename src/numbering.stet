@@ -173,8 +173,8 @@ fn Walker.execute(edit self, block: Block, routine: Routine, edit table: Terms) 
       }
       :input(slot, channel) => {
         channel_name = table.name(routine.channels.key_at(channel))
-        form: terms.Form = :reading(@numbering.names[slot], channel_name, @sites[address])
-        term = table.add(Term { form, of: routine.types[slot] })
+        term =
+          table.reading(@numbering.names[slot], channel_name, @sites[address], routine.types[slot])
         @numbering.origins[term] = Origin { slot, line }
         @assign(slot, term, line)
       }

@@ -94,6 +94,16 @@ test "a reading isn't taken for the one before it, when its arm of a branch chan
   ) == "x differs, lost reading x"
 }
 
+test "two readings of a channel aren't swapped when they trade variables" {
+  code =
+    "int x, y, t, u; t = read a; x = t; u = read a; y = u; checkpoint p; write out, x; write out, y"
+  traded =
+    code.replace("t = read a; x = t; u = read a; y = u", "u = read a; x = u; t = read a; y = t")
+  expect outcome(code, traded) == "x differs, lost reading u; y differs, lost reading t"
+  expect outcome(code, code.replace("t = read a", "y = read a; t = read a"))
+    == "x copied, y copied in 0"
+}
+
 test "a value that a corrected branch would choose isn't carried over" {
   sign = "int h, s; bool c; h = read a; c = lt h, 0; s = 1; branch c, on; s = -1; on:; checkpoint p; write out, s"
   expect outcome(sign, sign) == "s copied in 0"

@@ -1,40 +1,62 @@
-// Tells apart the places where values with no formula come from, in a way that another version can
-// match: the instructions that read one channel into one variable, and the loops that change one
-// variable. It goes by the paths through the code, and not by the order of the listing.
+// Tells apart a routine's readings, and its loops, in a way that another version can match. It goes
+// by the paths through the code, and not by the order of the listing.
 import ./bytecode { Routine, Slot }
 import ./dominators { Tree }
 import ./flow { Graph }
 
-// The nth of `count` instructions that read a channel into a variable, of which `earlier` are on
-// every path to it. If a version adds one there's no telling which is which, so the count keeps
-// them all from matching. If the arms of a branch change places, `earlier` keeps one from being
-// taken for its neighbor.
-pub data Site { nth: u32, count: u32, earlier: u32 }
+// The nth of `count` instructions, of which `earlier` are on every path to it. If a version adds
+// one there's no telling which is which, so the count keeps them all from matching. If the arms of
+// a branch change places, `earlier` keeps one from being taken for its neighbor.
+pub data Place { nth: u32, count: u32, earlier: u32 }
+
+// A reading's place among those of its channel into its variable, and among all of its channel's.
+pub data Site { in_variable: Place, on_channel: Place }
 
 // `open` counts those that dominate the block in hand.
 data Alike { addresses: List<Int> = [], open: u32 = 0 }
 
 // Returns the site of each reading that can be reached, by address.
 pub fn find(routine: Routine, graph: Graph, tree: Tree) -> Map<Int, Site> {
-  var groups = Map<(Slot, u32), Alike>(), found = Map<Int, Site>()
+  in_variable = places(routine, graph, tree, (slot, channel) => (slot, channel))
+  on_channel = places(routine, graph, tree, (_, channel) => (none, channel))
+  Map.of(
+    in_variable.keys(),
+    address => (
+      address,
+      Site { in_variable: in_variable[address], on_channel: on_channel[address] },
+    ),
+  )
+}
+
+// A channel, and a variable or else any.
+type Group = (Slot?, u32)
+
+fn places(
+  routine: Routine,
+  graph: Graph,
+  tree: Tree,
+  group_of: fn(Slot, u32) -> Group,
+) -> Map<Int, Place> {
+  var groups = Map<Group, Alike>(), found = Map<Int, Place>()
   var depths = List.filled(graph.blocks.size, u32(0))
 
   // The readings from the entry down to the block in hand, each with its depth in the tree.
-  var above = List<(u32, (Slot, u32))>()
+  var above = List<(u32, Group)>()
   for id in tree.order {
     depths[id] = depths[tree.parents[id]] + 1
-    while above.last() is some((depth, key)) and depth >= depths[id] {
-      groups[key].open -= 1
+    while above.last() is some((depth, group)) and depth >= depths[id] {
+      groups[group].open -= 1
       above.truncate(above.size - 1)
     }
 
     for address in graph.blocks[id].start..graph.blocks[id].end {
       :input(slot, channel) = routine.code[address] else continue
-      edit alike = groups.get_or_insert((slot, channel), Alike {})
-      found[address] = Site { nth: u32(alike.addresses.size), count: 0, earlier: alike.open }
+      group = group_of(slot, channel)
+      edit alike = groups.get_or_insert(group, Alike {})
+      found[address] = Place { nth: u32(alike.addresses.size), count: 0, earlier: alike.open }
       alike.addresses.push(address)
       alike.open += 1
-      above.push((depths[id], (slot, channel)))
+      above.push((depths[id], group))
     }
   }
 

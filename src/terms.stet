@@ -1,7 +1,7 @@
 // A term says how a value was arrived at. Both versions share one table that stores each term once,
 // so two values were worked out in the same way exactly when their terms have the same number.
 import ./ops { Op, Type, Value }
-import ./sites { KnownLoops, Site }
+import ./sites { KnownLoops, Place, Site }
 
 // A term's parts always have lower numbers than it does.
 pub type TermId = u32
@@ -12,7 +12,7 @@ pub type Name = u32
 pub type Form =
   | constant(Value)
   | apply(Op, TermId, TermId)
-  | reading(variable: Name, channel: Name, Site)
+  | reading(variable: Name, channel: Name, Place, is_displaced: Bool)
   // What a variable held as the current pass of a loop began, by the number of that loop.
   | earlier_pass(loop_number: u32)
   // One of several values, depending on which branches were taken. `paths` lists both.
@@ -27,6 +27,7 @@ pub data Term { form: Form, of: Type, owner: Name? = none }
 pub type Terms {
   ids: Map<Term, TermId> = Map(),
   names: Set<Text> = Set(),
+  channel_places: Map<TermId, Place> = Map(),  // of each reading, in the first version that has it
   pub loops: KnownLoops = KnownLoops(),
 }
 
@@ -43,6 +44,16 @@ pub fn Terms.name(edit self, text: Str) -> Name {
 
 pub fn Terms.constant(edit self, value: Value) -> TermId {
   @add(Term { form: :constant(value), of: value.of })
+}
+
+// A reading goes by its variable, so that a version can add or drop others. But if both read the
+// channel as often, it has to keep its place among those too, or two might trade variables
+// unnoticed.
+pub fn Terms.reading(edit self, variable: Name, channel: Name, site: Site, of: Type) -> TermId {
+  id = @add(Term { form: :reading(variable, channel, site.in_variable, false), of })
+  first = @channel_places.get_or_insert(id, site.on_channel)
+  if first == site.on_channel or first.count != site.on_channel.count { return id }
+  @add(Term { form: :reading(variable, channel, site.in_variable, true), of })
 }
 
 // An operation on constants is done now, so that a conversion won't have to.

@@ -35,7 +35,7 @@ test "an update reads back as the steps that were planned" {
 fn around(edit rng: Rng, calculations: [Text]) -> Version {
   var variables = Type.all.flat_map(of => [0, 1].map(n => (of, "{of.name}{n}")))
   rng.shuffle(edit variables)
-  code = variables.map(((of, name)) => "{of.name} {name}\n{name} = read dial")
+  code = variables.map(((of, name)) => "{of.name} {name}\n{name} = read {name}")
     + calculations
     + ["checkpoint p", "checkpoint q"]
     + variables.map(((_, name)) => "keep {name}")
