@@ -323,7 +323,9 @@ fn typed_operand(edit rng: Rng, of: Type) -> Text {
 fn typed_update(edit rng: Rng, at: Int, of: Type, name: Str) -> Text {
   choices = Op.all.filter(op => op.takes == of and op.gives == of)
   op = choices[rng.below(choices.size)]
-  line = "{name} = {op.mnemonic} {name}{if op.arity == 2 { ", {typed_operand(edit rng, of)}" } else { "" }}"
+  var operands: List<Text> = [name]
+  if op.arity == 2 { operands.insert(rng.below(2), typed_operand(edit rng, of)) }
+  line = "{name} = {op.mnemonic} {operands.join(", ")}"
   if rng.chance(0.3) { "branch bool{rng.below(2)}, skip{at}\n{line}\nskip{at}:" } else { line }
 }
 

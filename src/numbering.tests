@@ -1,4 +1,4 @@
-import random
+import random { Rng }
 import ./machine
 import ./samples
 
@@ -35,8 +35,53 @@ test "choices are alike if their values and their conditions are" {
   chain = "c = read a; d = read b; x = 1; branch c, on; x = 2; branch d, on; x = 3; on:"
   expect are_alike(chain, chain) and not are_alike(chain, chain.replace("read b", "read e"))
 
+  // The same values come by the same conditions, but not each by its own.
+  expect not are_alike(base, "c = read a; branch c, other; x = 1; jump on; other:; x = 2; on:")
+  expect not are_alike(chain.replace("x = 2", "x = 1"), chain.replace("x = 2", "x = 3"))
+
   fixed = "c = true; x = 1; branch c, on; x = 2; on:"
   expect not are_alike(fixed, fixed.replace("true", "false"))
+}
+
+// Returns a line for position `at` of code that only jumps forward.
+fn any_choice(edit rng: Rng, at: Int, size: Int) -> Text {
+  label = "l{rng.between(at + 1, size)}"
+  match rng.below(10) {
+    0..=4 => "branch c{rng.below(3)}, {label}"
+    5 => "jump {label}"
+    else => "x = {rng.below(3)}"
+  }
+}
+
+fn choosing(statements: [Text]) -> Version {
+  var text = "int x\nbool c0, c1, c2\nc0 = read a\nc1 = read b\nc2 = read c\nx = 0\n"
+  for at, statement in statements { text.add("l{at}:\n{statement}\n") }
+  version.load("{text}l{statements.size}:\ncheckpoint end\nkeep x")
+}
+
+// Returns what x ends up as, for each way that the three conditions can be.
+fn choices_of(loaded: Version) -> List<u64> {
+  List.filled_by(8, n => {
+    var running = machine.start(loaded)
+    var readings = machine.parse_readings("a {n & 1 != 0}\nb {n & 2 != 0}\nc {n & 4 != 0}")
+    _ = running.advance(loaded.routine, edit readings, (_, _) => {})
+    running.frame[0]
+  })
+}
+
+test "if a fix to some branches leaves a value's term the same, the value is the same" (seed: u32) {
+  var rng = random.new(seed), table = Terms(), seen = Map<TermId, List<u64>>()
+  size = 7
+  original = List.filled_by(size, at => any_choice(edit rng, at, size))
+  for _ in 0..20 {
+    var statements = copy original
+    at = rng.below(size)
+    statements[at] = any_choice(edit rng, at, size)
+    loaded = choosing(statements)
+    term = number(loaded, edit table).snapshots[0]?.first()?.term else panic("x is live")
+    choices = choices_of(loaded)
+    expect seen.get_or_insert(term, choices) == choices
+  }
 }
 
 // Returns a term's value, if it follows from constants and from terms whose values are known.

@@ -127,6 +127,35 @@ test "a formula agrees with the running value that's carried on beside it" {
   expect outcome(code, code.replace("n = add n, 5; ", "")) == "n carried, twice recalculated in 1"
 }
 
+test "it still agrees if another running value's update is fixed too" {
+  code = "int n, m, twice; n = 0; m = 0; top:; n = add n, 1; twice = mul n, 2; n = add n, 5; m = add m, 1; checkpoint p; write out, twice; jump top"
+  expect outcome(code, code.replace("n = add n, 5; m = add m, 1", "m = add m, 2"))
+    == "n carried, m carried, twice recalculated in 1"
+}
+
+test "it's copied instead if it also takes a reading that's gone" {
+  code = "int n, gap; n = 0; top:; n = add n, 1; gap = read a; gap = sub n, gap; n = add n, 5; checkpoint p; keep gap; jump top"
+  expect outcome(code, code.replace("n = add n, 5; ", "")) == "n carried, gap copied in 0"
+}
+
+test "a copy of a running value is kept, though another one that it adds up is fixed" {
+  code = "int n, sum, saved; n = 0; sum = 0; top:; n = add n, 1; sum = add sum, n; saved = sum; sum = add sum, 1; checkpoint p; keep saved; jump top"
+  expect outcome(code, code.replace("add n, 1", "add n, 2"))
+    == "n carried, sum carried, saved copied in 0"
+}
+
+test "a running value is carried on, whichever operand it is and whichever arm resets it" {
+  for body in [
+    "n = add 1, n",
+    "n = add n, 1; branch c, on; n = 0; on:",
+    "branch c, other; n = 0; jump on; other:; n = add n, 1; on:",
+    "branch c, other; n = add n, 1; jump on; other:; n = 0; on:",
+  ] {
+    code = pass_of("{body}; checkpoint p")
+    expect outcome(code, code.replace("add", "sub")) == "n carried in 0"
+  }
+}
+
 test "a running value's update may be added or removed, but not moved across the checkpoint" {
   moved = counter.replace("n = add n, step; checkpoint p", "checkpoint p; n = add n, step")
   expect outcome(counter, moved) == "n out of step" and outcome(moved, counter) == "n out of step"
@@ -292,6 +321,18 @@ test "a value that a loop never sets isn't running, though the loop has two ways
   }
 }
 
+test "a value that a loop updates is running, though the loop has two ways in" {
+  entering = "branch c, on; z = 2; top:; z = add z, 1; on:; checkpoint p; write out, z; jump top"
+  code = "{started}; {entering}"
+  expect outcome(code, code.replace("add z, 1", "add z, 2")) == "z carried in 0"
+
+  // It's the loop in hand that counts, and not the one that has finished.
+  expect outcome(
+    "{started}; z = 7; {used}",
+    "{started}; {summed}; {entering.replace("z = 2; ", "")}",
+  ) == "z carried in 0"
+}
+
 test "two values that a branch chooses alike are copied, in whatever order they're declared" {
   code = "int x, y; bool c; c = read a; x = 0; y = 0; branch c, on; x = 1; y = 1; on:; write out, x; checkpoint p; write out, y"
   expect outcome(code, code.replace("int x, y", "int y, x")) == "y copied in 1"
@@ -323,6 +364,10 @@ test "an update can't move across a checkpoint from one arm of a branch, or from
     (
       "branch c, other; {one}; jump on; other:; {one}; on:; checkpoint p; {two}",
       "{one}; {two}; checkpoint p",
+    ),
+    (
+      "branch c, other; {one}; jump on; other:; {one}; on:; checkpoint p; {two}",
+      "branch c, other; {one}; {two}; jump on; other:; write out, 0; on:; checkpoint p",
     ),
   ] {
     expect outcome(pass_of(first), pass_of(second)) == "n out of step"

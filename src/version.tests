@@ -12,6 +12,14 @@ test "a variable has to be set on every path to a read" {
   expect verdict("int n\njump set\nshow:\nwrite out, n\nstop\nset:\nn = 1\njump show") == "accepted"
 }
 
+test "the read that's named is one that can come first" {
+  expect verdict(
+    "int n\nbool c\ntop:\nc = read key\nbranch c, set\nbranch c, show\njump top\nshow:\nkeep n\nset:\nn = 1\nkeep n\njump top"
+  ) == "line 9: `n` may be read before it's set"
+  expect verdict("int n\nbool c\nc = read key\nbranch c, set\nkeep n\nset:\nn = 1\nkeep n")
+    == "line 5: `n` may be read before it's set"
+}
+
 test "code that can't be reached isn't held to that" {
   expect verdict("int n\nstop\nwrite out, n") == "accepted"
   expect verdict("") == "accepted"
