@@ -322,7 +322,8 @@ test "a value that a loop never sets isn't running, though the loop has two ways
 }
 
 test "a value that a loop updates is running, though the loop has two ways in" {
-  entering = "branch c, on; z = 2; top:; z = add z, 1; on:; checkpoint p; write out, z; jump top"
+  ways_in = each("branch c, on; z = 2; top:", "branch c, top; z = 2; jump on; top:")
+  entering = "{ways_in}; z = add z, 1; on:; checkpoint p; write out, z; jump top"
   code = "{started}; {entering}"
   expect outcome(code, code.replace("add z, 1", "add z, 2")) == "z carried in 0"
 
