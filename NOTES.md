@@ -20,7 +20,8 @@
 - A variable that a loop sets on only some passes, or after its use, is a running value, even if it's set to a constant. It keeps its old value until the new code next sets it.
 - If a branch may skip a loop, what comes out counts as left by that loop only if the other path brings the loop's own starting value.
 - If only the new version's finished loop updates a variable, the old value is carried on only if it's that loop's starting value. Likewise, both versions have to give it the same starting value if the checkpoint is in a loop in only one of them.
-- Two readings are the same if they read the same channel into the same variable, and are the nth of as many such instructions in both versions, with as many of those on every path to them. They're counted along the code's paths, and not down the listing. Those that can't be reached don't count. If both versions have as many readings of the channel in all, it has to keep its place among those too. So two that trade variables go unnoticed only in an update that also adds or drops one.
+- Two readings are the same if they read the same channel into the same variable, both in a loop or both in none, and are the nth of as many such instructions in both versions, with as many of those on every path to them. They're counted along the code's paths, and not down the listing, and those that can't be reached don't count.
+- If both versions have as many readings of a channel in all, each also has to keep its place among those. So two that trade variables go unnoticed only in an update that also adds or drops one.
 - Two loops that change a variable are the same if they're the nth that do in both versions, and have the same label. A label counts as renamed if the old name is gone and both versions have as many such loops. So a loop that's put in another's place counts as a fix to that loop's work. None of this applies to a running value, which goes by its name.
 - A value that the new code works out from a running value is recalculated from the one that's carried on, so that the two agree, even if the old frame has a value that was worked out in the same way.
 - A value that a branch chose is copied only if the conditions and the choices are unchanged. How many times a loop has gone round isn't compared.

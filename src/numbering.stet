@@ -172,9 +172,15 @@ fn Walker.execute(edit self, block: Block, routine: Routine, edit table: Terms) 
         @assign(slot, table.apply(op, a, b, owner), line)
       }
       :input(slot, channel) => {
-        channel_name = table.name(routine.channels.key_at(channel))
-        term =
-          table.reading(@numbering.names[slot], channel_name, @sites[address], routine.types[slot])
+        site = @sites[address]
+        reading = terms.Reading {
+          variable: @numbering.names[slot],
+          channel: table.name(routine.channels.key_at(channel)),
+          place: site.in_variable,
+          is_in_loop: @in_loop is not none,
+        }
+
+        term = table.reading(reading, site.on_channel, routine.types[slot])
         @numbering.origins[term] = Origin { slot, line }
         @assign(slot, term, line)
       }

@@ -226,7 +226,7 @@ fn Planner.gap(self, need: Need, lost: TermId) -> Gap {
 
 fn kind_of(form: Form) -> Lost {
   match form {
-    :reading(_, _, _, _) => :reading
+    :reading(_) => :reading
     :earlier_pass(_) => :earlier_pass
     :choice(_, _) => :choice
     :constant(_) | :apply(_, _, _) | :pair(_, _) =>

@@ -104,6 +104,14 @@ test "two readings of a channel aren't swapped when they trade variables" {
     == "x copied, y copied in 0"
 }
 
+test "a reading that was taken once isn't passed off as one that each pass takes, or the reverse" {
+  rest = "checkpoint p; write out, wind; jump top"
+  (once, each_pass) =
+    ("int wind; wind = read a; top:; {rest}", "int wind; top:; wind = read a; {rest}")
+  expect outcome(once, each_pass) == "wind differs, lost reading wind"
+  expect outcome(each_pass, once) == "wind differs, lost reading wind"
+}
+
 test "a value that a corrected branch would choose isn't carried over" {
   sign = "int h, s; bool c; h = read a; c = lt h, 0; s = 1; branch c, on; s = -1; on:; checkpoint p; write out, s"
   expect outcome(sign, sign) == "s copied in 0"

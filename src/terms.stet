@@ -1,7 +1,7 @@
 // A term says how a value was arrived at. Both versions share one table that stores each term once,
 // so two values were worked out in the same way exactly when their terms have the same number.
 import ./ops { Op, Type, Value }
-import ./sites { KnownLoops, Place, Site }
+import ./sites { KnownLoops, Place }
 
 // A term's parts always have lower numbers than it does.
 pub type TermId = u32
@@ -9,10 +9,19 @@ pub type TermId = u32
 // The name of a variable or a channel, which has the same number in both versions.
 pub type Name = u32
 
+// One that's taken on each pass of a loop is never the same as one that's taken once.
+pub data Reading {
+  variable: Name,
+  channel: Name,
+  place: Place,
+  is_in_loop: Bool,
+  is_displaced: Bool = false,
+}
+
 pub type Form =
   | constant(Value)
   | apply(Op, TermId, TermId)
-  | reading(variable: Name, channel: Name, Place, is_displaced: Bool)
+  | reading(Reading)
   // What a variable held as the current pass of a loop began, by the number of that loop.
   | earlier_pass(loop_number: u32)
   // One of several values, depending on which branches were taken. `paths` lists both.
@@ -49,11 +58,11 @@ pub fn Terms.constant(edit self, value: Value) -> TermId {
 // A reading goes by its variable, so that a version can add or drop others. But if both read the
 // channel as often, it has to keep its place among those too, or two might trade variables
 // unnoticed.
-pub fn Terms.reading(edit self, variable: Name, channel: Name, site: Site, of: Type) -> TermId {
-  id = @add(Term { form: :reading(variable, channel, site.in_variable, false), of })
-  first = @channel_places.get_or_insert(id, site.on_channel)
-  if first == site.on_channel or first.count != site.on_channel.count { return id }
-  @add(Term { form: :reading(variable, channel, site.in_variable, true), of })
+pub fn Terms.reading(edit self, reading: Reading, on_channel: Place, of: Type) -> TermId {
+  id = @add(Term { form: :reading(reading), of })
+  first = @channel_places.get_or_insert(id, on_channel)
+  if first == on_channel or first.count != on_channel.count { return id }
+  @add(Term { form: :reading(Reading { ..reading, is_displaced: true }), of })
 }
 
 // An operation on constants is done now, so that a conversion won't have to.
