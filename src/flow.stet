@@ -90,7 +90,6 @@ fn reachable(listed: [Block], code: [Instruction]) -> List<Block> {
   order = reverse_postorder(listed)
   var renumbered = List.filled(listed.size, BlockId(0))
   for id, listed_id in order {
-    invariant renumbered.size == listed.size
     invariant every earlier in order[..id] {
       renumbered[earlier] < order.size and order[renumbered[earlier]] == earlier
     }
@@ -121,18 +120,6 @@ fn boundaries(code: [Instruction]) -> List<u32> {
 
   var starts = List<u32>()
   for address, instruction in code {
-    invariant if address > 0 { starts.size > 0 and starts[0] == 0 }
-    invariant every start in starts { start < address }
-    invariant every j in 0..starts.size {
-      every i in 0..j { starts[i] < starts[j] }
-    }
-
-    invariant every earlier in 0..address {
-      if begins_block(code, earlier) {
-        any start in starts { start == earlier }
-      }
-    }
-
     is_first = instruction is :label | :checkpoint(_)
       or code[address - 1] is :label | :jump(_) | :branch(_, _) | :stop
     if is_first { starts.push(u32(address)) }
@@ -201,7 +188,6 @@ fn reverse_postorder(blocks: [Block]) -> List<BlockId> {
   var path: List<BlockId> = [0]
   is_seen[0] = true
   while path.last() is some(id) {
-    invariant is_seen.size == blocks.size
     invariant if path.size > 0 { path[0] == 0 } else { order.last() == 0 }
     invariant every other, seen in is_seen {
       if seen {

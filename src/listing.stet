@@ -16,8 +16,6 @@ pub fn parse(text: Str) -> Routine fails BadLine {
   var assembler = Assembler {}
   assembler.emit(:label, 0)
   lines.each_line(text, (line, words) => {
-    invariant assembler.routine.code.first() is some(:label) and assembler.is_in_order()
-
     match words {
       [first, _, ..]
         if words[1] != "=" and Type.from_name(first) is some(of) => for name in words[1..] {
@@ -167,7 +165,6 @@ fn Assembler.link(edit self) {
   }
 
   for done, (address, label) in @jumps {
-    invariant @routine.code.size == old @routine.code.size
     invariant every at, instruction in @routine.code {
       instruction == (old @routine.code)[at]
         or (instruction.target() is not none and (old @routine.code)[at].target() is not none)

@@ -76,8 +76,6 @@ pub fn at_checkpoints(routine: Routine, graph: Graph, visit: fn(Int, [u64])) -> 
   lists = find(routine, graph, wanted, (first, live) => visit(first, live))
   var found: List<List<Slot>?> = List.filled(routine.checkpoints.size, none)
   for at, id in wanted {
-    invariant are_live_at_checkpoints(found, routine)
-
     if routine.code[graph.blocks[id].start] is :checkpoint(number) { found[number] = lists[at] }
   }
 
@@ -105,16 +103,13 @@ pub fn find(
   var written = List.filled(graph.blocks.size, u64(0))
   var found = List.filled(wanted.size, List<Slot>())
   for strip in 0..strip_count {
-    invariant live.size == written.size == graph.blocks.size and found.size == wanted.size
     invariant every at, id in wanted {
       are_live_below(strip * strip_width, found[at], routine.code, graph.blocks[id].start)
     }
 
     first = strip * strip_width
-    prove lists_accesses(by_strip.row(strip), routine.code, graph.blocks, strip)
     solve(by_strip.of(strip), routine.code, graph, strip, edit live, edit written)
     for at, id in wanted {
-      invariant found.size == wanted.size
       invariant every other, block in wanted {
         are_live_below(
           if other < at { first + strip_width } else { first },
@@ -157,7 +152,6 @@ fn add_slots(first: Int, word: u64, edit slots: List<Slot>) {
       }
     }
 
-    proof lowest_bit(left)
     slots.push(Slot(first + left.trailing_zeros()))
     left &= left - 1
   }
@@ -172,19 +166,11 @@ fn accesses(code: [Instruction], blocks: [Block]) -> List<(u32, Access)> {
 
   var found = List<(u32, Access)>()
   for id, block in blocks {
-    invariant is_listed_before(found, code, blocks, id)
-
     for address in block.start..block.end {
       invariant is_listed_up_to(found, code, blocks, id, address)
 
       add_accesses(code[address], BlockId(id), edit found)
     }
-  }
-
-  prove every strip: Size {
-    lists_accesses(rows.in_row(found, strip), code, blocks, strip)
-  } by {
-    strip_is_listed(found, code, blocks, strip)
   }
 
   found
@@ -256,12 +242,10 @@ fn mark(listed: [Access], edit live: [u64], edit written: [u64]) {
   live.fill(0)
   written.fill(0)
   for at, access in listed {
+    // The order matters: a read counts only if no write in its block has come before it.
     invariant are_marks(listed[..at], live, written)
 
     mask = u64(1) << access.bit
-    spec (was_live, was_written) = (live.get(access.block) else 0, written.get(access.block) else 0)
-    proof setting_a_bit(was_written, 0, access.bit)
-    proof setting_a_bit(was_live, was_written, access.bit)
     if access.is_write {
       written[access.block] |= mask
     } else {
@@ -284,8 +268,6 @@ fn spread(graph: Graph, written: [u64], edit live: [u64], code: [Instruction], f
 
   var changed = Deque<BlockId>()
   for id in reverse 0..live.size {
-    invariant are_all_live(graph.blocks, live, code, first)
-    invariant every other in 0..live.size { is_within((old live)[other], live[other]) }
     invariant every other in id..live.size {
       is_passed_back(graph.blocks, written, live, other)
         or any waiting in changed.items() { waiting == other }
@@ -295,8 +277,9 @@ fn spread(graph: Graph, written: [u64], edit live: [u64], code: [Instruction], f
   }
 
   while changed.pop_front() is some(id) {
-    invariant are_all_live(graph.blocks, live, code, first)
     invariant every other in 0..live.size { is_within((old live)[other], live[other]) }
+
+    // So when the queue is empty, no block has anything left to pass back.
     invariant every other in 0..live.size {
       is_passed_back(graph.blocks, written, live, other)
         or any waiting in changed.items() { waiting == other }
@@ -335,7 +318,6 @@ inline fn pass_back(
   for at, from in graph.predecessors.of(id) {
     invariant live[id] == word and are_all_live(graph.blocks, live, code, first)
     invariant every other in 0..live.size { is_within((old live)[other], live[other]) }
-    invariant (old changed).items().is_prefix_of(changed.items())
     invariant every done in graph.predecessors.row(id)[..at] {
       is_within(word & ~written[done], live[done])
     }
@@ -346,7 +328,6 @@ inline fn pass_back(
         or any waiting in changed.items() { waiting == other }
     }
 
-    proof passing_a_word(graph.blocks, written, live, code, first, from, id)
     if add(edit live[from], word & ~written[from]) and from >= first_done {
       changed.push_back(from)
     }

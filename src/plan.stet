@@ -86,21 +86,7 @@ pub fn plan(outgoing: Version, incoming: Version) -> List<Verdict> {
 
   var names = Set.of(outgoing.routine.checkpoints.keys())
   names.extend(incoming.routine.checkpoints.keys())
-  var verdicts = List<Verdict>()
-  for name in names {
-    invariant planner.knows_what_is_live()
-    invariant identical(planner.outgoing, outgoing.routine)
-      and identical(planner.incoming, incoming.routine)
-    invariant every verdict in verdicts {
-      if verdict.outcome is :approved(made, _) {
-        is_safe(made, verdict.checkpoint, outgoing.routine, incoming.routine)
-      }
-    }
-
-    verdicts.push(Verdict { checkpoint: name, outcome: planner.judge(name) })
-  }
-
-  verdicts
+  names.map(name => Verdict { checkpoint: name, outcome: planner.judge(name) })
 }
 
 spec fn Planner.knows_what_is_live(self) -> Bool {

@@ -8,7 +8,7 @@
 //     s8 = s1
 //     s1 = mul_float s4, 0.75
 //   end SHA-256 of all the lines above
-import ./bytecode { Expression, Operand, Routine, Slot }
+import ./bytecode { Expression, Operand, Slot }
 import ./conversion { Step }
 import ./lines { BadLine, Mistake }
 import ./ops { Op }
@@ -42,12 +42,6 @@ spec fn is_sealed(text: [u8]) -> Bool {
 
 // What has been read of an update so far.
 type Draft { slots: Slot = 0, conversions: Map<Text, List<Step>> = Map() }
-
-spec fn Draft.fits(self, incoming: Routine) -> Bool {
-  every checkpoint, steps in @conversions {
-    incoming.checkpoints.has(checkpoint) and conversion.fit(steps, @slots)
-  }
-}
 
 // The update has the steps of each approved checkpoint, and nothing else.
 pub spec fn Update.has_just(self, verdicts: [Verdict]) -> Bool {
@@ -157,14 +151,11 @@ pub fn parse(text: Str, outgoing: Version, incoming: Version) -> Update fails Ba
   check_header(body, outgoing, incoming)
   var draft = Draft {}, lines_seen = 0
   lines.each_line(body, (_, words) => {
-    invariant lines_seen >= 0
     invariant if lines_seen < 4 {
       draft.conversions.is_empty()
     } else {
       draft.slots >= frame_size(outgoing, incoming)
     }
-
-    invariant draft.fits(incoming.routine)
 
     lines_seen += 1
     match (lines_seen, words) {

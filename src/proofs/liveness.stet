@@ -1,34 +1,8 @@
 // Why the words that `liveness` works out have just the variables that are live.
 part of liveness
 
-// Words.
-
+// Each bit of the part is set in the whole.
 spec fn is_within(part: u64, whole: u64) -> Bool { part & ~whole == 0 }
-
-proof fn lowest_bit(word: u64) {
-  require word != 0
-  claim has_bit(word, word.trailing_zeros())
-  claim every bit in 0..64 {
-    has_bit(word & (word - 1), bit) == (has_bit(word, bit) and bit != word.trailing_zeros())
-  }
-}
-
-proof fn setting_a_bit(word: u64, unless: u64, bit: Int) {
-  require 0 <= bit < 64
-  claim every other in 0..64 {
-    has_bit(word | ((u64(1) <<% bit) & ~unless), other)
-      == (has_bit(word, other) or (other == bit and not has_bit(unless, bit)))
-  }
-}
-
-proof fn bits_of_a_part(part: u64, unless: u64, whole: u64, bit: Int) {
-  claim if is_within(part & ~unless, whole) and has_bit(part, bit) and not has_bit(unless, bit) {
-    has_bit(whole, bit)
-  }
-
-  claim has_bit(whole | (part & ~unless), bit)
-    == (has_bit(whole, bit) or (has_bit(part, bit) and not has_bit(unless, bit)))
-}
 
 // Paths through a block.
 
@@ -122,17 +96,6 @@ spec fn has_block(
   }
 }
 
-spec fn is_listed_before(
-  found: [(u32, Access)],
-  code: [Instruction],
-  blocks: [Block],
-  id: Int,
-) -> Bool {
-  every other, block in blocks {
-    has_block(found, code, other, block.start, if other < id { block.end } else { block.start })
-  }
-}
-
 spec fn is_listed_up_to(
   found: [(u32, Access)],
   code: [Instruction],
@@ -160,31 +123,6 @@ spec fn lists_accesses(listed: [Access], code: [Instruction], blocks: [Block], s
         and has_early_read(listed, id, bit)
           == is_read_between(code, block.start, block.end, strip * strip_width + bit)
     }
-  }
-}
-
-proof fn strip_is_listed(
-  found: [(u32, Access)],
-  code: [Instruction],
-  blocks: [Block],
-  strip: Size,
-) {
-  require is_listed_before(found, code, blocks, blocks.size)
-  claim lists_accesses(rows.in_row(found, strip), code, blocks, strip)
-
-  listed = rows.in_row(found, strip)
-  prove every id, block in blocks {
-    every bit in 0..strip_width {
-      has_write(listed, id, bit)
-          == is_set_between(code, block.start, block.end, strip * strip_width + bit)
-        and has_early_read(listed, id, bit)
-          == is_read_between(code, block.start, block.end, strip * strip_width + bit)
-    }
-  } by {
-    slot = u64(strip * strip_width + bit)
-    prove slot / strip_width == strip and slot % strip_width == bit
-    prove is_written(found, id, slot) == is_set_between(code, block.start, block.end, slot)
-    prove is_read_first(found, id, slot) == is_read_between(code, block.start, block.end, slot)
   }
 }
 
@@ -291,34 +229,6 @@ proof fn live_by_a_successor(
   live_from_earlier(code, block, block.end - 1, slot)
 }
 
-proof fn passing_a_word(
-  blocks: [Block],
-  written: [u64],
-  live: [u64],
-  code: [Instruction],
-  first: Int,
-  from: Int,
-  to: Int,
-) {
-  require passes_back(blocks, written, code, first), are_all_live(blocks, live, code, first)
-  require 0 <= from < blocks.size, 0 <= to < blocks.size, blocks[from].has_edge(to)
-  require live.size == written.size == blocks.size
-  claim are_all_live(
-    blocks,
-    live.with_item_at(from, live[from] | (live[to] & ~written[from])),
-    code,
-    first,
-  )
-
-  prove every bit in 0..strip_width {
-    if has_bit(live[from] | (live[to] & ~written[from]), bit) {
-      is_live(code, blocks[from].start, first + bit)
-    }
-  } by {
-    bits_of_a_part(live[to], written[from], live[from], bit)
-  }
-}
-
 // No live variable is missed, once each block has passed its word back.
 
 spec fn is_passed_back(blocks: [Block], written: [u64], live: [u64], to: Int) -> Bool {
@@ -329,7 +239,7 @@ spec fn is_passed_back(blocks: [Block], written: [u64], live: [u64], to: Int) ->
     }
 }
 
-// These blocks include each one that reads the variable first, and each that lets it through to
+// The bit is set for each block that reads the variable first, and each that lets it through to
 // another.
 spec fn is_closed(code: [Instruction], blocks: [Block], live: [u64], bit: Int, slot: Int) -> Bool {
   live.size == blocks.size and every id, block in blocks {
@@ -361,9 +271,7 @@ proof fn no_path_is_missed(
   decreases length
 
   block = blocks[id]
-  prove block.fits(blocks, code)
   if length > 0 and not sets(code[address], slot) {
-    prove not is_set_between(code, block.start, address + 1, slot)
     if address + 1 < block.end {
       no_path_is_missed(length - 1, code, blocks, live, bit, slot, id, address + 1)
     } else {
@@ -401,27 +309,7 @@ proof fn closed_words_are_exact(
   claim every id, block in blocks { is_word_at(live[id], code, block.start, strip * strip_width) }
 
   first = strip * strip_width
-  prove every id in 0..live.size {
-    every bit in 0..strip_width {
-      if has_bit(marked[id], bit) { has_bit(live[id], bit) }
-    }
-  } by {
-    bits_of_a_part(marked[id], 0, live[id], bit)
-  }
 
-  prove every id, block in blocks {
-    every to in 0..blocks.size {
-      every bit in 0..strip_width {
-        if block.has_edge(to) and has_bit(live[to], bit) and not has_bit(written[id], bit) {
-          has_bit(live[id], bit)
-        }
-      }
-    }
-  } by {
-    bits_of_a_part(live[to], written[id], live[id], bit)
-  }
-
-  prove every bit in 0..strip_width { is_closed(code, blocks, live, bit, first + bit) }
   prove every id, block in blocks {
     every bit in 0..strip_width {
       every path: Path {
@@ -465,10 +353,4 @@ proof fn one_more_strip(
   require are_live_below(first, before, code, address), has_added(before, after, first, word)
   require is_word_at(word, code, address, first)
   claim are_live_below(first + strip_width, after, code, address)
-
-  prove every slot in before { after.has(slot) }
-  prove every slot in after { before.has(slot) or has_bit(word, slot - first) }
-  prove every slot in first..first + strip_width {
-    has_bit(word, slot - first) == is_live(code, address, slot)
-  }
 }

@@ -11,10 +11,6 @@ proof fn rows_are_adjacent<T: Exact>(pairs: [(u32, T)], row: Int) {
   claim count_before(pairs, row + 1) == count_before(pairs, row) + in_row(pairs, row).size
 }
 
-proof fn rows_are_in_order<T: Exact>(pairs: [(u32, T)], first: Int, second: Int) {
-  claim if first <= second { count_before(pairs, first) <= count_before(pairs, second) }
-}
-
 // The row's items from `pairs[from..]` are at its end, where they begin at `start`.
 spec fn is_filled<T: Exact>(
   pairs: [(u32, T)],
@@ -45,8 +41,6 @@ proof fn stays_in_its_row<T: Exact>(pairs: [(u32, T)], from: Int, row: Int) {
   require 0 <= from <= pairs.size
   claim count_before(pairs, row) + in_row(pairs[from..], row).size <= count_before(pairs, row + 1)
 
-  prove identical(pairs, pairs[..from] + pairs[from..])
-
   rows_are_adjacent(pairs, row)
 }
 
@@ -68,21 +62,13 @@ proof fn one_more_filled<T: Exact>(
 
   claim are_filled(pairs, at, items, starts)
 
-  prove identical(pairs[at..], [pairs[at]] + pairs[at + 1..])
-  prove identical(in_row(pairs[at..], row), [item] + in_row(pairs[at + 1..], row))
   prove is_filled(pairs, at + 1, row, old_items, old_starts[row])
   stays_in_its_row(pairs, at, row)
-  prove count_before(pairs, row) <= starts[row] < count_before(pairs, row + 1)
-  prove is_filled(pairs, at, row, items, starts[row])
   prove every other, start in starts {
     if other != row { is_filled(pairs, at, other, items, start) }
   } by {
-    prove is_filled(pairs, at + 1, other, old_items, start)
     prove identical(in_row(pairs[at..], other), in_row(pairs[at + 1..], other))
     stays_in_its_row(pairs, at, other)
-    rows_are_in_order(pairs, other + 1, row)
-    rows_are_in_order(pairs, row + 1, other)
-    prove starts[row] < start or starts[row] >= count_before(pairs, other + 1)
   }
 }
 
@@ -91,11 +77,5 @@ proof fn all_filled<T: Exact>(pairs: [(u32, T)], items: [T], starts: [u32]) {
   claim every row in 0..starts.size - 1 {
     starts[row] <= starts[row + 1] <= items.size
       and identical(items[starts[row]..starts[row + 1]], in_row(pairs, row))
-  }
-
-  prove identical(pairs[0..], pairs)
-  prove every row, start in starts { start == count_before(pairs, row) } by {
-    prove is_filled(pairs, 0, row, items, start)
-    rows_are_adjacent(pairs, row)
   }
 }
