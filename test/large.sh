@@ -81,3 +81,8 @@ check 'a ladder of branches' '0 of 50,000 checkpoints can be used.' '
   }
   for (i = 49999; i >= 0; i--) print "end" i ":"
   print "jump top"'
+
+check 'many readings' '2,000 of 2,000 checkpoints can be used.' '
+  print "int x, sum\nsum = 0\ntop:"
+  for (i = 0; i < 200000; i++) print "x = read dial" (i % 100 ? "" : "\ncheckpoint p" i) "\nsum = add sum, x"
+  print "write out, " version "\njump top"'
