@@ -3,6 +3,7 @@
 ## Open questions
 - **Does rule 8 cover a checkpoint that moves past more than calculations?** I took it not to, since the report has no line for such a move. One that crosses a `write`, a `read`, a branch or a loop's label can still be approved, if no update of a carried variable crosses too. For instance, moving one from the top of a loop to just before it starts the loop's counter again.
 - **Is a result that a later loop will update carried on at a checkpoint before that loop?** I took it not to be: there it's copied, recalculated or refused, so a fix to it isn't lost. It's carried on once that loop has begun.
+- **Should rule 4 refuse every reading or loop whose match is in doubt?** I took it not to, since that would refuse many ordinary updates. Two cases can still be approved with an old value: readings of one channel that trade variables while another is added or dropped, and a finished loop that's replaced by a different one on the same variable. The lines below say how each is matched.
 
 ## Rules that must always hold
 1. A checkpoint is approved only if every value that the new code needs has a source of the right type.
@@ -27,7 +28,7 @@
 - A value that a branch chose is copied only if the conditions and the choices are unchanged. How many times a loop has gone round isn't compared.
 - No operation can fail. Ints wrap at 64 bits, an int divided by 0 is 0, and its remainder is itself. `to_int` rounds toward 0, stops at an int's limits and gives 0 for a NaN. `min` and `max` ignore a NaN.
 - A conversion may need more slots than either frame has. The update says how many.
-- An update names its two listings by the SHA-256 of their whole text, so even a changed comment calls for a new plan. Its checksum catches damage, and isn't a signature.
+- An update names its two listings by the SHA-256 of their whole text, so even a changed comment calls for a new plan. Its checksum catches damage, and isn't a signature. Its first three lines have to be just as `plan` wrote them, with no comment or extra space.
 - When there's no update, a file that's already at the output path is left as it is. The output can't be one of the two listings.
 - Code that can't be reached is checked for its types, but may read a variable that isn't set.
 - A run ends, with exit code 0, at the first read of a channel that has no readings left. A reading of the wrong type is an error.

@@ -72,18 +72,28 @@ An instruction that's in no loop isn't an update. Its result is copied, recalcul
 **A fix to the work of a loop that has already finished, or to a running value's starting value, doesn't take effect.** A running value that a finished loop left behind is carried on if neither version has set it since, and so is one that a later loop goes on to update.
 
 ## What's proved, and what's tested
-Every conversion is checked before its checkpoint is approved, and `plan` panics if one fails. It's proved of any that passes that:
-- each variable that was found to be needed has a source of its own type, made of literals, operations on the right types, and old variables that were found to be live.
-- running its steps in place gives each of those variables, for every frame, what its source would give from an untouched copy of the old frame. So no old value is overwritten before its last use.
+The numbers are those of the rules in NOTES.md. The proofs start from the instructions that a listing was read as. That they're the ones that its text spells out is only tested, and so are the operations' answers and running the code between switches.
 
-It's also proved that no file is saved unless the plan has approved a checkpoint.
+**Proved**
+- The variables that are found to be live at a checkpoint are exactly those that some path from there reads before setting. A version that loads reads no variable before it's set.
+- No file is saved unless the plan has approved a checkpoint (3).
+- An update is applied only if its last line is the SHA-256 of the rest, and its first lines have the SHA-256 of the listing that's running and of the one that takes over (6). Damage would go unnoticed only if it kept the checksum true. Anyone can work one out, so this says nothing of an update that's been forged.
+- The frame has room for every step of an update. A switch runs just the steps that were read for the checkpoint that it's at, can't panic halfway, and goes on from the same checkpoint of the new code.
 
-The rest is only tested. That includes finding the live variables, choosing the right source for each, noticing a moved update, that a fix takes effect, that conversions pass their check, and writing and reading the update file.
+**Checked each time that `plan` runs.** It panics, and saves nothing, if a check fails. It's proved that neither check can be skipped, and that passing them means this:
+- At an approved checkpoint, every variable that the new code may read before setting has a source of its own type, made of literals, operations on the right types, and old variables that are live there (1).
+- Running the steps in place gives each of those variables, for every frame, what its source would give from an untouched copy of the old frame. So no old value is overwritten before its last use (2).
+- The saved file reads back as exactly those steps, for exactly the approved checkpoints.
+
+**Only tested.** Nothing proves that a source is the *right* one, so rules 4, 5, 7 and 8 rest on tests. So does the fact that a usable checkpoint is approved, that a good update is accepted, and that the two checks pass.
+- Random routines switch versions at every checkpoint, and have to write what they would have anyway (5, 8). The versions differ in their frames, the order of their listings, which way their branches test, the steps by which they reach a value, or where their checkpoints stand among the calculations.
+- After a random fix in a loop, the converted frame has to be the one that the new code would have built for itself (4). One such loop has five running values, of all three types, whose updates are fixed too, and uses every operation.
+- A value that branches choose counts as unchanged by a random fix only if it's the same for every outcome of their conditions (4).
+- When loops that share a variable are added, dropped or reordered, none may be given another's result (4, 7).
+- After a random fix to code that's in no loop, an approved switch has to write what the new version writes alone (7). The verdict has to be the one that variables of other names would get.
+- An update that's moved across a checkpoint, in a random nest of branches and loops, has to stop its variable being carried on (8). One that's only added or removed mustn't count as moved.
+- Random conversions, with every operation and awkward literals, read back as they were planned.
 - Liveness, dominators and loops are compared with plain versions, on random code.
-- Random routines switch versions at every checkpoint, and have to write what they would have anyway, even if the checkpoints have moved among the calculations. After a random fix, the converted frame has to be the one that the new code would have built for itself.
-- An update that's moved across a checkpoint, in a random nest of branches and loops, has to stop its variable being carried on. One that's only added or removed mustn't count as moved.
-- After a random fix to code that's in no loop, an approved switch has to write what the new version writes alone. The verdict has to be the one that variables of other names would get.
 - A conversion that only copies takes the fewest steps possible, in every case with five slots. One with formulas may take a few more than it has to.
-- An update is refused if it's damaged, or for other versions.
 
-test/large.sh plans for large routines. Two versions of a million lines each, with 1,000 checkpoints that each move 1,000 values, take about 3 seconds and 450 MB.
+test/large.sh plans for large routines. Two versions of a million lines each, with 1,000 checkpoints that each move 1,000 values, take about 3 seconds and 500 MB.
