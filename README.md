@@ -80,7 +80,7 @@ The numbers are those of the rules in NOTES.md. The proofs start from the instru
 - An update is applied only if its last line is the SHA-256 of the rest, and its first lines have the SHA-256 of the listing that's running and of the one that takes over (6). Damage would go unnoticed only if it kept the checksum true. Anyone can work one out, so this says nothing of an update that's been forged.
 - The frame has room for every step of an update. A switch runs just the steps that were read for the checkpoint that it's at, can't panic halfway, and goes on from the same checkpoint of the new code.
 
-**Checked each time that `plan` runs.** It panics, and saves nothing, if a check fails. It's proved that neither check can be skipped, and that passing them means this:
+**Checked at run time.** `plan` checks each conversion before approving it, and reads the update back before saving it. It panics, and saves nothing, if either check fails. It's proved that neither check can be skipped, and that passing them means this:
 - At an approved checkpoint, every variable that the new code may read before setting has a source of its own type, made of literals, operations on the right types, and old variables that are live there (1).
 - Running the steps in place gives each of those variables, for every frame, what its source would give from an untouched copy of the old frame. So no old value is overwritten before its last use (2).
 - The saved file reads back as exactly those steps, for exactly the approved checkpoints.
