@@ -458,3 +458,24 @@ test "in any nest of branches and loops, just the updates that cross the checkpo
     expect outcome(code, without) != "n out of step" and outcome(without, code) != "n out of step"
   }
 }
+
+// Saves what a loop has summed in `z`, and then tracks with a pass that may use `z` again.
+fn after_saving(pass: Str) -> Text {
+  "{started}; {summed}; saved = z; top:; {pass}; write out, z; jump top"
+}
+
+test "a variable that's set afresh isn't running, though it's from a copy of what it once held" {
+  reading = after_saving("z = read b; z = add z, saved; checkpoint p")
+  expect outcome(reading, reading.replace("add z, saved", "sub z, saved"))
+    == "z differs, lost reading z"
+
+  expect outcome(
+    after_saving("z = mul saved, 2; checkpoint p"),
+    after_saving("z = saved; checkpoint p"),
+  ) == "z copied, saved copied in 1"
+}
+
+test "an update is in place if it takes a copy of what the variable still holds" {
+  code = "int n, last; n = 0; top:; last = n; n = add last, 1; checkpoint p; jump top"
+  expect outcome(code, code.replace("last, 1", "last, 2")) == "n carried in 0"
+}
