@@ -630,3 +630,61 @@ test "moving checkpoints among calculations of every type changes no output" (se
 
   expect run_ring(ring, dials).0 == run_alone(listing, dials)
 }
+
+// Returns a line for position `at` of a pass, which sets t0 or t1 and reads neither until it's set.
+// The sums that startup left are s0 and s1.
+fn scratch_step(edit rng: Rng, at: Int) -> Text {
+  operands = ["s0", "s1", "e", "2", "t0", "t1"]
+  known = min(4 + at, operands.size)
+  (a, b) = (operands[rng.below(known)], operands[rng.below(known)])
+  value: Text = match rng.below(4) {
+    0 => a
+    1 => "sub {a}, {b}"
+    else => "add {a}, {b}"
+  }
+
+  "t{if at < 2 { at } else { rng.below(2) }} = {value}"
+}
+
+// Sums readings in v0 and v1, saves them in w0 and w1, and tracks. The steps take the sums from the
+// variables that begin with `sums`, and work in those that begin with `scratch`.
+fn tracking_with(sampling: Str, steps: [Text], sums: Str, scratch: Str, ending: Str) -> Text {
+  pass = "{steps.join("\n")}\ncheckpoint p\nwrite a, t0\nwrite b, t1\nwrite c, s0\nwrite d, s1"
+  var named: Text = pass
+  for n in 0..2 {
+    named = named.replace("s{n}", "{sums}{n}").replace("t{n}", "{scratch}{n}")
+  }
+
+  [
+    "{samples.prologue}\nint t0, t1\nstar:\nv0 = 0\nv1 = 1\n{sampling}\nw0 = v0\nw1 = v1",
+    "top:\ne = read dial\n{named}\n{ending}",
+  ].join("\n")
+}
+
+// Returns true if the switch was approved. It comes before anything is written.
+fn check_first_switch(old_code: Str, new_code: Str, dials: Str) -> Bool {
+  ring = [old_code, new_code, ""].map(code => version.load(code))
+  if update_between(ring[0], ring[1]) is none { return false }
+  expect run_ring(ring, dials).0 == run_alone(new_code, dials)
+  true
+}
+
+test "a fix to a pass takes effect, whichever variables it works in" (seed: u32) {
+  var rng = random.new(seed)
+  (sampling, dials) = (samples.sampling(edit rng), samples.dials(edit rng))
+  steps = List.filled_by(4, at => scratch_step(edit rng, at))
+  var fixed = copy steps
+  at = rng.below(steps.size)
+  fixed[at] = scratch_step(edit rng, at)
+  for ending in ["jump top", "c = lt e, 5\nbranch c, top\njump star"] {
+    [apart, reused] = ["t", "v"].map(scratch => {
+      check_first_switch(
+        tracking_with(sampling, steps, "w", scratch, ending),
+        tracking_with(sampling, fixed, "w", scratch, ending),
+        dials,
+      )
+    }) else panic("two")
+
+    expect reused == apart
+  }
+}
