@@ -11,13 +11,26 @@ pub type Node = u32
 // if its test is at the top.
 pub data Loops {
   outermost: List<BlockId?>,  // by block. Along any path, these heads only rise
+  innermost: List<BlockId?>,  // by block
+  spans: List<Span>,          // by block. A head's covers its whole loop
   order: List<(Node, Node)>,
   node_count: Size,
 }
 
+// Positions in a list of the blocks that keeps each loop together. In that list too, every edge
+// leads to a later block unless it closes a loop.
+pub data Span { start: u32, end: u32 }
+
+pub fn Span.has(self, position: u32) -> Bool { @start <= position < @end }
+
+pub fn Loops.position(self, block: BlockId) -> u32 { @spans[block].start }
+
+pub fn Loops.has(self, head: BlockId, block: BlockId) -> Bool { @spans[head].has(@position(block)) }
+
 // Takes inner loops first, and from then on treats each as one block, as Havlak's algorithm does.
 type Finder {
-  around: List<BlockId>,  // the head of a loop that each block is in, or else the block itself
+  around: List<BlockId>,    // the head of a loop that each block is in, or else the block itself
+  parents: List<BlockId?>,  // the innermost loop around each block, apart from one that it begins
   ends: Map<BlockId, Node> = Map(),
   // edges into a loop that miss its head
   side_entries: Map<BlockId, List<(BlockId, Node)>> = Map(),
@@ -26,7 +39,11 @@ type Finder {
 
 pub fn find(graph: Graph) -> Loops {
   count = graph.blocks.size
-  var finder = Finder { around: List.filled_by(count, id => BlockId(id)) }
+  var finder = Finder {
+    around: List.filled_by(count, id => BlockId(id)),
+    parents: List.filled(count, none),
+  }
+
   for id in reverse 0..count {
     if graph.predecessors.of(id).any(from => from > id) { finder.gather(graph, BlockId(id)) }
   }
@@ -41,7 +58,33 @@ pub fn find(graph: Graph) -> Loops {
     })
   }
 
-  Loops { outermost, node_count: count + finder.ends.size, order: take finder.order }
+  Loops {
+    outermost,
+    innermost: List.filled_by(count, id => {
+      if finder.ends.has(BlockId(id)) { BlockId(id) } else { finder.parents[id] }
+    }),
+    spans: lay_out(finder.parents),
+    node_count: count + finder.ends.size,
+    order: take finder.order,
+  }
+}
+
+fn lay_out(parents: [BlockId?]) -> List<Span> {
+  var sizes = List.filled(parents.size, u32(1))
+  for id, parent in reverse parents {
+    if parent is some(head) { sizes[head] += sizes[id] }
+  }
+
+  // Each span grows to its full size as the blocks inside it are placed.
+  var spans = List<Span>(), outside = Span { start: 0, end: 0 }
+  for id, parent in parents {
+    edit around = if parent is some(head) { spans[head] } else { outside }
+    start = around.end
+    around.end += sizes[id]
+    spans.push(Span { start, end: start + 1 })
+  }
+
+  spans
 }
 
 // Follows edges backward from the loop's end to its head.
@@ -67,7 +110,11 @@ fn Finder.gather(edit self, graph: Graph, head: BlockId) {
     if @side_entries.swap_remove(member) is some(entries) { waiting.extend(entries) }
   }
 
-  for member in members { @around[member] = head }
+  for member in members {
+    @around[member] = head
+    if member != head { @parents[member] = head }
+  }
+
   @ends[head] = end
 }
 
