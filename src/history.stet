@@ -12,16 +12,24 @@ pub type History {
   start: Start? = none,
   updated_in: BlockId? = none,  // the outermost loop that has last updated it since
   updates: u32 = 0,             // how often loops have set it, by the path with the most
+  // It came from an earlier pass of a loop, and loops have since updated it only in place.
+  pub readonly is_running: Bool = false,
 }
 
 pub fn History.new() -> History { History {} }
 
-pub fn History.is_updated(self) -> Bool { @updated_in is not none }
+fn History.is_updated(self) -> Bool { @updated_in is not none }
 
 // Returns the history after an instruction has set the variable.
-pub fn History.after(self, term: TermId, line: u32, in_loop: BlockId?) -> History {
+pub fn History.after(
+  self,
+  term: TermId,
+  line: u32,
+  in_loop: BlockId?,
+  is_in_place: Bool,
+) -> History {
   if in_loop is not none {
-    return History { ..self, updated_in: in_loop, updates: @updates + 1 }
+    return History { ..self, updated_in: in_loop, updates: @updates + 1, is_running: is_in_place }
   }
 
   History { start: Start { term, nth: @nth() + 1, line }, updates: @updates }
@@ -36,6 +44,7 @@ pub type Confluence {
   updates: u32 = 0,
   do_starts_differ: Bool = false,
   is_any_not_updated: Bool = false,
+  is_any_running: Bool = false,
   updated_in: BlockId? = none,
 }
 
@@ -49,6 +58,7 @@ pub fn Confluence.add(edit self, history: History) {
   @nth = max(@nth, history.nth())
   @updates = max(@updates, history.updates)
   if history.start != @start { @do_starts_differ = true }
+  if history.is_running { @is_any_running = true }
   match history.updated_in {
     none => @is_any_not_updated = true
     some(head) => @updated_in = max(head, @updated_in else head)
@@ -57,15 +67,28 @@ pub fn Confluence.add(edit self, history: History) {
 
 // Returns the loop that has updated what leaves the label. A path that skips a finished loop
 // doesn't count against it, so long as it brings the value that the loop would have started from.
-pub fn Confluence.updater(self, in_loop: BlockId?) -> BlockId? {
+fn Confluence.updater(self, in_loop: BlockId?) -> BlockId? {
   has_other_result = @is_any_not_updated and @do_starts_differ
   if has_other_result and @updated_in != in_loop { none } else { @updated_in }
 }
 
-// Returns the history of `term`, the value that leaves the label.
-pub fn Confluence.merged(self, term: TermId, line: u32, updated_in: BlockId?) -> History {
-  start = if @do_starts_differ { Start { term, nth: @nth, line } } else { @start }
-  History { start, updated_in, updates: @updates }
+pub fn Confluence.is_running(self, in_loop: BlockId?) -> Bool {
+  @is_any_running and @updater(in_loop) is not none
+}
+
+// Returns the history of `term`, the value that the paths to the label choose.
+pub fn Confluence.chosen(self, term: TermId, line: u32, in_loop: BlockId?) -> History {
+  History {
+    start: if @do_starts_differ { Start { term, nth: @nth, line } } else { @start },
+    updated_in: @updater(in_loop),
+    updates: @updates,
+    is_running: @is_running(in_loop),
+  }
+}
+
+// The same, where the label begins a loop that changes the variable.
+pub fn Confluence.running(self, term: TermId, line: u32, in_loop: BlockId?) -> History {
+  History { ..@chosen(term, line, in_loop), updated_in: in_loop, is_running: true }
 }
 
 // A variable at one version's checkpoint, with the outermost loop that the checkpoint is in.

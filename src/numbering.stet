@@ -5,7 +5,7 @@ import ./dominators { Tree }
 import ./flow { Block, BlockId }
 import ./history { Confluence, History, Standing }
 import ./liveness
-import ./loops
+import ./loops { Loops }
 import ./merges { Merge }
 import ./ops
 import ./routes { Routes }
@@ -29,12 +29,13 @@ pub data Numbering {
 
 // The values that have reached a merge so far. Only a change from one edge to the next is listed,
 // with its edge's number, so a label with many edges costs little.
-data Arrivals { last: TermId, listed: TermId, owner: Name?, histories: Confluence }
+data Arrivals { last: TermId, listed: TermId, histories: Confluence }
 
-data Content { term: TermId, history: History }
+data Content { term: TermId, history: History, set_in: BlockId }
 
 type Walker {
   numbering: Numbering,
+  nest: read Loops,
   merges: List<Merge>,
   merges_at: Rows<u32>,
   arrivals: List<Arrivals?>,                         // by merge
@@ -45,7 +46,7 @@ type Walker {
   repeats: Map<TermId, u32> = Map(),
   current: List<Content?>,  // by slot. It's only right for a live variable
   undo: List<(Slot, Content?)> = [],
-  in_loop: BlockId? = none,  // the outermost one around the block in hand
+  block: BlockId = 0,  // the one in hand
 }
 
 pub fn number(version: Version, edit table: Terms) -> Numbering {
@@ -58,7 +59,7 @@ pub fn number(version: Version, edit table: Terms) -> Numbering {
   survey = merges.survey(version, tree, outermost)
   counted = tallies.count(version, nest, survey.live_slots)
   var ways = Routes(graph, tree, edit table)
-  var walker = Walker(version, tree, survey.merges, edit table)
+  var walker = Walker(version, tree, nest, survey.merges, edit table)
 
   // The blocks from the entry down to this one, with the size of the undo log as each began.
   var path = List<(BlockId, Size)>()
@@ -70,7 +71,7 @@ pub fn number(version: Version, edit table: Terms) -> Numbering {
 
     path.push((id, walker.undo.size))
     block = graph.blocks[id]
-    walker.in_loop = outermost[id]
+    walker.block = id
     walker.merge(id, ways.enter(id, edit table), routine, routine.lines[block.start], edit table)
     if routine.code[block.start] is :checkpoint(at) { walker.snapshot(at, counted[at]) }
     walker.execute(block, routine, edit table)
@@ -86,7 +87,13 @@ pub fn number(version: Version, edit table: Terms) -> Numbering {
   Numbering { ..take walker.numbering, live_slots: take survey.live_slots }
 }
 
-fn Walker.new(version: Version, tree: Tree, found: [Merge], edit table: Terms) -> Walker {
+fn Walker.new(
+  version: Version,
+  tree: Tree,
+  nest: Loops,
+  found: [Merge],
+  edit table: Terms,
+) -> Walker {
   Version { routine, graph, .. } = version
   block_count = graph.blocks.size
 
@@ -99,6 +106,7 @@ fn Walker.new(version: Version, tree: Tree, found: [Merge], edit table: Terms) -
   Walker {
     loop_numbers: number_loops(version, tree, found, merges_at, edit table),
     numbering: Numbering { names, snapshots: List.filled(routine.checkpoints.size, none) },
+    nest,
     merges: copy found,
     merges_at,
     arrivals: List.filled(found.size, none),
@@ -133,19 +141,23 @@ fn number_loops(
   numbers
 }
 
+// The outermost one around the block in hand.
+fn Walker.in_loop(self) -> BlockId? { @nest.outermost[@block] }
+
 fn Walker.content(self, slot: Slot) -> Content {
   @current[slot] else panic("a Version sets a variable before it's live")
 }
 
 fn Walker.term_in(self, slot: Slot) -> TermId { @content(slot).term }
 
-fn Walker.set(edit self, slot: Slot, content: Content) {
+fn Walker.set(edit self, slot: Slot, term: TermId, history: History) {
+  content = Content { term, history, set_in: @block }
   @undo.push((slot, replace(edit @current[slot], content)))
 }
 
-fn Walker.assign(edit self, slot: Slot, term: TermId, line: u32) {
+fn Walker.assign(edit self, slot: Slot, term: TermId, line: u32, is_in_place: Bool) {
   before = @current[slot]?.history else History()
-  @set(slot, Content { term, history: before.after(term, line, @in_loop) })
+  @set(slot, term, before.after(term, line, @in_loop(), is_in_place))
 }
 
 fn Walker.undo_to(edit self, size: Size) {
@@ -155,8 +167,8 @@ fn Walker.undo_to(edit self, size: Size) {
 
 fn Walker.snapshot(edit self, checkpoint: u32, live: [(Slot, Tally)]) {
   @numbering.snapshots[checkpoint] = live.map(((slot, tally)) => {
-    Content { term, history } = @content(slot)
-    Held { slot, term, standing: Standing { history, in_loop: @in_loop, tally } }
+    Content { term, history, .. } = @content(slot)
+    Held { slot, term, standing: Standing { history, in_loop: @in_loop(), tally } }
   })
 }
 
@@ -164,12 +176,14 @@ fn Walker.execute(edit self, block: Block, routine: Routine, edit table: Terms) 
   for address in block.start..block.end {
     line = routine.lines[address]
     match routine.code[address] {
-      :assign(slot, :just(operand)) => @assign(slot, @term_of(operand, edit table), line)
+      :assign(slot, :just(operand)) => {
+        term = @term_of(operand, edit table)
+        @assign(slot, term, line, @is_in_place(slot, term))
+      }
       :assign(slot, :apply(op, first, second)) => {
         (a, b) = (@term_of(first, edit table), @term_of(second, edit table))
-        in_place = @owner_if_updated(slot, a, table) else @owner_if_updated(slot, b, table)
-        owner = if @in_loop is none { none } else { in_place }
-        @assign(slot, table.apply(op, a, b, owner), line)
+        is_in_place = @is_in_place(slot, a) or @is_in_place(slot, b)
+        @assign(slot, table.apply(op, a, b, @owner_if(is_in_place, slot)), line, is_in_place)
       }
       :input(slot, channel) => {
         site = @sites[address]
@@ -177,12 +191,12 @@ fn Walker.execute(edit self, block: Block, routine: Routine, edit table: Terms) 
           variable: @numbering.names[slot],
           channel: table.name(routine.channels.key_at(channel)),
           place: site.in_variable,
-          is_in_loop: @in_loop is not none,
+          is_in_loop: @in_loop() is not none,
         }
 
         term = table.reading(reading, site.on_channel, routine.types[slot])
         @numbering.origins[term] = Origin { slot, line }
-        @assign(slot, term, line)
+        @assign(slot, term, line, is_in_place: false)
       }
       :output(_, _) | :keep(_) | :checkpoint(_) | :label | :jump(_) | :branch(_, _) | :stop => {}
     }
@@ -196,10 +210,17 @@ fn Walker.term_of(self, operand: Operand, edit table: Terms) -> TermId {
   }
 }
 
-// Returns the variable's name if the term is its own running value.
-fn Walker.owner_if_updated(self, slot: Slot, term: TermId, table: Terms) -> Name? {
-  name = @numbering.names[slot]
-  if table.at(term).owner == name { name } else { none }
+// Returns true if a loop that sets the variable from this operand updates it in place, since the
+// operand is the running value that the variable has now. What it had before the loop doesn't
+// count: a loop that handed it from pass to pass would have a merge for it.
+fn Walker.is_in_place(self, slot: Slot, operand: TermId) -> Bool {
+  head = @nest.innermost[@block] else return false
+  Content { term, history, set_in } = @current[slot] else return false
+  term == operand and history.is_running and @nest.has(head, set_in)
+}
+
+fn Walker.owner_if(self, is_running: Bool, slot: Slot) -> Name? {
+  if is_running { @numbering.names[slot] } else { none }
 }
 
 // Passes the current values along an edge, to the merges at its end.
@@ -208,11 +229,10 @@ fn Walker.arrive(edit self, join: BlockId, edit table: Terms) {
   @edges_seen[join] += 1
   for at in @merges_at.of(join) {
     slot = @merges[at].slot
-    Content { term, history } = @content(slot)
-    owner = @owner_if_updated(slot, term, table)
+    Content { term, history, .. } = @content(slot)
     edit arrivals = @arrivals[at] else {
       histories = Confluence(history)
-      @arrivals[at] = Arrivals { last: term, listed: term, owner, histories }
+      @arrivals[at] = Arrivals { last: term, listed: term, histories }
       continue
     }
 
@@ -220,7 +240,6 @@ fn Walker.arrive(edit self, join: BlockId, edit table: Terms) {
     if replace(edit arrivals.last, term) == term { continue }
     change = table.pair(table.constant(ops.int(edge)), term)
     arrivals.listed = table.pair(arrivals.listed, change)
-    arrivals.owner = owner else arrivals.owner
   }
 }
 
@@ -253,28 +272,27 @@ fn Walker.merge(
     Merge { slot, kind, .. } = @merges[at]
     of = routine.types[slot]
     arrivals = @arrivals[at] else panic("a block follows a predecessor")
-    content = match kind {
+    (term, history) = match kind {
       :running => {
         owner = @numbering.names[slot]
-        term = table.add(Term { form: :earlier_pass(@loop_numbers[at]), of, owner })
-        Content { term, history: arrivals.histories.merged(term, line, @in_loop) }
+        id = table.add(Term { form: :earlier_pass(@loop_numbers[at]), of, owner })
+        (id, arrivals.histories.running(id, line, @in_loop()))
       }
       :chosen => {
         paths = table.pair(ways_in, arrivals.listed)
-        updated_in = arrivals.histories.updater(@in_loop)
-        owner = if updated_in is none { none } else { arrivals.owner }
-        term = @fresh(edit table, nth => Term { form: :choice(paths, nth), of, owner })
-        Content { term, history: arrivals.histories.merged(term, line, updated_in) }
+        owner = @owner_if(arrivals.histories.is_running(@in_loop()), slot)
+        id = @fresh(edit table, nth => Term { form: :choice(paths, nth), of, owner })
+        (id, arrivals.histories.chosen(id, line, @in_loop()))
       }
       :brought_in => {
-        paths = @brought_in[(@in_loop else panic("it was brought into one"), slot)]
-        term = @fresh(edit table, nth => Term { form: :choice(paths, nth), of })
-        Content { term, history: History().after(term, line, in_loop: none) }
+        paths = @brought_in[(@in_loop() else panic("it was brought into one"), slot)]
+        id = @fresh(edit table, nth => Term { form: :choice(paths, nth), of })
+        (id, History().after(id, line, in_loop: none, is_in_place: false))
       }
     }
 
-    @numbering.origins[content.term] = Origin { slot, line }
-    @set(slot, content)
+    @numbering.origins[term] = Origin { slot, line }
+    @set(slot, term, history)
   }
 }
 

@@ -167,10 +167,8 @@ fn Planner.need(self, held: Held) -> Need {
 
 // A running value can't be worked out again, so it goes by its name and type.
 fn Planner.is_carried(self, namesake: Held, held: Held) -> Bool {
-  term = @table.at(held.term)
-  is_running = term.owner == @new_values.names[held.slot] and held.standing.history.is_updated()
-  is_running
-    and term.of == @table.at(namesake.term).of
+  held.standing.history.is_running
+    and @table.at(held.term).of == @table.at(namesake.term).of
     and history.may_carry(namesake.standing, held.standing)
 }
 

@@ -29,8 +29,8 @@ pub type Form =
   // A part of such a list.
   | pair(TermId, TermId)
 
-// A term with an owner is a running value: what that variable brought from an earlier pass of a
-// loop, or a loop's update of it in place.
+// A term with an owner began as that variable's running value: what it brought from an earlier pass
+// of a loop, or a loop's update of it in place. So carrying one on replaces no other value.
 pub data Term { form: Form, of: Type, owner: Name? = none }
 
 pub type Terms {
