@@ -479,3 +479,21 @@ test "an update is in place if it takes a copy of what the variable still holds"
   code = "int n, last; n = 0; top:; last = n; n = add last, 1; checkpoint p; jump top"
   expect outcome(code, code.replace("last, 1", "last, 2")) == "n carried in 0"
 }
+
+test "what a finished loop left isn't taken from a variable that the old pass only works in" {
+  old_code = after_saving("z = read b; checkpoint p; z = sub z, saved")
+  new_code = after_saving("checkpoint p; e = read b; e = sub e, z; write out, e")
+  expect outcome(old_code, new_code) == "z copied in 1"
+  expect outcome(old_code.replace("sub z, saved", "sub z, 1"), new_code)
+    == "z differs, lost earlier_pass z"
+}
+
+test "a reading that each pass took may start running, or be taken again until it's good" {
+  old_code = pass_of("n = read b; checkpoint p")
+  for taking in [
+    "branch c, on; n = read b; on:",
+    "n = read b; again:; c = lt 0, n; branch c, on; n = read b; jump again; on:",
+  ] {
+    expect outcome(old_code, pass_of("{taking}; checkpoint p")) == "n carried in 0"
+  }
+}
