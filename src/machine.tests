@@ -688,3 +688,16 @@ test "a fix to a pass takes effect, whichever variables it works in" (seed: u32)
     expect reused == apart
   }
 }
+
+test "moving a pass's work to other variables is approved, and changes no output" (seed: u32) {
+  var rng = random.new(seed)
+  (sampling, dials) = (samples.sampling(edit rng), samples.dials(edit rng))
+  steps = List.filled_by(4, at => scratch_step(edit rng, at))
+  codes = [("w", "t"), ("w", "v"), ("v", "t"), ("v", "w")].map(((sums, scratch)) => {
+    tracking_with(sampling, steps, sums, scratch, "jump top")
+  })
+
+  for old_code in codes {
+    for new_code in codes { expect check_first_switch(old_code, new_code, dials) }
+  }
+}
