@@ -10,8 +10,9 @@ data Start { term: TermId, nth: u32, line: u32 }
 
 pub type History {
   start: Start? = none,
-  updated_in: BlockId? = none,  // the outermost loop that has last updated it since
-  updates: u32 = 0,             // how often loops have set it, by the path with the most
+  updated_in: BlockId? = none,   // the outermost loop that has last updated it since
+  updates: u32 = 0,              // how often loops have set it, by the path with the most
+  replaced_in: BlockId? = none,  // the last such loop that made no use of what it held before
   // It came from an earlier pass of a loop, and loops have since updated it only in place.
   pub readonly is_running: Bool = false,
 }
@@ -29,7 +30,14 @@ pub fn History.after(
   is_in_place: Bool,
 ) -> History {
   if in_loop is not none {
-    return History { ..self, updated_in: in_loop, updates: @updates + 1, is_running: is_in_place }
+    return History {
+      ..self,
+      updated_in: in_loop,
+      updates: @updates + 1,
+      // A loop that uses the variable's value has a merge for it, which comes before any update.
+      replaced_in: if @updated_in == in_loop { @replaced_in } else { in_loop },
+      is_running: is_in_place,
+    }
   }
 
   History { start: Start { term, nth: @nth() + 1, line }, updates: @updates }
@@ -46,6 +54,7 @@ pub type Confluence {
   is_any_not_updated: Bool = false,
   is_any_running: Bool = false,
   updated_in: BlockId? = none,
+  replaced_in: BlockId? = none,
 }
 
 pub fn Confluence.new(first: History) -> Confluence {
@@ -59,6 +68,7 @@ pub fn Confluence.add(edit self, history: History) {
   @updates = max(@updates, history.updates)
   if history.start != @start { @do_starts_differ = true }
   if history.is_running { @is_any_running = true }
+  if history.replaced_in is some(head) { @replaced_in = max(head, @replaced_in else head) }
   match history.updated_in {
     none => @is_any_not_updated = true
     some(head) => @updated_in = max(head, @updated_in else head)
@@ -82,6 +92,7 @@ pub fn Confluence.chosen(self, term: TermId, line: u32, in_loop: BlockId?) -> Hi
     start: if @do_starts_differ { Start { term, nth: @nth, line } } else { @start },
     updated_in: @updater(in_loop),
     updates: @updates,
+    replaced_in: @replaced_in,
     is_running: @is_running(in_loop),
   }
 }
@@ -104,6 +115,10 @@ pub fn is_ahead(first: Standing, second: Standing) -> Bool {
 
 // Returns true if the old variable may stand for the new one, which has a running value.
 pub fn may_carry(outgoing: Standing, incoming: Standing) -> Bool {
+  // What a finished loop left isn't in a variable that the old version's loop only works in.
+  is_scratch = outgoing.in_loop is some(head) and outgoing.history.replaced_in == head
+  if is_scratch and incoming.history.updated_in != incoming.in_loop { return false }
+
   (old_start, new_start) = (outgoing.history.start, incoming.history.start)
   if old_start?.term == new_start?.term and old_start?.nth == new_start?.nth { return true }
 
