@@ -329,6 +329,16 @@ test "a value that a loop never sets isn't running, though the loop has two ways
   }
 }
 
+test "nor is it running if an outer loop sets it afresh on the way in" {
+  inner = "inner:; write out, 0; on:; checkpoint p; write out, n; c = read b; branch c, inner"
+  code = pass_of("n = 1; branch c, on; n = 2; {inner}")
+  expect outcome(code, code) == "n copied in 0"
+  expect outcome(code, code.replace("n = 1", "n = 3")) == "n differs, lost choice n"
+
+  counting = code.replace("n = 1; ", "").replace("n = 2", "n = add n, 2")
+  expect outcome(counting, counting.replace("add n, 2", "add n, 3")) == "n carried in 0"
+}
+
 test "a value that a loop updates is running, though the loop has two ways in" {
   ways_in = each("branch c, on; z = 2; top:", "branch c, top; z = 2; jump on; top:")
   entering = "{ways_in}; z = add z, 1; on:; checkpoint p; write out, z; jump top"
