@@ -532,25 +532,26 @@ test "when loops are added, dropped or reordered, none is given another's result
   }
 }
 
-// Enters a tangle at one of several labels, with a `gain` for each that nothing else sets.
-fn with_entries(tangle: Str, entries: [(Int, Int)]) -> Version {
+// Enters a tangle at one of several labels, with a `gain` for each that nothing else sets. If
+// the ending is `jump star`, all of that is in an outer loop.
+fn with_entries(tangle: Str, entries: [(Int, Int)], ending: Str) -> Version {
   var code = tangle.lines().map(line => {
     if line.starts_with("checkpoint") { "{line}\nkeep gain" } else { "{line}" }
   })
 
   ways_in = entries.map(((label, gain)) => "gain = {gain}\nc = read way\nbranch c, l{label}")
-  code.insert(samples.tangle_start, "int gain\n{ways_in.join("\n")}\ngain = 0")
-  version.load(code.join("\n"))
+  code.insert(samples.tangle_start, "int gain\nstar:\n{ways_in.join("\n")}\ngain = 0")
+  version.load("{code.join("\n")}\n{ending}")
 }
 
-test "a fix that's in no loop isn't lost, however the loops after it are entered" (seed: u32) {
+fn check_entry_fix(seed: Int, ending: Str) {
   var rng = random.new(seed)
   tangle = samples.with_checkpoint_at_each_label(samples.tangle(edit rng, 20))
   var entries = List.filled_by(3, n => (rng.below(6), n + 1))
-  outgoing = with_entries(tangle, entries)
+  outgoing = with_entries(tangle, entries, ending)
   fixed = rng.below(3)
   entries[fixed].1 = 9
-  incoming = with_entries(tangle, entries)
+  incoming = with_entries(tangle, entries, ending)
   pending = update_between(outgoing, incoming) else return
 
   // The routine goes in by the way that was fixed.
@@ -564,6 +565,14 @@ test "a fix that's in no loop isn't lost, however the loops after it are entered
       expect switched.frame[gain] == 9
     }
   }
+}
+
+test "a fix that's in no loop isn't lost, however the loops after it are entered" (seed: u32) {
+  check_entry_fix(seed, "stop")
+}
+
+test "nor is one that an outer loop makes on the way into them" (seed: u32) {
+  check_entry_fix(seed, "jump star")
 }
 
 fn is_calculation(line: Str) -> Bool { line.contains(" = ") and not line.contains("read") }
