@@ -23,6 +23,13 @@ pub data Span { start: u32, end: u32 }
 
 pub fn Span.has(self, position: u32) -> Bool { @start <= position < @end }
 
+// Returns those that it has, of a list in rising order.
+pub fn Span.among(self, positions: [u32]) -> [u32] {
+  positions[
+    positions.partition_point(at => at < @start)..positions.partition_point(at => at < @end)
+  ]
+}
+
 pub fn Loops.position(self, block: BlockId) -> u32 { @spans[block].start }
 
 pub fn Loops.has(self, head: BlockId, block: BlockId) -> Bool { @spans[head].has(@position(block)) }

@@ -4,17 +4,17 @@ import ./bytecode { Slot }
 import ./dominators { Tree }
 import ./flow { BlockId }
 import ./liveness
-import ./loops
-import ./marks { Marks }
+import ./loops { Loops }
 import ./rows { Rows }
 import ./version { Version }
 
 pub data Merge { join: BlockId, slot: Slot, kind: Kind }
 
 pub type Kind =
-  | chosen      // by the branches that lead to the label
-  | running     // A loop that comes back to the label changes the variable.
-  | brought_in  // Its loop never sets it, but has several ways in, which bring different values.
+  | chosen   // by the branches that lead to the label
+  | running  // A loop that comes back to the label changes the variable.
+  // This loop around it never sets it, but has several ways in, which bring different values.
+  | brought_in(head: BlockId)
 
 pub data Survey {
   merges: List<Merge>,
@@ -22,7 +22,7 @@ pub data Survey {
   live_slots: List<List<Slot>?>,
 }
 
-pub fn survey(version: Version, tree: Tree, outermost: [BlockId?]) -> Survey {
+pub fn survey(version: Version, tree: Tree, nest: Loops) -> Survey {
   claim liveness.are_live_at_checkpoints(result.live_slots, version.routine)
 
   Version { routine, graph, .. } = version
@@ -40,7 +40,7 @@ pub fn survey(version: Version, tree: Tree, outermost: [BlockId?]) -> Survey {
       mask = u64(1) << (slot - first)
       placed = placer.merges.size
       placer.place(Slot(slot), writers.of(slot), tree, join => live[join] & mask != 0)
-      placer.find_brought_in(placed, writers.of(slot), outermost)
+      placer.find_brought_in(placed, writers.of(slot), nest)
     }
   })
 
@@ -51,7 +51,6 @@ type Placer {
   merges: List<Merge> = [],
   latest: List<u32?>,  // the position of each block's last merge
   waiting: List<BlockId> = [],
-  is_set_in: Marks<Bool> = marks.new(),  // by outermost loop
 }
 
 // A merge sets the variable too, so it can call for more of them further on.
@@ -82,21 +81,22 @@ fn Placer.place(
 
 // Looks over one variable's merges, from `first` on. A merge at a second way into a loop comes
 // round to its head just as an update would, so it takes the writers to tell them apart.
-fn Placer.find_brought_in(edit self, first: Size, writers: [BlockId], outermost: [BlockId?]) {
-  @is_set_in.clear()
-  for merge in @merges[first..] {
-    if merge.kind is :running and outermost[merge.join] is some(head) {
-      @is_set_in.put(head, false)
-    }
-  }
-
-  for block in writers {
-    if outermost[block] is some(head) { @is_set_in.put(head, true) }
+fn Placer.find_brought_in(edit self, first: Size, writers: [BlockId], nest: Loops) {
+  var heads =
+    @merges[first..].filter_map(merge => if merge.kind is :running { merge.join } else { none })
+  if heads.is_empty() { return }
+  written = writers.map(block => nest.position(block)).sorted()
+  heads.retain(head => nest.spans[head].among(written).is_empty())
+  heads.sort_by_int(head => nest.position(head))
+  var largest = List<BlockId>()
+  for head in heads {
+    if not (largest.last() is some(outer) and nest.has(outer, head)) { largest.push(head) }
   }
 
   for edit merge in @merges[first..] {
-    if outermost[merge.join] is some(head) and @is_set_in.get(head) == false {
-      merge.kind = :brought_in
+    begun = largest.partition_point(head => nest.position(head) <= nest.position(merge.join))
+    if largest.get(begun - 1) is some(head) and nest.has(head, merge.join) {
+      merge.kind = :brought_in(head)
     }
   }
 }
@@ -117,7 +117,7 @@ test "only a variable that the loop changes and needs again is running" {
       count = add count, scratch
       jump top
     """)
-  found = survey(loaded, dominators.tree(loaded.graph), loops.find(loaded.graph).outermost)
+  found = survey(loaded, dominators.tree(loaded.graph), loops.find(loaded.graph))
   expect found.merges.map(merge => (loaded.routine.name(merge.slot), merge.kind))
     == [("chosen", :chosen), ("count", :running)]
   expect found.live_slots is [some([0, 1, 2])]

@@ -7,7 +7,7 @@ import ./history { Confluence, History, Standing }
 import ./liveness
 import ./loops { Loops }
 import ./merges { Merge }
-import ./ops
+import ./ops { Type }
 import ./routes { Routes }
 import ./rows { Rows }
 import ./sites { Site }
@@ -31,6 +31,9 @@ pub data Numbering {
 // with its edge's number, so a label with many edges costs little.
 data Arrivals { last: TermId, listed: TermId, histories: Confluence }
 
+// The ways into a loop that have been passed so far, listed with the values that they bring.
+data Entries { listed: TermId, histories: Confluence }
+
 data Content { term: TermId, history: History, set_in: BlockId }
 
 type Walker {
@@ -38,11 +41,11 @@ type Walker {
   nest: read Loops,
   merges: List<Merge>,
   merges_at: Rows<u32>,
-  arrivals: List<Arrivals?>,                         // by merge
-  edges_seen: List<u32>,                             // by block
-  sites: Map<Int, Site>,                             // by address
-  loop_numbers: Map<u32, u32>,                       // by running merge
-  brought_in: Map<(BlockId, Slot), TermId> = Map(),  // a list of a loop's ways in, and their values
+  arrivals: List<Arrivals?>,                          // by merge
+  edges_seen: List<u32>,                              // by block
+  sites: Map<Int, Site>,                              // by address
+  loop_numbers: Map<u32, u32>,                        // by running merge
+  brought_in: Map<(BlockId, Slot), Entries> = Map(),  // by loop and variable
   repeats: Map<TermId, u32> = Map(),
   current: List<Content?>,  // by slot. It's only right for a live variable
   undo: List<(Slot, Content?)> = [],
@@ -55,8 +58,7 @@ pub fn number(version: Version, edit table: Terms) -> Numbering {
   Version { routine, graph, .. } = version
   tree = dominators.tree(graph)
   nest = loops.find(graph)
-  outermost = nest.outermost
-  survey = merges.survey(version, tree, outermost)
+  survey = merges.survey(version, tree, nest)
   counted = tallies.count(version, nest, survey.live_slots)
   var ways = Routes(graph, tree, edit table)
   var walker = Walker(version, tree, nest, survey.merges, edit table)
@@ -78,8 +80,8 @@ pub fn number(version: Version, edit table: Terms) -> Numbering {
     if routine.code[block.end - 1] is :branch(slot, _) { ways.branch_on(id, walker.term_in(slot)) }
     block.each_edge((to, is_taken) => {
       if to > id { walker.arrive(to, edit table) }
-      if outermost[to] is some(head) and outermost[id] != head {
-        walker.bring_in(head, to, ways.way(id, is_taken, to, edit table), edit table)
+      if nest.innermost[to] is some(head) and not nest.has(head, id) {
+        walker.bring_in(to, ways.way(id, is_taken, to, edit table), edit table)
       }
     })
   }
@@ -245,17 +247,20 @@ fn Walker.arrive(edit self, join: BlockId, edit table: Terms) {
 
 // Notes what an edge from outside brings to a loop that has several ways in. The walk passes all
 // such edges before any block of the loop.
-fn Walker.bring_in(edit self, head: BlockId, join: BlockId, way: TermId, edit table: Terms) {
+fn Walker.bring_in(edit self, join: BlockId, way: TermId, edit table: Terms) {
   for at in @merges_at.of(join) {
     Merge { slot, kind, .. } = @merges[at]
-    if kind is not :brought_in { continue }
-    entry = table.pair(way, @term_in(slot))
-    before = @brought_in.get((head, slot))
-    @brought_in[(head, slot)] = if before is some(listed) {
-      table.pair(listed, entry)
-    } else {
-      entry
+    :brought_in(head) = kind else continue
+    if @nest.has(head, @block) { continue }
+    Content { term, history, .. } = @content(slot)
+    entry = table.pair(way, term)
+    edit entries = @brought_in.get((head, slot)) else {
+      @brought_in[(head, slot)] = Entries { listed: entry, histories: Confluence(history) }
+      continue
     }
+
+    entries.listed = table.pair(entries.listed, entry)
+    entries.histories.add(history)
   }
 }
 
@@ -272,28 +277,38 @@ fn Walker.merge(
     Merge { slot, kind, .. } = @merges[at]
     of = routine.types[slot]
     arrivals = @arrivals[at] else panic("a block follows a predecessor")
-    (term, history) = match kind {
+    match kind {
       :running => {
         owner = @numbering.names[slot]
-        id = table.add(Term { form: :earlier_pass(@loop_numbers[at]), of, owner })
-        (id, arrivals.histories.running(id, line, @in_loop()))
+        term = table.add(Term { form: :earlier_pass(@loop_numbers[at]), of, owner })
+        @set(slot, term, arrivals.histories.running(term, line, @in_loop()))
       }
       :chosen => {
         paths = table.pair(ways_in, arrivals.listed)
-        owner = @owner_if(arrivals.histories.is_running(@in_loop()), slot)
-        id = @fresh(edit table, nth => Term { form: :choice(paths, nth), of, owner })
-        (id, arrivals.histories.chosen(id, line, @in_loop()))
+        @choose(slot, of, paths, arrivals.histories, line, edit table)
       }
-      :brought_in => {
-        paths = @brought_in[(@in_loop() else panic("it was brought into one"), slot)]
-        id = @fresh(edit table, nth => Term { form: :choice(paths, nth), of })
-        (id, History().after(id, line, in_loop: none, is_in_place: false))
+      :brought_in(head) => {
+        Entries { listed, histories } = @brought_in[(head, slot)]
+        @choose(slot, of, listed, histories, line, edit table)
       }
     }
 
-    @numbering.origins[term] = Origin { slot, line }
-    @set(slot, term, history)
+    @numbering.origins[@term_in(slot)] = Origin { slot, line }
   }
+}
+
+fn Walker.choose(
+  edit self,
+  slot: Slot,
+  of: Type,
+  paths: TermId,
+  histories: Confluence,
+  line: u32,
+  edit table: Terms,
+) {
+  owner = @owner_if(histories.is_running(@in_loop()), slot)
+  term = @fresh(edit table, nth => Term { form: :choice(paths, nth), of, owner })
+  @set(slot, term, histories.chosen(term, line, @in_loop()))
 }
 
 // Returns a term that this version hasn't used yet, since two merges that look alike can still hold
