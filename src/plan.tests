@@ -507,3 +507,27 @@ test "a reading that each pass took may start running, or be taken again until i
     expect outcome(old_code, pass_of("{taking}; checkpoint p")) == "n carried in 0"
   }
 }
+
+test "a finished loop's last step isn't taken again when its test moves to the end" {
+  start = "int i, last, count; bool c; i = 0; wait:"
+  rest = "count = i; top:; checkpoint p; write out, count; jump top"
+  tests_first = "{start}; c = eq i, 3; branch c, done; i = add i, 1; jump wait; done:; {rest}"
+  tests_last = "{start}; last = i; i = add i, 1; c = lt i, 3; branch c, wait; {rest}"
+  refusal = "count differs, lost earlier_pass i"
+  expect outcome(tests_first, tests_last) == refusal
+  expect outcome(tests_last.replace("jump top", "keep last; jump top"), tests_first) == refusal
+
+  // The running value itself goes by its name.
+  expect outcome(
+    tests_first.replace("out, count", "out, i"),
+    tests_last.replace("out, count", "out, i"),
+  ) == "i carried in 0"
+}
+
+test "a step isn't taken again when the old version took the first one before its loop" {
+  (start, step) = ("int t, next; t = read a", "next = add t, 5; t = next")
+  expect outcome(
+    "{start}; {step}; top:; checkpoint p; write out, t; {step}; jump top",
+    "{start}; top:; {step}; checkpoint p; write out, t; jump top",
+  ) == "t differs, lost earlier_pass t"
+}
