@@ -710,3 +710,49 @@ test "moving a pass's work to other variables is approved, and changes no output
     for new_code in codes { expect check_first_switch(old_code, new_code, dials) }
   }
 }
+
+// Returns the lines of a pass, which adds 1 to `i` and can't end the loop until that's 2 or more.
+// Where there are several ways out, each variable is set just once: updates that trade places
+// across them go unnoticed, as NOTES.md says.
+fn counted_pass(edit rng: Rng) -> List<Text> {
+  ways_out = 1 + rng.below(3)
+  var pass: List<Text> = ["i = add i, 1", "checkpoint inside"]
+  for _ in 0..ways_out { pass.push("c = le {2 + rng.below(3)}, i\nbranch c, done") }
+  for _ in 0..4 {
+    line = samples.calculation(edit rng)
+    if ways_out == 1 or not pass.any(other => other.starts_with(line[..2])) { pass.push(line) }
+  }
+
+  rng.shuffle(edit pass)
+  pass
+}
+
+// Runs the first `cut` lines of the pass before the loop, which then begins with the rest.
+fn rotated(pass: [Text], cut: Int, rest: Str) -> Text {
+  before = pass[..cut].filter(line => not line.contains("branch")).join("\n")
+  body = "{pass[cut..].join("\n")}\n{pass[..cut].join("\n")}"
+  "{samples.prologue}\ni = 0\n{before}\nagain:\n{body}\njump again\ndone:\n{rest}"
+}
+
+test "a loop that begins at another point in its pass changes no output" (seed: u32) {
+  var rng = random.new(seed)
+  pass = counted_pass(edit rng)
+  saved = ["i", "v0", "v1", "v2"].filter(_ => rng.chance(0.6))
+  var rest = ""
+  for n, name in saved { rest.add("w{n} = {name}\n") }
+  rest.add("checkpoint after\n")
+  for n in 0..saved.size { rest.add("write out, w{n}\n") }
+
+  last_cut = pass.find("checkpoint inside") else panic("it has one")
+  for checkpoint in ["inside", "after"] {
+    codes = List.filled_by(last_cut + 1, cut => {
+      rotated(pass, cut, rest).replace("checkpoint {checkpoint}", "")
+    })
+
+    for old_code in codes {
+      for new_code in codes {
+        expect check_first_switch(old_code, new_code, "dial 7") or old_code != new_code
+      }
+    }
+  }
+}
