@@ -82,6 +82,8 @@ fn Confluence.updater(self, in_loop: BlockId?) -> BlockId? {
   if has_other_result and @updated_in != in_loop { none } else { @updated_in }
 }
 
+pub fn Confluence.times_set(self) -> u32 { @nth + @updates }
+
 pub fn Confluence.is_running(self, in_loop: BlockId?) -> Bool {
   @is_any_running and @updater(in_loop) is not none
 }

@@ -8,6 +8,7 @@ import ./liveness
 import ./loops { Loops }
 import ./merges { Merge }
 import ./ops { Type }
+import ./passes { Passes }
 import ./routes { Routes }
 import ./rows { Rows }
 import ./sites { Site }
@@ -39,6 +40,7 @@ data Content { term: TermId, history: History, set_in: BlockId }
 type Walker {
   numbering: Numbering,
   nest: read Loops,
+  passes: Passes,
   merges: List<Merge>,
   merges_at: Rows<u32>,
   arrivals: List<Arrivals?>,                          // by merge
@@ -109,6 +111,7 @@ fn Walker.new(
     loop_numbers: number_loops(version, tree, found, merges_at, edit table),
     numbering: Numbering { names, snapshots: List.filled(routine.checkpoints.size, none) },
     nest,
+    passes: passes.find(version, nest),
     merges: copy found,
     merges_at,
     arrivals: List.filled(found.size, none),
@@ -279,8 +282,9 @@ fn Walker.merge(
     arrivals = @arrivals[at] else panic("a block follows a predecessor")
     match kind {
       :running => {
-        owner = @numbering.names[slot]
-        term = table.add(Term { form: :earlier_pass(@loop_numbers[at]), of, owner })
+        entry = terms.Entry { values: arrivals.listed, times_set: arrivals.histories.times_set() }
+        timing = @passes.timing(@nest, join, slot)
+        term = table.earlier_pass(@numbering.names[slot], of, @loop_numbers[at], entry, timing)
         @set(slot, term, arrivals.histories.running(term, line, @in_loop()))
       }
       :chosen => {

@@ -211,7 +211,7 @@ fn Planner.gap(self, need: Need, lost: TermId) -> Gap {
 fn kind_of(form: Form) -> Lost {
   match form {
     :reading(_) => :reading
-    :earlier_pass(_) => :earlier_pass
+    :earlier_pass(_, _) => :earlier_pass
     :choice(_, _) => :choice
     :constant(_) | :apply(_, _, _) | :pair(_, _) =>
       panic("only a value with no formula can be lost")

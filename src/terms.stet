@@ -1,6 +1,7 @@
 // A term says how a value was arrived at. Both versions share one table that stores each term once,
 // so two values were worked out in the same way exactly when their terms have the same number.
 import ./ops { Op, Type, Value }
+import ./passes { Timing }
 import ./sites { KnownLoops, Place }
 
 // A term's parts always have lower numbers than it does.
@@ -23,7 +24,7 @@ pub type Form =
   | apply(Op, TermId, TermId)
   | reading(Reading)
   // What a variable held as the current pass of a loop began, by the number of that loop.
-  | earlier_pass(loop_number: u32)
+  | earlier_pass(loop_number: u32, is_shifted: Bool)
   // One of several values, depending on which branches were taken. `paths` lists both.
   | choice(paths: TermId, nth: u32)
   // A part of such a list.
@@ -33,10 +34,14 @@ pub type Form =
 // of a loop, or a loop's update of it in place. So carrying one on replaces no other value.
 pub data Term { form: Form, of: Type, owner: Name? = none }
 
+// How a loop's first pass begins for a variable: with what, and after it has been set how often.
+pub data Entry { values: TermId, times_set: u32 }
+
 pub type Terms {
   ids: Map<Term, TermId> = Map(),
   names: Set<Text> = Set(),
   channel_places: Map<TermId, Place> = Map(),  // of each reading, in the first version that has it
+  beginnings: Map<TermId, (Entry, Timing)> = Map(),  // of each earlier pass, likewise
   pub loops: KnownLoops = KnownLoops(),
 }
 
@@ -63,6 +68,22 @@ pub fn Terms.reading(edit self, reading: Reading, on_channel: Place, of: Type) -
   first = @channel_places.get_or_insert(id, on_channel)
   if first == on_channel or first.count != on_channel.count { return id }
   @add(Term { form: :reading(Reading { ..reading, is_displaced: true }), of })
+}
+
+// If the loop's pass begins at another point than it did, the variable's value there is another
+// one.
+pub fn Terms.earlier_pass(
+  edit self,
+  owner: Name,
+  of: Type,
+  loop_number: u32,
+  entry: Entry,
+  timing: Timing,
+) -> TermId {
+  id = @add(Term { form: :earlier_pass(loop_number, false), of, owner })
+  (first_entry, first_timing) = @beginnings.get_or_insert(id, (entry, timing))
+  is_shifted = timing.is_shifted_from(first_timing, is_start_changed: entry != first_entry)
+  @add(Term { form: :earlier_pass(loop_number, is_shifted), of, owner })
 }
 
 // An operation on constants is done now, so that a conversion won't have to.
