@@ -531,3 +531,13 @@ test "a step isn't taken again when the old version took the first one before it
     "{start}; top:; {step}; checkpoint p; write out, t; jump top",
   ) == "t differs, lost earlier_pass t"
 }
+
+test "a loop that takes over a dropped loop's counter isn't given that loop's result" {
+  counting = "i = 0; first:; i = add i, 1; c = lt i, 2; branch c, first; short = i"
+  longer = counting.replace("first", "second").replace("2", "5").replace("short", "long")
+  (start, rest) = ("int i, j, short, long; bool c", "checkpoint p; write out, long")
+  expect outcome(
+    "{start}; {counting}; {longer.replace("i", "j")}; {rest}; write out, short",
+    "{start}; {longer}; {rest}",
+  ) == "long differs, lost earlier_pass i"
+}
