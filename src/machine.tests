@@ -502,12 +502,14 @@ test "many of those fixes take effect" {
     > 25
 }
 
+// Works in v0, and leaves a result in a variable with its own number.
+fn numbered_loop(n: Int) -> Text {
+  "v0 = 1\ni = 0\nloop{n}:\nv0 = mul v0, 3\ni = add i, 1\nc = lt i, {n + 2}\nbranch c, loop{n}\nw{n} = v0"
+}
+
 // Runs the numbered loops, which all work in v0 and save what they leave, and then counts in v0.
 fn after_loops(numbers: [Int], counting: Str) -> Text {
-  loops = numbers.map(n => {
-    "v0 = 1\ni = 0\nloop{n}:\nv0 = mul v0, 3\ni = add i, 1\nc = lt i, {n + 2}\nbranch c, loop{n}\nw{n} = v0"
-  })
-
+  loops = numbers.map(n => numbered_loop(n))
   writes = numbers.sorted().map(n => "write out{n}, w{n}")
   tracking =
     "v0 = 1\ntop:\n{counting}\ncheckpoint p\nwrite count, v0\n{writes.join("\n")}\njump top"
@@ -529,6 +531,22 @@ test "when loops are added, dropped or reordered, none is given another's result
         expect run_ring(ring, "dial 1").0 == run_alone(new_code, "dial 1")
       }
     }
+  }
+}
+
+// Runs the numbered loops, each in v0 or v1, and writes what they left.
+fn loops_in_any_variables(edit rng: Rng, numbers: [Int]) -> Text {
+  loops = numbers.map(n => numbered_loop(n).replace("v0", "v{rng.below(2)}"))
+  writes = numbers.map(n => "write out{n}, w{n}")
+  "{samples.prologue}\n{loops.join("\n")}\ncheckpoint p\n{writes.join("\n")}"
+}
+
+test "nor is one when the loops that remain work in other variables" (seed: u32) {
+  var rng = random.new(seed), numbers: List<Int> = [0, 1, 2, 3]
+  old_code = loops_in_any_variables(edit rng, numbers)
+  rng.shuffle(edit numbers)
+  for kept in 1..=numbers.size {
+    _ = check_first_switch(old_code, loops_in_any_variables(edit rng, numbers[..kept]), "dial 1")
   }
 }
 
