@@ -62,6 +62,7 @@ pub fn number(version: Version, edit table: Terms) -> Numbering {
   nest = loops.find(graph)
   survey = merges.survey(version, tree, nest)
   counted = tallies.count(version, nest, survey.live_slots)
+  table.loops.note(routine, graph, nest)
   var ways = Routes(graph, tree, edit table)
   var walker = Walker(version, tree, nest, survey.merges, edit table)
 

@@ -3,6 +3,7 @@
 import ./bytecode { Routine, Slot }
 import ./dominators { Tree }
 import ./flow { Graph }
+import ./loops { Loops, Span }
 
 // The nth of `count` instructions, of which `earlier` are on every path to it. If a version adds
 // one there's no telling which is which, so the count keeps them all from matching. If the arms of
@@ -67,10 +68,25 @@ fn places(
   found
 }
 
-// The labels of the loops that change each variable, in the first version that has any.
-pub type KnownLoops { by_variable: Map<Text, Set<Text>> = Map() }
+pub type KnownLoops {
+  by_label: Map<Text, Span>? = none,  // all of the first version's
+  // The labels of the loops that change each variable, in the first version that has any.
+  by_variable: Map<Text, Set<Text>> = Map(),
+}
 
 pub fn KnownLoops.new() -> KnownLoops { KnownLoops {} }
+
+pub fn KnownLoops.note(edit self, routine: Routine, graph: Graph, nest: Loops) {
+  if @by_label is not none { return }
+  var by_label = Map<Text, Span>()
+  for id, block in graph.blocks {
+    if nest.innermost[id] == id { by_label[routine.label_at(block.start)] = nest.spans[id] }
+  }
+
+  @by_label = by_label
+}
+
+fn KnownLoops.span(self, label: Str) -> Span? { (try @by_label).get(label) }
 
 // Returns a number for each loop that changes a variable, given their labels in the order that they
 // run. A loop shares its number with the other version's loop in the same position only if it has
@@ -81,7 +97,9 @@ pub fn KnownLoops.number(edit self, variable: Str, labels: [Text], routine: Rout
   List.filled_by(labels.size, nth => {
     is_same = match known.position(labels[nth]) {
       some(position) => position == nth
-      none => known.size == labels.size and not routine.labels.has(known.key_at(nth))
+      none => known.size == labels.size
+        and not routine.labels.has(known.key_at(nth))
+        and @span(labels[nth]) is none
     }
 
     u32(if is_same { nth } else { known.size + nth })
