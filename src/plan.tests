@@ -104,6 +104,15 @@ test "two readings of a channel aren't swapped when they trade variables" {
     == "x copied, y copied in 0"
 }
 
+test "nor are they swapped when another reading of it is added or dropped too" {
+  rest = "checkpoint p; write out, x; write out, y"
+  code = "int x, y, t, u, v; t = read a; x = t; u = read a; y = u; {rest}"
+  traded = "int x, y, t, u, v; u = read a; x = u; t = read a; y = t; {rest}"
+  refusal = "x differs, lost reading u; y differs, lost reading t"
+  expect outcome(code, "{traded}; v = read a") == refusal
+  expect outcome("{code}; v = read a", traded) == refusal
+}
+
 test "a reading that was taken once isn't passed off as one that each pass takes, or the reverse" {
   rest = "checkpoint p; write out, wind; jump top"
   (once, each_pass) =
