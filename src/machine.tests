@@ -774,3 +774,25 @@ test "a loop that begins at another point in its pass changes no output" (seed: 
     }
   }
 }
+
+// Reads a channel into these variables in turn, saves the readings, and takes some more afterward.
+fn reading_into(variables: [Text], more: Int) -> Text {
+  var text = "{samples.prologue}\n", writes = ""
+  for n, variable in variables {
+    text.add("{variable} = read other\nw{n} = {variable}\n")
+    writes.add("write out, w{n}\n")
+  }
+
+  "{text}checkpoint p\n{writes}{"i = read other\n".repeat(more)}"
+}
+
+test "readings keep their order, whichever variables take them and however many follow" (
+  seed: u32,
+) {
+  var rng = random.new(seed)
+  was: List<Text> = List.filled_by(4, _ => "v{rng.below(4)}")
+  var now = copy was
+  rng.shuffle(edit now)
+  (old_code, new_code) = (reading_into(was, rng.below(3)), reading_into(now, rng.below(3)))
+  expect check_first_switch(old_code, new_code, "dial 0\nother 1 2 3 4 5 6") or now != was
+}
