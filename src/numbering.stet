@@ -11,7 +11,7 @@ import ./ops { Type }
 import ./passes { Passes }
 import ./routes { Routes }
 import ./rows { Rows }
-import ./sites { Site }
+import ./sites
 import ./tallies { Tally }
 import ./terms { Name, Term, TermId, Terms }
 import ./version { Version }
@@ -45,7 +45,7 @@ type Walker {
   merges_at: Rows<u32>,
   arrivals: List<Arrivals?>,                          // by merge
   edges_seen: List<u32>,                              // by block
-  sites: Map<Int, Site>,                              // by address
+  readings: Map<Int, TermId>,                         // by address
   loop_numbers: Map<u32, u32>,                        // by running merge
   brought_in: Map<(BlockId, Slot), Entries> = Map(),  // by loop and variable
   repeats: Map<TermId, u32> = Map(),
@@ -117,9 +117,35 @@ fn Walker.new(
     merges_at,
     arrivals: List.filled(found.size, none),
     edges_seen: List.filled(block_count, u32(0)),
-    sites: sites.find(routine, graph, tree),
+    readings: number_readings(version, tree, nest, edit table),
     current: List.filled(routine.types.size, none),
   }
+}
+
+fn number_readings(
+  version: Version,
+  tree: Tree,
+  nest: Loops,
+  edit table: Terms,
+) -> Map<Int, TermId> {
+  Version { routine, graph, .. } = version
+  found = sites.find(routine, graph, tree)
+  described = found.map((address, site) => {
+    slot = routine.code[address].slot_written() else panic("a reading sets a variable")
+    reading = terms.Reading {
+      variable: table.name(routine.name(slot)),
+      of: routine.types[slot],
+      channel: table.name(routine.channels.key_at(site.channel)),
+      place: site.in_variable,
+      is_in_loop: nest.outermost[site.block] is not none,
+    }
+
+    (reading, site)
+  })
+
+  var numbered = Map<Int, TermId>()
+  for at, term in table.readings(described) { numbered[found.key_at(at)] = term }
+  numbered
 }
 
 fn number_loops(
@@ -191,16 +217,8 @@ fn Walker.execute(edit self, block: Block, routine: Routine, edit table: Terms) 
         is_in_place = @is_in_place(slot, a) or @is_in_place(slot, b)
         @assign(slot, table.apply(op, a, b, @owner_if(is_in_place, slot)), line, is_in_place)
       }
-      :input(slot, channel) => {
-        site = @sites[address]
-        reading = terms.Reading {
-          variable: @numbering.names[slot],
-          channel: table.name(routine.channels.key_at(channel)),
-          place: site.in_variable,
-          is_in_loop: @in_loop() is not none,
-        }
-
-        term = table.reading(reading, site.on_channel, routine.types[slot])
+      :input(slot, _) => {
+        term = @readings[address]
         @numbering.origins[term] = Origin { slot, line }
         @assign(slot, term, line, is_in_place: false)
       }

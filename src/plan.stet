@@ -210,7 +210,7 @@ fn Planner.gap(self, need: Need, lost: TermId) -> Gap {
 
 fn kind_of(form: Form) -> Lost {
   match form {
-    :reading(_) => :reading
+    :reading(_, _) => :reading
     :earlier_pass(_, _) => :earlier_pass
     :choice(_, _) => :choice
     :constant(_) | :apply(_, _, _) | :pair(_, _) =>

@@ -2,7 +2,7 @@
 // by the paths through the code, and not by the order of the listing.
 import ./bytecode { Routine, Slot }
 import ./dominators { Tree }
-import ./flow { Graph }
+import ./flow { BlockId, Graph }
 import ./loops { Loops, Span }
 
 // The nth of `count` instructions, of which `earlier` are on every path to it. If a version adds
@@ -11,22 +11,51 @@ import ./loops { Loops, Span }
 pub data Place { nth: u32, count: u32, earlier: u32 }
 
 // A reading's place among those of its channel into its variable, and among all of its channel's.
-pub data Site { in_variable: Place, on_channel: Place }
+pub data Site { block: BlockId, channel: u32, in_variable: Place, on_channel: Place }
 
 // `open` counts those that dominate the block in hand.
 data Alike { addresses: List<Int> = [], open: u32 = 0 }
 
-// Returns the site of each reading that can be reached, by address.
+// Returns the site of each reading that can be reached, by address and in their order.
 pub fn find(routine: Routine, graph: Graph, tree: Tree) -> Map<Int, Site> {
   in_variable = places(routine, graph, tree, (slot, channel) => (slot, channel))
   on_channel = places(routine, graph, tree, (_, channel) => (none, channel))
-  Map.of(
-    in_variable.keys(),
-    address => (
-      address,
-      Site { in_variable: in_variable[address], on_channel: on_channel[address] },
-    ),
-  )
+  var found = Map<Int, Site>()
+  for block in tree.order {
+    for address in graph.blocks[block].start..graph.blocks[block].end {
+      :input(_, channel) = routine.code[address] else continue
+      found[address] = Site {
+        block,
+        channel,
+        in_variable: in_variable[address],
+        on_channel: on_channel[address],
+      }
+    }
+  }
+
+  found
+}
+
+// Takes a version's sites in order, each after the one that its reading had before, if any. Returns
+// true for those that have changed places with another of their channel, as two do when they trade
+// variables. If the channel is read as often as it was, any change of place counts.
+pub fn have_moved(found: [(Site?, Site)]) -> List<Bool> {
+  var moved = List.filled(found.size, false)
+  var latest = Map<u32, u32>(), earliest = Map<u32, u32>()  // by channel, of the former places
+  for at, (former, site) in found {
+    was = former?.on_channel else continue
+    if was.count == site.on_channel.count and was != site.on_channel { moved[at] = true }
+    edit nth = latest.get_or_insert(site.channel, was.nth)
+    if was.nth < nth { moved[at] = true } else { nth = was.nth }
+  }
+
+  for at, (former, site) in reverse found {
+    was = former?.on_channel else continue
+    edit nth = earliest.get_or_insert(site.channel, was.nth)
+    if was.nth > nth { moved[at] = true } else { nth = was.nth }
+  }
+
+  moved
 }
 
 // A channel, and a variable or else any.

@@ -2,7 +2,7 @@
 // so two values were worked out in the same way exactly when their terms have the same number.
 import ./ops { Op, Type, Value }
 import ./passes { Timing }
-import ./sites { KnownLoops, Place }
+import ./sites { KnownLoops, Place, Site }
 
 // A term's parts always have lower numbers than it does.
 pub type TermId = u32
@@ -11,18 +11,12 @@ pub type TermId = u32
 pub type Name = u32
 
 // One that's taken on each pass of a loop is never the same as one that's taken once.
-pub data Reading {
-  variable: Name,
-  channel: Name,
-  place: Place,
-  is_in_loop: Bool,
-  is_displaced: Bool = false,
-}
+pub data Reading { variable: Name, of: Type, channel: Name, place: Place, is_in_loop: Bool }
 
 pub type Form =
   | constant(Value)
   | apply(Op, TermId, TermId)
-  | reading(Reading)
+  | reading(Reading, is_displaced: Bool)
   // What a variable held as the current pass of a loop began, by the number of that loop.
   | earlier_pass(loop_number: u32, is_shifted: Bool)
   // One of several values, depending on which branches were taken. `paths` lists both.
@@ -40,7 +34,7 @@ pub data Entry { values: TermId, times_set: u32 }
 pub type Terms {
   ids: Map<Term, TermId> = Map(),
   names: Set<Text> = Set(),
-  channel_places: Map<TermId, Place> = Map(),  // of each reading, in the first version that has it
+  sites: Map<Reading, Site> = Map(),  // of each reading, in the first version that has it
   beginnings: Map<TermId, (Entry, Timing)> = Map(),  // of each earlier pass, likewise
   pub loops: KnownLoops = KnownLoops(),
 }
@@ -60,14 +54,15 @@ pub fn Terms.constant(edit self, value: Value) -> TermId {
   @add(Term { form: :constant(value), of: value.of })
 }
 
-// A reading goes by its variable, so that a version can add or drop others. But if both read the
-// channel as often, it has to keep its place among those too, or two might trade variables
-// unnoticed.
-pub fn Terms.reading(edit self, reading: Reading, on_channel: Place, of: Type) -> TermId {
-  id = @add(Term { form: :reading(reading), of })
-  first = @channel_places.get_or_insert(id, on_channel)
-  if first == on_channel or first.count != on_channel.count { return id }
-  @add(Term { form: :reading(Reading { ..reading, is_displaced: true }), of })
+// Takes all of a version's readings, in the order of their sites. A reading goes by its variable,
+// so that a version can add or drop others. But it's displaced if it has moved among them.
+pub fn Terms.readings(edit self, found: [(Reading, Site)]) -> List<TermId> {
+  moved = sites.have_moved(found.map(((reading, site)) => (@sites.get(reading), site)))
+  List.filled_by(found.size, at => {
+    (reading, site) = found[at]
+    _ = @sites.get_or_insert(reading, site)
+    @add(Term { form: :reading(reading, moved[at]), of: reading.of })
+  })
 }
 
 // If the loop's pass begins at another point than it did, the variable's value there is another
