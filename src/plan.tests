@@ -121,6 +121,19 @@ test "a reading that was taken once isn't passed off as one that each pass takes
   expect outcome(each_pass, once) == "wind differs, lost reading wind"
 }
 
+test "nor is one that an earlier loop took passed off as one that the loop in hand takes" {
+  code = "int wind; bool c; wait:; A; c = read b; branch c, wait; top:; B; checkpoint p; write out, wind; jump top"
+  early = code.replace("A", "wind = read a").replace("B", "")
+  late = code.replace("A", "").replace("B", "wind = read a")
+  expect outcome(early, late) == "wind differs, lost reading wind"
+  expect outcome(late, late.replace("top", "track")) == "wind copied in 0"
+
+  // A loop that only takes the reading again may be added or dropped.
+  retrying = late.replace("wind = read a", "again:; wind = read a; c = lt wind, 0; branch c, again")
+  expect outcome(late, retrying) == "wind copied in 0"
+  expect outcome(retrying, late) == "wind copied in 0"
+}
+
 test "a value that a corrected branch would choose isn't carried over" {
   sign = "int h, s; bool c; h = read a; c = lt h, 0; s = 1; branch c, on; s = -1; on:; checkpoint p; write out, s"
   expect outcome(sign, sign) == "s copied in 0"
