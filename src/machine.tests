@@ -796,3 +796,34 @@ test "readings keep their order, whichever variables take them and however many 
   (old_code, new_code) = (reading_into(was, rng.below(3)), reading_into(now, rng.below(3)))
   expect check_first_switch(old_code, new_code, "dial 0\nother 1 2 3 4 5 6") or now != was
 }
+
+// Reads the wind at one of five places: at startup, in a loop there, for each star, in a loop that
+// settles on the star, or on each pass.
+fn reading_wind_at(place: Int) -> Text {
+  counted = "i = add i, 1\nc = lt i, 3\nbranch c,"
+  code = [
+    "int i, wind\nbool c\n@0\ni = 0\nwarm:\n@1\n{counted} warm",
+    "star:\n@2\ni = 0\nsettle:\n@3\n{counted} settle",
+    "i = 0\ntop:\n@4\ncheckpoint p\nwrite out, wind\n{counted} top\njump star",
+  ].join("\n").replace("@{place}", "wind = read dial")
+
+  code.lines().filter(line => not line.starts_with("@")).join("\n")
+}
+
+// Returns, for each of its first passes, whether a routine writes a newer reading than on the last.
+fn has_news(code: Str) -> List<Bool> {
+  written = run_alone(code, "dial {List.filled_by(99, n => "{n}").join(" ")}")
+  passes = written.lines()
+  List.filled_by(9, n => passes[n + 1] != passes[n])
+}
+
+test "wherever a reading moves, a switch never hands on a staler one than the new code would have" {
+  (old_code, new_code) = (reading_wind_at(each(0..5)), reading_wind_at(each(0..5)))
+  if update_between(version.load(old_code), version.load(new_code)) is none {
+    expect old_code != new_code
+    return
+  }
+
+  was_new = has_news(old_code)
+  for n, is_new in has_news(new_code) { expect was_new[n] or not is_new }
+}
