@@ -129,7 +129,7 @@ fn number_readings(
   edit table: Terms,
 ) -> Map<Int, TermId> {
   Version { routine, graph, .. } = version
-  found = sites.find(routine, graph, tree)
+  found = sites.find(routine, graph, tree, nest, table.loops)
   described = found.map((address, site) => {
     slot = routine.code[address].slot_written() else panic("a reading sets a variable")
     reading = terms.Reading {
@@ -137,7 +137,7 @@ fn number_readings(
       of: routine.types[slot],
       channel: table.name(routine.channels.key_at(site.channel)),
       place: site.in_variable,
-      is_in_loop: nest.outermost[site.block] is not none,
+      is_in_loop: site.is_in_loop,
     }
 
     (reading, site)

@@ -2,7 +2,7 @@
 // by the paths through the code, and not by the order of the listing.
 import ./bytecode { Routine, Slot }
 import ./dominators { Tree }
-import ./flow { BlockId, Graph }
+import ./flow { Graph }
 import ./loops { Loops, Span }
 
 // The nth of `count` instructions, of which `earlier` are on every path to it. If a version adds
@@ -10,25 +10,44 @@ import ./loops { Loops, Span }
 // a branch change places, `earlier` keeps one from being taken for its neighbor.
 pub data Place { nth: u32, count: u32, earlier: u32 }
 
-// A reading's place among those of its channel into its variable, and among all of its channel's.
-pub data Site { block: BlockId, channel: u32, in_variable: Place, on_channel: Place }
+pub data Site {
+  channel: u32,
+  in_variable: Place,  // among the readings of its channel into its variable
+  on_channel: Place,   // among all of its channel's
+  position: u32,       // of its block
+  is_in_loop: Bool,
+  former_loop: Span?,  // the first version's loop with the label of its innermost one
+}
 
 // `open` counts those that dominate the block in hand.
 data Alike { addresses: List<Int> = [], open: u32 = 0 }
 
 // Returns the site of each reading that can be reached, by address and in their order.
-pub fn find(routine: Routine, graph: Graph, tree: Tree) -> Map<Int, Site> {
+pub fn find(
+  routine: Routine,
+  graph: Graph,
+  tree: Tree,
+  nest: Loops,
+  known: KnownLoops,
+) -> Map<Int, Site> {
   in_variable = places(routine, graph, tree, (slot, channel) => (slot, channel))
   on_channel = places(routine, graph, tree, (_, channel) => (none, channel))
   var found = Map<Int, Site>()
   for block in tree.order {
     for address in graph.blocks[block].start..graph.blocks[block].end {
       :input(_, channel) = routine.code[address] else continue
+      head = nest.innermost[block]
       found[address] = Site {
-        block,
         channel,
         in_variable: in_variable[address],
         on_channel: on_channel[address],
+        position: nest.position(block),
+        is_in_loop: head is not none,
+        former_loop: if head is some(id) {
+          known.span(routine.label_at(graph.blocks[id].start))
+        } else {
+          none
+        },
       }
     }
   }
@@ -36,15 +55,21 @@ pub fn find(routine: Routine, graph: Graph, tree: Tree) -> Map<Int, Site> {
   found
 }
 
+// A reading has moved if it's now in a loop that it was outside of. If the channel is read as often
+// as it was, any change of place counts too.
+fn Site.has_moved_from(self, former: Site) -> Bool {
+  (@former_loop is some(span) and not span.has(former.position))
+    or (@on_channel.count == former.on_channel.count and @on_channel != former.on_channel)
+}
+
 // Takes a version's sites in order, each after the one that its reading had before, if any. Returns
-// true for those that have changed places with another of their channel, as two do when they trade
-// variables. If the channel is read as often as it was, any change of place counts.
+// true for those that have moved, or have changed places with another of their channel, as two do
+// when they trade variables.
 pub fn have_moved(found: [(Site?, Site)]) -> List<Bool> {
-  var moved = List.filled(found.size, false)
+  var moved = found.map(((former, site)) => former is some(was) and site.has_moved_from(was))
   var latest = Map<u32, u32>(), earliest = Map<u32, u32>()  // by channel, of the former places
   for at, (former, site) in found {
     was = former?.on_channel else continue
-    if was.count == site.on_channel.count and was != site.on_channel { moved[at] = true }
     edit nth = latest.get_or_insert(site.channel, was.nth)
     if was.nth < nth { moved[at] = true } else { nth = was.nth }
   }
