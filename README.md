@@ -69,7 +69,7 @@ Only a running value goes by its name, and a new one has no default. So an updat
 
 An instruction that's in no loop isn't an update. Its result is copied, recalculated or refused, just as if it had gone into a variable of another name, and isn't handed on if the new version drops the instruction. So a fix to it takes effect or makes the checkpoint unusable, unless a later loop updates its result.
 
-**A fix to the work of a loop that has already finished, or to a running value's starting value, doesn't take effect.** A running value that a finished loop left behind is carried on if neither version has set it since, and so is one that a later loop goes on to update.
+**A fix to the work of a loop that has already finished, or to a running value's starting value, doesn't take effect.** A running value that a finished loop left behind is carried on if neither version has set it since, and so is one that a later loop goes on to update. The code that uses it is still the new code, so don't change both in one update: if startup sums four readings in place of two, the old sum of two is divided by four. Nor is a branch that led to the checkpoint taken again. NOTES.md begins with the other updates that are approved but can give a wrong value.
 
 ## What's proved, and what's tested
 The numbers are those of the rules in NOTES.md. The proofs start from the instructions that a listing was read as. That they're the ones that its text spells out is only tested, and so are the operations' answers and running the code between switches.
@@ -89,11 +89,13 @@ The numbers are those of the rules in NOTES.md. The proofs start from the instru
 - Random routines switch versions at every checkpoint, and have to write what they would have anyway (5, 8). The versions differ in their frames, the order of their listings, which way their branches test, the steps by which they reach a value, or where their checkpoints stand among the calculations.
 - After a random fix in a loop, the converted frame has to be the one that the new code would have built for itself (4). One such loop has five running values, of all three types, whose updates are fixed too, and uses every operation.
 - A value that branches choose counts as unchanged by a random fix only if it's the same for every outcome of their conditions (4).
-- When loops that share a variable are added, dropped or reordered, none may be given another's result (4, 7).
+- When loops that share a variable are added, dropped, reordered or given other variables, no saved result may be taken from another loop (4, 7).
+- A pass that reuses startup's variables has to give the same verdict and output as one that has its own (4, 5).
+- A loop that's rewritten to begin at another point in its pass has to write the same (5). So do readings whose variables are shuffled, and one that moves between loops may never be staler than the new code's (4).
 - After a random fix to code that's in no loop, an approved switch has to write what the new version writes alone (7). The verdict has to be the one that variables of other names would get.
 - An update that's moved across a checkpoint, in a random nest of branches and loops, has to stop its variable being carried on (8). One that's only added or removed mustn't count as moved.
 - Random conversions, with every operation and awkward literals, read back as they were planned.
 - Liveness, dominators and loops are compared with plain versions, on random code.
 - A conversion that only copies takes the fewest steps possible, in every case with five slots. One with formulas may take a few more than it has to.
 
-test/large.sh plans for large routines. Two versions of a million lines each, with 1,000 checkpoints that each move 1,000 values, take about 3 seconds and 500 MB.
+test/large.sh plans for large routines. Two versions of a million lines each, with 1,000 checkpoints that each move 1,000 values, take about 3 seconds and 550 MB.
