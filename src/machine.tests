@@ -827,3 +827,41 @@ test "wherever a reading moves, a switch never hands on a staler one than the ne
   was_new = has_news(old_code)
   for n, is_new in has_news(new_code) { expect was_new[n] or not is_new }
 }
+
+// Writes one value that the loop has left, or a copy or a formula of it. The loop may be in a
+// larger one with the checkpoint.
+fn after_calibrating(loop_code: Str, value: Str, is_nested: Bool) -> Text {
+  ending = if is_nested { "c = read again\nbranch c, star" } else { "" }
+  (name, _) = value.cut(' ')
+  setting = if name == value { "" } else { value }
+  "{samples.prologue}\nstar:\n{loop_code}\n{setting}\ncheckpoint p\nwrite out, {name}\n{ending}"
+}
+
+// Returns how many switches were approved, though the code had changed.
+fn check_finished_loop_fix(seed: Int) -> Int {
+  var rng = random.new(seed), approved = 0
+  was = samples.calibration(edit rng)
+  now = was.with_a_fix(edit rng)
+  nights =
+    List.filled_by(4, _ => "{samples.dials(edit rng)}\nlevel {rng.between(-7, 3)}\nagain false")
+  for value in ["v0", "v1", "e", "i", "w0 = v2", "w0 = mul v0, e"] {
+    for is_nested in [false, true] {
+      old_code = after_calibrating(was.code(), value, is_nested)
+      new_code = after_calibrating(now.code(), value, is_nested)
+      is_approved = nights.all(dials => check_first_switch(old_code, new_code, dials))
+      if was == now { expect is_approved } else if is_approved { approved += 1 }
+    }
+  }
+
+  approved
+}
+
+test "a fix to a finished loop's work takes effect, or else the checkpoint is unusable" (
+  seed: u32,
+) {
+  _ = check_finished_loop_fix(seed)
+}
+
+test "many of those fixes leave a result that can be handed on" {
+  expect List.filled_by(30, seed => check_finished_loop_fix(seed)).sum() > 100
+}

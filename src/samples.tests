@@ -196,3 +196,69 @@ pub fn expression(edit rng: Rng, gives: Type, operand: fn(edit Rng, Type) -> Tex
 }
 
 pub fn any_type(edit rng: Rng) -> Type { Type.all[rng.below(3)] }
+
+// Returns a step for position `at` of a pass that has `size` steps and then the label `s{size}`. It
+// may skip some of the later ones, end the loop, or run a loop of its own. It sets only `j`, `c`
+// and the variables that begin with `letter`.
+pub fn loop_step(edit rng: Rng, letter: Str, at: Int, size: Int) -> Text {
+  [a, b, to] = List.filled_by(3, _ => "{letter}{rng.below(3)}") else panic("three")
+  match rng.below(12) {
+    0 => "c = lt {a}, {b}\nbranch c, s{rng.between(at + 1, size)}"
+    1 => "c = lt e, {rng.between(-4, 4)}\nbranch c, s{rng.between(at + 1, size)}"
+    2 => "c = lt {a}, {rng.between(-9, 0)}\nbranch c, done"
+    3 => "j = 0\nt{at}:\n{to} = add {to}, {a}\nj = add j, 1\nc = lt j, {2 + rng.below(2)}\nbranch c, t{at}"
+    4 => "{to} = {a}"
+    5 => "{to} = e"
+    6 => "{to} = sub {a}, {b}"
+    7..=8 => "{to} = add {to}, {1 + rng.below(2)}"
+    else => "{to} = add {to}, e"
+  }
+}
+
+// A startup loop with each part of its work apart, so that a test can fix any of them.
+pub data Calibration {
+  starts: List<Int>,  // of v0, v1 and v2
+  skip_below: Int?,
+  passes: Int,
+  tests_first: Bool,
+  steps: List<Text>,
+}
+
+pub fn calibration(edit rng: Rng) -> Calibration {
+  Calibration {
+    starts: List.filled_by(3, _ => rng.below(3)),
+    skip_below: if rng.chance(0.3) { rng.between(-6, 2) } else { none },
+    passes: 2 + rng.below(3),
+    tests_first: rng.chance(0.5),
+    steps: List.filled_by(5, at => loop_step(edit rng, "v", at, 5)),
+  }
+}
+
+pub fn Calibration.with_a_fix(self, edit rng: Rng) -> Calibration {
+  other = calibration(edit rng)
+  var fixed = copy self
+  at = rng.below(@steps.size)
+  match rng.below(8) {
+    0 => fixed.starts[at % 3] = other.starts[0]
+    1 => fixed.skip_below = other.skip_below
+    2 => fixed.passes = other.passes
+    3 => fixed.tests_first = other.tests_first
+    else => fixed.steps[at] = other.steps[at]
+  }
+
+  fixed
+}
+
+// It follows the prologue, and ends at the label `done`.
+pub fn Calibration.code(self) -> Text {
+  var text = "int j\ni = 0\ne = read level\n"
+  for n, start in @starts { text.add("v{n} = {start}\n") }
+  if @skip_below is some(limit) { text.add("c = lt e, {limit}\nbranch c, done\n") }
+  text.add("cal:\n")
+  if @tests_first { text.add("c = le {@passes}, i\nbranch c, done\n") }
+  text.add("e = read dial\n")
+  for at, step in @steps { text.add("s{at}:\n{step}\n") }
+  text.add("s{@steps.size}:\ni = add i, 1\n")
+  text.add(if @tests_first { "jump cal" } else { "c = lt i, {@passes}\nbranch c, cal" })
+  "{text}\ndone:"
+}
