@@ -12,6 +12,7 @@ pub type Node = u32
 pub data Loops {
   outermost: List<BlockId?>,  // by block. Along any path, these heads only rise
   innermost: List<BlockId?>,  // by block
+  parents: List<BlockId?>,    // by block, the innermost loop apart from one that it begins
   spans: List<Span>,          // by block. A head's covers its whole loop
   order: List<(Node, Node)>,
   node_count: Size,
@@ -33,6 +34,15 @@ pub fn Span.among(self, positions: [u32]) -> [u32] {
 pub fn Loops.position(self, block: BlockId) -> u32 { @spans[block].start }
 
 pub fn Loops.has(self, head: BlockId, block: BlockId) -> Bool { @spans[head].has(@position(block)) }
+
+pub fn Loops.is_head(self, block: BlockId) -> Bool { @innermost[block] == block }
+
+// Returns the blocks in the order of their positions.
+pub fn Loops.blocks(self) -> List<BlockId> {
+  var found = List.filled(@spans.size, BlockId(0))
+  for id, span in @spans { found[span.start] = BlockId(id) }
+  found
+}
 
 // Takes inner loops first, and from then on treats each as one block, as Havlak's algorithm does.
 type Finder {
@@ -71,6 +81,7 @@ pub fn find(graph: Graph) -> Loops {
       if finder.ends.has(BlockId(id)) { BlockId(id) } else { finder.parents[id] }
     }),
     spans: lay_out(finder.parents),
+    parents: take finder.parents,
     node_count: count + finder.ends.size,
     order: take finder.order,
   }

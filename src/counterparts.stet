@@ -1,0 +1,94 @@
+// Finds each loop's counterpart in the other version, and the loops that a checkpoint has left.
+import ./flow { BlockId }
+import ./loops { Loops }
+import ./pairing { Pairing }
+import ./prints { mix }
+import ./version { Version }
+
+pub type Counterparts {
+  old_nest: read Loops,
+  new_nest: read Loops,
+  of_old: Map<BlockId, BlockId>,
+  of_new: Map<BlockId, BlockId>,
+}
+
+data Described {
+  heads: Set<BlockId>,
+  labels: List<Text>,
+  operations: List<u64>,        // a digest of those in no inner loop, without their operands
+  checkpoints: Map<Text, u32>,  // the innermost loop of each that's in one
+}
+
+// A loop goes by its label. One that's been renamed goes by its operations, or else by a checkpoint
+// that it holds, or else by its order.
+pub fn find(
+  outgoing: Version,
+  old_nest: Loops,
+  incoming: Version,
+  new_nest: Loops,
+) -> Counterparts {
+  (was, now) = (describe(outgoing, old_nest), describe(incoming, new_nest))
+  var paired = Pairing(was.heads.size, now.heads.size)
+  paired.pair_by(was.labels, now.labels)
+  paired.pair_by(was.operations, now.operations)
+  for name, old_loop in was.checkpoints {
+    if now.checkpoints.get(name) is some(new_loop) { paired.pair(old_loop, new_loop) }
+  }
+
+  paired.pair_by(List.filled(was.heads.size, 0), List.filled(now.heads.size, 0))
+
+  var found = Counterparts { old_nest, new_nest, of_old: Map(), of_new: Map() }
+  for at, partner in paired.of_old {
+    (old_head, new_head) = (was.heads.key_at(at), now.heads.key_at(partner else continue))
+    found.of_old[old_head] = new_head
+    found.of_new[new_head] = old_head
+  }
+
+  found
+}
+
+fn describe(version: Version, nest: Loops) -> Described {
+  Version { routine, graph, .. } = version
+  var found = Described { heads: Set(), labels: [], operations: [], checkpoints: Map() }
+  for id in nest.blocks() {
+    head = nest.innermost[id] else continue
+    block = graph.blocks[id]
+    if head == id {
+      found.heads.add(head)
+      found.labels.push(routine.label_at(block.start))
+      found.operations.push(0)
+    }
+
+    at = found.heads.position(head) else panic("a loop begins with its head")
+    for instruction in routine.code[block.start..block.end] {
+      if instruction is :assign(_, :apply(op, _, _)) {
+        found.operations[at] = mix(found.operations[at], u64(Int(op)))
+      } else if instruction is :checkpoint(number) {
+        found.checkpoints[routine.checkpoints.key_at(number)] = u32(at)
+      }
+    }
+  }
+
+  found
+}
+
+// Gives a new loop its counterpart's head, or else a number that no old loop has.
+pub fn Counterparts.number(self, new_head: BlockId) -> u32 {
+  @of_new.get(new_head) else u32(@old_nest.spans.size) + new_head
+}
+
+// Returns the loops that hold a checkpoint in the old version and not in the new, from the inside
+// out, each with its counterpart.
+pub fn Counterparts.left(self, old_block: BlockId, new_block: BlockId) -> List<(BlockId, BlockId)> {
+  var found = List<(BlockId, BlockId)>(), around = @old_nest.innermost[old_block]
+  while around is some(head) {
+    if @of_old.get(head) is some(new_head) {
+      if @new_nest.has(new_head, new_block) { break }
+      found.push((head, new_head))
+    }
+
+    around = @old_nest.parents[head]
+  }
+
+  found
+}
