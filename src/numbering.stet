@@ -9,7 +9,7 @@ import ./loops { Loops }
 import ./merges { Merge }
 import ./ops { Type }
 import ./passes { Passes }
-import ./routes { Routes }
+import ./routes { Branches, Routes }
 import ./rows { Rows }
 import ./sites
 import ./tallies { Tally }
@@ -21,16 +21,33 @@ pub data Held { slot: Slot, term: TermId, standing: Standing }
 // Where a value that has no formula comes into being.
 pub data Origin { slot: Slot, line: u32 }
 
+// What comes to a merge by the nth edge into its label, and by those after it until the next of
+// these.
+pub data Arrival { edge: u32, term: TermId }
+
+pub data Merged { merge: Merge, term: TermId, arrivals: List<Arrival> }
+
+// Where the values come from that have no formula.
+pub data Outline {
+  nest: Loops,
+  branches: Branches,
+  merged: List<Merged>,
+  merged_at: Rows<u32>,  // by block
+  readings: Map<TermId, BlockId>,
+}
+
 pub data Numbering {
-  names: List<Name>,             // by slot
+  names: List<Name>,  // by slot
   snapshots: List<List<Held>?>,  // by checkpoint, in rising slots. It's none if it can't be reached
-  origins: Map<TermId, Origin> = Map(),
-  live_slots: List<List<Slot>?> = [],  // the same slots, just as `liveness` found them
+  live_slots: List<List<Slot>?>,  // the same slots, just as `liveness` found them
+  blocks: Map<u32, BlockId>,  // of each checkpoint that can be reached
+  origins: Map<TermId, Origin>,
+  outline: Outline,
 }
 
 // The values that have reached a merge so far. Only a change from one edge to the next is listed,
 // with its edge's number, so a label with many edges costs little.
-data Arrivals { last: TermId, listed: TermId, histories: Confluence }
+data Arrivals { changes: List<Arrival>, listed: TermId, histories: Confluence }
 
 // The ways into a loop that have been passed so far, listed with the values that they bring.
 data Entries { listed: TermId, histories: Confluence }
@@ -38,7 +55,12 @@ data Entries { listed: TermId, histories: Confluence }
 data Content { term: TermId, history: History, set_in: BlockId }
 
 type Walker {
-  numbering: Numbering,
+  names: List<Name>,
+  snapshots: List<List<Held>?>,
+  blocks: Map<u32, BlockId> = Map(),
+  origins: Map<TermId, Origin> = Map(),
+  read_in: Map<TermId, BlockId> = Map(),
+  merged: List<TermId>,  // by merge
   nest: read Loops,
   passes: Passes,
   merges: List<Merge>,
@@ -82,14 +104,27 @@ pub fn number(version: Version, edit table: Terms) -> Numbering {
     walker.execute(block, routine, edit table)
     if routine.code[block.end - 1] is :branch(slot, _) { ways.branch_on(id, walker.term_in(slot)) }
     block.each_edge((to, is_taken) => {
-      if to > id { walker.arrive(to, edit table) }
+      walker.arrive(to, edit table)
       if nest.innermost[to] is some(head) and not nest.has(head, id) {
         walker.bring_in(to, ways.way(id, is_taken, to, edit table), edit table)
       }
     })
   }
 
-  Numbering { ..take walker.numbering, live_slots: take survey.live_slots }
+  Walker { names, snapshots, blocks, origins, read_in, merged, merges_at, arrivals, .. } =
+    take walker
+  outline = Outline {
+    nest,
+    branches: ways.into_branches(),
+    merged: List.filled_by(merged.size, at => {
+      changes = arrivals[at]?.changes else panic("a block follows a predecessor")
+      Merged { merge: survey.merges[at], term: merged[at], arrivals: changes }
+    }),
+    merged_at: merges_at,
+    readings: read_in,
+  }
+
+  Numbering { names, snapshots, live_slots: take survey.live_slots, blocks, origins, outline }
 }
 
 fn Walker.new(
@@ -110,7 +145,9 @@ fn Walker.new(
   merges_at = rows.group(block_count, by_name)
   Walker {
     loop_numbers: number_loops(version, tree, found, merges_at, edit table),
-    numbering: Numbering { names, snapshots: List.filled(routine.checkpoints.size, none) },
+    names,
+    snapshots: List.filled(routine.checkpoints.size, none),
+    merged: List.filled(found.size, TermId(0)),
     nest,
     passes: passes.find(version, nest),
     merges: copy found,
@@ -198,7 +235,8 @@ fn Walker.undo_to(edit self, size: Size) {
 }
 
 fn Walker.snapshot(edit self, checkpoint: u32, live: [(Slot, Tally)]) {
-  @numbering.snapshots[checkpoint] = live.map(((slot, tally)) => {
+  @blocks[checkpoint] = @block
+  @snapshots[checkpoint] = live.map(((slot, tally)) => {
     Content { term, history, .. } = @content(slot)
     Held { slot, term, standing: Standing { history, in_loop: @in_loop(), tally } }
   })
@@ -219,7 +257,8 @@ fn Walker.execute(edit self, block: Block, routine: Routine, edit table: Terms) 
       }
       :input(slot, _) => {
         term = @readings[address]
-        @numbering.origins[term] = Origin { slot, line }
+        @origins[term] = Origin { slot, line }
+        @read_in[term] = @block
         @assign(slot, term, line, is_in_place: false)
       }
       :output(_, _) | :keep(_) | :checkpoint(_) | :label | :jump(_) | :branch(_, _) | :stop => {}
@@ -244,7 +283,7 @@ fn Walker.is_in_place(self, slot: Slot, operand: TermId) -> Bool {
 }
 
 fn Walker.owner_if(self, is_running: Bool, slot: Slot) -> Name? {
-  if is_running { @numbering.names[slot] } else { none }
+  if is_running { @names[slot] } else { none }
 }
 
 // Passes the current values along an edge, to the merges at its end.
@@ -256,12 +295,13 @@ fn Walker.arrive(edit self, join: BlockId, edit table: Terms) {
     Content { term, history, .. } = @content(slot)
     edit arrivals = @arrivals[at] else {
       histories = Confluence(history)
-      @arrivals[at] = Arrivals { last: term, listed: term, histories }
+      @arrivals[at] = Arrivals { changes: [Arrival { edge, term }], listed: term, histories }
       continue
     }
 
     arrivals.histories.add(history)
-    if replace(edit arrivals.last, term) == term { continue }
+    if arrivals.changes.last()?.term == term { continue }
+    arrivals.changes.push(Arrival { edge, term })
     change = table.pair(table.constant(ops.int(edge)), term)
     arrivals.listed = table.pair(arrivals.listed, change)
   }
@@ -303,7 +343,7 @@ fn Walker.merge(
       :running => {
         entry = terms.Entry { values: arrivals.listed, times_set: arrivals.histories.times_set() }
         timing = @passes.timing(@nest, join, slot)
-        term = table.earlier_pass(@numbering.names[slot], of, @loop_numbers[at], entry, timing)
+        term = table.earlier_pass(@names[slot], of, @loop_numbers[at], entry, timing)
         @set(slot, term, arrivals.histories.running(term, line, @in_loop()))
       }
       :chosen => {
@@ -316,7 +356,8 @@ fn Walker.merge(
       }
     }
 
-    @numbering.origins[@term_in(slot)] = Origin { slot, line }
+    @merged[at] = @term_in(slot)
+    @origins[@merged[at]] = Origin { slot, line }
   }
 }
 

@@ -6,13 +6,17 @@ import ./ops
 import ./rows { Rows }
 import ./terms { TermId, Terms }
 
-data Edge { from: BlockId, is_taken: Bool }
+pub data Edge { from: BlockId, is_taken: Bool }
+
+pub data Branches {
+  edges: Rows<Edge>,          // into each block, in the tree's order. Those that close a loop are last
+  conditions: List<TermId?>,  // what each block's branch tests
+}
 
 pub type Routes {
   parents: List<BlockId>,
-  edges: Rows<Edge>,  // those into each block that don't close a loop, in the tree's order
+  branches: Branches,
   always: TermId,
-  conditions: List<TermId?>,       // what each block's branch tests
   gates: List<TermId>,             // when each block is reached from its nearest dominator
   known: List<(BlockId, TermId)>,  // a later block, and when this one is reached from its dominator
   chain: List<BlockId> = [],
@@ -22,31 +26,33 @@ pub fn Routes.new(graph: Graph, tree: Tree, edit table: Terms) -> Routes {
   var edges = List<(u32, Edge)>()
   for from in tree.order {
     block = graph.blocks[from]
-    block.each_edge((to, is_taken) => if to > from { edges.push((to, Edge { from, is_taken })) })
+    block.each_edge((to, is_taken) => edges.push((to, Edge { from, is_taken })))
   }
 
   count = graph.blocks.size
   always = table.constant(ops.bool(true))
   Routes {
     parents: tree.parents,
-    edges: rows.group(count, edges),
+    branches: Branches { edges: rows.group(count, edges), conditions: List.filled(count, none) },
     always,
-    conditions: List.filled(count, none),
     gates: List.filled(count, always),
     known: List.filled(count, (BlockId(0), always)),
   }
 }
 
 pub fn Routes.branch_on(edit self, block: BlockId, condition: TermId) {
-  @conditions[block] = condition
+  @branches.conditions[block] = condition
 }
+
+pub fn Routes.into_branches(take self) -> Branches { take @branches }
 
 // Has to be called for the blocks in the tree's order. Returns a list of the conditions under which
 // each of the block's edges is the way in.
 pub fn Routes.enter(edit self, block: BlockId, edit table: Terms) -> TermId {
   var listed = @always
-  for at in 0..@edges.of(block).size {
-    Edge { from, is_taken } = @edges.of(block)[at]
+  for at in 0..@branches.edges.of(block).size {
+    Edge { from, is_taken } = @branches.edges.of(block)[at]
+    if from > block { break }
     way = @way(from, is_taken, block, edit table)
     @gates[block] = if at == 0 { way } else { table.apply(:either, @gates[block], way) }
     listed = if at == 0 { way } else { table.pair(listed, way) }
@@ -64,7 +70,7 @@ pub fn Routes.way(
   edit table: Terms,
 ) -> TermId {
   reached = @reaching(from, to, edit table)
-  tested = @conditions[from] else return reached
+  tested = @branches.conditions[from] else return reached
   outcome = if is_taken { tested } else { table.apply(:invert, tested, tested) }
   @both(reached, outcome, edit table)
 }

@@ -41,6 +41,8 @@ pub type Terms {
 
 pub fn Terms.new() -> Terms { Terms {} }
 
+pub fn Terms.count(self) -> Size { @ids.size }
+
 pub fn Terms.at(self, id: TermId) -> Term { @ids.key_at(id) }
 
 pub fn Terms.add(edit self, term: Term) -> TermId { @ids.get_or_insert(term, TermId(@ids.size)) }

@@ -1,0 +1,269 @@
+// Gives a print to the work behind each of a version's values, and to the way to each block. Unlike
+// a term, a print leaves out the branches that make no difference, and the names of variables.
+//
+// What a loop hands from pass to pass, or reads, is an unknown with a definition. So prints have no
+// cycles, and two that are equal stand for one value so long as their unknowns' definitions agree.
+import ./flow { BlockId }
+import ./marks { Marks }
+import ./numbering { Arrival, Merged, Outline }
+import ./ops
+import ./prints { Print, Prints, mix, one, zero }
+import ./routes { Edge }
+import ./terms { TermId, Terms }
+
+// The definition matters only from `finished_at` on, which is the position after its loop.
+pub data Unknown { print: Print, definition: Print, finished_at: u32 }
+
+// What this version's loops, readings and earlier passes are called in the other one.
+pub data Aliases { loops: Map<BlockId, u32> = Map(), terms: Map<TermId, TermId> = Map() }
+
+type Tag =
+  | constant
+  | operation
+  | leaf
+  | list
+  | choice
+  | loop_work
+  | placing
+  | side_entry
+  | definition
+
+fn tag(kind: Tag, detail: u64 = 0) -> u64 { mix(u64(Int(kind)), detail) }
+
+// A way is 1 if a pass of the innermost loop goes there, and 0 if it doesn't.
+pub type Work {
+  outline: read Outline,
+  aliases: Aliases,
+  pub readonly unknowns: List<Unknown> = [],
+  values: Marks<Print> = marks.new(),      // by term
+  ways: List<Print>,                       // by block
+  ways_in: Map<BlockId, Print> = Map(),    // to each loop, in a pass of the one around it
+  side_entries: Map<BlockId, List<Edge>>,  // the edges into each loop that miss its head
+  entered: Map<Edge, Print> = Map(),       // whether a pass began by one of those
+  // For each loop that has been traced, an outer one, and what turns a way out into a way in that.
+  scales: Map<BlockId, (BlockId?, Print)> = Map(),
+  waiting: List<TermId> = [],
+}
+
+// Traces the blocks before the position `end`.
+pub fn trace(
+  outline: Outline,
+  take aliases: Aliases,
+  end: u32,
+  table: Terms,
+  edit made: Prints,
+) -> Work {
+  nest = outline.nest
+  ways = List.filled(nest.spans.size, one)
+  var work = Work { outline, aliases, ways, side_entries: find_side_entries(outline) }
+  var open = List<BlockId>()
+  for id in nest.blocks()[..end] {
+    if id > 0 { work.enter(id, table, edit made) }
+    if nest.is_head(id) { open.push(id) }
+    while open.last() is some(head) and nest.spans[head].end == nest.position(id) + 1 {
+      work.finish(head, table, edit made)
+      open.truncate(open.size - 1)
+    }
+  }
+
+  for term, block in outline.readings {
+    head = nest.innermost[block] else continue
+    if nest.position(block) >= end { continue }
+    reading = work.of(term, table, edit made)
+    work.define(reading, work.of_loop(head, edit made), head)
+  }
+
+  work
+}
+
+fn find_side_entries(outline: Outline) -> Map<BlockId, List<Edge>> {
+  var found = Map<BlockId, List<Edge>>()
+  for to, parent in outline.nest.parents {
+    for edge in outline.branches.edges.of(to) {
+      var around = parent
+      while around is some(head) and not outline.nest.has(head, edge.from) {
+        found.get_or_insert(head, []).push(edge)
+        around = outline.nest.parents[head]
+      }
+    }
+  }
+
+  found
+}
+
+// Returns the way from the routine's start to a block, or to the outermost loop that it's in.
+pub fn Work.way_to(self, block: BlockId) -> Print {
+  if @outline.nest.outermost[block] is some(head) { @ways_in[head] } else { @ways[block] }
+}
+
+// Returns a value's print if it has been asked for, or is a choice that has been traced.
+pub fn Work.known(self, term: TermId) -> Print? { @values.get(term) }
+
+// A formula can be as deep as the routine is long, so this keeps its own stack.
+pub fn Work.of(edit self, root: TermId, table: Terms, edit made: Prints) -> Print {
+  @waiting.push(root)
+  while @waiting.last() is some(id) {
+    if @known(id) is not none {
+      @waiting.truncate(@waiting.size - 1)
+    } else if @decide(id, table, edit made) is some(print) {
+      @values.put(id, print)
+    }
+  }
+
+  @known(root) else panic("the stack is empty")
+}
+
+// Returns none if a part has to be printed first, and has been put on the stack.
+fn Work.decide(edit self, id: TermId, table: Terms, edit made: Prints) -> Print? {
+  match table.at(id).form {
+    :constant(value) if value == ops.bool(false) =>
+      made.difference(one, made.unknown(constant_tag(ops.bool(true))))
+    :constant(value) => made.unknown(constant_tag(value))
+    :apply(:invert, a, _) => made.difference(one, try @known_or_wait(a))
+    :apply(op, a, b) =>
+      made.unknown(tag(:operation, u64(Int(op))), try @known_or_wait(a), try @known_or_wait(b))
+    :reading(_, _) | :earlier_pass(_, _) => made.unknown(tag(:leaf, @aliases.terms.get(id) else id))
+
+    // One that's chosen by the way into a loop goes by its term's own list of paths.
+    :choice(paths, nth) => made.unknown(tag(:choice, nth), try @known_or_wait(paths))
+    :pair(a, b) => made.unknown(tag(:list), try @known_or_wait(a), try @known_or_wait(b))
+  }
+}
+
+fn constant_tag(value: ops.Value) -> u64 { tag(:constant, mix(u64(Int(value.of)), value.bits)) }
+
+fn Work.known_or_wait(edit self, id: TermId) -> Print? {
+  print = @known(id)
+  if print is none { @waiting.push(id) }
+  print
+}
+
+fn Work.number_of(self, head: BlockId) -> u32 { @aliases.loops.get(head) else head }
+
+// An unknown that stands for which of a loop's passes was its last.
+fn Work.of_loop(self, head: BlockId, edit made: Prints) -> Print {
+  made.unknown(tag(:loop_work, @number_of(head)))
+}
+
+fn Work.define(edit self, print: Print, definition: Print, head: BlockId) {
+  @unknowns.push(Unknown { print, definition, finished_at: @outline.nest.spans[head].end })
+}
+
+// How many of the edges into a block don't close a loop.
+fn Work.forward_edges(self, block: BlockId) -> Size {
+  @outline.branches.edges.of(block).partition_point(edge => edge.from < block)
+}
+
+fn Work.enter(edit self, block: BlockId, table: Terms, edit made: Prints) {
+  outline = @outline
+  rests = @rests(outline.branches.edges.of(block)[..@forward_edges(block)], table, edit made)
+  @ways[block] = rests[0]
+  for at in outline.merged_at.of(block) {
+    Merged { merge, term, arrivals } = outline.merged[at]
+    if merge.kind is :chosen {
+      @values.put(term, @blend(arrivals, 0, rests, table, edit made))
+    }
+  }
+
+  if not outline.nest.is_head(block) { return }
+  var way_in = rests[0]
+  @ways[block] = one
+  for edge in @side_entries.swap_remove(block) else [] {
+    way = @way_along(edge, table, edit made)
+    began_there = made.unknown(tag(:side_entry), way, @of_loop(block, edit made))
+    way_in = made.sum(way_in, way)
+    @ways[block] = made.difference(@ways[block], began_there)
+    @entered[edge] = began_there
+  }
+
+  @ways_in[block] = way_in
+}
+
+// A loop's work is when it goes round again, and what each of its variables starts from and goes on
+// with.
+fn Work.finish(edit self, head: BlockId, table: Terms, edit made: Prints) {
+  outline = @outline
+  (edges, forward) = (outline.branches.edges.of(head), @forward_edges(head))
+  entries = @rests(edges[..forward], table, edit made)
+  returns = @rests(edges[forward..], table, edit made)
+  own = @of_loop(head, edit made)
+  for at in outline.merged_at.of(head) {
+    Merged { merge, term, arrivals } = outline.merged[at]
+    if merge.kind is not :running { continue }
+    start = @blend(arrivals, 0, entries, table, edit made)
+    step = @blend(arrivals, forward, returns, table, edit made)
+    values = made.unknown(tag(:definition), start, step)
+    @define(@of(term, table, edit made), made.unknown(tag(:definition), values, own), head)
+  }
+
+  // Once the loop around it has finished too, that one decides which run of this was the last.
+  parent = outline.nest.parents[head]
+  placing = made.unknown(tag(:placing, @number_of(head)))
+  around = if parent is some(outer) { @of_loop(outer, edit made) } else { zero }
+  @define(placing, around, parent else head)
+  @define(own, made.unknown(tag(:definition), returns[0], placing), head)
+
+  // Whatever goes into a loop comes out, so its ways out are scaled to add up to its way in.
+  leaving = made.difference(one, returns[0])
+  @scales[head] = (parent, made.quotient(@ways_in[head], leaving))
+}
+
+// Returns, for each edge, the way along it or any of those after it.
+fn Work.rests(edit self, edges: [Edge], table: Terms, edit made: Prints) -> List<Print> {
+  var found = edges.map(edge => @way_along(edge, table, edit made))
+  for at in reverse 1..found.size { found[at - 1] = made.sum(found[at - 1], found[at]) }
+  found
+}
+
+// Returns the value that comes to a merge by the edges from `first` on, which have these `rests`.
+fn Work.blend(
+  edit self,
+  arrivals: [Arrival],
+  first: Size,
+  rests: [Print],
+  table: Terms,
+  edit made: Prints,
+) -> Print {
+  var blended = zero, last = zero
+  for Arrival { edge, term } in arrivals {
+    if edge >= first + rests.size { break }
+    value = @of(term, table, edit made)
+    blended = if edge <= first {
+      value
+    } else {
+      share = made.quotient(rests[edge - first], rests[0])
+      made.sum(blended, made.product(share, made.difference(value, last)))
+    }
+
+    last = value
+  }
+
+  blended
+}
+
+fn Work.way_along(edit self, edge: Edge, table: Terms, edit made: Prints) -> Print {
+  if @entered.get(edge) is some(began_there) { return began_there }
+  var way = @ways[edge.from]
+  if @outline.branches.conditions[edge.from] is some(condition) {
+    tested = @of(condition, table, edit made)
+    way = made.product(way, if edge.is_taken { tested } else { made.difference(one, tested) })
+  }
+
+  made.product(way, @scale(edge.from, edit made))
+}
+
+// Multiplies the scales of the loops that have finished around a block, and shortens their chain.
+fn Work.scale(edit self, block: BlockId, edit made: Prints) -> Print {
+  var chain = List<BlockId>(), around = @outline.nest.innermost[block], total = one
+  while around is some(head) and @scales.get(head) is some((outer, _)) {
+    chain.push(head)
+    around = outer
+  }
+
+  for head in reverse chain {
+    total = made.product(total, @scales[head].1)
+    @scales[head] = (around, total)
+  }
+
+  total
+}
