@@ -13,11 +13,14 @@ pub type History {
   updated_in: BlockId? = none,   // the outermost loop that has last updated it since
   updates: u32 = 0,              // how often loops have set it, by the path with the most
   replaced_in: BlockId? = none,  // the last such loop that made no use of what it held before
-  // It came from an earlier pass of a loop, and loops have since updated it only in place.
-  pub readonly is_running: Bool = false,
+  // If it came from an earlier pass of some loops, and loops have since updated it only in place,
+  // this is the position where the last of the former ends. Otherwise it's 0.
+  pub readonly runs_until: u32 = 0,
 }
 
 pub fn History.new() -> History { History {} }
+
+pub fn History.is_running(self) -> Bool { @runs_until > 0 }
 
 fn History.is_updated(self) -> Bool { @updated_in is not none }
 
@@ -36,7 +39,7 @@ pub fn History.after(
       updates: @updates + 1,
       // A loop that uses the variable's value has a merge for it, which comes before any update.
       replaced_in: if @updated_in == in_loop { @replaced_in } else { in_loop },
-      is_running: is_in_place,
+      runs_until: if is_in_place { @runs_until } else { 0 },
     }
   }
 
@@ -52,7 +55,7 @@ pub type Confluence {
   updates: u32 = 0,
   do_starts_differ: Bool = false,
   is_any_not_updated: Bool = false,
-  is_any_running: Bool = false,
+  runs_until: u32 = 0,
   updated_in: BlockId? = none,
   replaced_in: BlockId? = none,
 }
@@ -67,7 +70,7 @@ pub fn Confluence.add(edit self, history: History) {
   @nth = max(@nth, history.nth())
   @updates = max(@updates, history.updates)
   if history.start != @start { @do_starts_differ = true }
-  if history.is_running { @is_any_running = true }
+  @runs_until = max(@runs_until, history.runs_until)
   if history.replaced_in is some(head) { @replaced_in = max(head, @replaced_in else head) }
   match history.updated_in {
     none => @is_any_not_updated = true
@@ -85,7 +88,7 @@ fn Confluence.updater(self, in_loop: BlockId?) -> BlockId? {
 pub fn Confluence.times_set(self) -> u32 { @nth + @updates }
 
 pub fn Confluence.is_running(self, in_loop: BlockId?) -> Bool {
-  @is_any_running and @updater(in_loop) is not none
+  @runs_until > 0 and @updater(in_loop) is not none
 }
 
 // Returns the history of `term`, the value that the paths to the label choose.
@@ -95,13 +98,13 @@ pub fn Confluence.chosen(self, term: TermId, line: u32, in_loop: BlockId?) -> Hi
     updated_in: @updater(in_loop),
     updates: @updates,
     replaced_in: @replaced_in,
-    is_running: @is_running(in_loop),
+    runs_until: if @is_running(in_loop) { @runs_until } else { 0 },
   }
 }
 
-// The same, where the label begins a loop that changes the variable.
-pub fn Confluence.running(self, term: TermId, line: u32, in_loop: BlockId?) -> History {
-  History { ..@chosen(term, line, in_loop), updated_in: in_loop, is_running: true }
+// The same, where the label begins a loop that changes the variable, which runs at least to `end`.
+pub fn Confluence.running(self, term: TermId, line: u32, in_loop: BlockId?, end: u32) -> History {
+  History { ..@chosen(term, line, in_loop), updated_in: in_loop, runs_until: max(@runs_until, end) }
 }
 
 // A variable at one version's checkpoint, with the outermost loop that the checkpoint is in.

@@ -16,7 +16,7 @@ import ./tallies { Tally }
 import ./terms { Name, Term, TermId, Terms }
 import ./version { Version }
 
-pub data Held { slot: Slot, term: TermId, standing: Standing }
+pub data Held { slot: Slot, term: TermId, set_in: BlockId, standing: Standing }
 
 // Where a value that has no formula comes into being.
 pub data Origin { slot: Slot, line: u32 }
@@ -52,7 +52,10 @@ data Arrivals { changes: List<Arrival>, listed: TermId, histories: Confluence }
 // The ways into a loop that have been passed so far, listed with the values that they bring.
 data Entries { listed: TermId, histories: Confluence }
 
-data Content { term: TermId, history: History, set_in: BlockId }
+// The latest running value that a variable has had.
+data Run { term: TermId, until: u32 }
+
+data Content { term: TermId, history: History, set_in: BlockId, last_run: Run? }
 
 type Walker {
   names: List<Name>,
@@ -219,8 +222,16 @@ fn Walker.content(self, slot: Slot) -> Content {
 
 fn Walker.term_in(self, slot: Slot) -> TermId { @content(slot).term }
 
+fn Walker.last_run(self, slot: Slot) -> Run? { (try @current[slot]).last_run }
+
 fn Walker.set(edit self, slot: Slot, term: TermId, history: History) {
-  content = Content { term, history, set_in: @block }
+  last_run: Run? = if history.is_running() {
+    Run { term, until: history.runs_until }
+  } else {
+    @last_run(slot)
+  }
+
+  content = Content { term, history, set_in: @block, last_run }
   @undo.push((slot, replace(edit @current[slot], content)))
 }
 
@@ -237,8 +248,8 @@ fn Walker.undo_to(edit self, size: Size) {
 fn Walker.snapshot(edit self, checkpoint: u32, live: [(Slot, Tally)]) {
   @blocks[checkpoint] = @block
   @snapshots[checkpoint] = live.map(((slot, tally)) => {
-    Content { term, history, .. } = @content(slot)
-    Held { slot, term, standing: Standing { history, in_loop: @in_loop(), tally } }
+    Content { term, history, set_in, .. } = @content(slot)
+    Held { slot, term, set_in, standing: Standing { history, in_loop: @in_loop(), tally } }
   })
 }
 
@@ -278,8 +289,8 @@ fn Walker.term_of(self, operand: Operand, edit table: Terms) -> TermId {
 // count: a loop that handed it from pass to pass would have a merge for it.
 fn Walker.is_in_place(self, slot: Slot, operand: TermId) -> Bool {
   head = @nest.innermost[@block] else return false
-  Content { term, history, set_in } = @current[slot] else return false
-  term == operand and history.is_running and @nest.has(head, set_in)
+  Content { term, history, set_in, .. } = @current[slot] else return false
+  term == operand and history.is_running() and @nest.has(head, set_in)
 }
 
 fn Walker.owner_if(self, is_running: Bool, slot: Slot) -> Name? {
@@ -344,7 +355,8 @@ fn Walker.merge(
         entry = terms.Entry { values: arrivals.listed, times_set: arrivals.histories.times_set() }
         timing = @passes.timing(@nest, join, slot)
         term = table.earlier_pass(@names[slot], of, @loop_numbers[at], entry, timing)
-        @set(slot, term, arrivals.histories.running(term, line, @in_loop()))
+        end = @end_of_run(slot, join, arrivals.listed, table)
+        @set(slot, term, arrivals.histories.running(term, line, @in_loop(), end))
       }
       :chosen => {
         paths = table.pair(ways_in, arrivals.listed)
@@ -359,6 +371,14 @@ fn Walker.merge(
     @merged[at] = @term_in(slot)
     @origins[@merged[at]] = Origin { slot, line }
   }
+}
+
+// A loop that starts a variable from what it held in a larger loop carries on that one's run, even
+// if the value has come by way of another variable.
+fn Walker.end_of_run(self, slot: Slot, head: BlockId, starts: TermId, table: Terms) -> u32 {
+  end = @nest.spans[head].end
+  Run { term, until } = @last_run(slot) else return end
+  if until > end and table.is_made_from(starts, term) { until } else { end }
 }
 
 fn Walker.choose(

@@ -1,11 +1,15 @@
 // Decides, for each checkpoint, whether a routine can switch versions there, and how.
 import ./bytecode { Routine, Slot }
+import ./changes { Changes }
 import ./conversion { Conversion }
+import ./counterparts { Counterparts }
+import ./flow { BlockId }
 import ./history
 import ./liveness { is_live }
 import ./marks { Marks }
 import ./numbering { Held, Numbering, Origin }
 import ./ops { Type }
+import ./prints { Print }
 import ./recipe { Layout, Recipe, Source }
 import ./schedule
 import ./sources { Finder, Need }
@@ -33,12 +37,21 @@ pub data Gap { slot: Slot, obstacle: Obstacle, lost: Lost, origin: Origin }
 pub type Obstacle = no_namesake | other_type(Type) | not_live | differs
 pub type Lost = reading | earlier_pass | choice
 
+// Where a checkpoint is in the new version. `cut_short` is the outermost loop that holds it in the
+// old version, and has finished in the new.
+data Point { position: u32, cut_short: BlockId? }
+
+// The work behind each old variable at a checkpoint, and a variable for each.
+data Results { works: Map<Slot, Print> = Map(), holders: Map<Print, Slot> = Map() }
+
 type Planner {
   outgoing: read Routine,
   incoming: read Routine,
   table: Terms,
-  old_values: Numbering,
-  new_values: Numbering,
+  old_values: read Numbering,
+  new_values: read Numbering,
+  loops: read Counterparts,
+  changes: Changes,
   namesakes: List<Slot?>,               // the old slot with the name of each new one
   old_held: Marks<Held> = marks.new(),  // by old slot, at the checkpoint in hand
   finder: Finder = Finder(),
@@ -75,12 +88,15 @@ pub fn plan(outgoing: Version, incoming: Version) -> List<Verdict> {
   var table = Terms()
   old_values = numbering.number(outgoing, edit table)
   new_values = numbering.number(incoming, edit table)
+  loops = counterparts.find(outgoing, old_values.outline.nest, incoming, new_values.outline.nest)
   var planner = Planner {
     outgoing: outgoing.routine,
     incoming: incoming.routine,
+    changes: changes.find(old_values, new_values, loops, table),
     table,
     old_values,
     new_values,
+    loops,
     namesakes: incoming.routine.variables.map(name => outgoing.routine.slot(name)),
   }
 
@@ -101,15 +117,17 @@ fn Planner.judge(edit self, checkpoint: Str) -> Outcome {
 
   old_at = @outgoing.checkpoints.position(checkpoint) else return :absent_from(:outgoing)
   new_at = @incoming.checkpoints.position(checkpoint) else return :absent_from(:incoming)
-  available = @old_values.snapshots[old_at].take() else return :unreachable_in(:outgoing)
-  needed = @new_values.snapshots[new_at].take() else return :unreachable_in(:incoming)
+  kept = @old_values.snapshots[old_at] else return :unreachable_in(:outgoing)
+  needed = @new_values.snapshots[new_at] else return :unreachable_in(:incoming)
+  point = @point(@old_values.blocks[u32(old_at)], @new_values.blocks[u32(new_at)])
 
+  available = kept.map(held => Held { ..held, term: @term_at(point, held) })
   @old_held.clear()
   for held in available { @old_held.put(held.slot, held) }
-  needs = needed.map(held => @need(held))
   moved = needed.filter_map(held => if @is_out_of_step(held) { held.slot } else { none })
   if not moved.is_empty() { return :out_of_step(moved) }
 
+  needs = @needs(point, needed, kept)
   var wanted = List<Held>(), gaps = List<Gap>()
   for at, finding in @finder.find(needs, available, edit @table) {
     wanted.push(Held { ..needed[at], term: finding.term })
@@ -159,15 +177,79 @@ fn layout(live_slots: [List<Slot>?], routine: Routine, checkpoint: Str) -> Layou
 
 fn Planner.namesake(self, held: Held) -> Held? { @old_held.get(try @namesakes[held.slot]) }
 
-fn Planner.need(self, held: Held) -> Need {
-  namesake = @namesake(held)
-  is_carried = namesake is some(old_held) and @is_carried(old_held, held)
-  Need { slot: held.slot, term: held.term, is_carried, namesake }
+fn Planner.point(self, old_block: BlockId, new_block: BlockId) -> Point {
+  nest = @new_values.outline.nest
+  position = nest.position(new_block)
+  left = @loops.left(old_block, new_block)
+  Point { position, cut_short: left.last_where(((_, now)) => nest.position(now) < position)?.0 }
 }
 
-// A running value can't be worked out again, so it goes by its name and type.
-fn Planner.is_carried(self, namesake: Held, held: Held) -> Bool {
-  held.standing.history.is_running
+fn Planner.is_unfinished(self, point: Point, old_held: Held) -> Bool {
+  point.cut_short is some(head) and @old_values.outline.nest.has(head, old_held.set_in)
+}
+
+// Keeps an old value from being taken for a new one with the same term, unless they share their
+// work.
+fn Planner.term_at(edit self, point: Point, old_held: Held) -> TermId {
+  term = old_held.term
+  if @table.at(term).form is :constant(_) { return term }
+  is_outdated = @is_unfinished(point, old_held) or @changes.is_outdated(term, point.position)
+  if is_outdated { @table.outdated(term) } else { term }
+}
+
+fn Planner.needs(edit self, point: Point, needed: [Held], kept: [Held]) -> List<Need> {
+  has_results = needed.any(held => is_result(point, held))
+  results = if has_results { @results(point, kept) } else { Results {} }
+  needed.map(held => @need(point, held, results))
+}
+
+// A running value goes by its name if a loop around the checkpoint hands it from pass to pass. One
+// that a finished loop has left goes by its work.
+fn Planner.need(edit self, point: Point, held: Held, results: Results) -> Need {
+  namesake = @namesake(held)
+  by_name: Slot? = if @may_carry(held) { namesake?.slot } else { none }
+  source: Slot? = if not is_result(point, held) {
+    by_name
+  } else if @changes.new_work(held.term, point.position, @table) is some(work) {
+    results.holder(work, preferred: namesake?.slot)
+  } else {
+    none
+  }
+
+  Need {
+    slot: held.slot,
+    term: held.term,
+    stand_in: if source is some(slot) { @old_held.get(slot)?.term } else { none },
+    is_carried: source is not none and source == by_name,
+    namesake,
+  }
+}
+
+fn is_result(point: Point, held: Held) -> Bool {
+  0 < held.standing.history.runs_until <= point.position
+}
+
+fn Planner.results(edit self, point: Point, kept: [Held]) -> Results {
+  var found = Results {}
+  for held in kept {
+    if @is_unfinished(point, held) { continue }
+    work = @changes.old_work(held.term, @table)
+    found.works[held.slot] = work
+    found.holders[work] = held.slot
+  }
+
+  found
+}
+
+// Returns an old variable that has come from this work, and the preferred one if that has.
+fn Results.holder(self, work: Print, preferred: Slot?) -> Slot? {
+  if preferred is some(slot) and @works.get(slot) == work { slot } else { @holders.get(work) }
+}
+
+// Returns true for a running value whose namesake has its type, and is as far along.
+fn Planner.may_carry(self, held: Held) -> Bool {
+  namesake = @namesake(held) else return false
+  held.standing.history.is_running()
     and @table.at(held.term).of == @table.at(namesake.term).of
     and history.may_carry(namesake.standing, held.standing)
 }
@@ -177,7 +259,7 @@ fn Planner.is_carried(self, namesake: Held, held: Held) -> Bool {
 fn Planner.is_out_of_step(self, held: Held) -> Bool {
   namesake = @namesake(held) else return false
   (was, now) = (namesake.standing, held.standing)
-  @is_carried(namesake, held) and (history.is_ahead(was, now) or history.is_ahead(now, was))
+  @may_carry(held) and (history.is_ahead(was, now) or history.is_ahead(now, was))
 }
 
 fn Planner.supply(self, need: Need, found: TermId, source: Source) -> Supply {
@@ -213,7 +295,7 @@ fn kind_of(form: Form) -> Lost {
     :reading(_, _) => :reading
     :earlier_pass(_, _) => :earlier_pass
     :choice(_, _) => :choice
-    :constant(_) | :apply(_, _, _) | :pair(_, _) =>
+    :constant(_) | :apply(_, _, _) | :pair(_, _) | :outdated(_) =>
       panic("only a value with no formula can be lost")
   }
 }

@@ -128,9 +128,12 @@ test "nor is one that an earlier loop took passed off as one that the loop in ha
   expect outcome(early, late) == "wind differs, lost reading wind"
   expect outcome(late, late.replace("top", "track")) == "wind copied in 0"
 
-  // A loop that only takes the reading again may be added or dropped.
+  // A loop that takes the reading again may be dropped, but the old one may not pass a new test.
   retrying = late.replace("wind = read a", "again:; wind = read a; c = lt wind, 0; branch c, again")
-  expect outcome(late, retrying) == "wind copied in 0"
+  expect outcome(late, retrying) == "wind differs, lost reading wind"
+  expect outcome(retrying, retrying) == "wind copied in 0"
+  expect outcome(retrying, retrying.replace("wind, 0", "wind, 5"))
+    == "wind differs, lost reading wind"
   expect outcome(retrying, late) == "wind copied in 0"
 }
 
@@ -276,7 +279,7 @@ const started = "int z, e, saved; bool c; e = read a; c = lt e, 0; z = 0"
 const summed = "sum:; e = read a; z = add z, e; c = read more; branch c, sum"
 const used = "top:; checkpoint p; write out, z; jump top"
 
-test "what a finished loop left is carried on, though its work or its starting value is fixed" {
+test "what a finished loop left is carried on only if its start, steps and tests are the same" {
   for code in [
     "{started}; {summed}; {used}",
     "{started}; {summed}; checkpoint p; write out, z",
@@ -284,9 +287,19 @@ test "what a finished loop left is carried on, though its work or its starting v
     "{started}; branch c, on; z = 1; on:; {summed}; {used}",
   ] {
     expect outcome(code, code) == "z carried in 0"
-    expect outcome(code, code.replace("add z", "sub z")) == "z carried in 0"
-    expect outcome(code, code.replace("z = 0", "z = 5")) == "z carried in 0"
-    expect outcome(code.replace("z = add z, e", ""), code) == "z carried in 0"
+    lost = if code.contains("skip") {
+      "z differs, lost choice z"
+    } else {
+      "z differs, lost earlier_pass z"
+    }
+
+    expect outcome(code, code.replace("add z", "sub z")) == lost
+    expect outcome(code, code.replace("z = 0", "z = 5")) == lost
+    expect outcome(code, code.replace("read more", "read other")) == lost
+    expect outcome(code.replace("z = add z, e", ""), code) == lost
+    is_tested = code.contains("skip") or code.contains("on:")
+    expect outcome(code, code.replace("lt e, 0", "lt e, 1"))
+      == if is_tested { lost } else { "z carried in 0" }
     expect outcome(code.replace("z = add z, e", "saved = add z, e; z = saved"), code)
       == "z carried in 0"
   }
@@ -339,8 +352,8 @@ test "a loop's result is still copied if its label is renamed, or a later loop i
   drifting = code.replace("jump", "z = add z, 1; jump")
   expect outcome(code, drifting) == "z carried, saved copied in 0"
 
-  // The new code never lets the two differ, so `saved` follows the value that's carried on.
-  expect outcome(drifting, code) == "z carried, saved copied in 1"
+  // The old `z` has drifted, but `saved` still holds the loop's result.
+  expect outcome(drifting, code) == "z copied, saved copied in 1"
 }
 
 test "a value that a loop never sets isn't running, though the loop has two ways in" {
@@ -520,14 +533,12 @@ test "what a finished loop left isn't taken from a variable that the old pass on
     == "z differs, lost earlier_pass z"
 }
 
-test "a reading that each pass took may start running, or be taken again until it's good" {
+test "a reading that each pass took may start running, but isn't a new loop's result" {
   old_code = pass_of("n = read b; checkpoint p")
-  for taking in [
-    "branch c, on; n = read b; on:",
-    "n = read b; again:; c = lt 0, n; branch c, on; n = read b; jump again; on:",
-  ] {
-    expect outcome(old_code, pass_of("{taking}; checkpoint p")) == "n carried in 0"
-  }
+  expect outcome(old_code, pass_of("branch c, on; n = read b; on:; checkpoint p"))
+    == "n carried in 0"
+  retrying = "n = read b; again:; c = lt 0, n; branch c, on; n = read b; jump again; on:"
+  expect outcome(old_code, pass_of("{retrying}; checkpoint p")) == "n differs, lost earlier_pass n"
 }
 
 test "a finished loop's last step isn't taken again when its test moves to the end" {
@@ -539,11 +550,11 @@ test "a finished loop's last step isn't taken again when its test moves to the e
   expect outcome(tests_first, tests_last) == refusal
   expect outcome(tests_last.replace("jump top", "keep last; jump top"), tests_first) == refusal
 
-  // The running value itself goes by its name.
+  // Nor is the running value itself handed on, since its loop has another test.
   expect outcome(
     tests_first.replace("out, count", "out, i"),
     tests_last.replace("out, count", "out, i"),
-  ) == "i carried in 0"
+  ) == "i differs, lost earlier_pass i"
 }
 
 test "a step isn't taken again when the old version took the first one before its loop" {

@@ -9,7 +9,7 @@ import ./terms { TermId, Terms }
 pub data Edge { from: BlockId, is_taken: Bool }
 
 pub data Branches {
-  edges: Rows<Edge>,          // into each block, in the tree's order. Those that close a loop are last
+  edges: Rows<Edge>,  // into each block, in the tree's order. Those that close a loop are last
   conditions: List<TermId?>,  // what each block's branch tests
 }
 

@@ -9,9 +9,10 @@ import ./numbering { Held }
 import ./recipe { Formula, Goal, Recipe, Source }
 import ./terms { TermId, Terms }
 
-// A variable of the new version. `namesake` is the old variable with its name, if that's live, and
-// `is_carried` says that it takes the place of this variable's running value.
-pub data Need { slot: Slot, term: TermId, is_carried: Bool, namesake: Held? }
+// A variable of the new version. `namesake` is the old variable with its name, if that's live.
+// `stand_in` is the old value that takes the place of its running value, and `is_carried` says that
+// this is the namesake's.
+pub data Need { slot: Slot, term: TermId, stand_in: TermId?, is_carried: Bool, namesake: Held? }
 
 // `term` is the value in the old version's terms, where each running value is the one carried on.
 // If the value has no source, `lost` is a reading, a choice or an earlier pass that it depends on,
@@ -39,9 +40,7 @@ pub type Finder {
 
 pub fn Finder.new() -> Finder { Finder {} }
 
-fn Need.carry(self) -> Carry? {
-  if @is_carried { Carry { new_term: @term, old_term: (try @namesake).term } } else { none }
-}
+fn Need.carry(self) -> Carry? { Carry { new_term: @term, old_term: try @stand_in } }
 
 // Returns each need's value as a term over what the old frame holds.
 pub fn Finder.find(

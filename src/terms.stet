@@ -23,6 +23,8 @@ pub type Form =
   | choice(paths: TermId, nth: u32)
   // A part of such a list.
   | pair(TermId, TermId)
+  // An old value that came from other work than the new one with its term.
+  | outdated(TermId)
 
 // A term with an owner began as that variable's running value: what it brought from an earlier pass
 // of a loop, or a loop's update of it in place. So carrying one on replaces no other value.
@@ -94,4 +96,24 @@ pub fn Terms.apply(edit self, op: Op, a: TermId, b: TermId, owner: Name? = none)
 
 pub fn Terms.pair(edit self, a: TermId, b: TermId) -> TermId {
   @add(Term { form: :pair(a, b), of: :bool })
+}
+
+pub fn Terms.outdated(edit self, id: TermId) -> TermId {
+  @add(Term { form: :outdated(id), of: @at(id).of })
+}
+
+pub fn Terms.is_made_from(self, whole: TermId, part: TermId) -> Bool {
+  var seen = Set<TermId>(), waiting: List<TermId> = [whole]
+  while waiting.pop() is some(id) {
+    if id == part { return true }
+    if id < part or seen.has(id) { continue }
+    seen.add(id)
+    match @at(id).form {
+      :apply(_, a, b) | :pair(a, b) => waiting.extend([a, b])
+      :choice(inner, _) | :outdated(inner) => waiting.push(inner)
+      :constant(_) | :reading(_, _) | :earlier_pass(_, _) => {}
+    }
+  }
+
+  false
 }

@@ -127,6 +127,7 @@ fn Work.decide(edit self, id: TermId, table: Terms, edit made: Prints) -> Print?
     // One that's chosen by the way into a loop goes by its term's own list of paths.
     :choice(paths, nth) => made.unknown(tag(:choice, nth), try @known_or_wait(paths))
     :pair(a, b) => made.unknown(tag(:list), try @known_or_wait(a), try @known_or_wait(b))
+    :outdated(_) => panic("no version has such a value")
   }
 }
 
