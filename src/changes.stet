@@ -4,8 +4,8 @@
 // So each value is given the position in the new version from which the old one won't do for it.
 import ./counterparts { Counterparts }
 import ./flow { BlockId }
-import ./numbering { Numbering, Outline }
-import ./ops { Type }
+import ./numbering { Merged, Numbering, Outline }
+import ./ops { Op, Type }
 import ./pairing { Pairing }
 import ./prints { Print, Prints }
 import ./rows
@@ -77,6 +77,10 @@ fn find_aliases(was: Numbering, now: Numbering, loops: Counterparts, table: Term
     old_leaves.map(leaf => (leaf.place, leaf.variable)),
     new_leaves.map(leaf => (leaf.place, leaf.variable)),
   )
+  paired.pair_by(
+    old_leaves.map(leaf => (leaf.place, leaf.count)),
+    new_leaves.map(leaf => (leaf.place, leaf.count)),
+  )
   paired.pair_by(old_leaves.map(leaf => leaf.place), new_leaves.map(leaf => leaf.place))
   for at, leaf in new_leaves {
     partner = old_leaves[paired.of_new[at] else continue].term
@@ -89,7 +93,16 @@ fn find_aliases(was: Numbering, now: Numbering, loops: Counterparts, table: Term
 // A reading is the nth of its channel's, and one of so many that its loop takes.
 data Turn { channel: Name, nth: Int, in_loop: Int }
 data Place { of: Type, loop_number: u32?, turn: Turn? }
-data Leaf { term: TermId, variable: Name, place: Place }
+data Leaf { term: TermId, variable: Name, place: Place, count: Count? = none }
+
+// How a counter starts, and what each pass does to it.
+data Count { start: TermId, op: Op, step: TermId }
+
+fn as_count(merged: Merged, table: Terms) -> Count? {
+  [first, second] = merged.arrivals else return none
+  :apply(op, own, step) = table.at(second.term).form else return none
+  if own == merged.term { Count { start: first.term, op, step } } else { none }
+}
 
 fn leaves(numbering: Numbering, table: Terms, number_of: fn(BlockId) -> u32) -> List<Leaf> {
   Outline { nest, merged, merged_at, readings, .. } = numbering.outline
@@ -100,7 +113,12 @@ fn leaves(numbering: Numbering, table: Terms, number_of: fn(BlockId) -> u32) -> 
       if term.form is not :earlier_pass(_, _) { continue }
       place = Place { of: term.of, loop_number: number_of(head), turn: none }
       variable = numbering.names[merged[at].merge.slot]
-      found.push(Leaf { term: merged[at].term, variable, place })
+      found.push(Leaf {
+        term: merged[at].term,
+        variable,
+        place,
+        count: as_count(merged[at], table),
+      })
     }
   }
 

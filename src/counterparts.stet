@@ -16,11 +16,16 @@ data Described {
   heads: Set<BlockId>,
   labels: List<Text>,
   operations: List<u64>,        // a digest of those in no inner loop, without their operands
+  channels: List<List<Text>>,   // those that it reads, in no inner loop
   checkpoints: Map<Text, u32>,  // the innermost loop of each that's in one
 }
 
-// A loop goes by its label. One that's been renamed goes by its operations, or else by a checkpoint
-// that it holds, or else by its order.
+fn Described.bodies(self) -> List<(u64, List<Text>)> {
+  List.filled_by(@heads.size, at => (@operations[at], @channels[at]))
+}
+
+// A loop goes by its label. One that's been renamed goes by its operations and readings, or else by
+// a checkpoint that it holds, its readings alone or its order.
 pub fn find(
   outgoing: Version,
   old_nest: Loops,
@@ -30,11 +35,12 @@ pub fn find(
   (was, now) = (describe(outgoing, old_nest), describe(incoming, new_nest))
   var paired = Pairing(was.heads.size, now.heads.size)
   paired.pair_by(was.labels, now.labels)
-  paired.pair_by(was.operations, now.operations)
+  paired.pair_by(was.bodies(), now.bodies())
   for name, old_loop in was.checkpoints {
     if now.checkpoints.get(name) is some(new_loop) { paired.pair(old_loop, new_loop) }
   }
 
+  paired.pair_by(was.channels, now.channels)
   paired.pair_by(List.filled(was.heads.size, 0), List.filled(now.heads.size, 0))
 
   var found = Counterparts { old_nest, new_nest, of_old: Map(), of_new: Map() }
@@ -49,7 +55,14 @@ pub fn find(
 
 fn describe(version: Version, nest: Loops) -> Described {
   Version { routine, graph, .. } = version
-  var found = Described { heads: Set(), labels: [], operations: [], checkpoints: Map() }
+  var found = Described {
+    heads: Set(),
+    labels: [],
+    operations: [],
+    channels: [],
+    checkpoints: Map(),
+  }
+
   for id in nest.blocks() {
     head = nest.innermost[id] else continue
     block = graph.blocks[id]
@@ -57,12 +70,15 @@ fn describe(version: Version, nest: Loops) -> Described {
       found.heads.add(head)
       found.labels.push(routine.label_at(block.start))
       found.operations.push(0)
+      found.channels.push([])
     }
 
     at = found.heads.position(head) else panic("a loop begins with its head")
     for instruction in routine.code[block.start..block.end] {
       if instruction is :assign(_, :apply(op, _, _)) {
         found.operations[at] = mix(found.operations[at], u64(Int(op)))
+      } else if instruction is :input(_, channel) {
+        found.channels[at].push(routine.channels.key_at(channel))
       } else if instruction is :checkpoint(number) {
         found.checkpoints[routine.checkpoints.key_at(number)] = u32(at)
       }

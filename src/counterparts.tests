@@ -16,7 +16,7 @@ fn partners(old_code: Str, new_code: Str) -> Text {
 
 fn looping(label: Str, body: Str) -> Text { "{label}:; {body}; branch c, {label}; " }
 
-test "a loop is known by its label, its operations, its checkpoint or its order" {
+test "a loop is known by its label, its operations, its checkpoint, its readings or its order" {
   (adding, doubling) = ("n = add n, 1", "n = mul n, 2")
   expect partners(
     looping("a", adding) + looping("b", doubling),
@@ -26,6 +26,10 @@ test "a loop is known by its label, its operations, its checkpoint or its order"
   expect partners(
     looping("a", "{adding}; checkpoint p"),
     looping("x", doubling) + looping("y", "{doubling}; checkpoint p"),
+  ) == "- a"
+  expect partners(
+    looping("a", "{adding}; n = read b"),
+    looping("x", doubling) + looping("y", "n = read b"),
   ) == "- a"
   expect partners(looping("a", adding), looping("x", doubling) + looping("y", doubling)) == "a -"
 }

@@ -865,3 +865,56 @@ test "a fix to a finished loop's work takes effect, or else the checkpoint is un
 test "many of those fixes leave a result that can be handed on" {
   expect List.filled_by(30, seed => check_finished_loop_fix(seed)).sum() > 100
 }
+
+// Returns the machine as it passes the checkpoint `end`, if it soon does.
+fn at_end(loaded: Version, dials: Str) -> Machine? {
+  var running = start(loaded), readings = parse_readings(dials)
+  for _ in 0..60 {
+    if (try running.advance(loaded.routine, edit readings, (_, _) => {})) == "end" {
+      return running
+    }
+  }
+
+  none
+}
+
+// Returns how many times it compared the frames.
+fn check_tangle_fix(seed: Int) -> Int {
+  var rng = random.new(seed), compared = 0
+  var code = samples.tangle(edit rng, 12).lines().map(line => "{line}")
+  for edit line in code[samples.tangle_start..] { line = line.replace("read dial", "4") }
+
+  var fixed = copy code
+  for _ in 0..3 {
+    at = samples.tangle_start + rng.below(code.size - samples.tangle_start)
+    fixed[at] = fixed[at].replace("v{rng.below(5)}", "v{rng.below(5)}")
+  }
+
+  for n in 0..5 {
+    [outgoing, incoming] = [code, fixed].map(lines => {
+      listing = samples.with_checkpoint_at_each_label(lines.join("\n"))
+      version.load("{listing}\ncheckpoint end\nkeep v{n}")
+    }) else panic("two")
+
+    pending = update_between(outgoing, incoming) else continue
+    slot = incoming.routine.slot("v{n}") else panic("it's declared")
+    for _ in 0..4 {
+      dials = samples.dials(edit rng)
+      (some(was), some(expected)) = (at_end(outgoing, dials), at_end(incoming, dials)) else continue
+      var switched = copy was
+      if switched.switch("end", pending, incoming.routine) is none { continue }
+      expect switched.frame[slot] == expected.frame[slot]
+      compared += 1
+    }
+  }
+
+  compared
+}
+
+test "a fix anywhere in a tangle of finished loops takes effect, or is refused" (seed: u32) {
+  _ = check_tangle_fix(seed)
+}
+
+test "those tangles leave many frames to compare" {
+  expect List.filled_by(40, seed => check_tangle_fix(seed)).sum() > 100
+}

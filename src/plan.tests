@@ -574,3 +574,108 @@ test "a loop that takes over a dropped loop's counter isn't given that loop's re
     "{start}; {longer}; {rest}",
   ) == "long differs, lost earlier_pass i"
 }
+
+// Sums in a loop that a larger one holds, from `start`, and then comes to the checkpoint.
+fn for_each_star(start: Str) -> Text {
+  "int z, t, e, i, next; bool c; z = 0; t = 0; star:; write last, z; {start}; i = 0; "
+    + "sum:; e = read a; z = add z, e; i = add i, 1; c = lt i, 2; branch c, sum; "
+    + "checkpoint p; t = add t, 5; jump star"
+}
+
+test "a loop has finished though a larger one holds it, unless that hands its result on" {
+  for fix in [("i, 2", "i, 4"), ("add z", "sub z")] {
+    for start in ["z = 0", "z = t"] {
+      code = for_each_star(start)
+      expect outcome(code, code.replace(fix.0, fix.1)) == "z differs, lost earlier_pass z"
+    }
+
+    for start in ["", "z = div z, 2", "next = div z, 2; z = next"] {
+      code = for_each_star(start)
+      expect outcome(code, code.replace(fix.0, fix.1)) == "z carried, t carried in 0"
+    }
+  }
+
+  // The running value that it starts from goes by its name.
+  code = for_each_star("z = t")
+  expect outcome(code, code.replace("t, 5", "t, 6")) == "z carried, t carried in 0"
+}
+
+test "a result isn't handed on from a loop that the old version is still in" {
+  for (name, lost) in [("z", "earlier_pass"), ("e", "reading")] {
+    rest = "write out, {name}"
+    expect outcome(
+      "{started}; {summed.replace("c =", "checkpoint p; c =")}; {rest}",
+      "{started}; {summed}; checkpoint p; {rest}",
+    ) == "{name} differs, lost {lost} {name}"
+  }
+}
+
+test "a result is copied from whichever variable the old version summed it in" {
+  code = "{started}; {summed}; {used}"
+  expect outcome(code.replace("z", "total"), code) == "z copied in 0"
+}
+
+test "a result is refused when the loop around it, which has finished too, is fixed" {
+  code = "{started}; retry:; z = 0; {summed}; c = lt z, 0; branch c, retry; {used}"
+  expect outcome(code, code) == "z carried in 0"
+  for changed in [code.replace("lt z, 0", "lt z, 5"), code.replace("branch c, retry", "")] {
+    expect outcome(code, changed) == "z differs, lost earlier_pass z"
+    expect outcome(changed, code) == "z differs, lost earlier_pass z"
+  }
+}
+
+test "a running value that starts from a fixed result is carried on, but a formula of it isn't" {
+  code = "{started}; {summed}; saved = mul z, 2; top:; checkpoint p; write out, saved; jump top"
+  expect outcome(code, code.replace("read more", "read other"))
+    == "saved differs, lost earlier_pass z"
+
+  drifting = code.replace("jump", "saved = add saved, 1; jump")
+  expect outcome(drifting, drifting.replace("read more", "read other")) == "saved carried in 0"
+}
+
+// Returns a few steps that set none of v0 to v2. Their labels begin with `name`. None counts by 1,
+// since a renamed counter can be taken for a new one that's just like it, as README.md says.
+fn other_work(edit rng: Rng, name: Str) -> Text {
+  steps = List.filled_by(3, at => "s{at}:\n{samples.loop_step(edit rng, "w", at, 3)}")
+  var text = "{steps.join("\n")}\ns3:\nwrite log, w0".replace("done", "s3")
+  for n in 0..3 { text = text.replace("w{n}, 1", "w{n}, 7") }
+  for label in ["s0", "s1", "s2", "s3", "t0", "t1", "t2"] {
+    text = text.replace(label, "{name}{label}")
+  }
+
+  text
+}
+
+// Mixes other work into a startup loop, perhaps renames its label and its counter, and has the
+// tracking loop take more of its readings.
+fn among_other_work(edit rng: Rng, calibration: samples.Calibration) -> Text {
+  var code = calibration.code()
+  for n, place in ["e = read level", "e = read dial", "s5:"] {
+    if rng.chance(0.7) {
+      code = code.replace(place, "{place}\n{other_work(edit rng, "x{n}")}")
+    }
+  }
+
+  if rng.chance(0.5) { code = code.replace("cal", "sample") }
+  if rng.chance(0.5) {
+    code = "int k\n{code}".replace("\ni =", "\nk =").replace(" i,", " k,").replace(" i\n", " k\n")
+  }
+
+  tracking =
+    "top:\ncheckpoint p\nwrite out, RESULT\n{"e = read dial\n".repeat(rng.below(3))}jump top"
+  "{samples.prologue}\nw0 = 0\nw1 = 1\nw2 = 2\n{code}\n{tracking}"
+}
+
+test "an unchanged result is carried on, whatever else changes in its loop or after it" (
+  seed: u32,
+) {
+  var rng = random.new(seed)
+  calibration = samples.calibration(edit rng)
+  old_code = among_other_work(edit rng, calibration)
+  new_code = among_other_work(edit rng, calibration)
+  for name in ["v0", "v1", "v2"] {
+    (was, now) = (old_code.replace("RESULT", name), new_code.replace("RESULT", name))
+    expect outcome(was, now).contains("{name} carried")
+      == outcome(now, now).contains("{name} carried")
+  }
+}
