@@ -397,3 +397,31 @@ test "an unchanged sum is carried on, though its loop and its use have changed" 
       }
   })
 }
+
+fn choosing_at(latitude: Int) -> Text {
+  loops = [("north", "n", "add"), ("south", "s", "sub")].map(((label, checkpoint, op)) => {
+    "{label}:; checkpoint {checkpoint}; e = read encoder; e = {op} e, 15; write motor, e; jump {label}"
+  })
+
+  "int lat, e; bool c; lat = read latitude; c = lt lat, {latitude}; branch c, south; {loops.join("; ")}"
+}
+
+test "a switch doesn't stay in the loop that a corrected startup might not choose" with scenarios {
+  with_tool(() => {
+    reason = "unusable\n  Startup's way to it has changed, and can't be taken again.\n"
+    expect plan_for(choosing_at(-90), choosing_at(0)) == CommandResult {
+      exit_code: 1,
+      stdout: "n: {reason}s: {reason}0 of 2 checkpoints can be used.\n",
+      stderr: no_update,
+    }
+  })
+}
+
+test "a gain that startup writes isn't left uncorrected" with scenarios {
+  with_tool(() => {
+    code = "int g, e; g = 3; write gain, g; top:; checkpoint p; e = read encoder; write motor, e; jump top"
+    expect plan_for(code, code.replace("g = 3", "g = 4"))
+      == unusable("  Startup's writes to `gain` have changed, and can't be made again.")
+    expect read_file("update") is none
+  })
+}
