@@ -918,3 +918,67 @@ test "a fix anywhere in a tangle of finished loops takes effect, or is refused" 
 test "those tangles leave many frames to compare" {
   expect List.filled_by(40, seed => check_tangle_fix(seed)).sum() > 100
 }
+
+// Returns a line for position `at` of a startup that only jumps forward, or to either tracking
+// loop.
+fn startup_line(edit rng: Rng, at: Int, size: Int) -> Text {
+  (a, b) = ("v{rng.below(3)}", "v{rng.below(3)}")
+  targets = ["l{rng.between(at + 1, size)}", "l{at + 1}", "south", "out"]
+  (target, limit) = (targets[rng.below(if rng.chance(0.6) { 2 } else { 4 })], rng.between(-3, 3))
+  match rng.below(10) {
+    0..=2 => "c = lt {a}, {limit}\nbranch c, {target}"
+    3..=5 => "write set{rng.below(2)}, {if rng.chance(0.5) { a } else { "{limit}" }}"
+    6 => "{a} = add {b}, {limit}"
+    7 => "i = 0\nwait{at}:\nc = lt {a}, {limit}\nbranch c, {target}\n{a} = sub {a}, 1\n"
+      + "i = add i, 1\nc = lt i, 3\nbranch c, wait{at}"
+    else => ""
+  }
+}
+
+fn starting_with(lines: [Text]) -> Text {
+  var text = "int i, v0, v1, v2\nbool c\nv0 = read dial\nv1 = read dial\nv2 = 1\n"
+  for at, line in lines { text.add("l{at}:\n{line}\n") }
+  text.add("l{lines.size}:\n")
+  for name in ["north", "south"] {
+    text.add("{name}:\ncheckpoint {name}\nwrite {name}, 1\njump {name}\n")
+  }
+
+  "{text}out:"
+}
+
+// A fix may reorder the writes to different channels.
+fn by_channel(output: Str) -> List<Text> {
+  output.lines().map(line => "{line}").sorted_by(line => Text(line.cut(' ').0))
+}
+
+// Returns how many switches were made.
+fn check_startup_change(seed: Int) -> Int {
+  var rng = random.new(seed), switches = 0
+  size = 6
+  var lines = List.filled_by(size, at => startup_line(edit rng, at, size))
+  old_code = starting_with(lines)
+  (at, other) = (rng.below(size), rng.below(size))
+  lines[at] = startup_line(edit rng, at, size)
+  if [at, other].all(n => lines[n].starts_with("write")) { lines.swap(at, other) }
+  new_code = starting_with(lines)
+  ring = [old_code, new_code, ""].map(code => version.load(code))
+  for _ in 0..8 {
+    dials = "dial {rng.between(-4, 4)} {rng.between(-4, 4)}"
+    (output, refused) = run_ring(ring, dials)
+    if refused != 59 { continue }
+    expect by_channel(output) == by_channel(run_alone(new_code, dials))
+    switches += 1
+  }
+
+  switches
+}
+
+test "after a fix to startup, a switch leaves each channel with what the new version writes" (
+  seed: u32,
+) {
+  _ = check_startup_change(seed)
+}
+
+test "many of those fixes leave a checkpoint that can be used" {
+  expect List.filled_by(60, seed => check_startup_change(seed)).sum() > 80
+}
