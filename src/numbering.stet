@@ -12,6 +12,7 @@ import ./passes { Passes }
 import ./routes { Branches, Routes }
 import ./rows { Rows }
 import ./sites
+import ./sweeps { Sweeps }
 import ./tallies { Tally }
 import ./terms { Name, Term, TermId, Terms }
 import ./version { Version }
@@ -30,6 +31,7 @@ pub data Merged { merge: Merge, term: TermId, arrivals: List<Arrival> }
 // Where the values come from that have no formula.
 pub data Outline {
   nest: Loops,
+  sweeps: Sweeps,
   branches: Branches,
   merged: List<Merged>,
   merged_at: Rows<u32>,  // by block
@@ -86,7 +88,8 @@ pub fn number(version: Version, edit table: Terms) -> Numbering {
   tree = dominators.tree(graph)
   nest = loops.find(graph)
   survey = merges.survey(version, tree, nest)
-  counted = tallies.count(version, nest, survey.live_slots)
+  swept = sweeps.both(nest)
+  counted = tallies.count(version, nest, swept, survey.live_slots)
   table.loops.note(routine, graph, nest)
   var ways = Routes(graph, tree, edit table)
   var walker = Walker(version, tree, nest, survey.merges, edit table)
@@ -118,6 +121,7 @@ pub fn number(version: Version, edit table: Terms) -> Numbering {
     take walker
   outline = Outline {
     nest,
+    sweeps: swept,
     branches: ways.into_branches(),
     merged: List.filled_by(merged.size, at => {
       changes = arrivals[at]?.changes else panic("a block follows a predecessor")

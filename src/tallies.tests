@@ -23,7 +23,7 @@ test "the tallies agree with a search from each checkpoint, in an order with no 
   Version { routine, graph, .. } = loaded
   nest = loops.find(graph)
   slots = List.filled_by(5, n => routine.slot("v{n}") else panic("it's declared"))
-  found = count(loaded, nest, List.filled(routine.checkpoints.size, slots))
+  found = count(loaded, nest, sweeps.both(nest), List.filled(routine.checkpoints.size, slots))
 
   reaches = List.filled_by(graph.blocks.size, id => reached_from(nest.order, u32(id)))
   for id, block in graph.blocks {
