@@ -220,5 +220,16 @@ pub fn Changes.old_work(edit self, term: TermId, table: Terms) -> Print {
 // Returns none if no old value can have come from the same work, at this position.
 pub fn Changes.new_work(edit self, term: TermId, position: u32, table: Terms) -> Print? {
   print = @now.of(term, table, edit @made)
+  @unexpired(print, position)
+}
+
+// The way from the routine's start to a block, or to the outermost loop that it's in.
+pub fn Changes.old_way(self, block: BlockId) -> Print { @was.way_to(block) }
+
+pub fn Changes.new_way(edit self, block: BlockId, position: u32) -> Print? {
+  @unexpired(@now.way_to(block), position)
+}
+
+fn Changes.unexpired(edit self, print: Print, position: u32) -> Print? {
   if @expiry(print) <= position { none } else { print }
 }

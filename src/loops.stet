@@ -15,6 +15,7 @@ pub data Loops {
   parents: List<BlockId?>,    // by block, the innermost loop apart from one that it begins
   spans: List<Span>,          // by block. A head's covers its whole loop
   order: List<(Node, Node)>,
+  ends: Map<BlockId, Node>,
   node_count: Size,
 }
 
@@ -84,6 +85,7 @@ pub fn find(graph: Graph) -> Loops {
     parents: take finder.parents,
     node_count: count + finder.ends.size,
     order: take finder.order,
+    ends: take finder.ends,
   }
 }
 

@@ -28,7 +28,9 @@ pub data Arrival { edge: u32, term: TermId }
 
 pub data Merged { merge: Merge, term: TermId, arrivals: List<Arrival> }
 
-// Where the values come from that have no formula.
+pub data Write { block: BlockId, channel: Name, value: TermId }
+
+// What a version does, beyond the formulas that its terms have.
 pub data Outline {
   nest: Loops,
   sweeps: Sweeps,
@@ -36,6 +38,7 @@ pub data Outline {
   merged: List<Merged>,
   merged_at: Rows<u32>,  // by block
   readings: Map<TermId, BlockId>,
+  writes: List<Write>,
 }
 
 pub data Numbering {
@@ -65,6 +68,7 @@ type Walker {
   blocks: Map<u32, BlockId> = Map(),
   origins: Map<TermId, Origin> = Map(),
   read_in: Map<TermId, BlockId> = Map(),
+  writes: List<Write> = [],
   merged: List<TermId>,  // by merge
   nest: read Loops,
   passes: Passes,
@@ -117,7 +121,7 @@ pub fn number(version: Version, edit table: Terms) -> Numbering {
     })
   }
 
-  Walker { names, snapshots, blocks, origins, read_in, merged, merges_at, arrivals, .. } =
+  Walker { names, snapshots, blocks, origins, read_in, writes, merged, merges_at, arrivals, .. } =
     take walker
   outline = Outline {
     nest,
@@ -129,6 +133,7 @@ pub fn number(version: Version, edit table: Terms) -> Numbering {
     }),
     merged_at: merges_at,
     readings: read_in,
+    writes,
   }
 
   Numbering { names, snapshots, live_slots: take survey.live_slots, blocks, origins, outline }
@@ -276,7 +281,11 @@ fn Walker.execute(edit self, block: Block, routine: Routine, edit table: Terms) 
         @read_in[term] = @block
         @assign(slot, term, line, is_in_place: false)
       }
-      :output(_, _) | :keep(_) | :checkpoint(_) | :label | :jump(_) | :branch(_, _) | :stop => {}
+      :output(number, operand) => {
+        channel = table.name(routine.channels.key_at(number))
+        @writes.push(Write { block: @block, channel, value: @term_of(operand, edit table) })
+      }
+      :keep(_) | :checkpoint(_) | :label | :jump(_) | :branch(_, _) | :stop => {}
     }
   }
 }

@@ -13,6 +13,7 @@ import ./prints { Print }
 import ./recipe { Layout, Recipe, Source }
 import ./schedule
 import ./sources { Finder, Need }
+import ./startup { Startups }
 import ./terms { Form, TermId, Terms }
 import ./version { Version }
 
@@ -22,6 +23,8 @@ pub type Outcome =
   | approved(Conversion, List<Supply>)
   | lacking(List<Gap>)
   | out_of_step(List<Slot>)
+  | way_changed
+  | writes_changed(channel: Text)
   | absent_from(Side)
   | unreachable_in(Side)
 
@@ -37,9 +40,14 @@ pub data Gap { slot: Slot, obstacle: Obstacle, lost: Lost, origin: Origin }
 pub type Obstacle = no_namesake | other_type(Type) | not_live | differs
 pub type Lost = reading | earlier_pass | choice
 
-// Where a checkpoint is in the new version. `cut_short` is the outermost loop that holds it in the
-// old version, and has finished in the new.
-data Point { position: u32, cut_short: BlockId? }
+// Where a checkpoint is.
+data Point {
+  old_block: BlockId,
+  new_block: BlockId,
+  position: u32,  // in the new version
+  // the outermost loop that holds it in the old version, and has finished in the new
+  cut_short: BlockId?,
+}
 
 // The work behind each old variable at a checkpoint, and a variable for each.
 data Results { works: Map<Slot, Print> = Map(), holders: Map<Print, Slot> = Map() }
@@ -52,6 +60,7 @@ type Planner {
   new_values: read Numbering,
   loops: read Counterparts,
   changes: Changes,
+  startups: Startups,
   namesakes: List<Slot?>,               // the old slot with the name of each new one
   old_held: Marks<Held> = marks.new(),  // by old slot, at the checkpoint in hand
   finder: Finder = Finder(),
@@ -89,10 +98,12 @@ pub fn plan(outgoing: Version, incoming: Version) -> List<Verdict> {
   old_values = numbering.number(outgoing, edit table)
   new_values = numbering.number(incoming, edit table)
   loops = counterparts.find(outgoing, old_values.outline.nest, incoming, new_values.outline.nest)
+  var changed = changes.find(old_values, new_values, loops, table)
   var planner = Planner {
     outgoing: outgoing.routine,
     incoming: incoming.routine,
-    changes: changes.find(old_values, new_values, loops, table),
+    startups: startup.find(old_values, new_values, edit changed, table),
+    changes: changed,
     table,
     old_values,
     new_values,
@@ -135,12 +146,23 @@ fn Planner.judge(edit self, checkpoint: Str) -> Outcome {
   }
 
   if not gaps.is_empty() { return :lacking(gaps) }
+  if @objection(point) is some(refusal) { return refusal }
 
   made = @finder.recipe(wanted, @table)
   checked = @certify(made, checkpoint)
   supplies =
     List.filled_by(needs.size, at => @supply(needs[at], wanted[at].term, made.goals[at].source))
   :approved(checked else panic("the conversion at {checkpoint} failed its check"), supplies)
+}
+
+// Returns a reason that has nothing to do with the frame.
+fn Planner.objection(edit self, point: Point) -> Outcome? {
+  claim result is not some(:approved(_, _))
+
+  Point { old_block, new_block, position, .. } = point
+  if @changes.new_way(new_block, position) != @changes.old_way(old_block) { return :way_changed }
+  channel = try @startups.changed_channel(old_block, new_block)
+  :writes_changed(@table.text(channel))
 }
 
 // Checks the conversion against what `liveness` found, so that it takes nothing else on trust.
@@ -181,7 +203,8 @@ fn Planner.point(self, old_block: BlockId, new_block: BlockId) -> Point {
   nest = @new_values.outline.nest
   position = nest.position(new_block)
   left = @loops.left(old_block, new_block)
-  Point { position, cut_short: left.last_where(((_, now)) => nest.position(now) < position)?.0 }
+  cut_short = left.last_where(((_, now)) => nest.position(now) < position)?.0
+  Point { old_block, new_block, position, cut_short }
 }
 
 fn Planner.is_unfinished(self, point: Point, old_held: Held) -> Bool {

@@ -18,6 +18,8 @@ fn outcome(old_code: Str, new_code: Str) -> Text {
       })
       .join("; ")
     :out_of_step(slots) => "{slots.map(slot => routine.name(slot)).join(", ")} out of step"
+    :way_changed => "way changed"
+    :writes_changed(channel) => "writes to {channel} changed"
     :absent_from(side) => "absent_from({side})"
     :unreachable_in(side) => "unreachable_in({side})"
   }
@@ -231,7 +233,7 @@ fn effect(found: Outcome) -> (List<Gap>, List<(Supply, u64)>) {
       ([], supplies.map(supply => (supply, frame[supply.slot])))
     }
     :lacking(gaps) => (gaps, [])
-    :out_of_step(_) | :absent_from(_) | :unreachable_in(_) => ([], [])
+    else => ([], [])
   }
 }
 
@@ -637,7 +639,7 @@ test "a running value that starts from a fixed result is carried on, but a formu
 // since a renamed counter can be taken for a new one that's just like it, as README.md says.
 fn other_work(edit rng: Rng, name: Str) -> Text {
   steps = List.filled_by(3, at => "s{at}:\n{samples.loop_step(edit rng, "w", at, 3)}")
-  var text = "{steps.join("\n")}\ns3:\nwrite log, w0".replace("done", "s3")
+  var text = "{steps.join("\n")}\ns3:".replace("done", "s3")
   for n in 0..3 { text = text.replace("w{n}, 1", "w{n}, 7") }
   for label in ["s0", "s1", "s2", "s3", "t0", "t1", "t2"] {
     text = text.replace(label, "{name}{label}")
@@ -652,7 +654,8 @@ fn among_other_work(edit rng: Rng, calibration: samples.Calibration) -> Text {
   var code = calibration.code()
   for n, place in ["e = read level", "e = read dial", "s5:"] {
     if rng.chance(0.7) {
-      code = code.replace(place, "{place}\n{other_work(edit rng, "x{n}")}")
+      use = if n == 0 { "keep w0" } else { "write log, w0" }  // Startup's own writes can't change.
+      code = code.replace(place, "{place}\n{other_work(edit rng, "x{n}")}\n{use}")
     }
   }
 
@@ -678,4 +681,79 @@ test "an unchanged result is carried on, whatever else changes in its loop or af
     expect outcome(was, now).contains("{name} carried")
       == outcome(now, now).contains("{name} carried")
   }
+}
+
+// Runs `steps` at startup, and tracks unless they jump to `out`.
+fn starting(steps: Str) -> Text {
+  "int x, i; bool a, b, c; a = read a; b = read b; x = read x; {steps}; "
+    + "top:; checkpoint p; write motor, 1; jump top; out:"
+}
+
+test "a write that startup changes, adds, drops, reorders or makes on other nights is refused" {
+  for (first, second) in [
+    ("write g, x", "x = add x, 1; write g, x"),
+    ("write g, 1", ""),
+    ("write g, 1", "write g, 1; write g, 1"),
+    ("write g, 1", "write g, 1.0"),
+    ("write g, 1; write g, 2", "write g, 2; write g, 1"),
+    ("branch a, on; write g, 1; on:", "branch b, on; write g, 1; on:"),
+    ("branch a, on; write g, 1; on:; write g, 2", "write g, 2; branch a, on; write g, 1; on:"),
+    ("write f, 1; branch a, on; write g, 1; on:", "write f, 1; write g, 1"),
+    ("{counting_to(2)}; write g, i", "{counting_to(3)}; write g, i"),
+  ] {
+    expect outcome(starting(first), starting(second)) == "writes to g changed"
+    expect outcome(starting(second), starting(first)) == "writes to g changed"
+  }
+}
+
+fn counting_to(limit: Int) -> Text {
+  "i = 0; count:; i = add i, 1; c = lt i, {limit}; branch c, count"
+}
+
+test "a change to the conditions that lead to the checkpoint is refused" {
+  for (first, second) in [
+    ("branch a, out", "branch b, out"),
+    ("branch a, out", ""),
+    ("branch a, out", "a = not a; branch a, out"),
+    ("branch a, on; branch b, out; on:", "c = read c; branch c, on; branch b, out; on:"),
+    (
+      "{counting_to(2)}; c = lt i, x; branch c, out",
+      "{counting_to(3)}; c = lt i, x; branch c, out",
+    ),
+    (counting_to(2).replace("c =", "branch a, out; c ="), counting_to(2)),
+  ] {
+    expect outcome(starting(first), starting(second)) == "way changed"
+    expect outcome(starting(second), starting(first)) == "way changed"
+  }
+}
+
+test "startup may change in ways that alter neither its writes nor its way to the checkpoint" {
+  for (first, second) in [
+    ("write g, 6", "i = 2; i = mul i, 3; write g, i"),
+    ("write f, 1; write g, 2", "write g, 2; write f, 1"),
+    ("write g, x", "write g, x; x = read x"),
+    ("branch a, on; x = 1; on:; write g, 1", "branch b, on; x = 2; on:; write g, 1"),
+    ("branch a, out; write g, 1", "a = not a; branch a, on; jump out; on:; write g, 1"),
+    ("branch a, on; write g, 1; stop; on:", "branch a, on; write g, 2; stop; on:"),
+    (
+      "branch a, top; branch b, out",
+      "branch a, top; branch b, out; c = read c; branch c, top; x = 1",
+    ),
+    (
+      "{counting_to(2)}; write g, 1",
+      "{counting_to(3).replace("c =", "write g, i; c =")}; write g, 1",
+    ),
+    ("branch a, on; {counting_to(2)}; on:", ""),
+  ] {
+    expect outcome(starting(first), starting(second)) == " in 0"
+    expect outcome(starting(second), starting(first)) == " in 0"
+  }
+
+  // What follows the checkpoint isn't startup.
+  expect outcome("checkpoint p; write g, 1", "checkpoint p; write g, 2") == " in 0"
+}
+
+test "a write is startup's by whichever way it leads into the checkpoint's loop" {
+  code = starting("branch a, top; write g, 1; jump on").replace("write motor", "on:; write motor")
+  expect outcome(code, code.replace("g, 1", "g, 2")) == "writes to g changed"
 }

@@ -21,10 +21,17 @@ pub fn report(verdicts: [Verdict], incoming: Routine) -> Text {
           out.add("and might be repeated or skipped.\n")
         }
       }
+      :way_changed =>
+        refuse(edit out, checkpoint, "Startup's way to it has changed, and can't be taken again.")
+      :writes_changed(channel) => refuse(
+        edit out,
+        checkpoint,
+        "Startup's writes to `{channel}` have changed, and can't be made again.",
+      )
       :absent_from(side) =>
-        out.add("{checkpoint}: unusable\n  The {age(side)} version has no such checkpoint.\n")
+        refuse(edit out, checkpoint, "The {age(side)} version has no such checkpoint.")
       :unreachable_in(side) =>
-        out.add("{checkpoint}: unusable\n  The {age(side)} version never reaches it.\n")
+        refuse(edit out, checkpoint, "The {age(side)} version never reaches it.")
     }
   }
 
@@ -33,6 +40,10 @@ pub fn report(verdicts: [Verdict], incoming: Routine) -> Text {
     "{Int(approved).with_commas()} of {Int(verdicts.size).with_noun("checkpoint")} can be used.\n"
   )
   out
+}
+
+fn refuse(edit out: Text, checkpoint: Str, reason: Str) {
+  out.add("{checkpoint}: unusable\n  {reason}\n")
 }
 
 table age(side: Side) -> Str {

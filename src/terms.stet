@@ -54,6 +54,8 @@ pub fn Terms.name(edit self, text: Str) -> Name {
   Name(@names.position(text) else panic("it was just added"))
 }
 
+pub fn Terms.text(self, name: Name) -> Str { @names.key_at(name) }
+
 pub fn Terms.constant(edit self, value: Value) -> TermId {
   @add(Term { form: :constant(value), of: value.of })
 }
