@@ -425,3 +425,37 @@ test "a gain that startup writes isn't left uncorrected" with scenarios {
     expect read_file("update") is none
   })
 }
+
+fn counting(before_loop: Str, pass: Str) -> Text {
+  "int n, e; n = 0; {before_loop}; top:; {pass}; jump top"
+}
+
+test "a step isn't taken twice when two updates trade places across a checkpoint" with scenarios {
+  with_tool(() => {
+    expect plan_for(
+      counting("", "e = read encoder; n = add n, 5; checkpoint p; n = min n, 99; write count, n"),
+      counting("", "e = read encoder; n = min n, 99; checkpoint p; n = add n, 5; write count, n"),
+    ) == unusable(has_moved("n"))
+  })
+}
+
+test "a loop isn't started again when its checkpoint moves to just before it" with scenarios {
+  with_tool(() => {
+    pass = "e = read encoder; n = add n, 1; write count, n"
+    (inside, before) = (counting("", "checkpoint p; {pass}"), counting("checkpoint p", pass))
+    expect plan_for(inside, before)
+      == unusable("  It has moved out of its loop, which would start again.")
+    expect plan_for(before, inside).stdout.starts_with("p: approved, 0 steps\n  carried on: n\n")
+  })
+}
+
+test "a write isn't repeated or skipped when a checkpoint moves across it" with scenarios {
+  with_tool(() => {
+    [first, last] = ["write count, n; checkpoint p", "checkpoint p; write count, n"].map(
+      rest => counting("", "e = read encoder; n = add n, 1; {rest}")
+    ) else panic("two")
+    refusal =
+      unusable("  A write to `count` has moved across it, and might be repeated or skipped.")
+    expect plan_for(first, last) == refusal and plan_for(last, first) == refusal
+  })
+}
