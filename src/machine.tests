@@ -593,16 +593,18 @@ test "nor is one that an outer loop makes on the way into them" (seed: u32) {
   check_entry_fix(seed, "jump star")
 }
 
-fn is_calculation(line: Str) -> Bool { line.contains(" = ") and not line.contains("read") }
+fn is_calculation_or_write(line: Str) -> Bool {
+  line.starts_with("write") or (line.contains(" = ") and not line.contains("read"))
+}
 
-// Moves each checkpoint up or down a few lines, past nothing but calculations.
+// Moves each checkpoint up or down a few lines, past nothing but calculations and writes.
 fn with_checkpoints_moved(edit rng: Rng, listing: Str) -> Text {
   var code = listing.lines().map(line => "{line}")
   for checkpoint in code.filter(line => line.starts_with("checkpoint")) {
     var at = code.find(checkpoint) else panic("it was listed")
     step = if rng.chance(0.5) { 1 } else { -1 }
     for _ in 0..rng.below(4) {
-      if not is_calculation(code.get(at + step) else break) { break }
+      if not is_calculation_or_write(code.get(at + step) else break) { break }
       code.swap(at, at + step)
       at += step
     }
@@ -611,7 +613,9 @@ fn with_checkpoints_moved(edit rng: Rng, listing: Str) -> Text {
   code.join("\n")
 }
 
-test "wherever checkpoints stand among the calculations, switching changes no output" (seed: u32) {
+test "wherever checkpoints stand among calculations and writes, switching changes no output" (
+  seed: u32,
+) {
   var rng = random.new(seed)
   steps = List.filled_by(3, at => "{samples.startup_step(edit rng, at)}\ncheckpoint s{at}")
   startup = [samples.prologue, samples.sampling(edit rng), steps.join("\n"), samples.tracking]
@@ -981,4 +985,66 @@ test "after a fix to startup, a switch leaves each channel with what the new ver
 
 test "many of those fixes leave a checkpoint that can be used" {
   expect List.filled_by(60, seed => check_startup_change(seed)).sum() > 80
+}
+
+// Returns a loop that ends after three passes, and may be in a larger one, with a checkpoint before
+// line `at`.
+fn with_checkpoint_at(pass: [Text], ending: Str, at: Int) -> Text {
+  var code = ["star:", "v0 = 1", "write start, v1", "i = 0", "top:"].map(line => "{line}")
+  code.extend(pass)
+  code.extend(["i = add i, 1", "c = lt i, 3", "branch c, top", "write end, v0", "v1 = add v1, 1"])
+  code.insert(at, "checkpoint p")
+  "{samples.prologue}\n{code.join("\n")}\ne = read dial\n{ending}"
+}
+
+// Switches the nth time that the routine passes `p`, if it may, and returns all that's written.
+fn switching_at(outgoing: Version, incoming: Version, pending: Update, nth: Size) -> Text {
+  var readings = parse_readings("dial 3 4 5"), output = ""
+  _ = rehearse(outgoing, incoming, pending, nth, edit readings, line => {
+    if not line.starts_with(";") { output.add(line) }
+  })
+
+  output
+}
+
+test "a checkpoint may move to any line in or around a loop, and a switch changes no output" (
+  seed: u32,
+) {
+  var rng = random.new(seed)
+  pass = List.filled_by(4, _ => {
+    if rng.chance(0.4) {
+      "write out{rng.below(2)}, v{rng.below(3)}"
+    } else {
+      samples.calculation(edit rng)
+    }
+  })
+
+  ending = if rng.chance(0.5) { "jump star" } else { "" }
+  versions = List.filled_by(14, at => version.load(with_checkpoint_at(pass, ending, at + 1)))
+  for outgoing in versions {
+    expected =
+      switching_at(outgoing, outgoing, update_between(outgoing, outgoing) else panic("same"), 99)
+    for incoming in versions {
+      pending = update_between(outgoing, incoming) else continue
+      for nth in 0..4 {
+        expect switching_at(outgoing, incoming, pending, nth) == expected
+      }
+    }
+  }
+}
+
+// Each line leaves its own mark on `v0`, so any that's repeated or skipped shows.
+test "however a pass's updates are shuffled around a checkpoint, a switch takes each just once" (
+  seed: u32,
+) {
+  var rng = random.new(seed)
+  var pass: List<Text> = ["checkpoint p", "v0 = add v0, 1", "v0 = sub v0, 10", "v0 = add 100, v0"]
+  pass.extend(["w0 = 1000\nv0 = add v0, w0", "w0 = mul e, 10000\nv0 = add v0, w0"])
+  [old_code, new_code] = List.filled_by(2, _ => {
+    rng.shuffle(edit pass)
+    "{samples.prologue}\ntop:\n{pass.join("\n")}\nwrite out, v0\njump top"
+  }) else panic("two")
+
+  ring = [old_code, new_code].map(code => version.load(code))
+  expect run_ring(ring, "dial 1").0 == run_alone(old_code, "dial 1")
 }
