@@ -9,6 +9,7 @@ import ./loops { Loops }
 import ./merges { Merge }
 import ./ops { Type }
 import ./passes { Passes }
+import ./prints { mix }
 import ./routes { Branches, Routes }
 import ./rows { Rows }
 import ./sites
@@ -28,6 +29,10 @@ pub data Arrival { edge: u32, term: TermId }
 
 pub data Merged { merge: Merge, term: TermId, arrivals: List<Arrival> }
 
+// An instruction in a loop that sets a variable. Two with the same kind make the same update. One
+// that follows a branch is listed again, with that branch's outcome as part of its kind.
+pub data Update { block: BlockId, variable: Name, kind: u64 }
+
 pub data Write { block: BlockId, channel: Name, value: TermId }
 
 // What a version does, beyond the formulas that its terms have.
@@ -38,6 +43,7 @@ pub data Outline {
   merged: List<Merged>,
   merged_at: Rows<u32>,  // by block
   readings: Map<TermId, BlockId>,
+  updates: List<Update>,
   writes: List<Write>,
 }
 
@@ -60,24 +66,29 @@ data Entries { listed: TermId, histories: Confluence }
 // The latest running value that a variable has had.
 data Run { term: TermId, until: u32 }
 
-data Content { term: TermId, history: History, set_in: BlockId, last_run: Run? }
+// `shape` is a digest of its formula, in which a variable that a loop hands from pass to pass goes
+// by its name. So unlike a term, it doesn't depend on which of that one's updates came before.
+data Content { term: TermId, shape: u64, history: History, set_in: BlockId, last_run: Run? }
 
 type Walker {
   names: List<Name>,
+  is_handed_on: List<Bool>,  // by slot. Some loop hands it from pass to pass.
   snapshots: List<List<Held>?>,
   blocks: Map<u32, BlockId> = Map(),
   origins: Map<TermId, Origin> = Map(),
   read_in: Map<TermId, BlockId> = Map(),
+  updates: List<Update> = [],
   writes: List<Write> = [],
   merged: List<TermId>,  // by merge
   nest: read Loops,
   passes: Passes,
   merges: List<Merge>,
   merges_at: Rows<u32>,
-  arrivals: List<Arrivals?>,                          // by merge
-  edges_seen: List<u32>,                              // by block
-  readings: Map<Int, TermId>,                         // by address
-  loop_numbers: Map<u32, u32>,                        // by running merge
+  arrivals: List<Arrivals?>,  // by merge
+  guards: List<u64?>,  // by block, the shape of the nearest outcome of a branch that it needs
+  edges_seen: List<u32>,  // by block
+  readings: Map<Int, TermId>,  // by address
+  loop_numbers: Map<u32, u32>,  // by running merge
   brought_in: Map<(BlockId, Slot), Entries> = Map(),  // by loop and variable
   repeats: Map<TermId, u32> = Map(),
   current: List<Content?>,  // by slot. It's only right for a live variable
@@ -109,20 +120,37 @@ pub fn number(version: Version, edit table: Terms) -> Numbering {
     path.push((id, walker.undo.size))
     block = graph.blocks[id]
     walker.block = id
+    walker.guards[id] = walker.guards[id] else walker.guards[tree.parents[id]]
     walker.merge(id, ways.enter(id, edit table), routine, routine.lines[block.start], edit table)
     if routine.code[block.start] is :checkpoint(at) { walker.snapshot(at, counted[at]) }
     walker.execute(block, routine, edit table)
     if routine.code[block.end - 1] is :branch(slot, _) { ways.branch_on(id, walker.term_in(slot)) }
     block.each_edge((to, is_taken) => {
       walker.arrive(to, edit table)
+      if routine.code[block.end - 1] is :branch(slot, _) and graph.predecessors.of(to).size == 1 {
+        walker.guards[to] = mix(walker.content(slot).shape, u64(is_taken))
+      }
+
       if nest.innermost[to] is some(head) and not nest.has(head, id) {
         walker.bring_in(to, ways.way(id, is_taken, to, edit table), edit table)
       }
     })
   }
 
-  Walker { names, snapshots, blocks, origins, read_in, writes, merged, merges_at, arrivals, .. } =
-    take walker
+  Walker {
+    names,
+    snapshots,
+    blocks,
+    origins,
+    read_in,
+    updates,
+    writes,
+    merged,
+    merges_at,
+    arrivals,
+    ..,
+  } = take walker
+
   outline = Outline {
     nest,
     sweeps: swept,
@@ -133,6 +161,7 @@ pub fn number(version: Version, edit table: Terms) -> Numbering {
     }),
     merged_at: merges_at,
     readings: read_in,
+    updates,
     writes,
   }
 
@@ -155,9 +184,15 @@ fn Walker.new(
   var by_name = List.filled_by(found.size, at => (found[at].join, u32(at)))
   by_name.sort_by_int(((_, at)) => names[found[at].slot])
   merges_at = rows.group(block_count, by_name)
+  var is_handed_on = List.filled(names.size, false)
+  for merge in found {
+    if merge.kind is :running { is_handed_on[merge.slot] = true }
+  }
+
   Walker {
     loop_numbers: number_loops(version, tree, found, merges_at, edit table),
     names,
+    is_handed_on,
     snapshots: List.filled(routine.checkpoints.size, none),
     merged: List.filled(found.size, TermId(0)),
     nest,
@@ -165,6 +200,7 @@ fn Walker.new(
     merges: copy found,
     merges_at,
     arrivals: List.filled(found.size, none),
+    guards: List.filled(block_count, none),
     edges_seen: List.filled(block_count, u32(0)),
     readings: number_readings(version, tree, nest, edit table),
     current: List.filled(routine.types.size, none),
@@ -233,20 +269,28 @@ fn Walker.term_in(self, slot: Slot) -> TermId { @content(slot).term }
 
 fn Walker.last_run(self, slot: Slot) -> Run? { (try @current[slot]).last_run }
 
-fn Walker.set(edit self, slot: Slot, term: TermId, history: History) {
+fn Walker.set(edit self, slot: Slot, term: TermId, shape: u64, history: History) {
   last_run: Run? = if history.is_running() {
     Run { term, until: history.runs_until }
   } else {
     @last_run(slot)
   }
 
-  content = Content { term, history, set_in: @block, last_run }
+  content = Content { term, shape, history, set_in: @block, last_run }
   @undo.push((slot, replace(edit @current[slot], content)))
 }
 
-fn Walker.assign(edit self, slot: Slot, term: TermId, line: u32, is_in_place: Bool) {
+fn Walker.assign(edit self, slot: Slot, term: TermId, shape: u64, line: u32, is_in_place: Bool) {
+  if @in_loop() is not none {
+    update = Update { block: @block, variable: @names[slot], kind: mix(@names[slot], shape) }
+    @updates.push(update)
+    if @guards[@block] is some(guard) {
+      @updates.push(Update { ..update, kind: mix(update.kind, guard) })
+    }
+  }
+
   before = @current[slot]?.history else History()
-  @set(slot, term, before.after(term, line, @in_loop(), is_in_place))
+  @set(slot, term, shape, before.after(term, line, @in_loop(), is_in_place))
 }
 
 fn Walker.undo_to(edit self, size: Size) {
@@ -268,18 +312,21 @@ fn Walker.execute(edit self, block: Block, routine: Routine, edit table: Terms) 
     match routine.code[address] {
       :assign(slot, :just(operand)) => {
         term = @term_of(operand, edit table)
-        @assign(slot, term, line, @is_in_place(slot, term))
+        @assign(slot, term, @shape_of(operand, slot), line, @is_in_place(slot, term))
       }
       :assign(slot, :apply(op, first, second)) => {
         (a, b) = (@term_of(first, edit table), @term_of(second, edit table))
         is_in_place = @is_in_place(slot, a) or @is_in_place(slot, b)
-        @assign(slot, table.apply(op, a, b, @owner_if(is_in_place, slot)), line, is_in_place)
+        term = table.apply(op, a, b, @owner_if(is_in_place, slot))
+        shape = mix(mix(u64(Int(op)), @shape_of(first, slot)), @shape_of(second, slot))
+        @assign(slot, term, shape, line, is_in_place)
       }
-      :input(slot, _) => {
+      :input(slot, channel) => {
         term = @readings[address]
         @origins[term] = Origin { slot, line }
         @read_in[term] = @block
-        @assign(slot, term, line, is_in_place: false)
+        shape = mix(@name_shape(slot), table.name(routine.channels.key_at(channel)))
+        @assign(slot, term, shape, line, is_in_place: false)
       }
       :output(number, operand) => {
         channel = table.name(routine.channels.key_at(number))
@@ -287,6 +334,17 @@ fn Walker.execute(edit self, block: Block, routine: Routine, edit table: Terms) 
       }
       :keep(_) | :checkpoint(_) | :label | :jump(_) | :branch(_, _) | :stop => {}
     }
+  }
+}
+
+fn Walker.name_shape(self, slot: Slot) -> u64 { mix(0, @names[slot]) }
+
+// For an operand of an instruction that sets `target`.
+fn Walker.shape_of(self, operand: Operand, target: Slot) -> u64 {
+  match operand {
+    :slot(slot) if slot == target or @is_handed_on[slot] => @name_shape(slot)
+    :slot(slot) => @content(slot).shape
+    :literal(value) => mix(1, value.bits)
   }
 }
 
@@ -369,7 +427,7 @@ fn Walker.merge(
         timing = @passes.timing(@nest, join, slot)
         term = table.earlier_pass(@names[slot], of, @loop_numbers[at], entry, timing)
         end = @end_of_run(slot, join, arrivals.listed, table)
-        @set(slot, term, arrivals.histories.running(term, line, @in_loop(), end))
+        @set(slot, term, @name_shape(slot), arrivals.histories.running(term, line, @in_loop(), end))
       }
       :chosen => {
         paths = table.pair(ways_in, arrivals.listed)
@@ -405,7 +463,7 @@ fn Walker.choose(
 ) {
   owner = @owner_if(histories.is_running(@in_loop()), slot)
   term = @fresh(edit table, nth => Term { form: :choice(paths, nth), of, owner })
-  @set(slot, term, histories.chosen(term, line, @in_loop()))
+  @set(slot, term, @name_shape(slot), histories.chosen(term, line, @in_loop()))
 }
 
 // Returns a term that this version hasn't used yet, since two merges that look alike can still hold

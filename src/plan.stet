@@ -7,6 +7,7 @@ import ./flow { BlockId }
 import ./history
 import ./liveness { is_live }
 import ./marks { Marks }
+import ./moves { Updates }
 import ./numbering { Held, Numbering, Origin }
 import ./ops { Type }
 import ./prints { Print }
@@ -61,6 +62,7 @@ type Planner {
   loops: read Counterparts,
   changes: Changes,
   startups: Startups,
+  updates: Updates,
   namesakes: List<Slot?>,               // the old slot with the name of each new one
   old_held: Marks<Held> = marks.new(),  // by old slot, at the checkpoint in hand
   finder: Finder = Finder(),
@@ -104,6 +106,7 @@ pub fn plan(outgoing: Version, incoming: Version) -> List<Verdict> {
     incoming: incoming.routine,
     startups: startup.find(old_values, new_values, edit changed, table),
     changes: changed,
+    updates: moves.of_updates(old_values, new_values),
     table,
     old_values,
     new_values,
@@ -146,7 +149,7 @@ fn Planner.judge(edit self, checkpoint: Str) -> Outcome {
   }
 
   if not gaps.is_empty() { return :lacking(gaps) }
-  if @objection(point) is some(refusal) { return refusal }
+  if @objection(point, needed) is some(refusal) { return refusal }
 
   made = @finder.recipe(wanted, @table)
   checked = @certify(made, checkpoint)
@@ -155,11 +158,15 @@ fn Planner.judge(edit self, checkpoint: Str) -> Outcome {
   :approved(checked else panic("the conversion at {checkpoint} failed its check"), supplies)
 }
 
-// Returns a reason that has nothing to do with the frame.
-fn Planner.objection(edit self, point: Point) -> Outcome? {
+// Returns a reason not to switch, though every value has a source.
+fn Planner.objection(edit self, point: Point, needed: [Held]) -> Outcome? {
   claim result is not some(:approved(_, _))
 
   Point { old_block, new_block, position, .. } = point
+  crossing = @updates.crossing(old_block, new_block)
+  traded = needed.filter(held => crossing.has(@new_values.names[held.slot]) and @may_carry(held))
+  if not traded.is_empty() { return :out_of_step(traded.map(held => held.slot)) }
+
   if @changes.new_way(new_block, position) != @changes.old_way(old_block) { return :way_changed }
   channel = try @startups.changed_channel(old_block, new_block)
   :writes_changed(@table.text(channel))

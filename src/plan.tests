@@ -757,3 +757,36 @@ test "a write is startup's by whichever way it leads into the checkpoint's loop"
   code = starting("branch a, top; write g, 1; jump on").replace("write motor", "on:; write motor")
   expect outcome(code, code.replace("g, 1", "g, 2")) == "writes to g changed"
 }
+
+test "updates that trade places have moved, though one is fixed or goes by way of another variable" {
+  for (first, second) in [
+    ("n = add n, 5; checkpoint p; n = min n, 99", "n = min n, 99; checkpoint p; n = add n, 6"),
+    ("n = add n, 1; checkpoint p; n = add n, 2", "n = add n, 2; checkpoint p; n = add n, 1"),
+    (
+      "n = mul n, 2; checkpoint p; int next; next = add n, 5; n = next",
+      "n = add n, 5; checkpoint p; n = mul n, 3",
+    ),
+    (
+      "branch c, on; n = 0; on:; checkpoint p; n = add n, 1",
+      "n = add n, 1; checkpoint p; branch c, on; n = 0; on:; keep c",
+    ),
+    (
+      "branch c, on; n = add n, 1; on:; checkpoint p; n = add n, 1",
+      "n = add n, 1; checkpoint p; branch c, on; n = add n, 1; on:",
+    ),
+  ] {
+    expect outcome(pass_of("{first}; keep c"), pass_of(second)) == "n out of step"
+    expect outcome(pass_of("{second}; keep c"), pass_of(first)) == "n out of step"
+  }
+}
+
+test "updates on both sides of a checkpoint may be fixed, or trade places on one side" {
+  code = pass_of("n = add n, 5; n = mul n, 2; checkpoint p; n = min n, 99")
+  for fixed in [
+    code.replace("5", "6").replace("99", "98"),
+    code.replace("n = add n, 5; n = mul n, 2", "n = mul n, 2; n = add n, 5"),
+    code.replace("n = add n, 5", "n = min n, 99"),
+  ] {
+    expect outcome(code, fixed) == "n carried in 0" and outcome(fixed, code) == "n carried in 0"
+  }
+}

@@ -1,0 +1,77 @@
+// Finds the updates and the writes that have moved across each checkpoint.
+import ./flow { BlockId }
+import ./ledgers { Ledger, Ledgers, Pair }
+import ./numbering { Numbering }
+import ./rows
+import ./terms { Name }
+
+// What one version does on each side of a checkpoint.
+data Sides { before: Ledger = ledgers.empty, after: Ledger = ledgers.empty }
+
+// By the checkpoint's block.
+data Counted { was: Map<BlockId, Sides>, now: Map<BlockId, Sides> }
+
+// Returns the versions' ledgers from before a checkpoint, and those from after it.
+fn Counted.at(self, old_block: BlockId, new_block: BlockId) -> (Pair, Pair) {
+  (was, now) = (@was.get(old_block) else Sides {}, @now.get(new_block) else Sides {})
+  (Pair { was: was.before, now: now.before }, Pair { was: was.after, now: now.after })
+}
+
+// Counts the instructions that have each key.
+fn count(edit books: Ledgers, numbering: Numbering, keys: [(BlockId, u32)]) -> Map<BlockId, Sides> {
+  if keys.is_empty() { return Map() }
+  (outline, blocks) = (numbering.outline, numbering.blocks.values())
+  amounts = rows.group(outline.nest.node_count, keys.map(((block, key)) => (block, (key, u64(1)))))
+  before = books.totals(outline.sweeps.before, amounts, blocks)
+  after = books.totals(outline.sweeps.after, amounts, blocks)
+  Map.of(blocks, block => (block, Sides { before: before[block], after: after[block] }))
+}
+
+// Each kind of update that both versions have is counted by itself, so two can't make up for each
+// other by trading places.
+pub type Updates { variables: List<Name>, variable_count: Size, books: Ledgers, counted: Counted }
+
+pub fn of_updates(was: Numbering, now: Numbering) -> Updates {
+  var running = Set<Name>()
+  for merged in now.outline.merged {
+    if merged.merge.kind is :running { running.add(now.names[merged.merge.slot]) }
+  }
+
+  var kinds = Map<u64, Name>(), old_keys = List<(BlockId, u32)>(), new_keys = List<(BlockId, u32)>()
+  for update in now.outline.updates {
+    if not running.has(update.variable) { continue }
+    key = kinds.position_or_insert(update.kind, update.variable)
+    new_keys.push((update.block, u32(key)))
+  }
+
+  var is_shared = List.filled(kinds.size, false)
+  for update in was.outline.updates {
+    if not running.has(update.variable) { continue }
+    key = kinds.position(update.kind) else continue
+    old_keys.push((update.block, u32(key)))
+    is_shared[key] = true
+  }
+
+  new_keys.retain(((_, key)) => is_shared[key])
+  var books = Ledgers(kinds.size)
+  counted = Counted { was: count(edit books, was, old_keys), now: count(edit books, now, new_keys) }
+  variable_count = Set.of(old_keys.map(((_, key)) => kinds.value_at(key))).size
+  Updates { variables: kinds.values(), variable_count, books, counted }
+}
+
+// Returns the variables with an update that one version makes more often before the checkpoint, and
+// less often after it.
+pub fn Updates.crossing(self, old_block: BlockId, new_block: BlockId) -> Set<Name> {
+  (before, after) = @counted.at(old_block, new_block)
+  var found = Set<Name>()
+  _ = @books.find(before, after, key => {
+    if @has_grown(before, key) != @has_grown(after, key) { found.add(@variables[key]) }
+    found.size == @variable_count
+  })
+
+  found
+}
+
+fn Updates.has_grown(self, pair: Pair, key: u32) -> Bool {
+  @books.get(pair.now, key) > @books.get(pair.was, key)
+}
