@@ -1,6 +1,7 @@
 // Finds the updates and the writes that have moved across each checkpoint.
 import ./flow { BlockId }
-import ./ledgers { Ledger, Ledgers, Pair }
+import ./ledgers { Ledger, Ledgers, Pair, Range }
+import ./loops { Span }
 import ./numbering { Numbering }
 import ./rows
 import ./terms { Name }
@@ -74,4 +75,85 @@ pub fn Updates.crossing(self, old_block: BlockId, new_block: BlockId) -> Set<Nam
 
 fn Updates.has_grown(self, pair: Pair, key: u32) -> Bool {
   @books.get(pair.now, key) > @books.get(pair.was, key)
+}
+
+pub type Writes {
+  channels: Set<Name>,
+  books: Ledgers,
+  counted: Counted,
+  ranged: Counted,
+  placed: List<(u32, Name)>,  // the new version's, in the order of their positions
+}
+
+pub fn of_writes(was: Numbering, now: Numbering) -> Writes {
+  var channels = Set.of(was.outline.writes.map(write => write.channel))
+  channels = channels.intersection(Set.of(now.outline.writes.map(write => write.channel)))
+  (old_keys, new_keys) = (keys_of(was, channels), keys_of(now, channels))
+  var books = Ledgers(channels.size)
+  counted = Counted { was: count(edit books, was, old_keys), now: count(edit books, now, new_keys) }
+  ranged = Counted { was: range(edit books, was, old_keys), now: range(edit books, now, new_keys) }
+  placed = new_keys.map(((block, key)) => (now.outline.nest.position(block), channels.key_at(key)))
+  Writes { channels, books, counted, ranged, placed: placed.sorted() }
+}
+
+fn keys_of(numbering: Numbering, channels: Set<Name>) -> List<(BlockId, u32)> {
+  numbering.outline.writes.filter_map(
+    write => (write.block, u32(try channels.position(write.channel)))
+  )
+}
+
+// Counts each key along the paths.
+fn range(edit books: Ledgers, numbering: Numbering, keys: [(BlockId, u32)]) -> Map<BlockId, Sides> {
+  if keys.is_empty() { return Map() }
+  outline = numbering.outline
+  by_node = rows.group(outline.nest.node_count, keys)
+  before = books.ranges(outline.sweeps.before, by_node)
+  after = books.ranges(outline.sweeps.after, by_node)
+  Map.of(
+    numbering.blocks.values(),
+    block => (block, Sides { before: before[block], after: after[block] }),
+  )
+}
+
+// How often a version writes a channel on one side of a checkpoint.
+data Amount { instructions: u64, on_paths: Range }
+
+// Instructions settle only what the paths can't, since a write in each arm of a branch is made
+// once.
+fn Amount.exceeds(self, other: Amount) -> Bool {
+  (own, its) = (@on_paths, other.on_paths)
+  if own != its { return own.least > its.least or own.most > its.most }
+  own.least < own.most and @instructions > other.instructions
+}
+
+fn Writes.amounts(self, counts: Pair, ranges: Pair, key: u32) -> (Amount, Amount) {
+  (
+    Amount { instructions: @books.get(counts.was, key), on_paths: @books.range(ranges.was, key) },
+    Amount { instructions: @books.get(counts.now, key), on_paths: @books.range(ranges.now, key) },
+  )
+}
+
+// Returns a channel that one version writes more often before the checkpoint, and less often after.
+pub fn Writes.crossing(self, old_block: BlockId, new_block: BlockId) -> Name? {
+  (counts, ranges) = (@counted.at(old_block, new_block), @ranged.at(old_block, new_block))
+  for before in [counts.0, ranges.0] {
+    for after in [counts.1, ranges.1] {
+      found = @books.find(before, after, key => {
+        (old_before, new_before) = @amounts(counts.0, ranges.0, key)
+        (old_after, new_after) = @amounts(counts.1, ranges.1, key)
+        (old_before.exceeds(new_before) and new_after.exceeds(old_after))
+          or (new_before.exceeds(old_before) and old_after.exceeds(new_after))
+      })
+
+      if found is some(key) { return @channels.key_at(key) }
+    }
+  }
+
+  none
+}
+
+// Returns a channel that both versions write, and that the new one writes in this loop.
+pub fn Writes.in_loop(self, span: Span) -> Name? {
+  (position, channel) = try @placed.get(@placed.partition_point(write => write.0 < span.start))
+  if span.has(position) { channel } else { none }
 }

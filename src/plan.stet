@@ -7,7 +7,7 @@ import ./flow { BlockId }
 import ./history
 import ./liveness { is_live }
 import ./marks { Marks }
-import ./moves { Updates }
+import ./moves { Updates, Writes }
 import ./numbering { Held, Numbering, Origin }
 import ./ops { Type }
 import ./prints { Print }
@@ -15,7 +15,7 @@ import ./recipe { Layout, Recipe, Source }
 import ./schedule
 import ./sources { Finder, Need }
 import ./startup { Startups }
-import ./terms { Form, TermId, Terms }
+import ./terms { Form, Name, TermId, Terms }
 import ./version { Version }
 
 pub data Verdict { checkpoint: Text, outcome: Outcome }
@@ -24,6 +24,8 @@ pub type Outcome =
   | approved(Conversion, List<Supply>)
   | lacking(List<Gap>)
   | out_of_step(List<Slot>)
+  | loop_restarted
+  | write_moved(channel: Text)
   | way_changed
   | writes_changed(channel: Text)
   | absent_from(Side)
@@ -46,8 +48,9 @@ data Point {
   old_block: BlockId,
   new_block: BlockId,
   position: u32,  // in the new version
-  // the outermost loop that holds it in the old version, and has finished in the new
-  cut_short: BlockId?,
+  // The outermost loop that holds it in the old version and has finished in the new, in each.
+  cut_short: (BlockId, BlockId)?,
+  is_before_its_loop: Bool,  // A loop that holds it in the old version is still to come in the new.
 }
 
 // The work behind each old variable at a checkpoint, and a variable for each.
@@ -63,6 +66,7 @@ type Planner {
   changes: Changes,
   startups: Startups,
   updates: Updates,
+  writes: Writes,
   namesakes: List<Slot?>,               // the old slot with the name of each new one
   old_held: Marks<Held> = marks.new(),  // by old slot, at the checkpoint in hand
   finder: Finder = Finder(),
@@ -107,6 +111,7 @@ pub fn plan(outgoing: Version, incoming: Version) -> List<Verdict> {
     startups: startup.find(old_values, new_values, edit changed, table),
     changes: changed,
     updates: moves.of_updates(old_values, new_values),
+    writes: moves.of_writes(old_values, new_values),
     table,
     old_values,
     new_values,
@@ -163,13 +168,34 @@ fn Planner.objection(edit self, point: Point, needed: [Held]) -> Outcome? {
   claim result is not some(:approved(_, _))
 
   Point { old_block, new_block, position, .. } = point
-  crossing = @updates.crossing(old_block, new_block)
-  traded = needed.filter(held => crossing.has(@new_values.names[held.slot]) and @may_carry(held))
-  if not traded.is_empty() { return :out_of_step(traded.map(held => held.slot)) }
+  crossing = @moved_updates(point)
+  moved = needed.filter(held => crossing.has(@new_values.names[held.slot]) and @may_carry(held))
+  if not moved.is_empty() { return :out_of_step(moved.map(held => held.slot)) }
 
+  if point.is_before_its_loop { return :loop_restarted }
+  if @moved_write(point) is some(channel) { return :write_moved(@table.text(channel)) }
   if @changes.new_way(new_block, position) != @changes.old_way(old_block) { return :way_changed }
   channel = try @startups.changed_channel(old_block, new_block)
   :writes_changed(@table.text(channel))
+}
+
+// If it has moved to after its loop, the updates of the passes that are left have crossed it too.
+fn Planner.moved_updates(self, point: Point) -> Set<Name> {
+  var found = @updates.crossing(point.old_block, point.new_block)
+  (_, head) = point.cut_short else return found
+  for at in @new_values.outline.merged_at.of(head) {
+    merge = @new_values.outline.merged[at].merge
+    if merge.kind is :running { found.add(@new_values.names[merge.slot]) }
+  }
+
+  found
+}
+
+// And so have their writes.
+fn Planner.moved_write(self, point: Point) -> Name? {
+  if @writes.crossing(point.old_block, point.new_block) is some(channel) { return channel }
+  (_, head) = try point.cut_short
+  @writes.in_loop(@new_values.outline.nest.spans[head])
 }
 
 // Checks the conversion against what `liveness` found, so that it takes nothing else on trust.
@@ -210,12 +236,17 @@ fn Planner.point(self, old_block: BlockId, new_block: BlockId) -> Point {
   nest = @new_values.outline.nest
   position = nest.position(new_block)
   left = @loops.left(old_block, new_block)
-  cut_short = left.last_where(((_, now)) => nest.position(now) < position)?.0
-  Point { old_block, new_block, position, cut_short }
+  Point {
+    old_block,
+    new_block,
+    position,
+    cut_short: left.last_where(((_, now)) => nest.position(now) < position),
+    is_before_its_loop: left.any(((_, now)) => nest.position(now) > position),
+  }
 }
 
 fn Planner.is_unfinished(self, point: Point, old_held: Held) -> Bool {
-  point.cut_short is some(head) and @old_values.outline.nest.has(head, old_held.set_in)
+  point.cut_short is some((head, _)) and @old_values.outline.nest.has(head, old_held.set_in)
 }
 
 // Keeps an old value from being taken for a new one with the same term, unless they share their

@@ -18,6 +18,8 @@ fn outcome(old_code: Str, new_code: Str) -> Text {
       })
       .join("; ")
     :out_of_step(slots) => "{slots.map(slot => routine.name(slot)).join(", ")} out of step"
+    :loop_restarted => "loop restarted"
+    :write_moved(channel) => "write to {channel} moved"
     :way_changed => "way changed"
     :writes_changed(channel) => "writes to {channel} changed"
     :absent_from(side) => "absent_from({side})"
@@ -789,4 +791,105 @@ test "updates on both sides of a checkpoint may be fixed, or trade places on one
   ] {
     expect outcome(code, fixed) == "n carried in 0" and outcome(fixed, code) == "n carried in 0"
   }
+}
+
+fn writing(pass: Str) -> Text {
+  "bool c; top:; c = read a; {pass.replace("W", "write g, 1")}; keep c; jump top"
+}
+
+const in_both_arms = "branch c, other; W; jump on; other:; W; on:"
+
+test "a write has moved if it's made more often before the checkpoint, and less often after" {
+  for (first, second) in [
+    ("W; W; checkpoint p; W", "W; checkpoint p; W; W"),
+    ("W; W; checkpoint p", "{in_both_arms}; checkpoint p; W"),
+    ("W; checkpoint p; {in_both_arms}", "checkpoint p; W; W"),
+    ("W; checkpoint p; branch c, on; W; on:", "branch c, on; W; on:; checkpoint p; W"),
+    (
+      "bool d; inner:; W; d = read b; branch d, inner; checkpoint p",
+      "checkpoint p; bool d; inner:; W; d = read b; branch d, inner",
+    ),
+  ] {
+    expect outcome(writing(first), writing(second)) == "write to g moved"
+    expect outcome(writing(second), writing(first)) == "write to g moved"
+  }
+}
+
+test "a write that's added, changed or put in both arms hasn't moved, and a read may move" {
+  for (first, second) in [
+    ("W; checkpoint p", "W; checkpoint p; W"),
+    ("W; checkpoint p", "write f, 1; write g, 2; checkpoint p"),
+    ("W; checkpoint p; write f, 1", "checkpoint p"),
+    ("W; checkpoint p; {in_both_arms}", "{in_both_arms}; checkpoint p; W"),
+    ("int e; e = read b; checkpoint p; W", "int e; checkpoint p; e = read b; W"),
+  ] {
+    expect outcome(writing(first), writing(second)) == "c copied in 0"
+    expect outcome(writing(second), writing(first)) == "c copied in 0"
+  }
+}
+
+test "in any nest of branches and loops, a write that crosses the checkpoint is refused" (
+  seed: u32,
+) {
+  var rng = random.new(seed)
+  nest = samples.nest(edit rng, "l", depth: 3, has_checkpoint: true).replace("|", "W")
+  before = nest.cut_text("checkpoint").0.count("@")
+  places = List.filled_by(nest.count("@"), _ => if rng.chance(0.4) { "W" } else { "" })
+  extras = [rng.below(before), before + rng.below(places.size - before), places.size]
+  [early, late, without] = extras.map(extra => {
+    var text = ""
+    for at, part in nest.split('@').list() {
+      text.add(
+        "{part}{places.get(at) else ""}{if at == extra and at < places.size { "\nW" } else { "" }}"
+      )
+    }
+
+    writing("{text}\nc = true")
+  }) else panic("three")
+
+  expect outcome(early, late) == "write to g moved" and outcome(late, early) == "write to g moved"
+  for code in [early, late] {
+    expect outcome(code, without) == " in 0" and outcome(without, code) == " in 0"
+  }
+}
+
+test "a checkpoint can't move to before any loop that it was in, even a renamed one" {
+  code =
+    "bool c; A; outer:; B; inner:; C; c = read a; branch c, inner; c = read b; branch c, outer; D"
+  places = ["A", "B", "C", "D"]
+  for was, from in places {
+    for now, to in places {
+      [old_code, new_code] = [from, to].map(place => {
+        var placed = code.replace(place, "checkpoint p")
+        for other in places { placed = placed.replace(other, "") }
+        placed
+      }) else panic("two")
+
+      expected = if now < was < 3 { "loop restarted" } else { " in 0" }
+      expect outcome(old_code, new_code) == expected
+      expect outcome(old_code, new_code.replace("er", "most")) == expected
+    }
+  }
+}
+
+test "a loop's remaining work isn't skipped when its checkpoint moves to after it" {
+  expect outcome(
+    pass_of("inner:; n = add n, 1; checkpoint p; c = read b; branch c, inner"),
+    pass_of("inner:; n = add n, 1; c = read b; branch c, inner; checkpoint p"),
+  ) == "n out of step"
+
+  pass = "bool c; top:; write g, 1"
+  expect outcome(
+    "{pass}; checkpoint p; c = read a; branch c, top",
+    "{pass}; c = read a; branch c, top; checkpoint p",
+  ) == "write to g moved"
+}
+
+test "a value with no source is reported before the other reasons" {
+  expect outcome(
+    counter.replace("top:", "write g, 1; top:"),
+    counter
+      .replace("n, step; n = 0", "n, step, x; x = read a; n = 0")
+      .replace("jump", "keep x; jump"),
+  ) == "x no_namesake, lost reading x"
 }

@@ -21,6 +21,13 @@ pub fn report(verdicts: [Verdict], incoming: Routine) -> Text {
           out.add("and might be repeated or skipped.\n")
         }
       }
+      :loop_restarted =>
+        refuse(edit out, checkpoint, "It has moved out of its loop, which would start again.")
+      :write_moved(channel) => refuse(
+        edit out,
+        checkpoint,
+        "A write to `{channel}` has moved across it, and might be repeated or skipped.",
+      )
       :way_changed =>
         refuse(edit out, checkpoint, "Startup's way to it has changed, and can't be taken again.")
       :writes_changed(channel) => refuse(
