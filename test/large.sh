@@ -86,3 +86,56 @@ check 'many readings' '2,000 of 2,000 checkpoints can be used.' '
   print "int x, sum\nsum = 0\ntop:"
   for (i = 0; i < 200000; i++) print "x = read dial" (i % 100 ? "" : "\ncheckpoint p" i) "\nsum = add sum, x"
   print "write out, " version "\njump top"'
+
+# Every variable depends on all the others, and none on the count that's fixed.
+check 'a long loop that finishes' '1 of 1 checkpoint can be used.' '
+  for (i = 0; i < 1000; i++) print "int v" i "\nv" i " = " i
+  print "int n\nbool c\nn = 0\ncal:\nn = add n, " version "\nwrite progress, n"
+  for (i = 0; i < 100000; i++) {
+    a = "v" (i * 7 % 1000); b = "v" (i * 13 % 999)
+    print a " = add " a ", " b "\nc = lt " a ", " b "\nbranch c, l" i "\n" b " = mul " b ", 3\nl" i ":"
+  }
+  print "c = read more\nbranch c, cal\ncheckpoint p"
+  for (i = 0; i < 1000; i++) print "write out, v" i'
+
+# The fix is halfway along, and each loop goes on from the last one's result.
+check 'many finished loops' '10,000 of 20,000 checkpoints can be used.' '
+  print "int z\nbool c\ntop:\nz = 0"
+  for (i = 0; i < 20000; i++) {
+    print "l" i ":\nz = add z, " (i == 10000 ? version : 1) "\nc = read more\nbranch c, l" i
+    print "checkpoint p" i
+  }
+  print "write out, z\njump top"'
+
+check 'nested loops that finish' '5,000 of 5,000 checkpoints can be used.' '
+  print "int x\nbool c\nx = 0"
+  for (i = 0; i < 5000; i++) print "l" i ":\nc = lt x, " i "\nbranch c, out" i "\nbranch c, end"
+  print "x = add x, 1"
+  for (i = 4999; i >= 0; i--) print "jump l" i "\nout" i ":\ncheckpoint p" i
+  print "end:\nwrite out, x\nwrite out, " version'
+
+check 'a long startup' '25,000 of 50,000 checkpoints can be used.' '
+  print "int x\nbool c\nx = read dial"
+  for (i = 0; i < 50000; i++) {
+    print "c = lt x, " i "\nbranch c, l" i "\nwrite set" i ", " (i == 25000 ? version : 0)
+    print "l" i ":\ncheckpoint p" i
+  }'
+
+# Every channel is written on each pass, and again in its own arm, where the write moves.
+check 'a ladder of writes' '0 of 50,000 checkpoints can be used.' '
+  print "bool c\ntop:"
+  for (i = 0; i < 50000; i++) print "write set" i ", 0"
+  for (i = 0; i < 50000; i++) {
+    print "c = read key\nbranch c, l" i
+    print (version == 1 ? "write set" i ", 1\ncheckpoint p" i : "checkpoint p" i "\nwrite set" i ", 1")
+    print "jump end" i "\nl" i ":"
+  }
+  for (i = 49999; i >= 0; i--) print "end" i ":"
+  print "jump top"'
+
+check 'many traded updates' '0 of 50,000 checkpoints can be used.' '
+  print "int n\nn = 0\ntop:"
+  for (i = 0; i < 50000; i++) {
+    print "n = add n, " 2 * i + version "\ncheckpoint p" i "\nn = add n, " 2 * i + 3 - version
+  }
+  print "jump top"'
