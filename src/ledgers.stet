@@ -123,11 +123,13 @@ pub fn Ledgers.ranges(edit self, sweep: Sweep, keys: Rows<u32>) -> List<Ledger> 
   if sweep.counts_own { passed } else { found }
 }
 
-// Remembering each answer keeps nested branches from joining the same parts at every level.
+// Remembering the answer, where both halves differ, keeps nested branches from joining the same
+// parts at every level.
 fn Ledgers.join(edit self, a: Ledger, b: Ledger, level: Int) -> Ledger {
   if a == b { return a }
-  if level > 0 and @joins.get((a, b)) is some(known) { return known }
   (first, second) = (@forks[a], @forks[b])
+  is_wide = first.low != second.low and first.high != second.high
+  if is_wide and @joins.get((a, b)) is some(known) { return known }
   fork = if level == 0 {
     (x, y) = (unpack(first.value), unpack(second.value))
     Fork { value: Range { least: min(x.least, y.least), most: max(x.most, y.most) }.packed() }
@@ -136,7 +138,7 @@ fn Ledgers.join(edit self, a: Ledger, b: Ledger, level: Int) -> Ledger {
   }
 
   joined = if fork == first { a } else if fork == second { b } else { @push(fork) }
-  if level > 0 { @joins[(a, b)] = joined }
+  if is_wide { @joins[(a, b)] = joined }
   joined
 }
 

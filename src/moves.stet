@@ -3,6 +3,7 @@ import ./flow { BlockId }
 import ./ledgers { Ledger, Ledgers, Pair, Range }
 import ./loops { Span }
 import ./numbering { Numbering }
+import ./prints { mix }
 import ./rows
 import ./terms { Name }
 
@@ -33,21 +34,25 @@ fn count(edit books: Ledgers, numbering: Numbering, keys: [(BlockId, u32)]) -> M
 pub type Updates { variables: List<Name>, variable_count: Size, books: Ledgers, counted: Counted }
 
 pub fn of_updates(was: Numbering, now: Numbering) -> Updates {
-  var running = Set<Name>()
+  (old_layouts, new_layouts) = (layouts(was), layouts(now))
+  var changed = Set<Name>()
   for merged in now.outline.merged {
-    if merged.merge.kind is :running { running.add(now.names[merged.merge.slot]) }
+    name = now.names[merged.merge.slot]
+    if merged.merge.kind is :running and old_layouts.get(name) != new_layouts.get(name) {
+      changed.add(name)
+    }
   }
 
   var kinds = Map<u64, Name>(), old_keys = List<(BlockId, u32)>(), new_keys = List<(BlockId, u32)>()
   for update in now.outline.updates {
-    if not running.has(update.variable) { continue }
+    if not changed.has(update.variable) { continue }
     key = kinds.position_or_insert(update.kind, update.variable)
     new_keys.push((update.block, u32(key)))
   }
 
   var is_shared = List.filled(kinds.size, false)
   for update in was.outline.updates {
-    if not running.has(update.variable) { continue }
+    if not changed.has(update.variable) { continue }
     key = kinds.position(update.kind) else continue
     old_keys.push((update.block, u32(key)))
     is_shared[key] = true
@@ -58,6 +63,26 @@ pub fn of_updates(was: Numbering, now: Numbering) -> Updates {
   counted = Counted { was: count(edit books, was, old_keys), now: count(edit books, now, new_keys) }
   variable_count = Set.of(old_keys.map(((_, key)) => kinds.value_at(key))).size
   Updates { variables: kinds.values(), variable_count, books, counted }
+}
+
+// Returns a digest of each variable's updates, and of the checkpoints that come before each. Most
+// variables have the same in both versions, and need no counting.
+fn layouts(numbering: Numbering) -> Map<Name, u64> {
+  var own = List.filled(numbering.outline.nest.node_count, u64(0)), passed = copy own, sum = u64(0)
+  for name, block in numbering.blocks { own[block] = mix(0, name) }
+  numbering.outline.sweeps.before.run(step => match step {
+    :count(node) => sum = sum +% own[node]
+    :uncount(node) => sum = sum -% own[node]
+    :visit(node) => passed[node] = sum +% own[node]
+  })
+
+  var found = Map<Name, u64>()
+  for update in numbering.outline.updates {
+    edit digest = found.get_or_insert(update.variable, 0)
+    digest = digest +% mix(update.kind, passed[update.block])
+  }
+
+  found
 }
 
 // Returns the variables with an update that one version makes more often before the checkpoint, and

@@ -51,7 +51,7 @@ pub data Numbering {
   names: List<Name>,  // by slot
   snapshots: List<List<Held>?>,  // by checkpoint, in rising slots. It's none if it can't be reached
   live_slots: List<List<Slot>?>,  // the same slots, just as `liveness` found them
-  blocks: Map<u32, BlockId>,  // of each checkpoint that can be reached
+  blocks: Map<Name, BlockId>,  // of each checkpoint that can be reached
   origins: Map<TermId, Origin>,
   outline: Outline,
 }
@@ -74,7 +74,7 @@ type Walker {
   names: List<Name>,
   is_handed_on: List<Bool>,  // by slot. Some loop hands it from pass to pass.
   snapshots: List<List<Held>?>,
-  blocks: Map<u32, BlockId> = Map(),
+  blocks: Map<Name, BlockId> = Map(),
   origins: Map<TermId, Origin> = Map(),
   read_in: Map<TermId, BlockId> = Map(),
   updates: List<Update> = [],
@@ -122,7 +122,11 @@ pub fn number(version: Version, edit table: Terms) -> Numbering {
     walker.block = id
     walker.guards[id] = walker.guards[id] else walker.guards[tree.parents[id]]
     walker.merge(id, ways.enter(id, edit table), routine, routine.lines[block.start], edit table)
-    if routine.code[block.start] is :checkpoint(at) { walker.snapshot(at, counted[at]) }
+    if routine.code[block.start] is :checkpoint(at) {
+      walker.blocks[table.name(routine.checkpoints.key_at(at))] = id
+      walker.snapshot(at, counted[at])
+    }
+
     walker.execute(block, routine, edit table)
     if routine.code[block.end - 1] is :branch(slot, _) { ways.branch_on(id, walker.term_in(slot)) }
     block.each_edge((to, is_taken) => {
@@ -299,7 +303,6 @@ fn Walker.undo_to(edit self, size: Size) {
 }
 
 fn Walker.snapshot(edit self, checkpoint: u32, live: [(Slot, Tally)]) {
-  @blocks[checkpoint] = @block
   @snapshots[checkpoint] = live.map(((slot, tally)) => {
     Content { term, history, set_in, .. } = @content(slot)
     Held { slot, term, set_in, standing: Standing { history, in_loop: @in_loop(), tally } }

@@ -138,7 +138,8 @@ fn Planner.judge(edit self, checkpoint: Str) -> Outcome {
   new_at = @incoming.checkpoints.position(checkpoint) else return :absent_from(:incoming)
   kept = @old_values.snapshots[old_at] else return :unreachable_in(:outgoing)
   needed = @new_values.snapshots[new_at] else return :unreachable_in(:incoming)
-  point = @point(@old_values.blocks[u32(old_at)], @new_values.blocks[u32(new_at)])
+  name = @table.name(checkpoint)
+  point = @point(@old_values.blocks[name], @new_values.blocks[name])
 
   available = kept.map(held => Held { ..held, term: @term_at(point, held) })
   @old_held.clear()

@@ -11,7 +11,7 @@ fn printed(listings: [Text]) -> List<(Print, Print)> {
     end = u32(found.outline.nest.spans.size)
     var work = trace(found.outline, Aliases {}, end, table, edit made)
     term = found.snapshots[0]?.first()?.term else panic("a value is live")
-    (work.way_to(found.blocks[0]), work.of(term, table, edit made))
+    (work.way_to(found.blocks.value_at(0)), work.of(term, table, edit made))
   })
 }
 
