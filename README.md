@@ -59,17 +59,36 @@ Each line of a readings file has a channel's name and the values that it gives, 
 ## Where values come from
 The new code needs the variables that it may read before setting them. Only the old variables that are live in the same sense can supply them. Each is:
 
-- **carried on,** if it's a running value: one that came from an earlier pass of a loop, and that loops have since updated only in place, as by `target = add target, step`. It's taken from the old variable of the same name and type, so rename it if you change its meaning or its unit.
+- **carried on,** if it's a running value: one that came from an earlier pass of a loop, and that loops have since updated only in place, as by `target = add target, step`. If a loop around the checkpoint hands it from pass to pass, it's taken from the old variable of the same name and type, so rename it if you change its meaning or its unit. If it's a finished loop's result, that variable has to have come from the same work.
 - **copied,** if the old frame has a value that was worked out in the same way, from the same readings and by the same branches.
 - **recalculated** by the new code's own instructions, from constants and the values above. Nothing is read again, and no branch is taken again.
 
-Every instruction in a loop that sets a variable is an update of it, whether it works in place, copies, calculates, takes a reading or sets a constant. A variable is never carried on where one version updates it more often before the checkpoint and less often after it: the checkpoint is unusable.
+Every instruction in a loop that sets a variable is an update of it, whether it works in place, copies, calculates, takes a reading or sets a constant.
 
 Only a running value goes by its name, and a new one has no default. So an update that adds an accumulator has no usable checkpoint inside that loop.
 
 An instruction that's in no loop isn't an update. Its result is copied, recalculated or refused, just as if it had gone into a variable of another name, and isn't handed on if the new version drops the instruction. So a fix to it takes effect or makes the checkpoint unusable, unless a later loop updates its result.
 
-**A fix to the work of a loop that has already finished, or to a running value's starting value, doesn't take effect.** A running value that a finished loop left behind is carried on if neither version has set it since, and so is one that a later loop goes on to update. The code that uses it is still the new code, so don't change both in one update: if startup sums four readings in place of two, the old sum of two is divided by four. Nor is a branch that led to the checkpoint taken again. NOTES.md begins with the other updates that are approved but can give a wrong value.
+A loop has finished if the checkpoint comes after it, even when a larger loop holds both. Its result is handed on only if the old value came from the same work: the same starting value, the same steps, and the same tests to end or skip the loop. Otherwise it's copied from an old variable that does hold that result, or refused. Other changes in that loop, or after it, don't matter.
+
+## Other reasons to refuse
+Startup is the code that's in no loop, on the way to the checkpoint. Even if every value has a source, a checkpoint is unusable if:
+
+- one version updates a carried variable more often before it and less often after it, or two updates have traded places across it.
+- one version writes a channel more often before it and less often after it. A read may move across.
+- it's in a loop in the old version, and before that loop in the new.
+- startup writes a channel differently, by a changed, added or dropped write.
+- startup decides to come there by other conditions. A branch whose arms rejoin first decides no such thing.
+
+## Limits
+These are approved, but may not do what you meant:
+
+- **A fix to a running value's starting value, or to its earlier passes, doesn't take effect** if a loop around the checkpoint updates it. That goes for a startup sum that tracking goes on to adjust. The code that uses the value is still the new code, so don't change both in one update.
+- A branch inside a loop around the checkpoint isn't taken again, even if it tests a finished loop's result. The checkpoint may also move across such a branch, or from outside a loop into it.
+- What a finished loop wrote isn't written again. Two writes to one channel may trade places across the checkpoint, and so may two updates that are both changed as well.
+- Readings are matched by their channel, their variable and their order, and not by how many were taken before. One that moves across the checkpoint is repeated or skipped, and one can be given its neighbor's value if it takes over that one's variable while others are added or dropped.
+
+Work that's written another way is refused, even if it gives the same result. So can a result be whose loop or counter is renamed while another just like it is added. NOTES.md has the exact rules.
 
 ## What's proved, and what's tested
 The numbers are those of the rules in NOTES.md. The proofs start from the instructions that a listing was read as. That they're the ones that its text spells out is only tested, and so are the operations' answers and running the code between switches.
@@ -85,17 +104,19 @@ The numbers are those of the rules in NOTES.md. The proofs start from the instru
 - Running the steps in place gives each of those variables, for every frame, what its source would give from an untouched copy of the old frame. So no old value is overwritten before its last use (2).
 - The saved file reads back as exactly those steps, for exactly the approved checkpoints.
 
-**Only tested.** Nothing proves that a source is the *right* one, so rules 4, 5, 7 and 8 rest on tests. So does the fact that a usable checkpoint is approved, that a good update is accepted, and that the two checks pass.
-- Random routines switch versions at every checkpoint, and have to write what they would have anyway (5, 8). The versions differ in their frames, the order of their listings, which way their branches test, the steps by which they reach a value, or where their checkpoints stand among the calculations.
+**Only tested.** Nothing proves that a source is the *right* one, so rules 4, 5, 7, 8 and 9 rest on tests. So does the fact that a usable checkpoint is approved, that a good update is accepted, and that the two checks pass. Work, ways and updates are compared by fingerprints of 61 or 64 bits, so two that differ could match by a very small chance.
+- Random routines switch versions at every checkpoint, and have to write what they would have anyway (5, 8). The versions differ in their frames, the order of their listings, which way their branches test, the steps by which they reach a value, or where their checkpoints stand among the calculations and writes.
 - After a random fix in a loop, the converted frame has to be the one that the new code would have built for itself (4). One such loop has five running values, of all three types, whose updates are fixed too, and uses every operation.
 - A value that branches choose counts as unchanged by a random fix only if it's the same for every outcome of their conditions (4).
 - When loops that share a variable are added, dropped, reordered or given other variables, no saved result may be taken from another loop (4, 7).
 - A pass that reuses startup's variables has to give the same verdict and output as one that has its own (4, 5).
 - A loop that's rewritten to begin at another point in its pass has to write the same (5). So do readings whose variables are shuffled, and one that moves between loops may never be staler than the new code's (4).
 - After a random fix to code that's in no loop, an approved switch has to write what the new version writes alone (7). The verdict has to be the one that variables of other names would get.
-- An update that's moved across a checkpoint, in a random nest of branches and loops, has to stop its variable being carried on (8). One that's only added or removed mustn't count as moved.
+- It also has to write that after a random fix to a startup that branches, waits and writes, channel by channel (7), or to a finished loop's start, steps or tests (9). An unchanged result has to be carried on, whatever other work is mixed into its loop.
+- An update that's moved across a checkpoint, in a random nest of branches and loops, has to stop its variable being carried on, and a write that's moved has to be refused (8). One that's only added or removed mustn't count as moved.
+- A checkpoint that moves between any two lines in or around a loop, or has a pass's updates shuffled around it, has to change no output if it's approved (5, 8).
 - Random conversions, with every operation and awkward literals, read back as they were planned.
 - Liveness, dominators and loops are compared with plain versions, on random code.
 - A conversion that only copies takes the fewest steps possible, in every case with five slots. One with formulas may take a few more than it has to.
 
-test/large.sh plans for large routines. Two versions of a million lines each, with 1,000 checkpoints that each move 1,000 values, take about 3 seconds and 550 MB.
+test/large.sh plans for large routines. Two versions of a million lines each, with 1,000 checkpoints that each move 1,000 values, take about 3 seconds and 730 MB.
