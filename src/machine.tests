@@ -521,8 +521,6 @@ test "when loops are added, dropped or reordered, none is given another's result
   orders: List<List<Int>> = [[], [0], [0, 1], [1, 0], [0, 1, 2], [2, 0, 1], [1, 2]]
   for was in orders {
     for now in orders {
-      // A loop that takes another's place can't be told from a fix to that loop's work.
-      if was.size == now.size and was.sorted() != now.sorted() { continue }
       (old_code, new_code) = (after_loops(was, counting), after_loops(now, counting))
       ring = [old_code, new_code, ""].map(code => version.load(code))
       is_approved = update_between(ring[0], ring[1]) is not none
@@ -740,17 +738,11 @@ test "moving a pass's work to other variables is approved, and changes no output
 }
 
 // Returns the lines of a pass, which adds 1 to `i` and can't end the loop until that's 2 or more.
-// Where there are several ways out, each variable is set just once: updates that trade places
-// across them go unnoticed, as NOTES.md says.
 fn counted_pass(edit rng: Rng) -> List<Text> {
   ways_out = 1 + rng.below(3)
   var pass: List<Text> = ["i = add i, 1", "checkpoint inside"]
   for _ in 0..ways_out { pass.push("c = le {2 + rng.below(3)}, i\nbranch c, done") }
-  for _ in 0..4 {
-    line = samples.calculation(edit rng)
-    if ways_out == 1 or not pass.any(other => other.starts_with(line[..2])) { pass.push(line) }
-  }
-
+  for _ in 0..4 { pass.push(samples.calculation(edit rng)) }
   rng.shuffle(edit pass)
   pass
 }
