@@ -48,12 +48,14 @@ data Point {
   old_block: BlockId,
   new_block: BlockId,
   position: u32,  // in the new version
-  // The outermost loop that holds it in the old version and has finished in the new, in each.
+  // The old and new heads of the outermost loop that holds it in the old version, and has finished
+  // in the new.
   cut_short: (BlockId, BlockId)?,
   is_before_its_loop: Bool,  // A loop that holds it in the old version is still to come in the new.
 }
 
-// The work behind each old variable at a checkpoint, and a variable for each.
+// The work behind each old variable at a checkpoint, and a variable for each that's a running value
+// or a copy of one.
 data Results { works: Map<Slot, Print> = Map(), holders: Map<Print, Slot> = Map() }
 
 type Planner {
@@ -192,7 +194,7 @@ fn Planner.moved_updates(self, point: Point) -> Set<Name> {
   found
 }
 
-// And so have their writes.
+// The writes of those passes count too.
 fn Planner.moved_write(self, point: Point) -> Name? {
   if @writes.crossing(point.old_block, point.new_block) is some(channel) { return channel }
   (_, head) = try point.cut_short
@@ -273,7 +275,7 @@ fn Planner.need(edit self, point: Point, held: Held, results: Results) -> Need {
   source: Slot? = if not is_result(point, held) {
     by_name
   } else if @changes.new_work(held.term, point.position, @table) is some(work) {
-    results.holder(work, preferred: namesake?.slot)
+    results.holder(work, preferred: by_name)
   } else {
     none
   }
@@ -297,7 +299,7 @@ fn Planner.results(edit self, point: Point, kept: [Held]) -> Results {
     if @is_unfinished(point, held) { continue }
     work = @changes.old_work(held.term, @table)
     found.works[held.slot] = work
-    found.holders[work] = held.slot
+    if @table.at(held.term).owner is not none { found.holders[work] = held.slot }
   }
 
   found

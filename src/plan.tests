@@ -893,3 +893,9 @@ test "a value with no source is reported before the other reasons" {
       .replace("jump", "keep x; jump"),
   ) == "x no_namesake, lost reading x"
 }
+
+test "a value that a branch in no loop has chosen isn't taken for a loop's result, by any name" {
+  (code, choosing) = ("{started}; {summed}; @; {used}", "branch c, on; z = z; on:")
+  expect outcome(code.replace("@", choosing), code.replace("@", ""))
+    == "z differs, lost earlier_pass z"
+}
