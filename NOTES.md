@@ -1,8 +1,9 @@
 # Notes
 
 ## Open questions
-- **Does rule 9 cover a finished loop that only decides where the pass goes next?** Inside a larger loop I took it not to, since the report has no line for that. So if a fixed inner loop would have sent this pass down another arm, the switch is approved, and the fix first tells on the next pass. At startup I took it to: if a finished loop can be left for somewhere else, such as a `stop`, a change to its tests is a change to startup's way.
-- **May a checkpoint move from inside its loop to after it?** The passes that are left would be skipped, so I refuse it if that loop writes, updates a value that's carried on, or leaves one that's needed. Otherwise it's approved.
+- **What of a value that was worked out from a given variable before a branch that may have set that variable again?** On one path it came from the present value, and on another it didn't. I refuse it, unless it's given too. What came from a loop's starting value is left as it is.
+- **May a branch's choice be copied if it tests a variable that was only renamed,** as by `aim = old.target`? It's refused without advice, and the ticket lifts that only for formulas, so it's still refused. The same goes for a finished loop's result. `side = old.side` gets past it.
+- **Does a moved update matter if its variable is given a constant, or a value from two running values?** I took it not to, since the variable is no longer carried on. Old variables that aren't running don't count toward "just one", so `aim = add old.target, old.offset` is compared with `target`.
 
 ## Rules that must always hold
 1. A checkpoint is approved only if every value that the new code needs has a source of the right type.
@@ -13,11 +14,17 @@
 6. An update is never applied if it's damaged, or to any versions but the two that it was planned for.
 7. A fix to a calculation that's in no loop either takes effect at the switch or makes the checkpoint unusable, unless a later loop updates its result. That includes one that only decides what startup writes, or whether it comes to the checkpoint.
 8. If two versions differ only in where a checkpoint stands among their calculations and writes, an approved switch there changes nothing that the routine writes.
-9. A fix to a finished loop's work takes effect or makes the checkpoint unusable, unless a loop around the checkpoint updates its result.
+9. A fix to a finished loop's work takes effect or makes the checkpoint unusable, unless a loop around the checkpoint updates its result. If it only decides which arm this pass of a larger loop takes, it first tells on the next pass.
+10. Advice changes only the variables that it gives and those worked out from them, and no formula is left disagreeing with a given value that it came from, unless it's given too.
+11. Each given variable gets just what its lines would give from an untouched old frame, even when two trade values.
+
+Rules 4, 5, 7, 8 and 9 give way only as far as the advice says. The others hold whatever the advice.
 
 ## Other rules
 - A checkpoint's name is its author's word that both versions are at the same point in their work. The planner doesn't notice that the running routine has passed it for the last time.
-- The report gives the first of these that applies: the checkpoint is missing or can't be reached, a variable has more updates on one side and fewer on the other, a value has no source, updates have traded places, it has left its loop, a write has moved, startup's way has changed, and startup's writes have. For writes it names just one channel.
+- The report gives the first of these that applies: the advice rules the checkpoint out, it's missing or can't be reached, a variable has more updates on one side and fewer on the other, a value has no source, updates have traded places, it has left its loop, a write has moved, startup's way has changed, and startup's writes have. For writes it names just one channel.
+- A checkpoint may move from inside its loop to after it, unless that loop writes, updates a value that's carried on, or leaves one that's needed.
+- If a finished loop at startup can be left for somewhere else, such as a `stop`, a change to its tests is a change to startup's way.
 - Updates before a checkpoint are those earlier in the same pass and in loops that have finished, and updates after it are those later in the pass and in later loops. Those in another arm of a branch are neither. A version has more before it if it has more such instructions, or more on one path. So removing an update on one side, and adding one on the other, counts as a move.
 - Updates are also counted kind by kind, so any one that's gone from one side and come to the other has moved. Two are of a kind if they have the same formula, in which a value that a loop hands from pass to pass goes by its name. The branch that each follows is compared too.
 - Writes come before or after a checkpoint as updates do, and those in no loop count too. A version has more on one side if the path with the most has more, or the path with the fewest. If those tie but differ from each other, it goes by the number of instructions.
@@ -42,6 +49,13 @@
 - No operation can fail. Ints wrap at 64 bits, an int divided by 0 is 0, and its remainder is itself. `to_int` rounds toward 0, stops at an int's limits and gives 0 for a NaN. `min` and `max` ignore a NaN.
 - A conversion may need more slots than either frame has. The update says how many.
 - An update names its two listings by the SHA-256 of their whole text, so even a changed comment calls for a new plan. Its checksum catches damage, and isn't a signature. Its first three lines have to be just as `plan` wrote them, with no comment or extra space.
-- When there's no update, a file that's already at the output path is left as it is. The output can't be one of the two listings.
+- When there's no update, a file that's already at the output path is left as it is. The output can't be one of the two listings, or the advice.
 - Code that can't be reached is checked for its types, but may read a variable that isn't set.
 - A run ends, with exit code 0, at the first read of a channel that has no readings left. A reading of the wrong type is an error.
+- `skip` and `accept` take one name each, and `at` doesn't confine a `skip`. A checkpoint may be in several `at` lines, and gets the lines below each, in order.
+- Whether a variable takes its given value is judged with the rest of the advice in force. So advice for a formula is ignored if it can be recalculated from another given value, and taken if that value leaves it with no source. A plain name has what earlier lines gave it, even where that advice is ignored.
+- A given value uses only the old variables that its last line depends on. If it can't be given, the other variables are judged as if it had no advice.
+- A choice or a finished loop's result might disagree with a given value if that value went into its conditions, its arms, or its loop's start, steps or tests. Nothing disagrees with a variable that's given just what it would have had with no advice.
+- A given value plays no part in comparing startup's way or its writes, and no branch is taken again for it.
+- A variable that would be carried on, and is given from its namesake alone, has its updates compared even if the old one isn't running yet. A name is dropped if the new version doesn't declare it.
+- `not written:` is in alphabetical order whatever the letters' case.
