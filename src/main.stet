@@ -1,6 +1,7 @@
 import cli
 import io
 import system
+import ./advice { Advice }
 import ./conversion
 import ./lines { BadLine }
 import ./machine { Readings }
@@ -20,6 +21,7 @@ type Command =
 
 data Plan {
   output: cli.File?,  // save the update here, if a checkpoint can be used
+  advice: cli.File?,  // values to give, startup writes to accept and checkpoints to skip
 }
 
 data Rehearse {
@@ -32,14 +34,14 @@ data Run {
 }
 
 Options is cli.Cli { command as "COMMAND" }
-Plan is cli.Cli { output as "-o --output UPDATE" }
+Plan is cli.Cli { output as "-o --output UPDATE", advice as "--advice FILE" }
 Rehearse is cli.Cli { readings as "-r --readings FILE", after as "--after N" }
 Run is cli.Cli { readings as "-r --readings FILE" }
 
 // Nothing is saved unless the plan has approved a checkpoint. What's saved reads back, for the same
 // two versions, as just the steps that were approved.
 claim before io.save(_, saved, _) {
-  any plan.plan(outgoing, incoming) returned verdicts {
+  any plan.plan(outgoing, incoming, _) returned verdicts {
     verdicts.any(verdict => verdict.outcome is :approved(_, _))
       and saved.utf8() is some(text)
       and update.parse(text, outgoing, incoming) returns pending
@@ -63,6 +65,12 @@ fn load_version(file: cli.File) -> Version {
   version.load(text) catch e { fail in_file(file, e) }
 }
 
+fn load_advice(file: cli.File?, outgoing: Version, incoming: Version) -> Advice {
+  named = file else return Advice()
+  text = io.read_text(named.path())
+  advice.parse(text, outgoing.routine, incoming.routine) catch e { fail in_file(named, e) }
+}
+
 // Calls `use` with the file's readings, or with none if no file was named.
 fn with_readings(file: cli.File?, use: fn(edit Readings) fails BadLine | io.Error) {
   text = if file is some(named) { io.read_text(named.path()) } else { "" }
@@ -76,9 +84,13 @@ fn with_readings(file: cli.File?, use: fn(edit Readings) fails BadLine | io.Erro
 
 fn plan_update(old_code: cli.File, new_code: cli.File, options: Plan) -> u8 {
   (outgoing, incoming) = (load_version(old_code), load_version(new_code))
-  if options.output is some(output) { refuse_if_input(output, [old_code, new_code]) }
+  advised = load_advice(options.advice, outgoing, incoming)
+  if options.output is some(output) {
+    refuse_if_input(output, [old_code, new_code], "the code that it's for")
+    if options.advice is some(file) { refuse_if_input(output, [file], "its advice") }
+  }
 
-  verdicts = plan.plan(outgoing, incoming)
+  verdicts = plan.plan(outgoing, incoming, advised)
   is_possible = verdicts.any(verdict => verdict.outcome is :approved(_, _))
   if is_possible and options.output is some(output) {
     io.save(output.path(), update.write(verdicts, outgoing, incoming))
@@ -92,9 +104,9 @@ fn plan_update(old_code: cli.File, new_code: cli.File, options: Plan) -> u8 {
   }
 }
 
-fn refuse_if_input(output: cli.File, inputs: [cli.File]) {
+fn refuse_if_input(output: cli.File, inputs: [cli.File], description: Str) {
   if inputs.any(input => io.is_same_file(input.path(), output.path())) {
-    fail Failure { message: "{output.path()}: the update would replace the code that it's for" }
+    fail Failure { message: "{output.path()}: the update would replace {description}" }
   }
 }
 

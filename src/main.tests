@@ -459,3 +459,43 @@ test "a write isn't repeated or skipped when a checkpoint moves across it" with 
     expect plan_for(first, last) == refusal and plan_for(last, first) == refusal
   })
 }
+
+// Each of the three has `; ` between its lines.
+fn plan_with(old_code: Str, new_code: Str, advised: Str) -> CommandResult {
+  write_file("old", old_code.replace("; ", "\n"))
+  write_file("new", new_code.replace("; ", "\n"))
+  write_file("advice", advised.replace("; ", "\n"))
+  run_command("plan old new --advice advice -o update")
+}
+
+test "advice with only comments changes nothing" with scenarios {
+  with_tool(() => {
+    write_file("advice", "\n; nothing yet\n")
+    expect run_command("plan v1 v2 --advice advice -o advised")
+      == run_command("plan v1 v2 -o plain")
+    expect read_file("advised") == read_file("plain")
+  })
+}
+
+test "a checkpoint that's skipped is unusable, ahead of any other reason" with scenarios {
+  with_tool(() => {
+    refusal = unusable("  The advice rules it out.")
+    expect plan_with("checkpoint p", "checkpoint p", "skip p") == refusal
+    expect plan_with("stop", "checkpoint p", "skip p") == refusal
+    expect plan_with("checkpoint p", "stop", "skip p") == refusal
+    expect read_file("update") is none
+  })
+}
+
+test "advice that's bad or missing gives no report, and isn't replaced by the update"
+    with scenarios {
+  with_tool(() => {
+    expect run_command("plan v1 v2 --advice x") == refused("x: no such file or folder")
+    expect plan_with("checkpoint p", "checkpoint p", "; skip q")
+      == refused("advice: line 2: neither version has a checkpoint `q`")
+    expect read_file("update") is none
+    write_file("advice", "skip top")
+    expect run_command("plan v1 v2 --advice advice -o advice")
+      == refused("advice: the update would replace its advice")
+  })
+}

@@ -1,4 +1,5 @@
 // Decides, for each checkpoint, whether a routine can switch versions there, and how.
+import ./advice { Advice }
 import ./bytecode { Routine, Slot }
 import ./changes { Changes }
 import ./conversion { Conversion }
@@ -22,6 +23,7 @@ pub data Verdict { checkpoint: Text, outcome: Outcome }
 
 pub type Outcome =
   | approved(Conversion, List<Supply>)
+  | ruled_out
   | lacking(List<Gap>)
   | out_of_step(List<Slot>)
   | loop_restarted
@@ -61,6 +63,7 @@ data Results { works: Map<Slot, Print> = Map(), holders: Map<Print, Slot> = Map(
 type Planner {
   outgoing: read Routine,
   incoming: read Routine,
+  advice: read Advice,
   table: Terms,
   old_values: read Numbering,
   new_values: read Numbering,
@@ -93,7 +96,7 @@ pub spec fn is_safe(
 }
 
 // Returns the verdicts on the old version's checkpoints, and then on any that only the new one has.
-pub fn plan(outgoing: Version, incoming: Version) -> List<Verdict> {
+pub fn plan(outgoing: Version, incoming: Version, advised: Advice = Advice()) -> List<Verdict> {
   // A checkpoint is approved only if every value that the new code needs has a source of the right
   // type, and its conversion overwrites no old value before its last use.
   claim every verdict in result {
@@ -110,6 +113,7 @@ pub fn plan(outgoing: Version, incoming: Version) -> List<Verdict> {
   var planner = Planner {
     outgoing: outgoing.routine,
     incoming: incoming.routine,
+    advice: advised,
     startups: startup.find(old_values, new_values, edit changed, table),
     changes: changed,
     updates: moves.of_updates(old_values, new_values),
@@ -136,6 +140,7 @@ fn Planner.judge(edit self, checkpoint: Str) -> Outcome {
   claim @knows_what_is_live()
   claim if result is :approved(made, _) { is_safe(made, checkpoint, @outgoing, @incoming) }
 
+  if @advice.skips(checkpoint) { return :ruled_out }
   old_at = @outgoing.checkpoints.position(checkpoint) else return :absent_from(:outgoing)
   new_at = @incoming.checkpoints.position(checkpoint) else return :absent_from(:incoming)
   kept = @old_values.snapshots[old_at] else return :unreachable_in(:outgoing)

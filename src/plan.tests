@@ -18,6 +18,7 @@ fn outcome(old_code: Str, new_code: Str) -> Text {
       })
       .join("; ")
     :out_of_step(slots) => "{slots.map(slot => routine.name(slot)).join(", ")} out of step"
+    :ruled_out => "ruled out"
     :loop_restarted => "loop restarted"
     :write_moved(channel) => "write to {channel} moved"
     :way_changed => "way changed"

@@ -21,6 +21,7 @@ pub fn report(verdicts: [Verdict], incoming: Routine) -> Text {
           out.add("and might be repeated or skipped.\n")
         }
       }
+      :ruled_out => refuse(edit out, checkpoint, "The advice rules it out.")
       :loop_restarted =>
         refuse(edit out, checkpoint, "It has moved out of its loop, which would start again.")
       :write_moved(channel) => refuse(
