@@ -7,7 +7,7 @@ import ./samples
 // Goes through the file, as a real update would. Returns none if no checkpoint can be used.
 fn update_between(outgoing: Version, incoming: Version) -> Update? {
   verdicts = plan.plan(outgoing, incoming)
-  if not verdicts.any(verdict => verdict.outcome is :approved(_, _)) { return none }
+  if not verdicts.any(verdict => verdict.outcome is :approved(_, _, _)) { return none }
   update.parse(update.write(verdicts, outgoing, incoming), outgoing, incoming)
 }
 
@@ -275,7 +275,7 @@ fn check_random_fix(seed: Int) -> Int {
     old_states = run_pass(edit old_run, outgoing, dials)
     new_states = run_pass(edit new_run, incoming, dials)
     for verdict in verdicts {
-      :approved(_, supplies) = verdict.outcome else continue
+      :approved(_, supplies, _) = verdict.outcome else continue
       var switched = copy old_states.get(verdict.checkpoint) else continue
       expected = new_states.get(verdict.checkpoint) else continue
       expect switched.switch(verdict.checkpoint, pending, incoming.routine) is not none
@@ -425,7 +425,7 @@ fn check_typed_fix(seed: Int) -> Int {
     new_states =
       run_pass_following(edit new_run, incoming.routine, dials, old_states, outgoing.routine)
     for verdict in verdicts {
-      :approved(_, supplies) = verdict.outcome else continue
+      :approved(_, supplies, _) = verdict.outcome else continue
       var switched = copy old_states.get(verdict.checkpoint) else continue
       expected = new_states.get(verdict.checkpoint) else continue
       expect switched.switch(verdict.checkpoint, pending, incoming.routine) is not none

@@ -42,7 +42,7 @@ Run is cli.Cli { readings as "-r --readings FILE" }
 // two versions, as just the steps that were approved.
 claim before io.save(_, saved, _) {
   any plan.plan(outgoing, incoming, _) returned verdicts {
-    verdicts.any(verdict => verdict.outcome is :approved(_, _))
+    verdicts.any(verdict => verdict.outcome is :approved(_, _, _))
       and saved.utf8() is some(text)
       and update.parse(text, outgoing, incoming) returns pending
       and pending.has_just(verdicts)
@@ -91,7 +91,7 @@ fn plan_update(old_code: cli.File, new_code: cli.File, options: Plan) -> u8 {
   }
 
   verdicts = plan.plan(outgoing, incoming, advised)
-  is_possible = verdicts.any(verdict => verdict.outcome is :approved(_, _))
+  is_possible = verdicts.any(verdict => verdict.outcome is :approved(_, _, _))
   if is_possible and options.output is some(output) {
     io.save(output.path(), update.write(verdicts, outgoing, incoming))
   }

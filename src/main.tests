@@ -499,3 +499,32 @@ test "advice that's bad or missing gives no report, and isn't replaced by the up
       == refused("advice: the update would replace its advice")
   })
 }
+
+test "startup's writes may differ on just the channels that are accepted there" with scenarios {
+  with_tool(() => {
+    code = "write Zoom, 1; write gain, 1; write brake, 0; checkpoint p; checkpoint q; checkpoint r"
+    advised = "accept Zoom; accept brake; at p, q; at r, p; accept gain"
+    expect plan_with(code, code.replace("1", "2"), advised).stdout == """
+      p: approved, 0 steps
+        not written: gain, Zoom
+      q: unusable
+        Startup's writes to `gain` have changed, and can't be made again.
+      r: approved, 0 steps
+        not written: gain, Zoom
+      2 of 3 checkpoints can be used.
+
+      """
+    expect run_command("rehearse old new update").stdout
+      == "Zoom 1\ngain 1\nbrake 0\n; switched at p in 0 steps\n"
+  })
+}
+
+test "an accepted write may be added or dropped, but may not move across" with scenarios {
+  with_tool(() => {
+    (without, early) = ("checkpoint p", "write gain, 1; checkpoint p")
+    expect plan_with(without, early, "accept gain").stdout.contains("not written: gain\n")
+    expect plan_with(early, without, "accept gain").stdout.contains("not written: gain\n")
+    expect plan_with(early, "checkpoint p; write gain, 1", "accept gain")
+      == unusable("  A write to `gain` has moved across it, and might be repeated or skipped.")
+  })
+}

@@ -22,7 +22,7 @@ import ./version { Version }
 pub data Verdict { checkpoint: Text, outcome: Outcome }
 
 pub type Outcome =
-  | approved(Conversion, List<Supply>)
+  | approved(Conversion, List<Supply>, not_written: List<Text>)
   | ruled_out
   | lacking(List<Gap>)
   | out_of_step(List<Slot>)
@@ -100,7 +100,7 @@ pub fn plan(outgoing: Version, incoming: Version, advised: Advice = Advice()) ->
   // A checkpoint is approved only if every value that the new code needs has a source of the right
   // type, and its conversion overwrites no old value before its last use.
   claim every verdict in result {
-    if verdict.outcome is :approved(made, _) {
+    if verdict.outcome is :approved(made, _, _) {
       is_safe(made, verdict.checkpoint, outgoing.routine, incoming.routine)
     }
   }
@@ -138,7 +138,7 @@ spec fn Planner.knows_what_is_live(self) -> Bool {
 fn Planner.judge(edit self, checkpoint: Str) -> Outcome {
   proved require @knows_what_is_live()
   claim @knows_what_is_live()
-  claim if result is :approved(made, _) { is_safe(made, checkpoint, @outgoing, @incoming) }
+  claim if result is :approved(made, _, _) { is_safe(made, checkpoint, @outgoing, @incoming) }
 
   if @advice.skips(checkpoint) { return :ruled_out }
   old_at = @outgoing.checkpoints.position(checkpoint) else return :absent_from(:outgoing)
@@ -163,17 +163,23 @@ fn Planner.judge(edit self, checkpoint: Str) -> Outcome {
 
   if not gaps.is_empty() { return :lacking(gaps) }
   if @objection(point, needed) is some(refusal) { return refusal }
+  (unaccepted, not_written) = @changed_channels(point, checkpoint)
+  if unaccepted is some(channel) { return :writes_changed(@table.text(channel)) }
 
   made = @finder.recipe(wanted, @table)
   checked = @certify(made, checkpoint)
   supplies =
     List.filled_by(needs.size, at => @supply(needs[at], wanted[at].term, made.goals[at].source))
-  :approved(checked else panic("the conversion at {checkpoint} failed its check"), supplies)
+  :approved(
+    checked else panic("the conversion at {checkpoint} failed its check"),
+    supplies,
+    not_written,
+  )
 }
 
 // Returns a reason not to switch, though every value has a source.
 fn Planner.objection(edit self, point: Point, needed: [Held]) -> Outcome? {
-  claim result is not some(:approved(_, _))
+  claim result is not some(:approved(_, _, _))
 
   Point { old_block, new_block, position, .. } = point
   crossing = @moved_updates(point)
@@ -183,8 +189,20 @@ fn Planner.objection(edit self, point: Point, needed: [Held]) -> Outcome? {
   if point.is_before_its_loop { return :loop_restarted }
   if @moved_write(point) is some(channel) { return :write_moved(@table.text(channel)) }
   if @changes.new_way(new_block, position) != @changes.old_way(old_block) { return :way_changed }
-  channel = try @startups.changed_channel(old_block, new_block)
-  :writes_changed(@table.text(channel))
+  none
+}
+
+// Of the channels that the startups write differently, returns one that the advice doesn't accept,
+// or else all of them.
+fn Planner.changed_channels(self, point: Point, checkpoint: Str) -> (Name?, List<Text>) {
+  var accepted = List<Text>()
+  unaccepted = @startups.changed_channel(point.old_block, point.new_block, channel => {
+    is_accepted = @advice.accepts(checkpoint, @table.text(channel))
+    if is_accepted { accepted.push(@table.text(channel)) }
+    not is_accepted
+  })
+
+  (unaccepted, accepted.sorted().sorted_by(channel => channel.lower_ascii()))
 }
 
 // If it has moved to after its loop, the updates of the passes that are left have crossed it too.

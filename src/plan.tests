@@ -8,7 +8,7 @@ fn outcome(old_code: Str, new_code: Str) -> Text {
     [old_code, new_code].map(code => version.load(code.replace("; ", "\n"))) else panic("two")
   routine = incoming.routine
   match plan(outgoing, incoming)[0].outcome {
-    :approved(made, supplies) => {
+    :approved(made, supplies, _) => {
       listed = supplies.map(supply => "{routine.name(supply.slot)} {supply.means}")
       "{listed.join(", ")} in {made.steps.size}"
     }
@@ -230,7 +230,7 @@ test "a checkpoint has to be reachable in both versions" {
 // Everything about an outcome but the order of its steps.
 fn effect(found: Outcome) -> (List<Gap>, List<(Supply, u64)>) {
   match found {
-    :approved(made, supplies) => {
+    :approved(made, supplies, _) => {
       var frame = List.filled_by(200, slot => u64(slot * slot + 7))
       conversion.apply(made.steps, edit frame)
       ([], supplies.map(supply => (supply, frame[supply.slot])))

@@ -6,9 +6,10 @@ pub fn report(verdicts: [Verdict], incoming: Routine) -> Text {
   var out = ""
   for Verdict { checkpoint, outcome } in verdicts {
     match outcome {
-      :approved(conversion, supplies) => {
+      :approved(conversion, supplies, not_written) => {
         out.add("{checkpoint}: approved, {Int(conversion.steps.size).with_noun("step")}\n")
         for means in Means.all { list_supplies(edit out, means, supplies, incoming) }
+        if not not_written.is_empty() { out.add("  not written: {not_written.join(", ")}\n") }
       }
       :lacking(gaps) => {
         out.add("{checkpoint}: unusable\n")
@@ -43,7 +44,7 @@ pub fn report(verdicts: [Verdict], incoming: Routine) -> Text {
     }
   }
 
-  approved = verdicts.count(verdict => verdict.outcome is :approved(_, _))
+  approved = verdicts.count(verdict => verdict.outcome is :approved(_, _, _))
   out.add(
     "{Int(approved).with_commas()} of {Int(verdicts.size).with_noun("checkpoint")} can be used.\n"
   )

@@ -82,8 +82,14 @@ fn after_startup(nest: Loops, block: BlockId) -> Node {
   if nest.outermost[block] is some(head) { nest.ends[head] } else { block }
 }
 
-// Returns a channel that the startups write differently, on the way to a checkpoint.
-pub fn Startups.changed_channel(self, old_block: BlockId, new_block: BlockId) -> Name? {
+// Returns the first channel that the startups write differently, on the way to a checkpoint, and
+// that `matters` returns true for.
+pub fn Startups.changed_channel(
+  self,
+  old_block: BlockId,
+  new_block: BlockId,
+  matters: fn(Name) -> Bool,
+) -> Name? {
   pair = Pair { was: @was[old_block], now: @now[new_block] }
-  @channels.key_at(try @books.find(pair, pair, _ => true))
+  @channels.key_at(try @books.find(pair, pair, key => matters(@channels.key_at(key))))
 }

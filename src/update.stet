@@ -46,11 +46,13 @@ type Draft { slots: Slot = 0, conversions: Map<Text, List<Step>> = Map() }
 // The update has the steps of each approved checkpoint, and nothing else.
 pub spec fn Update.has_just(self, verdicts: [Verdict]) -> Bool {
   (every verdict in verdicts {
-    if verdict.outcome is :approved(made, _) { @conversions.get(verdict.checkpoint) == made.steps }
+    if verdict.outcome is :approved(made, _, _) {
+      @conversions.get(verdict.checkpoint) == made.steps
+    }
   })
     and every checkpoint, _ in @conversions {
       any verdict in verdicts {
-        verdict.checkpoint == checkpoint and verdict.outcome is :approved(_, _)
+        verdict.checkpoint == checkpoint and verdict.outcome is :approved(_, _, _)
       }
     }
 }
@@ -72,18 +74,18 @@ fn Update.matches(self, verdicts: [Verdict]) -> Bool {
   var approved = Set<Text>()
   for at, verdict in verdicts {
     invariant every done in verdicts[..at] {
-      if done.outcome is :approved(made, _) {
+      if done.outcome is :approved(made, _, _) {
         @conversions.get(done.checkpoint) == made.steps and approved.has(done.checkpoint)
       }
     }
 
     invariant every checkpoint in approved {
       any done in verdicts {
-        done.checkpoint == checkpoint and done.outcome is :approved(_, _)
+        done.checkpoint == checkpoint and done.outcome is :approved(_, _, _)
       }
     }
 
-    :approved(made, _) = verdict.outcome else continue
+    :approved(made, _, _) = verdict.outcome else continue
     if @conversions.get(verdict.checkpoint) != made.steps { return false }
     approved.add(verdict.checkpoint)
   }
@@ -94,13 +96,13 @@ fn Update.matches(self, verdicts: [Verdict]) -> Bool {
 fn text_of(verdicts: [Verdict], outgoing: Version, incoming: Version) -> Text {
   var slots = frame_size(outgoing, incoming)
   for verdict in verdicts {
-    :approved(made, _) = verdict.outcome else continue
+    :approved(made, _, _) = verdict.outcome else continue
     for step in made.steps { slots = max(slots, Int(step.slot) + 1) }
   }
 
   var out = "switchover 1\nold {outgoing.digest}\nnew {incoming.digest}\nslots {slots}\n"
   for verdict in verdicts {
-    :approved(made, _) = verdict.outcome else continue
+    :approved(made, _, _) = verdict.outcome else continue
     out.add("at {verdict.checkpoint}\n")
     for step in made.steps { write_step(edit out, step) }
   }

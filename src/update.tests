@@ -27,7 +27,7 @@ fn read_back(text: Str) -> Update { parse(text, version.load(old_code), version.
 
 test "an update reads back as the steps that were planned" {
   verdicts = plan.plan(version.load(old_code), version.load(new_code))
-  :approved(made, _) = verdicts[0].outcome else panic("it's approved")
+  :approved(made, _, _) = verdicts[0].outcome else panic("it's approved")
   expect made.steps.size == 4 and read_back(planned()).conversions["p"] == made.steps
 }
 
@@ -56,7 +56,7 @@ fn check_reading_back(edit rng: Rng) -> (List<Step>, Slot) {
   (outgoing, incoming) = (around(edit rng, []), around(edit rng, calculations))
   verdicts = plan.plan(outgoing, incoming)
   pending = parse(text_of(verdicts, outgoing, incoming), outgoing, incoming)
-  :approved(made, _) = verdicts[0].outcome else panic("all of its operands are kept")
+  :approved(made, _, _) = verdicts[0].outcome else panic("all of its operands are kept")
   expect pending.conversions == Map.of_pairs([("p", made.steps), ("q", made.steps)])
   (made.steps, pending.slots)
 }
