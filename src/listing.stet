@@ -107,33 +107,53 @@ fn name_address(edit addresses: Map<Text, u32>, kind: Str, name: Str, address: I
 
 fn Assembler.assignment(self, name: Str, words: [Str]) -> Instruction {
   slot = @variable(name)
-  expression = if words is [word] { Expression.just(@operand(word)) } else { @operation(words) }
+  :assign(slot, parse_value(name, slot, words, @routine.types, word => @operand(word)))
+}
+
+// Reads the words after an assignment's `=`, and checks that they give its variable's type.
+pub fn parse_value(
+  name: Str,
+  slot: Slot,
+  words: [Str],
+  types: [Type],
+  operand: fn(Str) -> Operand fails Mistake,
+) -> Expression {
+  expression = if words is [word] {
+    Expression.just(operand(word))
+  } else {
+    parse_operation(words, types, operand)
+  }
+
   given = match expression {
-    :just(operand) => operand.type_in(@routine.types)
+    :just(only) => only.type_in(types)
     :apply(op, _, _) => op.gives
   }
 
-  declared = @routine.types[slot]
+  declared = types[slot]
   if given != declared {
     fail Mistake { message: "`{name}` has type {declared.name}, but is given {given.name}" }
   }
 
-  :assign(slot, expression)
+  expression
 }
 
-fn Assembler.operation(self, words: [Str]) -> Expression {
+fn parse_operation(
+  words: [Str],
+  types: [Type],
+  operand: fn(Str) -> Operand fails Mistake,
+) -> Expression {
   mnemonic = words[0]
-  a = @operand(words[1])
-  b = if words.size > 2 { @operand(words[2]) } else { a }
-  (first, second) = (a.type_in(@routine.types), b.type_in(@routine.types))
+  a = operand(words[1])
+  b = if words.size > 2 { operand(words[2]) } else { a }
+  (first, second) = (a.type_in(types), b.type_in(types))
   for op in Op.all {
     if op.takes == first == second and op.arity == words.size - 1 and op.mnemonic == mnemonic {
       return :apply(op, a, b)
     }
   }
 
-  types = words[1..].map(word => @operand(word).type_in(@routine.types).name)
-  fail Mistake { message: "there's no operation `{mnemonic} {types.join(", ")}`" }
+  names = words[1..].map(word => operand(word).type_in(types).name)
+  fail Mistake { message: "there's no operation `{mnemonic} {names.join(", ")}`" }
 }
 
 fn Assembler.operand(self, word: Str) -> Operand {

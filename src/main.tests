@@ -528,3 +528,17 @@ test "an accepted write may be added or dropped, but may not move across" with s
       == unusable("  A write to `gain` has moved across it, and might be repeated or skipped.")
   })
 }
+
+const following = "int target, position, error; target = read catalog; checkpoint ready; track:; checkpoint top; target = add target, 5; position = read encoder; error = sub target, position; checkpoint measured; write motor, error; jump track"
+
+const drifting = following
+  .replace("error; target = read catalog", "error, drift; target = read catalog; drift = 0")
+  .replace("write motor, error", "drift = add drift, error; write motor, drift")
+
+test "a bad assignment is refused, even if it would be ignored" with scenarios {
+  with_tool(() => {
+    expect plan_with(following, drifting, "drift = 0; position = to_float old.target")
+      == refused("advice: line 2: `position` has type int, but is given float")
+    expect read_file("update") is none
+  })
+}
