@@ -53,6 +53,7 @@ pub data Numbering {
   live_slots: List<List<Slot>?>,  // the same slots, just as `liveness` found them
   blocks: Map<Name, BlockId>,  // of each checkpoint that can be reached
   origins: Map<TermId, Origin>,
+  settings: List<TermId>,  // what each instruction or merge gives its variable, in the walk's order
   outline: Outline,
 }
 
@@ -71,11 +72,13 @@ data Run { term: TermId, until: u32 }
 data Content { term: TermId, shape: u64, history: History, set_in: BlockId, last_run: Run? }
 
 type Walker {
+  tells_settings_apart: Bool = false,
   names: List<Name>,
   is_handed_on: List<Bool>,  // by slot. Some loop hands it from pass to pass.
   snapshots: List<List<Held>?>,
   blocks: Map<Name, BlockId> = Map(),
   origins: Map<TermId, Origin> = Map(),
+  settings: List<TermId> = [],
   read_in: Map<TermId, BlockId> = Map(),
   updates: List<Update> = [],
   writes: List<Write> = [],
@@ -96,7 +99,11 @@ type Walker {
   block: BlockId = 0,  // the one in hand
 }
 
-pub fn number(version: Version, edit table: Terms) -> Numbering {
+pub fn number(
+  version: Version,
+  edit table: Terms,
+  tells_settings_apart: Bool = false,
+) -> Numbering {
   claim liveness.are_live_at_checkpoints(result.live_slots, version.routine)
 
   Version { routine, graph, .. } = version
@@ -108,6 +115,7 @@ pub fn number(version: Version, edit table: Terms) -> Numbering {
   table.loops.note(routine, graph, nest)
   var ways = Routes(graph, tree, edit table)
   var walker = Walker(version, tree, nest, survey.merges, edit table)
+  walker.tells_settings_apart = tells_settings_apart
 
   // The blocks from the entry down to this one, with the size of the undo log as each began.
   var path = List<(BlockId, Size)>()
@@ -146,6 +154,7 @@ pub fn number(version: Version, edit table: Terms) -> Numbering {
     snapshots,
     blocks,
     origins,
+    settings,
     read_in,
     updates,
     writes,
@@ -169,7 +178,15 @@ pub fn number(version: Version, edit table: Terms) -> Numbering {
     writes,
   }
 
-  Numbering { names, snapshots, live_slots: take survey.live_slots, blocks, origins, outline }
+  Numbering {
+    names,
+    snapshots,
+    live_slots: take survey.live_slots,
+    blocks,
+    origins,
+    settings,
+    outline,
+  }
 }
 
 fn Walker.new(
@@ -281,10 +298,19 @@ fn Walker.set(edit self, slot: Slot, term: TermId, shape: u64, history: History)
   }
 
   content = Content { term, shape, history, set_in: @block, last_run }
+  @settings.push(term)
   @undo.push((slot, replace(edit @current[slot], content)))
 }
 
-fn Walker.assign(edit self, slot: Slot, term: TermId, shape: u64, line: u32, is_in_place: Bool) {
+fn Walker.assign(
+  edit self,
+  slot: Slot,
+  term: TermId,
+  shape: u64,
+  line: u32,
+  is_in_place: Bool,
+  edit table: Terms,
+) {
   if @in_loop() is not none {
     update = Update { block: @block, variable: @names[slot], kind: mix(@names[slot], shape) }
     @updates.push(update)
@@ -294,7 +320,13 @@ fn Walker.assign(edit self, slot: Slot, term: TermId, shape: u64, line: u32, is_
   }
 
   before = @current[slot]?.history else History()
-  @set(slot, term, shape, before.after(term, line, @in_loop(), is_in_place))
+  held = if @tells_settings_apart {
+    table.add(Term { form: :assigned(term, line), of: table.at(term).of })
+  } else {
+    term
+  }
+
+  @set(slot, held, shape, before.after(held, line, @in_loop(), is_in_place))
 }
 
 fn Walker.undo_to(edit self, size: Size) {
@@ -315,21 +347,21 @@ fn Walker.execute(edit self, block: Block, routine: Routine, edit table: Terms) 
     match routine.code[address] {
       :assign(slot, :just(operand)) => {
         term = @term_of(operand, edit table)
-        @assign(slot, term, @shape_of(operand, slot), line, @is_in_place(slot, term))
+        @assign(slot, term, @shape_of(operand, slot), line, @is_in_place(slot, term), edit table)
       }
       :assign(slot, :apply(op, first, second)) => {
         (a, b) = (@term_of(first, edit table), @term_of(second, edit table))
         is_in_place = @is_in_place(slot, a) or @is_in_place(slot, b)
         term = table.apply(op, a, b, @owner_if(is_in_place, slot))
         shape = mix(mix(u64(Int(op)), @shape_of(first, slot)), @shape_of(second, slot))
-        @assign(slot, term, shape, line, is_in_place)
+        @assign(slot, term, shape, line, is_in_place, edit table)
       }
       :input(slot, channel) => {
         term = @readings[address]
         @origins[term] = Origin { slot, line }
         @read_in[term] = @block
         shape = mix(@name_shape(slot), table.name(routine.channels.key_at(channel)))
-        @assign(slot, term, shape, line, is_in_place: false)
+        @assign(slot, term, shape, line, is_in_place: false, edit table)
       }
       :output(number, operand) => {
         channel = table.name(routine.channels.key_at(number))

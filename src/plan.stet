@@ -382,7 +382,7 @@ fn kind_of(form: Form) -> Lost {
     :reading(_, _) => :reading
     :earlier_pass(_, _) => :earlier_pass
     :choice(_, _) => :choice
-    :constant(_) | :apply(_, _, _) | :pair(_, _) | :outdated(_) =>
+    :constant(_) | :apply(_, _, _) | :pair(_, _) | :outdated(_) | :doubted(_) | :assigned(_, _) =>
       panic("only a value with no formula can be lost")
   }
 }

@@ -25,6 +25,18 @@ pub type Form =
   | pair(TermId, TermId)
   // An old value that came from other work than the new one with its term.
   | outdated(TermId)
+  // A new value with no formula, for which the old one might disagree with what the advice gives.
+  | doubted(TermId)
+  // A value as the instruction at `line` left it. Only `lineage` has these, in a table of its own.
+  | assigned(TermId, line: u32)
+
+pub fn Form.each_part(self, visit: fn(TermId)) {
+  match self {
+    :apply(_, a, b) | :pair(a, b) => for part in [a, b] { visit(part) }
+    :choice(inner, _) | :outdated(inner) | :doubted(inner) | :assigned(inner, _) => visit(inner)
+    :constant(_) | :reading(_, _) | :earlier_pass(_, _) => {}
+  }
+}
 
 // A term with an owner began as that variable's running value: what it brought from an earlier pass
 // of a loop, or a loop's update of it in place. So carrying one on replaces no other value.
@@ -104,17 +116,17 @@ pub fn Terms.outdated(edit self, id: TermId) -> TermId {
   @add(Term { form: :outdated(id), of: @at(id).of })
 }
 
+pub fn Terms.doubted(edit self, id: TermId) -> TermId {
+  @add(Term { form: :doubted(id), of: @at(id).of })
+}
+
 pub fn Terms.is_made_from(self, whole: TermId, part: TermId) -> Bool {
   var seen = Set<TermId>(), waiting: List<TermId> = [whole]
   while waiting.pop() is some(id) {
     if id == part { return true }
     if id < part or seen.has(id) { continue }
     seen.add(id)
-    match @at(id).form {
-      :apply(_, a, b) | :pair(a, b) => waiting.extend([a, b])
-      :choice(inner, _) | :outdated(inner) => waiting.push(inner)
-      :constant(_) | :reading(_, _) | :earlier_pass(_, _) => {}
-    }
+    @at(id).form.each_part(inner => waiting.push(inner))
   }
 
   false

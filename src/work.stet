@@ -27,6 +27,7 @@ type Tag =
   | placing
   | side_entry
   | definition
+  | assignment
 
 fn tag(kind: Tag, detail: u64 = 0) -> u64 { mix(u64(Int(kind)), detail) }
 
@@ -127,7 +128,8 @@ fn Work.decide(edit self, id: TermId, table: Terms, edit made: Prints) -> Print?
     // One that's chosen by the way into a loop goes by its term's own list of paths.
     :choice(paths, nth) => made.unknown(tag(:choice, nth), try @known_or_wait(paths))
     :pair(a, b) => made.unknown(tag(:list), try @known_or_wait(a), try @known_or_wait(b))
-    :outdated(_) => panic("no version has such a value")
+    :assigned(value, line) => made.unknown(tag(:assignment, line), try @known_or_wait(value))
+    :outdated(_) | :doubted(_) => panic("no version has such a value")
   }
 }
 

@@ -1,0 +1,179 @@
+// Finds what the new code has worked out from the values that are given at a checkpoint.
+//
+// A term can't say, since a copy has the same one as its original, and so does a formula that's
+// worked out twice. So this numbers the version again, with a term for each setting of a variable.
+import ./influence { Influence }
+import ./marks { Marks }
+import ./memo { Memo }
+import ./numbering { Held, Numbering, Outline }
+import ./prints { Print, Prints }
+import ./terms { Term, TermId, Terms }
+import ./version { Version }
+import ./work { Aliases }
+
+// A term of that second numbering.
+pub type Setting = TermId
+
+// `term` is the value as a formula of what's given, or none if the advice leaves it as it was.
+pub data Effect { term: TermId? = none }
+
+// Effects last from one checkpoint to the next, until something that they depend on changes.
+pub type Lineage {
+  traced: Terms,
+  pub readonly settings: List<List<Setting>>,  // by checkpoint, for each live variable in order
+  plain: Marks<TermId> = marks.new(),          // each setting's term in the first numbering
+  prints: Marks<Print> = marks.new(),
+  influence: Influence,
+  effects: Memo<Effect> = memo.new(),  // The prints are numbered after the settings, for its links.
+  pins: Map<Setting, Effect> = Map(),
+  waiting: List<Setting> = [],
+}
+
+pub fn Lineage.new(incoming: Version, values: Numbering, edit table: Terms) -> Lineage {
+  var traced = Terms(), made = Prints(), plain = marks.new<TermId>(), prints = marks.new<Print>()
+  again = numbering.number(incoming, edit traced, tells_settings_apart: true)
+  outline = again.outline
+  var behind = work.trace(outline, Aliases {}, u32(outline.nest.spans.size), traced, edit made)
+  for at, setting in again.settings {
+    plain.put(setting, values.settings[at])
+    prints.put(setting, behind.of(setting, traced, edit made))
+    if traced.at(setting).form is :assigned(value, _) and traced.at(value).form is :reading(_, _) {
+      plain.put(value, values.settings[at])
+      prints.put(value, behind.of(value, traced, edit made))
+    }
+  }
+
+  var lineage = Lineage {
+    settings: again.snapshots.map(live => (live else []).map(held => held.term)),
+    traced,
+    plain,
+    prints,
+    influence: Influence(made, behind.unknowns),
+  }
+
+  for id in 0..lineage.traced.count() { lineage.link(Setting(id), edit table) }
+  for checkpoint, live in values.snapshots {
+    for at, held in live else [] {
+      if held.standing.history.is_running() {
+        lineage.settings[checkpoint][at] = lineage.original(lineage.settings[checkpoint][at])
+      }
+    }
+  }
+
+  lineage
+}
+
+fn Lineage.link(edit self, id: Setting, edit table: Terms) {
+  form = @traced.at(id).form
+  form.each_part(part => @effects.link(id, depends_on: part))
+  if form is :constant(value) { @plain.put(id, table.constant(value)) }
+  if form is :reading(_, _) | :earlier_pass(_, _) | :choice(_, _) {
+    @effects.link(id, depends_on: u32(@traced.count()) + @print_of(id))
+  }
+}
+
+// A running value that's copied out and back is still the one that it was.
+fn Lineage.original(self, setting: Setting) -> Setting {
+  var found = setting
+  while @traced.at(found).form is :assigned(value, _)
+      and @traced.at(value).form is not :apply(_, _, _) {
+    found = value
+  }
+
+  found
+}
+
+fn Lineage.term_of(self, setting: Setting) -> TermId {
+  @plain.get(setting) else panic("it's a value")
+}
+
+fn Lineage.print_of(self, setting: Setting) -> Print {
+  @prints.get(setting) else panic("it's a value")
+}
+
+// Moves to a checkpoint's position, with just these pins.
+pub fn Lineage.enter(edit self, position: u32, pins: Map<Setting, Effect>) {
+  first_print = u32(@traced.count())
+  @influence.move_to(position, print => @effects.forget(first_print + print))
+  for setting, effect in pins { @pin(setting, effect) }
+  for setting in @pins.keys() {
+    if not pins.has(setting) { @pin(setting, none) }
+  }
+}
+
+// A setting that's pinned has this effect, whatever it was worked out from.
+pub fn Lineage.pin(edit self, setting: Setting, effect: Effect?) {
+  if @pins.get(setting) == effect { return }
+  if effect is some(pinned) { @pins[setting] = pinned } else { _ = @pins.swap_remove(setting) }
+  @refresh(setting)
+}
+
+fn Lineage.refresh(edit self, setting: Setting) {
+  first_print = u32(@traced.count())
+  is_changed = @pins.get(setting).map(effect => effect.term is not none)
+  @effects.forget(setting)
+  @influence.pin(@print_of(setting), is_changed, print => @effects.forget(first_print + print))
+}
+
+pub fn Lineage.effect(edit self, setting: Setting, edit table: Terms) -> Effect {
+  @pins.get(setting) else @derive(setting, edit table)
+}
+
+// Returns the effect that a setting has from its parts, apart from any pin of its own. A formula
+// can be as deep as the routine is long, so this keeps its own stack.
+pub fn Lineage.derive(edit self, root: Setting, edit table: Terms) -> Effect {
+  loop {
+    if @decide(root, edit table) is some(effect) { return effect }
+    while @waiting.last() is some(id) {
+      if @effects.get(id) is not none {
+        @waiting.truncate(@waiting.size - 1)
+      } else if (@fixed_effect(id) else @decide(id, edit table)) is some(effect) {
+        @effects.put(id, effect)
+      }
+    }
+  }
+}
+
+fn Lineage.fixed_effect(self, id: Setting) -> Effect? { @pins.get(id) }
+
+// Returns none if a part has to be decided first, and has been put on the stack.
+fn Lineage.decide(edit self, id: Setting, edit table: Terms) -> Effect? {
+  match @traced.at(id).form {
+    :constant(_) => Effect {}
+    :assigned(value, _) => {
+      effect = try @effect_or_wait(value)
+      if effect.term is none { return effect }
+      :apply(op, a, b) = @traced.at(value).form else return effect
+      first = (try @effect_or_wait(a)).term else @term_of(a)
+      second = (try @effect_or_wait(b)).term else @term_of(b)
+      owner = table.at(@term_of(id)).owner
+      Effect { term: table.apply(op, first, second, owner) }
+    }
+
+    // Of these, it only matters whether some part has changed.
+    :apply(_, a, b) | :pair(a, b) => Effect {
+      term: (try @effect_or_wait(a)).term else (try @effect_or_wait(b)).term,
+    }
+    :choice(paths, _) => if (try @effect_or_wait(paths)).term is none {
+      Effect {}
+    } else {
+      @by_its_work(id, edit table)
+    }
+    :reading(_, _) | :earlier_pass(_, _) => @by_its_work(id, edit table)
+    :outdated(_) | :doubted(_) => panic("no version has such a value")
+  }
+}
+
+fn Lineage.by_its_work(edit self, id: Setting, edit table: Terms) -> Effect {
+  if @influence.is_changed(@print_of(id)) {
+    Effect { term: table.doubted(@term_of(id)) }
+  } else {
+    Effect {}
+  }
+}
+
+fn Lineage.effect_or_wait(edit self, id: Setting) -> Effect? {
+  effect = @effects.get(id)
+  if effect is none { @waiting.push(id) }
+  effect
+}
