@@ -10,6 +10,7 @@ data Scope { values: Map<Slot, Source> = Map(), accepted: Set<Text> = Set() }
 
 pub type Advice {
   pub readonly formulas: Set<Formula> = Set(),  // Each may use those before it.
+  pub readonly has_values: Bool = false,
   skipped: Set<Text> = Set(),
   everywhere: Scope = Scope {},
   confined: Map<Text, Scope> = Map(),  // by checkpoint
@@ -65,6 +66,7 @@ fn Reader.add(edit self, words: [Str]) {
 fn Reader.assign(edit self, name: Str, words: [Str]) {
   slot = variable(@incoming, "new", name)
   expression = listing.parse_value(name, slot, words, @types, word => @operand(word))
+  @advice.has_values = true
   if @section.is_empty() { @advice.everywhere.values[slot] = @source(expression, none) }
   for checkpoint in @section.keys() {
     source = @source(expression, checkpoint)

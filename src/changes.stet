@@ -194,7 +194,7 @@ fn Changes.expiry(edit self, print: Print) -> u32 {
 fn Changes.term_expiry(edit self, id: TermId, table: Terms) -> u32 {
   match table.at(id).form {
     :constant(_) | :outdated(_) => forever
-    :doubted(_) | :assigned(_, _) => panic("neither version has such a value")
+    :given(_) | :doubted(_) | :assigned(_, _) => panic("neither version has such a value")
     :apply(_, a, b) | :pair(a, b) => min(@term_expiries[a], @term_expiries[b])
     :reading(_, _) | :earlier_pass(_, _) => @expiry(@now.known(id) else return forever)
     :choice(paths, _) => {

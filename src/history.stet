@@ -22,6 +22,9 @@ pub fn History.new() -> History { History {} }
 
 pub fn History.is_running(self) -> Bool { @runs_until > 0 }
 
+// Returns true for a running value whose loops have all finished by this position.
+pub fn History.has_finished(self, position: u32) -> Bool { 0 < @runs_until <= position }
+
 fn History.is_updated(self) -> Bool { @updated_in is not none }
 
 // Returns the history after an instruction has set the variable.

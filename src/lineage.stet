@@ -25,7 +25,7 @@ pub type Lineage {
   prints: Marks<Print> = marks.new(),
   influence: Influence,
   effects: Memo<Effect> = memo.new(),  // The prints are numbered after the settings, for its links.
-  pins: Map<Setting, Effect> = Map(),
+  pub readonly pins: Map<Setting, Effect> = Map(),
   waiting: List<Setting> = [],
 }
 
@@ -83,7 +83,12 @@ fn Lineage.original(self, setting: Setting) -> Setting {
   found
 }
 
-fn Lineage.term_of(self, setting: Setting) -> TermId {
+// Returns true for a formula or a copy, and false for a reading or a merge.
+pub fn Lineage.is_worked_out(self, setting: Setting) -> Bool {
+  @traced.at(setting).form is :assigned(value, _) and @traced.at(value).form is not :reading(_, _)
+}
+
+pub fn Lineage.term_of(self, setting: Setting) -> TermId {
   @plain.get(setting) else panic("it's a value")
 }
 
@@ -160,7 +165,7 @@ fn Lineage.decide(edit self, id: Setting, edit table: Terms) -> Effect? {
       @by_its_work(id, edit table)
     }
     :reading(_, _) | :earlier_pass(_, _) => @by_its_work(id, edit table)
-    :outdated(_) | :doubted(_) => panic("no version has such a value")
+    :outdated(_) | :given(_) | :doubted(_) => panic("no version has such a value")
   }
 }
 

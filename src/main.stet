@@ -96,7 +96,7 @@ fn plan_update(old_code: cli.File, new_code: cli.File, options: Plan) -> u8 {
     io.save(output.path(), update.write(verdicts, outgoing, incoming))
   }
 
-  io.write_stdout(report.report(verdicts, incoming.routine))
+  io.write_stdout(report.report(verdicts, outgoing.routine, incoming.routine))
   if is_possible {
     0
   } else {

@@ -542,3 +542,123 @@ test "a bad assignment is refused, even if it would be ignored" with scenarios {
     expect read_file("update") is none
   })
 }
+
+test "a new accumulator is given a value wherever it has no source" with scenarios {
+  with_tool(() => {
+    advised = "drift = 3 ;about what it settles at; at measured; drift = old.error"
+    expect plan_with(following, drifting, advised) == CommandResult {
+      stdout: """
+        ready: approved, 1 step
+          copied: target
+          recalculated: drift
+        top: approved, 1 step
+          carried on: target
+          given: drift
+        measured: approved, 1 step
+          carried on: target
+          copied: error
+          given: drift
+        3 of 3 checkpoints can be used.
+
+        """,
+    }
+  })
+}
+
+test "a renamed target and a count in another unit are given, and rehearsed" with scenarios {
+  with_tool(() => {
+    old_code = "int target, position, error, passes; target = read catalog; passes = 0; track:; target = add target, 5; position = read encoder; error = sub target, position; checkpoint measured; write motor, error; passes = add passes, 1; write passes, passes; jump track"
+    new_code = old_code
+      .replace("error, passes", "error; float passes")
+      .replace("target", "aim")
+      .replace("passes", "seconds")
+      .replace("= 0", "= 0.0")
+      .replace(", 1", ", 0.5")
+    advised = "aim = old.target; seconds = to_float old.passes; seconds = mul seconds, 0.5"
+    expect plan_with(old_code, new_code, advised) == CommandResult {
+      stdout: """
+        measured: approved, 2 steps
+          copied: error
+          given: aim, seconds
+        1 of 1 checkpoint can be used.
+
+        """,
+    }
+
+    write_file("night", "catalog 100\nencoder 104 108 112\n")
+    expect run_command("rehearse old new update -r night --after 2") == CommandResult {
+      stdout: """
+        motor 1
+        passes 1
+        motor 2
+        passes 2
+        ; switched at measured in 2 steps
+        motor 3
+        seconds 1.5
+        ; line 7: no more readings of encoder
+
+        """,
+    }
+  })
+}
+
+test "a formula of a given value is recalculated, or else refused" with scenarios {
+  with_tool(() => {
+    code = "int target, ahead, position, error; target = read catalog; track:; target = add target, 5; ahead = mul target, 2; checkpoint aimed; write dome, ahead; position = read encoder; error = sub target, position; checkpoint measured; write motor, error; jump track"
+    expect plan_with(code, code, "target = add old.target, 100") == CommandResult {
+      stdout: """
+        aimed: approved, 2 steps
+          recalculated: ahead
+          given: target
+        measured: unusable
+          `error` can't be copied: the old version works it out differently.
+            Recalculating it takes the reading into `position` at line 8, which the old frame lacks.
+        1 of 2 checkpoints can be used.
+
+        """,
+    }
+  })
+}
+
+test "a value that can't be given is explained in one line" with scenarios {
+  with_tool(() => {
+    old_code = following.replace("checkpoint measured; ", "")
+    new_code = old_code
+      .replace(
+        "error; target = read catalog",
+        "error, prev, drive; target = read catalog; prev = 0",
+      )
+      .replace("write motor, error", "drive = sub error, prev; prev = error; write motor, drive")
+    expect plan_with(old_code, new_code, "skip ready; prev = old.error") == CommandResult {
+      exit_code: 1,
+      stderr: no_update,
+      stdout: """
+        ready: unusable
+          The advice rules it out.
+        top: unusable
+          `prev` can't be given: the old version doesn't keep `error` here.
+        0 of 2 checkpoints can be used.
+
+        """,
+    }
+  })
+}
+
+test "a changed calibration is given, where its changed gain is accepted" with scenarios {
+  with_tool(() => {
+    old_code = "int z, i, e, b; bool more; write gain, 2; write brake, 0; z = 0; i = 0; cal:; e = read zero; z = add z, e; i = add i, 1; more = lt i, 2; branch more, cal; track:; checkpoint top; e = read encoder; b = div z, 2; e = sub e, b; write motor, e; checkpoint done; jump track"
+    new_code = old_code.replace("gain, 2", "gain, 3").replace("2", "4")
+    expect plan_with(old_code, new_code, "z = mul old.z, 2; accept brake; at top; accept gain")
+      == CommandResult {
+        stdout: """
+          top: approved, 1 step
+            given: z
+            not written: gain
+          done: unusable
+            Startup's writes to `gain` have changed, and can't be made again.
+          1 of 2 checkpoints can be used.
+
+          """,
+      }
+  })
+}

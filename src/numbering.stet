@@ -20,6 +20,12 @@ import ./version { Version }
 
 pub data Held { slot: Slot, term: TermId, set_in: BlockId, standing: Standing }
 
+// The list has to be in rising slots.
+pub fn held_in(live: [Held], slot: Slot) -> Held? {
+  found = try live.get(live.partition_point(held => held.slot < slot))
+  if found.slot == slot { found } else { none }
+}
+
 // Where a value that has no formula comes into being.
 pub data Origin { slot: Slot, line: u32 }
 

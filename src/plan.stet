@@ -5,11 +5,13 @@ import ./changes { Changes }
 import ./conversion { Conversion }
 import ./counterparts { Counterparts }
 import ./flow { BlockId }
+import ./gifts { Gifts, Giver, Unadvised }
 import ./history
 import ./liveness { is_live }
 import ./marks { Marks }
 import ./moves { Updates, Writes }
 import ./numbering { Held, Numbering, Origin }
+import ./offers
 import ./ops { Type }
 import ./prints { Print }
 import ./recipe { Layout, Recipe, Source }
@@ -37,11 +39,17 @@ pub type Side = outgoing | incoming
 
 // How a variable of the new version gets its value.
 pub data Supply { slot: Slot, means: Means }
-pub type Means = carried | copied | recalculated
+pub type Means = carried | copied | recalculated | given
 
-// A variable of the new version that has no source. `obstacle` is why its namesake won't do, and
-// `lost` is something that recalculating it would take, which comes from `origin`.
-pub data Gap { slot: Slot, obstacle: Obstacle, lost: Lost, origin: Origin }
+// A variable of the new version that has no source.
+pub data Gap { slot: Slot, cause: Cause }
+
+pub type Cause =
+  // Why its namesake won't do, something that recalculating it would take, and where that comes
+  // from.
+  | not_found(Obstacle, Lost, Origin)
+  | not_given(Slot)  // Its given value uses this old variable, which isn't live.
+
 pub type Obstacle = no_namesake | other_type(Type) | not_live | differs
 pub type Lost = reading | earlier_pass | choice
 
@@ -74,6 +82,7 @@ type Planner {
   writes: Writes,
   namesakes: List<Slot?>,               // the old slot with the name of each new one
   old_held: Marks<Held> = marks.new(),  // by old slot, at the checkpoint in hand
+  giver: Giver?,                        // if the advice gives any values
   finder: Finder = Finder(),
 }
 
@@ -108,6 +117,7 @@ pub fn plan(outgoing: Version, incoming: Version, advised: Advice = Advice()) ->
   var table = Terms()
   old_values = numbering.number(outgoing, edit table)
   new_values = numbering.number(incoming, edit table)
+  giver: Giver? = if advised.has_values { Giver(incoming, new_values, edit table) } else { none }
   loops = counterparts.find(outgoing, old_values.outline.nest, incoming, new_values.outline.nest)
   var changed = changes.find(old_values, new_values, loops, table)
   var planner = Planner {
@@ -118,6 +128,7 @@ pub fn plan(outgoing: Version, incoming: Version, advised: Advice = Advice()) ->
     changes: changed,
     updates: moves.of_updates(old_values, new_values),
     writes: moves.of_writes(old_values, new_values),
+    giver,
     table,
     old_values,
     new_values,
@@ -151,14 +162,26 @@ fn Planner.judge(edit self, checkpoint: Str) -> Outcome {
   available = kept.map(held => Held { ..held, term: @term_at(point, held) })
   @old_held.clear()
   for held in available { @old_held.put(held.slot, held) }
+  given = @gifts(checkpoint, new_at, point, needed, kept, available)
   moved = needed.filter_map(held => if @is_out_of_step(held) { held.slot } else { none })
   if not moved.is_empty() { return :out_of_step(moved) }
 
   needs = @needs(point, needed, kept)
   var wanted = List<Held>(), gaps = List<Gap>()
-  for at, finding in @finder.find(needs, available, edit @table) {
+  for at, unadvised in @finder.find(needs, available, edit @table) {
+    slot = needed[at].slot
+    finding = if given.terms.get(slot) is some(term) {
+      @finder.resolve(term, edit @table)
+    } else {
+      unadvised
+    }
+
     wanted.push(Held { ..needed[at], term: finding.term })
-    if finding.lost is some(lost) { gaps.push(@gap(needs[at], lost)) }
+    if given.taken.get(slot)?.value is some(:not_kept(old_slot)) {
+      gaps.push(Gap { slot, cause: :not_given(old_slot) })
+    } else if finding.lost is some(lost) {
+      gaps.push(@gap(needs[at], lost))
+    }
   }
 
   if not gaps.is_empty() { return :lacking(gaps) }
@@ -168,13 +191,33 @@ fn Planner.judge(edit self, checkpoint: Str) -> Outcome {
 
   made = @finder.recipe(wanted, @table)
   checked = @certify(made, checkpoint)
-  supplies =
-    List.filled_by(needs.size, at => @supply(needs[at], wanted[at].term, made.goals[at].source))
+  supplies = List.filled_by(
+    needs.size,
+    at => @supply(needs[at], given, wanted[at].term, made.goals[at].source),
+  )
   :approved(
     checked else panic("the conversion at {checkpoint} failed its check"),
     supplies,
     not_written,
   )
+}
+
+fn Planner.gifts(
+  edit self,
+  checkpoint: Str,
+  nth: Size,
+  point: Point,
+  needed: [Held],
+  kept: [Held],
+  available: [Held],
+) -> Gifts {
+  offered = offers.find(@advice, checkpoint, needed, available, edit @table)
+  if offered.is_empty() { return Gifts {} }
+  needs = @needs(point, needed, kept)
+  findings = @finder.find(needs, available, edit @table)
+  here = Unadvised { nth, position: point.position, needed, needs, findings }
+  edit giver = @giver else panic("the advice has values")
+  giver.give(offered, here, edit @finder, edit @table)
 }
 
 // Returns a reason not to switch, though every value has a source.
@@ -313,7 +356,7 @@ fn Planner.need(edit self, point: Point, held: Held, results: Results) -> Need {
 }
 
 fn is_result(point: Point, held: Held) -> Bool {
-  0 < held.standing.history.runs_until <= point.position
+  held.standing.history.has_finished(point.position)
 }
 
 fn Planner.results(edit self, point: Point, kept: [Held]) -> Results {
@@ -349,8 +392,10 @@ fn Planner.is_out_of_step(self, held: Held) -> Bool {
   @may_carry(held) and (history.is_ahead(was, now) or history.is_ahead(now, was))
 }
 
-fn Planner.supply(self, need: Need, found: TermId, source: Source) -> Supply {
-  means: Means = if need.is_carried {
+fn Planner.supply(self, need: Need, given: Gifts, found: TermId, source: Source) -> Supply {
+  means: Means = if given.taken.has(need.slot) {
+    :given
+  } else if need.is_carried and not given.terms.has(need.slot) {
     :carried
   } else if need.namesake?.term == found or source is :original(_) {
     :copied
@@ -371,9 +416,7 @@ fn Planner.gap(self, need: Need, lost: TermId) -> Gap {
 
   Gap {
     slot: need.slot,
-    obstacle,
-    lost: kind_of(@table.at(lost).form),
-    origin: @new_values.origins[lost],
+    cause: :not_found(obstacle, kind_of(@table.at(lost).form), @new_values.origins[lost]),
   }
 }
 
@@ -382,7 +425,12 @@ fn kind_of(form: Form) -> Lost {
     :reading(_, _) => :reading
     :earlier_pass(_, _) => :earlier_pass
     :choice(_, _) => :choice
-    :constant(_) | :apply(_, _, _) | :pair(_, _) | :outdated(_) | :doubted(_) | :assigned(_, _) =>
-      panic("only a value with no formula can be lost")
+    :constant(_)
+      | :apply(_, _, _)
+      | :pair(_, _)
+      | :outdated(_)
+      | :given(_)
+      | :doubted(_)
+      | :assigned(_, _) => panic("only a value with no formula can be lost")
   }
 }

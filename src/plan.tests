@@ -1,20 +1,24 @@
 import random { Rng }
+import ./advice
 import ./samples
 
 // Plans for two listings that have one checkpoint, and `; ` between their lines. Returns how each
 // variable is supplied and the number of steps, or else what's lacking.
-fn outcome(old_code: Str, new_code: Str) -> Text {
+fn outcome(old_code: Str, new_code: Str, advice_lines: Str = "") -> Text {
   [outgoing, incoming] =
     [old_code, new_code].map(code => version.load(code.replace("; ", "\n"))) else panic("two")
   routine = incoming.routine
-  match plan(outgoing, incoming)[0].outcome {
+  advised = advice.parse(advice_lines.replace("; ", "\n"), outgoing.routine, routine)
+  match plan(outgoing, incoming, advised)[0].outcome {
     :approved(made, supplies, _) => {
       listed = supplies.map(supply => "{routine.name(supply.slot)} {supply.means}")
       "{listed.join(", ")} in {made.steps.size}"
     }
     :lacking(gaps) => gaps
-      .map(gap => {
-        "{routine.name(gap.slot)} {gap.obstacle}, lost {gap.lost} {routine.name(gap.origin.slot)}"
+      .map(gap => match gap.cause {
+        :not_found(obstacle, lost, origin) =>
+          "{routine.name(gap.slot)} {obstacle}, lost {lost} {routine.name(origin.slot)}"
+        :not_given(old_slot) => "{routine.name(gap.slot)} lacks {outgoing.routine.name(old_slot)}"
       })
       .join("; ")
     :out_of_step(slots) => "{slots.map(slot => routine.name(slot)).join(", ")} out of step"
@@ -899,4 +903,70 @@ test "a value that a branch in no loop has chosen isn't taken for a loop's resul
   (code, choosing) = ("{started}; {summed}; @; {used}", "branch c, on; z = z; on:")
   expect outcome(code.replace("@", choosing), code.replace("@", ""))
     == "z differs, lost earlier_pass z"
+}
+
+// A loop that moves `t` on, runs `body`, and then needs the variables in `needed`.
+fn aiming(body: Str, needed: Str) -> Text {
+  keeps = needed.words().map(name => "keep {name}; ").join("")
+  "int t, a, b, e; bool c; t = read catalog; top:; t = add t, 5; {body}; checkpoint p; {keeps}jump top"
+}
+
+const nudge = "t = add old.t, 1"
+
+test "advice is ignored for a value that's copied or recalculated, even from another given one" {
+  code = aiming("e = read dial; a = mul t, 2; b = 3", "a b e")
+  expect outcome(code, code, "a = 1; b = 1; e = 1; c = old.c") == outcome(code, code)
+  expect outcome(code, code, "{nudge}; a = 1") == "t given, a recalculated, b copied, e copied in 2"
+  expect outcome(aiming("", ""), aiming("b = read dial; a = b", "a b"), "a = 1; b = 2")
+    == "t carried, a recalculated, b given in 2"
+}
+
+test "a formula that a given value leaves with no source may be given too" {
+  code = aiming("e = read dial; a = sub t, e; b = mul a, 2", "a b")
+  expect outcome(code, code, nudge) == "a differs, lost reading e; b differs, lost reading e"
+  expect outcome(code, code, "{nudge}; b = 0; a = add old.a, 1")
+    == "t given, a given, b recalculated in 3"
+  expect outcome(code, code, "{nudge}; a = old.a") == "t given, a given, b copied in 1"
+  expect outcome(code, code.replace(" t", " aim").replace("aimop", "top"), "aim = old.t")
+    == "aim given, a copied, b copied in 0"
+}
+
+test "giving a copy or a twin gives no other variable a source" {
+  none_yet = aiming("", "")
+  expect outcome(none_yet, aiming("a = read dial; b = a", "a b"), "b = 1")
+    == "a not_live, lost reading a"
+  expect outcome(none_yet, aiming("e = read dial; a = mul e, 2; b = mul e, 2", "a b"), "a = 1")
+    == "b not_live, lost reading e"
+}
+
+test "a choice that tests a given value is refused, unless that's the value that it tested" {
+  code = aiming("a = 0; c = lt t, 9; branch c, on; a = 1; on:", "a")
+  expect outcome(code, code, nudge) == "a differs, lost choice a"
+  expect outcome(code, code, "{nudge}; a = old.a") == "t given, a given in 1"
+  expect outcome(code, code, "t = old.t; a = 7") == "t given, a copied in 0"
+}
+
+test "a running value that uses a given one is carried on, and its formulas go with it" {
+  code = "int sum; sum = 0; {aiming("sum = add sum, t; a = mul sum, 2", "a")}"
+  expect outcome(code, code, nudge) == "sum carried, t given, a copied in 1"
+}
+
+test "a finished loop's result is refused only if the given value went into it" {
+  code = "int z, w, i; bool c; z = 0; w = 0; i = 0; cal:; z = add z, 3; w = add w, z; i = add i, 1; c = lt i, 4; branch c, cal; checkpoint p; keep z; keep w; keep i"
+  expect outcome(code, code, "z = 1") == "w differs, lost earlier_pass w"
+  expect outcome(code, code, "z = 1; w = 2") == "z given, w given, i carried in 2"
+  expect outcome(code, code, "z = old.z") == "z given, w carried, i carried in 0"
+  expect outcome(code, code, "w = 1") == "z carried, w given, i carried in 1"
+
+  // Renamed, it's copied, and so takes its advice only if that copy won't do.
+  expect outcome(code, code.replace("w", "v"), "v = 2") == "z carried, v copied, i carried in 0"
+  expect outcome(code, code.replace("w", "v"), "v = 2; z = 1") == "z given, v given, i carried in 2"
+}
+
+test "a value can't be given from old variables that aren't live, and the first is named" {
+  code = aiming("a = mul t, 2", "a")
+  expect outcome(code, code, "a = add old.e, old.b; t = add a, old.t") == "t lacks b"
+  expect outcome(code, code, "t = old.e; t = 4") == "t given, a recalculated in 2"
+  expect outcome(code, aiming("b = read dial", "b"), "t = old.e")
+    == "t lacks e; b not_live, lost reading b"
 }

@@ -1,8 +1,9 @@
 // Explains a plan to the person who asked for it.
 import ./bytecode { Routine }
-import ./plan { Gap, Means, Side, Supply, Verdict }
+import ./ops { Type }
+import ./plan { Gap, Lost, Means, Obstacle, Side, Supply, Verdict }
 
-pub fn report(verdicts: [Verdict], incoming: Routine) -> Text {
+pub fn report(verdicts: [Verdict], outgoing: Routine, incoming: Routine) -> Text {
   var out = ""
   for Verdict { checkpoint, outcome } in verdicts {
     match outcome {
@@ -13,7 +14,7 @@ pub fn report(verdicts: [Verdict], incoming: Routine) -> Text {
       }
       :lacking(gaps) => {
         out.add("{checkpoint}: unusable\n")
-        for gap in gaps { explain(edit out, gap, incoming) }
+        for gap in gaps { explain(edit out, gap, outgoing, incoming) }
       }
       :out_of_step(slots) => {
         out.add("{checkpoint}: unusable\n")
@@ -64,6 +65,7 @@ table heading(means: Means) -> Str {
   :carried      => "carried on"
   :copied       => "copied"
   :recalculated => "recalculated"
+  :given        => "given"
 }
 
 fn list_supplies(edit out: Text, means: Means, supplies: [Supply], incoming: Routine) {
@@ -77,21 +79,34 @@ fn list_supplies(edit out: Text, means: Means, supplies: [Supply], incoming: Rou
   if not is_first { out.add("\n") }
 }
 
-fn explain(edit out: Text, gap: Gap, incoming: Routine) {
-  obstacle = match gap.obstacle {
+fn explain(edit out: Text, gap: Gap, outgoing: Routine, incoming: Routine) {
+  name = incoming.name(gap.slot)
+  match gap.cause {
+    :not_found(obstacle, lost, origin) => {
+      out.add("  `{name}` can't be copied: {obstacle_text(obstacle, incoming.types[gap.slot])}.\n")
+      needed = lost_text(lost, incoming.name(origin.slot), origin.line)
+      out.add("    Recalculating it takes {needed}, which the old frame lacks.\n")
+    }
+    :not_given(old_slot) => {
+      out.add("  `{name}` can't be given: ")
+      out.add("the old version doesn't keep `{outgoing.name(old_slot)}` here.\n")
+    }
+  }
+}
+
+fn obstacle_text(obstacle: Obstacle, now: Type) -> Text {
+  match obstacle {
     :no_namesake => "the old version has no such variable"
-    :other_type(was) => "its type was {was.name}, and is now {incoming.types[gap.slot].name}"
+    :other_type(was) => "its type was {was.name}, and is now {now.name}"
     :not_live => "the old version doesn't keep it here"
     :differs => "the old version works it out differently"
   }
+}
 
-  (name, line) = (incoming.name(gap.origin.slot), gap.origin.line)
-  lost = match gap.lost {
+fn lost_text(lost: Lost, name: Str, line: u32) -> Text {
+  match lost {
     :reading => "the reading into `{name}` at line {line}"
     :earlier_pass => "`{name}` from an earlier pass of the loop at line {line}"
     :choice => "the `{name}` that the branches to line {line} choose"
   }
-
-  out.add("  `{incoming.name(gap.slot)}` can't be copied: {obstacle}.\n")
-  out.add("    Recalculating it takes {lost}, which the old frame lacks.\n")
 }

@@ -94,7 +94,7 @@ fn Finder.set_carries(edit self, take carries: List<Carry>) {
 }
 
 // A formula can be as deep as the routine is long, so this keeps its own stack.
-fn Finder.resolve(edit self, root: TermId, edit table: Terms) -> Finding {
+pub fn Finder.resolve(edit self, root: TermId, edit table: Terms) -> Finding {
   @waiting.push(root)
   while @waiting.last() is some(id) {
     if @findings.get(id) is not none {
@@ -112,6 +112,8 @@ fn Finder.decide(edit self, id: TermId, edit table: Terms) -> Finding? {
   if @carried.get(id) is some(old_term) { return Finding { term: old_term } }
   term = table.at(id)
   if term.form is :constant(_) { return Finding { term: id } }
+  if term.form is :given(old_term) { return Finding { term: old_term } }
+  if term.form is :doubted(lost) { return Finding { term: id, lost } }
   :apply(op, a, b) = term.form
     else return Finding { term: id, lost: if @is_held(id) { none } else { id } }
 

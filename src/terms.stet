@@ -25,6 +25,8 @@ pub type Form =
   | pair(TermId, TermId)
   // An old value that came from other work than the new one with its term.
   | outdated(TermId)
+  // An old value that the advice gives to a new variable.
+  | given(TermId)
   // A new value with no formula, for which the old one might disagree with what the advice gives.
   | doubted(TermId)
   // A value as the instruction at `line` left it. Only `lineage` has these, in a table of its own.
@@ -33,7 +35,8 @@ pub type Form =
 pub fn Form.each_part(self, visit: fn(TermId)) {
   match self {
     :apply(_, a, b) | :pair(a, b) => for part in [a, b] { visit(part) }
-    :choice(inner, _) | :outdated(inner) | :doubted(inner) | :assigned(inner, _) => visit(inner)
+    :choice(inner, _) | :outdated(inner) | :given(inner) | :doubted(inner) | :assigned(inner, _) =>
+      visit(inner)
     :constant(_) | :reading(_, _) | :earlier_pass(_, _) => {}
   }
 }
@@ -114,6 +117,10 @@ pub fn Terms.pair(edit self, a: TermId, b: TermId) -> TermId {
 
 pub fn Terms.outdated(edit self, id: TermId) -> TermId {
   @add(Term { form: :outdated(id), of: @at(id).of })
+}
+
+pub fn Terms.given(edit self, id: TermId) -> TermId {
+  @add(Term { form: :given(id), of: @at(id).of })
 }
 
 pub fn Terms.doubted(edit self, id: TermId) -> TermId {

@@ -129,7 +129,7 @@ fn Work.decide(edit self, id: TermId, table: Terms, edit made: Prints) -> Print?
     :choice(paths, nth) => made.unknown(tag(:choice, nth), try @known_or_wait(paths))
     :pair(a, b) => made.unknown(tag(:list), try @known_or_wait(a), try @known_or_wait(b))
     :assigned(value, line) => made.unknown(tag(:assignment, line), try @known_or_wait(value))
-    :outdated(_) | :doubted(_) => panic("no version has such a value")
+    :outdated(_) | :given(_) | :doubted(_) => panic("no version has such a value")
   }
 }
 

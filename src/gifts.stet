@@ -1,0 +1,120 @@
+// Decides which variables take the values that the advice offers them at a checkpoint, and what
+// that does to the others.
+import ./bytecode { Slot }
+import ./lineage { Effect, Lineage, Setting }
+import ./loops { Loops }
+import ./numbering { Held, Numbering }
+import ./offers { Offer }
+import ./sources { Finder, Finding, Need }
+import ./terms { TermId, Terms }
+import ./version { Version }
+
+// Both are by slot. `terms` has the values that the advice changes, as formulas of what's given.
+pub data Gifts { taken: Map<Slot, Offer> = Map(), terms: Map<Slot, TermId> = Map() }
+
+// The new version's nth checkpoint, with what each needed variable would get without advice.
+pub data Unadvised { nth: Size, position: u32, needed: [Held], needs: [Need], findings: [Finding] }
+
+// A variable that takes its offer only if the rest of the advice leaves it with no source. If it
+// `reaches_back`, giving it can change values that were set before it.
+data Candidate { slot: Slot, setting: Setting, gift: Effect?, reaches_back: Bool }
+
+pub type Giver { nest: read Loops, lineage: Lineage }
+
+pub fn Giver.new(incoming: Version, values: Numbering, edit table: Terms) -> Giver {
+  Giver { nest: values.outline.nest, lineage: Lineage(incoming, values, edit table) }
+}
+
+// The finder has to be at this checkpoint.
+pub fn Giver.give(
+  edit self,
+  offered: Map<Slot, Offer>,
+  here: Unadvised,
+  edit finder: Finder,
+  edit table: Terms,
+) -> Gifts {
+  settings = copy @lineage.settings[here.nth]
+  var pins = Map<Setting, Effect>(), taken = Set<Slot>(), candidates = List<Candidate>()
+  for at, held in here.needed {
+    setting = settings[at]
+    runs_here = held.standing.history.runs_until > here.position
+    if runs_here { pins[setting] = Effect {} }
+    gift = here.gift(at, offered.get(held.slot) else continue, edit table)
+    if @is_sure_to_take(here, at) {
+      taken.add(held.slot)
+      if gift is some(effect) { pins[setting] = effect }
+    } else if not runs_here {
+      reaches_back = @reaches_back(here, at)
+      candidates.push(Candidate { slot: held.slot, setting, gift, reaches_back })
+
+      // Its pin can't sway its own verdict, and keeping it saves following its formulas again.
+      if not reaches_back and @lineage.pins.get(setting) is some(last) { pins[setting] = last }
+    }
+  }
+
+  @lineage.enter(here.position, pins)
+  candidates.sort_by_int(candidate => candidate.setting)
+  while not @settle(candidates, edit taken, edit finder, edit table) {}
+
+  var gifts = Gifts { taken: Map.of(taken.keys(), slot => (slot, offered[slot])) }
+  for at, held in here.needed {
+    if @lineage.effect(settings[at], edit table).term is some(term) {
+      gifts.terms[held.slot] = term
+    }
+  }
+
+  gifts
+}
+
+// Returns none if the value can't be given. One that the variable would have had anyway changes
+// nothing, unless the old version came by it in another way.
+fn Unadvised.gift(self, at: Size, offer: Offer, edit table: Terms) -> Effect? {
+  :term(given) = offer.value else return none
+  held = @needed[at]
+  is_same_work = given == held.term or held.standing.history.has_finished(@position)
+  if is_same_work and @findings[at] == Finding { term: given } {
+    Effect {}
+  } else {
+    Effect { term: table.given(given) }
+  }
+}
+
+// Only a formula or a copy can get a source from another variable's advice.
+fn Giver.is_sure_to_take(self, here: Unadvised, at: Size) -> Bool {
+  is_worked_out = @lineage.is_worked_out(@lineage.settings[here.nth][at])
+    and not here.needed[at].standing.history.is_running()
+  here.needs[at].is_carried or (here.findings[at].lost is not none and not is_worked_out)
+}
+
+// What a finished loop has set may have gone into any of its other results.
+fn Giver.reaches_back(self, here: Unadvised, at: Size) -> Bool {
+  held = here.needed[at]
+  held.standing.history.is_running()
+    or (@nest.innermost[held.set_in] is some(head) and @nest.spans[head].end <= here.position)
+}
+
+// Judges the candidates in the order that they were set. Returns false if one that reaches back has
+// taken its offer, so that the others have to be judged again.
+fn Giver.settle(
+  edit self,
+  candidates: [Candidate],
+  edit taken: Set<Slot>,
+  edit finder: Finder,
+  edit table: Terms,
+) -> Bool {
+  var is_settled = true
+  for Candidate { slot, setting, gift, reaches_back } in candidates {
+    if reaches_back and taken.has(slot) { continue }
+    term = @lineage.derive(setting, edit table).term else @lineage.term_of(setting)
+    if finder.resolve(term, edit table).lost is none {
+      _ = taken.swap_remove(slot)
+      @lineage.pin(setting, none)
+    } else {
+      taken.add(slot)
+      @lineage.pin(setting, gift)
+      if reaches_back { is_settled = false }
+    }
+  }
+
+  is_settled
+}
