@@ -662,3 +662,21 @@ test "a changed calibration is given, where its changed gain is accepted" with s
       }
   })
 }
+
+test "a renamed target's step isn't taken twice" with scenarios {
+  with_tool(() => {
+    code = "int target; target = read catalog; track:; checkpoint top; STEP; write motor, target; jump track"
+    old_code = code.replace("STEP", "target = add target, 5; checkpoint p")
+    new_code = code.replace("STEP", "checkpoint p; aim = add aim, 5").replace("target", "aim")
+    expect plan_with(old_code, new_code, "aim = old.target") == CommandResult {
+      stdout: """
+        top: approved, 0 steps
+          given: aim
+        p: unusable
+          An update of `aim` has moved across it, and might be repeated or skipped.
+        1 of 2 checkpoints can be used.
+
+        """,
+    }
+  })
+}

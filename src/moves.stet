@@ -2,7 +2,7 @@
 import ./flow { BlockId }
 import ./ledgers { Ledger, Ledgers, Pair, Range }
 import ./loops { Span }
-import ./numbering { Numbering }
+import ./numbering { Numbering, Update }
 import ./prints { mix }
 import ./rows
 import ./terms { Name }
@@ -33,8 +33,13 @@ fn count(edit books: Ledgers, numbering: Numbering, keys: [(BlockId, u32)]) -> M
 // other by trading places.
 pub type Updates { variables: List<Name>, variable_count: Size, books: Ledgers, counted: Counted }
 
-pub fn of_updates(was: Numbering, now: Numbering) -> Updates {
-  (old_layouts, new_layouts) = (layouts(was), layouts(now))
+pub fn of_updates(
+  was: Numbering,
+  old_updates: [Update],
+  now: Numbering,
+  new_updates: [Update],
+) -> Updates {
+  (old_layouts, new_layouts) = (layouts(was, old_updates), layouts(now, new_updates))
   var changed = Set<Name>()
   for merged in now.outline.merged {
     name = now.names[merged.merge.slot]
@@ -44,14 +49,14 @@ pub fn of_updates(was: Numbering, now: Numbering) -> Updates {
   }
 
   var kinds = Map<u64, Name>(), old_keys = List<(BlockId, u32)>(), new_keys = List<(BlockId, u32)>()
-  for update in now.outline.updates {
+  for update in new_updates {
     if not changed.has(update.variable) { continue }
     key = kinds.position_or_insert(update.kind, update.variable)
     new_keys.push((update.block, u32(key)))
   }
 
   var is_shared = List.filled(kinds.size, false)
-  for update in was.outline.updates {
+  for update in old_updates {
     if not changed.has(update.variable) { continue }
     key = kinds.position(update.kind) else continue
     old_keys.push((update.block, u32(key)))
@@ -67,7 +72,7 @@ pub fn of_updates(was: Numbering, now: Numbering) -> Updates {
 
 // Returns a digest of each variable's updates, and of the checkpoints that come before each. Most
 // variables have the same in both versions, and need no counting.
-fn layouts(numbering: Numbering) -> Map<Name, u64> {
+fn layouts(numbering: Numbering, updates: [Update]) -> Map<Name, u64> {
   var own = List.filled(numbering.outline.nest.node_count, u64(0)), passed = copy own, sum = u64(0)
   for name, block in numbering.blocks { own[block] = mix(0, name) }
   numbering.outline.sweeps.before.run(step => match step {
@@ -77,7 +82,7 @@ fn layouts(numbering: Numbering) -> Map<Name, u64> {
   })
 
   var found = Map<Name, u64>()
-  for update in numbering.outline.updates {
+  for update in updates {
     edit digest = found.get_or_insert(update.variable, 0)
     digest = digest +% mix(update.kind, passed[update.block])
   }

@@ -80,6 +80,7 @@ data Content { term: TermId, shape: u64, history: History, set_in: BlockId, last
 type Walker {
   tells_settings_apart: Bool = false,
   names: List<Name>,
+  spellings: List<Name>,
   is_handed_on: List<Bool>,  // by slot. Some loop hands it from pass to pass.
   snapshots: List<List<Held>?>,
   blocks: Map<Name, BlockId> = Map(),
@@ -105,10 +106,13 @@ type Walker {
   block: BlockId = 0,  // the one in hand
 }
 
+// `tells_settings_apart` gives every instruction's result a term of its own. `spellings` has other
+// names for some variables to go by in the kinds of updates.
 pub fn number(
   version: Version,
   edit table: Terms,
   tells_settings_apart: Bool = false,
+  spellings: Map<Slot, Name> = Map(),
 ) -> Numbering {
   claim liveness.are_live_at_checkpoints(result.live_slots, version.routine)
 
@@ -122,6 +126,7 @@ pub fn number(
   var ways = Routes(graph, tree, edit table)
   var walker = Walker(version, tree, nest, survey.merges, edit table)
   walker.tells_settings_apart = tells_settings_apart
+  for slot, name in spellings { walker.spellings[slot] = name }
 
   // The blocks from the entry down to this one, with the size of the undo log as each began.
   var path = List<(BlockId, Size)>()
@@ -218,6 +223,7 @@ fn Walker.new(
 
   Walker {
     loop_numbers: number_loops(version, tree, found, merges_at, edit table),
+    spellings: names,
     names,
     is_handed_on,
     snapshots: List.filled(routine.checkpoints.size, none),
@@ -318,7 +324,7 @@ fn Walker.assign(
   edit table: Terms,
 ) {
   if @in_loop() is not none {
-    update = Update { block: @block, variable: @names[slot], kind: mix(@names[slot], shape) }
+    update = Update { block: @block, variable: @names[slot], kind: mix(@spellings[slot], shape) }
     @updates.push(update)
     if @guards[@block] is some(guard) {
       @updates.push(Update { ..update, kind: mix(update.kind, guard) })
@@ -378,7 +384,7 @@ fn Walker.execute(edit self, block: Block, routine: Routine, edit table: Terms) 
   }
 }
 
-fn Walker.name_shape(self, slot: Slot) -> u64 { mix(0, @names[slot]) }
+fn Walker.name_shape(self, slot: Slot) -> u64 { mix(0, @spellings[slot]) }
 
 // For an operand of an instruction that sets `target`.
 fn Walker.shape_of(self, operand: Operand, target: Slot) -> u64 {

@@ -5,7 +5,20 @@ import ./numbering { Held }
 import ./recipe { Source }
 import ./terms { TermId, Terms }
 
-pub data Offer { value: Offered }
+// `used` is the old variables that the value uses, and `running` is those that are running values.
+pub data Offer { value: Offered, used: Few = :nothing, running: Few = :nothing }
+
+pub type Few = nothing | just(Slot) | several
+
+fn Few.union(self, other: Few) -> Few {
+  if self is :nothing {
+    other
+  } else if other is :nothing or other == self {
+    self
+  } else {
+    :several
+  }
+}
 
 // `not_kept` has the first old variable that the value uses, of those that aren't live.
 pub type Offered = term(TermId) | not_kept(Slot)
@@ -33,7 +46,11 @@ pub fn find(
       (:not_kept(slot), _) | (_, :not_kept(slot)) => :not_kept(slot)
     }
 
-    results[index] = Offer { value }
+    results[index] = Offer {
+      value,
+      used: first.used.union(second.used),
+      running: first.running.union(second.running),
+    }
   }
 
   Map.of(wanted, ((slot, source)) => (slot, offer(source, available, results, edit table)))
@@ -57,7 +74,8 @@ fn offer(source: Source, available: [Held], results: Map<u32, Offer>, edit table
     :literal(value) => Offer { value: :term(table.constant(value)) }
     :original(slot) => {
       held = numbering.held_in(available, slot) else return Offer { value: :not_kept(slot) }
-      Offer { value: :term(held.term) }
+      running: Few = if held.standing.history.is_running() { :just(slot) } else { :nothing }
+      Offer { value: :term(held.term), used: :just(slot), running }
     }
   }
 }

@@ -15,6 +15,7 @@ import ./offers
 import ./ops { Type }
 import ./prints { Print }
 import ./recipe { Layout, Recipe, Source }
+import ./renames { Renames }
 import ./schedule
 import ./sources { Finder, Need }
 import ./startup { Startups }
@@ -79,6 +80,7 @@ type Planner {
   changes: Changes,
   startups: Startups,
   updates: Updates,
+  renames: Renames,
   writes: Writes,
   namesakes: List<Slot?>,               // the old slot with the name of each new one
   old_held: Marks<Held> = marks.new(),  // by old slot, at the checkpoint in hand
@@ -118,6 +120,7 @@ pub fn plan(outgoing: Version, incoming: Version, advised: Advice = Advice()) ->
   old_values = numbering.number(outgoing, edit table)
   new_values = numbering.number(incoming, edit table)
   giver: Giver? = if advised.has_values { Giver(incoming, new_values, edit table) } else { none }
+  renamed = renames.find(advised, outgoing, old_values, incoming, new_values, edit table)
   loops = counterparts.find(outgoing, old_values.outline.nest, incoming, new_values.outline.nest)
   var changed = changes.find(old_values, new_values, loops, table)
   var planner = Planner {
@@ -126,7 +129,10 @@ pub fn plan(outgoing: Version, incoming: Version, advised: Advice = Advice()) ->
     advice: advised,
     startups: startup.find(old_values, new_values, edit changed, table),
     changes: changed,
-    updates: moves.of_updates(old_values, new_values),
+    updates: moves.of_updates(
+      old_values, old_values.outline.updates, new_values, new_values.outline.updates,
+    ),
+    renames: renamed,
     writes: moves.of_writes(old_values, new_values),
     giver,
     table,
@@ -163,7 +169,7 @@ fn Planner.judge(edit self, checkpoint: Str) -> Outcome {
   @old_held.clear()
   for held in available { @old_held.put(held.slot, held) }
   given = @gifts(checkpoint, new_at, point, needed, kept, available)
-  moved = needed.filter_map(held => if @is_out_of_step(held) { held.slot } else { none })
+  moved = needed.filter_map(held => if @is_out_of_step(held, given) { held.slot } else { none })
   if not moved.is_empty() { return :out_of_step(moved) }
 
   needs = @needs(point, needed, kept)
@@ -185,7 +191,7 @@ fn Planner.judge(edit self, checkpoint: Str) -> Outcome {
   }
 
   if not gaps.is_empty() { return :lacking(gaps) }
-  if @objection(point, needed) is some(refusal) { return refusal }
+  if @objection(point, needed, given) is some(refusal) { return refusal }
   (unaccepted, not_written) = @changed_channels(point, checkpoint)
   if unaccepted is some(channel) { return :writes_changed(@table.text(channel)) }
 
@@ -221,13 +227,12 @@ fn Planner.gifts(
 }
 
 // Returns a reason not to switch, though every value has a source.
-fn Planner.objection(edit self, point: Point, needed: [Held]) -> Outcome? {
+fn Planner.objection(edit self, point: Point, needed: [Held], given: Gifts) -> Outcome? {
   claim result is not some(:approved(_, _, _))
 
   Point { old_block, new_block, position, .. } = point
-  crossing = @moved_updates(point)
-  moved = needed.filter(held => crossing.has(@new_values.names[held.slot]) and @may_carry(held))
-  if not moved.is_empty() { return :out_of_step(moved.map(held => held.slot)) }
+  moved = @moved_updates(point, needed, given)
+  if not moved.is_empty() { return :out_of_step(moved) }
 
   if point.is_before_its_loop { return :loop_restarted }
   if @moved_write(point) is some(channel) { return :write_moved(@table.text(channel)) }
@@ -248,9 +253,22 @@ fn Planner.changed_channels(self, point: Point, checkpoint: Str) -> (Name?, List
   (unaccepted, accepted.sorted().sorted_by(channel => channel.lower_ascii()))
 }
 
+fn Planner.moved_updates(self, point: Point, needed: [Held], given: Gifts) -> List<Slot> {
+  by_name = @updates.crossing(point.old_block, point.new_block)
+  renamed = @renames.crossing(point.old_block, point.new_block)
+  skipped = @skipped_updates(point)
+  needed.filter_map(held => {
+    name = @new_values.names[held.slot]
+    if not (by_name.has(name) or renamed.has(name) or skipped.has(name)) { return none }
+    is_renamed = (try @forerunner(held, given)).slot != @namesakes[held.slot]
+    has_crossed = if is_renamed { renamed.has(name) } else { by_name.has(name) }
+    if has_crossed or skipped.has(name) { held.slot } else { none }
+  })
+}
+
 // If it has moved to after its loop, the updates of the passes that are left have crossed it too.
-fn Planner.moved_updates(self, point: Point) -> Set<Name> {
-  var found = @updates.crossing(point.old_block, point.new_block)
+fn Planner.skipped_updates(self, point: Point) -> Set<Name> {
+  var found = Set<Name>()
   (_, head) = point.cut_short else return found
   for at in @new_values.outline.merged_at.of(head) {
     merge = @new_values.outline.merged[at].merge
@@ -384,12 +402,20 @@ fn Planner.may_carry(self, held: Held) -> Bool {
     and history.may_carry(namesake.standing, held.standing)
 }
 
+// Returns the old variable whose updates a running value's are compared with.
+fn Planner.forerunner(self, held: Held, given: Gifts) -> Held? {
+  carried: Held? = if @may_carry(held) { @namesake(held) } else { none }
+  offer = given.taken.get(held.slot) else return carried
+  if carried is some(namesake) and offer.used == :just(namesake.slot) { return namesake }
+  @old_held.get(try renames.forerunner(held, offer, @outgoing, @incoming))
+}
+
 // Returns true if one version updates a running value more often before the checkpoint, and less
 // often after it. An update has then moved across, and a switch might repeat it or skip it.
-fn Planner.is_out_of_step(self, held: Held) -> Bool {
-  namesake = @namesake(held) else return false
-  (was, now) = (namesake.standing, held.standing)
-  @may_carry(held) and (history.is_ahead(was, now) or history.is_ahead(now, was))
+fn Planner.is_out_of_step(self, held: Held, given: Gifts) -> Bool {
+  forerunner = @forerunner(held, given) else return false
+  (was, now) = (forerunner.standing, held.standing)
+  history.is_ahead(was, now) or history.is_ahead(now, was)
 }
 
 fn Planner.supply(self, need: Need, given: Gifts, found: TermId, source: Source) -> Supply {

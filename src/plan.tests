@@ -970,3 +970,79 @@ test "a value can't be given from old variables that aren't live, and the first 
   expect outcome(code, aiming("b = read dial", "b"), "t = old.e")
     == "t lacks e; b not_live, lost reading b"
 }
+
+// A loop that counts in `k`, and runs `pass` with `name` in place of each N.
+fn stepping(name: Str, pass: Str) -> Text {
+  "int N, k, d; N = 0; k = 0; d = read a; top:; k = add k, d; {pass}; jump top".replace("N", name)
+}
+
+test "updates are compared if a running value is given from just one, of its name or a dropped one" {
+  (first, last) = ("N = add N, 5; checkpoint p", "checkpoint p; N = add N, 5")
+  for name in ["n", "m"] {
+    (old_code, new_code) = (stepping("n", first), stepping(name, last))
+    for value in ["old.n", "mul old.n, old.n", "add old.n, old.d"] {
+      expect outcome(old_code, new_code, "{name} = {value}") == "{name} out of step"
+    }
+
+    for value in ["0", "old.d", "old.k", "add old.n, old.k"] {
+      expect outcome(old_code, new_code, "{name} = {value}")
+        == "{name} given, k carried, d copied in 1"
+    }
+  }
+
+  as_float = "float n; n = 0.0; top:; checkpoint p; n = add n, 2.0; jump top"
+  expect outcome(counter, as_float, "n = to_float old.n") == "n out of step"
+  before_loop = "int n; n = 0; checkpoint p; top:; n = add n, 2; jump top"
+  expect outcome(before_loop, counter, "n = old.n") == "n out of step"
+}
+
+test "a renamed value's updates may not trade places, or be cut short" {
+  in_order = "N = add N, 5; checkpoint p; N = min N, 99"
+  traded = "N = min N, 99; checkpoint p; N = add N, 5"
+  old_code = stepping("n", in_order)
+  expect outcome(old_code, stepping("m", in_order), "m = old.n")
+    == "m given, k carried, d copied in 0"
+  expect outcome(old_code, stepping("m", traded), "m = old.n") == "m out of step"
+  expect outcome(old_code, stepping("n", traded), "n = add old.n, 1") == "n out of step"
+
+  both = "l = min l, 99; {in_order}; l = add l, 5"
+  expect outcome(old_code, "int l; l = 0; {stepping("m", both)}", "m = old.n; l = m")
+    == "l out of step"
+
+  code = "int n; bool c; n = 0; top:; A; n = add n, 1; c = read a; branch c, top; B; keep n"
+  expect outcome(
+    code.replace("A", "checkpoint p").replace("B", ""),
+    code.replace("A", "").replace("B", "checkpoint p").replace(" n", " m"),
+    "m = old.n",
+  ) == "m out of step"
+}
+
+fn moved_slots(verdict: Verdict) -> List<Slot> {
+  if verdict.outcome is :out_of_step(slots) { slots } else { [] }
+}
+
+test "running values that are renamed by advice have moved just where carried ones would have" (
+  seed: u32,
+) {
+  var rng = random.new(seed)
+  var pass: List<Text> = [
+    "checkpoint p",
+    "checkpoint q",
+    "v0 = add v0, v1",
+    "v0 = add v0, v2",
+    "v0 = min v0, 9",
+    "v1 = add v1, 1",
+    "v2 = add v2, 1",
+    "c = lt v0, 3\nbranch c, on\nv1 = add v1, 1\non:",
+  ]
+  [old_code, new_code] = List.filled_by(2, _ => {
+    rng.shuffle(edit pass)
+    "int v0, v1, v2\nbool c\nv0 = 0\nv1 = 0\nv2 = 0\ntop:\n{pass.join("\n")}\njump top"
+  }) else panic("two")
+
+  (outgoing, incoming) = (version.load(old_code), version.load(new_code.replace("v", "w")))
+  advised =
+    advice.parse("w0 = old.v0\nw1 = old.v1\nw2 = old.v2", outgoing.routine, incoming.routine)
+  expect plan(outgoing, incoming, advised).map(moved_slots)
+    == plan(outgoing, version.load(new_code)).map(moved_slots)
+}
