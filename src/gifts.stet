@@ -86,10 +86,12 @@ fn Giver.is_sure_to_take(self, here: Unadvised, at: Size) -> Bool {
   here.needs[at].is_carried or (here.findings[at].lost is not none and not is_worked_out)
 }
 
-// What a finished loop has set may have gone into any of its other results.
+// What a finished loop has set may have gone into any of its other results, and a merge has a
+// trail.
 fn Giver.reaches_back(self, here: Unadvised, at: Size) -> Bool {
   held = here.needed[at]
-  held.standing.history.is_running()
+  not @lineage.is_worked_out(@lineage.settings[here.nth][at])
+    or held.standing.history.is_running()
     or (@nest.innermost[held.set_in] is some(head) and @nest.spans[head].end <= here.position)
 }
 

@@ -8,6 +8,7 @@ import ./memo { Memo }
 import ./numbering { Held, Numbering, Outline }
 import ./prints { Print, Prints }
 import ./terms { Term, TermId, Terms }
+import ./trails { Trails }
 import ./version { Version }
 import ./work { Aliases }
 
@@ -24,6 +25,8 @@ pub type Lineage {
   plain: Marks<TermId> = marks.new(),          // each setting's term in the first numbering
   prints: Marks<Print> = marks.new(),
   influence: Influence,
+  trails: Trails,  // of the pins that change their values
+  position: u32 = 0,
   effects: Memo<Effect> = memo.new(),  // The prints are numbered after the settings, for its links.
   pub readonly pins: Map<Setting, Effect> = Map(),
   waiting: List<Setting> = [],
@@ -49,6 +52,7 @@ pub fn Lineage.new(incoming: Version, values: Numbering, edit table: Terms) -> L
     plain,
     prints,
     influence: Influence(made, behind.unknowns),
+    trails: Trails(outline),
   }
 
   for id in 0..lineage.traced.count() { lineage.link(Setting(id), edit table) }
@@ -99,6 +103,7 @@ fn Lineage.print_of(self, setting: Setting) -> Print {
 // Moves to a checkpoint's position, with just these pins.
 pub fn Lineage.enter(edit self, position: u32, pins: Map<Setting, Effect>) {
   first_print = u32(@traced.count())
+  @position = position
   @influence.move_to(position, print => @effects.forget(first_print + print))
   for setting, effect in pins { @pin(setting, effect) }
   for setting in @pins.keys() {
@@ -108,14 +113,21 @@ pub fn Lineage.enter(edit self, position: u32, pins: Map<Setting, Effect>) {
 
 // A setting that's pinned has this effect, whatever it was worked out from.
 pub fn Lineage.pin(edit self, setting: Setting, effect: Effect?) {
-  if @pins.get(setting) == effect { return }
+  var touched = if effect?.term is none {
+    @trails.remove(setting)
+  } else {
+    @trails.follow(setting, @position)
+  }
+
+  if @pins.get(setting) != effect { touched.push(setting) }
   if effect is some(pinned) { @pins[setting] = pinned } else { _ = @pins.swap_remove(setting) }
-  @refresh(setting)
+  for other in touched { @refresh(other) }
 }
 
 fn Lineage.refresh(edit self, setting: Setting) {
   first_print = u32(@traced.count())
-  is_changed = @pins.get(setting).map(effect => effect.term is not none)
+  var is_changed = @pins.get(setting).map(effect => effect.term is not none)
+  if is_changed is none and @trails.merge_after(setting) is not none { is_changed = true }
   @effects.forget(setting)
   @influence.pin(@print_of(setting), is_changed, print => @effects.forget(first_print + print))
 }
@@ -132,14 +144,17 @@ pub fn Lineage.derive(edit self, root: Setting, edit table: Terms) -> Effect {
     while @waiting.last() is some(id) {
       if @effects.get(id) is not none {
         @waiting.truncate(@waiting.size - 1)
-      } else if (@fixed_effect(id) else @decide(id, edit table)) is some(effect) {
+      } else if (@fixed_effect(id, edit table) else @decide(id, edit table)) is some(effect) {
         @effects.put(id, effect)
       }
     }
   }
 }
 
-fn Lineage.fixed_effect(self, id: Setting) -> Effect? { @pins.get(id) }
+// Whether a setting on a given value's trail is that value depends on the way to its merge.
+fn Lineage.fixed_effect(self, id: Setting, edit table: Terms) -> Effect? {
+  @pins.get(id) else Effect { term: table.doubted(@term_of(try @trails.merge_after(id))) }
+}
 
 // Returns none if a part has to be decided first, and has been put on the stack.
 fn Lineage.decide(edit self, id: Setting, edit table: Terms) -> Effect? {

@@ -53,3 +53,14 @@ test "so is a finished loop's result, if it went into the start, a step or a tes
     == "y in doubt"
   expect effects(code.replace("4", "x")) == "y in doubt, z in doubt"
 }
+
+test "what came from a value that's the present one on only some paths is in doubt" {
+  start = "x = read a; z = x; x = add x, 1; y = mul x, 2"
+  expect effects("{start}; c = read b; branch c, on; x = 0; on:; {ending}") == "y in doubt"
+  expect effects("{start}; cal:; c = read b; branch c, on; x = read a; jump cal; on:; {ending}")
+    == "y in doubt"
+  expect effects("{start}; top:; {ending}; x = add x, 1; jump top") == ""
+
+  arm = "x = 0; y = 0; z = 0; c = read b; branch c, on; x = read a; y = mul x, 2; z = 1; on:"
+  expect effects("{arm}; {ending}") == "y in doubt"
+}
