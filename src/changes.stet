@@ -18,8 +18,8 @@ pub type Changes {
   made: Prints,
   was: Work,
   now: Work,
-  expiries: List<u32>,       // by print
-  term_expiries: List<u32>,  // by term
+  expiries: List<u32>,                    // by print
+  pub readonly term_expiries: List<u32>,  // by term
 }
 
 pub fn find(was: Numbering, now: Numbering, loops: Counterparts, table: Terms) -> Changes {

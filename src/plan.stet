@@ -85,7 +85,7 @@ type Planner {
   namesakes: List<Slot?>,               // the old slot with the name of each new one
   old_held: Marks<Held> = marks.new(),  // by old slot, at the checkpoint in hand
   giver: Giver?,                        // if the advice gives any values
-  finder: Finder = Finder(),
+  finder: Finder,
 }
 
 // Every variable that the new code may read before setting it has a source of its own type, and
@@ -128,6 +128,7 @@ pub fn plan(outgoing: Version, incoming: Version, advised: Advice = Advice()) ->
     incoming: incoming.routine,
     advice: advised,
     startups: startup.find(old_values, new_values, edit changed, table),
+    finder: if advised.has_values { Finder(changed.term_expiries) } else { Finder([]) },
     changes: changed,
     updates: moves.of_updates(
       old_values, old_values.outline.updates, new_values, new_values.outline.updates,
@@ -220,6 +221,9 @@ fn Planner.gifts(
   offered = offers.find(@advice, checkpoint, needed, available, edit @table)
   if offered.is_empty() { return Gifts {} }
   needs = @needs(point, needed, kept)
+
+  // What an unfinished loop has left in the old frame is no result, whatever is given.
+  @finder.move_to(if point.cut_short is none { point.position } else { u32.max_value() })
   findings = @finder.find(needs, available, edit @table)
   here = Unadvised { nth, position: point.position, needed, needs, findings }
   edit giver = @giver else panic("the advice has values")

@@ -1046,3 +1046,20 @@ test "running values that are renamed by advice have moved just where carried on
   expect plan(outgoing, incoming, advised).map(moved_slots)
     == plan(outgoing, version.load(new_code)).map(moved_slots)
 }
+
+test "a changed loop's result that's given as it is lets its old formulas be copied" {
+  code = "int z, e, d, y; bool c; z = 0; cal:; z = add z, 3; c = read a; branch c, cal; wait:; e = read b; d = sub e, z; checkpoint p; c = lt d, 7; branch c, wait; checkpoint q; keep z; keep d"
+  fixed = code.replace("3", "4")
+  expect outcome(code, fixed, "z = old.z") == "z given, d copied in 0"
+  expect outcome(code, fixed, "z = add old.z, 1") == "d differs, lost reading e"
+  expect outcome(code, fixed.replace("d = sub e, z", "y = sub e, z; d = mul y, 2"), "z = old.z")
+    == "z given, d recalculated in 1"
+
+  // But not once the reading is a changed loop's result too.
+  [outgoing, incoming] = [code, fixed.replace("7", "8")].map(
+    text => version.load(text.replace("c = lt d,", "y = read a; c = lt y,").replace("; ", "\n"))
+  ) else panic("two")
+  advised = advice.parse("z = old.z", outgoing.routine, incoming.routine)
+  expect plan(outgoing, incoming, advised).map(verdict => verdict.outcome is :lacking(_))
+    == [false, true]
+}

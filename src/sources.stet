@@ -3,6 +3,7 @@
 // Only the old code's live variables are used. The others may hold anything, since an earlier
 // conversion will have left them out.
 import ./bytecode { Slot }
+import ./formers { Formers }
 import ./marks { Marks }
 import ./memo { Memo }
 import ./numbering { Held }
@@ -16,8 +17,8 @@ pub data Need { slot: Slot, term: TermId, stand_in: TermId?, is_carried: Bool, n
 
 // `term` is the value in the old version's terms, where each running value is the one carried on.
 // If the value has no source, `lost` is a reading, a choice or an earlier pass that it depends on,
-// and that the old frame doesn't hold.
-pub data Finding { term: TermId, lost: TermId? = none }
+// and that the old frame doesn't hold. `is_advised` says that it comes from a given value.
+pub data Finding { term: TermId, lost: TermId? = none, is_advised: Bool = false }
 
 // A running value of the new version, and the old one that takes its place.
 data Carry { new_term: TermId, old_term: TermId }
@@ -28,8 +29,11 @@ pub type Finder {
   findings: Memo<Finding> = memo.new(),
   last_restated: Marks<TermId> = marks.new(),  // for each formula that has been linked
   waiting: List<TermId> = [],
+  formers: Formers,
+  deadlines: Map<TermId, u32> = Map(),  // the position at which each of these findings changes
 
   // The rest is about the latest checkpoint.
+  position: u32 = 0,
   available: List<Held> = [],
   by_slot: Marks<TermId> = marks.new(),
   holders: Marks<Slot> = marks.new(),
@@ -38,7 +42,17 @@ pub type Finder {
   formulas: Marks<u32> = marks.new(),
 }
 
-pub fn Finder.new() -> Finder { Finder {} }
+// `expiries` has the position from which each term is outdated. Only advice needs it.
+pub fn Finder.new(expiries: [u32]) -> Finder { Finder { formers: Formers(expiries) } }
+
+pub fn Finder.move_to(edit self, position: u32) {
+  for id, until in replace(edit @deadlines, Map()) {
+    if (position < until) != (@position < until) { @findings.forget(id) }
+    if @findings.get(id) is not none { @deadlines[id] = until }
+  }
+
+  @position = position
+}
 
 fn Need.carry(self) -> Carry? { Carry { new_term: @term, old_term: try @stand_in } }
 
@@ -112,7 +126,7 @@ fn Finder.decide(edit self, id: TermId, edit table: Terms) -> Finding? {
   if @carried.get(id) is some(old_term) { return Finding { term: old_term } }
   term = table.at(id)
   if term.form is :constant(_) { return Finding { term: id } }
-  if term.form is :given(old_term) { return Finding { term: old_term } }
+  if term.form is :given(old_term) { return Finding { term: old_term, is_advised: true } }
   if term.form is :doubted(lost) { return Finding { term: id, lost } }
   :apply(op, a, b) = term.form
     else return Finding { term: id, lost: if @is_held(id) { none } else { id } }
@@ -125,8 +139,24 @@ fn Finder.decide(edit self, id: TermId, edit table: Terms) -> Finding? {
   @link(id, a, b, restated)
 
   lost = first.lost else second.lost
-  if lost is none or @is_held(restated) { return Finding { term: restated } }
-  if @is_held(id) { Finding { term: id } } else { Finding { term: restated, lost } }
+  is_advised = first.is_advised or second.is_advised
+  if is_advised and @outdated_result(id, restated, edit table) is some(old_term) {
+    return Finding { term: old_term, is_advised }
+  }
+
+  if lost is none or @is_held(restated) { return Finding { term: restated, is_advised } }
+  if @is_held(id) { Finding { term: id } } else { Finding { term: restated, lost, is_advised } }
+}
+
+// Returns an outdated value in the old frame that's the very result of this formula.
+fn Finder.outdated_result(edit self, id: TermId, restated: TermId, edit table: Terms) -> TermId? {
+  former = @formers.of(restated, edit table)
+  if former.term == restated { return none }
+  old_term = table.outdated(former.term)
+  @findings.link(id, depends_on: old_term)
+  if not @is_held(old_term) { return none }
+  @deadlines[id] = former.until
+  if @position < former.until { old_term } else { none }
 }
 
 // A formula's finding depends on its operands', and on whether its restated term is held.
