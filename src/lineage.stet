@@ -34,6 +34,9 @@ pub type Lineage {
 
 pub fn Lineage.new(incoming: Version, values: Numbering, edit table: Terms) -> Lineage {
   var traced = Terms(), made = Prints(), plain = marks.new<TermId>(), prints = marks.new<Print>()
+
+  // Merges are taken in the order of their names' numbers, and both walks have to keep in step.
+  for name in values.names.sorted() { _ = traced.name(table.text(name)) }
   again = numbering.number(incoming, edit traced, tells_settings_apart: true)
   outline = again.outline
   var behind = work.trace(outline, Aliases {}, u32(outline.nest.spans.size), traced, edit made)

@@ -680,3 +680,23 @@ test "a renamed target's step isn't taken twice" with scenarios {
     }
   })
 }
+
+test "two running values may trade places" with scenarios {
+  with_tool(() => {
+    code = "int a, b, e; a = 1; b = 50; top:; checkpoint p; e = read dial; a = add a, e; b = add b, e; write a, a; write b, b; jump top"
+    expect plan_with(code, code, "a = old.b; b = old.a").exit_code == 0
+    write_file("night", "dial 1 1")
+    expect run_command("rehearse old new update -r night --after 1").stdout
+      .starts_with("a 2\nb 51\n; switched at p in 3 steps\na 52\nb 3\n")
+  })
+}
+
+test "a formula is recalculated from the right choice when the declarations are reordered"
+    with scenarios {
+  with_tool(() => {
+    code = "bool c; t = 0; top:; k = 1; c = read key; branch c, on; t = add t, 5; k = 2; on:; d = sub t, k; checkpoint p; write d, d; keep k; jump top"
+    expect plan_with("int t, k, d; {code}", "int d, k, t; {code}", "t = 100").exit_code == 0
+    write_file("night", "key false")
+    expect run_command("rehearse old new update -r night").stdout.contains("\nd 98\n")
+  })
+}
