@@ -59,14 +59,6 @@ pub fn Lineage.new(incoming: Version, values: Numbering, edit table: Terms) -> L
   }
 
   for id in 0..lineage.traced.count() { lineage.link(Setting(id), edit table) }
-  for checkpoint, live in values.snapshots {
-    for at, held in live else [] {
-      if held.standing.history.is_running() {
-        lineage.settings[checkpoint][at] = lineage.original(lineage.settings[checkpoint][at])
-      }
-    }
-  }
-
   lineage
 }
 
@@ -77,17 +69,6 @@ fn Lineage.link(edit self, id: Setting, edit table: Terms) {
   if form is :reading(_, _) | :earlier_pass(_, _) | :choice(_, _) {
     @effects.link(id, depends_on: u32(@traced.count()) + @print_of(id))
   }
-}
-
-// A running value that's copied out and back is still the one that it was.
-fn Lineage.original(self, setting: Setting) -> Setting {
-  var found = setting
-  while @traced.at(found).form is :assigned(value, _)
-      and @traced.at(value).form is not :apply(_, _, _) {
-    found = value
-  }
-
-  found
 }
 
 // Returns true for a formula or a copy, and false for a reading or a merge.

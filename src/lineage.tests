@@ -60,6 +60,8 @@ test "what came from a value that's the present one on only some paths is in dou
   expect effects("{start}; cal:; c = read b; branch c, on; x = read a; jump cal; on:; {ending}")
     == "y in doubt"
   expect effects("{start}; top:; {ending}; x = add x, 1; jump top") == ""
+  copied_back = "y = mul x, 2; i = x; x = i; c = read b; branch c, on; x = 0; on:"
+  expect effects("{start}; top:; {copied_back}; {ending}; jump top") == "y in doubt"
 
   arm = "x = 0; y = 0; z = 0; c = read b; branch c, on; x = read a; y = mul x, 2; z = 1; on:"
   expect effects("{arm}; {ending}") == "y in doubt"

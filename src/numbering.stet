@@ -79,6 +79,7 @@ data Content { term: TermId, shape: u64, history: History, set_in: BlockId, last
 
 type Walker {
   tells_settings_apart: Bool = false,
+  originals: Map<TermId, TermId> = Map(),  // of the copies that are told apart
   names: List<Name>,
   spellings: List<Name>,
   is_handed_on: List<Bool>,  // by slot. Some loop hands it from pass to pass.
@@ -332,14 +333,20 @@ fn Walker.assign(
   }
 
   before = @current[slot]?.history else History()
-  held = if @tells_settings_apart {
-    table.add(Term { form: :assigned(term, line), of: table.at(term).of })
-  } else {
-    term
-  }
-
+  held = if @tells_settings_apart { @setting(slot, term, line, edit table) } else { term }
   @set(slot, held, shape, before.after(held, line, @in_loop(), is_in_place))
 }
+
+// A running value that's copied out and back is still the setting that it was.
+fn Walker.setting(edit self, slot: Slot, value: TermId, line: u32, edit table: Terms) -> TermId {
+  if @is_in_place(slot, value) { return @term_in(slot) }
+  Term { form, of, .. } = table.at(value)
+  setting = table.add(Term { form: :assigned(value, line), of })
+  if form is not :apply(_, _, _) { @originals[setting] = @original(value) }
+  setting
+}
+
+fn Walker.original(self, term: TermId) -> TermId { @originals.get(term) else term }
 
 fn Walker.undo_to(edit self, size: Size) {
   for (slot, content) in reverse @undo[size..] { @current[slot] = content }
@@ -408,7 +415,7 @@ fn Walker.term_of(self, operand: Operand, edit table: Terms) -> TermId {
 fn Walker.is_in_place(self, slot: Slot, operand: TermId) -> Bool {
   head = @nest.innermost[@block] else return false
   Content { term, history, set_in, .. } = @current[slot] else return false
-  term == operand and history.is_running() and @nest.has(head, set_in)
+  term == @original(operand) and history.is_running() and @nest.has(head, set_in)
 }
 
 fn Walker.owner_if(self, is_running: Bool, slot: Slot) -> Name? {
