@@ -5,18 +5,21 @@ set -eu
 # Prints version $2 (1 or 2) of a routine whose code is the awk program $1.
 generate() { awk -v version="$2" "BEGIN { $1 }"; }
 
-# Plans the switch between two versions, and checks the report's last line.
+# Plans the switch between two versions, and checks the report's last line. Any $4 is an awk
+# program that prints the advice.
 check() {
   generate "$3" 1 > old
   generate "$3" 2 > new
+  advice=${4:+--advice advice}
+  generate "${4:-}" 2 > advice
   start=$(date +%s%N)
-  "$PROGRAM" plan old new -o update > report 2> errors || [ $? = 1 ]
+  "$PROGRAM" plan old new $advice -o update > report 2> errors || [ $? = 1 ]
   echo "$1: $(wc -l < new) lines in $(( ($(date +%s%N) - start) / 1000000 )) ms"
   [ "$(tail -n 1 report)" = "$2" ] || { echo "$1: $(tail -n 1 report)"; exit 1; }
 }
 
 # The new version does the same with its frame reversed, so every value moves at every checkpoint.
-check 'a long loop' '1,000 of 1,000 checkpoints can be used.' '
+long_loop='
   for (i = 0; i < 1000; i++) print "int v" (version == 1 ? i : 999 - i)
   print "bool c"
   for (i = 0; i < 1000; i++) print "v" i " = " i
@@ -27,11 +30,15 @@ check 'a long loop' '1,000 of 1,000 checkpoints can be used.' '
     print a " = add " a ", " b "\nc = lt " a ", " b "\nbranch c, l" i "\n" b " = mul " b ", 3\nl" i ":"
   }
   print "jump top"'
+check 'a long loop' '1,000 of 1,000 checkpoints can be used.' "$long_loop"
 echo 'dial 1 2' > readings
 "$PROGRAM" run old -r readings > expected
 "$PROGRAM" rehearse old new update -r readings --after 700 > switched
 grep -q '^; switched at p140000 ' switched
 grep -v '^; switched' switched | cmp - expected
+
+check 'a long loop with advice' '1,000 of 1,000 checkpoints can be used.' "$long_loop" '
+  for (i = 0; i < 1000; i++) print "v" i " = add old.v" i ", 1"'
 
 check 'a huge frame' '10,000 of 10,000 checkpoints can be used.' '
   for (i = 0; i <= 100000; i++) print "int v" (version == 1 ? i : 100000 - i)
@@ -139,3 +146,33 @@ check 'many traded updates' '0 of 50,000 checkpoints can be used.' '
     print "n = add n, " 2 * i + version "\ncheckpoint p" i "\nn = add n, " 2 * i + 3 - version
   }
   print "jump top"'
+
+check 'a formula of a renamed counter' '10,000 of 10,000 checkpoints can be used.' '
+  n = "n" version
+  print "int " n ", y\n" n " = 0\ntop:\n" n " = add " n ", 1\ny = mul " n ", 3"
+  for (i = 0; i < 200000; i++) print "y = mul y, 3" (i % 20 ? "" : "\ncheckpoint p" i)
+  print "write out, y\njump top"' '
+  print "n2 = old.n1"'
+
+check 'a formula of a given formula' '0 of 10,000 checkpoints can be used.' '
+  print "int k, y\nk = read dial\nk = add k, " version "\ny = read dial"
+  for (i = 0; i < 200000; i++) print "y = mul y, k" (i % 20 ? "" : "\ncheckpoint p" i)
+  print "write out, y"' '
+  print "k = add old.k, 1"'
+
+# Any of the updates so far may have been the last, and each checkpoint has its own advice.
+check 'a given value that many branches update' '50,000 of 50,000 checkpoints can be used.' '
+  print "int n\nbool c\nn = 0\ntop:"
+  for (i = 0; i < 50000; i++) print "c = read key\nbranch c, l" i "\nn = add n, 1\nl" i ":\ncheckpoint p" i
+  print "jump top"' '
+  for (i = 0; i < 50000; i++) print "at p" i "\nn = add old.n, " i'
+
+# The given value goes into the loop that's halfway along.
+check 'finished loops after a given value' '10,000 of 20,000 checkpoints can be used.' '
+  print "int z, n\nbool c\nn = 0\ntop:\nn = add n, 1\nz = 0"
+  for (i = 0; i < 20000; i++) {
+    print "l" i ":\nz = add z, " (i == 10000 ? "n" : 1) "\nc = read more\nbranch c, l" i
+    print "checkpoint p" i
+  }
+  print "write out, z\njump top"' '
+  print "n = 7"'
