@@ -69,6 +69,10 @@ data Event { slot: Slot, address: Int = 0, nth: Int = 0 }
 // copies.
 data Pass { frame: List<u64>, set_by: List<Event>, made_by: List<Event> }
 
+fn Pass.still_has(self, event: Event) -> Bool {
+  @set_by[event.slot] == event or @made_by[event.slot] == event
+}
+
 // Runs one pass as far as a checkpoint, if it gets there, with some events' values replaced.
 fn run_pass(routine: Routine, night: u64, checkpoint: Str, replaced: Map<Event, u64>) -> Pass? {
   starts = List.filled_by(routine.types.size, slot => Event { slot: Slot(slot) })
@@ -147,10 +151,7 @@ fn check_random_advice(seed: Int) -> Int {
 
       // There's nothing to compare with if the given values would have sent the pass elsewhere.
       again = run_pass(incoming.routine, night, checkpoint, replaced) else continue
-      if replaced.any((event, _) => again.set_by[event.slot] != actual.set_by[event.slot]) {
-        continue
-      }
-
+      if not replaced.all((event, _) => again.still_has(event)) { continue }
       for supply in supplies {
         expect converted[supply.slot] == again.frame[supply.slot]
         if supply.means is not :given and converted[supply.slot] != actual.frame[supply.slot] {
