@@ -2,7 +2,7 @@
 
 ## Open questions
 - **What of a value that was worked out from a given variable before a branch that may have set that variable again?** On one path it came from the present value, and on another it didn't. I refuse it, unless it's given too. What came from a loop's starting value is left as it is.
-- **May a branch's choice be copied if it tests a variable that was only renamed,** as by `aim = old.target`? It's refused without advice, and the ticket lifts that only for formulas, so it's still refused. The same goes for a finished loop's result. `side = old.side` gets past it.
+- **May a branch's choice be copied if it tests a variable that was only renamed,** as by `aim = old.target`? It's refused without advice, and the ticket lifts that only for formulas, so it's still refused. `side = old.side` gets past it.
 - **Does a moved update matter if its variable is given a constant, or a value from two running values?** I took it not to, since the variable is no longer carried on. Old variables that aren't running don't count toward "just one", so `aim = add old.target, old.offset` is compared with `target`.
 
 ## Rules that must always hold
@@ -54,8 +54,9 @@ Rules 4, 5, 7, 8 and 9 give way only as far as the advice says. The others hold 
 - A run ends, with exit code 0, at the first read of a channel that has no readings left. A reading of the wrong type is an error.
 - `skip` and `accept` take one name each, and `at` doesn't confine a `skip`. A checkpoint may be in several `at` lines, and gets the lines below each, in order.
 - Whether a variable takes its given value is judged with the rest of the advice in force. So advice for a formula is ignored if it can be recalculated from another given value, and taken if that value leaves it with no source. A plain name has what earlier lines gave it, even where that advice is ignored.
+- Advice for a variable that isn't needed at a checkpoint is ignored there, even if a formula of it is needed.
 - A given value uses only the old variables that its last line depends on. If it can't be given, the other variables are judged as if it had no advice.
-- A choice or a finished loop's result might disagree with a given value if that value went into its conditions, its arms, or its loop's start, steps or tests. Nothing disagrees with a variable that's given just what it would have had with no advice.
+- A choice or a finished loop's result might disagree with a given value if that value went into its conditions, its arms, or its loop's start, steps or tests. Neither does if the given value is an old one that came from the same work, as when a variable is only renamed.
 - A given value plays no part in comparing startup's way or its writes, and no branch is taken again for it.
 - A variable that would be carried on, and is given from its namesake alone, has its updates compared even if the old one isn't running yet. A name is dropped if the new version doesn't declare it.
 - `not written:` is in alphabetical order whatever the letters' case.

@@ -13,7 +13,14 @@ import ./version { Version }
 pub data Gifts { taken: Map<Slot, Offer> = Map(), terms: Map<Slot, TermId> = Map() }
 
 // The new version's nth checkpoint, with what each needed variable would get without advice.
-pub data Unadvised { nth: Size, position: u32, needed: [Held], needs: [Need], findings: [Finding] }
+pub data Unadvised {
+  nth: Size,
+  position: u32,
+  needed: [Held],
+  needs: [Need],
+  findings: [Finding],
+  same_work: Set<Slot>,  // Each is offered an old variable that has come from the work that it has.
+}
 
 // A variable that takes its offer only if the rest of the advice leaves it with no source. If it
 // `reaches_back`, giving it can change values that were set before it.
@@ -58,9 +65,11 @@ pub fn Giver.give(
 
   var gifts = Gifts { taken: Map.of(taken.keys(), slot => (slot, offered[slot])) }
   for at, held in here.needed {
-    if @lineage.effect(settings[at], edit table).term is some(term) {
-      gifts.terms[held.slot] = term
-    }
+    term = @lineage.effect(settings[at], edit table).term else continue
+
+    // A finished loop's result goes by its work, and not by its last formula.
+    has_stand_in = here.needs[at].stand_in is not none and not taken.has(held.slot)
+    if not has_stand_in or @lineage.has_other_work(settings[at]) { gifts.terms[held.slot] = term }
   }
 
   gifts
@@ -70,13 +79,9 @@ pub fn Giver.give(
 // nothing, unless the old version came by it in another way.
 fn Unadvised.gift(self, at: Size, offer: Offer, edit table: Terms) -> Effect? {
   :term(given) = offer.value else return none
-  held = @needed[at]
-  is_same_work = given == held.term or held.standing.history.has_finished(@position)
-  if is_same_work and @findings[at] == Finding { term: given } {
-    Effect {}
-  } else {
-    Effect { term: table.given(given) }
-  }
+  is_same_work = given == @needed[at].term or @same_work.has(@needed[at].slot)
+  if is_same_work and @findings[at] == Finding { term: given } { return Effect {} }
+  Effect { term: table.given(given), is_same_work }
 }
 
 // Only a formula or a copy can get a source from another variable's advice.

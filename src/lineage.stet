@@ -5,9 +5,9 @@
 import ./influence { Influence }
 import ./marks { Marks }
 import ./memo { Memo }
-import ./numbering { Held, Numbering, Outline }
+import ./numbering { Numbering }
 import ./prints { Print, Prints }
-import ./terms { Term, TermId, Terms }
+import ./terms { TermId, Terms }
 import ./trails { Trails }
 import ./version { Version }
 import ./work { Aliases }
@@ -15,8 +15,11 @@ import ./work { Aliases }
 // A term of that second numbering.
 pub type Setting = TermId
 
-// `term` is the value as a formula of what's given, or none if the advice leaves it as it was.
-pub data Effect { term: TermId? = none }
+// `term` is the value as a formula of what's given, or none if the advice leaves it as it was. A
+// pin that `is_same_work` only says where to find a value, so it puts nothing in doubt.
+pub data Effect { term: TermId? = none, is_same_work: Bool = false }
+
+fn Effect.is_change(self) -> Bool { @term is not none and not @is_same_work }
 
 // Effects last from one checkpoint to the next, until something that they depend on changes.
 pub type Lineage {
@@ -97,10 +100,10 @@ pub fn Lineage.enter(edit self, position: u32, pins: Map<Setting, Effect>) {
 
 // A setting that's pinned has this effect, whatever it was worked out from.
 pub fn Lineage.pin(edit self, setting: Setting, effect: Effect?) {
-  var touched = if effect?.term is none {
-    @trails.remove(setting)
-  } else {
+  var touched = if effect is some(wanted) and wanted.is_change() {
     @trails.follow(setting, @position)
+  } else {
+    @trails.remove(setting)
   }
 
   if @pins.get(setting) != effect { touched.push(setting) }
@@ -110,7 +113,7 @@ pub fn Lineage.pin(edit self, setting: Setting, effect: Effect?) {
 
 fn Lineage.refresh(edit self, setting: Setting) {
   first_print = u32(@traced.count())
-  var is_changed = @pins.get(setting).map(effect => effect.term is not none)
+  var is_changed = @pins.get(setting).map(effect => effect.is_change())
   if is_changed is none and @trails.merge_after(setting) is not none { is_changed = true }
   @effects.forget(setting)
   @influence.pin(@print_of(setting), is_changed, print => @effects.forget(first_print + print))
@@ -158,6 +161,9 @@ fn Lineage.decide(edit self, id: Setting, edit table: Terms) -> Effect? {
     :apply(_, a, b) | :pair(a, b) => Effect {
       term: (try @effect_or_wait(a)).term else (try @effect_or_wait(b)).term,
     }
+
+    // Its paths leave out the branches on the way to it, and its work those that make no
+    // difference.
     :choice(paths, _) => if (try @effect_or_wait(paths)).term is none {
       Effect {}
     } else {
@@ -168,12 +174,12 @@ fn Lineage.decide(edit self, id: Setting, edit table: Terms) -> Effect? {
   }
 }
 
+pub fn Lineage.has_other_work(edit self, setting: Setting) -> Bool {
+  @influence.is_changed(@print_of(setting))
+}
+
 fn Lineage.by_its_work(edit self, id: Setting, edit table: Terms) -> Effect {
-  if @influence.is_changed(@print_of(id)) {
-    Effect { term: table.doubted(@term_of(id)) }
-  } else {
-    Effect {}
-  }
+  if @has_other_work(id) { Effect { term: table.doubted(@term_of(id)) } } else { Effect {} }
 }
 
 fn Lineage.effect_or_wait(edit self, id: Setting) -> Effect? {

@@ -5,7 +5,8 @@ import ./numbering { Held }
 import ./recipe { Source }
 import ./terms { TermId, Terms }
 
-// `used` is the old variables that the value uses, and `running` is those that are running values.
+// `used` is the live old variables that the value uses, and `running` is those that are running
+// values.
 pub data Offer { value: Offered, used: Few = :nothing, running: Few = :nothing }
 
 pub type Few = nothing | just(Slot) | several

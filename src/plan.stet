@@ -11,7 +11,7 @@ import ./liveness { is_live }
 import ./marks { Marks }
 import ./moves { Updates, Writes }
 import ./numbering { Held, Numbering, Origin }
-import ./offers
+import ./offers { Offer }
 import ./ops { Type }
 import ./prints { Print }
 import ./recipe { Layout, Recipe, Source }
@@ -225,9 +225,28 @@ fn Planner.gifts(
   // What an unfinished loop has left in the old frame is no result, whatever is given.
   @finder.move_to(if point.cut_short is none { point.position } else { u32.max_value() })
   findings = @finder.find(needs, available, edit @table)
-  here = Unadvised { nth, position: point.position, needed, needs, findings }
+  var same_work = Set<Slot>()
+  for held in needed {
+    if @is_same_work(point, held, offered.get(held.slot) else continue, kept) {
+      same_work.add(held.slot)
+    }
+  }
+
+  here = Unadvised { nth, position: point.position, needed, needs, findings, same_work }
   edit giver = @giver else panic("the advice has values")
   giver.give(offered, here, edit @finder, edit @table)
+}
+
+// Returns true if the offer is just an old variable, which came from the work that the new one
+// does.
+fn Planner.is_same_work(edit self, point: Point, held: Held, offer: Offer, kept: [Held]) -> Bool {
+  :just(slot) = offer.used else return false
+  old_held = numbering.held_in(kept, slot) else panic("only a live one counts as used")
+  if offer.value != :term(@term_at(point, old_held)) or @is_unfinished(point, old_held) {
+    return false
+  }
+
+  @changes.new_work(held.term, point.position, @table) == @changes.old_work(old_held.term, @table)
 }
 
 // Returns a reason not to switch, though every value has a source.

@@ -1063,3 +1063,14 @@ test "a changed loop's result that's given as it is lets its old formulas be cop
   expect plan(outgoing, incoming, advised).map(verdict => verdict.outcome is :lacking(_))
     == [false, true]
 }
+
+test "a finished loop's results aren't in doubt if the value that went into them is only renamed" {
+  code = aiming(
+    "a = 0; settle:; e = read dial; b = sub t, e; a = add a, b; c = lt 3, b; branch c, settle",
+    "a b",
+  )
+  new_code = code.replace(" t", " aim").replace("aimop", "top")
+  expect outcome(code, new_code, "aim = old.t") == "aim given, a carried, b copied in 0"
+  expect outcome(code, new_code, "aim = add old.t, 1")
+    == "a differs, lost earlier_pass a; b differs, lost reading e"
+}
