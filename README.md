@@ -39,7 +39,7 @@ The update is text, and src/update.stet gives its format. A conversion works in 
     passes 3
     ; line 16: no more readings of wind
 
-Planning from version 1 to demo/tracker-3.code gives no update. The exit code is 0 for success, 1 if there's no update or a rehearsal never switched, and 2 for a bad file or option.
+Planning from version 1 to demo/tracker-3.code gives no update without advice. The exit code is 0 for success, 1 if there's no update or a rehearsal never switched, and 2 for a bad file or option.
 
 ## The bytecode
 A listing has an instruction on each line, and `;` begins a comment. Each variable has a 64-bit slot in the frame, in the order declared, and has to be set on every path before it's read.
@@ -65,7 +65,7 @@ The new code needs the variables that it may read before setting them. Only the 
 
 Every instruction in a loop that sets a variable is an update of it, whether it works in place, copies, calculates, takes a reading or sets a constant.
 
-Only a running value goes by its name, and a new one has no default. So an update that adds an accumulator has no usable checkpoint inside that loop.
+Only a running value goes by its name, and a new one has no default. So an update that adds an accumulator has no usable checkpoint inside that loop, unless advice gives it a value.
 
 An instruction that's in no loop isn't an update. Its result is copied, recalculated or refused, just as if it had gone into a variable of another name, and isn't handed on if the new version drops the instruction. So a fix to it takes effect or makes the checkpoint unusable, unless a later loop updates its result.
 
@@ -80,11 +80,52 @@ Startup is the code that's in no loop, on the way to the checkpoint. Even if eve
 - startup writes a channel differently, by a changed, added or dropped write.
 - startup decides to come there by other conditions. A branch whose arms rejoin first decides no such thing.
 
+## Advice
+If you know the right values, tell the planner with `--advice FILE`. The demo's version 3 adds up its errors in `drift`, which version 1 never did. demo/tracker-3.advice starts that sum at the switch:
+
+    drift = 0.0
+
+Now there's an update, which `rehearse` applies like any other:
+
+    $ tmp/switchover plan demo/tracker-1.code demo/tracker-3.code --advice demo/tracker-3.advice -o tmp/update
+    top: approved, 3 steps
+      carried on: target
+      recalculated: rate, step
+      given: drift
+    measured: approved, 3 steps
+      carried on: target
+      copied: error
+      recalculated: rate, step
+      given: drift
+    computed: unusable
+      The new version has no such checkpoint.
+    2 of 3 checkpoints can be used.
+
+Advice has a listing's comments, and these lines. A bad one is an error even if it would be ignored.
+
+| Line | Meaning |
+|-|-|
+| `seconds = to_float old.passes` | gives a new variable a value, by any assignment but `read`. `old.passes` is the old variable as the switch begins, and has to be live there |
+| `seconds = mul seconds, 0.5` | a plain name is what earlier lines gave it. The last line for a variable decides |
+| `accept gain` | lets startup's writes to that channel differ. Nothing is written at the switch, and if they do differ the report says `not written: gain` |
+| `skip ready` | makes that checkpoint unusable |
+| `at top, measured` | confines the assignments and accepts below it, up to the next `at`. Those above the first apply everywhere |
+
+At each checkpoint:
+
+- A needed variable is **given** its value only if it would otherwise be carried on or have no source. One that's copied or recalculated ignores its advice.
+- A formula or a copy of the variable's present value is recalculated from the given one, or copied if the old frame holds that very result, or else refused. A branch's choice or a finished loop's result is refused if it might disagree. You can give any of those that are refused too.
+- The other running values of a loop around the checkpoint are left as they are, and so is the original of a copy that's given.
+- If a running value is given from just one old one, which has its name or a name that's been dropped, their updates are compared as if it were carried on.
+
+Advice lifts no other refusal.
+
 ## Limits
 These are approved, but may not do what you meant:
 
 - **A fix to a running value's starting value, or to its earlier passes, doesn't take effect** if a loop around the checkpoint updates it. That goes for a startup sum that tracking goes on to adjust. The code that uses the value is still the new code, so don't change both in one update.
 - A branch inside a loop around the checkpoint isn't taken again, even if it tests a finished loop's result. The checkpoint may also move across such a branch, or from outside a loop into it.
+- A given value doesn't change the way that the routine has come, or what it has written. A later plan knows nothing of it either, and takes two variables that the code works out alike to be equal, even if you gave them different values.
 - What a finished loop wrote isn't written again. Two writes to one channel may trade places across the checkpoint, and so may two updates that are both changed as well.
 - Readings are matched by their channel, their variable and their order, and not by how many were taken before. One that moves across the checkpoint is repeated or skipped, and one can be given its neighbor's value if it takes over that one's variable while others are added or dropped.
 
@@ -104,7 +145,7 @@ The numbers are those of the rules in NOTES.md. The proofs start from the instru
 - Running the steps in place gives each of those variables, for every frame, what its source would give from an untouched copy of the old frame. So no old value is overwritten before its last use (2).
 - The saved file reads back as exactly those steps, for exactly the approved checkpoints.
 
-**Only tested.** Nothing proves that a source is the *right* one, so rules 4, 5, 7, 8 and 9 rest on tests. So does the fact that a usable checkpoint is approved, that a good update is accepted, and that the two checks pass. Work, ways and updates are compared by fingerprints of 61 or 64 bits, so two that differ could match by a very small chance.
+**Only tested.** Nothing proves that a source is the *right* one, so rules 4, 5 and 7 to 11 rest on tests. So does the fact that a usable checkpoint is approved, that a good update is accepted, and that the two checks pass. A given value goes through both checks, but that its source is what the advice says is only tested. Work, ways and updates are compared by fingerprints of 61 or 64 bits, so two that differ could match by a very small chance.
 - Random routines switch versions at every checkpoint, and have to write what they would have anyway (5, 8). The versions differ in their frames, the order of their listings, which way their branches test, the steps by which they reach a value, or where their checkpoints stand among the calculations and writes.
 - After a random fix in a loop, the converted frame has to be the one that the new code would have built for itself (4). One such loop has five running values, of all three types, whose updates are fixed too, and uses every operation.
 - A value that branches choose counts as unchanged by a random fix only if it's the same for every outcome of their conditions (4).
@@ -115,8 +156,10 @@ The numbers are those of the rules in NOTES.md. The proofs start from the instru
 - It also has to write that after a random fix to a startup that branches, waits and writes, channel by channel (7), or to a finished loop's start, steps or tests (9). An unchanged result has to be carried on, whatever other work is mixed into its loop.
 - An update that's moved across a checkpoint, in a random nest of branches and loops, has to stop its variable being carried on, and a write that's moved has to be refused (8). One that's only added or removed mustn't count as moved.
 - A checkpoint that moves between any two lines in or around a loop, or has a pass's updates shuffled around it, has to change no output if it's approved (5, 8).
+- With random advice, each given variable has to get what its lines give when they're run as code (11). The rest of the frame has to be what the pass would have left if it had had those values (10). The advice for other checkpoints may change no verdict.
+- Running values that advice renames have to be refused for just the moves that carried ones are (8).
 - Random conversions, with every operation and awkward literals, read back as they were planned.
 - Liveness, dominators and loops are compared with plain versions, on random code.
 - A conversion that only copies takes the fewest steps possible, in every case with five slots. One with formulas may take a few more than it has to.
 
-test/large.sh plans for large routines. Two versions of a million lines each, with 1,000 checkpoints that each move 1,000 values, take about 3 seconds and 730 MB.
+test/large.sh plans for large routines. Two versions of a million lines each, with 1,000 checkpoints that each move 1,000 values, take about 3 seconds and 730 MB. With advice that gives all of those values, they take about 7 seconds and 1.3 GB.

@@ -4,6 +4,7 @@ import server/scenarios { CommandResult, read_file, run_command, write_file }
 const tracker_1: Str = embed "../demo/tracker-1.code"
 const tracker_2: Str = embed "../demo/tracker-2.code"
 const tracker_3: Str = embed "../demo/tracker-3.code"
+const advice_for_3: Str = embed "../demo/tracker-3.advice"
 const night: Str = embed "../demo/night.readings"
 
 fn with_tool(scene: fn()) {
@@ -698,5 +699,15 @@ test "a formula is recalculated from the right choice when the declarations are 
     expect plan_with("int t, k, d; {code}", "int d, k, t; {code}", "t = 100").exit_code == 0
     write_file("night", "key false")
     expect run_command("rehearse old new update -r night").stdout.contains("\nd 98\n")
+  })
+}
+
+test "the demo's advice lets version 3 take over" with scenarios {
+  with_tool(() => {
+    write_file("advice", advice_for_3)
+    expect run_command("plan v1 v3 --advice advice -o update").stdout
+      .ends_with("2 of 3 checkpoints can be used.\n")
+    expect run_command("rehearse v1 v3 update -r night --after 4").stdout
+      .starts_with("motor 15.5\npasses 1\n; switched at measured in 3 steps\nmotor 16.041\n")
   })
 }
