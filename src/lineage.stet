@@ -28,7 +28,7 @@ pub type Lineage {
   plain: Marks<TermId> = marks.new(),          // each setting's term in the first numbering
   prints: Marks<Print> = marks.new(),
   influence: Influence,
-  trails: Trails,  // of the pins that change their values
+  trails: Trails,  // of the pins
   position: u32 = 0,
   effects: Memo<Effect> = memo.new(),  // The prints are numbered after the settings, for its links.
   pub readonly pins: Map<Setting, Effect> = Map(),
@@ -69,9 +69,7 @@ fn Lineage.link(edit self, id: Setting, edit table: Terms) {
   form = @traced.at(id).form
   form.each_part(part => @effects.link(id, depends_on: part))
   if form is :constant(value) { @plain.put(id, table.constant(value)) }
-  if form is :reading(_, _) | :earlier_pass(_, _) | :choice(_, _) {
-    @effects.link(id, depends_on: u32(@traced.count()) + @print_of(id))
-  }
+  if @prints.get(id) is some(print) { @effects.link(id, depends_on: u32(@traced.count()) + print) }
 }
 
 // Returns true for a formula or a copy, and false for a reading or a merge.
@@ -100,8 +98,8 @@ pub fn Lineage.enter(edit self, position: u32, pins: Map<Setting, Effect>) {
 
 // A setting that's pinned has this effect, whatever it was worked out from.
 pub fn Lineage.pin(edit self, setting: Setting, effect: Effect?) {
-  var touched = if effect is some(wanted) and wanted.is_change() {
-    @trails.follow(setting, @position)
+  var touched = if effect is some(wanted) {
+    @trails.follow(setting, wanted.is_change(), @position)
   } else {
     @trails.remove(setting)
   }
@@ -114,7 +112,7 @@ pub fn Lineage.pin(edit self, setting: Setting, effect: Effect?) {
 fn Lineage.refresh(edit self, setting: Setting) {
   first_print = u32(@traced.count())
   var is_changed = @pins.get(setting).map(effect => effect.is_change())
-  if is_changed is none and @trails.merge_after(setting) is not none { is_changed = true }
+  if is_changed is none and @trails.place_of(setting)?.is_changed == true { is_changed = true }
   @effects.forget(setting)
   @influence.pin(@print_of(setting), is_changed, print => @effects.forget(first_print + print))
 }
@@ -131,16 +129,22 @@ pub fn Lineage.derive(edit self, root: Setting, edit table: Terms) -> Effect {
     while @waiting.last() is some(id) {
       if @effects.get(id) is not none {
         @waiting.truncate(@waiting.size - 1)
-      } else if (@fixed_effect(id, edit table) else @decide(id, edit table)) is some(effect) {
+      } else if @decide_with_pins(id, edit table) is some(effect) {
         @effects.put(id, effect)
       }
     }
   }
 }
 
-// Whether a setting on a given value's trail is that value depends on the way to its merge.
-fn Lineage.fixed_effect(self, id: Setting, edit table: Terms) -> Effect? {
-  @pins.get(id) else Effect { term: table.doubted(@term_of(try @trails.merge_after(id))) }
+// A setting on a trail is the pinned value on only some paths. So it's in doubt if the advice
+// changes either of the two.
+fn Lineage.decide_with_pins(edit self, id: Setting, edit table: Terms) -> Effect? {
+  if @pins.get(id) is some(effect) { return effect }
+  if @trails.place_of(id) is some(place) and @has_other_work(id) {
+    return Effect { term: table.doubted(@term_of(place.merge)) }
+  }
+
+  @decide(id, edit table)
 }
 
 // Returns none if a part has to be decided first, and has been put on the stack.

@@ -1074,3 +1074,9 @@ test "a finished loop's results aren't in doubt if the value that went into them
   expect outcome(code, new_code, "aim = add old.t, 1")
     == "a differs, lost earlier_pass a; b differs, lost reading e"
 }
+
+test "what may be a copy of one given value isn't recalculated from another" {
+  code = aiming("a = add t, 1; b = a; c = read key; branch c, on; a = 0; on:", "a b")
+  expect outcome(code, code, "{nudge}; a = old.a") == "b differs, lost choice a"
+  expect outcome(code, code, "{nudge}; a = old.a; b = old.b") == "t given, a given, b given in 1"
+}

@@ -11,6 +11,7 @@ data Join { slot: Slot, arrivals: List<Setting>, opens_at: u32 }
 // `positions` are those at which the same start would give the same trail.
 data Trail {
   start: Setting? = none,
+  is_changed: Bool = false,  // The advice changes the value that it starts from.
   settings: Set<Setting> = Set(),
   positions: Span = Span { start: 0, end: u32.max_value() },
 }
@@ -38,20 +39,23 @@ pub fn Trails.new(outline: Outline) -> Trails {
   trails
 }
 
-// If a setting is on a trail, this returns a merge that it comes to.
-pub fn Trails.merge_after(self, setting: Setting) -> Setting? {
+// A setting on a trail has a merge that it comes to, and that trail's `is_changed`.
+pub data Place { merge: Setting, is_changed: Bool }
+
+pub fn Trails.place_of(self, setting: Setting) -> Place? {
   merge = try @next.get(setting)
-  if (try @by_slot.get(@joins[merge].slot)).settings.has(setting) { merge } else { none }
+  trail = try @by_slot.get(@joins[merge].slot)
+  if trail.settings.has(setting) { Place { merge, is_changed: trail.is_changed } } else { none }
 }
 
 // Starts its variable's trail from this setting, and returns those that may have come onto the
 // trail or off it. If it leads to the last start, the rest needn't be followed again.
-pub fn Trails.follow(edit self, start: Setting, position: u32) -> List<Setting> {
+pub fn Trails.follow(edit self, start: Setting, is_changed: Bool, position: u32) -> List<Setting> {
   slot = @joins.get(start)?.slot else return []
-  var last = @by_slot.swap_remove(slot) else Trail {}, trail = Trail { start }
+  var last = @by_slot.swap_remove(slot) else Trail {}, trail = Trail { start, is_changed }
   var waiting: List<Setting> = [start], leads_to_last = false
   while waiting.pop() is some(setting) {
-    if setting == last.start and last.positions.has(position) {
+    if setting == last.start and is_changed == last.is_changed and last.positions.has(position) {
       leads_to_last = true
     } else if trail.settings.add(setting) and @joins.get(setting) is some(join) {
       if join.opens_at <= position {
