@@ -145,8 +145,8 @@ fn check_random_advice(seed: Int) -> Int {
         }
 
         is_copied_back = history.is_running() and actual.made_by[slot].slot == slot
-        replaced[if is_copied_back { actual.made_by[slot] } else { actual.set_by[slot] }] =
-          converted[slot]
+        if is_copied_back { replaced[actual.made_by[slot]] = converted[slot] }
+        replaced[actual.set_by[slot]] = converted[slot]
       }
 
       // There's nothing to compare with if the given values would have sent the pass elsewhere.
