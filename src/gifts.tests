@@ -65,19 +65,45 @@ fn given_values(advised: Str, frame: [u64]) -> List<u64> {
 // it.
 data Event { slot: Slot, address: Int = 0, nth: Int = 0 }
 
-// For each slot, `set_by` is the last event to set it, and `made_by` follows that back through
+// `chains` has the events by which each slot came by its value, from the original through its
 // copies.
-data Pass { frame: List<u64>, set_by: List<Event>, made_by: List<Event> }
+data Pass { frame: List<u64>, chains: List<List<Event>> }
 
-fn Pass.still_has(self, event: Event) -> Bool {
-  @set_by[event.slot] == event or @made_by[event.slot] == event
+fn Pass.set_by(self, slot: Slot) -> Event { @chains[slot].last() else panic("it began with one") }
+
+// Returns the lines that copy a running value back to its variable, which goes on running.
+fn copies_back(code: Str) -> List<Int> {
+  var probed = ""
+  for at, line in code.lines() {
+    probed.add("{line}\n")
+    if line.words().list() is [name, "=", _] {
+      probed.add("checkpoint line{at + 1}\nkeep {name}\n")
+    }
+  }
+
+  var table = Terms()
+  loaded = version.load(probed)
+  values = numbering.number(loaded, edit table)
+  loaded.routine.checkpoints.filter_map((name, address) => {
+    line = try (try name.strip_prefix("line")).to_int()
+    [:checkpoint(nth), :keep(slot), ..] = loaded.routine.code[address..] else panic("it's a probe")
+    held = try numbering.held_in(try values.snapshots[nth], slot)
+    if held.standing.history.is_running() { line } else { none }
+  })
 }
 
 // Runs one pass as far as a checkpoint, if it gets there, with some events' values replaced.
-fn run_pass(routine: Routine, night: u64, checkpoint: Str, replaced: Map<Event, u64>) -> Pass? {
-  starts = List.filled_by(routine.types.size, slot => Event { slot: Slot(slot) })
-  frame = starts.map(event => replaced.get(event) else reading(night, event))
-  var pass = Pass { frame, set_by: starts, made_by: starts }, counts = Map<Int, Int>()
+fn run_pass(
+  routine: Routine,
+  copied_back: [Int],
+  night: u64,
+  checkpoint: Str,
+  replaced: Map<Event, u64>,
+) -> Pass? {
+  chains: List<List<Event>> =
+    List.filled_by(routine.types.size, slot => [Event { slot: Slot(slot) }])
+  frame = chains.map(chain => replaced.get(chain[0]) else reading(night, chain[0]))
+  var pass = Pass { frame, chains }, counts = Map<Int, Int>()
   var next = Int(routine.labels["top"]) + 1
   while next != routine.checkpoints[checkpoint] {
     address = replace(edit next, next + 1)
@@ -87,19 +113,26 @@ fn run_pass(routine: Routine, night: u64, checkpoint: Str, replaced: Map<Event, 
     slot = instruction.slot_written() else continue
     counts.increment(address)
     event = Event { slot, address, nth: counts[address] }
+    earlier: List<Event> = if instruction is :assign(_, :just(:slot(from))) {
+      pass.chains[from]
+    } else {
+      []
+    }
+
+    if copied_back.has(routine.lines[address]) {
+      own = earlier.find_last_where(other => other.slot == slot) else panic("it was copied out")
+      pass.chains[slot] = earlier[..own + 1]
+    } else {
+      pass.chains[slot] = earlier + [event]
+    }
+
     value = if instruction is :assign(_, formula) {
       formula.evaluate(pass.frame)
     } else {
       reading(night, event)
     }
 
-    pass.frame[slot] = replaced.get(event) else value
-    pass.set_by[slot] = event
-    pass.made_by[slot] = if instruction is :assign(_, :just(:slot(from))) {
-      pass.made_by[from]
-    } else {
-      event
-    }
+    pass.frame[slot] = replaced.get(pass.set_by(slot)) else value
   }
 
   pass
@@ -120,6 +153,7 @@ fn check_random_advice(seed: Int) -> Int {
   outgoing = version.load("{old_declarations}\n{code}".replace("v0", old_name))
   incoming = version.load("{declarations}\n{code}")
   values = numbering.number(incoming, edit table)
+  copied_back = copies_back("{declarations}\n{code}")
   for nth, Verdict { checkpoint, outcome } in verdicts(
     outgoing,
     incoming,
@@ -130,7 +164,7 @@ fn check_random_advice(seed: Int) -> Int {
     position = values.outline.nest.position(values.blocks[table.name(checkpoint)])
     for _ in 0..4 {
       night = rng.next()
-      actual = run_pass(incoming.routine, night, checkpoint, Map()) else continue
+      actual = run_pass(incoming.routine, copied_back, night, checkpoint, Map()) else continue
       var converted = actual.frame.reversed(), replaced = Map<Event, u64>()
       converted.grow_to(64, 0)
       conversion.apply(made.steps, edit converted)
@@ -144,14 +178,12 @@ fn check_random_advice(seed: Int) -> Int {
           continue
         }
 
-        is_copied_back = history.is_running() and actual.made_by[slot].slot == slot
-        if is_copied_back { replaced[actual.made_by[slot]] = converted[slot] }
-        replaced[actual.set_by[slot]] = converted[slot]
+        replaced[actual.set_by(slot)] = converted[slot]
       }
 
       // There's nothing to compare with if the given values would have sent the pass elsewhere.
-      again = run_pass(incoming.routine, night, checkpoint, replaced) else continue
-      if not replaced.all((event, _) => again.still_has(event)) { continue }
+      again = run_pass(incoming.routine, copied_back, night, checkpoint, replaced) else continue
+      if not replaced.all((event, _) => again.set_by(event.slot) == event) { continue }
       for supply in supplies {
         expect converted[supply.slot] == again.frame[supply.slot]
         if supply.means is not :given and converted[supply.slot] != actual.frame[supply.slot] {
