@@ -267,3 +267,9 @@ test "a variable is given just if, without its own lines, it's carried on or has
     }
   }
 }
+
+test "a choice whose arms bring the same value isn't taken for that value at the next checkpoint" {
+  code = "{declarations}; v0 = 0; top:; v1 = add v0, 1; c = read a; branch c, two; c = read a; branch c, one; v0 = v0; one:; checkpoint p; v0 = add v0, 1; two:; checkpoint q; keep v1; jump top"
+  loaded = version.load(code.replace("; ", "\n"))
+  expect verdicts(loaded, loaded, "v0 = 7").all(verdict => verdict.outcome is :lacking(_))
+}

@@ -42,7 +42,8 @@ pub fn Lineage.new(incoming: Version, values: Numbering, edit table: Terms) -> L
   for name in values.names.sorted() { _ = traced.name(table.text(name)) }
   again = numbering.number(incoming, edit traced, tells_settings_apart: true)
   outline = again.outline
-  var behind = work.trace(outline, Aliases {}, u32(outline.nest.spans.size), traced, edit made)
+  end = u32(outline.nest.spans.size)
+  var behind = work.trace(outline, Aliases {}, end, traced, edit made, tells_settings_apart: true)
   for at, setting in again.settings {
     plain.put(setting, values.settings[at])
     prints.put(setting, behind.of(setting, traced, edit made))

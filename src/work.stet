@@ -27,7 +27,7 @@ type Tag =
   | placing
   | side_entry
   | definition
-  | assignment
+  | setting
 
 fn tag(kind: Tag, detail: u64 = 0) -> u64 { mix(u64(Int(kind)), detail) }
 
@@ -35,6 +35,7 @@ fn tag(kind: Tag, detail: u64 = 0) -> u64 { mix(u64(Int(kind)), detail) }
 pub type Work {
   outline: read Outline,
   aliases: Aliases,
+  tells_settings_apart: Bool,  // Each choice has its own print, even if its arms bring the same.
   pub readonly unknowns: List<Unknown> = [],
   values: Marks<Print> = marks.new(),      // by term
   ways: List<Print>,                       // by block
@@ -53,10 +54,18 @@ pub fn trace(
   end: u32,
   table: Terms,
   edit made: Prints,
+  tells_settings_apart: Bool = false,
 ) -> Work {
   nest = outline.nest
   ways = List.filled(nest.spans.size, one)
-  var work = Work { outline, aliases, ways, side_entries: find_side_entries(outline) }
+  var work = Work {
+    outline,
+    aliases,
+    tells_settings_apart,
+    ways,
+    side_entries: find_side_entries(outline),
+  }
+
   var open = List<BlockId>()
   for id in nest.blocks()[..end] {
     if id > 0 { work.enter(id, table, edit made) }
@@ -128,7 +137,7 @@ fn Work.decide(edit self, id: TermId, table: Terms, edit made: Prints) -> Print?
     // One that's chosen by the way into a loop goes by its term's own list of paths.
     :choice(paths, nth) => made.unknown(tag(:choice, nth), try @known_or_wait(paths))
     :pair(a, b) => made.unknown(tag(:list), try @known_or_wait(a), try @known_or_wait(b))
-    :assigned(value, line) => made.unknown(tag(:assignment, line), try @known_or_wait(value))
+    :assigned(value, _) => made.unknown(tag(:setting, id), try @known_or_wait(value))
     :outdated(_) | :given(_) | :doubted(_) => panic("no version has such a value")
   }
 }
@@ -164,7 +173,9 @@ fn Work.enter(edit self, block: BlockId, table: Terms, edit made: Prints) {
   for at in outline.merged_at.of(block) {
     Merged { merge, term, arrivals } = outline.merged[at]
     if merge.kind is :chosen {
-      @values.put(term, @blend(arrivals, 0, rests, table, edit made))
+      chosen = @blend(arrivals, 0, rests, table, edit made)
+      print = if @tells_settings_apart { made.unknown(tag(:setting, term), chosen) } else { chosen }
+      @values.put(term, print)
     }
   }
 
