@@ -22,9 +22,9 @@ pub data Unadvised {
   same_work: Set<Slot>,  // Each is offered an old variable that has come from the work that it has.
 }
 
-// A variable that takes its offer only if the rest of the advice leaves it with no source. If it
-// `reaches_back`, giving it can change values that were set before it.
-data Candidate { slot: Slot, setting: Setting, gift: Effect?, reaches_back: Bool }
+// A variable that takes its offer only if the rest of the advice leaves it with no source, or with
+// the value that's `carried` on. If it `reaches_back`, giving it can change values set before it.
+data Candidate { slot: Slot, setting: Setting, gift: Effect?, carried: TermId?, reaches_back: Bool }
 
 pub type Giver { nest: read Loops, lineage: Lineage }
 
@@ -41,18 +41,26 @@ pub fn Giver.give(
   edit table: Terms,
 ) -> Gifts {
   settings = copy @lineage.settings[here.nth]
+  copied_runs = Set.of(here.needed.filter_map(held => {
+    is_copy = offered.has(held.slot) and not held.standing.history.is_running()
+    if is_copy { table.at(held.term).owner } else { none }
+  }))
+
   var pins = Map<Setting, Effect>(), taken = Set<Slot>(), candidates = List<Candidate>()
   for at, held in here.needed {
     setting = settings[at]
     runs_here = held.standing.history.runs_until > here.position
     if runs_here { pins[setting] = Effect {} }
     gift = here.gift(at, offered.get(held.slot) else continue, edit table)
-    if @is_sure_to_take(here, at) {
+    carried = if here.needs[at].is_carried { here.needs[at].stand_in } else { none }
+    has_offered_copy = table.at(held.term).owner is some(name) and copied_runs.has(name)
+    is_decided = runs_here or not @may_get_source(here, at, has_offered_copy)
+    if is_decided and (carried is not none or here.findings[at].lost is not none) {
       taken.add(held.slot)
       if gift is some(effect) { pins[setting] = effect }
     } else if not runs_here {
       reaches_back = @reaches_back(here, at)
-      candidates.push(Candidate { slot: held.slot, setting, gift, reaches_back })
+      candidates.push(Candidate { slot: held.slot, setting, gift, carried, reaches_back })
 
       // Its pin can't sway its own verdict, and keeping it saves following its formulas again.
       if not reaches_back and @lineage.pins.get(setting) is some(last) { pins[setting] = last }
@@ -84,20 +92,26 @@ fn Unadvised.gift(self, at: Size, offer: Offer, edit table: Terms) -> Effect? {
   Effect { term: table.given(given), is_same_work }
 }
 
-// Only a formula or a copy can get a source from another variable's advice.
-fn Giver.is_sure_to_take(self, here: Unadvised, at: Size) -> Bool {
-  is_worked_out = @lineage.is_worked_out(@lineage.settings[here.nth][at])
-    and not here.needed[at].standing.history.is_running()
-  here.needs[at].is_carried or (here.findings[at].lost is not none and not is_worked_out)
+// Only a formula or a copy can get a source from another variable's advice. A finished loop's last
+// update can't, unless a copy of what it updated is given.
+fn Giver.may_get_source(self, here: Unadvised, at: Size, has_offered_copy: Bool) -> Bool {
+  held = here.needed[at]
+  is_last_update = held.standing.history.is_running() and @is_in_finished_loop(here, at)
+  @is_worked_out(here, at) and (has_offered_copy or not is_last_update)
 }
 
 // What a finished loop has set may have gone into any of its other results, and a merge has a
 // trail.
 fn Giver.reaches_back(self, here: Unadvised, at: Size) -> Bool {
-  held = here.needed[at]
-  not @lineage.is_worked_out(@lineage.settings[here.nth][at])
-    or held.standing.history.is_running()
-    or (@nest.innermost[held.set_in] is some(head) and @nest.spans[head].end <= here.position)
+  @is_in_finished_loop(here, at) or not @is_worked_out(here, at)
+}
+
+fn Giver.is_worked_out(self, here: Unadvised, at: Size) -> Bool {
+  @lineage.is_worked_out(@lineage.settings[here.nth][at])
+}
+
+fn Giver.is_in_finished_loop(self, here: Unadvised, at: Size) -> Bool {
+  @nest.innermost[here.needed[at].set_in] is some(head) and @nest.spans[head].end <= here.position
 }
 
 // Judges the candidates in the order that they were set. Returns false if one that reaches back has
@@ -110,10 +124,11 @@ fn Giver.settle(
   edit table: Terms,
 ) -> Bool {
   var is_settled = true
-  for Candidate { slot, setting, gift, reaches_back } in candidates {
+  for Candidate { slot, setting, gift, carried, reaches_back } in candidates {
     if reaches_back and taken.has(slot) { continue }
     term = @lineage.derive(setting, edit table).term else @lineage.term_of(setting)
-    if finder.resolve(term, edit table).lost is none {
+    finding = finder.resolve(term, edit table)
+    if finding.lost is none and finding.term != carried {
       _ = taken.swap_remove(slot)
       @lineage.pin(setting, none)
     } else {

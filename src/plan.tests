@@ -1080,3 +1080,10 @@ test "what may be a copy of one given value isn't recalculated from another" {
   expect outcome(code, code, "{nudge}; a = old.a") == "b differs, lost choice a"
   expect outcome(code, code, "{nudge}; a = old.a; b = old.b") == "t given, a given, b given in 1"
 }
+
+test "a result's advice is ignored if it can be recalculated from a given copy of what it held" {
+  code = "int z, last; bool c; z = 0; cal:; last = z; z = add last, 3; c = read a; branch c, cal; checkpoint p; keep z; keep last"
+  expect outcome(code, code.replace("3", "4"), "last = 1; z = 2")
+    == "z recalculated, last given in 2"
+  expect outcome(code, code, "last = 1; z = 2") == "z given, last given in 2"
+}
