@@ -1,7 +1,7 @@
 # Notes
 
 ## Open questions
-- **What of a value that was worked out from a given variable before a branch that may have set that variable again?** On one path it came from the present value, and on another it didn't. I refuse it, unless it's given too. What came from a loop's starting value is left as it is.
+- **What of a value that was worked out from a given variable before a branch or a finished loop that may have set that variable again?** On one path it came from the present value, and on another it didn't. I refuse it, unless it's given too. What came from its starting value in a loop around the checkpoint is left as it is, even on the first pass.
 - **May a branch's choice be copied if it tests a variable that was only renamed,** as by `aim = old.target`? It's refused without advice, and the ticket lifts that only for formulas, so it's still refused. `side = old.side` gets past it.
 - **Does a moved update matter if its variable is given a constant, or a value from two running values?** I took it not to, since the variable is no longer carried on. Old variables that aren't running don't count toward "just one", so `aim = add old.target, old.offset` is compared with `target`.
 
