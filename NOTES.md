@@ -1,9 +1,8 @@
 # Notes
 
 ## Open questions
-- **What of a value that was worked out from a given variable before a branch or a finished loop that may have set that variable again?** On one path it came from the present value, and on another it didn't. I refuse it, unless it's given too. What came from its starting value in a loop around the checkpoint is left as it is, even on the first pass.
-- **May a branch's choice be copied if it tests a variable that was only renamed,** as by `aim = old.target`? It's refused without advice, and the ticket lifts that only for formulas, so it's still refused. `side = old.side` gets past it.
-- **Does a moved update matter if its variable is given a constant, or a value from two running values?** I took it not to, since the variable is no longer carried on. Old variables that aren't running don't count toward "just one", so `aim = add old.target, old.offset` is compared with `target`.
+- **What becomes of a checkpoint whose usual conversion needs more than `--slots` allows?** The ticket doesn't say. I look for another conversion that fits, though it may take more steps, and refuse the checkpoint only if none is found.
+- **May a conversion use `add_int` and `sub_int` on a slot that holds a float or a bool?** That's how two values trade places when no slot is free. I took it that it may, since a slot is just 64 bits, and every bit comes back. A controller that checked each step's types, or stopped at an overflow, couldn't run it.
 
 ## Rules that must always hold
 1. A checkpoint is approved only if every value that the new code needs has a source of the right type.
@@ -17,12 +16,14 @@
 9. A fix to a finished loop's work takes effect or makes the checkpoint unusable, unless a loop around the checkpoint updates its result. If it only decides which arm this pass of a larger loop takes, it first tells on the next pass.
 10. Advice changes only the variables that it gives and those worked out from them, and no formula is left disagreeing with a given value that it came from, unless it's given too.
 11. Each given variable gets just what its lines would give from an untouched old frame, even when two trade values.
+12. An update that's planned with `--slots N` runs in a frame of N slots.
+13. Without `--slots`, or with an N that the update already suits, the report and the update are unchanged, and planning is no slower.
 
 Rules 4, 5, 7, 8 and 9 give way only as far as the advice says. The others hold whatever the advice.
 
 ## Other rules
 - A checkpoint's name is its author's word that both versions are at the same point in their work. The planner doesn't notice that the running routine has passed it for the last time.
-- The report gives the first of these that applies: the advice rules the checkpoint out, it's missing or can't be reached, a variable has more updates on one side and fewer on the other, a value has no source, updates have traded places, it has left its loop, a write has moved, startup's way has changed, and startup's writes have. For writes it names just one channel.
+- The report gives the first of these that applies: the advice rules the checkpoint out, it's missing or can't be reached, a variable has more updates on one side and fewer on the other, a value has no source, updates have traded places, it has left its loop, a write has moved, startup's way has changed, startup's writes have, and no conversion fits the frame. For writes it names just one channel.
 - A checkpoint may move from inside its loop to after it, unless that loop writes, updates a value that's carried on, or leaves one that's needed.
 - If a finished loop at startup can be left for somewhere else, such as a `stop`, a change to its tests is a change to startup's way.
 - Updates before a checkpoint are those earlier in the same pass and in loops that have finished, and updates after it are those later in the pass and in later loops. Those in another arm of a branch are neither. A version has more before it if it has more such instructions, or more on one path. So removing an update on one side, and adding one on the other, counts as a move.
@@ -47,7 +48,8 @@ Rules 4, 5, 7, 8 and 9 give way only as far as the advice says. The others hold 
 - A value that the new code works out from a running value is recalculated from the one that's carried on, so that the two agree, even if the old frame has a value that was worked out in the same way.
 - A value that a branch chose is copied only if the conditions and the choices are unchanged. That includes one that's chosen by the way into a loop that never sets it. How many times a loop has gone round isn't compared until it has finished.
 - No operation can fail. Ints wrap at 64 bits, an int divided by 0 is 0, and its remainder is itself. `to_int` rounds toward 0, stops at an int's limits and gives 0 for a NaN. `min` and `max` ignore a NaN.
-- A conversion may need more slots than either frame has. The update says how many.
+- A conversion may need more slots than either version declares. The update says how many, which may be fewer than `--slots` allows.
+- `--slots` takes only digits, however many. It changes the steps only at a checkpoint whose usual ones don't fit, and never what's listed as carried on, copied, recalculated or given.
 - An update names its two listings by the SHA-256 of their whole text, so even a changed comment calls for a new plan. Its checksum catches damage, and isn't a signature. Its first three lines have to be just as `plan` wrote them, with no comment or extra space.
 - When there's no update, a file that's already at the output path is left as it is. The output can't be one of the two listings, or the advice.
 - Code that can't be reached is checked for its types, but may read a variable that isn't set.
@@ -59,4 +61,7 @@ Rules 4, 5, 7, 8 and 9 give way only as far as the advice says. The others hold 
 - A choice or a finished loop's result might disagree with a given value if that value went into its conditions, its arms, or its loop's start, steps or tests. Neither does if the given value is an old one that came from the same work, as when a variable is only renamed.
 - A given value plays no part in comparing startup's way or its writes, and no branch is taken again for it.
 - A variable that would be carried on, and is given from its namesake alone, has its updates compared even if the old one isn't running yet. A name is dropped if the new version doesn't declare it.
+- A value that came from a given variable before a branch or a finished loop that may have set that variable again is refused, unless it's given too. What came from its starting value in a loop around the checkpoint is left as it is, even on the first pass.
+- A branch's choice that tests a renamed variable is refused, even with `aim = old.target`, unless it's given too.
+- A moved update doesn't matter if its variable is given a constant, or a value from two running values. Old variables that aren't running don't count, so `aim = add old.target, old.offset` is compared with `target`.
 - `not written:` is in alphabetical order whatever the letters' case.
