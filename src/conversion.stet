@@ -54,6 +54,9 @@ pub spec fn fit(steps: [Step], size: Int) -> Bool {
   every step in steps { step.slot < size and step.expression.fits(size) }
 }
 
+// Returns true if the steps write only the slots of a frame of this size.
+pub fn Proposal.stays_within(self, slots: Size) -> Bool { @steps.all(step => step.slot < slots) }
+
 pub fn apply(steps: [Step], edit frame: [u64]) {
   proved require fit(steps, frame.size)
   claim never panics

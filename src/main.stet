@@ -22,6 +22,20 @@ type Command =
 data Plan {
   output: cli.File?,  // save the update here, if a checkpoint can be used
   advice: cli.File?,  // values to give, startup writes to accept and checkpoints to skip
+  slots: Frame?,      // the frame has only N slots, and the update has to run in those
+}
+
+data Frame { size: Size }
+
+Frame is Shown {
+  fn text(self) -> Text { "{@size}" }
+}
+
+Frame is FromText {
+  misfit = "must be a whole number, 0 or more"
+
+  // Any update fits in the largest Size, so a larger number means the same.
+  fn read(text: Str) -> Frame? { Frame { size: try text.bytes.parse_size_clamped() } }
 }
 
 data Rehearse {
@@ -34,18 +48,23 @@ data Run {
 }
 
 Options is cli.Cli { command as "COMMAND" }
-Plan is cli.Cli { output as "-o --output UPDATE", advice as "--advice FILE" }
+
+Plan is cli.Cli {
+  output as "-o --output UPDATE", advice as "--advice FILE", slots as "--slots N"
+}
+
 Rehearse is cli.Cli { readings as "-r --readings FILE", after as "--after N" }
 Run is cli.Cli { readings as "-r --readings FILE" }
 
 // Nothing is saved unless the plan has approved a checkpoint. What's saved reads back, for the same
-// two versions, as just the steps that were approved.
+// two versions, as just the steps that were approved, in no more slots than were planned for.
 claim before io.save(_, saved, _) {
-  any plan.plan(outgoing, incoming, _) returned verdicts {
+  any plan.plan(outgoing, incoming, _, slots) returned verdicts {
     verdicts.any(verdict => verdict.outcome is :approved(_, _, _))
       and saved.utf8() is some(text)
       and update.parse(text, outgoing, incoming) returns pending
       and pending.has_just(verdicts)
+      and pending.slots <= slots
   }
 }
 
@@ -63,6 +82,17 @@ fn in_file(file: cli.File, problem: BadLine) -> Failure {
 fn load_version(file: cli.File) -> Version {
   text = io.read_text(file.path())
   version.load(text) catch e { fail in_file(file, e) }
+}
+
+fn load_for_frame(file: cli.File, slots: Size) -> Version {
+  loaded = load_version(file)
+  declared = loaded.routine.types.size
+  if declared > slots {
+    (variables, room) = (Int(declared).with_noun("variable"), Int(slots).with_noun("slot"))
+    fail Failure { message: "{file.path()}: it declares {variables}, but the frame has {room}" }
+  }
+
+  loaded
 }
 
 fn load_advice(file: cli.File?, outgoing: Version, incoming: Version) -> Advice {
@@ -83,17 +113,23 @@ fn with_readings(file: cli.File?, use: fn(edit Readings) fails BadLine | io.Erro
 }
 
 fn plan_update(old_code: cli.File, new_code: cli.File, options: Plan) -> u8 {
-  (outgoing, incoming) = (load_version(old_code), load_version(new_code))
+  // The plan is for the frame that was asked for.
+  claim before plan.plan(_, _, _, planned) {
+    if options.slots is some(frame) { planned == frame.size }
+  }
+
+  slots = options.slots?.size else plan.unlimited
+  (outgoing, incoming) = (load_for_frame(old_code, slots), load_for_frame(new_code, slots))
   advised = load_advice(options.advice, outgoing, incoming)
   if options.output is some(output) {
     refuse_if_input(output, [old_code, new_code], "the code that it's for")
     if options.advice is some(file) { refuse_if_input(output, [file], "its advice") }
   }
 
-  verdicts = plan.plan(outgoing, incoming, advised)
+  verdicts = plan.plan(outgoing, incoming, advised, slots)
   is_possible = verdicts.any(verdict => verdict.outcome is :approved(_, _, _))
   if is_possible and options.output is some(output) {
-    io.save(output.path(), update.write(verdicts, outgoing, incoming))
+    io.save(output.path(), update.write(verdicts, outgoing, incoming, slots))
   }
 
   io.write_stdout(report.report(verdicts, outgoing.routine, incoming.routine))

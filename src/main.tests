@@ -462,11 +462,11 @@ test "a write isn't repeated or skipped when a checkpoint moves across it" with 
 }
 
 // Each of the three has `; ` between its lines.
-fn plan_with(old_code: Str, new_code: Str, advised: Str) -> CommandResult {
+fn plan_with(old_code: Str, new_code: Str, advised: Str, options: Str = "") -> CommandResult {
   write_file("old", old_code.replace("; ", "\n"))
   write_file("new", new_code.replace("; ", "\n"))
   write_file("advice", advised.replace("; ", "\n"))
-  run_command("plan old new --advice advice -o update")
+  run_command("plan old new --advice advice -o update {options}")
 }
 
 test "advice with only comments changes nothing" with scenarios {
@@ -709,5 +709,145 @@ test "the demo's advice lets version 3 take over" with scenarios {
       .ends_with("2 of 3 checkpoints can be used.\n")
     expect run_command("rehearse v1 v3 update -r night --after 4").stdout
       .starts_with("motor 15.5\npasses 1\n; switched at measured in 3 steps\nmotor 16.041\n")
+  })
+}
+
+const tracking = following.replace("checkpoint ready; ", "")
+
+const stepping = tracking
+  .replace("int target, position, error", "int step, target, position, error; step = 7")
+  .replace("target, 5", "target, step")
+
+test "a version may declare as many variables as the frame has slots" with scenarios {
+  with_tool(() => {
+    expect plan_with(tracking, tracking, "", "--slots 3") == CommandResult {
+      stdout: """
+        top: approved, 0 steps
+          carried on: target
+        measured: approved, 0 steps
+          carried on: target
+          copied: error
+        2 of 2 checkpoints can be used.
+
+        """,
+    }
+
+    expect plan_with(tracking, stepping, "", "--slots 4") == CommandResult {
+      stdout: """
+        top: approved, 2 steps
+          carried on: target
+          recalculated: step
+        measured: approved, 3 steps
+          carried on: target
+          copied: error
+          recalculated: step
+        2 of 2 checkpoints can be used.
+
+        """,
+    }
+
+    write_file("night", "catalog 100\nencoder 101 104 110\n")
+    expect run_command("rehearse old new update -r night --after 2") == CommandResult {
+      stdout: """
+        motor 4
+        ; switched at top in 2 steps
+        motor 8
+        motor 9
+        ; line 7: no more readings of encoder
+
+        """,
+    }
+
+    expect plan_with("checkpoint p", "checkpoint p", "", "--slots 0").exit_code == 0
+  })
+}
+
+test "a frame's size may be given with advice" with scenarios {
+  with_tool(() => {
+    new_code = drifting.replace("checkpoint ready; ", "")
+    expect plan_with(tracking, new_code, "drift = old.error", "--slots 4096") == CommandResult {
+      stdout: """
+        top: unusable
+          `drift` can't be given: the old version doesn't keep `error` here.
+        measured: approved, 1 step
+          carried on: target
+          copied: error
+          given: drift
+        1 of 2 checkpoints can be used.
+
+        """,
+    }
+
+    write_file("night", "catalog 100\nencoder 101 104 110\n")
+    expect run_command("rehearse old new update -r night --after 2") == CommandResult {
+      stdout: """
+        motor 4
+        ; switched at measured in 1 step
+        motor 12
+        motor 17
+        ; line 7: no more readings of encoder
+
+        """,
+    }
+  })
+}
+
+test "a version with too many variables is named, and the old one first" with scenarios {
+  with_tool(() => {
+    expect plan_with(tracking, "bool unused; {stepping}", "", "--slots 4")
+      == refused("new: it declares 5 variables, but the frame has 4 slots")
+    expect plan_with(tracking, stepping, "", "--slots 2")
+      == refused("old: it declares 3 variables, but the frame has 2 slots")
+    expect plan_with(tracking, "int n", "", "--slots 1")
+      == refused("old: it declares 3 variables, but the frame has 1 slot")
+    expect plan_with("checkpoint p", "int n", "", "--slots 0")
+      == refused("new: it declares 1 variable, but the frame has 0 slots")
+    expect read_file("update") is none
+  })
+}
+
+test "a frame's size has to be a whole number, 0 or more" with scenarios {
+  with_tool(() => {
+    for size in ["4.5", "-1", "four", "1e3", "0x10", ""] {
+      answer = run_command("plan v1 v2 --slots {size}")
+      expect answer.exit_code == 2 and answer.stdout == "" and answer.stderr.contains("--slots")
+    }
+  })
+}
+
+test "a frame that the update already suits changes nothing, however large" with scenarios {
+  with_tool(() => {
+    plain = run_command("plan v1 v2 -o plain")
+    for size in ["8", "9", "4294967296", "9".repeat(30)] {
+      expect run_command("plan v1 v2 -o sized --slots {size}") == plain
+      expect read_file("sized") == read_file("plain")
+    }
+  })
+}
+
+test "a checkpoint is unusable if its conversion can't fit, with or without -o" with scenarios {
+  with_tool(() => {
+    code = "int a, b, y; a = read dial; b = read dial; checkpoint p; y = read dial; checkpoint q; keep a; keep b; keep y"
+    new_code = code.replace("y = read dial", "y = read other")
+    advised = "a = add old.a, 1; b = add old.b, 1; y = div a, b"
+    planned = plan_with(code, new_code, advised, "--slots 3")
+    expect planned == CommandResult {
+      stdout: """
+        p: approved, 0 steps
+          copied: a, b
+        q: unusable
+          No conversion was found that fits in the frame's 3 slots.
+        1 of 2 checkpoints can be used.
+
+        """,
+    }
+
+    expect run_command("plan old new --advice advice --slots 3") == planned
+    saved = read_file("update") else panic("it was saved")
+    expect saved.contains("\nslots 3\nat p\nend ")
+
+    expect plan_with(code, new_code, "{advised}; skip p", "--slots 3").exit_code == 1
+    expect read_file("update") == saved
+    expect plan_with(code, new_code, "{advised}; skip p", "--slots 5").exit_code == 0
   })
 }

@@ -2,7 +2,7 @@
 import ./advice { Advice }
 import ./bytecode { Routine, Slot }
 import ./changes { Changes }
-import ./conversion { Conversion }
+import ./conversion { Conversion, Proposal }
 import ./counterparts { Counterparts }
 import ./flow { BlockId }
 import ./gifts { Gifts, Giver, Unadvised }
@@ -33,6 +33,7 @@ pub type Outcome =
   | write_moved(channel: Text)
   | way_changed
   | writes_changed(channel: Text)
+  | no_room(slots: Size)
   | absent_from(Side)
   | unreachable_in(Side)
 
@@ -73,6 +74,7 @@ type Planner {
   outgoing: read Routine,
   incoming: read Routine,
   advice: read Advice,
+  slots: Size,
   table: Terms,
   old_values: read Numbering,
   new_values: read Numbering,
@@ -106,8 +108,17 @@ pub spec fn is_safe(
     }
 }
 
+// The size of a frame that can grow as far as any conversion needs.
+pub const unlimited: Size = Size.largest()
+
 // Returns the verdicts on the old version's checkpoints, and then on any that only the new one has.
-pub fn plan(outgoing: Version, incoming: Version, advised: Advice = Advice()) -> List<Verdict> {
+// The frame's `slots` have to be enough for each version's variables.
+pub fn plan(
+  outgoing: Version,
+  incoming: Version,
+  advised: Advice = Advice(),
+  slots: Size = unlimited,
+) -> List<Verdict> {
   // A checkpoint is approved only if every value that the new code needs has a source of the right
   // type, and its conversion overwrites no old value before its last use.
   claim every verdict in result {
@@ -127,6 +138,7 @@ pub fn plan(outgoing: Version, incoming: Version, advised: Advice = Advice()) ->
     outgoing: outgoing.routine,
     incoming: incoming.routine,
     advice: advised,
+    slots,
     startups: startup.find(old_values, new_values, edit changed, table),
     finder: if advised.has_values { Finder(changed.term_expiries) } else { Finder([]) },
     changes: changed,
@@ -197,7 +209,9 @@ fn Planner.judge(edit self, checkpoint: Str) -> Outcome {
   if unaccepted is some(channel) { return :writes_changed(@table.text(channel)) }
 
   made = @finder.recipe(wanted, @table)
-  checked = @certify(made, checkpoint)
+  proposal = schedule.schedule(made)
+  if not proposal.stays_within(@slots) { return :no_room(@slots) }
+  checked = @certify(proposal, made, checkpoint)
   supplies = List.filled_by(
     needs.size,
     at => @supply(needs[at], given, wanted[at].term, made.goals[at].source),
@@ -309,13 +323,13 @@ fn Planner.moved_write(self, point: Point) -> Name? {
 }
 
 // Checks the conversion against what `liveness` found, so that it takes nothing else on trust.
-fn Planner.certify(self, made: Recipe, checkpoint: Str) -> Conversion? {
+fn Planner.certify(self, take proposal: Proposal, made: Recipe, checkpoint: Str) -> Conversion? {
   proved require @knows_what_is_live()
   claim if result is some(checked) { is_safe(checked, checkpoint, @outgoing, @incoming) }
 
   needed = try layout(@new_values.live_slots, @incoming, checkpoint)
   available = try layout(@old_values.live_slots, @outgoing, checkpoint)
-  conversion.certify(schedule.schedule(made), made, needed, available)
+  conversion.certify(proposal, made, needed, available)
 }
 
 // Returns the variables that are live at a checkpoint, with their types.

@@ -27,6 +27,7 @@ fn outcome(old_code: Str, new_code: Str, advice_lines: Str = "") -> Text {
     :write_moved(channel) => "write to {channel} moved"
     :way_changed => "way changed"
     :writes_changed(channel) => "writes to {channel} changed"
+    :no_room(slots) => "no room in {slots}"
     :absent_from(side) => "absent_from({side})"
     :unreachable_in(side) => "unreachable_in({side})"
   }

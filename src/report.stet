@@ -38,6 +38,11 @@ pub fn report(verdicts: [Verdict], outgoing: Routine, incoming: Routine) -> Text
         checkpoint,
         "Startup's writes to `{channel}` have changed, and can't be made again.",
       )
+      :no_room(slots) => refuse(
+        edit out,
+        checkpoint,
+        "No conversion was found that fits in the frame's {Int(slots).with_noun("slot")}.",
+      )
       :absent_from(side) =>
         refuse(edit out, checkpoint, "The {age(side)} version has no such checkpoint.")
       :unreachable_in(side) =>

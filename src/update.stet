@@ -59,12 +59,20 @@ pub spec fn Update.has_just(self, verdicts: [Verdict]) -> Bool {
 
 // At least one checkpoint has to be approved. The steps were checked, but their text wasn't, so
 // this reads it back just as a switch will, and panics if anything has changed.
-pub fn write(verdicts: [Verdict], outgoing: Version, incoming: Version) -> Text {
-  claim parse(result, outgoing, incoming) returns pending and pending.has_just(verdicts)
+pub fn write(
+  verdicts: [Verdict],
+  outgoing: Version,
+  incoming: Version,
+  slots: Size = plan.unlimited,
+) -> Text {
+  claim parse(result, outgoing, incoming) returns pending
+    and pending.has_just(verdicts)
+    and pending.slots <= slots
 
   text = text_of(verdicts, outgoing, incoming)
   pending = parse(text, outgoing, incoming) catch e { panic("the update can't be read back: {e}") }
   if not pending.matches(verdicts) { panic("the update reads back as other steps") }
+  if pending.slots > slots { panic("the update doesn't fit the frame") }
   text
 }
 
