@@ -848,6 +848,6 @@ test "a checkpoint is unusable if its conversion can't fit, with or without -o" 
 
     expect plan_with(code, new_code, "{advised}; skip p", "--slots 3").exit_code == 1
     expect read_file("update") == saved
-    expect plan_with(code, new_code, "{advised}; skip p", "--slots 5").exit_code == 0
+    expect plan_with(code, new_code, "{advised}; skip p", "--slots 4").exit_code == 0
   })
 }

@@ -13,6 +13,7 @@ import ./moves { Updates, Writes }
 import ./numbering { Held, Numbering, Origin }
 import ./offers { Offer }
 import ./ops { Type }
+import ./packing
 import ./prints { Print }
 import ./recipe { Layout, Recipe, Source }
 import ./renames { Renames }
@@ -209,8 +210,7 @@ fn Planner.judge(edit self, checkpoint: Str) -> Outcome {
   if unaccepted is some(channel) { return :writes_changed(@table.text(channel)) }
 
   made = @finder.recipe(wanted, @table)
-  proposal = schedule.schedule(made)
-  if not proposal.stays_within(@slots) { return :no_room(@slots) }
+  proposal = @propose(made) else return :no_room(@slots)
   checked = @certify(proposal, made, checkpoint)
   supplies = List.filled_by(
     needs.size,
@@ -320,6 +320,12 @@ fn Planner.moved_write(self, point: Point) -> Name? {
   if @writes.crossing(point.old_block, point.new_block) is some(channel) { return channel }
   (_, head) = try point.cut_short
   @writes.in_loop(@new_values.outline.nest.spans[head])
+}
+
+// Keeps the usual steps wherever they fit the frame.
+fn Planner.propose(self, made: Recipe) -> Proposal? {
+  usual = schedule.schedule(made)
+  if usual.stays_within(@slots) { usual } else { packing.pack(made, @slots) }
 }
 
 // Checks the conversion against what `liveness` found, so that it takes nothing else on trust.

@@ -1,5 +1,6 @@
-import random { Rng }
+import random
 import ./recipe { Formula, Goal }
+import ./recipes { any_recipe, check_steps }
 
 // Slot n is to get the value that's now in slot `from[n]`.
 fn moves(from: [Int]) -> Recipe {
@@ -61,61 +62,10 @@ test "a long chain of formulas reuses one slot" {
   expect steps.size == 100 and steps.all(step => step.slot <= 1)
 }
 
-const slot_count = 6
-
-fn any_source(edit rng: Rng, formula_count: Int) -> Source {
-  match rng.below(6) {
-    0 => :literal(ops.int(rng.below(100)))
-    1..=2 if formula_count > 0 => :formula(u32(rng.below(formula_count)))
-    else => :original(Slot(rng.below(slot_count)))
-  }
-}
-
-fn any_recipe(edit rng: Rng) -> Recipe {
-  var made = Recipe {}
-  for index in 0..rng.below(slot_count) {
-    op: Op = if rng.chance(0.5) { :sub_int } else { :mul_int }
-    made.formulas.push(Formula {
-      op,
-      a: any_source(edit rng, index),
-      b: any_source(edit rng, index),
-    })
-  }
-
-  var sources = List.filled_by(made.formulas.size, n => Source.formula(u32(n)))
-  sources.retain(source => not made.formulas.any(user => user.a == source or user.b == source))
-  for _ in 0..rng.below(slot_count) { sources.push(any_source(edit rng, made.formulas.size)) }
-
-  var slots = List.filled_by(max(sources.size, slot_count), n => Slot(n))
-  rng.shuffle(edit slots)
-  for n, source in sources { made.goals.push(Goal { slot: slots[n], source }) }
-  made
-}
-
-// Reads from a frame that's never written.
-fn plain_value(made: Recipe, source: Source, frame: [u64]) -> u64 {
-  match source {
-    :original(slot) => frame[slot]
-    :literal(value) => value.bits
-    :formula(index) => {
-      Formula { op, a, b } = made.formulas[index]
-      op.evaluate(plain_value(made, a, frame), plain_value(made, b, frame))
-    }
-  }
-}
-
 test "converting in place gives what filling a second frame would" (seed: u32) {
   var rng = random.new(seed)
   for _ in 0..20 {
     made = any_recipe(edit rng)
-    proposal = schedule(made)
-    expect proposal.carries_out(made)
-
-    before = List.filled_by(24, _ => rng.next())
-    var frame = copy before
-    conversion.apply(proposal.steps, edit frame)
-    for goal in made.goals {
-      expect frame[goal.slot] == plain_value(made, goal.source, before)
-    }
+    check_steps(schedule(made), made, 24)
   }
 }
