@@ -5,8 +5,9 @@ import ./recipe { Formula, Layout, Recipe, Source }
 
 pub data Step { slot: Slot, expression: Expression }
 
-// Steps that haven't been checked, with what each of them is meant to leave in its slot.
-pub data Proposal { steps: List<Step> = [], results: List<Source> = [] }
+// Steps that haven't been checked, with what each of them is meant to leave in its slot. That's
+// none for the steps of a trade.
+pub data Proposal { steps: List<Step> = [], results: List<Source?> = [] }
 
 // Steps that have passed both checks. Only `certify` can make one. The claims about it name the
 // recipe that it carries out, and the old variables that the recipe may use.
@@ -65,6 +66,16 @@ pub fn apply(steps: [Step], edit frame: [u64]) {
   for step in steps { frame[step.slot] = step.expression.evaluate(frame) }
 }
 
+// Exchanges what two slots hold, without a third. Ints wrap, so every bit comes back, whatever the
+// values' types.
+pub fn trade(a: Slot, b: Slot) -> [Step; 3] {
+  [
+    Step { slot: a, expression: :apply(:add_int, :slot(a), :slot(b)) },
+    Step { slot: b, expression: :apply(:sub_int, :slot(a), :slot(b)) },
+    Step { slot: a, expression: :apply(:sub_int, :slot(a), :slot(b)) },
+  ]
+}
+
 // Follows the steps with sources in place of values, and returns true if they reach every goal. A
 // step that needs an old value which was overwritten finds some other source in its slot.
 pub fn Proposal.carries_out(self, recipe: Recipe) -> Bool {
@@ -78,19 +89,36 @@ pub fn Proposal.carries_out(self, recipe: Recipe) -> Bool {
   }
 
   if @results.size != @steps.size { return false }
-  var written = Map<Slot, Source>()
-  for at, step in @steps {
+  var written = Map<Slot, Source>(), at = 0
+  while at < @steps.size {
+    invariant 0 <= at <= @steps.size
     invariant every frame: List<u64> {
       every slot: Slot {
         slot_after(@steps[..at], frame, slot) == recipe.value_of(source_in(written, slot), frame)
       }
     }
 
-    if not yields(step.expression, @results[at], written, recipe) { return false }
-    written[step.slot] = @results[at]
+    if @results[at] is some(source) {
+      if not yields(@steps[at].expression, source, written, recipe) { return false }
+      written[@steps[at].slot] = source
+      at += 1
+    } else {
+      (a, b) = traded_at(@steps, at) else return false
+      (first, second) = (source_in(written, a), source_in(written, b))
+      written[a] = second
+      written[b] = first
+      at += 3
+    }
   }
 
   recipe.goals.all(goal => source_in(written, goal.slot) == goal.source)
+}
+
+// Returns the two slots, if a trade begins at this step.
+fn traded_at(steps: [Step], at: Size) -> (Slot, Slot)? {
+  if at > steps.size - 3 { return none }
+  (a, b) = (steps[at].slot, steps[at + 1].slot)
+  if a != b and steps[at..at + 3] == trade(a, b) { (a, b) } else { none }
 }
 
 fn yields(

@@ -18,7 +18,7 @@ test "a swap through a spare slot is accepted, and works" {
 }
 
 test "a swap that overwrites a value too early is refused, whatever it says that it does" {
-  results: List<Source> = [:original(1), :original(each(Slot(0), Slot(1)))]
+  results: List<Source?> = [:original(1), :original(each(Slot(0), Slot(1)))]
   expect not Proposal { steps: [move(0, 1), move(1, 0)], results }.carries_out(swapped)
   expect not Proposal {}.carries_out(swapped)
 }
@@ -39,4 +39,24 @@ test "a formula has to be given its own operation and operands" {
     proposal = Proposal { steps: [Step { slot: 0, expression }], results: [:formula(0)] }
     expect proposal.carries_out(difference) == is_right
   }
+}
+
+test "a trade swaps any bits" (a: u64, b: u64) {
+  var frame = [a, b]
+  apply(trade(0, 1), edit frame)
+  expect frame == [b, a]
+}
+
+fn as_trades(steps: [Step]) -> Proposal {
+  Proposal { steps, results: List.filled(steps.size, none) }
+}
+
+test "a trade has to be whole, and between two slots" {
+  steps = trade(0, 1)
+  expect as_trades(steps).carries_out(swapped)
+  expect not as_trades(steps[..2]).carries_out(swapped)
+  expect not as_trades([steps[0], steps[1], steps[0]]).carries_out(swapped)
+
+  kept = Recipe { goals: [Goal { slot: 0, source: :original(0) }] }
+  expect not as_trades(trade(0, 0)).carries_out(kept)
 }

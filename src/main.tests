@@ -851,3 +851,27 @@ test "a checkpoint is unusable if its conversion can't fit, with or without -o" 
     expect plan_with(code, new_code, "{advised}; skip p", "--slots 4").exit_code == 0
   })
 }
+
+test "values of any type trade places in a frame that's full" with scenarios {
+  with_tool(() => {
+    code = "n = read n; x = read x; c = read c; checkpoint p; write n, n; write x, x; write c, c"
+    expect plan_with(
+      "int n; float x; bool c; {code}",
+      "bool c; int n; float x; {code}",
+      "",
+      "--slots 3",
+    )
+      == CommandResult {
+        stdout: "p: approved, 6 steps\n  copied: c, n, x\n1 of 1 checkpoint can be used.\n",
+      }
+
+    expect read_file("update") is some(saved) and saved.contains("\nslots 3\n")
+
+    for x in ["-0.0", "nan", "-inf", "0.1"] {
+      readings = "n -9223372036854775808\nx {x}\nc true\n"
+      write_file("night", readings)
+      expect run_command("rehearse old new update -r night")
+        == CommandResult { stdout: "; switched at p in 6 steps\n{readings}" }
+    }
+  })
+}

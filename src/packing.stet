@@ -35,7 +35,7 @@ pub fn pack(recipe: Recipe, slots: Size) -> Proposal? {
   turns = trace_back(recipe, order, edit needed)
   packer.begin(needed)
   for turn in turns { try packer.calculate(turn, recipe.formulas[turn.index]) }
-  try packer.break_cycles()
+  packer.break_cycles()
   for goal in recipe.goals {
     if packer.contents[goal.slot] == goal.source { continue }
     packer.emit(goal.slot, :just(packer.operand(goal.source)), goal.source)
@@ -103,13 +103,22 @@ fn Packer.bring_home(edit self, first: Slot) {
 }
 
 // Once every value exists, those that aren't home are in each other's homes.
-fn Packer.break_cycles(edit self) -> ()? {
+fn Packer.break_cycles(edit self) {
   for home, owner in copy @owners {
     if @places[owner] == home { continue }
-    @bring_home(@move(@contents[home], try @spare()))
+    if @spare() is some(spare) {
+      @bring_home(@move(@contents[home], spare))
+    } else {
+      @trade(home, @places[owner])
+    }
   }
+}
 
-  ()
+fn Packer.trade(edit self, a: Slot, b: Slot) {
+  @contents.swap(a, b)
+  for slot in [a, b] { @places[@contents[slot]] = slot }
+  @proposal.steps.extend(conversion.trade(a, b))
+  @proposal.results.grow_to(@proposal.steps.size, none)
 }
 
 // Returns the slot that the value has left.

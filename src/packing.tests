@@ -30,11 +30,18 @@ test "two values trade places through a slot that's to get a literal or a second
   expect packed_steps(made, 4) == 4
 }
 
+test "every way to fill five slots from each other fits in those five" {
+  for code in 0..Int(5).pow(5) {
+    sources = List.filled_by(5, n => Source.original(Slot(code / Int(5).pow(n) % 5)))
+    expect packed_steps(Recipe { goals: goals(sources) }, 5) is some(0..=12)
+  }
+}
+
 test "packed steps give what filling a second frame would" (seed: u32) {
   var rng = random.new(seed)
   for _ in 0..20 {
     made = any_recipe(edit rng)
     for spare in 0..3 { _ = packed_steps(made, least_frame(made) + spare) }
-    expect packed_steps(made, least_frame(made) + made.formulas.size + 1) is not none
+    expect packed_steps(made, least_frame(made) + made.formulas.size) is not none
   }
 }
