@@ -6,6 +6,7 @@
 import sorted { SortedSet }
 import ./bytecode { Expression, Operand, Slot }
 import ./conversion { Proposal, Step }
+import ./ordering
 import ./recipe { Formula, Recipe, Source }
 
 type Packer {
@@ -23,7 +24,7 @@ data Turn { index: u32, spent: [Source?; 2] }
 // Returns none if it finds no steps that use only the first `slots` slots. The goals and the old
 // values have to be among those.
 pub fn pack(recipe: Recipe, slots: Size) -> Proposal? {
-  order = List.filled_by(recipe.formulas.size, index => u32(index))
+  order = try ordering.find(recipe, slots)
   homes = choose_homes(recipe)
   var packer = Packer {
     contents: List.filled_by(slots, slot => Source.original(Slot(slot))),
@@ -34,7 +35,7 @@ pub fn pack(recipe: Recipe, slots: Size) -> Proposal? {
   var needed = Set.of(packer.homes.keys())
   turns = trace_back(recipe, order, edit needed)
   packer.begin(needed)
-  for turn in turns { try packer.calculate(turn, recipe.formulas[turn.index]) }
+  for turn in turns { packer.calculate(turn, recipe.formulas[turn.index]) }
   packer.break_cycles()
   for goal in recipe.goals {
     if packer.contents[goal.slot] == goal.source { continue }
@@ -84,14 +85,18 @@ fn Packer.begin(edit self, needed: Set<Source>) {
 }
 
 // A step reads its operands before it writes, so its result may replace one that's spent.
-fn Packer.calculate(edit self, turn: Turn, formula: Formula) -> ()? {
+fn Packer.calculate(edit self, turn: Turn, formula: Formula) {
   expression: Expression = :apply(formula.op, @operand(formula.a), @operand(formula.b))
   vacated = turn.spent.filter_map(source => @release(try source))
   value: Source = :formula(turn.index)
-  slot = if @homes.get(value) is some(home) and @is_free(home) { home } else { try @spare() }
+  slot = if @homes.get(value) is some(home) and @is_free(home) {
+    home
+  } else {
+    @spare() else panic("the order leaves room")
+  }
+
   @hold(slot, expression, value)
   for other in vacated { @bring_home(other) }
-  ()
 }
 
 // Moves a free slot's owner there, and then does the same for the slot that it has left.
