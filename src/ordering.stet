@@ -5,7 +5,7 @@
 // apart before all of its users will be needed again, and so is worked out more than once.
 import sorted { SortedSet }
 import ./prints { mix }
-import ./recipe { Recipe, Source }
+import ./recipe { Formula, Recipe, Source }
 import ./rows { Rows }
 
 // A formula has its own number. The old values are numbered after those, by slot.
@@ -44,12 +44,44 @@ const tries_per_formula = 32
 // Returns the formulas' numbers in the order found. Every formula has to be used, and the goals and
 // the old values have to be in the frame.
 pub fn find(recipe: Recipe, slots: Size) -> List<u32>? {
-  for manner in Manner.all {
-    var search = Search(recipe, slots, manner)
-    if search.run() { return search.moves.map(move => move.formula).reversed() }
+  if search(recipe, slots, :quick) is some(order) { return order }
+  listed = branch_by_branch(recipe)
+  relisted = recipe.relisted(listed)
+  order = try (search(relisted, slots, :quick) else search(relisted, slots, :thorough))
+  order.map(at => listed[at])
+}
+
+// Returns Sethi and Ullman's order, which is the best for a formula whose parts aren't shared. It
+// finishes the operand that takes more room before it begins the other.
+fn branch_by_branch(recipe: Recipe) -> List<u32> {
+  var rooms = List<Int>()
+  for formula in recipe.formulas {
+    (a, b) = (room_for(formula.a, rooms), room_for(formula.b, rooms))
+    rooms.push(if a == b and formula.a != formula.b { a + 1 } else { max(max(a, b), 1) })
   }
 
-  none
+  var listed = Set<u32>()
+  var waiting = recipe.goals.map(goal => goal.source).sorted_by(source => room_for(source, rooms))
+  while waiting.pop() is some(source) {
+    :formula(index) = source else continue
+    Formula { a, b, .. } = recipe.formulas[index]
+    unlisted = [a, b].filter(operand => operand is :formula(other) and not listed.has(other))
+    match unlisted.max_by(operand => room_for(operand, rooms)) {
+      some(operand) => waiting.extend([source, operand])
+      none => listed.add(index)
+    }
+  }
+
+  listed.into_list()
+}
+
+fn room_for(source: Source, rooms: [Int]) -> Int {
+  if source is :formula(index) { rooms[index] } else { 0 }
+}
+
+fn search(recipe: Recipe, slots: Size, manner: Manner) -> List<u32>? {
+  var state = Search(recipe, slots, manner)
+  if state.run() { state.moves.map(move => move.formula).reversed() } else { none }
 }
 
 fn value_id(source: Source, recipe: Recipe) -> ValueId? {
@@ -70,7 +102,7 @@ fn Search.new(recipe: Recipe, slots: Size, manner: Manner) -> Search {
 
   count = recipe.formulas.size
   users = rows.group(count + slots, uses)
-  var search = Search {
+  var state = Search {
     manner,
     slots,
     formula_count: ValueId(count),
@@ -82,11 +114,11 @@ fn Search.new(recipe: Recipe, slots: Size, manner: Manner) -> Search {
 
   for goal in recipe.goals {
     value = value_id(goal.source, recipe) else continue
-    if not search.needed.has(value) { search.toggle(value) }
+    if not state.needed.has(value) { state.toggle(value) }
   }
 
-  search.woken = search.needed.keys()
-  search
+  state.woken = state.needed.keys()
+  state
 }
 
 // Returns true if the moves have come to just old values.

@@ -97,6 +97,17 @@ test "a formula is worked out twice only if there's no room to keep it" {
   expect [2, 3, 4].map(slots => find(made, slots)?.size) == [none, 6, 5]
 }
 
+test "a tree that's listed level by level is worked out branch by branch" {
+  var made = Recipe {}
+  var level = List.filled_by(256, n => made.add(:original(0), literal(n)))
+  while level.size > 1 {
+    level = level.chunks(2).map(pair => made.add(pair[0], pair[1]))
+  }
+
+  for source in [Source.original(0), level[0]] { made.want(source) }
+  expect find(made, 10)?.size == 511 and find(made, 9) is none
+}
+
 test "the one goal among many that needs no spare slot is left until last" {
   var made = Recipe {}
   for source in [Source.original(0), made.add(:original(0), literal(0))] { made.want(source) }

@@ -13,6 +13,23 @@ pub data Goal { slot: Slot, source: Source }
 // A formula may use those before it.
 pub data Recipe { formulas: List<Formula> = [], goals: List<Goal> = [] }
 
+// Returns the same recipe with its formulas in this order, which has each after those that it uses.
+pub fn Recipe.relisted(self, order: [u32]) -> Recipe {
+  var positions = List.filled(order.size, u32(0))
+  for at, index in order { positions[index] = u32(at) }
+  Recipe {
+    formulas: order.map(index => {
+      Formula { op, a, b } = @formulas[index]
+      Formula { op, a: a.relisted(positions), b: b.relisted(positions) }
+    }),
+    goals: @goals.map(goal => Goal { ..goal, source: goal.source.relisted(positions) }),
+  }
+}
+
+fn Source.relisted(self, positions: [u32]) -> Source {
+  if self is :formula(index) { :formula(positions[index]) } else { self }
+}
+
 // The variables that are live at a checkpoint of one version, with their types.
 pub type Layout = Map<Slot, Type>
 
