@@ -7,13 +7,14 @@ import sorted { SortedSet }
 import ./bytecode { Expression, Operand, Slot }
 import ./conversion { Proposal, Step }
 import ./ordering
-import ./recipe { Formula, Recipe, Source }
+import ./recipe { Formula, Goal, Recipe, Source }
 
 type Packer {
   contents: List<Source>,             // by slot, whether or not it's still needed
   places: Map<Source, Slot> = Map(),  // of each value that's still needed
   homes: Map<Source, Slot>,
-  owners: Map<Slot, Source>,                   // of each home
+  owners: Map<Slot, Source>,  // of each home
+  in_place: Set<Slot>,
   free: SortedSet<(Int, Slot)> = SortedSet(),  // by rank
   proposal: Proposal = Proposal {},
 }
@@ -22,14 +23,16 @@ type Packer {
 data Turn { index: u32, spent: [Source?; 2] }
 
 // Returns none if it finds no steps that use only the first `slots` slots. The goals and the old
-// values have to be among those.
-pub fn pack(recipe: Recipe, slots: Size) -> Proposal? {
+// values have to be among those. The slots that are `in_place` already hold what their goals
+// would give them, so they're written only if they have to be borrowed.
+pub fn pack(recipe: Recipe, slots: Size, take in_place: Set<Slot> = Set()) -> Proposal? {
   order = try ordering.find(recipe, slots)
   homes = choose_homes(recipe)
   var packer = Packer {
     contents: List.filled_by(slots, slot => Source.original(Slot(slot))),
     owners: Map.of_pairs(homes.map((source, slot) => (slot, source))),
     homes,
+    in_place,
   }
 
   var needed = Set.of(packer.homes.keys())
@@ -37,11 +40,7 @@ pub fn pack(recipe: Recipe, slots: Size) -> Proposal? {
   packer.begin(needed)
   for turn in turns { packer.calculate(turn, recipe.formulas[turn.index]) }
   packer.break_cycles()
-  for goal in recipe.goals {
-    if packer.contents[goal.slot] == goal.source { continue }
-    packer.emit(goal.slot, :just(packer.operand(goal.source)), goal.source)
-  }
-
+  for goal in recipe.goals { packer.finish(goal) }
   take packer.proposal
 }
 
@@ -126,6 +125,13 @@ fn Packer.trade(edit self, a: Slot, b: Slot) {
   @proposal.results.grow_to(@proposal.steps.size, none)
 }
 
+fn Packer.finish(edit self, goal: Goal) {
+  Goal { slot, source } = goal
+  is_untouched = @contents[slot] == :original(slot)
+  if @contents[slot] == source or (is_untouched and @in_place.has(slot)) { return }
+  @emit(slot, :just(@operand(source)), source)
+}
+
 // Returns the slot that the value has left.
 fn Packer.move(edit self, value: Source, to: Slot) -> Slot {
   from = @release(value)
@@ -133,9 +139,10 @@ fn Packer.move(edit self, value: Source, to: Slot) -> Slot {
   from
 }
 
-// A home is a worse spare than other slots, since its owner may have to wait somewhere else.
+// A home is a worse spare than other slots, since its owner may have to wait somewhere else. One
+// that was in place is worse still, since it will have to be filled again.
 fn Packer.rank(self, slot: Slot) -> (Int, Slot) {
-  (if @owners.has(slot) { 1 } else { 0 }, slot)
+  (if @owners.has(slot) { 1 } else if @in_place.has(slot) { 2 } else { 0 }, slot)
 }
 
 fn Packer.spare(self) -> Slot? { (try @free.first()).1 }

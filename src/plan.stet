@@ -210,17 +210,12 @@ fn Planner.judge(edit self, checkpoint: Str) -> Outcome {
   if unaccepted is some(channel) { return :writes_changed(@table.text(channel)) }
 
   made = @finder.recipe(wanted, @table)
-  proposal = @propose(made) else return :no_room(@slots)
-  checked = @certify(proposal, made, checkpoint)
+  checked = @convert(made, wanted, checkpoint) else return :no_room(@slots)
   supplies = List.filled_by(
     needs.size,
     at => @supply(needs[at], given, wanted[at].term, made.goals[at].source),
   )
-  :approved(
-    checked else panic("the conversion at {checkpoint} failed its check"),
-    supplies,
-    not_written,
-  )
+  :approved(checked, supplies, not_written)
 }
 
 fn Planner.gifts(
@@ -322,20 +317,37 @@ fn Planner.moved_write(self, point: Point) -> Name? {
   @writes.in_loop(@new_values.outline.nest.spans[head])
 }
 
-// Keeps the usual steps wherever they fit the frame.
-fn Planner.propose(self, made: Recipe) -> Proposal? {
+// Keeps the usual steps wherever they fit the frame. Returns none if no steps are found that do.
+fn Planner.convert(edit self, made: Recipe, wanted: [Held], checkpoint: Str) -> Conversion? {
+  proved require @knows_what_is_live()
+  claim @knows_what_is_live()
+  claim if result is some(checked) { is_safe(checked, checkpoint, @outgoing, @incoming) }
+
   usual = schedule.schedule(made)
-  if usual.stays_within(@slots) { usual } else { packing.pack(made, @slots) }
+  if usual.stays_within(@slots) { return @certify(usual, made, checkpoint) }
+
+  var lean = @finder.lean_recipe(wanted, @table)
+  in_place = made.goals.filter(goal => goal.source == :original(goal.slot)).map(goal => goal.slot)
+  packed = try packing.pack(lean, @slots, Set.of(in_place))
+
+  // A slot that wasn't borrowed after all is still its own source.
+  written = Set.of(packed.steps.map(step => step.slot))
+  for at, goal in made.goals {
+    if not written.has(goal.slot) { lean.goals[at] = goal }
+  }
+
+  @certify(packed, lean, checkpoint)
 }
 
 // Checks the conversion against what `liveness` found, so that it takes nothing else on trust.
-fn Planner.certify(self, take proposal: Proposal, made: Recipe, checkpoint: Str) -> Conversion? {
+fn Planner.certify(self, take proposal: Proposal, made: Recipe, checkpoint: Str) -> Conversion {
   proved require @knows_what_is_live()
-  claim if result is some(checked) { is_safe(checked, checkpoint, @outgoing, @incoming) }
+  claim is_safe(result, checkpoint, @outgoing, @incoming)
 
-  needed = try layout(@new_values.live_slots, @incoming, checkpoint)
-  available = try layout(@old_values.live_slots, @outgoing, checkpoint)
+  needed = layout(@new_values.live_slots, @incoming, checkpoint) else panic("it can be reached")
+  available = layout(@old_values.live_slots, @outgoing, checkpoint) else panic("it can be reached")
   conversion.certify(proposal, made, needed, available)
+    else panic("the conversion at {checkpoint} failed its check")
 }
 
 // Returns the variables that are live at a checkpoint, with their types.

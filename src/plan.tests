@@ -4,12 +4,12 @@ import ./samples
 
 // Plans for two listings that have one checkpoint, and `; ` between their lines. Returns how each
 // variable is supplied and the number of steps, or else what's lacking.
-fn outcome(old_code: Str, new_code: Str, advice_lines: Str = "") -> Text {
+fn outcome(old_code: Str, new_code: Str, advice_lines: Str = "", frame: Size = unlimited) -> Text {
   [outgoing, incoming] =
     [old_code, new_code].map(code => version.load(code.replace("; ", "\n"))) else panic("two")
   routine = incoming.routine
   advised = advice.parse(advice_lines.replace("; ", "\n"), outgoing.routine, routine)
-  match plan(outgoing, incoming, advised)[0].outcome {
+  match plan(outgoing, incoming, advised, frame)[0].outcome {
     :approved(made, supplies, _) => {
       listed = supplies.map(supply => "{routine.name(supply.slot)} {supply.means}")
       "{listed.join(", ")} in {made.steps.size}"
@@ -1087,4 +1087,23 @@ test "a result's advice is ignored if it can be recalculated from a given copy o
   expect outcome(code, code.replace("3", "4"), "last = 1; z = 2")
     == "z recalculated, last given in 2"
   expect outcome(code, code, "last = 1; z = 2") == "z given, last given in 2"
+}
+
+test "a full frame lends the slot of one constant or copy, and nothing else" {
+  code = "int n, a, b, c; n = 0; a = read dial; b = B; c = C; top:; checkpoint p; n = add n, a; keep b; keep c; jump top"
+  advised = "n = add old.n, 1; n = mul n, old.n"
+  for (b, c, expected) in [
+    ("1", "2", "n given, a copied, b copied, c copied in 3"),
+    ("a", "a", "n given, a copied, b copied, c copied in 3"),
+    ("read dial", "read dial", "no room in 4"),
+  ] {
+    filled = code.replace("B", b).replace("C", c)
+    expect outcome(filled, filled, advised, 4) == expected
+  }
+}
+
+test "an old copy of a value that stays in place takes no room" {
+  code = "int a, b; a = read dial; b = a; checkpoint p; keep a; keep b"
+  fixed = code.replace("b = a", "b = add a, 1; b = mul b, a")
+  expect outcome(code, fixed, frame: 2) == "a copied, b recalculated in 2"
 }

@@ -189,16 +189,27 @@ pub fn Finder.recipe(edit self, wanted: [Held], table: Terms) -> Recipe {
     made.formulas.push(Formula { op, a: @source(a, table), b: @source(b, table) })
   }
 
-  made.goals = wanted.map(held => {
-    is_in_place = @by_slot.get(held.slot) == held.term
-    Goal {
-      slot: held.slot,
-      source: if is_in_place { :original(held.slot) } else { @source(held.term, table) },
-    }
+  made.goals = wanted.map(held => Goal {
+    slot: held.slot,
+    source: if @is_in_place(held) { :original(held.slot) } else { @source(held.term, table) },
   })
 
   made
 }
+
+// Returns a recipe for the same values that depends on fewer old slots. Each constant is a literal,
+// and a value that several slots hold is taken from just one, which is to keep it if any is.
+pub fn Finder.lean_recipe(edit self, wanted: [Held], table: Terms) -> Recipe {
+  for held in wanted {
+    if @is_in_place(held) { @holders.put(held.term, held.slot) }
+  }
+
+  var made = @recipe(wanted, table)
+  for at, held in wanted { made.goals[at].source = @source(held.term, table) }
+  made
+}
+
+fn Finder.is_in_place(self, wanted: Held) -> Bool { @by_slot.get(wanted.slot) == wanted.term }
 
 // Returns each term once, after those that it uses.
 fn Finder.terms_to_calculate(edit self, wanted: [Held], table: Terms) -> List<TermId> {
