@@ -1,6 +1,8 @@
 import random { Rng }
+import ./advice
 import ./ops { Type }
 import ./samples
+import ./report
 
 const old_code = "int n\nfloat x\nn = read a\nx = read b\ncheckpoint p\nkeep n\nkeep x"
 const new_code = """
@@ -48,11 +50,7 @@ fn any_operand(edit rng: Rng, of: Type) -> Text {
 
 // Returns the steps that it has checked, and the size of their frame.
 fn check_reading_back(edit rng: Rng) -> (List<Step>, Slot) {
-  calculations = List.filled_by(rng.below(12), _ => {
-    of = samples.any_type(edit rng)
-    "{of.name}{rng.below(2)} = {samples.expression(edit rng, of, any_operand)}"
-  })
-
+  calculations = any_calculations(edit rng, 12)
   (outgoing, incoming) = (around(edit rng, []), around(edit rng, calculations))
   verdicts = plan.plan(outgoing, incoming)
   pending = parse(text_of(verdicts, outgoing, incoming), outgoing, incoming)
@@ -72,6 +70,95 @@ test "those conversions use every operation, and spare slots" {
   steps = checked.flat_map(((made, _)) => made)
   expect Op.all.all(op => steps.any(step => step.expression is :apply(used, _, _) and used == op))
   expect checked.any(((_, slots)) => slots > 7)
+}
+
+fn any_calculations(edit rng: Rng, most: Int) -> List<Text> {
+  List.filled_by(rng.below(most), _ => {
+    of = samples.any_type(edit rng)
+    "{of.name}{rng.below(2)} = {samples.expression(edit rng, of, any_operand)}"
+  })
+}
+
+// Sets int0, int1, float0 and so on from earlier passes, and then makes the calculations. They fill
+// the frame at `p`, where they're declared in nearly the same order each time.
+fn crowded(edit rng: Rng, calculations: [Text]) -> Version {
+  var variables = Type.all.flat_map(of => [0, 1].map(n => (of, "{of.name}{n}")))
+  for _ in 0..rng.below(3) { variables.swap(rng.below(6), rng.below(6)) }
+  code = variables.map(((of, name)) => "{of.name} {name}\n{name} = read {name}")
+    + ["top:"]
+    + calculations
+    + ["checkpoint p"]
+    + variables.map(((_, name)) => "keep {name}\n{name} = read {name}")
+    + ["jump top"]
+  version.load(code.join("\n"))
+}
+
+fn frame_at_checkpoint(edit rng: Rng, running: Version) -> List<u64> {
+  var frame = running.routine.types.map(of => {
+    (ops.parse_literal(samples.literal(edit rng, of)) else panic("it's a literal")).bits
+  })
+
+  for instruction in running.routine.code {
+    if instruction is :checkpoint(_) { break }
+    if instruction is :assign(slot, expression) { frame[slot] = expression.evaluate(frame) }
+  }
+
+  frame
+}
+
+fn converted(pending: Update, take frame: List<u64>, slots: Size) -> List<u64> {
+  frame.grow_to(slots, 0)
+  conversion.apply(pending.conversions["p"], edit frame)
+  frame[..6]
+}
+
+type Fit = unchanged | packed | refused
+
+fn check_fit(edit rng: Rng) -> Fit {
+  (common, added) = (any_calculations(edit rng, 4), any_calculations(edit rng, 8))
+  (outgoing, incoming) = (crowded(edit rng, common), crowded(edit rng, common + added))
+  starts = incoming.routine.variables.map(name => "{name} = old.{name}")
+  advised = advice.parse(
+    (starts + any_calculations(edit rng, 20)).join("\n"),
+    outgoing.routine,
+    incoming.routine,
+  )
+  slots = 6 + rng.below(2)
+  usual = plan.plan(outgoing, incoming, advised)
+  fitted = plan.plan(outgoing, incoming, advised, slots)
+  :approved(_, supplies, _) = usual[0].outcome else {
+    [was, now] = [usual, fitted].map(
+      verdicts => report.report(verdicts, outgoing.routine, incoming.routine)
+    ) else panic("two")
+    expect now == was
+    return :unchanged
+  }
+
+  usual_text = text_of(usual, outgoing, incoming)
+  roomy = parse(usual_text, outgoing, incoming)
+  if roomy.slots <= slots { expect text_of(fitted, outgoing, incoming) == usual_text }
+  if fitted[0].outcome is :no_room(_) { return :refused }
+  expect fitted[0].outcome is :approved(_, others, _) and others == supplies
+
+  tight = parse(text_of(fitted, outgoing, incoming), outgoing, incoming)
+  expect tight.slots <= slots
+  frame = frame_at_checkpoint(edit rng, outgoing)
+  expect converted(tight, frame, slots) == converted(roomy, frame, roomy.slots)
+  if roomy.slots <= slots { :unchanged } else { :packed }
+}
+
+test "an update runs in the frame that it was planned for, and leaves what the usual one does" (
+  seed: u32,
+) {
+  var rng = random.new(seed)
+  for _ in 0..5 { _ = check_fit(edit rng) }
+}
+
+test "many of those updates are unchanged, many are packed and hardly any are refused" {
+  var rng = random.new(1)
+  fits = List.filled_by(400, _ => check_fit(edit rng))
+  expect fits.count(fit => fit is :unchanged) > 100 and fits.count(fit => fit is :packed) > 100
+  expect fits.count(fit => fit is :refused) < 3
 }
 
 test "an update doesn't match a plan with other steps or other checkpoints" {
