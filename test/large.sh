@@ -6,14 +6,14 @@ set -eu
 generate() { awk -v version="$2" "BEGIN { $1 }"; }
 
 # Plans the switch between two versions, and checks the report's last line. Any $4 is an awk
-# program that prints the advice.
+# program that prints the advice, and any $5 is the number of slots in the frame.
 check() {
   generate "$3" 1 > old
   generate "$3" 2 > new
   advice=${4:+--advice advice}
   generate "${4:-}" 2 > advice
   start=$(date +%s%N)
-  "$PROGRAM" plan old new $advice -o update > report 2> errors || [ $? = 1 ]
+  "$PROGRAM" plan old new $advice ${5:+--slots $5} -o update > report 2> errors || [ $? = 1 ]
   echo "$1: $(wc -l < new) lines in $(( ($(date +%s%N) - start) / 1000000 )) ms"
   [ "$(tail -n 1 report)" = "$2" ] || { echo "$1: $(tail -n 1 report)"; exit 1; }
 }
@@ -31,11 +31,21 @@ long_loop='
   }
   print "jump top"'
 check 'a long loop' '1,000 of 1,000 checkpoints can be used.' "$long_loop"
-echo 'dial 1 2' > readings
-"$PROGRAM" run old -r readings > expected
-"$PROGRAM" rehearse old new update -r readings --after 700 > switched
-grep -q '^; switched at p140000 ' switched
-grep -v '^; switched' switched | cmp - expected
+
+rehearse_long_loop() {
+  echo 'dial 1 2' > readings
+  "$PROGRAM" run old -r readings > expected
+  "$PROGRAM" rehearse old new update -r readings --after 700 > switched
+  grep -q '^; switched at p140000 ' switched
+  grep -v '^; switched' switched | cmp - expected
+}
+rehearse_long_loop
+
+# With c kept too, no slot is free.
+full_loop=$(printf '%s\n' "$long_loop" | sed 's/read dial/&\\nc = lt v0, 0/; s/write out/keep c\\n&/')
+check 'a long loop in a full frame' '1,000 of 1,000 checkpoints can be used.' "$full_loop" '' 1001
+grep -qx 'slots 1001' update
+rehearse_long_loop
 
 check 'a long loop with advice' '1,000 of 1,000 checkpoints can be used.' "$long_loop" '
   for (i = 0; i < 1000; i++) print "v" i " = add old.v" i ", 1"'
@@ -176,3 +186,25 @@ check 'finished loops after a given value' '10,000 of 20,000 checkpoints can be 
   }
   print "write out, z\njump top"' '
   print "n = 7"'
+
+check 'a deep formula in a full frame' '1 of 1 checkpoint can be used.' '
+  print "int x, y\nx = read dial\ny = add x, " version
+  for (i = 0; i < 500000; i++) print "y = mul y, x"
+  print "checkpoint p\nkeep x\nwrite out, y"' '' 2
+
+# Each v takes the one spare slot while it's worked out, in any order. But y's advice takes two.
+crowded='
+  print "int x, y, a, b, t\nx = read dial\ny = read dial" version "\na = read dial\nb = read dial"
+  for (i = 0; i < values; i++) {
+    v = "v" i
+    print "int " v "\n" v " = read dial" (version == 1 ? "" : "\nt = mul " v ", x\n" v " = add " v ", t")
+  }
+  for (i = 0; i < checkpoints; i++) print "checkpoint p" i
+  print "keep x\nkeep y\nkeep a\nkeep b"
+  for (i = 0; i < values; i++) print "keep v" i'
+two_spares='print "a = add old.y, 1\nb = add old.y, 2\ny = div a, b\ny = add y, old.y"'
+huge="values = 100000; checkpoints = 1; $crowded"
+check 'a huge frame that just fits' '1 of 1 checkpoint can be used.' "$huge" "$two_spares" 100006
+check 'a huge search that gives up' '0 of 1 checkpoint can be used.' "$huge" "$two_spares" 100005
+check 'many searches that give up' '0 of 200 checkpoints can be used.' \
+  "values = 30; checkpoints = 200; $crowded" "$two_spares" 35
