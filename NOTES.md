@@ -50,6 +50,7 @@ Rules 4, 5, 7, 8 and 9 give way only as far as the advice says. The others hold 
 - No operation can fail. Ints wrap at 64 bits, an int divided by 0 is 0, and its remainder is itself. `to_int` rounds toward 0, stops at an int's limits and gives 0 for a NaN. `min` and `max` ignore a NaN.
 - A conversion may need more slots than either version declares. The update says how many, which may be fewer than `--slots` allows.
 - `--slots` takes only digits, however many. It changes the steps only at a checkpoint whose usual ones don't fit, and never what's listed as carried on, copied, recalculated or given.
+- To make room, a conversion may borrow the slot of an unchanged constant, or of one of two variables that the old code works out alike. It's filled again from the literal, or from the other variable.
 - An update names its two listings by the SHA-256 of their whole text, so even a changed comment calls for a new plan. Its checksum catches damage, and isn't a signature. Its first three lines have to be just as `plan` wrote them, with no comment or extra space.
 - When there's no update, a file that's already at the output path is left as it is. The output can't be one of the two listings, or the advice.
 - Code that can't be reached is checked for its types, but may read a variable that isn't set.

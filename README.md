@@ -120,6 +120,25 @@ At each checkpoint:
 
 Advice lifts no other refusal.
 
+## The controller's frame
+A conversion may use spare slots, beyond those that either version declares. If the frame can't grow, give its size with `plan --slots N`, and the update will use only `s0` up to the Nth slot. This works with or without `--advice` and `-o`. A version that declares more than N variables, used or not, is an error:
+
+    $ tmp/switchover plan demo/tracker-1.code demo/tracker-2.code --slots 7
+    switchover: demo/tracker-2.code: it declares 8 variables, but the frame has 7 slots
+
+A checkpoint keeps its usual conversion if that fits. Otherwise the planner looks for another, which may take more steps. It can reorder the formulas, work one out twice, and borrow the slot of a variable that it will fill afterward. If no slot is free, two values of any type trade places by wrapping arithmetic on their bits:
+
+      s0 = add_int s0, s1
+      s1 = sub_int s0, s1
+      s0 = sub_int s0, s1
+
+If that's still not enough, the checkpoint is unusable:
+
+    measured: unusable
+      No conversion was found that fits in the frame's 3 slots.
+
+Such a conversion may exist even so. The planner doesn't rewrite a formula by algebra, or give up an old value to work it out again, and its search for an order stops after 50,000 tries and 32 more for each formula.
+
 ## Limits
 These are approved, but may not do what you meant:
 
@@ -144,8 +163,9 @@ The numbers are those of the rules in NOTES.md. The proofs start from the instru
 - At an approved checkpoint, every variable that the new code may read before setting has a source of its own type, made of literals, operations on the right types, and old variables that are live there (1).
 - Running the steps in place gives each of those variables, for every frame, what its source would give from an untouched copy of the old frame. So no old value is overwritten before its last use (2).
 - The saved file reads back as exactly those steps, for exactly the approved checkpoints.
+- With `--slots N`, its `slots` line says N or less, and those slots hold both versions' variables and all that the steps name (12).
 
-**Only tested.** Nothing proves that a source is the *right* one, so rules 4, 5 and 7 to 11 rest on tests. So does the fact that a usable checkpoint is approved, that a good update is accepted, and that the two checks pass. A given value goes through both checks, but that its source is what the advice says is only tested. Work, ways and updates are compared by fingerprints of 61 or 64 bits, so two that differ could match by a very small chance.
+**Only tested.** Nothing proves that a source is the *right* one, so rules 4, 5 and 7 to 11 rest on tests. So do rule 13, and the fact that a usable checkpoint is approved, that a good update is accepted, and that the two checks pass. A given value goes through both checks, but that its source is what the advice says is only tested. Work, ways and updates are compared by fingerprints of 61 or 64 bits, so two that differ could match by a very small chance.
 - Random routines switch versions at every checkpoint, and have to write what they would have anyway (5, 8). The versions differ in their frames, the order of their listings, which way their branches test, the steps by which they reach a value, or where their checkpoints stand among the calculations and writes.
 - After a random fix in a loop, the converted frame has to be the one that the new code would have built for itself (4). One such loop has five running values, of all three types, whose updates are fixed too, and uses every operation.
 - A value that branches choose counts as unchanged by a random fix only if it's the same for every outcome of their conditions (4).
@@ -159,7 +179,9 @@ The numbers are those of the rules in NOTES.md. The proofs start from the instru
 - With random advice, each given variable has to get what its lines give when they're run as code (11). The rest of the frame has to be what the pass would have left if it had had those values (10). The advice for other checkpoints may change no verdict.
 - Running values that advice renames have to be refused for just the moves that carried ones are (8).
 - Random conversions, with every operation and awkward literals, read back as they were planned.
+- A random update that's planned with `--slots` has to run in just that frame, and leave the values that the usual one does (12). It has to be the usual one if that fits (13).
+- A random conversion of up to ten formulas is refused for lack of room only if trying every order, with repeats, finds none that fits.
 - Liveness, dominators and loops are compared with plain versions, on random code.
-- A conversion that only copies takes the fewest steps possible, in every case with five slots. One with formulas may take a few more than it has to.
+- A conversion that only copies takes the fewest steps possible, in every case with five slots. One with formulas, or one that was changed to fit `--slots`, may take more than it has to.
 
-test/large.sh plans for large routines. Two versions of a million lines each, with 1,000 checkpoints that each move 1,000 values, take about 3 seconds and 730 MB. With advice that gives all of those values, they take about 7 seconds and 1.3 GB.
+test/large.sh plans for large routines. Two versions of a million lines each, with 1,000 checkpoints that each move 1,000 values, take about 3 seconds and 730 MB. With advice that gives all of those values, they take about 7 seconds and 1.3 GB. A search for room that gives up takes about 2 ms at a checkpoint with 60 formulas.
