@@ -41,6 +41,7 @@ proof fn stays_in_its_row<T: Exact>(pairs: [(u32, T)], from: Int, row: Int) {
   require 0 <= from <= pairs.size
   claim count_before(pairs, row) + in_row(pairs[from..], row).size <= count_before(pairs, row + 1)
 
+  // The next row begins just where this one ends.
   rows_are_adjacent(pairs, row)
 }
 
