@@ -121,7 +121,7 @@ At each checkpoint:
 Advice lifts no other refusal.
 
 ## The controller's frame
-A conversion may use spare slots, beyond those that either version declares. If the frame can't grow, give its size with `plan --slots N`, and the update will use only `s0` up to the Nth slot. This works with or without `--advice` and `-o`. A version that declares more than N variables, used or not, is an error:
+A conversion may use spare slots, beyond those that either version declares. If the frame can't grow, give its size with `plan --slots N`, and the update will use only the first N, counting from `s0`. This works with or without `--advice` and `-o`. A version that declares more than N variables, used or not, is an error:
 
     $ tmp/switchover plan demo/tracker-1.code demo/tracker-2.code --slots 7
     switchover: demo/tracker-2.code: it declares 8 variables, but the frame has 7 slots
@@ -184,4 +184,4 @@ The numbers are those of the rules in NOTES.md. The proofs start from the instru
 - Liveness, dominators and loops are compared with plain versions, on random code.
 - A conversion that only copies takes the fewest steps possible, in every case with five slots. One with formulas, or one that was changed to fit `--slots`, may take more than it has to.
 
-test/large.sh plans for large routines. Two versions of a million lines each, with 1,000 checkpoints that each move 1,000 values, take about 3 seconds and 730 MB. With advice that gives all of those values, they take about 7 seconds and 1.3 GB. A search for room that gives up takes about 2 ms at a checkpoint with 60 formulas.
+test/large.sh plans for large routines. Two versions of a million lines each, with 1,000 checkpoints that each move 1,000 values, take about 3 seconds and 740 MB. With advice that gives all of those values, they take about 7 seconds and 1.3 GB. A search for room that gives up takes about 2 ms at a checkpoint with 60 formulas.
