@@ -151,21 +151,22 @@ These are approved, but may not do what you meant:
 Work that's written another way is refused, even if it gives the same result. So can a result be whose loop or counter is renamed while another just like it is added. NOTES.md has the exact rules.
 
 ## What's proved, and what's tested
-The numbers are those of the rules in NOTES.md. The proofs start from the instructions that a listing was read as. That they're the ones that its text spells out is only tested, and so are the operations' answers and running the code between switches.
+The numbers are those of the rules in NOTES.md. The proofs take some jobs on trust, which are only tested: reading a listing's text and the options, working out each operation, and running the code between switches. What they say of reading and applying an update is about `rehearse`, and not the telescope's controller.
 
 **Proved**
 - The variables that are found to be live at a checkpoint are exactly those that some path from there reads before setting. A version that loads reads no variable before it's set.
 - No file is saved unless the plan has approved a checkpoint (3).
 - An update is applied only if its last line is the SHA-256 of the rest, and its first lines have the SHA-256 of the listing that's running and of the one that takes over (6). Damage would go unnoticed only if it kept the checksum true. Anyone can work one out, so this says nothing of an update that's been forged.
-- The frame has room for every step of an update. A switch runs just the steps that were read for the checkpoint that it's at, can't panic halfway, and goes on from the same checkpoint of the new code.
+- An update is applied only if its `slots` line is enough for both versions' variables and for every step. `rehearse` grows its frame to that size, so a rehearsal doesn't show that the update fits the controller. For that, plan with `--slots`.
+- A switch runs just the update's steps for the checkpoint that it's at, can't panic halfway, and goes on from the same checkpoint of the new code.
 
 **Checked at run time.** `plan` checks each conversion before approving it, and reads the update back before saving it. It panics, and saves nothing, if either check fails. It's proved that neither check can be skipped, and that passing them means this:
-- At an approved checkpoint, every variable that the new code may read before setting has a source of its own type, made of literals, operations on the right types, and old variables that are live there (1).
+- At an approved checkpoint, every variable that the new code may read before setting has a source of its own type, made of literals, operations on the right types, and old variables that are live there (1). The steps that trade two values still treat them as ints, whatever their types.
 - Running the steps in place gives each of those variables, for every frame, what its source would give from an untouched copy of the old frame. So no old value is overwritten before its last use (2).
 - The saved file reads back as exactly those steps, for exactly the approved checkpoints.
-- With `--slots N`, its `slots` line says N or less, and those slots hold both versions' variables and all that the steps name (12).
+- With `--slots N`, the saved file's `slots` line says N or less, and its steps name no slot beyond those (12). Without `-o` there's no file to check, so the fit is only tested.
 
-**Only tested.** Nothing proves that a source is the *right* one, so rules 4, 5 and 7 to 11 rest on tests. So do rule 13, and the fact that a usable checkpoint is approved, that a good update is accepted, and that the two checks pass. A given value goes through both checks, but that its source is what the advice says is only tested. Work, ways and updates are compared by fingerprints of 61 or 64 bits, so two that differ could match by a very small chance.
+**Only tested.** Nothing proves that a source is the *right* one, so rules 4, 5 and 7 to 11 rest on tests. For example, neither check would notice if a given value weren't what the advice says, or if a borrowed slot were filled again from the wrong variable. It's also only tested that a usable checkpoint is approved, that the two checks pass, that a good update is accepted, and that `--slots` leaves alone an update that already fits (13). Work, ways and updates are compared by fingerprints of 61 or 64 bits, so two that differ could match by a very small chance.
 - Random routines switch versions at every checkpoint, and have to write what they would have anyway (5, 8). The versions differ in their frames, the order of their listings, which way their branches test, the steps by which they reach a value, or where their checkpoints stand among the calculations and writes.
 - After a random fix in a loop, the converted frame has to be the one that the new code would have built for itself (4). One such loop has five running values, of all three types, whose updates are fixed too, and uses every operation.
 - A value that branches choose counts as unchanged by a random fix only if it's the same for every outcome of their conditions (4).
