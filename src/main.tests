@@ -875,3 +875,17 @@ test "values of any type trade places in a frame that's full" with scenarios {
     }
   })
 }
+
+test "a wait isn't cut short when its checkpoint moves to just after it" with scenarios {
+  with_tool(() => {
+    wait = "shut = read shut; branch shut, opening"
+    for (was, now) in [("write lamp, 1", "write dome, 1"), ("", "write dome, 1"), ("", "")] {
+      expect plan_for(
+        "bool shut; opening:; checkpoint p; {was}; {wait}; write slew, 90",
+        "bool shut; opening:; {now}; {wait}; checkpoint p; write slew, 90",
+      ) == unusable("  It has moved out of its loop, which would be cut short.")
+    }
+
+    expect read_file("update") is none
+  })
+}
