@@ -1107,3 +1107,50 @@ test "an old copy of a value that stays in place takes no room" {
   fixed = code.replace("b = a", "b = add a, 1; b = mul b, a")
   expect outcome(code, fixed, frame: 2) == "a copied, b recalculated in 2"
 }
+
+// Returns a loop that waits, with its test first or last, and perhaps a second way in.
+fn any_wait(edit rng: Rng, label: Str, body: Str) -> Text {
+  work = ["", "write out{rng.below(3)}, 1", "n = read dial", "n = add n, 1"][rng.below(4)]
+  branch = "c = read {label}; branch c,"
+  code = match rng.below(3) {
+    0 => "{label}:; {body}; {work}; {branch} {label}"
+    1 => "{label}:; {branch} {label}_end; {work}; {body}; jump {label}"
+    else => "{branch} {label}; jump {label}_side; {label}:; {work}; {label}_side:; {body}; {branch} {label}"
+  }
+
+  "{code}; {label}_end:"
+}
+
+// Puts the loops l0 to l3 in and after each other in any way, with the checkpoint among them.
+fn any_waits(edit rng: Rng) -> Text {
+  var labels = List.filled_by(4, n => "l{n}"), parts: List<Text> = ["checkpoint p"]
+  rng.shuffle(edit labels)
+  for label in labels {
+    start = rng.between(0, parts.size)
+    end = rng.between(start, parts.size)
+    wait = any_wait(edit rng, label, parts[start..end].join("; "))
+    parts.remove_range(start, end)
+    parts.insert(start, wait)
+  }
+
+  "int n; bool c; n = 0; {parts.join("; ")}"
+}
+
+fn waits_around_checkpoint(code: Str) -> Set<Int> {
+  (before, _) = code.cut_text("checkpoint")
+  Set.of([0, 1, 2, 3].filter(n => before.contains("l{n}:") and not before.contains("l{n}_end:")))
+}
+
+test "a checkpoint is never approved outside a loop that it was in, whatever the loops do" (
+  seed: u32,
+) {
+  var rng = random.new(seed)
+  codes = List.filled_by(6, _ => any_waits(edit rng))
+  for old_code in codes {
+    for new_code in codes {
+      is_approved = outcome(old_code, new_code).contains(" in ")
+      has_stayed = waits_around_checkpoint(new_code).has_all(waits_around_checkpoint(old_code))
+      expect if is_approved { has_stayed } else { old_code != new_code }
+    }
+  }
+}
