@@ -1,8 +1,7 @@
 # Notes
 
 ## Open questions
-- **What becomes of a checkpoint whose usual conversion needs more than `--slots` allows?** The ticket doesn't say. I look for another conversion that fits, though it may take more steps, and refuse the checkpoint only if none is found.
-- **May a conversion use `add_int` and `sub_int` on a slot that holds a float or a bool?** That's how two values trade places when no slot is free. I took it that it may, since a slot is just 64 bits, and every bit comes back. A controller that checked each step's types, or stopped at an overflow, couldn't run it.
+- **Which reason is given if a checkpoint would cut its loop short, and its conversion wouldn't fit `--slots` either?** The ticket puts all the earlier reasons first. I say that the loop would be cut short, since otherwise an N that the update already suits could change the report, against rule 13.
 
 ## Rules that must always hold
 1. A checkpoint is approved only if every value that the new code needs has a source of the right type.
@@ -18,13 +17,14 @@
 11. Each given variable gets just what its lines would give from an untouched old frame, even when two trade values.
 12. An update that's planned with `--slots N` runs in a frame of N slots.
 13. Without `--slots`, or with an N that the update already suits, the report and the update are unchanged, and planning is no slower.
+14. A moved checkpoint never cuts its loop short.
 
 Rules 4, 5, 7, 8 and 9 give way only as far as the advice says. The others hold whatever the advice.
 
 ## Other rules
 - A checkpoint's name is its author's word that both versions are at the same point in their work. The planner doesn't notice that the running routine has passed it for the last time.
-- The report gives the first of these that applies: the advice rules the checkpoint out, it's missing or can't be reached, a variable has more updates on one side and fewer on the other, a value has no source, updates have traded places, it has left its loop, a write has moved, startup's way has changed, startup's writes have, and no conversion fits the frame. For writes it names just one channel.
-- A checkpoint may move from inside its loop to after it, unless that loop writes, updates a value that's carried on, or leaves one that's needed.
+- The report gives the first of these that applies: the advice rules the checkpoint out, it's missing or can't be reached, a variable has more updates on one side and fewer on the other, a value has no source, updates have traded places, its loop would start again, a write has moved, startup's way has changed, startup's writes have, its loop would be cut short, and no conversion fits the frame. For writes it names just one channel.
+- A checkpoint has moved out of any old loop around it whose counterpart doesn't hold it, even if an inner loop has moved along with it. A loop with no counterpart has been dropped, which isn't a move.
 - If a finished loop at startup can be left for somewhere else, such as a `stop`, a change to its tests is a change to startup's way.
 - Updates before a checkpoint are those earlier in the same pass and in loops that have finished, and updates after it are those later in the pass and in later loops. Those in another arm of a branch are neither. A version has more before it if it has more such instructions, or more on one path. So removing an update on one side, and adding one on the other, counts as a move.
 - Updates are also counted kind by kind, so any one that's gone from one side and come to the other has moved. Two are of a kind if they have the same formula, in which a value that a loop hands from pass to pass goes by its name. The branch that each follows is compared too.
@@ -49,6 +49,7 @@ Rules 4, 5, 7, 8 and 9 give way only as far as the advice says. The others hold 
 - A value that a branch chose is copied only if the conditions and the choices are unchanged. That includes one that's chosen by the way into a loop that never sets it. How many times a loop has gone round isn't compared until it has finished.
 - No operation can fail. Ints wrap at 64 bits, an int divided by 0 is 0, and its remainder is itself. `to_int` rounds toward 0, stops at an int's limits and gives 0 for a NaN. `min` and `max` ignore a NaN.
 - A conversion may need more slots than either version declares. The update says how many, which may be fewer than `--slots` allows.
+- A conversion may use `add_int` and `sub_int` on a slot that holds a float or a bool, so the controller mustn't check a step's types or stop at an overflow.
 - `--slots` takes only digits, however many. It changes the steps only at a checkpoint whose usual ones don't fit, and never what's listed as carried on, copied, recalculated or given.
 - To make room, a conversion may borrow the slot of an unchanged constant, or of one of two variables that the old code works out alike. It's filled again from the literal, or from the other variable.
 - An update names its two listings by the SHA-256 of their whole text, so even a changed comment calls for a new plan. Its checksum catches damage, and isn't a signature. Its first three lines have to be just as `plan` wrote them, with no comment or extra space.

@@ -76,7 +76,7 @@ Startup is the code that's in no loop, on the way to the checkpoint. Even if eve
 
 - one version updates a carried variable more often before it and less often after it, or two updates have traded places across it.
 - one version writes a channel more often before it and less often after it. A read may move across.
-- it's in a loop in the old version, and before that loop in the new.
+- it's in a loop in the old version, and before or after that loop in the new, whatever the loop does.
 - startup writes a channel differently, by a changed, added or dropped write.
 - startup decides to come there by other conditions. A branch whose arms rejoin first decides no such thing.
 
@@ -177,6 +177,7 @@ The numbers are those of the rules in NOTES.md. The proofs take some jobs on tru
 - It also has to write that after a random fix to a startup that branches, waits and writes, channel by channel (7), or to a finished loop's start, steps or tests (9). An unchanged result has to be carried on, whatever other work is mixed into its loop.
 - An update that's moved across a checkpoint, in a random nest of branches and loops, has to stop its variable being carried on, and a write that's moved has to be refused (8). One that's only added or removed mustn't count as moved.
 - A checkpoint that moves between any two lines in or around a loop, or has a pass's updates shuffled around it, has to change no output if it's approved (5, 8).
+- However some loops are nested afresh, and whatever they do, a checkpoint may not be approved outside one that it was in (14).
 - With random advice, each given variable has to get what its lines give when they're run as code (11). The rest of the frame has to be what the pass would have left if it had had those values (10). The advice for other checkpoints may change no verdict.
 - Running values that advice renames have to be refused for just the moves that carried ones are (8).
 - Random conversions, with every operation and awkward literals, read back as they were planned.

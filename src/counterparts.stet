@@ -10,6 +10,8 @@ pub type Counterparts {
   new_nest: read Loops,
   of_old: Map<BlockId, BlockId>,
   of_new: Map<BlockId, BlockId>,
+  // For each old loop in `of_old`, the largest around it up to which the versions nest alike.
+  nested_alike: Map<BlockId, BlockId> = Map(),
 }
 
 data Described {
@@ -48,9 +50,16 @@ pub fn find(
     (old_head, new_head) = (was.heads.key_at(at), now.heads.key_at(partner else continue))
     found.of_old[old_head] = new_head
     found.of_new[new_head] = old_head
+    found.nested_alike[old_head] = found.alike_around(old_head, new_head) else old_head
   }
 
   found
+}
+
+// The loops around this pair have to have been noted.
+fn Counterparts.alike_around(self, old_head: BlockId, new_head: BlockId) -> BlockId? {
+  outer = try @old_nest.parents[old_head]
+  if @new_nest.has(try @of_old.get(outer), new_head) { @nested_alike[outer] } else { none }
 }
 
 fn describe(version: Version, nest: Loops) -> Described {
@@ -98,12 +107,13 @@ pub fn Counterparts.number(self, new_head: BlockId) -> u32 {
 pub fn Counterparts.left(self, old_block: BlockId, new_block: BlockId) -> List<(BlockId, BlockId)> {
   var found = List<(BlockId, BlockId)>(), around = @old_nest.innermost[old_block]
   while around is some(head) {
-    if @of_old.get(head) is some(new_head) {
-      if @new_nest.has(new_head, new_block) { break }
+    around = @old_nest.parents[head]
+    new_head = @of_old.get(head) else continue
+    if @new_nest.has(new_head, new_block) {
+      around = @old_nest.parents[@nested_alike[head]]
+    } else {
       found.push((head, new_head))
     }
-
-    around = @old_nest.parents[head]
   }
 
   found

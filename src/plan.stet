@@ -34,6 +34,7 @@ pub type Outcome =
   | write_moved(channel: Text)
   | way_changed
   | writes_changed(channel: Text)
+  | loop_cut_short
   | no_room(slots: Size)
   | absent_from(Side)
   | unreachable_in(Side)
@@ -208,6 +209,7 @@ fn Planner.judge(edit self, checkpoint: Str) -> Outcome {
   if @objection(point, needed, given) is some(refusal) { return refusal }
   (unaccepted, not_written) = @changed_channels(point, checkpoint)
   if unaccepted is some(channel) { return :writes_changed(@table.text(channel)) }
+  if point.cut_short is not none { return :loop_cut_short }
 
   made = @finder.recipe(wanted, @table)
   checked = @convert(made, wanted, checkpoint) else return :no_room(@slots)

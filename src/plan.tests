@@ -27,6 +27,7 @@ fn outcome(old_code: Str, new_code: Str, advice_lines: Str = "", frame: Size = u
     :write_moved(channel) => "write to {channel} moved"
     :way_changed => "way changed"
     :writes_changed(channel) => "writes to {channel} changed"
+    :loop_cut_short => "loop cut short"
     :no_room(slots) => "no room in {slots}"
     :absent_from(side) => "absent_from({side})"
     :unreachable_in(side) => "unreachable_in({side})"
@@ -859,7 +860,7 @@ test "in any nest of branches and loops, a write that crosses the checkpoint is 
   }
 }
 
-test "a checkpoint can't move to before any loop that it was in, even a renamed one" {
+test "a checkpoint can't move out of any loop that it was in, even a renamed one" {
   code =
     "bool c; A; outer:; B; inner:; C; c = read a; branch c, inner; c = read b; branch c, outer; D"
   places = ["A", "B", "C", "D"]
@@ -871,7 +872,14 @@ test "a checkpoint can't move to before any loop that it was in, even a renamed 
         placed
       }) else panic("two")
 
-      expected = if now < was < 3 { "loop restarted" } else { " in 0" }
+      expected = if now < was < 3 {
+        "loop restarted"
+      } else if 0 < was < now and now == 3 {
+        "loop cut short"
+      } else {
+        " in 0"
+      }
+
       expect outcome(old_code, new_code) == expected
       expect outcome(old_code, new_code.replace("er", "most")) == expected
     }

@@ -38,6 +38,8 @@ pub fn report(verdicts: [Verdict], outgoing: Routine, incoming: Routine) -> Text
         checkpoint,
         "Startup's writes to `{channel}` have changed, and can't be made again.",
       )
+      :loop_cut_short =>
+        refuse(edit out, checkpoint, "It has moved out of its loop, which would be cut short.")
       :no_room(slots) => refuse(
         edit out,
         checkpoint,
