@@ -1162,3 +1162,94 @@ test "a checkpoint is never approved outside a loop that it was in, whatever the
     }
   }
 }
+
+// What a gate tests: one of startup's flags, a new reading, both of those or either.
+type Test = flag | reading | both | either | nothing
+
+// A line of a startup that may wait for ever. It jumps to the gate `target` if its test comes out
+// as `when`, or if it has none. The checkpoint follows the last gate.
+data Gate { tests: Test, flag: Int, when: Bool, target: Int }
+
+const gate_count = 5
+
+fn any_gate(edit rng: Rng) -> Gate {
+  Gate {
+    tests: if rng.chance(0.3) { :flag } else { Test.all[rng.below(Test.all.size)] },
+    flag: rng.below(3),
+    when: rng.chance(0.5),
+    target: rng.between(0, gate_count),
+  }
+}
+
+// Each flag says whether a wind is below its limit.
+fn gated(gates: [Gate], limits: [Int]) -> Text {
+  var code = "int wind; bool c, f0, f1, f2"
+  for n, limit in limits { code.add("; wind = read wind{n}; f{n} = lt wind, {limit}") }
+  for at, Gate { tests, flag, when, target } in gates {
+    branch = "{if when { "" } else { "c = not c" }}; branch c, g{target}"
+    code.add("; g{at}:; ")
+    code.add(match tests {
+      :flag => "c = f{flag}; {branch}"
+      :reading => "c = read key{at}; {branch}"
+      :both => "c = read key{at}; c = and c, f{flag}; {branch}"
+      :either => "c = read key{at}; c = or f{flag}, c; {branch}"
+      :nothing => "jump g{target}"
+    })
+  }
+
+  "{code}; g{gate_count}:; checkpoint p"
+}
+
+// Returns true if some readings would get the routine past the gates.
+fn can_pass(gates: [Gate], limits: [Int], winds: [Int]) -> Bool {
+  var reached = Set<Int>(), waiting: List<Int> = [0]
+  while waiting.pop() is some(at) {
+    if not reached.add(at) { continue }
+    Gate { tests, flag, when, target } = gates.get(at) else return true
+    is_calm = winds[flag] < limits[flag]
+    for key in [false, true] {
+      found = match tests {
+        :flag => is_calm
+        :reading => key
+        :both => is_calm and key
+        :either => is_calm or key
+        :nothing => when
+      }
+
+      waiting.push(if found == when { target } else { at + 1 })
+    }
+  }
+
+  false
+}
+
+// Returns true if the switch was approved.
+fn check_gate_fix(edit rng: Rng) -> Bool {
+  (old_gates, old_limits) = (List.filled_by(gate_count, _ => any_gate(edit rng)), [30, 30, 30])
+  var gates = copy old_gates, limits = copy old_limits
+  match rng.below(3) {
+    0 => limits[rng.below(3)] = 10
+    1 => gates[rng.below(gate_count)].target = rng.between(0, gate_count)
+    else => gates[rng.below(gate_count)] = any_gate(edit rng)
+  }
+
+  if outcome(gated(old_gates, old_limits), gated(gates, limits)) != " in 0" { return false }
+  for night in 0..27 {
+    winds = [1, 3, 9].map(place => night / place % 3 * 20)
+    expect can_pass(gates, limits, winds) == can_pass(old_gates, old_limits, winds)
+  }
+
+  true
+}
+
+test "a switch is approved only if both startups can get past their loops on the same nights" (
+  seed: u32,
+) {
+  var rng = random.new(seed)
+  for _ in 0..20 { _ = check_gate_fix(edit rng) }
+}
+
+test "many fixes to those startups are approved" {
+  var rng = random.new(1)
+  expect List.filled_by(300, _ => check_gate_fix(edit rng)).count(is_approved => is_approved) > 60
+}
