@@ -78,7 +78,7 @@ Startup is the code that's in no loop, on the way to the checkpoint. Even if eve
 - one version writes a channel more often before it and less often after it. A read may move across.
 - it's in a loop in the old version, and before or after that loop in the new, whatever the loop does.
 - startup writes a channel differently, by a changed, added or dropped write.
-- startup decides to come there by other conditions. A branch whose arms rejoin first decides no such thing.
+- startup decides to come there by other conditions. A branch whose arms rejoin first decides no such thing. A finished loop's way out does, if its test comes only from values set before the loop, since it may stay shut for good.
 
 ## Advice
 If you know the right values, tell the planner with `--advice FILE`. The demo's version 3 adds up its errors in `drift`, which version 1 never did. demo/tracker-3.advice starts that sum at the switch:
@@ -144,6 +144,7 @@ These are approved, but may not do what you meant:
 
 - **A fix to a running value's starting value, or to its earlier passes, doesn't take effect** if a loop around the checkpoint updates it. That goes for a startup sum that tracking goes on to adjust. The code that uses the value is still the new code, so don't change both in one update.
 - A branch inside a loop around the checkpoint isn't taken again, even if it tests a finished loop's result. The checkpoint may also move across such a branch, or from outside a loop into it.
+- A wait is taken to end in time if its test depends on what the loop reads or counts. So a fix to the limit of a loop that reads the wind until it drops is approved, and that wait isn't made again.
 - A given value doesn't change the way that the routine has come, or what it has written. A later plan knows nothing of it either, and takes two variables that the code works out alike to be equal, even if you gave them different values.
 - What a finished loop wrote isn't written again. Two writes to one channel may trade places across the checkpoint, and so may two updates that are both changed as well.
 - Readings are matched by their channel, their variable and their order, and not by how many were taken before. One that moves across the checkpoint is repeated or skipped, and one can be given its neighbor's value if it takes over that one's variable while others are added or dropped.
@@ -175,6 +176,7 @@ The numbers are those of the rules in NOTES.md. The proofs take some jobs on tru
 - A loop that's rewritten to begin at another point in its pass has to write the same (5). So do readings whose variables are shuffled, and one that moves between loops may never be staler than the new code's (4).
 - After a random fix to code that's in no loop, an approved switch has to write what the new version writes alone (7). The verdict has to be the one that variables of other names would get.
 - It also has to write that after a random fix to a startup that branches, waits and writes, channel by channel (7), or to a finished loop's start, steps or tests (9). An unchanged result has to be carried on, whatever other work is mixed into its loop.
+- After a random fix to a startup that may wait for ever, a switch is approved only if both versions can come to the checkpoint on the same nights (7).
 - An update that's moved across a checkpoint, in a random nest of branches and loops, has to stop its variable being carried on, and a write that's moved has to be refused (8). One that's only added or removed mustn't count as moved.
 - A checkpoint that moves between any two lines in or around a loop, or has a pass's updates shuffled around it, has to change no output if it's approved (5, 8).
 - However some loops are nested afresh, and whatever they do, a checkpoint may not be approved outside one that it was in (14).

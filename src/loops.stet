@@ -10,10 +10,11 @@ pub type Node = u32
 // leads to wherever the loop can be left for. So all of a loop comes before what follows it, even
 // if its test is at the top.
 pub data Loops {
-  outermost: List<BlockId?>,  // by block. Along any path, these heads only rise
-  innermost: List<BlockId?>,  // by block
-  parents: List<BlockId?>,    // by block, the innermost loop apart from one that it begins
-  spans: List<Span>,          // by block. A head's covers its whole loop
+  outermost: List<BlockId?>,    // by block. Along any path, these heads only rise
+  innermost: List<BlockId?>,    // by block
+  parents: List<BlockId?>,      // by block, the innermost loop apart from one that it begins
+  spans: List<Span>,            // by block. A head's covers its whole loop
+  side_entered: List<BlockId>,  // the loops that an edge enters past the head, by position
   order: List<(Node, Node)>,
   ends: Map<BlockId, Node>,
   node_count: Size,
@@ -37,6 +38,23 @@ pub fn Loops.position(self, block: BlockId) -> u32 { @spans[block].start }
 pub fn Loops.has(self, head: BlockId, block: BlockId) -> Bool { @spans[head].has(@position(block)) }
 
 pub fn Loops.is_head(self, block: BlockId) -> Bool { @innermost[block] == block }
+
+// How many of the loops with several ways in begin before this position.
+fn Loops.side_entered_before(self, position: u32) -> Size {
+  @side_entered.partition_point(head => @position(head) < position)
+}
+
+pub fn Loops.is_side_entered(self, head: BlockId) -> Bool {
+  @side_entered.get(@side_entered_before(@position(head))) == head
+}
+
+// Of the loops that begin between two blocks and have several ways in, returns one that has
+// finished by the second, or else the innermost.
+pub fn Loops.side_entered_between(self, first: BlockId, second: BlockId) -> BlockId? {
+  start = @side_entered_before(@position(first) + 1)
+  heads = @side_entered[start..@side_entered_before(@position(second))]
+  heads.first_where(head => not @has(head, second)) else heads.last()
+}
 
 // Returns the blocks in the order of their positions.
 pub fn Loops.blocks(self) -> List<BlockId> {
@@ -62,8 +80,11 @@ pub fn find(graph: Graph) -> Loops {
     parents: List.filled(count, none),
   }
 
+  var side_entered = List<BlockId>()
   for id in reverse 0..count {
-    if graph.predecessors.of(id).any(from => from > id) { finder.gather(graph, BlockId(id)) }
+    if not graph.predecessors.of(id).any(from => from > id) { continue }
+    finder.gather(graph, BlockId(id))
+    if finder.side_entries.has(BlockId(id)) { side_entered.push(BlockId(id)) }
   }
 
   var outermost = List<BlockId?>()
@@ -76,12 +97,15 @@ pub fn find(graph: Graph) -> Loops {
     })
   }
 
+  spans = lay_out(finder.parents)
+  side_entered.sort_by_int(head => spans[head].start)
   Loops {
     outermost,
     innermost: List.filled_by(count, id => {
       if finder.ends.has(BlockId(id)) { BlockId(id) } else { finder.parents[id] }
     }),
-    spans: lay_out(finder.parents),
+    spans,
+    side_entered,
     parents: take finder.parents,
     node_count: count + finder.ends.size,
     order: take finder.order,

@@ -16,6 +16,11 @@ pub type Kind =
   // This loop around it never sets it, but has several ways in, which bring different values.
   | brought_in(head: BlockId)
 
+// The label at which the value is settled.
+pub fn Merge.chosen_at(self) -> BlockId {
+  if @kind is :brought_in(head) { head } else { @join }
+}
+
 pub data Survey {
   merges: List<Merge>,
   // by checkpoint, in rising order. It's none if it can't be reached

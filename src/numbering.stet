@@ -33,7 +33,9 @@ pub data Origin { slot: Slot, line: u32 }
 // these.
 pub data Arrival { edge: u32, term: TermId }
 
-pub data Merged { merge: Merge, term: TermId, arrivals: List<Arrival> }
+// `entered_loop` is a loop with several ways in that a choice's paths lead into. Its term has only
+// the paths of the first pass, and later ones may choose again.
+pub data Merged { merge: Merge, term: TermId, arrivals: List<Arrival>, entered_loop: BlockId? }
 
 // An instruction in a loop that sets a variable. Two with the same kind make the same update. One
 // that follows a branch is listed again, with that branch's outcome as part of its kind.
@@ -176,14 +178,22 @@ pub fn number(
     ..,
   } = take walker
 
+  all_merged = List.filled_by(merged.size, at => {
+    merge = survey.merges[at]
+    changes = arrivals[at]?.changes else panic("a block follows a predecessor")
+    Merged {
+      merge,
+      term: merged[at],
+      arrivals: changes,
+      entered_loop: entered_loop(merge, tree, nest),
+    }
+  })
+
   outline = Outline {
     nest,
     sweeps: swept,
     branches: ways.into_branches(),
-    merged: List.filled_by(merged.size, at => {
-      changes = arrivals[at]?.changes else panic("a block follows a predecessor")
-      Merged { merge: survey.merges[at], term: merged[at], arrivals: changes }
-    }),
+    merged: all_merged,
     merged_at: merges_at,
     readings: read_in,
     updates,
@@ -199,6 +209,11 @@ pub fn number(
     settings,
     outline,
   }
+}
+
+fn entered_loop(merge: Merge, tree: Tree, nest: Loops) -> BlockId? {
+  if merge.kind is :running { return none }
+  nest.side_entered_between(tree.parents[merge.chosen_at()], merge.chosen_at())
 }
 
 fn Walker.new(

@@ -1253,3 +1253,46 @@ test "many fixes to those startups are approved" {
   var rng = random.new(1)
   expect List.filled_by(300, _ => check_gate_fix(edit rng)).count(is_approved => is_approved) > 60
 }
+
+test "a fixed test counts wherever it has a say in leaving a startup loop" {
+  for code in [
+    "wait:; c = lt x, 30; branch c, wait",
+    "a = lt x, 30; wait:; c = read c; branch c, top; branch a, wait",
+    "a = lt x, 30; wait:; branch a, wait; c = read c; branch c, wait",
+    "a = lt x, 30; wait:; c = read c; c = or c, a; branch c, wait",
+    "wait:; branch a, top; a = lt x, 30; jump wait",
+    "wait:; a = lt x, 30; c = true; branch a, on; c = false; on:; branch c, wait",
+    "retry:; x = read y; a = lt x, 30; wait:; branch a, wait; c = read c; branch c, retry",
+    "a = lt x, 30; retry:; c = read c; branch c, top; wait:; branch a, wait; jump retry",
+    "a = lt x, 30; branch b, side; a = true; wait:; write park, 1; side:; branch a, wait",
+    "a = lt x, 30; retry:; c = read c; branch c, wait; side:; c = read d; c = or c, a; branch c, retry; wait:; branch b, side",
+    "{counting_to(30)}; a = lt x, i; wait:; branch a, wait",
+  ] {
+    expect outcome(starting(code), starting(code.replace("wait", "park"))) == " in 0"
+    expect outcome(starting(code), starting(code.replace("30", "10"))) == "way changed"
+  }
+}
+
+test "it matters which of several loops a fixed test goes round" {
+  code = "outer:; middle:; branch a, inner; side:; @; inner:; c = read c; branch c, outer; c = read d; branch c, side"
+  expect outcome(
+    starting(code.replace("@", "branch b, middle")),
+    starting(code.replace("@", "c = not b; branch c, side")),
+  ) == "way changed"
+}
+
+test "a loop's other tests and work may change, and its fixed test may move to just before it" {
+  parking = "wait:; branch a, top; write park, 1; jump wait"
+  for (first, second) in [
+    (parking, "branch a, top; wait:; write park, 1; jump wait"),
+    (parking, "c = not a; wait:; write lamp, 2; branch c, wait"),
+    (parking, parking.replace("write", "branch b, wait; {counting_to(3)}; write")),
+    (parking, "branch b, side; {parking.replace("write", "side:; write")}"),
+    ("i = 30; wait:; x = read y; c = lt i, x; branch c, wait", ""),
+    ("wait:; c = read c; c = and c, a; branch c, wait", ""),
+    ("wait:; branch a, on; write log, 1; on:; c = read c; branch c, wait", ""),
+  ] {
+    expect outcome(starting(first), starting(second)) == " in 0"
+    expect outcome(starting(second), starting(first)) == " in 0"
+  }
+}

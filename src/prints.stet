@@ -13,6 +13,26 @@ pub type Print = u32
 pub const zero: Print = 0
 pub const one: Print = 1
 
+// The kinds of unknown.
+pub type Tag =
+  | constant
+  | operation
+  | leaf
+  | list
+  | choice
+  | loop_work
+  | placing
+  | side_entry
+  | definition
+  | setting
+  | round
+  | out_in_time
+  | first_pass
+  | either
+  | inner_loop
+
+pub fn tag(kind: Tag, detail: u64 = 0) -> u64 { mix(u64(Int(kind)), detail) }
+
 // Each print keeps the parts that it was first made from. So one that comes round again, as it does
 // where arms rejoin, doesn't depend on what was tested in between.
 pub type Prints { parts: Map<u64, (Print, Print)> }

@@ -13,6 +13,11 @@ pub data Branches {
   conditions: List<TermId?>,  // what each block's branch tests
 }
 
+// How many of the edges into a block don't close a loop.
+pub fn Branches.forward_edges(self, block: BlockId) -> Size {
+  @edges.of(block).partition_point(edge => edge.from < block)
+}
+
 pub type Routes {
   parents: List<BlockId>,
   branches: Branches,

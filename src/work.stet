@@ -3,11 +3,12 @@
 //
 // What a loop hands from pass to pass, or reads, is an unknown with a definition. So prints have no
 // cycles, and two that are equal stand for one value so long as their unknowns' definitions agree.
+import ./exits { Exits }
 import ./flow { BlockId }
 import ./marks { Marks }
 import ./numbering { Arrival, Merged, Outline }
 import ./ops
-import ./prints { Print, Prints, mix, one, zero }
+import ./prints { Print, Prints, mix, one, tag, zero }
 import ./routes { Edge }
 import ./terms { TermId, Terms }
 
@@ -16,20 +17,6 @@ pub data Unknown { print: Print, definition: Print, finished_at: u32 }
 
 // What this version's loops, readings and earlier passes are called in the other one.
 pub data Aliases { loops: Map<BlockId, u32> = Map(), terms: Map<TermId, TermId> = Map() }
-
-type Tag =
-  | constant
-  | operation
-  | leaf
-  | list
-  | choice
-  | loop_work
-  | placing
-  | side_entry
-  | definition
-  | setting
-
-fn tag(kind: Tag, detail: u64 = 0) -> u64 { mix(u64(Int(kind)), detail) }
 
 // A way is 1 if a pass of the innermost loop goes there, and 0 if it doesn't.
 pub type Work {
@@ -66,13 +53,25 @@ pub fn trace(
     side_entries: find_side_entries(outline),
   }
 
-  var open = List<BlockId>()
-  for id in nest.blocks()[..end] {
+  blocks = nest.blocks()
+  var open = List<BlockId>(), ways_out: Exits? = none
+  for id in blocks[..end] {
     if id > 0 { work.enter(id, table, edit made) }
     if nest.is_head(id) { open.push(id) }
     while open.last() is some(head) and nest.spans[head].end == nest.position(id) + 1 {
       work.finish(head, table, edit made)
       open.truncate(open.size - 1)
+
+      // Settings are told apart for given values, which play no part in startup's way.
+      if not open.is_empty() or tells_settings_apart { continue }
+      var known = ways_out.take() else Exits(outline, table)
+      work.let_through(
+        blocks[nest.position(head)..nest.spans[head].end],
+        edit known,
+        table,
+        edit made,
+      )
+      ways_out = known
     }
   }
 
@@ -161,17 +160,13 @@ fn Work.define(edit self, print: Print, definition: Print, head: BlockId) {
   @unknowns.push(Unknown { print, definition, finished_at: @outline.nest.spans[head].end })
 }
 
-// How many of the edges into a block don't close a loop.
-fn Work.forward_edges(self, block: BlockId) -> Size {
-  @outline.branches.edges.of(block).partition_point(edge => edge.from < block)
-}
-
 fn Work.enter(edit self, block: BlockId, table: Terms, edit made: Prints) {
   outline = @outline
-  rests = @rests(outline.branches.edges.of(block)[..@forward_edges(block)], table, edit made)
+  forward = outline.branches.edges.of(block)[..outline.branches.forward_edges(block)]
+  rests = @rests(forward, table, edit made)
   @ways[block] = rests[0]
   for at in outline.merged_at.of(block) {
-    Merged { merge, term, arrivals } = outline.merged[at]
+    Merged { merge, term, arrivals, .. } = outline.merged[at]
     if merge.kind is :chosen {
       chosen = @blend(arrivals, 0, rests, table, edit made)
       print = if @tells_settings_apart { made.unknown(tag(:setting, term), chosen) } else { chosen }
@@ -197,12 +192,12 @@ fn Work.enter(edit self, block: BlockId, table: Terms, edit made: Prints) {
 // with.
 fn Work.finish(edit self, head: BlockId, table: Terms, edit made: Prints) {
   outline = @outline
-  (edges, forward) = (outline.branches.edges.of(head), @forward_edges(head))
+  (edges, forward) = (outline.branches.edges.of(head), outline.branches.forward_edges(head))
   entries = @rests(edges[..forward], table, edit made)
   returns = @rests(edges[forward..], table, edit made)
   own = @of_loop(head, edit made)
   for at in outline.merged_at.of(head) {
-    Merged { merge, term, arrivals } = outline.merged[at]
+    Merged { merge, term, arrivals, .. } = outline.merged[at]
     if merge.kind is not :running { continue }
     start = @blend(arrivals, 0, entries, table, edit made)
     step = @blend(arrivals, forward, returns, table, edit made)
@@ -217,9 +212,32 @@ fn Work.finish(edit self, head: BlockId, table: Terms, edit made: Prints) {
   @define(placing, around, parent else head)
   @define(own, made.unknown(tag(:definition), returns[0], placing), head)
 
-  // Whatever goes into a loop comes out, so its ways out are scaled to add up to its way in.
+  // A loop is left just once, so its ways out are scaled to add up to its way in.
   leaving = made.difference(one, returns[0])
   @scales[head] = (parent, made.quotient(@ways_in[head], leaving))
+}
+
+// Adds to the ways out of an outermost loop, which has these blocks, the condition that it ends.
+fn Work.let_through(
+  edit self,
+  blocks: [BlockId],
+  edit ways_out: Exits,
+  table: Terms,
+  edit made: Prints,
+) {
+  head = blocks[0]
+  passages =
+    ways_out.passage(blocks, table, edit made, (term, edit into) => @of(term, table, edit into))
+  var passage = passages[head]
+  for to, from_there in passages {
+    for edge in @outline.branches.edges.of(to) {
+      if to == head or @outline.nest.has(head, edge.from) { continue }
+      extra = made.product(@entered[edge], made.difference(from_there, passages[head]))
+      passage = made.sum(passage, extra)
+    }
+  }
+
+  @scales[head].1 = made.product(@scales[head].1, passage)
 }
 
 // Returns, for each edge, the way along it or any of those after it.

@@ -41,11 +41,13 @@ test "ways and values leave out the branches that make no difference to them" {
   expect are_alike("branch a, out; branch b, out", "branch b, out; branch a, out") == (true, true)
 }
 
-test "a loop's tests are part of the way only if it can be left for somewhere else" {
+test "a loop's tests are part of the way if they're fixed, or it can be left for somewhere else" {
   waiting = "wait:; c = read c; branch c, OUT; branch a, wait; on:"
   for (out, is_alike) in [("on", true), ("out", false)] {
     code = waiting.replace("OUT", out)
-    expect are_alike(code, code.replace("branch a", "branch b")).0 == is_alike
+    expect not are_alike(code, code.replace("branch a", "branch b")).0
+    rereading = code.replace("wait:", "wait:; a = read d; b = read e")
+    expect are_alike(rereading, rereading.replace("branch a", "branch b")).0 == is_alike
   }
 }
 
@@ -55,10 +57,14 @@ test "whatever goes into a nest of branches and loops comes out" (seed: u32) {
   expect printed(["int x\nbool c\nx = 0\n{nest}\ncheckpoint p\nkeep x"])[0].0 == one
 }
 
-test "so does whatever goes into a tangle, if all of its loops can end" (seed: u32) {
+test "so does whatever goes into a tangle, if all of its tests take new readings" (seed: u32) {
   var rng = random.new(seed)
   lines = samples.tangle(edit rng, 24).lines().map(line => {
-    if line.starts_with("checkpoint") or line.starts_with("jump") { "" } else { "{line}" }
+    if line.starts_with("checkpoint") or line.starts_with("jump") {
+      ""
+    } else {
+      line.replace("branch", "c = read key\nbranch")
+    }
   })
 
   expect printed(["{lines.join("\n")}\ncheckpoint p\nkeep v0"])[0].0 == one

@@ -1,0 +1,247 @@
+// Works out whether a startup loop lets the routine through. A test that's fixed, since it comes
+// only from values set before its loop, has one outcome on every pass, and may hold the routine for
+// good. Any other test is taken to come out each way sooner or later.
+import ./flow { BlockId }
+import ./numbering { Merged, Outline }
+import ./prints { Print, Prints, one, tag, zero }
+import ./routes { Edge }
+import ./terms { TermId, Terms }
+
+// Where a pass can go from a block. It's round a loop again, out by a test that isn't fixed, or
+// wherever the fixed tests in that print say.
+type Outlook = round(head: BlockId) | out_in_time | decided(Print)
+
+// When a condition is sure to be true on every pass, and when it's sure to be false.
+data Sure { yes: Print = zero, no: Print = zero }
+
+pub type Exits {
+  outline: read Outline,
+  fixed_from: List<u32>,  // by term, the first position at which a loop that begins can't change it
+  depths: List<u32>,      // by block, how many loops it's in, apart from one that it begins
+}
+
+// An outermost loop, as it's followed backward from its ways out.
+type Maze {
+  exits: read Exits,
+  // It has inner loops, and some loop has several ways in. Going round one may then lead somewhere
+  // new, so every branch is taken to matter if any fixed test does.
+  is_tangled: Bool,
+  targets: Map<Edge, BlockId> = Map(),  // of the edges into its blocks
+  outlooks: Map<BlockId, Outlook> = Map(),
+  decided_at: BlockId? = none,  // the earliest so far at which a fixed test makes a difference
+}
+
+pub fn Exits.new(outline: Outline, table: Terms) -> Exits {
+  nest = outline.nest
+  var own = List.filled(table.count(), u32(0))
+  for term, block in outline.readings { own[term] = nest.position(block) + 1 }
+  for Merged { merge, term, entered_loop, .. } in outline.merged {
+    if entered_loop is not none { own[term] = nest.position(merge.chosen_at()) }
+    if merge.kind is :running { own[term] = nest.position(merge.join) + 1 }
+  }
+
+  at_first = with_parts(own, table)
+  for merged in outline.merged {
+    flag = flag_set_by_each_pass(merged, outline, table) else continue
+    start = nest.position(merged.merge.join)
+    if at_first[flag] <= start { own[merged.term] = start }
+  }
+
+  var depths = List<u32>()
+  for parent in nest.parents {
+    depths.push(if parent is some(head) { depths[head] + 1 } else { 0 })
+  }
+
+  Exits { outline, fixed_from: with_parts(own, table), depths }
+}
+
+// Raises each term's position to the latest of its parts'.
+fn with_parts(take positions: List<u32>, table: Terms) -> List<u32> {
+  for id in 0..positions.size {
+    table.at(TermId(id)).form.each_part(part => positions[id] = max(positions[id], positions[part]))
+  }
+
+  positions
+}
+
+// Returns the flag that every pass but the first begins with. A constant only marks that first one.
+fn flag_set_by_each_pass(merged: Merged, outline: Outline, table: Terms) -> TermId? {
+  if merged.merge.kind is not :running { return none }
+  last = try merged.arrivals.last()
+  term = table.at(last.term)
+  is_flag = term.of is :bool and term.form is not :constant(_)
+  is_on_each_pass = last.edge <= outline.branches.forward_edges(merged.merge.join)
+  if is_flag and is_on_each_pass { last.term } else { none }
+}
+
+// Takes the blocks of an outermost loop, in the order of their positions. Returns the condition
+// under which it lets the routine through, for each block that it's entered at. That's `one` if no
+// fixed test has a say. `print_of` gives the print of a value.
+pub fn Exits.passage(
+  edit self,
+  blocks: [BlockId],
+  table: Terms,
+  edit made: Prints,
+  print_of: fn(TermId, edit Prints) -> Print,
+) -> Map<BlockId, Print> {
+  Outline { nest, branches, .. } = @outline
+  head = blocks[0]
+  conditions = blocks.filter_map(block => branches.conditions[block])
+  sure = @find_sure(conditions, head, table, edit made, print_of)
+  var maze = Maze(self, blocks)
+  for block in reverse blocks {
+    taken = maze.along(Edge { from: block, is_taken: true }, edit made)
+    passed = maze.along(Edge { from: block, is_taken: false }, edit made)
+    condition = branches.conditions[block] else {
+      maze.pass_on(block, taken else passed else panic("it leads round its loop"), edit made)
+      continue
+    }
+
+    var tested = sure[condition], out: Outlook = :out_in_time
+    if @is_fixed(condition, nest.innermost[block] else panic("it's in the loop")) {
+      (tested, out) = (fixed(print_of(condition, edit made), edit made), :decided(one))
+    }
+
+    maze.branch(block, tested, taken else out, passed else out, edit made)
+  }
+
+  var found = Map<BlockId, Print>()
+  for edge, to in maze.targets {
+    if nest.has(head, edge.from) { continue }
+    outlook = maze.along(edge, edit made) else panic("it has a target")
+    found[to] = if maze.decided_at is none { one } else { maze.print(outlook, edit made) }
+  }
+
+  found
+}
+
+fn Exits.is_fixed(self, term: TermId, head: BlockId) -> Bool {
+  @fixed_from[term] <= @outline.nest.position(head)
+}
+
+fn fixed(print: Print, edit made: Prints) -> Sure {
+  Sure { yes: print, no: made.difference(one, print) }
+}
+
+// A fixed operand of `and` or `or` can settle a condition that isn't fixed as a whole.
+fn Exits.find_sure(
+  self,
+  take waiting: List<TermId>,
+  head: BlockId,
+  table: Terms,
+  edit made: Prints,
+  print_of: fn(TermId, edit Prints) -> Print,
+) -> Map<TermId, Sure> {
+  var found = Map<TermId, Sure>()
+  while waiting.pop() is some(id) {
+    if found.has(id) { continue }
+    if @is_fixed(id, head) {
+      found[id] = fixed(print_of(id, edit made), edit made)
+    } else if table.at(id).form is :apply(op, a, b) and op is :both | :either | :invert {
+      (some(x), some(y)) = (found.get(a), found.get(b)) else {
+        waiting.extend([id, a, b])
+        continue
+      }
+
+      found[id] = match op {
+        :both => Sure { yes: made.product(x.yes, y.yes), no: union(x.no, y.no, edit made) }
+        :either => Sure { yes: union(x.yes, y.yes, edit made), no: made.product(x.no, y.no) }
+        else => Sure { yes: x.no, no: x.yes }
+      }
+    } else {
+      found[id] = Sure {}
+    }
+  }
+
+  found
+}
+
+fn union(a: Print, b: Print, edit made: Prints) -> Print {
+  made.difference(made.sum(a, b), made.product(a, b))
+}
+
+fn Maze.new(exits: Exits, blocks: [BlockId]) -> Maze {
+  Outline { nest, branches, .. } = exits.outline
+  heads = blocks.filter(block => nest.is_head(block))
+  is_tangled = heads.size > 1 and heads.any(head => nest.is_side_entered(head))
+  var maze = Maze { exits, is_tangled }
+  for to in blocks {
+    for edge in branches.edges.of(to) { maze.targets[edge] = to }
+  }
+
+  maze
+}
+
+// Returns none if the edge leaves the outermost loop.
+fn Maze.along(self, edge: Edge, edit made: Prints) -> Outlook? {
+  (nest, to) = (@exits.outline.nest, try @targets.get(edge))
+  if to < edge.from { return :round(to) }
+
+  // If it enters a loop past the head, only the first pass begins there.
+  var outlook = @outlooks[to], around = nest.parents[to]
+  while around is some(head) and not nest.has(head, edge.from) {
+    later = @outlooks[head]
+    outlook = if outlook == :round(head) or outlook == later {
+      later
+    } else {
+      :decided(made.unknown(tag(:first_pass), @print(outlook, edit made), @print(later, edit made)))
+    }
+
+    around = nest.parents[head]
+  }
+
+  outlook
+}
+
+// An inner loop's head is marked if the outlook may go round it, to say where that leads.
+fn Maze.pass_on(edit self, block: BlockId, outlook: Outlook, edit made: Prints) {
+  nest = @exits.outline.nest
+  is_inner_head = nest.is_head(block) and nest.parents[block] is not none
+  matters = @is_tangled or (@decided_at is some(other) and nest.has(block, other))
+  @outlooks[block] = if is_inner_head and matters {
+    :decided(made.unknown(tag(:inner_loop), @print(outlook, edit made)))
+  } else {
+    outlook
+  }
+}
+
+fn Maze.branch(
+  edit self,
+  block: BlockId,
+  sure: Sure,
+  taken: Outlook,
+  passed: Outlook,
+  edit made: Prints,
+) {
+  in_time = @either(taken, passed, edit made)
+  usual = @print(in_time, edit made)
+  var print = usual
+  for (share, outlook) in [(sure.yes, taken), (sure.no, passed)] {
+    print = made.sum(print, made.product(share, made.difference(@print(outlook, edit made), usual)))
+  }
+
+  if print != usual { @decided_at = block }
+  @outlooks[block] = if print == usual { in_time } else { :decided(print) }
+}
+
+// For a branch that will go each way in time. Going round again only puts off the other arm.
+fn Maze.either(self, first: Outlook, second: Outlook, edit made: Prints) -> Outlook {
+  if first == second { return first }
+  (a, b) = (@print(first, edit made), @print(second, edit made))
+  if @is_tangled { return :decided(made.unknown(tag(:either), made.sum(a, b))) }
+  match (first, second) {
+    (:round(head), :round(other)) => :round(min(head, other))
+    (:round(_), other) | (other, :round(_)) => other
+    else => :decided(union(a, b, edit made))
+  }
+}
+
+// A pass that goes round the outermost loop hasn't come through, so that counts as false.
+fn Maze.print(self, outlook: Outlook, edit made: Prints) -> Print {
+  match outlook {
+    :round(head) if @exits.depths[head] == 0 => zero
+    :round(head) => made.unknown(tag(:round, @exits.depths[head]))
+    :out_in_time => made.unknown(tag(:out_in_time))
+    :decided(print) => print
+  }
+}
