@@ -1046,3 +1046,81 @@ test "however a pass's updates are shuffled around a checkpoint, a switch takes 
   ring = [old_code, new_code].map(code => version.load(code))
   expect run_ring(ring, "dial 1").0 == run_alone(old_code, "dial 1")
 }
+
+const maze_size = 4
+
+// Returns a way on from position `at`, in any direction. Each reading has its own channel.
+fn maze_turn(edit rng: Rng, at: Int) -> Text {
+  far = List.filled_by(maze_size, n => n + 1).filter(to => to < at or to > at + 1)
+  branch = "branch c, l{far[rng.below(far.size)]}"
+  match rng.below(8) {
+    0 => ""
+    1 => "c = lt fixed, 0\n{branch}"
+    2 => "c = lt gain, 0\n{branch}"
+    3 => "wind = read in{at}\nc = lt wind, 0\n{branch}\njump l{rng.between(1, maze_size)}"
+    else => "wind = read in{at}\nc = lt wind, 0\n{branch}"
+  }
+}
+
+// If the ending is `jump star`, a larger loop holds the maze and the checkpoint `end`.
+fn maze_of(settings: [Text], turns: [Text], ending: Str) -> Version {
+  var text = "int gain, wind, fixed\nbool c\nstar:\nfixed = read dial\ngain = 5\n"
+  for at, turn in turns {
+    text.add("l{at}:\ncheckpoint p{at}\n{settings[at]}\n{turn}\n")
+  }
+
+  version.load("{text}l{maze_size}:\ncheckpoint end\nkeep gain\n{ending}")
+}
+
+// Returns how many times it compared the frames.
+fn check_maze_fix(edit rng: Rng) -> Int {
+  side = rng.between(2, maze_size - 1)
+  settings = List.filled_by(maze_size, at => {
+    if rng.chance(if at == side { 0.8 } else { 0.2 }) { "gain = {at - 2}" } else { "" }
+  })
+
+  ending = if rng.chance(0.5) { "jump star" } else { "" }
+  var turns = List.filled_by(maze_size, at => maze_turn(edit rng, at)), compared = 0
+  turns[0] = "c = lt 0, fixed\nbranch c, l{side}"
+  original = maze_of(settings, turns, ending)
+  for at, turn in turns {
+    for other in [turn.replace(" 0", " 3"), maze_turn(edit rng, at)] {
+      fixed = maze_of(settings, turns[..at] + [other] + turns[at + 1..], ending)
+      compared += check_maze_switch(edit rng, original, fixed)
+    }
+  }
+
+  compared
+}
+
+fn check_maze_switch(edit rng: Rng, outgoing: Version, incoming: Version) -> Int {
+  pending = update_between(outgoing, incoming) else return 0
+  if not pending.conversions.has("end") { return 0 }
+  var compared = 0
+  for _ in 0..8 {
+    var dials = "dial {rng.between(-4, 4)}"
+    for at in 0..maze_size {
+      dials.add("\nin{at} {List.filled_by(4, _ => "{rng.between(-4, 4)}").join(" ")}")
+    }
+
+    (some(was), some(expected)) = (at_end(outgoing, dials), at_end(incoming, dials)) else continue
+    var switched = copy was
+    expect switched.switch("end", pending, incoming.routine) is not none
+    expect switched.frame[0] == expected.frame[0]
+    compared += 1
+  }
+
+  compared
+}
+
+test "however finished loops are entered or left, a fix to them takes effect or is refused" (
+  seed: u32,
+) {
+  var rng = random.new(seed)
+  for _ in 0..5 { _ = check_maze_fix(edit rng) }
+}
+
+test "those mazes leave many frames to compare" {
+  var rng = random.new(1)
+  expect List.filled_by(200, _ => check_maze_fix(edit rng)).sum() > 3000
+}
