@@ -19,7 +19,7 @@
 13. Without `--slots`, or with an N that the update already suits, the report and the update are unchanged, and planning is no slower.
 14. A moved checkpoint never cuts its loop short.
 
-Rules 4, 5, 7, 8 and 9 give way only as far as the advice says. The others hold whatever the advice.
+Rules 4, 7 and 9 hold however a loop is entered or left. Rules 4, 5, 7, 8 and 9 give way only as far as the advice says. The others hold whatever the advice.
 
 ## Other rules
 - A checkpoint's name is its author's word that both versions are at the same point in their work. The planner doesn't notice that the running routine has passed it for the last time.
@@ -49,6 +49,7 @@ Rules 4, 5, 7, 8 and 9 give way only as far as the advice says. The others hold 
 - Nor are they the same if an update of the variable has crossed a way out of the loop, or has crossed a checkpoint while its starting value has changed too. An inner loop's ways out count for the loops around it, unless those never end.
 - A value that the new code works out from a running value is recalculated from the one that's carried on, so that the two agree, even if the old frame has a value that was worked out in the same way.
 - A value that a branch chose is copied only if the conditions and the choices are unchanged. That includes one that's chosen by the way into a loop that never sets it. How many times a loop has gone round isn't compared until it has finished.
+- A value that's chosen in a loop with several ways in, or by its ways out, is that loop's result once it has finished. If the work is unchanged, it's reported as copied unless it's a running value.
 - No operation can fail. Ints wrap at 64 bits, an int divided by 0 is 0, and its remainder is itself. `to_int` rounds toward 0, stops at an int's limits and gives 0 for a NaN. `min` and `max` ignore a NaN.
 - A conversion may need more slots than either version declares. The update says how many, which may be fewer than `--slots` allows.
 - A conversion may use `add_int` and `sub_int` on a slot that holds a float or a bool, so the controller mustn't check a step's types or stop at an overflow.

@@ -69,7 +69,7 @@ Only a running value goes by its name, and a new one has no default. So an updat
 
 An instruction that's in no loop isn't an update. Its result is copied, recalculated or refused, just as if it had gone into a variable of another name, and isn't handed on if the new version drops the instruction. So a fix to it takes effect or makes the checkpoint unusable, unless a later loop updates its result.
 
-A loop has finished if the checkpoint comes after it, even when a larger loop holds both. Its result is handed on only if the old value came from the same work: the same starting value, the same steps, and the same tests to end or skip the loop. Otherwise it's copied from an old variable that does hold that result, or refused. Other changes in that loop, or after it, don't matter.
+A loop has finished if the checkpoint comes after it, even when a larger loop holds both. Its result is handed on only if the old value came from the same work: the same starting value, the same steps, and the same tests to enter, end or skip the loop. Otherwise it's copied from an old variable that does hold that result, or refused. Other changes in that loop, or after it, don't matter.
 
 ## Other reasons to refuse
 Startup is the code that's in no loop, on the way to the checkpoint. Even if every value has a source, a checkpoint is unusable if:
@@ -176,6 +176,7 @@ The numbers are those of the rules in NOTES.md. The proofs take some jobs on tru
 - A loop that's rewritten to begin at another point in its pass has to write the same (5). So do readings whose variables are shuffled, and one that moves between loops may never be staler than the new code's (4).
 - After a random fix to code that's in no loop, an approved switch has to write what the new version writes alone (7). The verdict has to be the one that variables of other names would get.
 - It also has to write that after a random fix to a startup that branches, waits and writes, channel by channel (7), or to a finished loop's start, steps or tests (9). An unchanged result has to be carried on, whatever other work is mixed into its loop.
+- After a fix to any branch in a maze of loops with several ways in and out, an approved switch has to leave the value that the new version would have (4, 9).
 - After a random fix to a startup that may wait for ever, a switch is approved only if both versions can come to the checkpoint on the same nights (7).
 - An update that's moved across a checkpoint, in a random nest of branches and loops, has to stop its variable being carried on, and a write that's moved has to be refused (8). One that's only added or removed mustn't count as moved.
 - A checkpoint that moves between any two lines in or around a loop, or has a pass's updates shuffled around it, has to change no output if it's approved (5, 8).

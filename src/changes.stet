@@ -42,11 +42,25 @@ pub fn find(was: Numbering, now: Numbering, loops: Counterparts, table: Terms) -
 
   expiries = spread(old_work.unknowns, unknowns, made)
   var changes = Changes { made, was: old_work, now: new_work, expiries, term_expiries: [] }
+  deadlines = choice_deadlines(was.outline, now.outline, loops)
   for id in 0..table.count() {
-    changes.term_expiries.push(changes.term_expiry(TermId(id), table))
+    changes.term_expiries.push(changes.term_expiry(TermId(id), deadlines, table))
   }
 
   changes
+}
+
+// A loop with several ways in may make a choice again on a later pass, which its term leaves out.
+// So the term will do only until that loop has finished, and not at all if the loop is dropped.
+fn choice_deadlines(was: Outline, now: Outline, loops: Counterparts) -> Map<TermId, u32> {
+  old_loops = was.entered_loops()
+  var found = Map.of(old_loops.keys(), term => (term, u32(0)))
+  for term, head in now.entered_loops() {
+    is_dropped = old_loops.get(term) is some(old_head) and old_head != loops.number(head)
+    if not is_dropped { found[term] = now.nest.spans[head].end }
+  }
+
+  found
 }
 
 // Returns the position that tracing can stop at. It leaves out the loop that has the last
@@ -191,7 +205,7 @@ fn Changes.expiry(edit self, print: Print) -> u32 {
 }
 
 // Has to be called for the terms in order.
-fn Changes.term_expiry(edit self, id: TermId, table: Terms) -> u32 {
+fn Changes.term_expiry(edit self, id: TermId, deadlines: Map<TermId, u32>, table: Terms) -> u32 {
   match table.at(id).form {
     :constant(_) | :outdated(_) => forever
     :given(_) | :doubted(_) | :assigned(_, _) => panic("neither version has such a value")
@@ -202,7 +216,7 @@ fn Changes.term_expiry(edit self, id: TermId, table: Terms) -> u32 {
       if print is some(same) and @was.known(id) == same {
         @expiry(same)
       } else {
-        @term_expiries[paths]
+        min(@term_expiries[paths], deadlines.get(id) else forever)
       }
     }
   }

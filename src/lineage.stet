@@ -27,6 +27,7 @@ pub type Lineage {
   pub readonly settings: List<List<Setting>>,  // by checkpoint, for each live variable in order
   plain: Marks<TermId> = marks.new(),          // each setting's term in the first numbering
   prints: Marks<Print> = marks.new(),
+  rechosen: Set<Setting>,  // A loop's later passes may make these choices again.
   influence: Influence,
   trails: Trails,  // of the pins
   position: u32 = 0,
@@ -58,6 +59,7 @@ pub fn Lineage.new(incoming: Version, values: Numbering, edit table: Terms) -> L
     traced,
     plain,
     prints,
+    rechosen: Set.of(outline.entered_loops().keys()),
     influence: Influence(made, behind.unknowns),
     trails: Trails(outline),
   }
@@ -169,7 +171,7 @@ fn Lineage.decide(edit self, id: Setting, edit table: Terms) -> Effect? {
 
     // Its paths leave out the branches on the way to it, and its work those that make no
     // difference.
-    :choice(paths, _) => if (try @effect_or_wait(paths)).term is none {
+    :choice(paths, _) => if (try @effect_or_wait(paths)).term is none and not @rechosen.has(id) {
       Effect {}
     } else {
       @by_its_work(id, edit table)

@@ -55,6 +55,11 @@ pub data Outline {
   writes: List<Write>,
 }
 
+// Returns the `entered_loop` of each choice that has one.
+pub fn Outline.entered_loops(self) -> Map<TermId, BlockId> {
+  Map.of_pairs(@merged.filter_map(merged => (merged.term, try merged.entered_loop)))
+}
+
 pub data Numbering {
   names: List<Name>,  // by slot
   snapshots: List<List<Held>?>,  // by checkpoint, in rising slots. It's none if it can't be reached

@@ -1296,3 +1296,36 @@ test "a loop's other tests and work may change, and its fixed test may move to j
     expect outcome(starting(second), starting(first)) == " in 0"
   }
 }
+
+// Takes a stored `a`, or else resets it.
+const stored =
+  "c = read missing; branch c, reset; a = read stored; jump check; reset:; a = 50; check:"
+
+test "a loop around the checkpoint may gain a second way in, and its tests may be fixed" {
+  code = "int a; bool c; {stored}; top:; checkpoint p; write out, a; @; jump top"
+  (plain, resetting) = (code.replace("@", ""), code.replace("@", "c = read fault; branch c, reset"))
+  expect outcome(plain, resetting) == "a copied in 0"
+  expect outcome(resetting, resetting.replace("fault", "alarm")) == "a copied in 0"
+  expect outcome(resetting, plain) == "a differs, lost choice a"
+}
+
+test "the result of a loop with two ways in is in doubt if it tests a given value" {
+  code = aiming("{stored}; c = lt t, a; branch c, reset", "a")
+  expect outcome(code, code) == "t carried, a copied in 0"
+  expect outcome(code, code, nudge) == "a differs, lost choice a"
+}
+
+test "such a loop's work leaves out the branches that only lead to it" {
+  code = aiming("c = read cloud; branch c, top; {stored}; c = lt t, a; branch c, reset", "a")
+  expect outcome(code, code.replace("cloud", "rain")) == "t carried, a copied in 0"
+}
+
+test "a value that such a loop's ways out choose is its result" {
+  turns = "one:; c = lt e, 1; branch c, low; two:; c = lt e, 2; branch c, high; three:; c = read more; branch c, one; jump two"
+  code = aiming(
+    "e = read dial; c = read cold; branch c, three; {turns}; low:; a = 1; jump on; high:; a = 2; on:",
+    "a",
+  )
+  expect outcome(code, code) == "t carried, a copied in 0"
+  expect outcome(code, code.replace("more", "other")) == "a differs, lost choice a"
+}

@@ -3,6 +3,7 @@
 //
 // What a loop hands from pass to pass, or reads, is an unknown with a definition. So prints have no
 // cycles, and two that are equal stand for one value so long as their unknowns' definitions agree.
+import ./bytecode { Slot }
 import ./exits { Exits }
 import ./flow { BlockId }
 import ./marks { Marks }
@@ -18,17 +19,21 @@ pub data Unknown { print: Print, definition: Print, finished_at: u32 }
 // What this version's loops, readings and earlier passes are called in the other one.
 pub data Aliases { loops: Map<BlockId, u32> = Map(), terms: Map<TermId, TermId> = Map() }
 
+// The nth edge into a block, where that enters a loop.
+data Entry { edge: Edge, to: BlockId, nth: Size }
+
 // A way is 1 if a pass of the innermost loop goes there, and 0 if it doesn't.
 pub type Work {
   outline: read Outline,
   aliases: Aliases,
   tells_settings_apart: Bool,  // Each choice has its own print, even if its arms bring the same.
   pub readonly unknowns: List<Unknown> = [],
-  values: Marks<Print> = marks.new(),      // by term
-  ways: List<Print>,                       // by block
-  ways_in: Map<BlockId, Print> = Map(),    // to each loop, in a pass of the one around it
-  side_entries: Map<BlockId, List<Edge>>,  // the edges into each loop that miss its head
-  entered: Map<Edge, Print> = Map(),       // whether a pass began by one of those
+  values: Marks<Print> = marks.new(),  // by term
+  ways: List<Print>,  // by block
+  ways_in: Map<BlockId, Print> = Map(),  // to each loop, in a pass of the one around it
+  entries: Map<BlockId, List<Entry>>,  // of each loop that has several ways in
+  entered: Map<Edge, Print> = Map(),  // whether a pass began by one that misses the head
+  brought_in: Map<(BlockId, Slot), Print> = Map(),  // by loop and variable
   // For each loop that has been traced, an outer one, and what turns a way out into a way in that.
   scales: Map<BlockId, (BlockId?, Print)> = Map(),
   waiting: List<TermId> = [],
@@ -45,13 +50,7 @@ pub fn trace(
 ) -> Work {
   nest = outline.nest
   ways = List.filled(nest.spans.size, one)
-  var work = Work {
-    outline,
-    aliases,
-    tells_settings_apart,
-    ways,
-    side_entries: find_side_entries(outline),
-  }
+  var work = Work { outline, aliases, tells_settings_apart, ways, entries: find_entries(outline) }
 
   blocks = nest.blocks()
   var open = List<BlockId>(), ways_out: Exits? = none
@@ -85,14 +84,18 @@ pub fn trace(
   work
 }
 
-fn find_side_entries(outline: Outline) -> Map<BlockId, List<Edge>> {
-  var found = Map<BlockId, List<Edge>>()
-  for to, parent in outline.nest.parents {
-    for edge in outline.branches.edges.of(to) {
-      var around = parent
-      while around is some(head) and not outline.nest.has(head, edge.from) {
-        found.get_or_insert(head, []).push(edge)
-        around = outline.nest.parents[head]
+fn find_entries(outline: Outline) -> Map<BlockId, List<Entry>> {
+  nest = outline.nest
+  var found = Map.of(nest.side_entered, head => (head, List<Entry>()))
+  for to, innermost in nest.innermost {
+    for nth, edge in outline.branches.edges.of(to) {
+      var around = innermost
+      while around is some(head) and not nest.has(head, edge.from) {
+        if edit found.get(head) is some(entries) {
+          entries.push(Entry { edge, to: BlockId(to), nth })
+        }
+
+        around = nest.parents[head]
       }
     }
   }
@@ -165,27 +168,58 @@ fn Work.enter(edit self, block: BlockId, table: Terms, edit made: Prints) {
   forward = outline.branches.edges.of(block)[..outline.branches.forward_edges(block)]
   rests = @rests(forward, table, edit made)
   @ways[block] = rests[0]
+  if outline.nest.is_head(block) { @begin(block, table, edit made) }
   for at in outline.merged_at.of(block) {
     Merged { merge, term, arrivals, .. } = outline.merged[at]
-    if merge.kind is :chosen {
-      chosen = @blend(arrivals, 0, rests, table, edit made)
-      print = if @tells_settings_apart { made.unknown(tag(:setting, term), chosen) } else { chosen }
-      @values.put(term, print)
+    chosen = match merge.kind {
+      :chosen => @blend(arrivals, 0, rests, table, edit made)
+      :brought_in(head) => @brought_in[(head, merge.slot)]
+      :running => continue
     }
+
+    print = if @tells_settings_apart { made.unknown(tag(:setting, term), chosen) } else { chosen }
+    @values.put(term, print)
+  }
+}
+
+// Shares out a loop's first pass among its ways in.
+fn Work.begin(edit self, head: BlockId, table: Terms, edit made: Prints) {
+  var way_in = replace(edit @ways[head], one)
+  entries = @entries.swap_remove(head) else []
+  ways = entries.map(entry => @way_along(entry.edge, table, edit made))
+  for at, entry in entries {
+    if entry.to != head { way_in = made.sum(way_in, ways[at]) }
   }
 
-  if not outline.nest.is_head(block) { return }
-  var way_in = rests[0]
-  @ways[block] = one
-  for edge in @side_entries.swap_remove(block) else [] {
-    way = @way_along(edge, table, edit made)
-    began_there = made.unknown(tag(:side_entry), way, @of_loop(block, edit made))
-    way_in = made.sum(way_in, way)
-    @ways[block] = made.difference(@ways[block], began_there)
-    @entered[edge] = began_there
+  @ways_in[head] = way_in
+  for at, entry in entries {
+    share = made.quotient(ways[at], way_in)
+    @bring_in(head, entry, share, table, edit made)
+    if entry.to == head { continue }
+    began_there = made.unknown(tag(:side_entry), share, @of_loop(head, edit made))
+    @ways[head] = made.difference(@ways[head], began_there)
+    @entered[entry.edge] = began_there
   }
+}
 
-  @ways_in[block] = way_in
+// Adds an entry's share to each value that the loop never sets.
+fn Work.bring_in(
+  edit self,
+  head: BlockId,
+  entry: Entry,
+  share: Print,
+  table: Terms,
+  edit made: Prints,
+) {
+  outline = @outline
+  for at in outline.merged_at.of(entry.to) {
+    Merged { merge, arrivals, .. } = outline.merged[at]
+    if merge.kind != :brought_in(head) { continue }
+    arrival = arrivals[arrivals.partition_point(other => other.edge <= entry.nth) - 1]
+    value = @of(arrival.term, table, edit made)
+    edit total = @brought_in.get_or_insert((head, merge.slot), zero)
+    total = made.sum(total, made.product(share, value))
+  }
 }
 
 // A loop's work is when it goes round again, and what each of its variables starts from and goes on
