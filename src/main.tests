@@ -939,3 +939,23 @@ test "that loop's result is handed on if its work is unchanged" with scenarios {
     }
   })
 }
+
+test "a renamed target's step by way of another variable isn't taken twice, or skipped"
+    with scenarios {
+  with_tool(() => {
+    code = "int target, next, tick; target = 100; track:; tick = read clock; @; write motor, target; jump track"
+    step = "next = add target, 5; target = next"
+    (early, late) =
+      (code.replace("@", "checkpoint p; {step}"), code.replace("@", "{step}; checkpoint p"))
+    for old_code in [early, late] {
+      for new_code in [early, late] {
+        expect plan_with(old_code, new_code.replace("target", "aim"), "aim = old.target")
+          == if old_code == new_code {
+            approved("0 steps", "  given: aim")
+          } else {
+            unusable(has_moved("aim"))
+          }
+      }
+    }
+  })
+}
