@@ -1,12 +1,14 @@
 // These tests plan updates for random routines, and judge them only by running the code.
 import random { Rng }
+import ./advice
 import ./ops { Op }
 import ./plan
 import ./samples
 
 // Goes through the file, as a real update would. Returns none if no checkpoint can be used.
-fn update_between(outgoing: Version, incoming: Version) -> Update? {
-  verdicts = plan.plan(outgoing, incoming)
+fn update_between(outgoing: Version, incoming: Version, advised: Str = "") -> Update? {
+  verdicts =
+    plan.plan(outgoing, incoming, advice.parse(advised, outgoing.routine, incoming.routine))
   if not verdicts.any(verdict => verdict.outcome is :approved(_, _, _)) { return none }
   update.parse(update.write(verdicts, outgoing, incoming), outgoing, incoming)
 }
@@ -1123,4 +1125,37 @@ test "however finished loops are entered or left, a fix to them takes effect or 
 test "those mazes leave many frames to compare" {
   var rng = random.new(1)
   expect List.filled_by(200, _ => check_maze_fix(edit rng)).sum() > 3000
+}
+
+// Returns one of the ways to update `v0`, which leaves the mark `step` on it.
+fn marking_update(edit rng: Rng, step: Int) -> Text {
+  match rng.below(4) {
+    0 => "v0 = add v0, {step}"
+    1 => "w0 = v0\nv0 = add w0, {step}"
+    2 => "w0 = add v0, {step}\nv0 = w0"
+    else => "c = lt e, 0\nbranch c, past{step}\nw0 = add v0, {step}\nv0 = w0\npast{step}:"
+  }
+}
+
+test "however a renamed variable is updated, a switch takes each update just once" (seed: u32) {
+  var rng = random.new(seed)
+  var pass = [1, 10, 100].map(step => marking_update(edit rng, step)) + ["checkpoint p"]
+  start = if rng.chance(0.3) { "v0 = read dial" } else { "e = read dial" }
+  codes = List.filled_by(5, _ => {
+    rng.shuffle(edit pass)
+    "{samples.prologue}\ntop:\n{start}\n{pass.join("\n")}\nwrite out, v0\nkeep e\njump top"
+  })
+
+  for old_code in codes {
+    for new_code in codes {
+      (outgoing, incoming) = (version.load(old_code), version.load(new_code.replace("v0", "aim")))
+      pending = update_between(outgoing, incoming, "aim = old.v0") else {
+        expect old_code != new_code
+        continue
+      }
+
+      expect switching_at(outgoing, incoming, pending, 0)
+        == switching_at(outgoing, incoming, pending, 99)
+    }
+  }
 }
