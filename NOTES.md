@@ -17,7 +17,7 @@
 11. Each given variable gets just what its lines would give from an untouched old frame, even when two trade values.
 12. An update that's planned with `--slots N` runs in a frame of N slots.
 13. Without `--slots`, or with an N that the update already suits, the report and the update are unchanged, and planning is no slower.
-14. A moved checkpoint never cuts its loop short.
+14. A moved checkpoint never cuts its loop short, or repeats or skips an update of a renamed variable.
 
 Rules 4, 7 and 9 hold however a loop is entered or left. Rules 4, 5, 7, 8 and 9 give way only as far as the advice says. The others hold whatever the advice.
 
@@ -68,5 +68,5 @@ Rules 4, 7 and 9 hold however a loop is entered or left. Rules 4, 5, 7, 8 and 9 
 - A variable that would be carried on, and is given from its namesake alone, has its updates compared even if the old one isn't running yet. A name is dropped if the new version doesn't declare it.
 - A value that came from a given variable before a branch or a finished loop that may have set that variable again is refused, unless it's given too. What came from its starting value in a loop around the checkpoint is left as it is, even on the first pass.
 - A branch's choice that tests a renamed variable is refused, even with `aim = old.target`, unless it's given too.
-- A moved update doesn't matter if its variable is given a constant, or a value from two running values. Old variables that aren't running don't count, so `aim = add old.target, old.offset` is compared with `target`.
+- A moved update doesn't matter if its variable is given a constant, or a value from two running values. Of several old variables, only those that are running count, so `aim = add old.target, old.offset` is compared with `target` just where both `aim` and `target` are running.
 - `not written:` is in alphabetical order whatever the letters' case.

@@ -117,6 +117,7 @@ At each checkpoint:
 - A formula or a copy of the variable's present value is recalculated from the given one, or copied if the old frame holds that very result, or else refused. A branch's choice or a finished loop's result is refused if it might disagree. You can give any of those that are refused too.
 - The other running values of a loop around the checkpoint are left as they are, and so is the original of a copy that's given.
 - If a running value is given from just one old one, which has its name or a name that's been dropped, their updates are compared as if it were carried on.
+- So are those of any variable that's set in a loop around the checkpoint, if it's given from one old variable alone, whose name has been dropped. Neither has to be running there. This may refuse some harmless advice, such as `aim = sub old.target, 5` where that makes up for a moved step.
 
 Advice lifts no other refusal.
 
@@ -182,7 +183,7 @@ The numbers are those of the rules in NOTES.md. The proofs take some jobs on tru
 - A checkpoint that moves between any two lines in or around a loop, or has a pass's updates shuffled around it, has to change no output if it's approved (5, 8).
 - However some loops are nested afresh, and whatever they do, a checkpoint may not be approved outside one that it was in (14).
 - With random advice, each given variable has to get what its lines give when they're run as code (11). The rest of the frame has to be what the pass would have left if it had had those values (10). The advice for other checkpoints may change no verdict.
-- Running values that advice renames have to be refused for just the moves that carried ones are (8).
+- Running values that advice renames have to be refused for just the moves that carried ones are (8). However a renamed variable's updates are written and shuffled, a switch has to take each just once (14).
 - Random conversions, with every operation and awkward literals, read back as they were planned.
 - A random update that's planned with `--slots` has to run in just that frame, and leave the values that the usual one does (12). It has to be the usual one if that fits (13).
 - A random conversion of up to ten formulas is refused for lack of room only if trying every order, with repeats, finds none that fits.

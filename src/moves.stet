@@ -33,20 +33,25 @@ fn count(edit books: Ledgers, numbering: Numbering, keys: [(BlockId, u32)]) -> M
 // other by trading places.
 pub type Updates { variables: List<Name>, variable_count: Size, books: Ledgers, counted: Counted }
 
+// Counts the updates of each variable that a new loop hands from pass to pass.
+pub fn of_running_values(was: Numbering, now: Numbering) -> Updates {
+  var running = Set<Name>()
+  for merged in now.outline.merged {
+    if merged.merge.kind is :running { running.add(now.names[merged.merge.slot]) }
+  }
+
+  of_updates(running, was, was.outline.updates, now, now.outline.updates)
+}
+
 pub fn of_updates(
+  variables: Set<Name>,
   was: Numbering,
   old_updates: [Update],
   now: Numbering,
   new_updates: [Update],
 ) -> Updates {
   (old_layouts, new_layouts) = (layouts(was, old_updates), layouts(now, new_updates))
-  var changed = Set<Name>()
-  for merged in now.outline.merged {
-    name = now.names[merged.merge.slot]
-    if merged.merge.kind is :running and old_layouts.get(name) != new_layouts.get(name) {
-      changed.add(name)
-    }
-  }
+  changed = variables.filter(name => old_layouts.get(name) != new_layouts.get(name))
 
   var kinds = Map<u64, Name>(), old_keys = List<(BlockId, u32)>(), new_keys = List<(BlockId, u32)>()
   for update in new_updates {

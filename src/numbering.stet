@@ -89,7 +89,7 @@ type Walker {
   originals: Map<TermId, TermId> = Map(),  // of the copies that are told apart
   names: List<Name>,
   spellings: List<Name>,
-  is_handed_on: List<Bool>,  // by slot. Some loop hands it from pass to pass.
+  goes_by_name: List<Bool>,  // by slot. Some loop hands it from pass to pass, or it has a spelling.
   snapshots: List<List<Held>?>,
   blocks: Map<Name, BlockId> = Map(),
   origins: Map<TermId, Origin> = Map(),
@@ -114,7 +114,7 @@ type Walker {
   block: BlockId = 0,  // the one in hand
 }
 
-// `tells_settings_apart` gives every instruction's result a term of its own. `spellings` has other
+// `tells_settings_apart` gives every instruction's result a term of its own. `spellings` has
 // names for some variables to go by in the kinds of updates.
 pub fn number(
   version: Version,
@@ -134,7 +134,10 @@ pub fn number(
   var ways = Routes(graph, tree, edit table)
   var walker = Walker(version, tree, nest, survey.merges, edit table)
   walker.tells_settings_apart = tells_settings_apart
-  for slot, name in spellings { walker.spellings[slot] = name }
+  for slot, name in spellings {
+    walker.spellings[slot] = name
+    walker.goes_by_name[slot] = true
+  }
 
   // The blocks from the entry down to this one, with the size of the undo log as each began.
   var path = List<(BlockId, Size)>()
@@ -246,7 +249,7 @@ fn Walker.new(
     loop_numbers: number_loops(version, tree, found, merges_at, edit table),
     spellings: names,
     names,
-    is_handed_on,
+    goes_by_name: is_handed_on,
     snapshots: List.filled(routine.checkpoints.size, none),
     merged: List.filled(found.size, TermId(0)),
     nest,
@@ -416,7 +419,7 @@ fn Walker.name_shape(self, slot: Slot) -> u64 { mix(0, @spellings[slot]) }
 // For an operand of an instruction that sets `target`.
 fn Walker.shape_of(self, operand: Operand, target: Slot) -> u64 {
   match operand {
-    :slot(slot) if slot == target or @is_handed_on[slot] => @name_shape(slot)
+    :slot(slot) if slot == target or @goes_by_name[slot] => @name_shape(slot)
     :slot(slot) => @content(slot).shape
     :literal(value) => mix(1, value.bits)
   }

@@ -144,9 +144,7 @@ pub fn plan(
     startups: startup.find(old_values, new_values, edit changed, table),
     finder: if advised.has_values { Finder(changed.term_expiries) } else { Finder([]) },
     changes: changed,
-    updates: moves.of_updates(
-      old_values, old_values.outline.updates, new_values, new_values.outline.updates,
-    ),
+    updates: moves.of_running_values(old_values, new_values),
     renames: renamed,
     writes: moves.of_writes(old_values, new_values),
     giver,
@@ -459,16 +457,16 @@ fn Planner.may_carry(self, held: Held) -> Bool {
     and history.may_carry(namesake.standing, held.standing)
 }
 
-// Returns the old variable whose updates a running value's are compared with.
+// Returns the old variable whose updates a new one's are compared with.
 fn Planner.forerunner(self, held: Held, given: Gifts) -> Held? {
   carried: Held? = if @may_carry(held) { @namesake(held) } else { none }
   offer = given.taken.get(held.slot) else return carried
   if carried is some(namesake) and offer.used == :just(namesake.slot) { return namesake }
-  @old_held.get(try renames.forerunner(held, offer, @outgoing, @incoming))
+  @old_held.get(try @renames.forerunner(held, @new_values.names[held.slot], offer))
 }
 
-// Returns true if one version updates a running value more often before the checkpoint, and less
-// often after it. An update has then moved across, and a switch might repeat it or skip it.
+// Returns true if one version updates the variable more often before the checkpoint, and less often
+// after it. An update has then moved across, and a switch might repeat it or skip it.
 fn Planner.is_out_of_step(self, held: Held, given: Gifts) -> Bool {
   forerunner = @forerunner(held, given) else return false
   (was, now) = (forerunner.standing, held.standing)

@@ -1329,3 +1329,28 @@ test "a value that such a loop's ways out choose is its result" {
   expect outcome(code, code) == "t carried, a copied in 0"
   expect outcome(code, code.replace("more", "other")) == "a differs, lost choice a"
 }
+
+test "a value that isn't running has its updates compared if it's given from one dropped name" {
+  step = "int next; next = add N, 5; N = next"
+  (old_code, new_code) =
+    (stepping("n", "{step}; checkpoint p"), stepping("m", "checkpoint p; {step}"))
+  for value in ["old.n", "sub old.n, 5"] {
+    expect outcome(old_code, new_code, "m = {value}") == "m out of step"
+  }
+
+  for value in ["0", "old.d", "sub old.n, old.d"] {
+    expect outcome(old_code, new_code, "m = {value}") == "m given, k carried, d copied in 1"
+  }
+
+  // Each pass starts it afresh, and two of its updates trade places.
+  other = "next = mul N, 2; N = next"
+  expect outcome(
+    stepping("n", "N = read b; {step}; checkpoint p; {other}"),
+    stepping("m", "N = read b; int next; {other}; checkpoint p; next = add N, 5; N = next"),
+    "m = old.n",
+  ) == "m out of step"
+
+  // No loop around the checkpoint sets this `m`.
+  waiting = "int m; bool c; wait:; m = read a; c = read b; branch c, wait; top:; checkpoint p; keep m; jump top"
+  expect outcome(stepping("n", "checkpoint p; {step}"), waiting, "m = old.n") == "m given in 0"
+}

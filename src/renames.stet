@@ -1,4 +1,4 @@
-// Finds the updates that have moved across a checkpoint, of running values that the advice renames.
+// Finds the updates that have moved across a checkpoint, of variables that the advice renames.
 import ./advice { Advice }
 import ./bytecode { Routine, Slot }
 import ./flow { BlockId }
@@ -9,22 +9,15 @@ import ./prints { mix }
 import ./terms { Name, Terms }
 import ./version { Version }
 
-// Returns the old running value that a new one goes on from, if its offer uses just one, and that
-// one has its name or a name that has been dropped.
-pub fn forerunner(held: Held, offer: Offer, outgoing: Routine, incoming: Routine) -> Slot? {
-  :just(slot) = offer.running else return none
-  namesake = incoming.slot(outgoing.name(slot))
-  if held.standing.history.is_running() and (namesake is none or namesake == held.slot) {
-    slot
-  } else {
-    none
-  }
-}
-
 // Checkpoints that agree on the old name of each new slot, and so can be counted together.
 data Group { blocks: List<BlockId> = [], old_names: Map<Slot, Name> = Map() }
 
-pub type Renames { counted: List<Updates> = [], groups: Map<BlockId, Size> = Map() }
+pub type Renames {
+  namesakes: List<Slot?> = [],            // the new slot with the name of each old one
+  updated: Set<(BlockId, Name)> = Set(),  // what each of the new version's outermost loops sets
+  counted: List<Updates> = [],
+  groups: Map<BlockId, Size> = Map(),
+}
 
 pub fn find(
   advised: Advice,
@@ -36,16 +29,64 @@ pub fn find(
 ) -> Renames {
   var found = Renames {}
   if not advised.has_values { return found }
-  for group in find_groups(advised, outgoing.routine, was, incoming.routine, now, edit table) {
+  found.namesakes = outgoing.routine.variables.map(name => incoming.routine.slot(name))
+  for update in now.outline.updates {
+    head = now.outline.nest.outermost[update.block] else panic("an update is in a loop")
+    found.updated.add((head, update.variable))
+  }
+
+  groups = found.find_groups(advised, outgoing.routine, was, incoming.routine, now, edit table)
+  for group in groups {
     for block in group.blocks { found.groups[block] = found.counted.size }
     respelled = numbering.number(incoming, edit table, spellings: group.old_names)
-    found.counted.push(count(group.old_names, was, respelled))
+    unnamed = not_handed_on(Set.of(group.old_names.values()), was)
+    found.counted.push(
+      if unnamed.is_empty() {
+        count(group.old_names, was, respelled)
+      } else {
+        count(
+          group.old_names,
+          numbering.number(outgoing, edit table, spellings: unnamed),
+          respelled,
+        )
+      }
+    )
   }
 
   found
 }
 
-fn find_groups(
+// A renamed variable has to go by its name in both versions' kinds of update. Returns those of
+// these that don't yet.
+fn not_handed_on(names: Set<Name>, was: Numbering) -> Map<Slot, Name> {
+  var found = Map<Slot, Name>()
+  for slot, name in was.names {
+    if names.has(name) { found[Slot(slot)] = name }
+  }
+
+  for merged in was.outline.merged {
+    if merged.merge.kind is :running { _ = found.swap_remove(merged.merge.slot) }
+  }
+
+  found
+}
+
+// Returns the old variable that a new one, called `name`, goes on from if it takes its offer.
+// That's the only one that the offer uses, if its name has been dropped and a loop around the
+// checkpoint sets the new one. For a running value, it's also the only running one that the offer
+// uses, if that has its name or a dropped one.
+pub fn Renames.forerunner(self, held: Held, name: Name, offer: Offer) -> Slot? {
+  if offer.used is :just(only) and @namesakes[only] is none {
+    if held.standing.in_loop is some(head) and @updated.has((head, name)) { return only }
+  }
+
+  :just(slot) = offer.running else return none
+  is_free = @namesakes[slot] is none or @namesakes[slot] == held.slot
+  if held.standing.history.is_running() and is_free { slot } else { none }
+}
+
+fn Renames.find_groups(
+  self,
   advised: Advice,
   outgoing: Routine,
   was: Numbering,
@@ -59,7 +100,8 @@ fn find_groups(
     kept = was.snapshots[outgoing.checkpoints.position(checkpoint) else continue] else continue
     offered = offers.find(advised, checkpoint, needed, kept, edit table)
     var pairs = needed.filter_map(held => {
-      (held.slot, was.names[try forerunner(held, try offered.get(held.slot), outgoing, incoming)])
+      old_slot = try @forerunner(held, now.names[held.slot], try offered.get(held.slot))
+      (held.slot, was.names[old_slot])
     })
 
     pairs.retain(((slot, name)) => name != now.names[slot])
@@ -90,7 +132,7 @@ fn count(old_names: Map<Slot, Name>, was: Numbering, now: Numbering) -> Updates 
   new_updates = now.outline.updates
     .filter(update => renamed.has(update.variable))
     .map(update => credited(update, update.variable))
-  moves.of_updates(was, old_updates, now, new_updates)
+  moves.of_updates(renamed, was, old_updates, now, new_updates)
 }
 
 fn credited(update: Update, variable: Name) -> Update {
