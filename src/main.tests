@@ -1,5 +1,6 @@
 // These tests run the real main on a simulated machine.
 import server/scenarios { CommandResult, read_file, run_command, write_file }
+import ./conversion
 
 const tracker_1: Str = embed "../demo/tracker-1.code"
 const tracker_2: Str = embed "../demo/tracker-2.code"
@@ -957,5 +958,35 @@ test "a renamed target's step by way of another variable isn't taken twice, or s
           }
       }
     }
+  })
+}
+
+// Applies the saved update to a frame.
+fn converted(take frame: List<u64>) -> List<u64> {
+  [outgoing, incoming] = ["old", "new"].map(
+    name => version.load(read_file(name) else panic("it was written"))
+  ) else panic("two")
+  pending = update.parse(read_file("update") else panic("it was saved"), outgoing, incoming)
+  frame.grow_to(pending.slots, 0)
+  conversion.apply(pending.conversions["p"], edit frame)
+  frame
+}
+
+test "limits that were set from one reading keep their own values when they're reordered"
+    with scenarios {
+  with_tool(() => {
+    code = "t = read dial; hi = t; lo = t; track:; checkpoint p; t = read clock; write high, hi; write low, lo; jump track"
+    expect plan_for("int t, hi, lo; {code}", "int t, lo, hi; {code}")
+      == approved("3 steps", "  copied: lo, hi")
+    expect converted([0, 9, 1])[1..] == [1, 9]
+  })
+}
+
+test "a full frame doesn't refill one of those limits from the other" with scenarios {
+  with_tool(() => {
+    code = "a = read dial; hi = a; lo = a; a = 0; b = 0; track:; checkpoint p; write high, hi; write low, lo; write a, a; write b, b; a = add a, 1; b = read clock; jump track"
+    expect plan_with("int hi, lo, a, b; {code}", "int hi, lo, b, a; {code}", "", "--slots 4")
+      == approved("3 steps", "  carried on: b, a\n  copied: hi, lo")
+    expect converted([9, 1, 20, 30]) == [9, 1, 30, 20]
   })
 }
