@@ -233,3 +233,48 @@ test "an update can't be run backward, or for a listing with another comment" {
 test "a version's digest is its SHA-256" {
   expect version.digest("abc") == "ba7816bf8f01cfea414140de5dae2223b00361a396177a9cb410ff61f20015ad"
 }
+
+// Sets each of v0 to v4 in one of a few ways, so that many are worked out alike, and then `y`.
+// They're declared in any order, and `kept` are live at `p`.
+fn with_twins(edit rng: Rng, ways: [Int], y: Str, kept: [Int]) -> Version {
+  var names: List<Text> = ["int v0", "int v1", "int v2", "int v3", "int v4", "int y", "bool c"]
+  for _ in 0..rng.below(5) { names.swap(rng.below(7), rng.below(7)) }
+  var code =
+    "{names.join("\n")}\ny = 0\nsum:\ny = add y, 3\nc = read more\nbranch c, sum\nc = read cold\n"
+  for n, way in ways {
+    code.add(match way {
+      0 => "v{n} = y\n"
+      1 => "v{n} = mul y, 2\n"
+      else => "v{n} = 0\nbranch c, on{n}\nv{n} = 1\non{n}:\n"
+    })
+  }
+
+  code.add("{y}\ntop:\ncheckpoint p\nkeep y\nkeep c\n")
+  for n in kept { code.add("keep v{n}\n") }
+  version.load("{code}jump top")
+}
+
+// Earlier advice may have given them any values.
+test "a variable keeps its namesake's value, even if others were worked out alike" (seed: u32) {
+  var rng = random.new(seed)
+  (ways, all) = (List.filled_by(5, _ => rng.below(3)), [0, 1, 2, 3, 4])
+  (kept, chosen) = (all.filter(_ => rng.chance(0.8)), rng.below(5))
+  is_given = rng.chance(0.5)
+  y: Text = if is_given { "y = read other" } else { "y = add v{chosen}, 1\ny = mul y, v0" }
+  outgoing = with_twins(edit rng, ways, "y = 7", all)
+  incoming = with_twins(edit rng, ways, y, kept)
+  advised = advice.parse("y = old.v{chosen}", outgoing.routine, incoming.routine)
+  var pairs = kept.map(n => ("v{n}", "v{n}"))
+  if is_given { pairs.push(("v{chosen}", "y")) }
+  for slots in [7, 8, plan.unlimited] {
+    verdicts = plan.plan(outgoing, incoming, advised, slots)
+    pending = parse(text_of(verdicts, outgoing, incoming), outgoing, incoming)
+    var frame = List.filled_by(pending.slots, slot => u64(slot))
+    conversion.apply(pending.conversions["p"], edit frame)
+    for (was, now) in pairs {
+      (some(from), some(to)) =
+        (outgoing.routine.slot(was), incoming.routine.slot(now)) else panic("they're declared")
+      expect frame[to] == from
+    }
+  }
+}
