@@ -18,6 +18,7 @@
 12. An update that's planned with `--slots N` runs in a frame of N slots.
 13. Without `--slots`, or with an N that the update already suits, the report and the update are unchanged, and planning is no slower.
 14. A moved checkpoint never cuts its loop short, or repeats or skips an update of a renamed variable.
+15. A variable that can be copied from its namesake keeps that value, with or without `--slots`.
 
 Rules 4, 7 and 9 hold however a loop is entered or left. Rules 4, 5, 7, 8 and 9 give way only as far as the advice says. The others hold whatever the advice.
 
@@ -54,7 +55,8 @@ Rules 4, 7 and 9 hold however a loop is entered or left. Rules 4, 5, 7, 8 and 9 
 - A conversion may need more slots than either version declares. The update says how many, which may be fewer than `--slots` allows.
 - A conversion may use `add_int` and `sub_int` on a slot that holds a float or a bool, so the controller mustn't check a step's types or stop at an overflow.
 - `--slots` takes only digits, however many. It changes the steps only at a checkpoint whose usual ones don't fit, and never what's listed as carried on, copied, recalculated or given.
-- To make room, a conversion may borrow the slot of an unchanged constant, or of one of two variables that the old code works out alike. It's filled again from the literal, or from the other variable.
+- To make room, a conversion may borrow the slot of an unchanged constant, or of a copy that can't come from a namesake. It's filled again from the literal, or from another variable that the old code works out alike.
+- A variable that's given just an old one, as by `x = old.hi`, is copied from that very variable.
 - An update names its two listings by the SHA-256 of their whole text, so even a changed comment calls for a new plan. Its checksum catches damage, and isn't a signature. Its first three lines have to be just as `plan` wrote them, with no comment or extra space.
 - When there's no update, a file that's already at the output path is left as it is. The output can't be one of the two listings, or the advice.
 - Code that can't be reached is checked for its types, but may read a variable that isn't set.

@@ -60,7 +60,7 @@ Each line of a readings file has a channel's name and the values that it gives, 
 The new code needs the variables that it may read before setting them. Only the old variables that are live in the same sense can supply them. Each is:
 
 - **carried on,** if it's a running value: one that came from an earlier pass of a loop, and that loops have since updated only in place, as by `target = add target, step`. If a loop around the checkpoint hands it from pass to pass, it's taken from the old variable of the same name and type, so rename it if you change its meaning or its unit. If it's a finished loop's result, that variable has to have come from the same work.
-- **copied,** if the old frame has a value that was worked out in the same way, from the same readings and by the same branches.
+- **copied,** if the old frame has a value that was worked out in the same way, from the same readings and by the same branches. If the old variable of the same name has it, that's the one that's copied.
 - **recalculated** by the new code's own instructions, from constants and the values above. Nothing is read again, and no branch is taken again.
 
 Every instruction in a loop that sets a variable is an update of it, whether it works in place, copies, calculates, takes a reading or sets a constant.
@@ -127,7 +127,7 @@ A conversion may use spare slots, beyond those that either version declares. If 
     $ tmp/switchover plan demo/tracker-1.code demo/tracker-2.code --slots 7
     switchover: demo/tracker-2.code: it declares 8 variables, but the frame has 7 slots
 
-A checkpoint keeps its usual conversion if that fits. Otherwise the planner looks for another, which may take more steps. It can reorder the formulas, work one out twice, and borrow the slot of a variable that it will fill afterward. If no slot is free, two values of any type trade places by wrapping arithmetic on their bits:
+A checkpoint keeps its usual conversion if that fits. Otherwise the planner looks for another, which may take more steps. It can reorder the formulas, work one out twice, and borrow the slot of a variable that it will fill afterward. But a variable that can be copied from its namesake is never filled from another old one, even if that costs steps or leaves no room. If no slot is free, two values of any type trade places by wrapping arithmetic on their bits:
 
       s0 = add_int s0, s1
       s1 = sub_int s0, s1
@@ -146,7 +146,7 @@ These are approved, but may not do what you meant:
 - **A fix to a running value's starting value, or to its earlier passes, doesn't take effect** if a loop around the checkpoint updates it. That goes for a startup sum that tracking goes on to adjust. The code that uses the value is still the new code, so don't change both in one update.
 - A branch inside a loop around the checkpoint isn't taken again, even if it tests a finished loop's result. The checkpoint may also move across such a branch, or from outside a loop into it.
 - A wait is taken to end in time if its test depends on what the loop reads or counts. So a fix to the limit of a loop that reads the wind until it drops is approved, and that wait isn't made again.
-- A given value doesn't change the way that the routine has come, or what it has written. A later plan knows nothing of it either, and takes two variables that the code works out alike to be equal, even if you gave them different values.
+- A given value doesn't change the way that the routine has come, or what it has written. A later plan knows nothing of it either. If you gave different values to two variables that the code works out alike, each keeps its own, but a new formula or a variable of a new name may use either.
 - What a finished loop wrote isn't written again. Two writes to one channel may trade places across the checkpoint, and so may two updates that are both changed as well.
 - Readings are matched by their channel, their variable and their order, and not by how many were taken before. One that moves across the checkpoint is repeated or skipped, and one can be given its neighbor's value if it takes over that one's variable while others are added or dropped.
 
@@ -168,7 +168,7 @@ The numbers are those of the rules in NOTES.md. The proofs take some jobs on tru
 - The saved file reads back as exactly those steps, for exactly the approved checkpoints.
 - With `--slots N`, the saved file's `slots` line says N or less, and its steps name no slot beyond those (12). Without `-o` there's no file to check, so the fit is only tested.
 
-**Only tested.** Nothing proves that a source is the *right* one, so rules 4, 5 and 7 to 11 rest on tests. For example, neither check would notice if a given value weren't what the advice says, or if a borrowed slot were filled again from the wrong variable. It's also only tested that a usable checkpoint is approved, that the two checks pass, that a good update is accepted, and that `--slots` leaves alone an update that already fits (13). Work, ways and updates are compared by fingerprints of 61 or 64 bits, so two that differ could match by a very small chance.
+**Only tested.** Nothing proves that a source is the *right* one, so rules 4, 5, 7 to 11, 14 and 15 rest on tests. For example, neither check would notice if a given value weren't what the advice says, or if a borrowed slot were filled again from the wrong variable. It's also only tested that a usable checkpoint is approved, that the two checks pass, that a good update is accepted, and that `--slots` leaves alone an update that already fits (13). Work, ways and updates are compared by fingerprints of 61 or 64 bits, so two that differ could match by a very small chance.
 - Random routines switch versions at every checkpoint, and have to write what they would have anyway (5, 8). The versions differ in their frames, the order of their listings, which way their branches test, the steps by which they reach a value, or where their checkpoints stand among the calculations and writes.
 - After a random fix in a loop, the converted frame has to be the one that the new code would have built for itself (4). One such loop has five running values, of all three types, whose updates are fixed too, and uses every operation.
 - A value that branches choose counts as unchanged by a random fix only if it's the same for every outcome of their conditions (4).
@@ -184,6 +184,7 @@ The numbers are those of the rules in NOTES.md. The proofs take some jobs on tru
 - However some loops are nested afresh, and whatever they do, a checkpoint may not be approved outside one that it was in (14).
 - With random advice, each given variable has to get what its lines give when they're run as code (11). The rest of the frame has to be what the pass would have left if it had had those values (10). The advice for other checkpoints may change no verdict.
 - Running values that advice renames have to be refused for just the moves that carried ones are (8). However a renamed variable's updates are written and shuffled, a switch has to take each just once (14).
+- From a frame with no two values equal, each variable has to get its namesake's, however many the code works out alike, and with or without `--slots` (15).
 - Random conversions, with every operation and awkward literals, read back as they were planned.
 - A random update that's planned with `--slots` has to run in just that frame, and leave the values that the usual one does (12). It has to be the usual one if that fits (13).
 - A random conversion of up to ten formulas is refused for lack of room only if trying every order, with repeats, finds none that fits.

@@ -18,7 +18,7 @@ import ./prints { Print }
 import ./recipe { Layout, Recipe, Source }
 import ./renames { Renames }
 import ./schedule
-import ./sources { Finder, Need }
+import ./sources { Finder, Need, Wanted }
 import ./startup { Startups }
 import ./terms { Form, Name, TermId, Terms }
 import ./version { Version }
@@ -186,7 +186,7 @@ fn Planner.judge(edit self, checkpoint: Str) -> Outcome {
   if not moved.is_empty() { return :out_of_step(moved) }
 
   needs = @needs(point, needed, kept)
-  var wanted = List<Held>(), gaps = List<Gap>()
+  var wanted = List<Wanted>(), gaps = List<Gap>()
   for at, unadvised in @finder.find(needs, available, edit @table) {
     slot = needed[at].slot
     finding = if given.terms.get(slot) is some(term) {
@@ -195,7 +195,8 @@ fn Planner.judge(edit self, checkpoint: Str) -> Outcome {
       unadvised
     }
 
-    wanted.push(Held { ..needed[at], term: finding.term })
+    from = @own_source(needs[at], given, finding.term)
+    wanted.push(Wanted { slot, term: finding.term, from })
     if given.taken.get(slot)?.value is some(:not_kept(old_slot)) {
       gaps.push(Gap { slot, cause: :not_given(old_slot) })
     } else if finding.lost is some(lost) {
@@ -318,7 +319,7 @@ fn Planner.moved_write(self, point: Point) -> Name? {
 }
 
 // Keeps the usual steps wherever they fit the frame. Returns none if no steps are found that do.
-fn Planner.convert(edit self, made: Recipe, wanted: [Held], checkpoint: Str) -> Conversion? {
+fn Planner.convert(edit self, made: Recipe, wanted: [Wanted], checkpoint: Str) -> Conversion? {
   proved require @knows_what_is_live()
   claim @knows_what_is_live()
   claim if result is some(checked) { is_safe(checked, checkpoint, @outgoing, @incoming) }
@@ -471,6 +472,25 @@ fn Planner.is_out_of_step(self, held: Held, given: Gifts) -> Bool {
   forerunner = @forerunner(held, given) else return false
   (was, now) = (forerunner.standing, held.standing)
   history.is_ahead(was, now) or history.is_ahead(now, was)
+}
+
+// Returns the old variable that a new one is given from, or else its namesake, if that holds the
+// value which was found for it. A constant needs neither.
+fn Planner.own_source(edit self, need: Need, given: Gifts, found: TermId) -> Slot? {
+  if @table.at(found).form is :constant(_) { return none }
+  own = try match given.taken.get(need.slot)?.used {
+    none => need.namesake
+    some(:just(slot)) => @old_held.get(slot)
+    some(_) => none
+  }
+
+  if own.term == found or @are_held_alike(own.term, found) { own.slot } else { none }
+}
+
+// Choices that look alike are told apart only by their order, so one may be found for the other.
+fn Planner.are_held_alike(edit self, first: TermId, second: TermId) -> Bool {
+  [first, second].all(term => @finder.is_held(term) and @table.at(term).form is not :outdated(_))
+    and @changes.old_work(first, @table) == @changes.old_work(second, @table)
 }
 
 fn Planner.supply(self, need: Need, given: Gifts, found: TermId, source: Source) -> Supply {

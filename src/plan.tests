@@ -1097,17 +1097,21 @@ test "a result's advice is ignored if it can be recalculated from a given copy o
   expect outcome(code, code, "last = 1; z = 2") == "z given, last given in 2"
 }
 
-test "a full frame lends the slot of one constant or copy, and nothing else" {
+test "a full frame lends only the slot of a constant, or of a copy that has no namesake" {
   code = "int n, a, b, c; n = 0; a = read dial; b = B; c = C; top:; checkpoint p; n = add n, a; keep b; keep c; jump top"
   advised = "n = add old.n, 1; n = mul n, old.n"
   for (b, c, expected) in [
     ("1", "2", "n given, a copied, b copied, c copied in 3"),
-    ("a", "a", "n given, a copied, b copied, c copied in 3"),
+    ("a", "a", "no room in 4"),
     ("read dial", "read dial", "no room in 4"),
   ] {
     filled = code.replace("B", b).replace("C", c)
     expect outcome(filled, filled, advised, 4) == expected
   }
+
+  copies = code.replace("B", "a").replace("C", "a")
+  expect outcome(copies, copies.replace(" b", " e"), advised, 4)
+    == "n given, a copied, e copied, c copied in 3"
 }
 
 test "an old copy of a value that stays in place takes no room" {

@@ -20,6 +20,11 @@ pub data Need { slot: Slot, term: TermId, stand_in: TermId?, is_carried: Bool, n
 // and that the old frame doesn't hold. `is_advised` says that it comes from a given value.
 pub data Finding { term: TermId, lost: TermId? = none, is_advised: Bool = false }
 
+// A new slot and the term that it's to get. `from` is the old variable to copy, if no other will
+// do. Two that have one term may still differ, since an earlier switch may have given them their
+// values.
+pub data Wanted { slot: Slot, term: TermId, from: Slot? }
+
 // A running value of the new version, and the old one that takes its place.
 data Carry { new_term: TermId, old_term: TermId }
 
@@ -171,7 +176,7 @@ fn Finder.link(edit self, id: TermId, a: TermId, b: TermId, restated: TermId) {
   @last_restated.put(id, restated)
 }
 
-fn Finder.is_held(self, id: TermId) -> Bool { @holders.get(id) is not none }
+pub fn Finder.is_held(self, id: TermId) -> Bool { @holders.get(id) is not none }
 
 fn Finder.finding_or_wait(edit self, id: TermId) -> Finding? {
   finding = @findings.get(id)
@@ -179,9 +184,8 @@ fn Finder.finding_or_wait(edit self, id: TermId) -> Finding? {
   finding
 }
 
-// Turns what `find` just found into a recipe. Each item is a new slot and the term that it's to
-// get.
-pub fn Finder.recipe(edit self, wanted: [Held], table: Terms) -> Recipe {
+// Turns what `find` just found into a recipe.
+pub fn Finder.recipe(edit self, wanted: [Wanted], table: Terms) -> Recipe {
   var made = Recipe {}
   for index, id in @terms_to_calculate(wanted, table) {
     :apply(op, a, b) = table.at(id).form else panic("anything else was found in the old frame")
@@ -189,33 +193,41 @@ pub fn Finder.recipe(edit self, wanted: [Held], table: Terms) -> Recipe {
     made.formulas.push(Formula { op, a: @source(a, table), b: @source(b, table) })
   }
 
-  made.goals = wanted.map(held => Goal {
-    slot: held.slot,
-    source: if @is_in_place(held) { :original(held.slot) } else { @source(held.term, table) },
+  made.goals = wanted.map(item => Goal {
+    slot: item.slot,
+    source: if @is_in_place(item) { :original(item.slot) } else { @source_for(item, table) },
   })
 
   made
 }
 
 // Returns a recipe for the same values that depends on fewer old slots. Each constant is a literal,
-// and a value that several slots hold is taken from just one, which is to keep it if any is.
-pub fn Finder.lean_recipe(edit self, wanted: [Held], table: Terms) -> Recipe {
-  for held in wanted {
-    if @is_in_place(held) { @holders.put(held.term, held.slot) }
+// and a value that may come from several slots is taken from one that's needed anyway, if any is.
+pub fn Finder.lean_recipe(edit self, wanted: [Wanted], table: Terms) -> Recipe {
+  for item in wanted {
+    if @is_in_place(item) { @holders.put(item.term, item.slot) }
   }
 
+  for item in wanted { @holders.put(item.term, item.from else continue) }
+
   var made = @recipe(wanted, table)
-  for at, held in wanted { made.goals[at].source = @source(held.term, table) }
+  for at, item in wanted { made.goals[at].source = @source_for(item, table) }
   made
 }
 
-fn Finder.is_in_place(self, wanted: Held) -> Bool { @by_slot.get(wanted.slot) == wanted.term }
+fn Finder.is_in_place(self, item: Wanted) -> Bool {
+  if item.from is some(slot) { slot == item.slot } else { @by_slot.get(item.slot) == item.term }
+}
+
+fn Finder.source_for(self, item: Wanted, table: Terms) -> Source {
+  if item.from is some(slot) { :original(slot) } else { @source(item.term, table) }
+}
 
 // Returns each term once, after those that it uses.
-fn Finder.terms_to_calculate(edit self, wanted: [Held], table: Terms) -> List<TermId> {
+fn Finder.terms_to_calculate(edit self, wanted: [Wanted], table: Terms) -> List<TermId> {
   @formulas.clear()
   var found = List<TermId>()
-  for held in wanted { @waiting.push(held.term) }
+  for item in wanted { @waiting.push(item.term) }
   while @waiting.pop() is some(id) {
     if @is_held(id) or @formulas.get(id) is not none { continue }
     :apply(_, a, b) = table.at(id).form else continue
