@@ -56,6 +56,7 @@ Rules 4, 7 and 9 hold however a loop is entered or left. Rules 4, 5, 7, 8 and 9 
 - A conversion may use `add_int` and `sub_int` on a slot that holds a float or a bool, so the controller mustn't check a step's types or stop at an overflow.
 - `--slots` takes only digits, however many. It changes the steps only at a checkpoint whose usual ones don't fit, and never what's listed as carried on, copied, recalculated or given.
 - To make room, a conversion may borrow the slot of an unchanged constant, or of a copy that can't come from a namesake. It's filled again from the literal, or from another variable that the old code works out alike.
+- A constant that came from a variable which a branch or a loop sets again isn't borrowed, since earlier advice may have replaced it. It's copied from its namesake like any other value.
 - A variable that's given just an old one, as by `x = old.hi`, is copied from that very variable.
 - An update names its two listings by the SHA-256 of their whole text, so even a changed comment calls for a new plan. Its checksum catches damage, and isn't a signature. Its first three lines have to be just as `plan` wrote them, with no comment or extra space.
 - When there's no update, a file that's already at the output path is left as it is. The output can't be one of the two listings, or the advice.

@@ -990,3 +990,15 @@ test "a full frame doesn't refill one of those limits from the other" with scena
     expect converted([9, 1, 20, 30]) == [9, 1, 30, 20]
   })
 }
+
+test "constants that advice has replaced keep their given values too" with scenarios {
+  with_tool(() => {
+    code = "bool c; t = 5; hi = t; lo = t; c = read cold; branch c, on; t = 1; on:; checkpoint p; keep t; keep hi; keep lo"
+    fixed = code.replace("t = 1", "t = 2")
+    expect plan_with("int t, hi, lo; {code}", "int t, hi, lo; {fixed}", "t = 7; hi = 9; lo = 1")
+      == approved("3 steps", "  given: t, hi, lo")
+    expect plan_for("int t, hi, lo; {fixed}", "int t, lo, hi; {fixed}")
+      == approved("3 steps", "  copied: t, lo, hi")
+    expect converted([7, 9, 1])[..3] == [7, 1, 9]
+  })
+}

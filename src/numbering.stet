@@ -18,7 +18,9 @@ import ./tallies { Tally }
 import ./terms { Name, Term, TermId, Terms }
 import ./version { Version }
 
-pub data Held { slot: Slot, term: TermId, set_in: BlockId, standing: Standing }
+// `is_certain` marks a constant that no earlier advice can have replaced. Advice is taken for one
+// only if it came from a variable that's set again on some paths, and so has a merge.
+pub data Held { slot: Slot, term: TermId, set_in: BlockId, is_certain: Bool, standing: Standing }
 
 // The list has to be in rising slots.
 pub fn held_in(live: [Held], slot: Slot) -> Held? {
@@ -82,7 +84,14 @@ data Run { term: TermId, until: u32 }
 
 // `shape` is a digest of its formula, in which a variable that a loop hands from pass to pass goes
 // by its name. So unlike a term, it doesn't depend on which of that one's updates came before.
-data Content { term: TermId, shape: u64, history: History, set_in: BlockId, last_run: Run? }
+data Content {
+  term: TermId,
+  shape: u64,
+  history: History,
+  set_in: BlockId,
+  last_run: Run?,
+  is_certain: Bool = false,
+}
 
 type Walker {
   tells_settings_apart: Bool = false,
@@ -90,6 +99,7 @@ type Walker {
   names: List<Name>,
   spellings: List<Name>,
   goes_by_name: List<Bool>,  // by slot. Some loop hands it from pass to pass, or it has a spelling.
+  has_merge: List<Bool>,     // by slot
   snapshots: List<List<Held>?>,
   blocks: Map<Name, BlockId> = Map(),
   origins: Map<TermId, Origin> = Map(),
@@ -240,8 +250,9 @@ fn Walker.new(
   var by_name = List.filled_by(found.size, at => (found[at].join, u32(at)))
   by_name.sort_by_int(((_, at)) => names[found[at].slot])
   merges_at = rows.group(block_count, by_name)
-  var is_handed_on = List.filled(names.size, false)
+  var is_handed_on = List.filled(names.size, false), has_merge = copy is_handed_on
   for merge in found {
+    has_merge[merge.slot] = true
     if merge.kind is :running { is_handed_on[merge.slot] = true }
   }
 
@@ -250,6 +261,7 @@ fn Walker.new(
     spellings: names,
     names,
     goes_by_name: is_handed_on,
+    has_merge,
     snapshots: List.filled(routine.checkpoints.size, none),
     merged: List.filled(found.size, TermId(0)),
     nest,
@@ -378,8 +390,9 @@ fn Walker.undo_to(edit self, size: Size) {
 
 fn Walker.snapshot(edit self, checkpoint: u32, live: [(Slot, Tally)]) {
   @snapshots[checkpoint] = live.map(((slot, tally)) => {
-    Content { term, history, set_in, .. } = @content(slot)
-    Held { slot, term, set_in, standing: Standing { history, in_loop: @in_loop(), tally } }
+    Content { term, history, set_in, is_certain, .. } = @content(slot)
+    standing = Standing { history, in_loop: @in_loop(), tally }
+    Held { slot, term, set_in, is_certain, standing }
   })
 }
 
@@ -388,15 +401,18 @@ fn Walker.execute(edit self, block: Block, routine: Routine, edit table: Terms) 
     line = routine.lines[address]
     match routine.code[address] {
       :assign(slot, :just(operand)) => {
-        term = @term_of(operand, edit table)
+        (term, is_certain) = (@term_of(operand, edit table), @is_certain(operand))
         @assign(slot, term, @shape_of(operand, slot), line, @is_in_place(slot, term), edit table)
+        if is_certain { @mark_certain(slot) }
       }
       :assign(slot, :apply(op, first, second)) => {
         (a, b) = (@term_of(first, edit table), @term_of(second, edit table))
         is_in_place = @is_in_place(slot, a) or @is_in_place(slot, b)
         term = table.apply(op, a, b, @owner_if(is_in_place, slot))
         shape = mix(mix(u64(Int(op)), @shape_of(first, slot)), @shape_of(second, slot))
+        is_certain = @is_certain(first) and @is_certain(second)
         @assign(slot, term, shape, line, is_in_place, edit table)
+        if is_certain { @mark_certain(slot) }
       }
       :input(slot, channel) => {
         term = @readings[address]
@@ -412,6 +428,16 @@ fn Walker.execute(edit self, block: Block, routine: Routine, edit table: Terms) 
       :keep(_) | :checkpoint(_) | :label | :jump(_) | :branch(_, _) | :stop => {}
     }
   }
+}
+
+fn Walker.is_certain(self, operand: Operand) -> Bool {
+  :slot(slot) = operand else return true
+  not @has_merge[slot] and @content(slot).is_certain
+}
+
+fn Walker.mark_certain(edit self, slot: Slot) {
+  edit content = @current[slot] else panic("it has just been set")
+  content.is_certain = true
 }
 
 fn Walker.name_shape(self, slot: Slot) -> u64 { mix(0, @spellings[slot]) }

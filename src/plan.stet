@@ -475,15 +475,15 @@ fn Planner.is_out_of_step(self, held: Held, given: Gifts) -> Bool {
 }
 
 // Returns the old variable that a new one is given from, or else its namesake, if that holds the
-// value which was found for it. A constant needs neither.
+// value which was found for it. A constant that's certain may as well be written afresh.
 fn Planner.own_source(edit self, need: Need, given: Gifts, found: TermId) -> Slot? {
-  if @table.at(found).form is :constant(_) { return none }
   own = try match given.taken.get(need.slot)?.used {
     none => need.namesake
     some(:just(slot)) => @old_held.get(slot)
     some(_) => none
   }
 
+  if own.is_certain { return none }
   if own.term == found or @are_held_alike(own.term, found) { own.slot } else { none }
 }
 
