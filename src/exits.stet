@@ -213,7 +213,7 @@ fn Maze.branch(
   passed: Outlook,
   edit made: Prints,
 ) {
-  in_time = @either(taken, passed, edit made)
+  in_time = @either(block, taken, passed, edit made)
   usual = @print(in_time, edit made)
   var print = usual
   for (share, outlook) in [(sure.yes, taken), (sure.no, passed)] {
@@ -224,16 +224,27 @@ fn Maze.branch(
   @outlooks[block] = if print == usual { in_time } else { :decided(print) }
 }
 
-// For a branch that will go each way in time. Going round again only puts off the other arm.
-fn Maze.either(self, first: Outlook, second: Outlook, edit made: Prints) -> Outlook {
+// For a branch that will go each way in time. Going round its own loop only puts off the other arm.
+fn Maze.either(
+  self,
+  block: BlockId,
+  first: Outlook,
+  second: Outlook,
+  edit made: Prints,
+) -> Outlook {
   if first == second { return first }
-  (a, b) = (@print(first, edit made), @print(second, edit made))
-  if @is_tangled { return :decided(made.unknown(tag(:either), made.sum(a, b))) }
-  match (first, second) {
-    (:round(head), :round(other)) => :round(min(head, other))
-    (:round(_), other) | (other, :round(_)) => other
-    else => :decided(union(a, b, edit made))
+  if not @is_tangled {
+    match (first, second) {
+      (:round(head), :round(other)) => return :round(min(head, other))
+      (:round(head), other) | (other, :round(head)) => {
+        if other is :out_in_time or @exits.outline.nest.innermost[block] == head { return other }
+      }
+      else => {}
+    }
   }
+
+  arms = made.sum(@print(first, edit made), @print(second, edit made))
+  :decided(made.unknown(tag(:either), arms))
 }
 
 // A pass that goes round the outermost loop hasn't come through, so that counts as false.

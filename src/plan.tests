@@ -1270,6 +1270,7 @@ test "a fixed test counts wherever it has a say in leaving a startup loop" {
     "a = lt x, 30; retry:; c = read c; branch c, top; wait:; branch a, wait; jump retry",
     "a = lt x, 30; branch b, side; a = true; wait:; write park, 1; side:; branch a, wait",
     "a = lt x, 30; retry:; c = read c; branch c, wait; side:; c = read d; c = or c, a; branch c, retry; wait:; branch b, side",
+    "a = lt x, 30; retry:; c = read c; branch c, top; wait:; c = read d; c = and c, a; branch c, retry; hold:; branch b, hold; jump wait",
     "{counting_to(30)}; a = lt x, i; wait:; branch a, wait",
   ] {
     expect outcome(starting(code), starting(code.replace("wait", "park"))) == " in 0"
