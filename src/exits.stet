@@ -32,6 +32,8 @@ type Maze {
 }
 
 pub fn Exits.new(outline: Outline, table: Terms) -> Exits {
+  from outline
+
   nest = outline.nest
   var own = List.filled(table.count(), u32(0))
   for term, block in outline.readings { own[term] = nest.position(block) + 1 }
@@ -75,19 +77,24 @@ fn flag_set_by_each_pass(merged: Merged, outline: Outline, table: Terms) -> Term
 }
 
 // Takes the blocks of an outermost loop, in the order of their positions. Returns the condition
-// under which it lets the routine through, for each block that it's entered at. That's `one` if no
+// under which it lets the routine through, for each block that it's entered at. Returns none if no
 // fixed test has a say. `print_of` gives the print of a value.
-pub fn Exits.passage(
-  edit self,
+pub fn Exits.passages(
+  self,
   blocks: [BlockId],
   table: Terms,
   edit made: Prints,
   print_of: fn(TermId, edit Prints) -> Print,
-) -> Map<BlockId, Print> {
+) -> Map<BlockId, Print>? {
   Outline { nest, branches, .. } = @outline
   head = blocks[0]
   conditions = blocks.filter_map(block => branches.conditions[block])
   sure = @find_sure(conditions, head, table, edit made, print_of)
+  if sure.all((_, tested) => tested == Sure {})
+      and not blocks.any(block => @has_fixed_test(block)) {
+    return none
+  }
+
   var maze = Maze(self, blocks)
   for block in reverse blocks {
     taken = maze.along(Edge { from: block, is_taken: true }, edit made)
@@ -98,18 +105,19 @@ pub fn Exits.passage(
     }
 
     var tested = sure[condition], out: Outlook = :out_in_time
-    if @is_fixed(condition, nest.innermost[block] else panic("it's in the loop")) {
+    if @has_fixed_test(block) {
       (tested, out) = (fixed(print_of(condition, edit made), edit made), :decided(one))
     }
 
     maze.branch(block, tested, taken else out, passed else out, edit made)
   }
 
+  if maze.decided_at is none { return none }
   var found = Map<BlockId, Print>()
   for edge, to in maze.targets {
     if nest.has(head, edge.from) { continue }
     outlook = maze.along(edge, edit made) else panic("it has a target")
-    found[to] = if maze.decided_at is none { one } else { maze.print(outlook, edit made) }
+    found[to] = maze.print(outlook, edit made)
   }
 
   found
@@ -117,6 +125,11 @@ pub fn Exits.passage(
 
 fn Exits.is_fixed(self, term: TermId, head: BlockId) -> Bool {
   @fixed_from[term] <= @outline.nest.position(head)
+}
+
+fn Exits.has_fixed_test(self, block: BlockId) -> Bool {
+  condition = @outline.branches.conditions[block] else return false
+  @is_fixed(condition, @outline.nest.innermost[block] else panic("it's in a loop"))
 }
 
 fn fixed(print: Print, edit made: Prints) -> Sure {

@@ -36,6 +36,7 @@ pub type Work {
   brought_in: Map<(BlockId, Slot), Print> = Map(),  // by loop and variable
   // For each loop that has been traced, an outer one, and what turns a way out into a way in that.
   scales: Map<BlockId, (BlockId?, Print)> = Map(),
+  ways_out: Exits? = none,  // once an outermost loop has been traced
   waiting: List<TermId> = [],
 }
 
@@ -53,7 +54,7 @@ pub fn trace(
   var work = Work { outline, aliases, tells_settings_apart, ways, entries: find_entries(outline) }
 
   blocks = nest.blocks()
-  var open = List<BlockId>(), ways_out: Exits? = none
+  var open = List<BlockId>()
   for id in blocks[..end] {
     if id > 0 { work.enter(id, table, edit made) }
     if nest.is_head(id) { open.push(id) }
@@ -62,15 +63,9 @@ pub fn trace(
       open.truncate(open.size - 1)
 
       // Settings are told apart for given values, which play no part in startup's way.
-      if not open.is_empty() or tells_settings_apart { continue }
-      var known = ways_out.take() else Exits(outline, table)
-      work.let_through(
-        blocks[nest.position(head)..nest.spans[head].end],
-        edit known,
-        table,
-        edit made,
-      )
-      ways_out = known
+      if open.is_empty() and not tells_settings_apart {
+        work.let_through(blocks[nest.position(head)..nest.spans[head].end], table, edit made)
+      }
     }
   }
 
@@ -252,16 +247,13 @@ fn Work.finish(edit self, head: BlockId, table: Terms, edit made: Prints) {
 }
 
 // Adds to the ways out of an outermost loop, which has these blocks, the condition that it ends.
-fn Work.let_through(
-  edit self,
-  blocks: [BlockId],
-  edit ways_out: Exits,
-  table: Terms,
-  edit made: Prints,
-) {
-  head = blocks[0]
-  passages =
-    ways_out.passage(blocks, table, edit made, (term, edit into) => @of(term, table, edit into))
+fn Work.let_through(edit self, blocks: [BlockId], table: Terms, edit made: Prints) {
+  ways_out = @ways_out.take() else Exits(@outline, table)
+  found =
+    ways_out.passages(blocks, table, edit made, (term, edit all) => @of(term, table, edit all))
+  @ways_out = ways_out
+
+  (head, passages) = (blocks[0], found else return)
   var passage = passages[head]
   for to, from_there in passages {
     for edge in @outline.branches.edges.of(to) {

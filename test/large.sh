@@ -208,3 +208,35 @@ check 'a huge frame that just fits' '1 of 1 checkpoint can be used.' "$huge" "$t
 check 'a huge search that gives up' '0 of 1 checkpoint can be used.' "$huge" "$two_spares" 100005
 check 'many searches that give up' '0 of 200 checkpoints can be used.' \
   "values = 30; checkpoints = 200; $crowded" "$two_spares" 35
+
+# The fix is to the test that's halfway along.
+check 'many parking loops' '25,000 of 50,000 checkpoints can be used.' '
+  print "int x\nbool c\nx = read wind"
+  for (i = 0; i < 50000; i++) {
+    print "l" i ":\nc = lt x, " i + (i == 25000 ? version : 0) "\nbranch c, l" i "\ncheckpoint p" i
+  }'
+
+check 'nested parking loops' '0 of 1 checkpoint can be used.' '
+  print "int x\nbool c, d\nx = read wind"
+  for (i = 0; i < 50000; i++) {
+    print "l" i ":\nc = lt x, " i + (i == 25000 ? version : 0)
+    print "d = read key\nd = and d, c\nbranch d, out" i
+  }
+  for (i = 49999; i >= 0; i--) print "jump l" i "\nout" i ":"
+  print "checkpoint p"'
+
+check 'many loops with two ways in' '19,999 of 20,000 checkpoints can be used.' '
+  print "int gain, x\nbool c"
+  for (i = 0; i < 20000; i++) {
+    print "gain = 5\nc = read cold\nbranch c, damp" i "\nsample" i ":\nx = read wind"
+    print "c = lt x, " (i == 10000 ? version : 0) "\nbranch c, next" i "\ndamp" i ":\ngain = 2"
+    print "next" i ":\nc = read more\nbranch c, sample" i "\ncheckpoint p" i "\nkeep gain"
+  }'
+
+check 'many checkpoints in nested loops' '49,999 of 50,000 checkpoints can be used.' '
+  print "bool c"
+  for (i = 0; i < 50000; i++) {
+    print "l" i ":\nc = read done\nbranch c, out" i (i || version == 1 ? "\ncheckpoint p" i : "")
+  }
+  for (i = 49999; i >= 0; i--) print "jump l" i "\nout" i ":"
+  if (version == 2) print "checkpoint p0"'
