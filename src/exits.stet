@@ -28,6 +28,7 @@ type Maze {
   is_tangled: Bool,
   targets: Map<Edge, BlockId> = Map(),  // of the edges into its blocks
   outlooks: Map<BlockId, Outlook> = Map(),
+  forced: Set<Edge> = Set(),    // A fixed test may send every pass along these.
   decided_at: BlockId? = none,  // the earliest so far at which a fixed test makes a difference
 }
 
@@ -112,7 +113,7 @@ pub fn Exits.passages(
     maze.branch(block, tested, taken else out, passed else out, edit made)
   }
 
-  if maze.decided_at is none { return none }
+  if maze.decided_at is none or (maze.is_tangled and maze.always_ends(blocks)) { return none }
   var found = Map<BlockId, Print>()
   for edge, to in maze.targets {
     if nest.has(head, edge.from) { continue }
@@ -233,6 +234,8 @@ fn Maze.branch(
     print = made.sum(print, made.product(share, made.difference(@print(outlook, edit made), usual)))
   }
 
+  if sure.yes != zero { @forced.add(Edge { from: block, is_taken: true }) }
+  if sure.no != zero { @forced.add(Edge { from: block, is_taken: false }) }
   if print != usual { @decided_at = block }
   @outlooks[block] = if print == usual { in_time } else { :decided(print) }
 }
@@ -258,6 +261,26 @@ fn Maze.either(
 
   arms = made.sum(@print(first, edit made), @print(second, edit made))
   :decided(made.unknown(tag(:either), arms))
+}
+
+// Returns true if no way out is fixed, and each block leads to one however the fixed tests come
+// out. A second way in can make a plain branch look like the way out of an inner loop.
+fn Maze.always_ends(self, blocks: [BlockId]) -> Bool {
+  if not @forced.all(edge => @targets.has(edge)) { return false }
+  branches = @exits.outline.branches
+  var held = Set.of(blocks), waiting = copy blocks
+  while waiting.pop() is some(from) {
+    arms = [true, false]
+      .map(is_taken => Edge { from, is_taken })
+      .filter(edge => @targets.has(edge) or branches.conditions[from] is not none)
+    shut = arms.filter(edge => @targets.get(edge) is some(to) and held.has(to))
+    leads_out = shut.size < arms.size and not shut.any(edge => @forced.has(edge))
+    if leads_out and held.swap_remove(from) {
+      for edge in branches.edges.of(from) { waiting.push(edge.from) }
+    }
+  }
+
+  held.is_empty()
 }
 
 // A pass that goes round the outermost loop hasn't come through, so that counts as false.

@@ -1295,6 +1295,10 @@ test "a loop's other tests and work may change, and its fixed test may move to j
     (parking, "branch b, side; {parking.replace("write", "side:; write")}"),
     ("i = 30; wait:; x = read y; c = lt i, x; branch c, wait", ""),
     ("wait:; c = read c; c = and c, a; branch c, wait", ""),
+    (
+      "branch b, side; wait:; branch a, on; side:; write log, 1; on:; c = read c; branch c, wait",
+      "",
+    ),
     ("wait:; branch a, on; write log, 1; on:; c = read c; branch c, wait", ""),
   ] {
     expect outcome(starting(first), starting(second)) == " in 0"
