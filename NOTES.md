@@ -2,6 +2,7 @@
 
 ## Open questions
 - **Which reason is given if a checkpoint would cut its loop short, and its conversion wouldn't fit `--slots` either?** The ticket puts all the earlier reasons first. I say that the loop would be cut short, since otherwise an N that the update already suits could change the report, against rule 13.
+- **Does a way out whose test is fixed count if its loop has another way out, or if a larger loop holds the checkpoint too?** I count it in the first case, as the ticket's words say, though the loop may always end. In the second it isn't startup, so the fix first tells on the larger loop's next pass.
 
 ## Rules that must always hold
 1. A checkpoint is approved only if every value that the new code needs has a source of the right type.
@@ -27,7 +28,7 @@ Rules 4, 7 and 9 hold however a loop is entered or left. Rules 4, 5, 7, 8 and 9 
 - The report gives the first of these that applies: the advice rules the checkpoint out, it's missing or can't be reached, a variable has more updates on one side and fewer on the other, a value has no source, updates have traded places, its loop would start again, a write has moved, startup's way has changed, startup's writes have, its loop would be cut short, and no conversion fits the frame. For writes it names just one channel.
 - A checkpoint has moved out of any old loop around it whose counterpart doesn't hold it, even if an inner loop has moved along with it. A loop with no counterpart has been dropped, which isn't a move.
 - If a finished loop at startup can be left for somewhere else, such as a `stop`, a change to its tests is a change to startup's way.
-- A test is fixed if it comes only from values set before its loop, even by way of the loop's own formulas, choices or a flag that each pass sets. It counts among startup's conditions if it ends a finished loop or an inner one, if it decides whether a way out is reached, or if it can hold one shut by `and` or `or`. That's so even if the loop has another way out.
+- A test is fixed if it comes only from values set before its loop, even by way of the loop's own formulas, choices or a flag that each pass sets. It counts among startup's conditions if it ends a finished loop or an inner one, if it decides whether a way out is reached, or if it can hold one shut by `and` or `or`.
 - A change to a startup loop's other tests isn't a change to startup's way, though it may be taken for one if a fixed test counts there too. No test counts in a loop around the checkpoint, or in its inner loops.
 - Updates before a checkpoint are those earlier in the same pass and in loops that have finished, and updates after it are those later in the pass and in later loops. Those in another arm of a branch are neither. A version has more before it if it has more such instructions, or more on one path. So removing an update on one side, and adding one on the other, counts as a move.
 - Updates are also counted kind by kind, so any one that's gone from one side and come to the other has moved. Two are of a kind if they have the same formula, in which a value that a loop hands from pass to pass goes by its name. The branch that each follows is compared too.

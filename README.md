@@ -144,13 +144,16 @@ Such a conversion may exist even so. The planner doesn't rewrite a formula by al
 These are approved, but may not do what you meant:
 
 - **A fix to a running value's starting value, or to its earlier passes, doesn't take effect** if a loop around the checkpoint updates it. That goes for a startup sum that tracking goes on to adjust. The code that uses the value is still the new code, so don't change both in one update.
-- A branch inside a loop around the checkpoint isn't taken again, even if it tests a finished loop's result. The checkpoint may also move across such a branch, or from outside a loop into it.
-- A wait is taken to end in time if its test depends on what the loop reads or counts. So a fix to the limit of a loop that reads the wind until it drops is approved, and that wait isn't made again.
+- A branch inside a loop around the checkpoint isn't taken again, even if it tests a finished loop's result. The checkpoint may also move across such a branch, or from outside a loop into it. A wait that jumps back to the tracking loop's own label is such a branch.
+- A wait is taken to end in time if its test depends on what the loop reads, counts or sets on only some passes. So a fix to the limit of a loop that reads the wind until it drops is approved, and that wait isn't made again.
+- Unless both variables are running, a moved update can go unnoticed if the advice uses several old variables, or one whose name the new version still declares.
 - A given value doesn't change the way that the routine has come, or what it has written. A later plan knows nothing of it either. If you gave different values to two variables that the code works out alike, each keeps its own, but a new formula or a variable of a new name may use either.
 - What a finished loop wrote isn't written again. Two writes to one channel may trade places across the checkpoint, and so may two updates that are both changed as well.
 - Readings are matched by their channel, their variable and their order, and not by how many were taken before. One that moves across the checkpoint is repeated or skipped, and one can be given its neighbor's value if it takes over that one's variable while others are added or dropped.
 
-Work that's written another way is refused, even if it gives the same result. So can a result be whose loop or counter is renamed while another just like it is added. NOTES.md has the exact rules.
+Work that's written another way is refused, even if it gives the same result. So can a result be whose loop or counter is renamed while another just like it is added. An unchanged flag may be needlessly refused as "worked out differently" if another flag is chosen in the same way, and that one is added or changed. The verdict can then depend on the order of the declarations. NOTES.md has the exact rules.
+
+Planning is slow when advice merges many counters into one, as `t = old.t7` at one checkpoint and `t = old.t8` at the next do. With 1,000 counters in 606,000 lines it takes over two minutes, where renaming them one for one takes under two seconds.
 
 ## What's proved, and what's tested
 The numbers are those of the rules in NOTES.md. The proofs take some jobs on trust, which are only tested: reading a listing's text and the options, working out each operation, and running the code between switches. What they say of reading and applying an update is about `rehearse`, and not the telescope's controller.
