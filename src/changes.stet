@@ -64,7 +64,7 @@ fn choice_deadlines(was: Outline, now: Outline, loops: Counterparts) -> Map<Term
 }
 
 // Returns the position that tracing can stop at. It leaves out the loop that has the last
-// checkpoint, unless one inside it finishes before that.
+// checkpoint, unless one inside it finishes before that, or it makes a choice by a finished one.
 fn horizon(numbering: Numbering) -> u32 {
   nest = numbering.outline.nest
   block = numbering.blocks.values().max_by(id => nest.position(id)) else return 0
@@ -72,6 +72,11 @@ fn horizon(numbering: Numbering) -> u32 {
   span = nest.spans[nest.outermost[block] else return last + 1]
   for id, inner in nest.spans {
     if nest.is_head(BlockId(id)) and span.has(inner.start) and inner.end <= last { return span.end }
+  }
+
+  for Merged { merge, entered_loop, .. } in numbering.outline.merged {
+    has_finished = nest.spans[entered_loop else continue].end <= last
+    if has_finished and span.has(nest.position(merge.join)) { return span.end }
   }
 
   span.start + 1

@@ -1363,3 +1363,8 @@ test "a value that isn't running has its updates compared if it's given from one
   waiting = "int m; bool c; wait:; m = read a; c = read b; branch c, wait; top:; checkpoint p; keep m; jump top"
   expect outcome(stepping("n", "checkpoint p; {step}"), waiting, "m = old.n") == "m given in 0"
 }
+
+test "a value that comes from one loop with two ways in, by both ways into another, is copied" {
+  code = "int a; bool c; a = 1; c = read k0; branch c, side; a = 2; c = read k1; branch c, half; wait:; write out, 0; half:; c = read k2; branch c, wait; top:; checkpoint p; write out, a; side:; jump top"
+  expect outcome(code, code) == "a copied in 0"
+}
