@@ -40,17 +40,12 @@ pub fn find(
     for block in group.blocks { found.groups[block] = found.counted.size }
     respelled = numbering.number(incoming, edit table, spellings: group.old_names)
     unnamed = not_handed_on(Set.of(group.old_names.values()), was)
-    found.counted.push(
-      if unnamed.is_empty() {
-        count(group.old_names, was, respelled)
-      } else {
-        count(
-          group.old_names,
-          numbering.number(outgoing, edit table, spellings: unnamed),
-          respelled,
-        )
-      }
-    )
+    if unnamed.is_empty() {
+      found.counted.push(count(group.old_names, was, respelled))
+    } else {
+      named = numbering.number(outgoing, edit table, spellings: unnamed)
+      found.counted.push(count(group.old_names, named, respelled))
+    }
   }
 
   found

@@ -131,7 +131,7 @@ fn Work.decide(edit self, id: TermId, table: Terms, edit made: Prints) -> Print?
       made.unknown(tag(:operation, u64(Int(op))), try @known_or_wait(a), try @known_or_wait(b))
     :reading(_, _) | :earlier_pass(_, _) => made.unknown(tag(:leaf, @aliases.terms.get(id) else id))
 
-    // One that's chosen by the way into a loop goes by its term's own list of paths.
+    // One that hasn't been traced goes by its term's own list of paths.
     :choice(paths, nth) => made.unknown(tag(:choice, nth), try @known_or_wait(paths))
     :pair(a, b) => made.unknown(tag(:list), try @known_or_wait(a), try @known_or_wait(b))
     :assigned(value, _) => made.unknown(tag(:setting, id), try @known_or_wait(value))
