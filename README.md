@@ -116,7 +116,7 @@ At each checkpoint:
 - A needed variable is **given** its value only if it would otherwise be carried on or have no source. One that's copied or recalculated ignores its advice.
 - A formula or a copy of the variable's present value is recalculated from the given one, or copied if the old frame holds that very result, or else refused. A branch's choice or a finished loop's result is refused if it might disagree. You can give any of those that are refused too.
 - The other running values of a loop around the checkpoint are left as they are, and so is the original of a copy that's given.
-- If a running value is given from just one old one, which has its name or a name that's been dropped, their updates are compared as if it were carried on.
+- If a running value is given from just one old one, which has its name or a name that's been dropped, their updates are compared as if it were carried on. A name is dropped if the new version doesn't declare it.
 - So are those of any variable that's set in a loop around the checkpoint, if it's given from one old variable alone, whose name has been dropped. Neither has to be running there. This may refuse some harmless advice, such as `aim = sub old.target, 5` where that makes up for a moved step.
 
 Advice lifts no other refusal.
@@ -147,11 +147,11 @@ These are approved, but may not do what you meant:
 - A branch inside a loop around the checkpoint isn't taken again, even if it tests a finished loop's result. The checkpoint may also move across such a branch, or from outside a loop into it. A wait that jumps back to the tracking loop's own label is such a branch.
 - A wait is taken to end in time if its test depends on what the loop reads, counts or sets on only some passes. So a fix to the limit of a loop that reads the wind until it drops is approved, and that wait isn't made again.
 - Unless both variables are running, a moved update can go unnoticed if the advice uses several old variables, or one whose name the new version still declares.
-- A given value doesn't change the way that the routine has come, or what it has written. A later plan knows nothing of it either. If you gave different values to two variables that the code works out alike, each keeps its own, but a new formula or a variable of a new name may use either.
+- A given value plays no part in comparing startups, and doesn't change the way that the routine has come, or what it has written. A later plan knows nothing of it either. If you gave different values to two variables that the code works out alike, each keeps its own, but a new formula or a variable of a new name may use either.
 - What a finished loop wrote isn't written again. Two writes to one channel may trade places across the checkpoint, and so may two updates that are both changed as well.
 - Readings are matched by their channel, their variable and their order, and not by how many were taken before. One that moves across the checkpoint is repeated or skipped, and one can be given its neighbor's value if it takes over that one's variable while others are added or dropped.
 
-Work that's written another way is refused, even if it gives the same result. So can a result be whose loop or counter is renamed while another just like it is added. An unchanged flag may be needlessly refused as "worked out differently" if another flag is chosen in the same way, and that one is added or changed. The verdict can then depend on the order of the declarations. NOTES.md has the exact rules.
+Work that's written another way is refused, even if it gives the same result. So can a result be whose loop or counter is renamed while another just like it is added. An unchanged flag may be needlessly refused as "worked out differently" if another flag is chosen in the same way, and that one is added or changed. The verdict can then depend on the order of the declarations. A change to a startup loop that has a fixed test may be refused, even if both versions get through on the same nights. NOTES.md has the exact rules.
 
 Planning is slow when advice merges many counters into one, as `t = old.t7` at one checkpoint and `t = old.t8` at the next do. With 1,000 counters in 606,000 lines it takes over two minutes, where renaming them one for one takes under two seconds.
 
@@ -169,27 +169,27 @@ The numbers are those of the rules in NOTES.md. The proofs take some jobs on tru
 - At an approved checkpoint, every variable that the new code may read before setting has a source of its own type, made of literals, operations on the right types, and old variables that are live there (1). The steps that trade two values still treat them as ints, whatever their types.
 - Running the steps in place gives each of those variables, for every frame, what its source would give from an untouched copy of the old frame. So no old value is overwritten before its last use (2).
 - The saved file reads back as exactly those steps, for exactly the approved checkpoints.
-- With `--slots N`, the saved file's `slots` line says N or less, and its steps name no slot beyond those (12). Without `-o` there's no file to check, so the fit is only tested.
+- With `--slots N`, the saved file's `slots` line says N or less, and its steps name no slot beyond those (9). Without `-o` there's no file to check, so the fit is only tested.
 
-**Only tested.** Nothing proves that a source is the *right* one, so rules 4, 5, 7 to 11, 14 and 15 rest on tests. For example, neither check would notice if a given value weren't what the advice says, or if a borrowed slot were filled again from the wrong variable. It's also only tested that a usable checkpoint is approved, that the two checks pass, that a good update is accepted, and that `--slots` leaves alone an update that already fits (13). Work, ways and updates are compared by fingerprints of 61 or 64 bits, so two that differ could match by a very small chance.
-- Random routines switch versions at every checkpoint, and have to write what they would have anyway (5, 8). The versions differ in their frames, the order of their listings, which way their branches test, the steps by which they reach a value, or where their checkpoints stand among the calculations and writes.
+**Only tested.** Nothing proves that a source is the *right* one, so rules 4, 5, 7, 8 and 11 rest on tests. For example, neither check would notice if a given value weren't what the advice says, or if a borrowed slot were filled again from the wrong variable. It's also only tested that a usable checkpoint is approved, that the two checks pass, that a good update is accepted, and that `--slots` leaves alone an update that already fits (10). Work, ways and updates are compared by fingerprints of 61 or 64 bits, so two that differ could match by a very small chance.
+- Random routines switch versions at every checkpoint, and have to write what they would have anyway (5). The versions differ in their frames, the order of their listings, which way their branches test, the steps by which they reach a value, or where their checkpoints stand among the calculations and writes.
 - After a random fix in a loop, the converted frame has to be the one that the new code would have built for itself (4). One such loop has five running values, of all three types, whose updates are fixed too, and uses every operation.
 - A value that branches choose counts as unchanged by a random fix only if it's the same for every outcome of their conditions (4).
-- When loops that share a variable are added, dropped, reordered or given other variables, no saved result may be taken from another loop (4, 7).
+- When loops that share a variable are added, dropped, reordered or given other variables, no saved result may be taken from another loop (4).
 - A pass that reuses startup's variables has to give the same verdict and output as one that has its own (4, 5).
 - A loop that's rewritten to begin at another point in its pass has to write the same (5). So do readings whose variables are shuffled, and one that moves between loops may never be staler than the new code's (4).
-- After a random fix to code that's in no loop, an approved switch has to write what the new version writes alone (7). The verdict has to be the one that variables of other names would get.
-- It also has to write that after a random fix to a startup that branches, waits and writes, channel by channel (7), or to a finished loop's start, steps or tests (9). An unchanged result has to be carried on, whatever other work is mixed into its loop.
-- After a fix to any branch in a maze of loops with several ways in and out, an approved switch has to leave the value that the new version would have (4, 9).
-- After a random fix to a startup that may wait for ever, a switch is approved only if both versions can come to the checkpoint on the same nights (7).
-- An update that's moved across a checkpoint, in a random nest of branches and loops, has to stop its variable being carried on, and a write that's moved has to be refused (8). One that's only added or removed mustn't count as moved.
-- A checkpoint that moves between any two lines in or around a loop, or has a pass's updates shuffled around it, has to change no output if it's approved (5, 8).
-- However some loops are nested afresh, and whatever they do, a checkpoint may not be approved outside one that it was in (14).
-- With random advice, each given variable has to get what its lines give when they're run as code (11). The rest of the frame has to be what the pass would have left if it had had those values (10). The advice for other checkpoints may change no verdict.
-- Running values that advice renames have to be refused for just the moves that carried ones are (8). However a renamed variable's updates are written and shuffled, a switch has to take each just once (14).
-- From a frame with no two values equal, each variable has to get its namesake's, however many the code works out alike, and with or without `--slots` (15).
+- After a random fix to code that's in no loop, an approved switch has to write what the new version writes alone (4). The verdict has to be the one that variables of other names would get.
+- It also has to write that after a random fix to a startup that branches, waits and writes, channel by channel (4), or to a finished loop's start, steps or tests (4). An unchanged result has to be carried on, whatever other work is mixed into its loop.
+- After a fix to any branch in a maze of loops with several ways in and out, an approved switch has to leave the value that the new version would have (4).
+- After a random fix to a startup that may wait for ever, a switch is approved only if both versions can come to the checkpoint on the same nights (4).
+- An update that's moved across a checkpoint, in a random nest of branches and loops, has to stop its variable being carried on, and a write that's moved has to be refused (5). One that's only added or removed mustn't count as moved.
+- A checkpoint that moves between any two lines in or around a loop, or has a pass's updates shuffled around it, has to change no output if it's approved (5).
+- However some loops are nested afresh, and whatever they do, a checkpoint may not be approved outside one that it was in (5).
+- With random advice, each given variable has to get what its lines give when they're run as code (8). The rest of the frame has to be what the pass would have left if it had had those values (7). The advice for other checkpoints may change no verdict.
+- Running values that advice renames have to be refused for just the moves that carried ones are (5). However a renamed variable's updates are written and shuffled, a switch has to take each just once (5).
+- From a frame with no two values equal, each variable has to get its namesake's, however many the code works out alike, and with or without `--slots` (11).
 - Random conversions, with every operation and awkward literals, read back as they were planned.
-- A random update that's planned with `--slots` has to run in just that frame, and leave the values that the usual one does (12). It has to be the usual one if that fits (13).
+- A random update that's planned with `--slots` has to run in just that frame, and leave the values that the usual one does (9). It has to be the usual one if that fits (10).
 - A random conversion of up to ten formulas is refused for lack of room only if trying every order, with repeats, finds none that fits.
 - Liveness, dominators and loops are compared with plain versions, on random code.
 - A conversion that only copies takes the fewest steps possible, in every case with five slots. One with formulas, or one that was changed to fit `--slots`, may take more than it has to.
