@@ -1,9 +1,10 @@
+import ./testing/listings { unpack }
+
 const old_code = "int n, gone\nfloat x\nn = read dial\ncheckpoint p\ncheckpoint q"
 const new_code = "float x\nint n, at\ncheckpoint p\ncheckpoint r\nwrite gain, 1"
 
-// The advice has `; ` between its lines.
 fn parsed(text: Str) -> Advice {
-  parse(text.replace("; ", "\n"), listing.parse(old_code), listing.parse(new_code))
+  parse(unpack(text), listing.parse(old_code), listing.parse(new_code))
 }
 
 fn problem(text: Str) -> Text {

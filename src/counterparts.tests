@@ -1,9 +1,9 @@
+import ./testing/listings { load }
+
 // Returns, for each of the new version's loops, the label of its counterpart.
 fn partners(old_code: Str, new_code: Str) -> Text {
-  [outgoing, incoming] = [old_code, new_code].map(code => {
-    version.load("int n\nbool c\nn = 0\nc = read a\n{code.replace("; ", "\n")}")
-  }) else panic("two")
-
+  start = "int n; bool c; n = 0; c = read a"
+  (outgoing, incoming) = (load("{start}; {old_code}"), load("{start}; {new_code}"))
   (old_nest, new_nest) = (loops.find(outgoing.graph), loops.find(incoming.graph))
   found = find(outgoing, old_nest, incoming, new_nest)
   labels: List<Text> = new_nest.blocks().filter(id => new_nest.is_head(id)).map(head => {

@@ -1,6 +1,6 @@
 import random
 import ./listing
-import ./samples
+import ./testing/samples
 
 // Returns, for each block, whether it's cut off from the entry once `gate` is removed.
 fn dominated_by(graph: Graph, gate: Int) -> List<Bool> {

@@ -6,7 +6,8 @@ import ./conversion
 import ./listing
 import ./plan { Outcome, Verdict }
 import ./prints { mix }
-import ./samples
+import ./testing/listings { load }
+import ./testing/samples
 
 const declarations = "int v0, v1, v2, e, j\nbool c"
 const old_declarations = "bool c\nint j, e, v2, v1, v0"
@@ -270,6 +271,6 @@ test "a variable is given just if, without its own lines, it's carried on or has
 
 test "a choice whose arms bring the same value isn't taken for that value at the next checkpoint" {
   code = "{declarations}; v0 = 0; top:; v1 = add v0, 1; c = read a; branch c, two; c = read a; branch c, one; v0 = v0; one:; checkpoint p; v0 = add v0, 1; two:; checkpoint q; keep v1; jump top"
-  loaded = version.load(code.replace("; ", "\n"))
+  loaded = load(code)
   expect verdicts(loaded, loaded, "v0 = 7").all(verdict => verdict.outcome is :lacking(_))
 }

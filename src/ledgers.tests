@@ -1,7 +1,7 @@
 import random
 import ./loops
 import ./rows
-import ./samples
+import ./testing/samples
 import ./sweeps
 import ./version
 

@@ -1,9 +1,9 @@
 import ./ops
+import ./testing/listings { load }
 
-// Gives `x` a 7 at the first checkpoint of a listing that has `; ` between its lines. Returns what
-// that makes of the other live variables.
+// Gives `x` a 7 at the first checkpoint, and returns what that makes of the other live variables.
 fn effects(code: Str) -> Text {
-  loaded = version.load("int x, y, z, i; bool c; {code}; keep x".replace("; ", "\n"))
+  loaded = load("int x, y, z, i; bool c; {code}; keep x")
   var table = Terms()
   values = numbering.number(loaded, edit table)
   var lineage = Lineage(loaded, values, edit table), found = List<Text>()

@@ -1,6 +1,6 @@
 import random
 import ./listing
-import ./samples
+import ./testing/samples
 
 // Follows every path from an address, one instruction at a time.
 fn is_live(routine: Routine, start: Int, slot: Slot) -> Bool {

@@ -1,6 +1,6 @@
 import random
 import ./listing
-import ./samples
+import ./testing/samples
 
 // Returns, for each block, whether a path of one edge or more leads there from `start`, without
 // passing a block before `first`.

@@ -1,9 +1,10 @@
 // These tests plan updates for random routines, and judge them only by running the code.
+import arrays
 import random { Rng }
 import ./advice
 import ./ops { Op }
 import ./plan
-import ./samples
+import ./testing/samples
 
 // Goes through the file, as a real update would. Returns none if no checkpoint can be used.
 fn update_between(outgoing: Version, incoming: Version, advised: Str = "") -> Update? {
@@ -714,13 +715,13 @@ test "a fix to a pass takes effect, whichever variables it works in" (seed: u32)
   at = rng.below(steps.size)
   fixed[at] = scratch_step(edit rng, at)
   for ending in ["jump top", "c = lt e, 5\nbranch c, top\njump star"] {
-    [apart, reused] = ["t", "v"].map(scratch => {
+    [apart, reused] = arrays.map(["t", "v"], scratch => {
       check_first_switch(
         tracking_with(sampling, steps, "w", scratch, ending),
         tracking_with(sampling, fixed, "w", scratch, ending),
         dials,
       )
-    }) else panic("two")
+    })
 
     expect reused == apart
   }
@@ -895,10 +896,10 @@ fn check_tangle_fix(seed: Int) -> Int {
   }
 
   for n in 0..5 {
-    [outgoing, incoming] = [code, fixed].map(lines => {
+    [outgoing, incoming] = arrays.map([code, fixed], lines => {
       listing = samples.with_checkpoint_at_each_label(lines.join("\n"))
       version.load("{listing}\ncheckpoint end\nkeep v{n}")
-    }) else panic("two")
+    })
 
     pending = update_between(outgoing, incoming) else continue
     slot = incoming.routine.slot("v{n}") else panic("it's declared")
@@ -1040,11 +1041,9 @@ test "however a pass's updates are shuffled around a checkpoint, a switch takes 
   var rng = random.new(seed)
   var pass: List<Text> = ["checkpoint p", "v0 = add v0, 1", "v0 = sub v0, 10", "v0 = add 100, v0"]
   pass.extend(["w0 = 1000\nv0 = add v0, w0", "w0 = mul e, 10000\nv0 = add v0, w0"])
-  [old_code, new_code] = List.filled_by(2, _ => {
-    rng.shuffle(edit pass)
-    "{samples.prologue}\ntop:\n{pass.join("\n")}\nwrite out, v0\njump top"
-  }) else panic("two")
-
+  (start, rest) = ("{samples.prologue}\ntop:", "write out, v0\njump top")
+  old_code = "{start}\n{samples.shuffled(edit rng, edit pass)}\n{rest}"
+  new_code = "{start}\n{samples.shuffled(edit rng, edit pass)}\n{rest}"
   ring = [old_code, new_code].map(code => version.load(code))
   expect run_ring(ring, "dial 1").0 == run_alone(old_code, "dial 1")
 }

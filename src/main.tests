@@ -1,6 +1,7 @@
 // These tests run the real main on a simulated machine.
 import server/scenarios { CommandResult, read_file, run_command, write_file }
 import ./conversion
+import ./testing/listings { unpack }
 
 const tracker_1: Str = embed "../demo/tracker-1.code"
 const tracker_2: Str = embed "../demo/tracker-2.code"
@@ -248,8 +249,8 @@ test "an update is refused for any other versions, before anything runs" with sc
 
 // Plans for two listings that have `; ` between their lines.
 fn plan_for(old_code: Str, new_code: Str) -> CommandResult {
-  write_file("old", old_code.replace("; ", "\n"))
-  write_file("new", new_code.replace("; ", "\n"))
+  write_file("old", unpack(old_code))
+  write_file("new", unpack(new_code))
   run_command("plan old new -o update")
 }
 
@@ -330,14 +331,10 @@ test "a step by way of another variable isn't taken twice, or skipped" with scen
 
 test "a checkpoint is refused if a copy has moved across it" with scenarios {
   with_tool(() => {
-    [old_code, new_code] = [
-      "d = sub e, prev; prev = e; checkpoint p",
-      "checkpoint p; d = sub e, prev; prev = e",
-    ].map(body => {
-      "int prev, e, d; prev = 0; top:; checkpoint q; e = read encoder; {body}; "
-        + "write speed, d; write position, e; jump top"
-    }) else panic("two")
-
+    start = "int prev, e, d; prev = 0; top:; checkpoint q; e = read encoder"
+    (step, rest) = ("d = sub e, prev; prev = e", "write speed, d; write position, e; jump top")
+    old_code = "{start}; {step}; checkpoint p; {rest}"
+    new_code = "{start}; checkpoint p; {step}; {rest}"
     expect plan_for(old_code, new_code) == CommandResult {
       stdout: "q: approved, 0 steps\n  carried on: prev\n"
         + "p: unusable\n{has_moved("prev")}\n1 of 2 checkpoints can be used.\n",
@@ -453,9 +450,9 @@ test "a loop isn't started again when its checkpoint moves to just before it" wi
 
 test "a write isn't repeated or skipped when a checkpoint moves across it" with scenarios {
   with_tool(() => {
-    [first, last] = ["write count, n; checkpoint p", "checkpoint p; write count, n"].map(
-      rest => counting("", "e = read encoder; n = add n, 1; {rest}")
-    ) else panic("two")
+    step = "e = read encoder; n = add n, 1"
+    first = counting("", "{step}; write count, n; checkpoint p")
+    last = counting("", "{step}; checkpoint p; write count, n")
     refusal =
       unusable("  A write to `count` has moved across it, and might be repeated or skipped.")
     expect plan_for(first, last) == refusal and plan_for(last, first) == refusal
@@ -464,9 +461,9 @@ test "a write isn't repeated or skipped when a checkpoint moves across it" with 
 
 // Each of the three has `; ` between its lines.
 fn plan_with(old_code: Str, new_code: Str, advised: Str, options: Str = "") -> CommandResult {
-  write_file("old", old_code.replace("; ", "\n"))
-  write_file("new", new_code.replace("; ", "\n"))
-  write_file("advice", advised.replace("; ", "\n"))
+  write_file("old", unpack(old_code))
+  write_file("new", unpack(new_code))
+  write_file("advice", unpack(advised))
   run_command("plan old new --advice advice -o update {options}")
 }
 
@@ -963,9 +960,8 @@ test "a renamed target's step by way of another variable isn't taken twice, or s
 
 // Applies the saved update to a frame.
 fn converted(take frame: List<u64>) -> List<u64> {
-  [outgoing, incoming] = ["old", "new"].map(
-    name => version.load(read_file(name) else panic("it was written"))
-  ) else panic("two")
+  outgoing = version.load(read_file("old") else panic("it was written"))
+  incoming = version.load(read_file("new") else panic("it was written"))
   pending = update.parse(read_file("update") else panic("it was saved"), outgoing, incoming)
   frame.grow_to(pending.slots, 0)
   conversion.apply(pending.conversions["p"], edit frame)

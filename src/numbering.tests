@@ -1,12 +1,13 @@
 import random { Rng }
 import ./machine
-import ./samples
+import ./testing/listings { load }
+import ./testing/samples
 
 // Whether x has the same term in both at the end of the code.
 fn are_alike(first: Str, second: Str) -> Bool {
   var table = Terms()
   found = [first, second].map(code => {
-    loaded = version.load("int x, y\nbool c, d\n{code.replace("; ", "\n")}\ncheckpoint end\nkeep x")
+    loaded = load("int x, y; bool c, d; {code}; checkpoint end; keep x")
     (number(loaded, edit table).snapshots.last() else none)?.first()?.term else panic("x is live")
   })
 

@@ -3,7 +3,7 @@ import ./bytecode { Slot }
 import ./ops
 import ./packing
 import ./recipe { Formula, Goal }
-import ./recipes { any_recipe, check_steps, least_frame }
+import ./testing/recipes { any_recipe, check_steps, least_frame }
 
 // Goes forward from the old frame. It tries every formula at every point, and every slot for its
 // result. A set of values has a bit for each old slot, and then for each formula.
@@ -50,7 +50,7 @@ fn literal(number: Int) -> Source { :literal(ops.int(number)) }
 fn knot(edit rng: Rng) -> Recipe {
   var made = Recipe {}, sources = List.filled_by(3, slot => Source.original(Slot(slot)))
   for n in 0..10 {
-    [a, b] = [0, 1].map(_ => sources[rng.below(sources.size)]) else panic("two")
+    (a, b) = (sources[rng.below(sources.size)], sources[rng.below(sources.size)])
     sources.push(made.add(a, if rng.chance(0.3) { literal(n) } else { b }))
   }
 

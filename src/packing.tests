@@ -1,7 +1,7 @@
 import random
 import ./ops
 import ./recipe { Goal }
-import ./recipes { any_recipe, check_steps, least_frame }
+import ./testing/recipes { any_recipe, check_steps, least_frame }
 
 const one: Source = :literal(ops.int(1))
 

@@ -1,6 +1,6 @@
 import random
 import ./flow { Block }
-import ./samples
+import ./testing/samples
 
 test "the timings agree with a count of every pair in each loop" (seed: u32) {
   var rng = random.new(seed)

@@ -1,14 +1,14 @@
+import arrays
 import random { Rng }
 import ./advice
-import ./samples
+import ./testing/listings { load, load_advice, renamed }
+import ./testing/samples
 
-// Plans for two listings that have one checkpoint, and `; ` between their lines. Returns how each
-// variable is supplied and the number of steps, or else what's lacking.
+// Plans for two listings that have one checkpoint. Returns how each variable is supplied and the
+// number of steps, or else what's lacking.
 fn outcome(old_code: Str, new_code: Str, advice_lines: Str = "", frame: Size = unlimited) -> Text {
-  [outgoing, incoming] =
-    [old_code, new_code].map(code => version.load(code.replace("; ", "\n"))) else panic("two")
-  routine = incoming.routine
-  advised = advice.parse(advice_lines.replace("; ", "\n"), outgoing.routine, routine)
+  (outgoing, incoming) = (load(old_code), load(new_code))
+  (routine, advised) = (incoming.routine, load_advice(advice_lines, outgoing, incoming))
   match plan(outgoing, incoming, advised, frame)[0].outcome {
     :approved(made, supplies, _) => {
       listed = supplies.map(supply => "{routine.name(supply.slot)} {supply.means}")
@@ -265,7 +265,7 @@ test "what's remembered from other checkpoints changes no verdict" (seed: u32) {
 }
 
 // From here on, the code uses w0 in place of v0, and so on for each of `numbers`.
-fn renamed(code: Str, numbers: [Int]) -> Text {
+fn moved_to_spares(code: Str, numbers: [Int]) -> Text {
   var text: Text = code
   for n in numbers { text = "w{n} = v{n}\n" + text.replace("v{n}", "w{n}") }
   text
@@ -283,7 +283,8 @@ test "a result in no loop is judged as if it had gone into a variable of another
   // A variable that neither version sets is still what the loop left, so it keeps its name.
   set = [0, 1, 2, 3].filter(n => (old_tail + new_tail).contains("v{n} ="))
   expect outcome(head + old_tail, head + new_tail)
-    == outcome(head + renamed(old_tail, set), head + renamed(new_tail, set)).replace("w", "v")
+    == outcome(head + moved_to_spares(old_tail, set), head + moved_to_spares(new_tail, set))
+      .replace("w", "v")
 }
 
 const started = "int z, e, saved; bool c; e = read a; c = lt e, 0; z = 0"
@@ -502,11 +503,11 @@ test "in any nest of branches and loops, just the updates that cross the checkpo
   updates[early] = ""
   updates[late] = ""
   without = with_updates(edit rng, nest, updates)
-  [with_early, with_late] = [early, late].map(at => {
+  [with_early, with_late] = arrays.map([early, late], at => {
     var added = copy updates
     added[at] = any_update(edit rng)
     with_updates(edit rng, nest, added)
-  }) else panic("two")
+  })
 
   expect not outcome(with_early, with_late).contains("carried")
   expect not outcome(with_late, with_early).contains("carried")
@@ -843,7 +844,7 @@ test "in any nest of branches and loops, a write that crosses the checkpoint is 
   before = nest.cut_text("checkpoint").0.count("@")
   places = List.filled_by(nest.count("@"), _ => if rng.chance(0.4) { "W" } else { "" })
   extras = [rng.below(before), before + rng.below(places.size - before), places.size]
-  [early, late, without] = extras.map(extra => {
+  [early, late, without] = arrays.map(extras, extra => {
     var text = ""
     for at, part in nest.split('@').list() {
       text.add(
@@ -852,7 +853,7 @@ test "in any nest of branches and loops, a write that crosses the checkpoint is 
     }
 
     writing("{text}\nc = true")
-  }) else panic("three")
+  })
 
   expect outcome(early, late) == "write to g moved" and outcome(late, early) == "write to g moved"
   for code in [early, late] {
@@ -866,11 +867,11 @@ test "a checkpoint can't move out of any loop that it was in, even a renamed one
   places = ["A", "B", "C", "D"]
   for was, from in places {
     for now, to in places {
-      [old_code, new_code] = [from, to].map(place => {
+      [old_code, new_code] = arrays.map([from, to], place => {
         var placed = code.replace(place, "checkpoint p")
         for other in places { placed = placed.replace(other, "") }
         placed
-      }) else panic("two")
+      })
 
       expected = if now < was < 3 {
         "loop restarted"
@@ -936,7 +937,7 @@ test "a formula that a given value leaves with no source may be given too" {
   expect outcome(code, code, "{nudge}; b = 0; a = add old.a, 1")
     == "t given, a given, b recalculated in 3"
   expect outcome(code, code, "{nudge}; a = old.a") == "t given, a given, b copied in 1"
-  expect outcome(code, code.replace(" t", " aim").replace("aimop", "top"), "aim = old.t")
+  expect outcome(code, renamed(code, "t", "aim"), "aim = old.t")
     == "aim given, a copied, b copied in 0"
 }
 
@@ -1044,11 +1045,9 @@ test "running values that are renamed by advice have moved just where carried on
     "v2 = add v2, 1",
     "c = lt v0, 3\nbranch c, on\nv1 = add v1, 1\non:",
   ]
-  [old_code, new_code] = List.filled_by(2, _ => {
-    rng.shuffle(edit pass)
-    "int v0, v1, v2\nbool c\nv0 = 0\nv1 = 0\nv2 = 0\ntop:\n{pass.join("\n")}\njump top"
-  }) else panic("two")
-
+  start = "int v0, v1, v2\nbool c\nv0 = 0\nv1 = 0\nv2 = 0\ntop:"
+  old_code = "{start}\n{samples.shuffled(edit rng, edit pass)}\njump top"
+  new_code = "{start}\n{samples.shuffled(edit rng, edit pass)}\njump top"
   (outgoing, incoming) = (version.load(old_code), version.load(new_code.replace("v", "w")))
   advised =
     advice.parse("w0 = old.v0\nw1 = old.v1\nw2 = old.v2", outgoing.routine, incoming.routine)
@@ -1065,10 +1064,10 @@ test "a changed loop's result that's given as it is lets its old formulas be cop
     == "z given, d recalculated in 1"
 
   // But not once the reading is a changed loop's result too.
-  [outgoing, incoming] = [code, fixed.replace("7", "8")].map(
-    text => version.load(text.replace("c = lt d,", "y = read a; c = lt y,").replace("; ", "\n"))
-  ) else panic("two")
-  advised = advice.parse("z = old.z", outgoing.routine, incoming.routine)
+  (was, now) = ("c = lt d,", "y = read a; c = lt y,")
+  outgoing = load(code.replace(was, now))
+  incoming = load(fixed.replace("7", "8").replace(was, now))
+  advised = load_advice("z = old.z", outgoing, incoming)
   expect plan(outgoing, incoming, advised).map(verdict => verdict.outcome is :lacking(_))
     == [false, true]
 }
@@ -1078,7 +1077,7 @@ test "a finished loop's results aren't in doubt if the value that went into them
     "a = 0; settle:; e = read dial; b = sub t, e; a = add a, b; c = lt 3, b; branch c, settle",
     "a b",
   )
-  new_code = code.replace(" t", " aim").replace("aimop", "top")
+  new_code = renamed(code, "t", "aim")
   expect outcome(code, new_code, "aim = old.t") == "aim given, a carried, b copied in 0"
   expect outcome(code, new_code, "aim = add old.t, 1")
     == "a differs, lost earlier_pass a; b differs, lost reading e"

@@ -1,6 +1,6 @@
 import random
 import ./recipe { Formula, Goal }
-import ./recipes { any_recipe, check_steps }
+import ./testing/recipes { any_recipe, check_steps }
 
 // Slot n is to get the value that's now in slot `from[n]`.
 fn moves(from: [Int]) -> Recipe {

@@ -1,6 +1,6 @@
 import random
 import ./flow { Block }
-import ./samples
+import ./testing/samples
 
 // Returns the nodes that a path of one edge or more leads to from `start`.
 fn reached_from(edges: [(u32, u32)], start: u32) -> Set<u32> {

@@ -1,7 +1,7 @@
 import random { Rng }
 import ./advice
 import ./ops { Type }
-import ./samples
+import ./testing/samples
 import ./report
 
 const old_code = "int n\nfloat x\nn = read a\nx = read b\ncheckpoint p\nkeep n\nkeep x"
@@ -127,10 +127,8 @@ fn check_fit(edit rng: Rng) -> Fit {
   usual = plan.plan(outgoing, incoming, advised)
   fitted = plan.plan(outgoing, incoming, advised, slots)
   :approved(_, supplies, _) = usual[0].outcome else {
-    [was, now] = [usual, fitted].map(
-      verdicts => report.report(verdicts, outgoing.routine, incoming.routine)
-    ) else panic("two")
-    expect now == was
+    expect report.report(fitted, outgoing.routine, incoming.routine)
+      == report.report(usual, outgoing.routine, incoming.routine)
     return :unchanged
   }
 

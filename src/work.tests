@@ -1,13 +1,13 @@
 import random
 import ./numbering
-import ./samples
-import ./version
+import ./testing/listings { load }
+import ./testing/samples
 
 // Returns, for each listing, the prints of the way to its checkpoint and of the first value there.
 fn printed(listings: [Text]) -> List<(Print, Print)> {
   var table = Terms(), made = Prints()
   listings.map(code => {
-    found = numbering.number(version.load(code), edit table)
+    found = numbering.number(load(code), edit table)
     end = u32(found.outline.nest.spans.size)
     var work = trace(found.outline, Aliases {}, end, table, edit made)
     term = found.snapshots[0]?.first()?.term else panic("a value is live")
@@ -16,11 +16,8 @@ fn printed(listings: [Text]) -> List<(Print, Print)> {
 }
 
 fn are_alike(first: Str, second: Str) -> (Bool, Bool) {
-  start = "int x\nbool a, b, c\na = read a\nb = read b\nx = 0"
-  found = printed([first, second].map(code => {
-    "{start}\n{code.replace("; ", "\n")}\ncheckpoint p\nkeep x\nstop\nout:"
-  }))
-
+  start = "int x; bool a, b, c; a = read a; b = read b; x = 0"
+  found = printed([first, second].map(code => "{start}; {code}; checkpoint p; keep x; stop; out:"))
   (found[0].0 == found[1].0, found[0].1 == found[1].1)
 }
 

@@ -1,6 +1,7 @@
 // Random listings for the tests.
+import arrays
 import random { Rng }
-import ./ops { Op, Type }
+import ../ops { Op, Type }
 
 // Returns `size` lines of code with jumps in all directions, so loops overlap and have several ways
 // in. It uses the ints v0 to v4, which straddle the end of the first 64 slots, and sets them first.
@@ -45,6 +46,12 @@ pub fn with_checkpoint_at_each_label(listing: Str) -> Text {
       if line.strip_suffix(":") is some(label) { "{line}\ncheckpoint {label}" } else { "{line}" }
     })
     .join("\n")
+}
+
+// Shuffles the lines, and returns them as a listing.
+pub fn shuffled(edit rng: Rng, edit lines: List<Text>) -> Text {
+  rng.shuffle(edit lines)
+  lines.join("\n")
 }
 
 pub fn dials(edit rng: Rng) -> Text {
@@ -162,9 +169,9 @@ pub fn nest(edit rng: Rng, name: Str, depth: Int, has_checkpoint: Bool) -> Text 
     0 => "{first}\n{second}"
     1 => "{branch} {end}\n{first}\n{end}:\n{second}"
     2 => {
-      [one, other] = [first, second].map(arm => {
+      [one, other] = arrays.map([first, second], arm => {
         if has_checkpoint and not arm.contains("checkpoint") { arm.replace("@", "|") } else { arm }
-      }) else panic("two")
+      })
 
       "@\n{branch} {body}\n{one}\njump {end}\n{body}:\n{other}\n{end}:\n@"
     }
@@ -201,7 +208,7 @@ pub fn any_type(edit rng: Rng) -> Type { Type.all[rng.below(3)] }
 // may skip some of the later ones, end the loop, or run a loop of its own. It sets only `j`, `c`
 // and the variables that begin with `letter`.
 pub fn loop_step(edit rng: Rng, letter: Str, at: Int, size: Int) -> Text {
-  [a, b, to] = List.filled_by(3, _ => "{letter}{rng.below(3)}") else panic("three")
+  (a, b, to) = ("{letter}{rng.below(3)}", "{letter}{rng.below(3)}", "{letter}{rng.below(3)}")
   match rng.below(12) {
     0 => "c = lt {a}, {b}\nbranch c, s{rng.between(at + 1, size)}"
     1 => "c = lt e, {rng.between(-4, 4)}\nbranch c, s{rng.between(at + 1, size)}"

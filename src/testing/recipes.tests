@@ -1,9 +1,9 @@
 // Random recipes for the tests, and a check of their steps by running them.
 import random { Rng }
-import ./bytecode { Slot }
-import ./conversion { Proposal }
-import ./ops { Op }
-import ./recipe { Formula, Goal, Recipe, Source }
+import ../bytecode { Slot }
+import ../conversion { Proposal }
+import ../ops { Op }
+import ../recipe { Formula, Goal, Recipe, Source }
 
 const slot_count = 6
 
