@@ -1,17 +1,12 @@
 // These tests plan updates for random routines, and judge them only by running the code.
 import arrays
 import random { Rng }
-import ./advice
 import ./ops { Op }
 import ./plan
 import ./testing/samples
-
-// Goes through the file, as a real update would. Returns none if no checkpoint can be used.
-fn update_between(outgoing: Version, incoming: Version, advised: Str = "") -> Update? {
-  verdicts =
-    plan.plan(outgoing, incoming, advice.parse(advised, outgoing.routine, incoming.routine))
-  if not verdicts.any(verdict => verdict.outcome is :approved(_, _, _)) { return none }
-  update.parse(update.write(verdicts, outgoing, incoming), outgoing, incoming)
+import ./testing/switches {
+  check_first_switch, check_value_at_end, rehearsed, run_alone, run_one_way, run_pass, run_ring,
+  run_to_end, too_late, update_between,
 }
 
 // Declares the same variables in another order, so that they have other slots.
@@ -53,49 +48,13 @@ fn hoisted(edit rng: Rng, listing: Str) -> Text {
   code.join("\n")
 }
 
-// Runs past 60 checkpoints, switching to the next version in the ring at every chance. Returns what
-// was written, and how many chances were refused.
-fn run_ring(ring: [Version], dials: Str) -> (Text, Int) {
-  updates = List.filled_by(ring.size, n => update_between(ring[n], ring[(n + 1) % ring.size]))
-  var running = start(ring[0]), readings = parse_readings(dials), output = "", at = 0, refused = 0
-  for _ in 0..60 {
-    checkpoint = running.advance(
-      ring[at].routine,
-      edit readings,
-      (to, value) => output.add(output_line(to, value)),
-    ) else break
-    next = (at + 1) % ring.size
-    if updates[at] is some(pending)
-        and running.switch(checkpoint, pending, ring[next].routine) is not none {
-      at = next
-    } else {
-      refused += 1
-    }
-  }
-
-  (output, refused)
-}
-
-fn run_alone(listing: Str, dials: Str) -> Text {
-  loaded = version.load(listing)
-  var running = start(loaded), readings = parse_readings(dials), output = ""
-  for _ in 0..60 {
-    _ = running.advance(
-      loaded.routine,
-      edit readings,
-      (to, value) => output.add(output_line(to, value)),
-    ) else break
-  }
-
-  output
-}
-
 test "a new frame layout is approved everywhere, and switching changes no output" (seed: u32) {
   var rng = random.new(seed)
   listing = samples.with_checkpoint_at_each_label(samples.tangle(edit rng, 20))
   dials = samples.dials(edit rng)
   ring = List.filled_by(3, _ => version.load(reordered(edit rng, listing)))
-  expect run_ring(ring, dials) == (run_alone(listing, dials), 0)
+  night = run_ring(ring, dials)
+  expect night.output == run_alone(listing, dials) and night.refusals == 0
 }
 
 test "switching again and again among versions that do the same changes no output" (seed: u32) {
@@ -107,7 +66,7 @@ test "switching again and again among versions that do the same changes no outpu
     version.load(reordered(edit rng, moved))
   })
 
-  expect run_ring(ring, dials).0 == run_alone(listing, dials)
+  expect run_ring(ring, dials).output == run_alone(listing, dials)
 }
 
 // Cuts a tangle into pieces, and lists them in another order, with jumps to run them as before.
@@ -145,9 +104,9 @@ fn check_listing_order(seed: Int) -> Int {
   listing = with_more_readings(edit rng, samples.tangle(edit rng, 20))
   dials = samples.dials(edit rng)
   ring = List.filled_by(3, _ => version.load(listed_in_pieces(edit rng, listing)))
-  (output, refused) = run_ring(ring, dials)
-  expect output == run_alone(listing, dials)
-  refused
+  night = run_ring(ring, dials)
+  expect night.output == run_alone(listing, dials)
+  night.refusals
 }
 
 test "switching to code that's listed in another order changes no output" (seed: u32) {
@@ -180,7 +139,7 @@ test "branches that are turned round, and values that are kept, change no output
   listing = with_more_readings(edit rng, samples.tangle(edit rng, 20))
   dials = samples.dials(edit rng)
   ring = List.filled_by(3, _ => version.load(with_branches_turned(edit rng, listing)))
-  expect run_ring(ring, dials).0 == run_alone(listing, dials)
+  expect run_ring(ring, dials).output == run_alone(listing, dials)
 }
 
 // Rewrites some of the lines that set a variable, in longer ways that leave the same in it.
@@ -210,7 +169,7 @@ test "code that reaches the same values by other steps changes no output" (seed:
   ] {
     listing = samples.with_checkpoint_at_each_label(code)
     ring = List.filled_by(3, _ => version.load(with_detours(edit rng, listing)))
-    expect run_ring(ring, dials).0 == run_alone(listing, dials)
+    expect run_ring(ring, dials).output == run_alone(listing, dials)
   }
 }
 
@@ -245,17 +204,6 @@ fn loop_around(statements: [Text]) -> Version {
   for at, statement in statements { text.add("l{at}:\ncheckpoint p{at}\n{statement}\n") }
   text.add("l{statements.size}:\nwrite out, v0\nwrite out, v1\ncheckpoint end\njump top")
   version.load(text)
-}
-
-// Runs one pass, and returns the machine as it was at each checkpoint.
-fn run_pass(edit running: Machine, loaded: Version, dials: Str) -> Map<Text, Machine> {
-  var readings = parse_readings(dials), seen = Map<Text, Machine>()
-  while not seen.has("end") {
-    name = running.advance(loaded.routine, edit readings, (_, _) => {}) else panic("it never stops")
-    seen[name] = running
-  }
-
-  seen
 }
 
 // Returns how many times it compared the frames.
@@ -377,20 +325,19 @@ fn typed_loop(edit rng: Rng, startup: [Text], statements: [Text]) -> Version {
 // old one. That's the frame which a switch should give, however the updates have been fixed.
 fn run_pass_following(
   edit running: Machine,
-  incoming: Routine,
+  incoming: Version,
   dials: Str,
   old_states: Map<Text, Machine>,
-  outgoing: Routine,
+  outgoing: Version,
 ) -> Map<Text, Machine> {
-  var readings = parse_readings(dials), seen = Map<Text, Machine>()
-  while not seen.has("end") {
-    name = running.advance(incoming, edit readings, (_, _) => {}) else panic("it never stops")
-    if old_states.get(name) is some(state) {
-      running.take_running_values(incoming, state, outgoing)
+  var seen = Map<Text, Machine>()
+  expect run_to_end(edit running, incoming, dials, (name, edit state) => {
+    if old_states.get(name) is some(old_state) {
+      state.take_running_values(incoming.routine, old_state, outgoing.routine)
     }
 
-    seen[name] = running
-  }
+    seen[name] = state
+  })
 
   seen
 }
@@ -425,8 +372,7 @@ fn check_typed_fix(seed: Int) -> Int {
     dials =
       Type.all.map(of => "{of.name}_dial{" {samples.literal(edit rng, of)}".repeat(16)}").join("\n")
     old_states = run_pass(edit old_run, outgoing, dials)
-    new_states =
-      run_pass_following(edit new_run, incoming.routine, dials, old_states, outgoing.routine)
+    new_states = run_pass_following(edit new_run, incoming, dials, old_states, outgoing)
     for verdict in verdicts {
       :approved(_, supplies, _) = verdict.outcome else continue
       var switched = copy old_states.get(verdict.checkpoint) else continue
@@ -481,17 +427,11 @@ fn startup_around(sampling: Str, layout: Int, steps: [Text]) -> Text {
 fn check_startup_fix(edit rng: Rng) -> Bool {
   (sampling, layout) = (samples.sampling(edit rng), rng.below(6))
   var steps = List.filled_by(1 + rng.below(3), at => samples.startup_step(edit rng, at))
-  outgoing = version.load(startup_around(sampling, layout, steps))
+  old_code = startup_around(sampling, layout, steps)
   at = rng.below(steps.size)
   steps[at] = samples.startup_step(edit rng, at)
-  fixed = startup_around(sampling, layout, steps)
-  incoming = version.load(fixed)
-  if update_between(outgoing, incoming) is none { return false }
-
-  // The switch comes before anything is written, and there's no switching back.
   dials = "{samples.dials(edit rng)}\nfixed0 7 7 7\nfixed1 8 8 8"
-  expect run_ring([outgoing, incoming, version.load("")], dials).0 == run_alone(fixed, dials)
-  true
+  check_first_switch(old_code, startup_around(sampling, layout, steps), dials)
 }
 
 test "a fix that's in no loop takes effect, or else the checkpoint is unusable" (seed: u32) {
@@ -524,13 +464,9 @@ test "when loops are added, dropped or reordered, none is given another's result
   orders: List<List<Int>> = [[], [0], [0, 1], [1, 0], [0, 1, 2], [2, 0, 1], [1, 2]]
   for was in orders {
     for now in orders {
-      (old_code, new_code) = (after_loops(was, counting), after_loops(now, counting))
-      ring = [old_code, new_code, ""].map(code => version.load(code))
-      is_approved = update_between(ring[0], ring[1]) is not none
+      is_approved =
+        check_first_switch(after_loops(was, counting), after_loops(now, counting), "dial 1")
       if was.first_items(now.size) == now { expect is_approved }
-      if is_approved {
-        expect run_ring(ring, "dial 1").0 == run_alone(new_code, "dial 1")
-      }
     }
   }
 }
@@ -616,8 +552,8 @@ fn with_checkpoints_moved(edit rng: Rng, listing: Str) -> Text {
 
 // A run is cut off at a checkpoint, so it's compared with the version that it was in by then.
 fn check_moved_ring(listings: [Text], dials: Str) {
-  (output, refused) = run_ring(listings.map(code => version.load(code)), dials)
-  expect output == run_alone(listings[(60 - refused) % listings.size], dials)
+  night = run_ring(listings.map(code => version.load(code)), dials)
+  expect night.output == run_alone(listings[night.switches % listings.size], dials)
 }
 
 test "wherever checkpoints stand among calculations and writes, switching changes no output" (
@@ -697,14 +633,6 @@ fn tracking_with(sampling: Str, steps: [Text], sums: Str, scratch: Str, ending: 
     "{samples.prologue}\nint t0, t1\nstar:\nv0 = 0\nv1 = 1\n{sampling}\nw0 = v0\nw1 = v1",
     "top:\ne = read dial\n{named}\n{ending}",
   ].join("\n")
-}
-
-// Returns true if the switch was approved. It comes before anything is written.
-fn check_first_switch(old_code: Str, new_code: Str, dials: Str) -> Bool {
-  ring = [old_code, new_code, ""].map(code => version.load(code))
-  if update_between(ring[0], ring[1]) is none { return false }
-  expect run_ring(ring, dials).0 == run_alone(new_code, dials)
-  true
 }
 
 test "a fix to a pass takes effect, whichever variables it works in" (seed: u32) {
@@ -871,18 +799,6 @@ test "many of those fixes leave a result that can be handed on" {
   expect List.filled_by(30, seed => check_finished_loop_fix(seed)).sum() > 100
 }
 
-// Returns the machine as it passes the checkpoint `end`, if it soon does.
-fn at_end(loaded: Version, dials: Str) -> Machine? {
-  var running = start(loaded), readings = parse_readings(dials)
-  for _ in 0..60 {
-    if (try running.advance(loaded.routine, edit readings, (_, _) => {})) == "end" {
-      return running
-    }
-  }
-
-  none
-}
-
 // Returns how many times it compared the frames.
 fn check_tangle_fix(seed: Int) -> Int {
   var rng = random.new(seed), compared = 0
@@ -901,16 +817,7 @@ fn check_tangle_fix(seed: Int) -> Int {
       version.load("{listing}\ncheckpoint end\nkeep v{n}")
     })
 
-    pending = update_between(outgoing, incoming) else continue
-    slot = incoming.routine.slot("v{n}") else panic("it's declared")
-    for _ in 0..4 {
-      dials = samples.dials(edit rng)
-      (some(was), some(expected)) = (at_end(outgoing, dials), at_end(incoming, dials)) else continue
-      var switched = copy was
-      if switched.switch("end", pending, incoming.routine) is none { continue }
-      expect switched.frame[slot] == expected.frame[slot]
-      compared += 1
-    }
+    compared += check_value_at_end(outgoing, incoming, "v{n}", 4, () => samples.dials(edit rng))
   }
 
   compared
@@ -966,12 +873,11 @@ fn check_startup_change(seed: Int) -> Int {
   lines[at] = startup_line(edit rng, at, size)
   if [at, other].all(n => lines[n].starts_with("write")) { lines.swap(at, other) }
   new_code = starting_with(lines)
-  ring = [old_code, new_code, ""].map(code => version.load(code))
   for _ in 0..8 {
     dials = "dial {rng.between(-4, 4)} {rng.between(-4, 4)}"
-    (output, refused) = run_ring(ring, dials)
-    if refused != 59 { continue }
-    expect by_channel(output) == by_channel(run_alone(new_code, dials))
+    night = run_one_way(old_code, new_code, dials) else continue
+    if night.switches == 0 { continue }
+    expect by_channel(night.output) == by_channel(run_alone(new_code, dials))
     switches += 1
   }
 
@@ -998,16 +904,6 @@ fn with_checkpoint_at(pass: [Text], ending: Str, at: Int) -> Text {
   "{samples.prologue}\n{code.join("\n")}\ne = read dial\n{ending}"
 }
 
-// Switches the nth time that the routine passes `p`, if it may, and returns all that's written.
-fn switching_at(outgoing: Version, incoming: Version, pending: Update, nth: Size) -> Text {
-  var readings = parse_readings("dial 3 4 5"), output = ""
-  _ = rehearse(outgoing, incoming, pending, nth, edit readings, line => {
-    if not line.starts_with(";") { output.add(line) }
-  })
-
-  output
-}
-
 test "a checkpoint may move to any line in or around a loop, and a switch changes no output" (
   seed: u32,
 ) {
@@ -1023,12 +919,12 @@ test "a checkpoint may move to any line in or around a loop, and a switch change
   ending = if rng.chance(0.5) { "jump star" } else { "" }
   versions = List.filled_by(14, at => version.load(with_checkpoint_at(pass, ending, at + 1)))
   for outgoing in versions {
-    expected =
-      switching_at(outgoing, outgoing, update_between(outgoing, outgoing) else panic("same"), 99)
+    unchanged = update_between(outgoing, outgoing) else panic("it's the same code")
+    expected = rehearsed(outgoing, outgoing, unchanged, too_late)
     for incoming in versions {
       pending = update_between(outgoing, incoming) else continue
       for nth in 0..4 {
-        expect switching_at(outgoing, incoming, pending, nth) == expected
+        expect rehearsed(outgoing, incoming, pending, nth) == expected
       }
     }
   }
@@ -1045,7 +941,7 @@ test "however a pass's updates are shuffled around a checkpoint, a switch takes 
   old_code = "{start}\n{samples.shuffled(edit rng, edit pass)}\n{rest}"
   new_code = "{start}\n{samples.shuffled(edit rng, edit pass)}\n{rest}"
   ring = [old_code, new_code].map(code => version.load(code))
-  expect run_ring(ring, "dial 1").0 == run_alone(old_code, "dial 1")
+  expect run_ring(ring, "dial 1").output == run_alone(old_code, "dial 1")
 }
 
 const maze_size = 4
@@ -1087,31 +983,20 @@ fn check_maze_fix(edit rng: Rng) -> Int {
   for at, turn in turns {
     for other in [turn.replace(" 0", " 3"), maze_turn(edit rng, at)] {
       fixed = maze_of(settings, turns[..at] + [other] + turns[at + 1..], ending)
-      compared += check_maze_switch(edit rng, original, fixed)
+      compared += check_value_at_end(original, fixed, "gain", 8, () => maze_dials(edit rng))
     }
   }
 
   compared
 }
 
-fn check_maze_switch(edit rng: Rng, outgoing: Version, incoming: Version) -> Int {
-  pending = update_between(outgoing, incoming) else return 0
-  if not pending.conversions.has("end") { return 0 }
-  var compared = 0
-  for _ in 0..8 {
-    var dials = "dial {rng.between(-4, 4)}"
-    for at in 0..maze_size {
-      dials.add("\nin{at} {List.filled_by(4, _ => "{rng.between(-4, 4)}").join(" ")}")
-    }
-
-    (some(was), some(expected)) = (at_end(outgoing, dials), at_end(incoming, dials)) else continue
-    var switched = copy was
-    expect switched.switch("end", pending, incoming.routine) is not none
-    expect switched.frame[0] == expected.frame[0]
-    compared += 1
+fn maze_dials(edit rng: Rng) -> Text {
+  var dials = "dial {rng.between(-4, 4)}"
+  for at in 0..maze_size {
+    dials.add("\nin{at} {List.filled_by(4, _ => "{rng.between(-4, 4)}").join(" ")}")
   }
 
-  compared
+  dials
 }
 
 test "however finished loops are entered or left, a fix to them takes effect or is refused" (
@@ -1153,8 +1038,8 @@ test "however a renamed variable is updated, a switch takes each update just onc
         continue
       }
 
-      expect switching_at(outgoing, incoming, pending, 0)
-        == switching_at(outgoing, incoming, pending, 99)
+      expect rehearsed(outgoing, incoming, pending, 0)
+        == rehearsed(outgoing, incoming, pending, too_late)
     }
   }
 }

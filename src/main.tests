@@ -1,7 +1,9 @@
 // These tests run the real main on a simulated machine.
+import arrays
 import server/scenarios { CommandResult, read_file, run_command, write_file }
-import ./conversion
 import ./testing/listings { unpack }
+import ./testing/switches { converted }
+import ./update { Update }
 
 const tracker_1: Str = embed "../demo/tracker-1.code"
 const tracker_2: Str = embed "../demo/tracker-2.code"
@@ -958,14 +960,11 @@ test "a renamed target's step by way of another variable isn't taken twice, or s
   })
 }
 
-// Applies the saved update to a frame.
-fn converted(take frame: List<u64>) -> List<u64> {
-  outgoing = version.load(read_file("old") else panic("it was written"))
-  incoming = version.load(read_file("new") else panic("it was written"))
-  pending = update.parse(read_file("update") else panic("it was saved"), outgoing, incoming)
-  frame.grow_to(pending.slots, 0)
-  conversion.apply(pending.conversions["p"], edit frame)
-  frame
+// Reads back what `plan_for` has saved.
+fn saved_update() -> Update {
+  [old_code, new_code, saved] =
+    arrays.map(["old", "new", "update"], name => read_file(name) else panic("it was written"))
+  update.parse(saved, version.load(old_code), version.load(new_code))
 }
 
 test "limits that were set from one reading keep their own values when they're reordered"
@@ -974,7 +973,7 @@ test "limits that were set from one reading keep their own values when they're r
     code = "t = read dial; hi = t; lo = t; track:; checkpoint p; t = read clock; write high, hi; write low, lo; jump track"
     expect plan_for("int t, hi, lo; {code}", "int t, lo, hi; {code}")
       == approved("3 steps", "  copied: lo, hi")
-    expect converted([0, 9, 1])[1..] == [1, 9]
+    expect converted(saved_update(), [0, 9, 1])[1..] == [1, 9]
   })
 }
 
@@ -983,7 +982,7 @@ test "a full frame doesn't refill one of those limits from the other" with scena
     code = "a = read dial; hi = a; lo = a; a = 0; b = 0; track:; checkpoint p; write high, hi; write low, lo; write a, a; write b, b; a = add a, 1; b = read clock; jump track"
     expect plan_with("int hi, lo, a, b; {code}", "int hi, lo, b, a; {code}", "", "--slots 4")
       == approved("3 steps", "  carried on: b, a\n  copied: hi, lo")
-    expect converted([9, 1, 20, 30]) == [9, 1, 30, 20]
+    expect converted(saved_update(), [9, 1, 20, 30]) == [9, 1, 30, 20]
   })
 }
 
@@ -995,6 +994,6 @@ test "constants that advice has replaced keep their given values too" with scena
       == approved("3 steps", "  given: t, hi, lo")
     expect plan_for("int t, hi, lo; {fixed}", "int t, lo, hi; {fixed}")
       == approved("3 steps", "  copied: t, lo, hi")
-    expect converted([7, 9, 1])[..3] == [7, 1, 9]
+    expect converted(saved_update(), [7, 9, 1])[..3] == [7, 1, 9]
   })
 }

@@ -3,6 +3,7 @@ import ./advice
 import ./ops { Type }
 import ./testing/samples
 import ./report
+import ./testing/switches { converted }
 
 const old_code = "int n\nfloat x\nn = read a\nx = read b\ncheckpoint p\nkeep n\nkeep x"
 const new_code = """
@@ -106,12 +107,6 @@ fn frame_at_checkpoint(edit rng: Rng, running: Version) -> List<u64> {
   frame
 }
 
-fn converted(pending: Update, take frame: List<u64>, slots: Size) -> List<u64> {
-  frame.grow_to(slots, 0)
-  conversion.apply(pending.conversions["p"], edit frame)
-  frame[..6]
-}
-
 type Fit = unchanged | packed | refused
 
 fn check_fit(edit rng: Rng) -> Fit {
@@ -141,7 +136,7 @@ fn check_fit(edit rng: Rng) -> Fit {
   tight = parse(text_of(fitted, outgoing, incoming), outgoing, incoming)
   expect tight.slots <= slots
   frame = frame_at_checkpoint(edit rng, outgoing)
-  expect converted(tight, frame, slots) == converted(roomy, frame, roomy.slots)
+  expect converted(tight, frame)[..6] == converted(roomy, frame)[..6]
   if roomy.slots <= slots { :unchanged } else { :packed }
 }
 
@@ -267,8 +262,7 @@ test "a variable keeps its namesake's value, even if others were worked out alik
   for slots in [7, 8, plan.unlimited] {
     verdicts = plan.plan(outgoing, incoming, advised, slots)
     pending = parse(text_of(verdicts, outgoing, incoming), outgoing, incoming)
-    var frame = List.filled_by(pending.slots, slot => u64(slot))
-    conversion.apply(pending.conversions["p"], edit frame)
+    frame = converted(pending, List.filled_by(pending.slots, slot => u64(slot)))
     for (was, now) in pairs {
       (some(from), some(to)) =
         (outgoing.routine.slot(was), incoming.routine.slot(now)) else panic("they're declared")
