@@ -1,6 +1,5 @@
 // These tests give random advice for random routines, and judge it only by running the code.
 import random { Rng }
-import ./advice
 import ./bytecode { Routine }
 import ./conversion
 import ./listing
@@ -8,6 +7,7 @@ import ./plan { Outcome, Verdict }
 import ./prints { mix }
 import ./testing/listings { load }
 import ./testing/samples
+import ./testing/verdicts { verdicts }
 
 const declarations = "int v0, v1, v2, e, j\nbool c"
 const old_declarations = "bool c\nint j, e, v2, v1, v0"
@@ -44,10 +44,6 @@ fn any_advice(edit rng: Rng) -> List<Text> {
     3 => "v{n} = old.v{rng.below(3)}"
     else => "v{n} = mul old.v{n}, 2\nv{n} = sub old.v{rng.below(3)}, v{n}"
   })
-}
-
-fn verdicts(outgoing: Version, incoming: Version, advised: Str) -> List<Verdict> {
-  plan.plan(outgoing, incoming, advice.parse(advised, outgoing.routine, incoming.routine))
 }
 
 // Runs the advice as a listing, with the old values set aside.

@@ -1,9 +1,9 @@
 // These tests run the real main on a simulated machine.
-import arrays
 import server/scenarios { CommandResult, read_file, run_command, write_file }
-import ./testing/listings { unpack }
+import ./testing/commands {
+  approved, has_moved, no_update, plan_for, refused, saved_update, unusable,
+}
 import ./testing/switches { converted }
-import ./update { Update }
 
 const tracker_1: Str = embed "../demo/tracker-1.code"
 const tracker_2: Str = embed "../demo/tracker-2.code"
@@ -11,17 +11,14 @@ const tracker_3: Str = embed "../demo/tracker-3.code"
 const advice_for_3: Str = embed "../demo/tracker-3.advice"
 const night: Str = embed "../demo/night.readings"
 
-fn with_tool(scene: fn()) {
+// Other files' tests use this too, since only this one can name `main`.
+pub fn with_tool(scene: fn()) {
   scenarios.run(
     main,
     autostart: false,
     files: [("v1", tracker_1), ("v2", tracker_2), ("v3", tracker_3), ("night", night)],
     scene,
   )
-}
-
-fn refused(message: Str) -> CommandResult {
-  CommandResult { exit_code: 2, stderr: "switchover: {message}\n" }
 }
 
 test "run prints what a routine writes, until its readings run out" with scenarios {
@@ -92,8 +89,6 @@ test "plan says how each checkpoint is converted, or why it can't be" with scena
     expect run_command("plan v1 v2") == CommandResult { stdout: report_for_2 }
   })
 }
-
-const no_update = "switchover: no checkpoint can be used, so there's no update\n"
 
 test "plan explains each kind of refusal, and exits with 1 if that's all there are" with scenarios {
   with_tool(() => {
@@ -249,21 +244,6 @@ test "an update is refused for any other versions, before anything runs" with sc
   })
 }
 
-// Plans for two listings that have `; ` between their lines.
-fn plan_for(old_code: Str, new_code: Str) -> CommandResult {
-  write_file("old", unpack(old_code))
-  write_file("new", unpack(new_code))
-  run_command("plan old new -o update")
-}
-
-fn unusable(reason: Str) -> CommandResult {
-  CommandResult {
-    exit_code: 1,
-    stdout: "p: unusable\n{reason}\n0 of 1 checkpoint can be used.\n",
-    stderr: no_update,
-  }
-}
-
 // Adds up two readings in `zero`, runs `averaging` once, and then tracks.
 fn calibrating(averaging: Str) -> Text {
   [
@@ -307,10 +287,6 @@ test "an average that's added after a loop takes effect at the switch" with scen
         """,
     }
   })
-}
-
-fn has_moved(name: Str) -> Text {
-  "  An update of `{name}` has moved across it, and might be repeated or skipped."
 }
 
 fn advancing(body: Str) -> Text {
@@ -461,14 +437,6 @@ test "a write isn't repeated or skipped when a checkpoint moves across it" with 
   })
 }
 
-// Each of the three has `; ` between its lines.
-fn plan_with(old_code: Str, new_code: Str, advised: Str, options: Str = "") -> CommandResult {
-  write_file("old", unpack(old_code))
-  write_file("new", unpack(new_code))
-  write_file("advice", unpack(advised))
-  run_command("plan old new --advice advice -o update {options}")
-}
-
 test "advice with only comments changes nothing" with scenarios {
   with_tool(() => {
     write_file("advice", "\n; nothing yet\n")
@@ -481,9 +449,9 @@ test "advice with only comments changes nothing" with scenarios {
 test "a checkpoint that's skipped is unusable, ahead of any other reason" with scenarios {
   with_tool(() => {
     refusal = unusable("  The advice rules it out.")
-    expect plan_with("checkpoint p", "checkpoint p", "skip p") == refusal
-    expect plan_with("stop", "checkpoint p", "skip p") == refusal
-    expect plan_with("checkpoint p", "stop", "skip p") == refusal
+    expect plan_for("checkpoint p", "checkpoint p", "skip p") == refusal
+    expect plan_for("stop", "checkpoint p", "skip p") == refusal
+    expect plan_for("checkpoint p", "stop", "skip p") == refusal
     expect read_file("update") is none
   })
 }
@@ -492,7 +460,7 @@ test "advice that's bad or missing gives no report, and isn't replaced by the up
     with scenarios {
   with_tool(() => {
     expect run_command("plan v1 v2 --advice x") == refused("x: no such file or folder")
-    expect plan_with("checkpoint p", "checkpoint p", "; skip q")
+    expect plan_for("checkpoint p", "checkpoint p", "; skip q")
       == refused("advice: line 2: neither version has a checkpoint `q`")
     expect read_file("update") is none
     write_file("advice", "skip top")
@@ -505,7 +473,7 @@ test "startup's writes may differ on just the channels that are accepted there" 
   with_tool(() => {
     code = "write Zoom, 1; write gain, 1; write brake, 0; checkpoint p; checkpoint q; checkpoint r"
     advised = "accept Zoom; accept brake; at p, q; at r, p; accept gain"
-    expect plan_with(code, code.replace("1", "2"), advised).stdout == """
+    expect plan_for(code, code.replace("1", "2"), advised).stdout == """
       p: approved, 0 steps
         not written: gain, Zoom
       q: unusable
@@ -523,9 +491,9 @@ test "startup's writes may differ on just the channels that are accepted there" 
 test "an accepted write may be added or dropped, but may not move across" with scenarios {
   with_tool(() => {
     (without, early) = ("checkpoint p", "write gain, 1; checkpoint p")
-    expect plan_with(without, early, "accept gain").stdout.contains("not written: gain\n")
-    expect plan_with(early, without, "accept gain").stdout.contains("not written: gain\n")
-    expect plan_with(early, "checkpoint p; write gain, 1", "accept gain")
+    expect plan_for(without, early, "accept gain").stdout.contains("not written: gain\n")
+    expect plan_for(early, without, "accept gain").stdout.contains("not written: gain\n")
+    expect plan_for(early, "checkpoint p; write gain, 1", "accept gain")
       == unusable("  A write to `gain` has moved across it, and might be repeated or skipped.")
   })
 }
@@ -538,7 +506,7 @@ const drifting = following
 
 test "a bad assignment is refused, even if it would be ignored" with scenarios {
   with_tool(() => {
-    expect plan_with(following, drifting, "drift = 0; position = to_float old.target")
+    expect plan_for(following, drifting, "drift = 0; position = to_float old.target")
       == refused("advice: line 2: `position` has type int, but is given float")
     expect read_file("update") is none
   })
@@ -547,7 +515,7 @@ test "a bad assignment is refused, even if it would be ignored" with scenarios {
 test "a new accumulator is given a value wherever it has no source" with scenarios {
   with_tool(() => {
     advised = "drift = 3 ;about what it settles at; at measured; drift = old.error"
-    expect plan_with(following, drifting, advised) == CommandResult {
+    expect plan_for(following, drifting, advised) == CommandResult {
       stdout: """
         ready: approved, 1 step
           copied: target
@@ -576,7 +544,7 @@ test "a renamed target and a count in another unit are given, and rehearsed" wit
       .replace("= 0", "= 0.0")
       .replace(", 1", ", 0.5")
     advised = "aim = old.target; seconds = to_float old.passes; seconds = mul seconds, 0.5"
-    expect plan_with(old_code, new_code, advised) == CommandResult {
+    expect plan_for(old_code, new_code, advised) == CommandResult {
       stdout: """
         measured: approved, 2 steps
           copied: error
@@ -606,7 +574,7 @@ test "a renamed target and a count in another unit are given, and rehearsed" wit
 test "a formula of a given value is recalculated, or else refused" with scenarios {
   with_tool(() => {
     code = "int target, ahead, position, error; target = read catalog; track:; target = add target, 5; ahead = mul target, 2; checkpoint aimed; write dome, ahead; position = read encoder; error = sub target, position; checkpoint measured; write motor, error; jump track"
-    expect plan_with(code, code, "target = add old.target, 100") == CommandResult {
+    expect plan_for(code, code, "target = add old.target, 100") == CommandResult {
       stdout: """
         aimed: approved, 2 steps
           recalculated: ahead
@@ -630,7 +598,7 @@ test "a value that can't be given is explained in one line" with scenarios {
         "error, prev, drive; target = read catalog; prev = 0",
       )
       .replace("write motor, error", "drive = sub error, prev; prev = error; write motor, drive")
-    expect plan_with(old_code, new_code, "skip ready; prev = old.error") == CommandResult {
+    expect plan_for(old_code, new_code, "skip ready; prev = old.error") == CommandResult {
       exit_code: 1,
       stderr: no_update,
       stdout: """
@@ -649,7 +617,7 @@ test "a changed calibration is given, where its changed gain is accepted" with s
   with_tool(() => {
     old_code = "int z, i, e, b; bool more; write gain, 2; write brake, 0; z = 0; i = 0; cal:; e = read zero; z = add z, e; i = add i, 1; more = lt i, 2; branch more, cal; track:; checkpoint top; e = read encoder; b = div z, 2; e = sub e, b; write motor, e; checkpoint done; jump track"
     new_code = old_code.replace("gain, 2", "gain, 3").replace("2", "4")
-    expect plan_with(old_code, new_code, "z = mul old.z, 2; accept brake; at top; accept gain")
+    expect plan_for(old_code, new_code, "z = mul old.z, 2; accept brake; at top; accept gain")
       == CommandResult {
         stdout: """
           top: approved, 1 step
@@ -669,7 +637,7 @@ test "a renamed target's step isn't taken twice" with scenarios {
     code = "int target; target = read catalog; track:; checkpoint top; STEP; write motor, target; jump track"
     old_code = code.replace("STEP", "target = add target, 5; checkpoint p")
     new_code = code.replace("STEP", "checkpoint p; aim = add aim, 5").replace("target", "aim")
-    expect plan_with(old_code, new_code, "aim = old.target") == CommandResult {
+    expect plan_for(old_code, new_code, "aim = old.target") == CommandResult {
       stdout: """
         top: approved, 0 steps
           given: aim
@@ -685,7 +653,7 @@ test "a renamed target's step isn't taken twice" with scenarios {
 test "two running values may trade places" with scenarios {
   with_tool(() => {
     code = "int a, b, e; a = 1; b = 50; top:; checkpoint p; e = read dial; a = add a, e; b = add b, e; write a, a; write b, b; jump top"
-    expect plan_with(code, code, "a = old.b; b = old.a").exit_code == 0
+    expect plan_for(code, code, "a = old.b; b = old.a").exit_code == 0
     write_file("night", "dial 1 1")
     expect run_command("rehearse old new update -r night --after 1").stdout
       .starts_with("a 2\nb 51\n; switched at p in 3 steps\na 52\nb 3\n")
@@ -696,7 +664,7 @@ test "a formula is recalculated from the right choice when the declarations are 
     with scenarios {
   with_tool(() => {
     code = "bool c; t = 0; top:; k = 1; c = read key; branch c, on; t = add t, 5; k = 2; on:; d = sub t, k; checkpoint p; write d, d; keep k; jump top"
-    expect plan_with("int t, k, d; {code}", "int d, k, t; {code}", "t = 100").exit_code == 0
+    expect plan_for("int t, k, d; {code}", "int d, k, t; {code}", "t = 100").exit_code == 0
     write_file("night", "key false")
     expect run_command("rehearse old new update -r night").stdout.contains("\nd 98\n")
   })
@@ -720,7 +688,7 @@ const stepping = tracking
 
 test "a version may declare as many variables as the frame has slots" with scenarios {
   with_tool(() => {
-    expect plan_with(tracking, tracking, "", "--slots 3") == CommandResult {
+    expect plan_for(tracking, tracking, options: "--slots 3") == CommandResult {
       stdout: """
         top: approved, 0 steps
           carried on: target
@@ -732,7 +700,7 @@ test "a version may declare as many variables as the frame has slots" with scena
         """,
     }
 
-    expect plan_with(tracking, stepping, "", "--slots 4") == CommandResult {
+    expect plan_for(tracking, stepping, options: "--slots 4") == CommandResult {
       stdout: """
         top: approved, 2 steps
           carried on: target
@@ -758,14 +726,14 @@ test "a version may declare as many variables as the frame has slots" with scena
         """,
     }
 
-    expect plan_with("checkpoint p", "checkpoint p", "", "--slots 0").exit_code == 0
+    expect plan_for("checkpoint p", "checkpoint p", options: "--slots 0").exit_code == 0
   })
 }
 
 test "a frame's size may be given with advice" with scenarios {
   with_tool(() => {
     new_code = drifting.replace("checkpoint ready; ", "")
-    expect plan_with(tracking, new_code, "drift = old.error", "--slots 4096") == CommandResult {
+    expect plan_for(tracking, new_code, "drift = old.error", "--slots 4096") == CommandResult {
       stdout: """
         top: unusable
           `drift` can't be given: the old version doesn't keep `error` here.
@@ -794,13 +762,13 @@ test "a frame's size may be given with advice" with scenarios {
 
 test "a version with too many variables is named, and the old one first" with scenarios {
   with_tool(() => {
-    expect plan_with(tracking, "bool unused; {stepping}", "", "--slots 4")
+    expect plan_for(tracking, "bool unused; {stepping}", options: "--slots 4")
       == refused("new: it declares 5 variables, but the frame has 4 slots")
-    expect plan_with(tracking, stepping, "", "--slots 2")
+    expect plan_for(tracking, stepping, options: "--slots 2")
       == refused("old: it declares 3 variables, but the frame has 2 slots")
-    expect plan_with(tracking, "int n", "", "--slots 1")
+    expect plan_for(tracking, "int n", options: "--slots 1")
       == refused("old: it declares 3 variables, but the frame has 1 slot")
-    expect plan_with("checkpoint p", "int n", "", "--slots 0")
+    expect plan_for("checkpoint p", "int n", options: "--slots 0")
       == refused("new: it declares 1 variable, but the frame has 0 slots")
     expect read_file("update") is none
   })
@@ -830,7 +798,7 @@ test "a checkpoint is unusable if its conversion can't fit, with or without -o" 
     code = "int a, b, y; a = read dial; b = read dial; checkpoint p; y = read dial; checkpoint q; keep a; keep b; keep y"
     new_code = code.replace("y = read dial", "y = read other")
     advised = "a = add old.a, 1; b = add old.b, 1; y = div a, b"
-    planned = plan_with(code, new_code, advised, "--slots 3")
+    planned = plan_for(code, new_code, advised, "--slots 3")
     expect planned == CommandResult {
       stdout: """
         p: approved, 0 steps
@@ -846,20 +814,19 @@ test "a checkpoint is unusable if its conversion can't fit, with or without -o" 
     saved = read_file("update") else panic("it was saved")
     expect saved.contains("\nslots 3\nat p\nend ")
 
-    expect plan_with(code, new_code, "{advised}; skip p", "--slots 3").exit_code == 1
+    expect plan_for(code, new_code, "{advised}; skip p", "--slots 3").exit_code == 1
     expect read_file("update") == saved
-    expect plan_with(code, new_code, "{advised}; skip p", "--slots 4").exit_code == 0
+    expect plan_for(code, new_code, "{advised}; skip p", "--slots 4").exit_code == 0
   })
 }
 
 test "values of any type trade places in a frame that's full" with scenarios {
   with_tool(() => {
     code = "n = read n; x = read x; c = read c; checkpoint p; write n, n; write x, x; write c, c"
-    expect plan_with(
+    expect plan_for(
       "int n; float x; bool c; {code}",
       "bool c; int n; float x; {code}",
-      "",
-      "--slots 3",
+      options: "--slots 3",
     )
       == CommandResult {
         stdout: "p: approved, 6 steps\n  copied: c, n, x\n1 of 1 checkpoint can be used.\n",
@@ -904,10 +871,6 @@ const sampling = "int gain, drive, wind; bool cold, calm, more; gain = 5; cold =
 
 const focusing = "int focus; bool missing, bad; missing = read no_stored; branch missing, reset; focus = read stored; jump check; reset:; focus = 50; check:; bad = lt 100, focus; track:; checkpoint p; write focuser, focus; jump track"
 
-fn approved(steps: Str, supplies: Str) -> CommandResult {
-  CommandResult { stdout: "p: approved, {steps}\n{supplies}\n1 of 1 checkpoint can be used.\n" }
-}
-
 test "a fix to a finished loop with two ways in is refused, or takes its advice" with scenarios {
   with_tool(() => {
     retrying = focusing.replace("track:", "branch bad, reset; track:")
@@ -921,7 +884,7 @@ test "a fix to a finished loop with two ways in is refused, or takes its advice"
           + "    Recalculating it takes the `{name}` that the branches to line {line} choose, "
           + "which the old frame lacks."
       )
-      expect plan_with(old_code, new_code, "{name} = 2") == approved("1 step", "  given: {name}")
+      expect plan_for(old_code, new_code, "{name} = 2") == approved("1 step", "  given: {name}")
     }
   })
 }
@@ -949,7 +912,7 @@ test "a renamed target's step by way of another variable isn't taken twice, or s
       (code.replace("@", "checkpoint p; {step}"), code.replace("@", "{step}; checkpoint p"))
     for old_code in [early, late] {
       for new_code in [early, late] {
-        expect plan_with(old_code, new_code.replace("target", "aim"), "aim = old.target")
+        expect plan_for(old_code, new_code.replace("target", "aim"), "aim = old.target")
           == if old_code == new_code {
             approved("0 steps", "  given: aim")
           } else {
@@ -958,13 +921,6 @@ test "a renamed target's step by way of another variable isn't taken twice, or s
       }
     }
   })
-}
-
-// Reads back what `plan_for` has saved.
-fn saved_update() -> Update {
-  [old_code, new_code, saved] =
-    arrays.map(["old", "new", "update"], name => read_file(name) else panic("it was written"))
-  update.parse(saved, version.load(old_code), version.load(new_code))
 }
 
 test "limits that were set from one reading keep their own values when they're reordered"
@@ -980,7 +936,7 @@ test "limits that were set from one reading keep their own values when they're r
 test "a full frame doesn't refill one of those limits from the other" with scenarios {
   with_tool(() => {
     code = "a = read dial; hi = a; lo = a; a = 0; b = 0; track:; checkpoint p; write high, hi; write low, lo; write a, a; write b, b; a = add a, 1; b = read clock; jump track"
-    expect plan_with("int hi, lo, a, b; {code}", "int hi, lo, b, a; {code}", "", "--slots 4")
+    expect plan_for("int hi, lo, a, b; {code}", "int hi, lo, b, a; {code}", options: "--slots 4")
       == approved("3 steps", "  carried on: b, a\n  copied: hi, lo")
     expect converted(saved_update(), [9, 1, 20, 30]) == [9, 1, 30, 20]
   })
@@ -990,7 +946,7 @@ test "constants that advice has replaced keep their given values too" with scena
   with_tool(() => {
     code = "bool c; t = 5; hi = t; lo = t; c = read cold; branch c, on; t = 1; on:; checkpoint p; keep t; keep hi; keep lo"
     fixed = code.replace("t = 1", "t = 2")
-    expect plan_with("int t, hi, lo; {code}", "int t, hi, lo; {fixed}", "t = 7; hi = 9; lo = 1")
+    expect plan_for("int t, hi, lo; {code}", "int t, hi, lo; {fixed}", "t = 7; hi = 9; lo = 1")
       == approved("3 steps", "  given: t, hi, lo")
     expect plan_for("int t, hi, lo; {fixed}", "int t, lo, hi; {fixed}")
       == approved("3 steps", "  copied: t, lo, hi")

@@ -3,36 +3,7 @@ import random { Rng }
 import ./advice
 import ./testing/listings { load, load_advice, renamed }
 import ./testing/samples
-
-// Plans for two listings that have one checkpoint. Returns how each variable is supplied and the
-// number of steps, or else what's lacking.
-fn outcome(old_code: Str, new_code: Str, advice_lines: Str = "", frame: Size = unlimited) -> Text {
-  (outgoing, incoming) = (load(old_code), load(new_code))
-  (routine, advised) = (incoming.routine, load_advice(advice_lines, outgoing, incoming))
-  match plan(outgoing, incoming, advised, frame)[0].outcome {
-    :approved(made, supplies, _) => {
-      listed = supplies.map(supply => "{routine.name(supply.slot)} {supply.means}")
-      "{listed.join(", ")} in {made.steps.size}"
-    }
-    :lacking(gaps) => gaps
-      .map(gap => match gap.cause {
-        :not_found(obstacle, lost, origin) =>
-          "{routine.name(gap.slot)} {obstacle}, lost {lost} {routine.name(origin.slot)}"
-        :not_given(old_slot) => "{routine.name(gap.slot)} lacks {outgoing.routine.name(old_slot)}"
-      })
-      .join("; ")
-    :out_of_step(slots) => "{slots.map(slot => routine.name(slot)).join(", ")} out of step"
-    :ruled_out => "ruled out"
-    :loop_restarted => "loop restarted"
-    :write_moved(channel) => "write to {channel} moved"
-    :way_changed => "way changed"
-    :writes_changed(channel) => "writes to {channel} changed"
-    :loop_cut_short => "loop cut short"
-    :no_room(slots) => "no room in {slots}"
-    :absent_from(side) => "absent_from({side})"
-    :unreachable_in(side) => "unreachable_in({side})"
-  }
-}
+import ./testing/verdicts { is_approved, outcome }
 
 const counter = "int n, step; n = 0; step = 2; top:; n = add n, step; checkpoint p; jump top"
 
@@ -226,7 +197,7 @@ test "a formula of a running value and a lost reading is copied, though the valu
 
 test "a checkpoint has to be reachable in both versions" {
   (there, cut_off) = ("checkpoint p", "stop; checkpoint p")
-  expect outcome(there, there) == " in 0"
+  expect outcome(there, there) == "no values in 0"
   expect outcome(there, "") == "absent_from(incoming)"
     and outcome("", there) == "absent_from(outgoing)"
   expect outcome(there, cut_off) == "unreachable_in(incoming)"
@@ -755,12 +726,12 @@ test "startup may change in ways that alter neither its writes nor its way to th
     ),
     ("branch a, on; {counting_to(2)}; on:", ""),
   ] {
-    expect outcome(starting(first), starting(second)) == " in 0"
-    expect outcome(starting(second), starting(first)) == " in 0"
+    expect outcome(starting(first), starting(second)) == "no values in 0"
+    expect outcome(starting(second), starting(first)) == "no values in 0"
   }
 
   // What follows the checkpoint isn't startup.
-  expect outcome("checkpoint p; write g, 1", "checkpoint p; write g, 2") == " in 0"
+  expect outcome("checkpoint p; write g, 1", "checkpoint p; write g, 2") == "no values in 0"
 }
 
 test "a write is startup's by whichever way it leads into the checkpoint's loop" {
@@ -857,7 +828,7 @@ test "in any nest of branches and loops, a write that crosses the checkpoint is 
 
   expect outcome(early, late) == "write to g moved" and outcome(late, early) == "write to g moved"
   for code in [early, late] {
-    expect outcome(code, without) == " in 0" and outcome(without, code) == " in 0"
+    expect outcome(code, without) == "no values in 0" and outcome(without, code) == "no values in 0"
   }
 }
 
@@ -878,7 +849,7 @@ test "a checkpoint can't move out of any loop that it was in, even a renamed one
       } else if 0 < was < now and now == 3 {
         "loop cut short"
       } else {
-        " in 0"
+        "no values in 0"
       }
 
       expect outcome(old_code, new_code) == expected
@@ -1159,9 +1130,8 @@ test "a checkpoint is never approved outside a loop that it was in, whatever the
   codes = List.filled_by(6, _ => any_waits(edit rng))
   for old_code in codes {
     for new_code in codes {
-      is_approved = outcome(old_code, new_code).contains(" in ")
       has_stayed = waits_around_checkpoint(new_code).has_all(waits_around_checkpoint(old_code))
-      expect if is_approved { has_stayed } else { old_code != new_code }
+      expect if is_approved(old_code, new_code) { has_stayed } else { old_code != new_code }
     }
   }
 }
@@ -1236,7 +1206,7 @@ fn check_gate_fix(edit rng: Rng) -> Bool {
     else => gates[rng.below(gate_count)] = any_gate(edit rng)
   }
 
-  if outcome(gated(old_gates, old_limits), gated(gates, limits)) != " in 0" { return false }
+  if not is_approved(gated(old_gates, old_limits), gated(gates, limits)) { return false }
   for night in 0..27 {
     winds = [1, 3, 9].map(place => night / place % 3 * 20)
     expect can_pass(gates, limits, winds) == can_pass(old_gates, old_limits, winds)
@@ -1254,7 +1224,7 @@ test "a switch is approved only if both startups can get past their loops on the
 
 test "many fixes to those startups are approved" {
   var rng = random.new(1)
-  expect List.filled_by(300, _ => check_gate_fix(edit rng)).count(is_approved => is_approved) > 60
+  expect List.filled_by(300, _ => check_gate_fix(edit rng)).count(was_approved => was_approved) > 60
 }
 
 test "a fixed test counts wherever it has a say in leaving a startup loop" {
@@ -1272,7 +1242,7 @@ test "a fixed test counts wherever it has a say in leaving a startup loop" {
     "a = lt x, 30; retry:; c = read c; branch c, top; wait:; c = read d; c = and c, a; branch c, retry; hold:; branch b, hold; jump wait",
     "{counting_to(30)}; a = lt x, i; wait:; branch a, wait",
   ] {
-    expect outcome(starting(code), starting(code.replace("wait", "park"))) == " in 0"
+    expect outcome(starting(code), starting(code.replace("wait", "park"))) == "no values in 0"
     expect outcome(starting(code), starting(code.replace("30", "10"))) == "way changed"
   }
 }
@@ -1300,8 +1270,8 @@ test "a loop's other tests and work may change, and its fixed test may move to j
     ),
     ("wait:; branch a, on; write log, 1; on:; c = read c; branch c, wait", ""),
   ] {
-    expect outcome(starting(first), starting(second)) == " in 0"
-    expect outcome(starting(second), starting(first)) == " in 0"
+    expect outcome(starting(first), starting(second)) == "no values in 0"
+    expect outcome(starting(second), starting(first)) == "no values in 0"
   }
 }
 

@@ -1,16 +1,16 @@
 // Runs routines, with and without switches, so that a test can judge a plan by what the code does.
 import ../conversion
 import ../machine { Machine }
-import ../plan
 import ../update { Update }
 import ../version { Version }
 import ./listings { load, load_advice }
+import ./verdicts { verdicts }
 
 // Goes through the file, as a real update would. Returns none if no checkpoint can be used.
 pub fn update_between(outgoing: Version, incoming: Version, advised: Str = "") -> Update? {
-  verdicts = plan.plan(outgoing, incoming, load_advice(advised, outgoing, incoming))
-  if not verdicts.any(verdict => verdict.outcome is :approved(_, _, _)) { return none }
-  update.parse(update.write(verdicts, outgoing, incoming), outgoing, incoming)
+  planned = verdicts(outgoing, incoming, advised)
+  if not planned.any(verdict => verdict.outcome is :approved(_, _, _)) { return none }
+  update.parse(update.write(planned, outgoing, incoming), outgoing, incoming)
 }
 
 // Applies the conversion at `p` to a frame, which grows only as far as the update says.
