@@ -8,24 +8,7 @@ import ./testing/switches {
   check_first_switch, check_value_at_end, rehearsed, run_alone, run_one_way, run_pass, run_ring,
   run_to_end, too_late, update_between,
 }
-
-// Declares the same variables in another order, so that they have other slots.
-fn reordered(edit rng: Rng, listing: Str) -> Text {
-  var declarations = List<Text>(), code = List<Text>()
-  for line in listing.lines() {
-    (first, rest) = line.cut(' ')
-    if Type.from_name(first) is not none and rest is some(names) {
-      for name in names.split_text(", ") {
-        if not name.starts_with("unused") { declarations.push("{first} {name}") }
-      }
-    } else {
-      code.push(line)
-    }
-  }
-
-  rng.shuffle(edit declarations)
-  (declarations + code).join("\n")
-}
+import ./testing/typed { running_values, typed_operand, typed_startup }
 
 // Moves some calculations from just after a checkpoint to just before it, by way of a new variable.
 fn hoisted(edit rng: Rng, listing: Str) -> Text {
@@ -52,7 +35,7 @@ test "a new frame layout is approved everywhere, and switching changes no output
   var rng = random.new(seed)
   listing = samples.with_checkpoint_at_each_label(samples.tangle(edit rng, 20))
   dials = samples.dials(edit rng)
-  ring = List.filled_by(3, _ => version.load(reordered(edit rng, listing)))
+  ring = List.filled_by(3, _ => version.load(samples.reordered(edit rng, listing)))
   night = run_ring(ring, dials)
   expect night.output == run_alone(listing, dials) and night.refusals == 0
 }
@@ -63,7 +46,7 @@ test "switching again and again among versions that do the same changes no outpu
   dials = samples.dials(edit rng)
   ring = List.filled_by(3, _ => {
     moved = hoisted(edit rng, listing)
-    version.load(reordered(edit rng, moved))
+    version.load(samples.reordered(edit rng, moved))
   })
 
   expect run_ring(ring, dials).output == run_alone(listing, dials)
@@ -252,24 +235,6 @@ test "those random fixes leave many checkpoints to compare" {
   expect List.filled_by(50, seed => check_random_fix(seed)).sum() > 500
 }
 
-const running_values: List<(Type, Text)> = [
-  (:float, "target"),
-  (:int, "count"),
-  (:bool, "flag"),
-  (:float, "drift"),
-  (:int, "turns"),
-]
-
-// A literal, a running value, one that's set before the loop, or one that each pass sets.
-fn typed_operand(edit rng: Rng, of: Type) -> Text {
-  match rng.below(8) {
-    0 => samples.literal(edit rng, of)
-    1..=3 => rng.choice(running_values.filter(value => value.0 == of))?.1 else panic("it has one")
-    4 => "fixed_{of.name}"
-    else => "{of.name}{rng.below(2)}"
-  }
-}
-
 // Updates a running value in place, perhaps only on some passes.
 fn typed_update(edit rng: Rng, at: Int, of: Type, name: Str) -> Text {
   choices = Op.all.filter(op => op.takes == of and op.gives == of)
@@ -298,14 +263,6 @@ fn typed_statement(edit rng: Rng, at: Int) -> Text {
   }
 }
 
-// Sets the running values, and those that the loop leaves alone.
-fn typed_startup(edit rng: Rng) -> List<Text> {
-  fixed = Type.all.map(of => (of, Text("fixed_{of.name}")))
-  (running_values + fixed).map(
-    ((of, name)) => "{of.name} {name}\n{name} = {samples.literal(edit rng, of)}"
-  )
-}
-
 fn typed_loop(edit rng: Rng, startup: [Text], statements: [Text]) -> Version {
   var text = "{startup.join("\n")}\ntop:\n"
   for of in Type.all {
@@ -318,7 +275,7 @@ fn typed_loop(edit rng: Rng, startup: [Text], statements: [Text]) -> Version {
   text.add(
     "checkpoint p{statements.size}\nkeep int1\nkeep float1\nkeep bool1\ncheckpoint end\njump top"
   )
-  version.load(reordered(edit rng, text))
+  version.load(samples.reordered(edit rng, text))
 }
 
 // Runs one pass of the new version, but has each running value take the steps that it took in the
@@ -599,7 +556,7 @@ test "moving checkpoints among calculations of every type changes no output" (se
     .join("\n")
   ring = List.filled_by(3, _ => {
     moved = with_checkpoints_moved(edit rng, listing)
-    reordered(edit rng, moved)
+    samples.reordered(edit rng, moved)
   })
 
   check_moved_ring(ring, dials)

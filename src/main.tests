@@ -3,12 +3,17 @@ import server/scenarios { CommandResult, read_file, run_command, write_file }
 import ./testing/commands {
   approved, has_moved, no_update, plan_for, refused, saved_update, unusable,
 }
+import ./testing/routines { counting, drifting, following }
 import ./testing/switches { converted }
 
 const tracker_1: Str = embed "../demo/tracker-1.code"
+
 const tracker_2: Str = embed "../demo/tracker-2.code"
+
 const tracker_3: Str = embed "../demo/tracker-3.code"
+
 const advice_for_3: Str = embed "../demo/tracker-3.advice"
+
 const night: Str = embed "../demo/night.readings"
 
 // Other files' tests use this too, since only this one can name `main`.
@@ -403,10 +408,6 @@ test "a gain that startup writes isn't left uncorrected" with scenarios {
   })
 }
 
-fn counting(before_loop: Str, pass: Str) -> Text {
-  "int n, e; n = 0; {before_loop}; top:; {pass}; jump top"
-}
-
 test "a step isn't taken twice when two updates trade places across a checkpoint" with scenarios {
   with_tool(() => {
     expect plan_for(
@@ -497,12 +498,6 @@ test "an accepted write may be added or dropped, but may not move across" with s
       == unusable("  A write to `gain` has moved across it, and might be repeated or skipped.")
   })
 }
-
-const following = "int target, position, error; target = read catalog; checkpoint ready; track:; checkpoint top; target = add target, 5; position = read encoder; error = sub target, position; checkpoint measured; write motor, error; jump track"
-
-const drifting = following
-  .replace("error; target = read catalog", "error, drift; target = read catalog; drift = 0")
-  .replace("write motor, error", "drift = add drift, error; write motor, drift")
 
 test "a bad assignment is refused, even if it would be ignored" with scenarios {
   with_tool(() => {

@@ -2,10 +2,11 @@ import arrays
 import random { Rng }
 import ./advice
 import ./testing/listings { load, load_advice, renamed }
+import ./testing/routines {
+  aiming, counter, counting_to, nudge, pass_of, started, starting, summed, used,
+}
 import ./testing/samples
 import ./testing/verdicts { is_approved, outcome }
-
-const counter = "int n, step; n = 0; step = 2; top:; n = add n, step; checkpoint p; jump top"
 
 test "the same code needs no steps" {
   expect outcome(counter, counter) == "n carried, step copied in 0"
@@ -258,10 +259,6 @@ test "a result in no loop is judged as if it had gone into a variable of another
       .replace("w", "v")
 }
 
-const started = "int z, e, saved; bool c; e = read a; c = lt e, 0; z = 0"
-const summed = "sum:; e = read a; z = add z, e; c = read more; branch c, sum"
-const used = "top:; checkpoint p; write out, z; jump top"
-
 test "what a finished loop left is carried on only if its start, steps and tests are the same" {
   for code in [
     "{started}; {summed}; {used}",
@@ -373,10 +370,6 @@ test "a value that a loop updates is running, though the loop has two ways in" {
 test "two values that a branch chooses alike are copied, in whatever order they're declared" {
   code = "int x, y; bool c; c = read a; x = 0; y = 0; branch c, on; x = 1; y = 1; on:; write out, x; checkpoint p; write out, y"
   expect outcome(code, code.replace("int x, y", "int y, x")) == "y copied in 1"
-}
-
-fn pass_of(body: Str) -> Text {
-  "int n; bool c; n = 0; top:; c = read a; {body}; write out, n; jump top"
 }
 
 test "an update can't move across a checkpoint from one arm of a branch, or from an inner loop" {
@@ -664,12 +657,6 @@ test "an unchanged result is carried on, whatever else changes in its loop or af
   }
 }
 
-// Runs `steps` at startup, and tracks unless they jump to `out`.
-fn starting(steps: Str) -> Text {
-  "int x, i; bool a, b, c; a = read a; b = read b; x = read x; {steps}; "
-    + "top:; checkpoint p; write motor, 1; jump top; out:"
-}
-
 test "a write that startup changes, adds, drops, reorders or makes on other nights is refused" {
   for (first, second) in [
     ("write g, x", "x = add x, 1; write g, x"),
@@ -685,10 +672,6 @@ test "a write that startup changes, adds, drops, reorders or makes on other nigh
     expect outcome(starting(first), starting(second)) == "writes to g changed"
     expect outcome(starting(second), starting(first)) == "writes to g changed"
   }
-}
-
-fn counting_to(limit: Int) -> Text {
-  "i = 0; count:; i = add i, 1; c = lt i, {limit}; branch c, count"
 }
 
 test "a change to the conditions that lead to the checkpoint is refused" {
@@ -885,14 +868,6 @@ test "a value that a branch in no loop has chosen isn't taken for a loop's resul
   expect outcome(code.replace("@", choosing), code.replace("@", ""))
     == "z differs, lost earlier_pass z"
 }
-
-// A loop that moves `t` on, runs `body`, and then needs the variables in `needed`.
-fn aiming(body: Str, needed: Str) -> Text {
-  keeps = needed.words().map(name => "keep {name}; ").join("")
-  "int t, a, b, e; bool c; t = read catalog; top:; t = add t, 5; {body}; checkpoint p; {keeps}jump top"
-}
-
-const nudge = "t = add old.t, 1"
 
 test "advice is ignored for a value that's copied or recalculated, even from another given one" {
   code = aiming("e = read dial; a = mul t, 2; b = 3", "a b e")

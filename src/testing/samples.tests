@@ -37,6 +37,7 @@ pub fn tangle(edit rng: Rng, size: Int) -> Text {
 
 // How many lines of a tangle declare its variables, and how many declare them and set them.
 pub const tangle_declarations = 3
+
 pub const tangle_start = 8
 
 // With these, even a loop that never ends keeps returning to the test.
@@ -268,4 +269,22 @@ pub fn Calibration.code(self) -> Text {
   text.add("s{@steps.size}:\ni = add i, 1\n")
   text.add(if @tests_first { "jump cal" } else { "c = lt i, {@passes}\nbranch c, cal" })
   "{text}\ndone:"
+}
+
+// Declares the same variables in another order, so that they have other slots.
+pub fn reordered(edit rng: Rng, listing: Str) -> Text {
+  var declarations = List<Text>(), code = List<Text>()
+  for line in listing.lines() {
+    (first, rest) = line.cut(' ')
+    if Type.from_name(first) is not none and rest is some(names) {
+      for name in names.split_text(", ") {
+        if not name.starts_with("unused") { declarations.push("{first} {name}") }
+      }
+    } else {
+      code.push(line)
+    }
+  }
+
+  rng.shuffle(edit declarations)
+  (declarations + code).join("\n")
 }
