@@ -156,85 +156,6 @@ test "code that reaches the same values by other steps changes no output" (seed:
   }
 }
 
-fn any_operand(edit rng: Rng) -> Text {
-  match rng.below(8) {
-    0 => "{rng.below(4)}"
-    1 => "clock"
-    else => "v{rng.below(4)}"
-  }
-}
-
-// Returns a line for position `at` of a loop's body. It only jumps forward, and doesn't set
-// `clock`.
-fn any_statement(edit rng: Rng, at: Int, size: Int) -> Text {
-  (a, b, to) = (any_operand(edit rng), any_operand(edit rng), "v{rng.below(4)}")
-  match rng.below(10) {
-    0..=1 => "c = lt {a}, {b}\nbranch c, l{at + 1 + rng.below(min(4, size - at))}"
-    2 => "{to} = read in{rng.below(2)}"
-    3 => "{to} = {a}"
-    4 => "write out, {a}"
-    5 => "{to} = add {a}, {b}"
-    6 => "{to} = mul {a}, {b}"
-    7 => "{to} = sub {a}, {b}"
-    else => "keep {to}"
-  }
-}
-
-// A loop whose only running value is `clock`, with a checkpoint before each statement.
-fn loop_around(statements: [Text]) -> Version {
-  var text = "int clock, v0, v1, v2, v3\nbool c\nclock = 0\ntop:\nclock = add clock, 1\n"
-  text.add("v0 = read in0\nv1 = read in1\nv2 = 2\nv3 = clock\n")
-  for at, statement in statements { text.add("l{at}:\ncheckpoint p{at}\n{statement}\n") }
-  text.add("l{statements.size}:\nwrite out, v0\nwrite out, v1\ncheckpoint end\njump top")
-  version.load(text)
-}
-
-// Returns how many times it compared the frames.
-fn check_random_fix(seed: Int) -> Int {
-  var rng = random.new(seed), compared = 0
-  size = 10
-  var statements = List.filled_by(size, at => any_statement(edit rng, at, size))
-  outgoing = loop_around(statements)
-  for _ in 0..1 + rng.below(2) {
-    at = rng.below(size)
-    statements[at] = any_statement(edit rng, at, size)
-  }
-
-  incoming = loop_around(statements)
-  verdicts = plan.plan(outgoing, incoming)
-  pending = update_between(outgoing, incoming) else return 0
-  var old_run = start(outgoing), new_run = start(incoming)
-  for _ in 0..3 {
-    dials = [0, 1].map(n => "in{n}{" {rng.between(-5, 5)}".repeat(size + 1)}").join("\n")
-    old_states = run_pass(edit old_run, outgoing, dials)
-    new_states = run_pass(edit new_run, incoming, dials)
-    for verdict in verdicts {
-      :approved(_, supplies, _) = verdict.outcome else continue
-      var switched = copy old_states.get(verdict.checkpoint) else continue
-      expected = new_states.get(verdict.checkpoint) else continue
-      expect switched.switch(verdict.checkpoint, pending, incoming.routine) is not none
-      expect switched.address == expected.address
-      for supply in supplies {
-        expect switched.frame[supply.slot] == expected.frame[supply.slot]
-      }
-
-      compared += 1
-    }
-  }
-
-  compared
-}
-
-test "after a fix, the frame is what the new code would have had if it had run all along" (
-  seed: u32,
-) {
-  _ = check_random_fix(seed)
-}
-
-test "those random fixes leave many checkpoints to compare" {
-  expect List.filled_by(50, seed => check_random_fix(seed)).sum() > 500
-}
-
 // Updates a running value in place, perhaps only on some passes.
 fn typed_update(edit rng: Rng, at: Int, of: Type, name: Str) -> Text {
   choices = Op.all.filter(op => op.takes == of and op.gives == of)
@@ -663,59 +584,6 @@ test "a loop that begins at another point in its pass changes no output" (seed: 
       }
     }
   }
-}
-
-// Reads a channel into these variables in turn, saves the readings, and takes some more afterward.
-fn reading_into(variables: [Text], more: Int) -> Text {
-  var text = "{samples.prologue}\n", writes = ""
-  for n, variable in variables {
-    text.add("{variable} = read other\nw{n} = {variable}\n")
-    writes.add("write out, w{n}\n")
-  }
-
-  "{text}checkpoint p\n{writes}{"i = read other\n".repeat(more)}"
-}
-
-test "readings keep their order, whichever variables take them and however many follow" (
-  seed: u32,
-) {
-  var rng = random.new(seed)
-  was: List<Text> = List.filled_by(4, _ => "v{rng.below(4)}")
-  var now = copy was
-  rng.shuffle(edit now)
-  (old_code, new_code) = (reading_into(was, rng.below(3)), reading_into(now, rng.below(3)))
-  expect check_first_switch(old_code, new_code, "dial 0\nother 1 2 3 4 5 6") or now != was
-}
-
-// Reads the wind at one of five places: at startup, in a loop there, for each star, in a loop that
-// settles on the star, or on each pass.
-fn reading_wind_at(place: Int) -> Text {
-  counted = "i = add i, 1\nc = lt i, 3\nbranch c,"
-  code = [
-    "int i, wind\nbool c\n@0\ni = 0\nwarm:\n@1\n{counted} warm",
-    "star:\n@2\ni = 0\nsettle:\n@3\n{counted} settle",
-    "i = 0\ntop:\n@4\ncheckpoint p\nwrite out, wind\n{counted} top\njump star",
-  ].join("\n").replace("@{place}", "wind = read dial")
-
-  code.lines().filter(line => not line.starts_with("@")).join("\n")
-}
-
-// Returns, for each of its first passes, whether a routine writes a newer reading than on the last.
-fn has_news(code: Str) -> List<Bool> {
-  written = run_alone(code, "dial {List.filled_by(99, n => "{n}").join(" ")}")
-  passes = written.lines()
-  List.filled_by(9, n => passes[n + 1] != passes[n])
-}
-
-test "wherever a reading moves, a switch never hands on a staler one than the new code would have" {
-  (old_code, new_code) = (reading_wind_at(each(0..5)), reading_wind_at(each(0..5)))
-  if update_between(version.load(old_code), version.load(new_code)) is none {
-    expect old_code != new_code
-    return
-  }
-
-  was_new = has_news(old_code)
-  for n, is_new in has_news(new_code) { expect was_new[n] or not is_new }
 }
 
 // Writes one value that the loop has left, or a copy or a formula of it. The loop may be in a

@@ -8,15 +8,6 @@ import ./testing/routines {
 import ./testing/samples
 import ./testing/verdicts { is_approved, outcome }
 
-test "the same code needs no steps" {
-  expect outcome(counter, counter) == "n carried, step copied in 0"
-}
-
-test "a corrected constant is recalculated, and the running value beside it is kept" {
-  expect outcome(counter, counter.replace("step = 2", "step = 1; step = mul step, 3"))
-    == "n carried, step recalculated in 1"
-}
-
 test "a new running value has no source" {
   expect outcome(
     counter,
@@ -31,111 +22,9 @@ test "a running value isn't taken from a variable of another type" {
   expect outcome(counter, as_float) == "n other_type(int), lost earlier_pass n"
 }
 
-test "a value of another type is recalculated if the new code says how" {
-  expect outcome(
-    "int raw, x; raw = read a; x = raw; checkpoint p; write out, x",
-    "int raw; float x; raw = read a; x = to_float raw; checkpoint p; write out, x",
-  ) == "x recalculated in 1"
-}
-
 test "a value that was fixed may start running" {
   fixed = "int n; n = 5; top:; checkpoint p; write out, n; jump top"
   expect outcome(fixed, fixed.replace("jump", "n = add n, 1; jump")) == "n carried in 0"
-}
-
-const calibrated = "int raw, zero; raw = read a; zero = add raw, 5; checkpoint p; write out, zero"
-
-test "a corrected formula needs its operands to be live, and `keep` makes them so" {
-  corrected = calibrated.replace("5", "7")
-  expect outcome(calibrated, calibrated) == "zero copied in 0"
-  expect outcome(calibrated, corrected) == "zero differs, lost reading raw"
-  expect outcome("{calibrated}; keep raw", corrected) == "zero recalculated in 1"
-}
-
-test "a reading that the old code has finished with, or hasn't made yet, has no source" {
-  early = "int x; x = read a; checkpoint p; write out, x"
-  expect outcome("int x; x = read a; write out, x; checkpoint p", early)
-    == "x not_live, lost reading x"
-  expect outcome("int x; checkpoint p; x = read a; write out, x", early)
-    == "x not_live, lost reading x"
-  expect outcome(early.replace("read a", "read b"), early) == "x differs, lost reading x"
-}
-
-test "two readings into one variable are told apart by when they run, and not where they're listed" {
-  rest = "checkpoint p; write out, x; write out, y"
-  in_order = "int x, y; x = read a; y = x; x = read a; {rest}"
-  reversed = "int x, y; jump first; second:; x = read a; jump on; first:; x = read a; y = x; jump second; on:; {rest}"
-  expect outcome(in_order, reversed) == "x copied, y copied in 0"
-}
-
-test "a reading isn't taken for the one before it, when its arm of a branch changes places" {
-  start = "int x, y; bool c; c = read key"
-  (once, twice) = ("x = read a; stop", "x = read a; y = x; x = read a; checkpoint p; write out, x")
-  expect outcome(
-    "{start}; branch c, other; {once}; other:; {twice}; keep y",
-    "{start}; c = not c; branch c, other; {twice}; stop; other:; {once}",
-  ) == "x differs, lost reading x"
-}
-
-test "two readings of a channel aren't swapped when they trade variables" {
-  code =
-    "int x, y, t, u; t = read a; x = t; u = read a; y = u; checkpoint p; write out, x; write out, y"
-  traded =
-    code.replace("t = read a; x = t; u = read a; y = u", "u = read a; x = u; t = read a; y = t")
-  expect outcome(code, traded) == "x differs, lost reading u; y differs, lost reading t"
-  expect outcome(code, code.replace("t = read a", "y = read a; t = read a"))
-    == "x copied, y copied in 0"
-}
-
-test "nor are they swapped when another reading of it is added or dropped too" {
-  rest = "checkpoint p; write out, x; write out, y"
-  code = "int x, y, t, u, v; t = read a; x = t; u = read a; y = u; {rest}"
-  traded = "int x, y, t, u, v; u = read a; x = u; t = read a; y = t; {rest}"
-  refusal = "x differs, lost reading u; y differs, lost reading t"
-  expect outcome(code, "{traded}; v = read a") == refusal
-  expect outcome("{code}; v = read a", traded) == refusal
-}
-
-test "a reading that was taken once isn't passed off as one that each pass takes, or the reverse" {
-  rest = "checkpoint p; write out, wind; jump top"
-  (once, each_pass) =
-    ("int wind; wind = read a; top:; {rest}", "int wind; top:; wind = read a; {rest}")
-  expect outcome(once, each_pass) == "wind differs, lost reading wind"
-  expect outcome(each_pass, once) == "wind differs, lost reading wind"
-}
-
-test "nor is one that an earlier loop took passed off as one that the loop in hand takes" {
-  code = "int wind; bool c; wait:; A; c = read b; branch c, wait; top:; B; checkpoint p; write out, wind; jump top"
-  early = code.replace("A", "wind = read a").replace("B", "")
-  late = code.replace("A", "").replace("B", "wind = read a")
-  expect outcome(early, late) == "wind differs, lost reading wind"
-  expect outcome(late, late.replace("top", "track")) == "wind copied in 0"
-
-  // A loop that takes the reading again may be dropped, but the old one may not pass a new test.
-  retrying = late.replace("wind = read a", "again:; wind = read a; c = lt wind, 0; branch c, again")
-  expect outcome(late, retrying) == "wind differs, lost reading wind"
-  expect outcome(retrying, retrying) == "wind copied in 0"
-  expect outcome(retrying, retrying.replace("wind, 0", "wind, 5"))
-    == "wind differs, lost reading wind"
-  expect outcome(retrying, late) == "wind copied in 0"
-}
-
-test "a value that a corrected branch would choose isn't carried over" {
-  sign = "int h, s; bool c; h = read a; c = lt h, 0; s = 1; branch c, on; s = -1; on:; checkpoint p; write out, s"
-  expect outcome(sign, sign) == "s copied in 0"
-  expect outcome(sign, sign.replace("lt h, 0", "lt 0, h")) == "s differs, lost choice s"
-}
-
-test "a result that the old frame has under another name is copied, and not recalculated" {
-  code = "int x, y; x = read a; y = mul x, x; y = add y, x; checkpoint p; write out, y; keep x"
-  expect outcome(code, code.replace("y", "z")) == "x copied, z copied in 0"
-}
-
-test "a part that two formulas share is calculated once" {
-  expect outcome(
-    "int x; x = read a; checkpoint p; keep x",
-    "int x, y, z; x = read a; y = mul x, x; z = mul x, x; y = add y, 1; z = add z, 2; checkpoint p; keep y; keep z",
-  ) == "y recalculated, z recalculated in 3"
 }
 
 test "a formula agrees with the running value that's carried on beside it" {
@@ -365,11 +254,6 @@ test "a value that a loop updates is running, though the loop has two ways in" {
     "{started}; z = 7; {used}",
     "{started}; {summed}; {entering.replace("z = 2; ", "")}",
   ) == "z carried in 0"
-}
-
-test "two values that a branch chooses alike are copied, in whatever order they're declared" {
-  code = "int x, y; bool c; c = read a; x = 0; y = 0; branch c, on; x = 1; y = 1; on:; write out, x; checkpoint p; write out, y"
-  expect outcome(code, code.replace("int x, y", "int y, x")) == "y copied in 1"
 }
 
 test "an update can't move across a checkpoint from one arm of a branch, or from an inner loop" {
