@@ -2,7 +2,6 @@
 import arrays
 import random { Rng }
 import ./ops { Op }
-import ./plan
 import ./testing/samples
 import ./testing/switches {
   check_first_switch, check_value_at_end, rehearsed, run_alone, run_one_way, run_pass, run_ring,
@@ -154,126 +153,6 @@ test "code that reaches the same values by other steps changes no output" (seed:
     ring = List.filled_by(3, _ => version.load(with_detours(edit rng, listing)))
     expect run_ring(ring, dials).output == run_alone(listing, dials)
   }
-}
-
-// Updates a running value in place, perhaps only on some passes.
-fn typed_update(edit rng: Rng, at: Int, of: Type, name: Str) -> Text {
-  choices = Op.all.filter(op => op.takes == of and op.gives == of)
-  op = choices[rng.below(choices.size)]
-  var operands: List<Text> = [name]
-  if op.arity == 2 { operands.insert(rng.below(2), typed_operand(edit rng, of)) }
-  line = "{name} = {op.mnemonic} {operands.join(", ")}"
-  if rng.chance(0.3) { "branch bool{rng.below(2)}, skip{at}\n{line}\nskip{at}:" } else { line }
-}
-
-// Every third line of this loop updates a running value, and no branch passes one of those.
-fn typed_statement(edit rng: Rng, at: Int) -> Text {
-  if at % 3 == 2 {
-    (of, name) = running_values[at / 3]
-    return typed_update(edit rng, at, of, name)
-  }
-
-  of = samples.any_type(edit rng)
-  to = "{of.name}{rng.below(2)}"
-  match rng.below(10) {
-    0 => "branch bool{rng.below(2)}, l{at / 3 * 3 + 2}"
-    1 => "{to} = read {of.name}_dial"
-    2..=3 => "write out, {to}"
-    4 => "keep {to}"
-    else => "{to} = {samples.expression(edit rng, of, typed_operand)}"
-  }
-}
-
-fn typed_loop(edit rng: Rng, startup: [Text], statements: [Text]) -> Version {
-  var text = "{startup.join("\n")}\ntop:\n"
-  for of in Type.all {
-    text.add(
-      "{of.name} {of.name}0, {of.name}1\n{of.name}0 = read {of.name}_dial\n{of.name}1 = fixed_{of.name}\n"
-    )
-  }
-
-  for at, statement in statements { text.add("l{at}:\ncheckpoint p{at}\n{statement}\n") }
-  text.add(
-    "checkpoint p{statements.size}\nkeep int1\nkeep float1\nkeep bool1\ncheckpoint end\njump top"
-  )
-  version.load(samples.reordered(edit rng, text))
-}
-
-// Runs one pass of the new version, but has each running value take the steps that it took in the
-// old one. That's the frame which a switch should give, however the updates have been fixed.
-fn run_pass_following(
-  edit running: Machine,
-  incoming: Version,
-  dials: Str,
-  old_states: Map<Text, Machine>,
-  outgoing: Version,
-) -> Map<Text, Machine> {
-  var seen = Map<Text, Machine>()
-  expect run_to_end(edit running, incoming, dials, (name, edit state) => {
-    if old_states.get(name) is some(old_state) {
-      state.take_running_values(incoming.routine, old_state, outgoing.routine)
-    }
-
-    seen[name] = state
-  })
-
-  seen
-}
-
-fn Machine.take_running_values(edit self, own: Routine, other: Machine, its: Routine) {
-  for (_, name) in running_values {
-    (some(to), some(from)) = (own.slot(name), its.slot(name)) else panic("both declare it")
-    @frame[to] = other.frame[from]
-  }
-}
-
-// Returns how many values it compared that had been recalculated.
-fn check_typed_fix(seed: Int) -> Int {
-  var rng = random.new(seed), recalculated = 0
-  var startup = typed_startup(edit rng)
-  var statements = List.filled_by(3 * running_values.size, at => typed_statement(edit rng, at))
-  outgoing = typed_loop(edit rng, startup, statements)
-  for _ in 0..1 + rng.below(3) {
-    at = rng.below(statements.size)
-    statements[at] = typed_statement(edit rng, at)
-  }
-
-  setting = rng.below(startup.size)
-  startup[setting] = typed_startup(edit rng)[setting]
-  incoming = typed_loop(edit rng, startup, statements)
-  verdicts = plan.plan(outgoing, incoming)
-  expect not verdicts.any(verdict => verdict.outcome is :out_of_step(_))
-  pending = update_between(outgoing, incoming) else return 0
-
-  var old_run = start(outgoing), new_run = start(incoming)
-  for _ in 0..3 {
-    dials =
-      Type.all.map(of => "{of.name}_dial{" {samples.literal(edit rng, of)}".repeat(16)}").join("\n")
-    old_states = run_pass(edit old_run, outgoing, dials)
-    new_states = run_pass_following(edit new_run, incoming, dials, old_states, outgoing)
-    for verdict in verdicts {
-      :approved(_, supplies, _) = verdict.outcome else continue
-      var switched = copy old_states.get(verdict.checkpoint) else continue
-      expected = new_states.get(verdict.checkpoint) else continue
-      expect switched.switch(verdict.checkpoint, pending, incoming.routine) is not none
-      for supply in supplies {
-        name = incoming.routine.name(supply.slot)
-        expect (supply.means is :carried) == running_values.any(value => value.1 == name)
-        expect (name, switched.frame[supply.slot]) == (name, expected.frame[supply.slot])
-        if supply.means is :recalculated { recalculated += 1 }
-      }
-    }
-  }
-
-  recalculated
-}
-
-test "running values of every type are carried on, and the rest follow the fix" (seed: u32) {
-  _ = check_typed_fix(seed)
-}
-
-test "those fixes leave many recalculated values to compare" {
-  expect List.filled_by(30, seed => check_typed_fix(seed)).sum() > 500
 }
 
 // Puts the first step where no loop updates its result, though there's a loop on another path or
@@ -481,69 +360,6 @@ test "moving checkpoints among calculations of every type changes no output" (se
   })
 
   check_moved_ring(ring, dials)
-}
-
-// Returns a line for position `at` of a pass, which sets t0 or t1 and reads neither until it's set.
-// The sums that startup left are s0 and s1.
-fn scratch_step(edit rng: Rng, at: Int) -> Text {
-  operands = ["s0", "s1", "e", "2", "t0", "t1"]
-  known = min(4 + at, operands.size)
-  (a, b) = (operands[rng.below(known)], operands[rng.below(known)])
-  value: Text = match rng.below(4) {
-    0 => a
-    1 => "sub {a}, {b}"
-    else => "add {a}, {b}"
-  }
-
-  "t{if at < 2 { at } else { rng.below(2) }} = {value}"
-}
-
-// Sums readings in v0 and v1, saves them in w0 and w1, and tracks. The steps take the sums from the
-// variables that begin with `sums`, and work in those that begin with `scratch`.
-fn tracking_with(sampling: Str, steps: [Text], sums: Str, scratch: Str, ending: Str) -> Text {
-  pass = "{steps.join("\n")}\ncheckpoint p\nwrite a, t0\nwrite b, t1\nwrite c, s0\nwrite d, s1"
-  var named: Text = pass
-  for n in 0..2 {
-    named = named.replace("s{n}", "{sums}{n}").replace("t{n}", "{scratch}{n}")
-  }
-
-  [
-    "{samples.prologue}\nint t0, t1\nstar:\nv0 = 0\nv1 = 1\n{sampling}\nw0 = v0\nw1 = v1",
-    "top:\ne = read dial\n{named}\n{ending}",
-  ].join("\n")
-}
-
-test "a fix to a pass takes effect, whichever variables it works in" (seed: u32) {
-  var rng = random.new(seed)
-  (sampling, dials) = (samples.sampling(edit rng), samples.dials(edit rng))
-  steps = List.filled_by(4, at => scratch_step(edit rng, at))
-  var fixed = copy steps
-  at = rng.below(steps.size)
-  fixed[at] = scratch_step(edit rng, at)
-  for ending in ["jump top", "c = lt e, 5\nbranch c, top\njump star"] {
-    [apart, reused] = arrays.map(["t", "v"], scratch => {
-      check_first_switch(
-        tracking_with(sampling, steps, "w", scratch, ending),
-        tracking_with(sampling, fixed, "w", scratch, ending),
-        dials,
-      )
-    })
-
-    expect reused == apart
-  }
-}
-
-test "moving a pass's work to other variables is approved, and changes no output" (seed: u32) {
-  var rng = random.new(seed)
-  (sampling, dials) = (samples.sampling(edit rng), samples.dials(edit rng))
-  steps = List.filled_by(4, at => scratch_step(edit rng, at))
-  codes = [("w", "t"), ("w", "v"), ("v", "t"), ("v", "w")].map(((sums, scratch)) => {
-    tracking_with(sampling, steps, sums, scratch, "jump top")
-  })
-
-  for old_code in codes {
-    for new_code in codes { expect check_first_switch(old_code, new_code, dials) }
-  }
 }
 
 // Returns the lines of a pass, which adds 1 to `i` and can't end the loop until that's 2 or more.
@@ -868,3 +684,6 @@ test "however a renamed variable is updated, a switch takes each update just onc
     }
   }
 }
+
+// Lets another file's test change a frame, which only this module can.
+pub fn overwrite(edit running: Machine, slot: Int, bits: u64) { running.frame[slot] = bits }

@@ -8,59 +8,6 @@ import ./testing/routines {
 import ./testing/samples
 import ./testing/verdicts { is_approved, outcome }
 
-test "a new running value has no source" {
-  expect outcome(
-    counter,
-    counter
-      .replace("n, step; n = 0", "n, step, sum; n = 0; sum = 0")
-      .replace("jump", "sum = add sum, n; jump"),
-  ) == "sum no_namesake, lost earlier_pass sum"
-}
-
-test "a running value isn't taken from a variable of another type" {
-  as_float = "float n; n = 0.0; top:; n = add n, 2.0; checkpoint p; jump top"
-  expect outcome(counter, as_float) == "n other_type(int), lost earlier_pass n"
-}
-
-test "a value that was fixed may start running" {
-  fixed = "int n; n = 5; top:; checkpoint p; write out, n; jump top"
-  expect outcome(fixed, fixed.replace("jump", "n = add n, 1; jump")) == "n carried in 0"
-}
-
-test "a formula agrees with the running value that's carried on beside it" {
-  code = "int n, twice; n = 0; top:; n = add n, 1; twice = mul n, 2; n = add n, 5; checkpoint p; write out, twice; jump top"
-  expect outcome(code, code.replace("n = add n, 5; ", "")) == "n carried, twice recalculated in 1"
-}
-
-test "it still agrees if another running value's update is fixed too" {
-  code = "int n, m, twice; n = 0; m = 0; top:; n = add n, 1; twice = mul n, 2; n = add n, 5; m = add m, 1; checkpoint p; write out, twice; jump top"
-  expect outcome(code, code.replace("n = add n, 5; m = add m, 1", "m = add m, 2"))
-    == "n carried, m carried, twice recalculated in 1"
-}
-
-test "it's copied instead if it also takes a reading that's gone" {
-  code = "int n, gap; n = 0; top:; n = add n, 1; gap = read a; gap = sub n, gap; n = add n, 5; checkpoint p; keep gap; jump top"
-  expect outcome(code, code.replace("n = add n, 5; ", "")) == "n carried, gap copied in 0"
-}
-
-test "a copy of a running value is kept, though another one that it adds up is fixed" {
-  code = "int n, sum, saved; n = 0; sum = 0; top:; n = add n, 1; sum = add sum, n; saved = sum; sum = add sum, 1; checkpoint p; keep saved; jump top"
-  expect outcome(code, code.replace("add n, 1", "add n, 2"))
-    == "n carried, sum carried, saved copied in 0"
-}
-
-test "a running value is carried on, whichever operand it is and whichever arm resets it" {
-  for body in [
-    "n = add 1, n",
-    "n = add n, 1; branch c, on; n = 0; on:",
-    "branch c, other; n = 0; jump on; other:; n = add n, 1; on:",
-    "branch c, other; n = add n, 1; jump on; other:; n = 0; on:",
-  ] {
-    code = pass_of("{body}; checkpoint p")
-    expect outcome(code, code.replace("add", "sub")) == "n carried in 0"
-  }
-}
-
 test "a running value's update may be added or removed, but not moved across the checkpoint" {
   moved = counter.replace("n = add n, step; checkpoint p", "checkpoint p; n = add n, step")
   expect outcome(counter, moved) == "n out of step" and outcome(moved, counter) == "n out of step"
@@ -77,12 +24,6 @@ test "a running value's update may be added or removed, but not moved across the
     "int n; bool c; n = 0; top:; {sometimes}; checkpoint p; jump top",
     "int n; bool c; n = 0; top:; checkpoint p; {sometimes}; jump top",
   ) == "n out of step"
-}
-
-test "a formula of a running value and a lost reading is copied, though the value's step changes" {
-  code = "int n, gap; n = 0; top:; n = add n, 1; gap = read a; gap = sub n, gap; checkpoint p; keep gap; jump top"
-  expect outcome(code, code.replace("add n, 1", "add n, 2")) == "n carried, gap copied in 0"
-  expect outcome(code, code.replace("sub n, gap", "sub gap, n")) == "gap differs, lost reading gap"
 }
 
 test "a checkpoint has to be reachable in both versions" {
@@ -172,24 +113,6 @@ test "what a finished loop left is carried on only if its start, steps and tests
     expect outcome(code.replace("z = add z, e", "saved = add z, e; z = saved"), code)
       == "z carried in 0"
   }
-}
-
-test "a result that a later loop updates is carried on, once that loop has begun" {
-  drifting = used.replace("jump", "z = add z, 1; jump")
-  code = "{started}; {summed}; z = div z, 3; {drifting}"
-  expect outcome(code, code.replace("div z, 3", "div z, 2")) == "z carried in 0"
-  expect outcome(code, code.replace("z = div z, 3", "")) == "z carried in 0"
-  expect outcome(code.replace("z = add z, 1", ""), code.replace("z = div z, 3", ""))
-    == "z carried in 0"
-
-  early = code.replace("top:; checkpoint p", "checkpoint p; top:")
-  expect outcome(early, early) == "z copied in 0"
-  expect outcome(early, early.replace("div z, 3", "div z, 2")) == "z differs, lost earlier_pass z"
-
-  // Carrying it on would skip the division, or repeat it.
-  earlier = code.replace("checkpoint p", "").replace("z = div", "checkpoint p; z = div")
-  expect outcome(earlier, code) == "z differs, lost earlier_pass z"
-  expect outcome(code, earlier) == "z differs, lost earlier_pass z"
 }
 
 test "a result in no loop isn't handed on as the value that a loop left" {
@@ -364,43 +287,6 @@ test "in any nest of branches and loops, just the updates that cross the checkpo
   }
 }
 
-// Saves what a loop has summed in `z`, and then tracks with a pass that may use `z` again.
-fn after_saving(pass: Str) -> Text {
-  "{started}; {summed}; saved = z; top:; {pass}; write out, z; jump top"
-}
-
-test "a variable that's set afresh isn't running, though it's from a copy of what it once held" {
-  reading = after_saving("z = read b; z = add z, saved; checkpoint p")
-  expect outcome(reading, reading.replace("add z, saved", "sub z, saved"))
-    == "z differs, lost reading z"
-
-  expect outcome(
-    after_saving("z = mul saved, 2; checkpoint p"),
-    after_saving("z = saved; checkpoint p"),
-  ) == "z copied, saved copied in 1"
-}
-
-test "an update is in place if it takes a copy of what the variable still holds" {
-  code = "int n, last; n = 0; top:; last = n; n = add last, 1; checkpoint p; jump top"
-  expect outcome(code, code.replace("last, 1", "last, 2")) == "n carried in 0"
-}
-
-test "what a finished loop left isn't taken from a variable that the old pass only works in" {
-  old_code = after_saving("z = read b; checkpoint p; z = sub z, saved")
-  new_code = after_saving("checkpoint p; e = read b; e = sub e, z; write out, e")
-  expect outcome(old_code, new_code) == "z copied in 1"
-  expect outcome(old_code.replace("sub z, saved", "sub z, 1"), new_code)
-    == "z differs, lost earlier_pass z"
-}
-
-test "a reading that each pass took may start running, but isn't a new loop's result" {
-  old_code = pass_of("n = read b; checkpoint p")
-  expect outcome(old_code, pass_of("branch c, on; n = read b; on:; checkpoint p"))
-    == "n carried in 0"
-  retrying = "n = read b; again:; c = lt 0, n; branch c, on; n = read b; jump again; on:"
-  expect outcome(old_code, pass_of("{retrying}; checkpoint p")) == "n differs, lost earlier_pass n"
-}
-
 test "a finished loop's last step isn't taken again when its test moves to the end" {
   start = "int i, last, count; bool c; i = 0; wait:"
   rest = "count = i; top:; checkpoint p; write out, count; jump top"
@@ -482,15 +368,6 @@ test "a result is refused when the loop around it, which has finished too, is fi
     expect outcome(code, changed) == "z differs, lost earlier_pass z"
     expect outcome(changed, code) == "z differs, lost earlier_pass z"
   }
-}
-
-test "a running value that starts from a fixed result is carried on, but a formula of it isn't" {
-  code = "{started}; {summed}; saved = mul z, 2; top:; checkpoint p; write out, saved; jump top"
-  expect outcome(code, code.replace("read more", "read other"))
-    == "saved differs, lost earlier_pass z"
-
-  drifting = code.replace("jump", "saved = add saved, 1; jump")
-  expect outcome(drifting, drifting.replace("read more", "read other")) == "saved carried in 0"
 }
 
 // Returns a few steps that set none of v0 to v2. Their labels begin with `name`. None counts by 1,
