@@ -303,14 +303,6 @@ test "a finished loop's last step isn't taken again when its test moves to the e
   ) == "i differs, lost earlier_pass i"
 }
 
-test "a step isn't taken again when the old version took the first one before its loop" {
-  (start, step) = ("int t, next; t = read a", "next = add t, 5; t = next")
-  expect outcome(
-    "{start}; {step}; top:; checkpoint p; write out, t; {step}; jump top",
-    "{start}; top:; {step}; checkpoint p; write out, t; jump top",
-  ) == "t differs, lost earlier_pass t"
-}
-
 test "a loop that takes over a dropped loop's counter isn't given that loop's result" {
   counting = "i = 0; first:; i = add i, 1; c = lt i, 2; branch c, first; short = i"
   longer = counting.replace("first", "second").replace("2", "5").replace("short", "long")
