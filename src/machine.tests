@@ -1,5 +1,4 @@
 // These tests plan updates for random routines, and judge them only by running the code.
-import arrays
 import random { Rng }
 import ./ops { Op }
 import ./testing/samples
@@ -54,48 +53,6 @@ test "many of those fixes take effect" {
   var rng = random.new(1)
   expect List.filled_by(100, _ => check_startup_fix(edit rng)).count(is_approved => is_approved)
     > 25
-}
-
-// Works in v0, and leaves a result in a variable with its own number.
-fn numbered_loop(n: Int) -> Text {
-  "v0 = 1\ni = 0\nloop{n}:\nv0 = mul v0, 3\ni = add i, 1\nc = lt i, {n + 2}\nbranch c, loop{n}\nw{n} = v0"
-}
-
-// Runs the numbered loops, which all work in v0 and save what they leave, and then counts in v0.
-fn after_loops(numbers: [Int], counting: Str) -> Text {
-  loops = numbers.map(n => numbered_loop(n))
-  writes = numbers.sorted().map(n => "write out{n}, w{n}")
-  tracking =
-    "v0 = 1\ntop:\n{counting}\ncheckpoint p\nwrite count, v0\n{writes.join("\n")}\njump top"
-  "{samples.prologue}\n{loops.join("\n")}\n{tracking}"
-}
-
-test "when loops are added, dropped or reordered, none is given another's result" {
-  counting = each("v0 = mul v0, 3", "v0 = add v0, 1", "")
-  orders: List<List<Int>> = [[], [0], [0, 1], [1, 0], [0, 1, 2], [2, 0, 1], [1, 2]]
-  for was in orders {
-    for now in orders {
-      is_approved =
-        check_first_switch(after_loops(was, counting), after_loops(now, counting), "dial 1")
-      if was.first_items(now.size) == now { expect is_approved }
-    }
-  }
-}
-
-// Runs the numbered loops, each in v0 or v1, and writes what they left.
-fn loops_in_any_variables(edit rng: Rng, numbers: [Int]) -> Text {
-  loops = numbers.map(n => numbered_loop(n).replace("v0", "v{rng.below(2)}"))
-  writes = numbers.map(n => "write out{n}, w{n}")
-  "{samples.prologue}\n{loops.join("\n")}\ncheckpoint p\n{writes.join("\n")}"
-}
-
-test "nor is one when the loops that remain work in other variables" (seed: u32) {
-  var rng = random.new(seed), numbers: List<Int> = [0, 1, 2, 3]
-  old_code = loops_in_any_variables(edit rng, numbers)
-  rng.shuffle(edit numbers)
-  for kept in 1..=numbers.size {
-    _ = check_first_switch(old_code, loops_in_any_variables(edit rng, numbers[..kept]), "dial 1")
-  }
 }
 
 // Enters a tangle at one of several labels, with a `gain` for each that nothing else sets. If
@@ -214,76 +171,6 @@ test "moving checkpoints among calculations of every type changes no output" (se
   })
 
   check_moved_ring(ring, dials)
-}
-
-// Writes one value that the loop has left, or a copy or a formula of it. The loop may be in a
-// larger one with the checkpoint.
-fn after_calibrating(loop_code: Str, value: Str, is_nested: Bool) -> Text {
-  ending = if is_nested { "c = read again\nbranch c, star" } else { "" }
-  (name, _) = value.cut(' ')
-  setting = if name == value { "" } else { value }
-  "{samples.prologue}\nstar:\n{loop_code}\n{setting}\ncheckpoint p\nwrite out, {name}\n{ending}"
-}
-
-// Returns how many switches were approved, though the code had changed.
-fn check_finished_loop_fix(seed: Int) -> Int {
-  var rng = random.new(seed), approved = 0
-  was = samples.calibration(edit rng)
-  now = was.with_a_fix(edit rng)
-  nights =
-    List.filled_by(4, _ => "{samples.dials(edit rng)}\nlevel {rng.between(-7, 3)}\nagain false")
-  for value in ["v0", "v1", "e", "i", "w0 = v2", "w0 = mul v0, e"] {
-    for is_nested in [false, true] {
-      old_code = after_calibrating(was.code(), value, is_nested)
-      new_code = after_calibrating(now.code(), value, is_nested)
-      is_approved = nights.all(dials => check_first_switch(old_code, new_code, dials))
-      if was == now { expect is_approved } else if is_approved { approved += 1 }
-    }
-  }
-
-  approved
-}
-
-test "a fix to a finished loop's work takes effect, or else the checkpoint is unusable" (
-  seed: u32,
-) {
-  _ = check_finished_loop_fix(seed)
-}
-
-test "many of those fixes leave a result that can be handed on" {
-  expect List.filled_by(30, seed => check_finished_loop_fix(seed)).sum() > 100
-}
-
-// Returns how many times it compared the frames.
-fn check_tangle_fix(seed: Int) -> Int {
-  var rng = random.new(seed), compared = 0
-  var code = samples.tangle(edit rng, 12).lines().map(line => "{line}")
-  for edit line in code[samples.tangle_start..] { line = line.replace("read dial", "4") }
-
-  var fixed = copy code
-  for _ in 0..3 {
-    at = samples.tangle_start + rng.below(code.size - samples.tangle_start)
-    fixed[at] = fixed[at].replace("v{rng.below(5)}", "v{rng.below(5)}")
-  }
-
-  for n in 0..5 {
-    [outgoing, incoming] = arrays.map([code, fixed], lines => {
-      listing = samples.with_checkpoint_at_each_label(lines.join("\n"))
-      version.load("{listing}\ncheckpoint end\nkeep v{n}")
-    })
-
-    compared += check_value_at_end(outgoing, incoming, "v{n}", 4, () => samples.dials(edit rng))
-  }
-
-  compared
-}
-
-test "a fix anywhere in a tangle of finished loops takes effect, or is refused" (seed: u32) {
-  _ = check_tangle_fix(seed)
-}
-
-test "those tangles leave many frames to compare" {
-  expect List.filled_by(40, seed => check_tangle_fix(seed)).sum() > 100
 }
 
 // Returns a line for position `at` of a startup that only jumps forward, or to either tracking

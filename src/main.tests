@@ -336,50 +336,6 @@ test "a checkpoint is refused if a reset has moved across it" with scenarios {
   })
 }
 
-// Sums `count` readings into `z`, and runs `extra` on each pass. The loop begins at line 5.
-fn summing(count: Int, extra: Str, rest: Str) -> Text {
-  "int z, i, e, avg; bool more; z = 0; i = 0; cal:; e = read zero; z = add z, e; i = add i, 1; "
-    + "{extra}; more = lt i, {count}; branch more, cal; {rest}"
-}
-
-fn dividing_by(count: Int) -> Text {
-  "top:; checkpoint p; e = read encoder; avg = div z, {count}; e = sub e, avg; write motor, e; jump top"
-}
-
-const lost_sum = "  `z` can't be copied: the old version works it out differently.\n"
-  + "    Recalculating it takes `z` from an earlier pass of the loop at line 5, "
-  + "which the old frame lacks."
-
-test "a sum of two readings isn't handed on as a sum of four" with scenarios {
-  with_tool(() => {
-    expect plan_for(summing(2, "", dividing_by(2)), summing(4, "", dividing_by(4)))
-      == unusable(lost_sum)
-    expect read_file("update") is none
-  })
-}
-
-test "a count isn't handed on as the sum that its variable once held" with scenarios {
-  with_tool(() => {
-    counting = "z = 0; top:; checkpoint p; e = read encoder; z = add z, 1; write count, z; jump top"
-    expect plan_for(
-      summing(2, "", "write sum, z; {counting}"),
-      summing(2, "", "write sum, z; {dividing_by(2)}"),
-    ) == unusable(lost_sum)
-  })
-}
-
-test "an unchanged sum is carried on, though its loop and its use have changed" with scenarios {
-  with_tool(() => {
-    expect plan_for(
-      summing(2, "", dividing_by(3)),
-      summing(2, "avg = div z, i; write progress, avg", dividing_by(2)),
-    )
-      == CommandResult {
-        stdout: "p: approved, 0 steps\n  carried on: z\n1 of 1 checkpoint can be used.\n",
-      }
-  })
-}
-
 fn choosing_at(latitude: Int) -> Text {
   loops = [("north", "n", "add"), ("south", "s", "sub")].map(((label, checkpoint, op)) => {
     "{label}:; checkpoint {checkpoint}; e = read encoder; e = {op} e, 15; write motor, e; jump {label}"

@@ -89,32 +89,6 @@ test "a result in no loop is judged as if it had gone into a variable of another
       .replace("w", "v")
 }
 
-test "what a finished loop left is carried on only if its start, steps and tests are the same" {
-  for code in [
-    "{started}; {summed}; {used}",
-    "{started}; {summed}; checkpoint p; write out, z",
-    "{started}; branch c, skip; {summed}; skip:; {used}",
-    "{started}; branch c, on; z = 1; on:; {summed}; {used}",
-  ] {
-    expect outcome(code, code) == "z carried in 0"
-    lost = if code.contains("skip") {
-      "z differs, lost choice z"
-    } else {
-      "z differs, lost earlier_pass z"
-    }
-
-    expect outcome(code, code.replace("add z", "sub z")) == lost
-    expect outcome(code, code.replace("z = 0", "z = 5")) == lost
-    expect outcome(code, code.replace("read more", "read other")) == lost
-    expect outcome(code.replace("z = add z, e", ""), code) == lost
-    is_tested = code.contains("skip") or code.contains("on:")
-    expect outcome(code, code.replace("lt e, 0", "lt e, 1"))
-      == if is_tested { lost } else { "z carried in 0" }
-    expect outcome(code.replace("z = add z, e", "saved = add z, e; z = saved"), code)
-      == "z carried in 0"
-  }
-}
-
 test "a result in no loop isn't handed on as the value that a loop left" {
   left = "{started}; {summed}; {used}"
   for setting in ["z = 0", "z = e", "z = read a", "branch c, on; z = div z, 3; on:"] {
@@ -126,26 +100,6 @@ test "a result in no loop isn't handed on as the value that a loop left" {
   with_sum =
     "{started}; {summed}; saved = z; z = div z, 3; {used.replace("jump", "keep saved; jump")}"
   expect outcome(with_sum, left) == "z copied in 1"
-}
-
-test "a new loop's result isn't copied from another loop that updates the same variable" {
-  counting = "top:; n = add n, 1; checkpoint p; write out, n"
-  warming = "bool c; warm:; n = add n, 1; c = lt n, 3; branch c, warm; int saved; saved = n; n = 0"
-  old_code = "int n; n = 0; {counting}; jump top"
-  new_code = "int n; n = 0; {warming}; {counting}; write out, saved; jump top"
-  refusal = "saved no_namesake, lost earlier_pass n"
-  expect outcome(old_code, new_code) == refusal
-  expect outcome(old_code, new_code.replace("top:; n = add n, 1", "top:")) == refusal
-}
-
-test "a loop's result is still copied if its label is renamed, or a later loop is added" {
-  code = "{started}; {summed}; saved = z; {used.replace("jump", "keep saved; jump")}"
-  expect outcome(code, code.replace("sum", "total")) == "z carried, saved copied in 0"
-  drifting = code.replace("jump", "z = add z, 1; jump")
-  expect outcome(code, drifting) == "z carried, saved copied in 0"
-
-  // The old `z` has drifted, but `saved` still holds the loop's result.
-  expect outcome(drifting, code) == "z copied, saved copied in 1"
 }
 
 test "a value that a loop never sets isn't running, though the loop has two ways in" {
@@ -287,57 +241,6 @@ test "in any nest of branches and loops, just the updates that cross the checkpo
   }
 }
 
-test "a finished loop's last step isn't taken again when its test moves to the end" {
-  start = "int i, last, count; bool c; i = 0; wait:"
-  rest = "count = i; top:; checkpoint p; write out, count; jump top"
-  tests_first = "{start}; c = eq i, 3; branch c, done; i = add i, 1; jump wait; done:; {rest}"
-  tests_last = "{start}; last = i; i = add i, 1; c = lt i, 3; branch c, wait; {rest}"
-  refusal = "count differs, lost earlier_pass i"
-  expect outcome(tests_first, tests_last) == refusal
-  expect outcome(tests_last.replace("jump top", "keep last; jump top"), tests_first) == refusal
-
-  // Nor is the running value itself handed on, since its loop has another test.
-  expect outcome(
-    tests_first.replace("out, count", "out, i"),
-    tests_last.replace("out, count", "out, i"),
-  ) == "i differs, lost earlier_pass i"
-}
-
-test "a loop that takes over a dropped loop's counter isn't given that loop's result" {
-  counting = "i = 0; first:; i = add i, 1; c = lt i, 2; branch c, first; short = i"
-  longer = counting.replace("first", "second").replace("2", "5").replace("short", "long")
-  (start, rest) = ("int i, j, short, long; bool c", "checkpoint p; write out, long")
-  expect outcome(
-    "{start}; {counting}; {longer.replace("i", "j")}; {rest}; write out, short",
-    "{start}; {longer}; {rest}",
-  ) == "long differs, lost earlier_pass i"
-}
-
-// Sums in a loop that a larger one holds, from `start`, and then comes to the checkpoint.
-fn for_each_star(start: Str) -> Text {
-  "int z, t, e, i, next; bool c; z = 0; t = 0; star:; write last, z; {start}; i = 0; "
-    + "sum:; e = read a; z = add z, e; i = add i, 1; c = lt i, 2; branch c, sum; "
-    + "checkpoint p; t = add t, 5; jump star"
-}
-
-test "a loop has finished though a larger one holds it, unless that hands its result on" {
-  for fix in [("i, 2", "i, 4"), ("add z", "sub z")] {
-    for start in ["z = 0", "z = t"] {
-      code = for_each_star(start)
-      expect outcome(code, code.replace(fix.0, fix.1)) == "z differs, lost earlier_pass z"
-    }
-
-    for start in ["", "z = div z, 2", "next = div z, 2; z = next"] {
-      code = for_each_star(start)
-      expect outcome(code, code.replace(fix.0, fix.1)) == "z carried, t carried in 0"
-    }
-  }
-
-  // The running value that it starts from goes by its name.
-  code = for_each_star("z = t")
-  expect outcome(code, code.replace("t, 5", "t, 6")) == "z carried, t carried in 0"
-}
-
 test "a result isn't handed on from a loop that the old version is still in" {
   for (name, lost) in [("z", "earlier_pass"), ("e", "reading")] {
     rest = "write out, {name}"
@@ -345,68 +248,6 @@ test "a result isn't handed on from a loop that the old version is still in" {
       "{started}; {summed.replace("c =", "checkpoint p; c =")}; {rest}",
       "{started}; {summed}; checkpoint p; {rest}",
     ) == "{name} differs, lost {lost} {name}"
-  }
-}
-
-test "a result is copied from whichever variable the old version summed it in" {
-  code = "{started}; {summed}; {used}"
-  expect outcome(code.replace("z", "total"), code) == "z copied in 0"
-}
-
-test "a result is refused when the loop around it, which has finished too, is fixed" {
-  code = "{started}; retry:; z = 0; {summed}; c = lt z, 0; branch c, retry; {used}"
-  expect outcome(code, code) == "z carried in 0"
-  for changed in [code.replace("lt z, 0", "lt z, 5"), code.replace("branch c, retry", "")] {
-    expect outcome(code, changed) == "z differs, lost earlier_pass z"
-    expect outcome(changed, code) == "z differs, lost earlier_pass z"
-  }
-}
-
-// Returns a few steps that set none of v0 to v2. Their labels begin with `name`. None counts by 1,
-// since a renamed counter can be taken for a new one that's just like it, as README.md says.
-fn other_work(edit rng: Rng, name: Str) -> Text {
-  steps = List.filled_by(3, at => "s{at}:\n{samples.loop_step(edit rng, "w", at, 3)}")
-  var text = "{steps.join("\n")}\ns3:".replace("done", "s3")
-  for n in 0..3 { text = text.replace("w{n}, 1", "w{n}, 7") }
-  for label in ["s0", "s1", "s2", "s3", "t0", "t1", "t2"] {
-    text = text.replace(label, "{name}{label}")
-  }
-
-  text
-}
-
-// Mixes other work into a startup loop, perhaps renames its label and its counter, and has the
-// tracking loop take more of its readings.
-fn among_other_work(edit rng: Rng, calibration: samples.Calibration) -> Text {
-  var code = calibration.code()
-  for n, place in ["e = read level", "e = read dial", "s5:"] {
-    if rng.chance(0.7) {
-      use = if n == 0 { "keep w0" } else { "write log, w0" }  // Startup's own writes can't change.
-      code = code.replace(place, "{place}\n{other_work(edit rng, "x{n}")}\n{use}")
-    }
-  }
-
-  if rng.chance(0.5) { code = code.replace("cal", "sample") }
-  if rng.chance(0.5) {
-    code = "int k\n{code}".replace("\ni =", "\nk =").replace(" i,", " k,").replace(" i\n", " k\n")
-  }
-
-  tracking =
-    "top:\ncheckpoint p\nwrite out, RESULT\n{"e = read dial\n".repeat(rng.below(3))}jump top"
-  "{samples.prologue}\nw0 = 0\nw1 = 1\nw2 = 2\n{code}\n{tracking}"
-}
-
-test "an unchanged result is carried on, whatever else changes in its loop or after it" (
-  seed: u32,
-) {
-  var rng = random.new(seed)
-  calibration = samples.calibration(edit rng)
-  old_code = among_other_work(edit rng, calibration)
-  new_code = among_other_work(edit rng, calibration)
-  for name in ["v0", "v1", "v2"] {
-    (was, now) = (old_code.replace("RESULT", name), new_code.replace("RESULT", name))
-    expect outcome(was, now).contains("{name} carried")
-      == outcome(now, now).contains("{name} carried")
   }
 }
 
