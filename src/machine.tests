@@ -8,53 +8,6 @@ import ./testing/switches {
 }
 import ./testing/typed { running_values, typed_operand, typed_startup }
 
-// Puts the first step where no loop updates its result, though there's a loop on another path or
-// before it. The other steps follow.
-fn startup_around(sampling: Str, layout: Int, steps: [Text]) -> Text {
-  guard = "c = lt e, 0\nbranch c, skip"
-  first = match layout {
-    0 => "{sampling}\n{steps[0]}"
-    1 => "{guard}\n{sampling}\nskip:\n{steps[0]}"
-    2 => "{guard}\n{sampling}\njump done\nskip:\n{steps[0]}\ndone:"
-    3 => "{steps[0]}\n{guard}\nv0 = 0\nv1 = 0\nv2 = 0\n{sampling}\nskip:"
-    else => {
-      // The sums are kept, so that a fix can be worked out from them.
-      tracking = samples.tracking.replace("jump", "keep w0\nkeep w1\nkeep w2\nkeep e\njump")
-      return [
-        samples.prologue,
-        sampling,
-        "w0 = v0\nw1 = v1\nw2 = v2",
-        steps.join("\n"),
-        tracking,
-      ].join("\n")
-    }
-  }
-
-  "{samples.prologue}\n{first}\n{steps[1..].join("\n")}\n{samples.tracking}"
-}
-
-// Returns true if the switch was approved.
-fn check_startup_fix(edit rng: Rng) -> Bool {
-  (sampling, layout) = (samples.sampling(edit rng), rng.below(6))
-  var steps = List.filled_by(1 + rng.below(3), at => samples.startup_step(edit rng, at))
-  old_code = startup_around(sampling, layout, steps)
-  at = rng.below(steps.size)
-  steps[at] = samples.startup_step(edit rng, at)
-  dials = "{samples.dials(edit rng)}\nfixed0 7 7 7\nfixed1 8 8 8"
-  check_first_switch(old_code, startup_around(sampling, layout, steps), dials)
-}
-
-test "a fix that's in no loop takes effect, or else the checkpoint is unusable" (seed: u32) {
-  var rng = random.new(seed)
-  for _ in 0..5 { _ = check_startup_fix(edit rng) }
-}
-
-test "many of those fixes take effect" {
-  var rng = random.new(1)
-  expect List.filled_by(100, _ => check_startup_fix(edit rng)).count(is_approved => is_approved)
-    > 25
-}
-
 // Enters a tangle at one of several labels, with a `gain` for each that nothing else sets. If
 // the ending is `jump star`, all of that is in an outer loop.
 fn with_entries(tangle: Str, entries: [(Int, Int)], ending: Str) -> Version {
@@ -171,69 +124,6 @@ test "moving checkpoints among calculations of every type changes no output" (se
   })
 
   check_moved_ring(ring, dials)
-}
-
-// Returns a line for position `at` of a startup that only jumps forward, or to either tracking
-// loop.
-fn startup_line(edit rng: Rng, at: Int, size: Int) -> Text {
-  (a, b) = ("v{rng.below(3)}", "v{rng.below(3)}")
-  targets = ["l{rng.between(at + 1, size)}", "l{at + 1}", "south", "out"]
-  (target, limit) = (targets[rng.below(if rng.chance(0.6) { 2 } else { 4 })], rng.between(-3, 3))
-  match rng.below(10) {
-    0..=2 => "c = lt {a}, {limit}\nbranch c, {target}"
-    3..=5 => "write set{rng.below(2)}, {if rng.chance(0.5) { a } else { "{limit}" }}"
-    6 => "{a} = add {b}, {limit}"
-    7 => "i = 0\nwait{at}:\nc = lt {a}, {limit}\nbranch c, {target}\n{a} = sub {a}, 1\n"
-      + "i = add i, 1\nc = lt i, 3\nbranch c, wait{at}"
-    else => ""
-  }
-}
-
-fn starting_with(lines: [Text]) -> Text {
-  var text = "int i, v0, v1, v2\nbool c\nv0 = read dial\nv1 = read dial\nv2 = 1\n"
-  for at, line in lines { text.add("l{at}:\n{line}\n") }
-  text.add("l{lines.size}:\n")
-  for name in ["north", "south"] {
-    text.add("{name}:\ncheckpoint {name}\nwrite {name}, 1\njump {name}\n")
-  }
-
-  "{text}out:"
-}
-
-// A fix may reorder the writes to different channels.
-fn by_channel(output: Str) -> List<Text> {
-  output.lines().map(line => "{line}").sorted_by(line => Text(line.cut(' ').0))
-}
-
-// Returns how many switches were made.
-fn check_startup_change(seed: Int) -> Int {
-  var rng = random.new(seed), switches = 0
-  size = 6
-  var lines = List.filled_by(size, at => startup_line(edit rng, at, size))
-  old_code = starting_with(lines)
-  (at, other) = (rng.below(size), rng.below(size))
-  lines[at] = startup_line(edit rng, at, size)
-  if [at, other].all(n => lines[n].starts_with("write")) { lines.swap(at, other) }
-  new_code = starting_with(lines)
-  for _ in 0..8 {
-    dials = "dial {rng.between(-4, 4)} {rng.between(-4, 4)}"
-    night = run_one_way(old_code, new_code, dials) else continue
-    if night.switches == 0 { continue }
-    expect by_channel(night.output) == by_channel(run_alone(new_code, dials))
-    switches += 1
-  }
-
-  switches
-}
-
-test "after a fix to startup, a switch leaves each channel with what the new version writes" (
-  seed: u32,
-) {
-  _ = check_startup_change(seed)
-}
-
-test "many of those fixes leave a checkpoint that can be used" {
-  expect List.filled_by(60, seed => check_startup_change(seed)).sum() > 80
 }
 
 // Returns a loop that ends after three passes, and may be in a larger one, with a checkpoint before

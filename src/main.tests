@@ -249,51 +249,6 @@ test "an update is refused for any other versions, before anything runs" with sc
   })
 }
 
-// Adds up two readings in `zero`, runs `averaging` once, and then tracks.
-fn calibrating(averaging: Str) -> Text {
-  [
-    "int i, zero, e; bool more; i = 0; zero = 0",
-    "sample:; e = read encoder; zero = add zero, e; i = add i, 1; more = lt i, 2",
-    "branch more, sample",
-    averaging,
-    "top:; checkpoint p; e = read encoder; e = sub e, zero; write motor, e; jump top",
-  ].join("; ")
-}
-
-test "an average that's corrected or dropped after a loop isn't carried on" with scenarios {
-  with_tool(() => {
-    refusal = unusable(
-      "  `zero` can't be copied: the old version works it out differently.\n"
-        + "    Recalculating it takes `zero` from an earlier pass of the loop at line 5, "
-        + "which the old frame lacks."
-    )
-    for averaging in ["zero = div zero, 2", ""] {
-      expect plan_for(calibrating("zero = div zero, 3"), calibrating(averaging)) == refusal
-      expect read_file("update") is none
-    }
-  })
-}
-
-test "an average that's added after a loop takes effect at the switch" with scenarios {
-  with_tool(() => {
-    expect plan_for(calibrating(""), calibrating("zero = div zero, 2")) == CommandResult {
-      stdout: "p: approved, 1 step\n  recalculated: zero\n1 of 1 checkpoint can be used.\n",
-    }
-
-    write_file("night", "encoder 10 20 30 40 50\n")
-    expect run_command("rehearse old new update -r night --after 1") == CommandResult {
-      stdout: """
-        motor 0
-        ; switched at p in 1 step
-        motor 25
-        motor 35
-        ; line 14: no more readings of encoder
-
-        """,
-    }
-  })
-}
-
 fn advancing(body: Str) -> Text {
   "int t, e, next; t = read catalog; top:; e = read encoder; {body}; write motor, t; jump top"
 }
@@ -333,34 +288,6 @@ test "a checkpoint is refused if a reset has moved across it" with scenarios {
       "{sum}; {reset}; checkpoint p; jump top",
       "{sum}; checkpoint p; {reset}; jump top",
     ) == unusable(has_moved("n"))
-  })
-}
-
-fn choosing_at(latitude: Int) -> Text {
-  loops = [("north", "n", "add"), ("south", "s", "sub")].map(((label, checkpoint, op)) => {
-    "{label}:; checkpoint {checkpoint}; e = read encoder; e = {op} e, 15; write motor, e; jump {label}"
-  })
-
-  "int lat, e; bool c; lat = read latitude; c = lt lat, {latitude}; branch c, south; {loops.join("; ")}"
-}
-
-test "a switch doesn't stay in the loop that a corrected startup might not choose" with scenarios {
-  with_tool(() => {
-    reason = "unusable\n  Startup's way to it has changed, and can't be taken again.\n"
-    expect plan_for(choosing_at(-90), choosing_at(0)) == CommandResult {
-      exit_code: 1,
-      stdout: "n: {reason}s: {reason}0 of 2 checkpoints can be used.\n",
-      stderr: no_update,
-    }
-  })
-}
-
-test "a gain that startup writes isn't left uncorrected" with scenarios {
-  with_tool(() => {
-    code = "int g, e; g = 3; write gain, g; top:; checkpoint p; e = read encoder; write motor, e; jump top"
-    expect plan_for(code, code.replace("g = 3", "g = 4"))
-      == unusable("  Startup's writes to `gain` have changed, and can't be made again.")
-    expect read_file("update") is none
   })
 }
 

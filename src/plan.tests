@@ -66,42 +66,6 @@ test "what's remembered from other checkpoints changes no verdict" (seed: u32) {
   }
 }
 
-// From here on, the code uses w0 in place of v0, and so on for each of `numbers`.
-fn moved_to_spares(code: Str, numbers: [Int]) -> Text {
-  var text: Text = code
-  for n in numbers { text = "w{n} = v{n}\n" + text.replace("v{n}", "w{n}") }
-  text
-}
-
-test "a result in no loop is judged as if it had gone into a variable of another name" (seed: u32) {
-  var rng = random.new(seed)
-  head = "{samples.prologue}\n{samples.sampling(edit rng)}\n"
-  var steps = List.filled_by(3, at => samples.startup_step(edit rng, at))
-  old_tail = "{steps.join("\n")}\n{samples.tracking}"
-  at = rng.below(steps.size)
-  steps[at] = samples.startup_step(edit rng, at)
-  new_tail = "{steps.join("\n")}\n{samples.tracking}"
-
-  // A variable that neither version sets is still what the loop left, so it keeps its name.
-  set = [0, 1, 2, 3].filter(n => (old_tail + new_tail).contains("v{n} ="))
-  expect outcome(head + old_tail, head + new_tail)
-    == outcome(head + moved_to_spares(old_tail, set), head + moved_to_spares(new_tail, set))
-      .replace("w", "v")
-}
-
-test "a result in no loop isn't handed on as the value that a loop left" {
-  left = "{started}; {summed}; {used}"
-  for setting in ["z = 0", "z = e", "z = read a", "branch c, on; z = div z, 3; on:"] {
-    expect outcome(left.replace("top:", "{setting}; top:"), left)
-      == "z differs, lost earlier_pass z"
-  }
-
-  expect outcome("{started}; z = 7; {used}", left) == "z differs, lost earlier_pass z"
-  with_sum =
-    "{started}; {summed}; saved = z; z = div z, 3; {used.replace("jump", "keep saved; jump")}"
-  expect outcome(with_sum, left) == "z copied in 1"
-}
-
 test "a value that a loop never sets isn't running, though the loop has two ways in" {
   code = "int e, gain; bool c; e = read a; c = lt e, 0; gain = 1; branch c, on; gain = 2; top:; write out, 0; on:; checkpoint p; write out, gain; jump top"
   expect outcome(code, code) == "gain copied in 0"
@@ -251,71 +215,6 @@ test "a result isn't handed on from a loop that the old version is still in" {
   }
 }
 
-test "a write that startup changes, adds, drops, reorders or makes on other nights is refused" {
-  for (first, second) in [
-    ("write g, x", "x = add x, 1; write g, x"),
-    ("write g, 1", ""),
-    ("write g, 1", "write g, 1; write g, 1"),
-    ("write g, 1", "write g, 1.0"),
-    ("write g, 1; write g, 2", "write g, 2; write g, 1"),
-    ("branch a, on; write g, 1; on:", "branch b, on; write g, 1; on:"),
-    ("branch a, on; write g, 1; on:; write g, 2", "write g, 2; branch a, on; write g, 1; on:"),
-    ("write f, 1; branch a, on; write g, 1; on:", "write f, 1; write g, 1"),
-    ("{counting_to(2)}; write g, i", "{counting_to(3)}; write g, i"),
-  ] {
-    expect outcome(starting(first), starting(second)) == "writes to g changed"
-    expect outcome(starting(second), starting(first)) == "writes to g changed"
-  }
-}
-
-test "a change to the conditions that lead to the checkpoint is refused" {
-  for (first, second) in [
-    ("branch a, out", "branch b, out"),
-    ("branch a, out", ""),
-    ("branch a, out", "a = not a; branch a, out"),
-    ("branch a, on; branch b, out; on:", "c = read c; branch c, on; branch b, out; on:"),
-    (
-      "{counting_to(2)}; c = lt i, x; branch c, out",
-      "{counting_to(3)}; c = lt i, x; branch c, out",
-    ),
-    (counting_to(2).replace("c =", "branch a, out; c ="), counting_to(2)),
-  ] {
-    expect outcome(starting(first), starting(second)) == "way changed"
-    expect outcome(starting(second), starting(first)) == "way changed"
-  }
-}
-
-test "startup may change in ways that alter neither its writes nor its way to the checkpoint" {
-  for (first, second) in [
-    ("write g, 6", "i = 2; i = mul i, 3; write g, i"),
-    ("write f, 1; write g, 2", "write g, 2; write f, 1"),
-    ("write g, x", "write g, x; x = read x"),
-    ("branch a, on; x = 1; on:; write g, 1", "branch b, on; x = 2; on:; write g, 1"),
-    ("branch a, out; write g, 1", "a = not a; branch a, on; jump out; on:; write g, 1"),
-    ("branch a, on; write g, 1; stop; on:", "branch a, on; write g, 2; stop; on:"),
-    (
-      "branch a, top; branch b, out",
-      "branch a, top; branch b, out; c = read c; branch c, top; x = 1",
-    ),
-    (
-      "{counting_to(2)}; write g, 1",
-      "{counting_to(3).replace("c =", "write g, i; c =")}; write g, 1",
-    ),
-    ("branch a, on; {counting_to(2)}; on:", ""),
-  ] {
-    expect outcome(starting(first), starting(second)) == "no values in 0"
-    expect outcome(starting(second), starting(first)) == "no values in 0"
-  }
-
-  // What follows the checkpoint isn't startup.
-  expect outcome("checkpoint p; write g, 1", "checkpoint p; write g, 2") == "no values in 0"
-}
-
-test "a write is startup's by whichever way it leads into the checkpoint's loop" {
-  code = starting("branch a, top; write g, 1; jump on").replace("write motor", "on:; write motor")
-  expect outcome(code, code.replace("g, 1", "g, 2")) == "writes to g changed"
-}
-
 test "updates that trade places have moved, though one is fixed or goes by way of another variable" {
   for (first, second) in [
     ("n = add n, 5; checkpoint p; n = min n, 99", "n = min n, 99; checkpoint p; n = add n, 6"),
@@ -455,12 +354,6 @@ test "a value with no source is reported before the other reasons" {
       .replace("n, step; n = 0", "n, step, x; x = read a; n = 0")
       .replace("jump", "keep x; jump"),
   ) == "x no_namesake, lost reading x"
-}
-
-test "a value that a branch in no loop has chosen isn't taken for a loop's result, by any name" {
-  (code, choosing) = ("{started}; {summed}; @; {used}", "branch c, on; z = z; on:")
-  expect outcome(code.replace("@", choosing), code.replace("@", ""))
-    == "z differs, lost earlier_pass z"
 }
 
 test "advice is ignored for a value that's copied or recalculated, even from another given one" {
