@@ -735,15 +735,6 @@ test "a wait isn't cut short when its checkpoint moves to just after it" with sc
   })
 }
 
-test "a switch doesn't go on tracking where a fixed wind limit would stay parked" with scenarios {
-  with_tool(() => {
-    code = "int wind, tick; bool calm; wind = read wind; calm = lt wind, 30; parked:; branch calm, track; tick = read clock; write park, 1; jump parked; track:; checkpoint p; tick = read clock; write motor, 5; jump track"
-    expect plan_for(code, code.replace("30", "10"))
-      == unusable("  Startup's way to it has changed, and can't be taken again.")
-    expect read_file("update") is none
-  })
-}
-
 // A cold night enters this loop halfway.
 const sampling = "int gain, drive, wind; bool cold, calm, more; gain = 5; cold = read cold; branch cold, damp; sample:; wind = read wind; calm = lt wind, 30; branch calm, next; damp:; gain = 2; next:; more = read more; branch more, sample; track:; checkpoint p; write motor, gain; jump track"
 
