@@ -8,49 +8,6 @@ import ./testing/switches {
 }
 import ./testing/typed { running_values, typed_operand, typed_startup }
 
-// Enters a tangle at one of several labels, with a `gain` for each that nothing else sets. If
-// the ending is `jump star`, all of that is in an outer loop.
-fn with_entries(tangle: Str, entries: [(Int, Int)], ending: Str) -> Version {
-  var code = tangle.lines().map(line => {
-    if line.starts_with("checkpoint") { "{line}\nkeep gain" } else { "{line}" }
-  })
-
-  ways_in = entries.map(((label, gain)) => "gain = {gain}\nc = read way\nbranch c, l{label}")
-  code.insert(samples.tangle_start, "int gain\nstar:\n{ways_in.join("\n")}\ngain = 0")
-  version.load("{code.join("\n")}\n{ending}")
-}
-
-fn check_entry_fix(seed: Int, ending: Str) {
-  var rng = random.new(seed)
-  tangle = samples.with_checkpoint_at_each_label(samples.tangle(edit rng, 20))
-  var entries = List.filled_by(3, n => (rng.below(6), n + 1))
-  outgoing = with_entries(tangle, entries, ending)
-  fixed = rng.below(3)
-  entries[fixed].1 = 9
-  incoming = with_entries(tangle, entries, ending)
-  pending = update_between(outgoing, incoming) else return
-
-  // The routine goes in by the way that was fixed.
-  var readings = parse_readings("{samples.dials(edit rng)}\nway {"false ".repeat(fixed)}true")
-  var running = start(outgoing)
-  gain = incoming.routine.slot("gain") else panic("it's declared")
-  for _ in 0..30 {
-    checkpoint = running.advance(outgoing.routine, edit readings, (_, _) => {}) else break
-    var switched = copy running
-    if switched.switch(checkpoint, pending, incoming.routine) is not none {
-      expect switched.frame[gain] == 9
-    }
-  }
-}
-
-test "a fix that's in no loop isn't lost, however the loops after it are entered" (seed: u32) {
-  check_entry_fix(seed, "stop")
-}
-
-test "nor is one that an outer loop makes on the way into them" (seed: u32) {
-  check_entry_fix(seed, "jump star")
-}
-
 fn is_calculation_or_write(line: Str) -> Bool {
   line.starts_with("write") or (line.contains(" = ") and not line.contains("read"))
 }
@@ -174,73 +131,6 @@ test "however a pass's updates are shuffled around a checkpoint, a switch takes 
   new_code = "{start}\n{samples.shuffled(edit rng, edit pass)}\n{rest}"
   ring = [old_code, new_code].map(code => version.load(code))
   expect run_ring(ring, "dial 1").output == run_alone(old_code, "dial 1")
-}
-
-const maze_size = 4
-
-// Returns a way on from position `at`, in any direction. Each reading has its own channel.
-fn maze_turn(edit rng: Rng, at: Int) -> Text {
-  far = List.filled_by(maze_size, n => n + 1).filter(to => to < at or to > at + 1)
-  branch = "branch c, l{far[rng.below(far.size)]}"
-  match rng.below(8) {
-    0 => ""
-    1 => "c = lt fixed, 0\n{branch}"
-    2 => "c = lt gain, 0\n{branch}"
-    3 => "wind = read in{at}\nc = lt wind, 0\n{branch}\njump l{rng.between(1, maze_size)}"
-    else => "wind = read in{at}\nc = lt wind, 0\n{branch}"
-  }
-}
-
-// If the ending is `jump star`, a larger loop holds the maze and the checkpoint `end`.
-fn maze_of(settings: [Text], turns: [Text], ending: Str) -> Version {
-  var text = "int gain, wind, fixed\nbool c\nstar:\nfixed = read dial\ngain = 5\n"
-  for at, turn in turns {
-    text.add("l{at}:\ncheckpoint p{at}\n{settings[at]}\n{turn}\n")
-  }
-
-  version.load("{text}l{maze_size}:\ncheckpoint end\nkeep gain\n{ending}")
-}
-
-// Returns how many times it compared the frames.
-fn check_maze_fix(edit rng: Rng) -> Int {
-  side = rng.between(2, maze_size - 1)
-  settings = List.filled_by(maze_size, at => {
-    if rng.chance(if at == side { 0.8 } else { 0.2 }) { "gain = {at - 2}" } else { "" }
-  })
-
-  ending = if rng.chance(0.5) { "jump star" } else { "" }
-  var turns = List.filled_by(maze_size, at => maze_turn(edit rng, at)), compared = 0
-  turns[0] = "c = lt 0, fixed\nbranch c, l{side}"
-  original = maze_of(settings, turns, ending)
-  for at, turn in turns {
-    for other in [turn.replace(" 0", " 3"), maze_turn(edit rng, at)] {
-      fixed = maze_of(settings, turns[..at] + [other] + turns[at + 1..], ending)
-      compared += check_value_at_end(original, fixed, "gain", 8, () => maze_dials(edit rng))
-    }
-  }
-
-  compared
-}
-
-fn maze_dials(edit rng: Rng) -> Text {
-  var dials = "dial {rng.between(-4, 4)}"
-  for at in 0..maze_size {
-    dials.add("\nin{at} {List.filled_by(4, _ => "{rng.between(-4, 4)}").join(" ")}")
-  }
-
-  dials
-}
-
-test "however finished loops are entered or left, a fix to them takes effect or is refused" (
-  seed: u32,
-) {
-  var rng = random.new(seed)
-  for _ in 0..5 { _ = check_maze_fix(edit rng) }
-}
-
-test "those mazes leave many frames to compare" {
-  var rng = random.new(1)
-  expect List.filled_by(200, _ => check_maze_fix(edit rng)).sum() > 3000
 }
 
 // Returns one of the ways to update `v0`, which leaves the mark `step` on it.

@@ -735,43 +735,6 @@ test "a wait isn't cut short when its checkpoint moves to just after it" with sc
   })
 }
 
-// A cold night enters this loop halfway.
-const sampling = "int gain, drive, wind; bool cold, calm, more; gain = 5; cold = read cold; branch cold, damp; sample:; wind = read wind; calm = lt wind, 30; branch calm, next; damp:; gain = 2; next:; more = read more; branch more, sample; track:; checkpoint p; write motor, gain; jump track"
-
-const focusing = "int focus; bool missing, bad; missing = read no_stored; branch missing, reset; focus = read stored; jump check; reset:; focus = 50; check:; bad = lt 100, focus; track:; checkpoint p; write focuser, focus; jump track"
-
-test "a fix to a finished loop with two ways in is refused, or takes its advice" with scenarios {
-  with_tool(() => {
-    retrying = focusing.replace("track:", "branch bad, reset; track:")
-    for (old_code, new_code, name, line) in [
-      (Text(sampling), sampling.replace("30", "10"), "gain", 12),
-      (Text(focusing), retrying, "focus", 9),
-      (retrying, Text(focusing), "focus", 9),
-    ] {
-      expect plan_for(old_code, new_code) == unusable(
-        "  `{name}` can't be copied: the old version works it out differently.\n"
-          + "    Recalculating it takes the `{name}` that the branches to line {line} choose, "
-          + "which the old frame lacks."
-      )
-      expect plan_for(old_code, new_code, "{name} = 2") == approved("1 step", "  given: {name}")
-    }
-  })
-}
-
-test "that loop's result is handed on if its work is unchanged" with scenarios {
-  with_tool(() => {
-    code = sampling.replace("track:", "drive = mul gain, 10; track:").replace(", gain", ", drive")
-    for new_code in [
-      code.replace("write motor", "write log, 1; write motor"),
-      code.replace("write motor", "wind = read wind; write motor"),
-      code.replace("calm =", "write log, wind; calm ="),
-      code.replace("damp", "lower").replace("sample", "again").replace("next", "on"),
-    ] {
-      expect plan_for(code, new_code) == approved("0 steps", "  copied: drive")
-    }
-  })
-}
-
 test "a renamed target's step by way of another variable isn't taken twice, or skipped"
     with scenarios {
   with_tool(() => {

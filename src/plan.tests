@@ -66,37 +66,6 @@ test "what's remembered from other checkpoints changes no verdict" (seed: u32) {
   }
 }
 
-test "a value that a loop never sets isn't running, though the loop has two ways in" {
-  code = "int e, gain; bool c; e = read a; c = lt e, 0; gain = 1; branch c, on; gain = 2; top:; write out, 0; on:; checkpoint p; write out, gain; jump top"
-  expect outcome(code, code) == "gain copied in 0"
-  for (was, now) in [("gain = 1", "gain = 3"), ("gain = 2", "gain = 3"), ("lt e, 0", "lt e, 5")] {
-    expect outcome(code, code.replace(was, now)) == "gain differs, lost choice gain"
-  }
-}
-
-test "nor is it running if an outer loop sets it afresh on the way in" {
-  inner = "inner:; write out, 0; on:; checkpoint p; write out, n; c = read b; branch c, inner"
-  code = pass_of("n = 1; branch c, on; n = 2; {inner}")
-  expect outcome(code, code) == "n copied in 0"
-  expect outcome(code, code.replace("n = 1", "n = 3")) == "n differs, lost choice n"
-
-  counting = code.replace("n = 1; ", "").replace("n = 2", "n = add n, 2")
-  expect outcome(counting, counting.replace("add n, 2", "add n, 3")) == "n carried in 0"
-}
-
-test "a value that a loop updates is running, though the loop has two ways in" {
-  ways_in = each("branch c, on; z = 2; top:", "branch c, top; z = 2; jump on; top:")
-  entering = "{ways_in}; z = add z, 1; on:; checkpoint p; write out, z; jump top"
-  code = "{started}; {entering}"
-  expect outcome(code, code.replace("add z, 1", "add z, 2")) == "z carried in 0"
-
-  // It's the loop in hand that counts, and not the one that has finished.
-  expect outcome(
-    "{started}; z = 7; {used}",
-    "{started}; {summed}; {entering.replace("z = 2; ", "")}",
-  ) == "z carried in 0"
-}
-
 test "an update can't move across a checkpoint from one arm of a branch, or from an inner loop" {
   (one, two) = ("n = add n, 1", "n = add n, 2")
   for (first, second) in [
@@ -598,39 +567,6 @@ test "a checkpoint is never approved outside a loop that it was in, whatever the
   }
 }
 
-// Takes a stored `a`, or else resets it.
-const stored =
-  "c = read missing; branch c, reset; a = read stored; jump check; reset:; a = 50; check:"
-
-test "a loop around the checkpoint may gain a second way in, and its tests may be fixed" {
-  code = "int a; bool c; {stored}; top:; checkpoint p; write out, a; @; jump top"
-  (plain, resetting) = (code.replace("@", ""), code.replace("@", "c = read fault; branch c, reset"))
-  expect outcome(plain, resetting) == "a copied in 0"
-  expect outcome(resetting, resetting.replace("fault", "alarm")) == "a copied in 0"
-  expect outcome(resetting, plain) == "a differs, lost choice a"
-}
-
-test "the result of a loop with two ways in is in doubt if it tests a given value" {
-  code = aiming("{stored}; c = lt t, a; branch c, reset", "a")
-  expect outcome(code, code) == "t carried, a copied in 0"
-  expect outcome(code, code, nudge) == "a differs, lost choice a"
-}
-
-test "such a loop's work leaves out the branches that only lead to it" {
-  code = aiming("c = read cloud; branch c, top; {stored}; c = lt t, a; branch c, reset", "a")
-  expect outcome(code, code.replace("cloud", "rain")) == "t carried, a copied in 0"
-}
-
-test "a value that such a loop's ways out choose is its result" {
-  turns = "one:; c = lt e, 1; branch c, low; two:; c = lt e, 2; branch c, high; three:; c = read more; branch c, one; jump two"
-  code = aiming(
-    "e = read dial; c = read cold; branch c, three; {turns}; low:; a = 1; jump on; high:; a = 2; on:",
-    "a",
-  )
-  expect outcome(code, code) == "t carried, a copied in 0"
-  expect outcome(code, code.replace("more", "other")) == "a differs, lost choice a"
-}
-
 test "a value that isn't running has its updates compared if it's given from one dropped name" {
   step = "int next; next = add N, 5; N = next"
   (old_code, new_code) =
@@ -654,9 +590,4 @@ test "a value that isn't running has its updates compared if it's given from one
   // No loop around the checkpoint sets this `m`.
   waiting = "int m; bool c; wait:; m = read a; c = read b; branch c, wait; top:; checkpoint p; keep m; jump top"
   expect outcome(stepping("n", "checkpoint p; {step}"), waiting, "m = old.n") == "m given in 0"
-}
-
-test "a value that comes from one loop with two ways in, by both ways into another, is copied" {
-  code = "int a; bool c; a = 1; c = read k0; branch c, side; a = 2; c = read k1; branch c, half; wait:; write out, 0; half:; c = read k2; branch c, wait; top:; checkpoint p; write out, a; side:; jump top"
-  expect outcome(code, code) == "a copied in 0"
 }

@@ -3,7 +3,6 @@
 import random { Rng }
 import ../machine
 import ../plan
-import ../testing/commands { approved }
 import ../testing/routines { counter }
 import ../testing/switches { run_pass, update_between }
 import ../testing/verdicts { outcome, verdicts }

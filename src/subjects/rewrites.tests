@@ -1,6 +1,5 @@
 // Switching to code that does the same thing in another way changes no output.
 import random { Rng }
-import ../testing/commands { refused }
 import ../testing/samples
 import ../testing/switches { check_first_switch, run_alone, run_ring }
 import ../testing/verdicts { outcome }

@@ -5,7 +5,6 @@ import ../bytecode { Routine }
 import ../machine { Machine }
 import ../ops { Op, Type }
 import ../plan
-import ../testing/commands { approved }
 import ../testing/routines { counter, pass_of, started, summed, used }
 import ../testing/samples
 import ../testing/switches { check_first_switch, run_pass, run_to_end, update_between }
