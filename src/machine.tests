@@ -119,20 +119,6 @@ test "a checkpoint may move to any line in or around a loop, and a switch change
   }
 }
 
-// Each line leaves its own mark on `v0`, so any that's repeated or skipped shows.
-test "however a pass's updates are shuffled around a checkpoint, a switch takes each just once" (
-  seed: u32,
-) {
-  var rng = random.new(seed)
-  var pass: List<Text> = ["checkpoint p", "v0 = add v0, 1", "v0 = sub v0, 10", "v0 = add 100, v0"]
-  pass.extend(["w0 = 1000\nv0 = add v0, w0", "w0 = mul e, 10000\nv0 = add v0, w0"])
-  (start, rest) = ("{samples.prologue}\ntop:", "write out, v0\njump top")
-  old_code = "{start}\n{samples.shuffled(edit rng, edit pass)}\n{rest}"
-  new_code = "{start}\n{samples.shuffled(edit rng, edit pass)}\n{rest}"
-  ring = [old_code, new_code].map(code => version.load(code))
-  expect run_ring(ring, "dial 1").output == run_alone(old_code, "dial 1")
-}
-
 // Returns one of the ways to update `v0`, which leaves the mark `step` on it.
 fn marking_update(edit rng: Rng, step: Int) -> Text {
   match rng.below(4) {

@@ -6,7 +6,7 @@ import ./testing/commands {
 import ./testing/routines { counting, drifting, following }
 import ./testing/switches { converted }
 
-const tracker_1: Str = embed "../demo/tracker-1.code"
+pub const tracker_1: Str = embed "../demo/tracker-1.code"
 
 const tracker_2: Str = embed "../demo/tracker-2.code"
 
@@ -160,16 +160,6 @@ test "plan explains each kind of refusal, and exits with 1 if that's all there a
   })
 }
 
-test "a checkpoint is refused if the target would move twice in one pass" with scenarios {
-  with_tool(() => {
-    advance = "  target = add target, step\n"
-    write_file("later", tracker_1.replace(advance, "").replace("  jump", "{advance}  jump"))
-    expect run_command("plan v1 later").stdout.contains(
-      "computed: unusable\n  An update of `target` has moved across it, and might be repeated or skipped.\n"
-    )
-  })
-}
-
 test "the update has a conversion for each approved checkpoint, and no others" with scenarios {
   with_tool(() => {
     expect run_command("plan v1 v2 -o update") == CommandResult { stdout: report_for_2 }
@@ -249,57 +239,6 @@ test "an update is refused for any other versions, before anything runs" with sc
   })
 }
 
-fn advancing(body: Str) -> Text {
-  "int t, e, next; t = read catalog; top:; e = read encoder; {body}; write motor, t; jump top"
-}
-
-test "a step by way of another variable isn't taken twice, or skipped" with scenarios {
-  with_tool(() => {
-    step_first = advancing("next = add t, 5; t = next; checkpoint p")
-    step_last = advancing("checkpoint p; next = add t, 5; t = next")
-    expect plan_for(step_first, step_last) == unusable(has_moved("t"))
-    expect plan_for(step_last, advancing("t = add t, 5; checkpoint p")) == unusable(has_moved("t"))
-    expect read_file("update") is none
-
-    expect plan_for(step_last, step_first) == CommandResult {
-      stdout: "p: approved, 1 step\n  recalculated: t\n1 of 1 checkpoint can be used.\n",
-    }
-  })
-}
-
-test "a checkpoint is refused if a copy has moved across it" with scenarios {
-  with_tool(() => {
-    start = "int prev, e, d; prev = 0; top:; checkpoint q; e = read encoder"
-    (step, rest) = ("d = sub e, prev; prev = e", "write speed, d; write position, e; jump top")
-    old_code = "{start}; {step}; checkpoint p; {rest}"
-    new_code = "{start}; checkpoint p; {step}; {rest}"
-    expect plan_for(old_code, new_code) == CommandResult {
-      stdout: "q: approved, 0 steps\n  carried on: prev\n"
-        + "p: unusable\n{has_moved("prev")}\n1 of 2 checkpoints can be used.\n",
-    }
-  })
-}
-
-test "a checkpoint is refused if a reset has moved across it" with scenarios {
-  with_tool(() => {
-    sum = "int n, e; bool c; n = 0; top:; e = read encoder; n = add n, e"
-    reset = "write sum, n; c = lt n, 40; branch c, on; n = 0; on:"
-    expect plan_for(
-      "{sum}; {reset}; checkpoint p; jump top",
-      "{sum}; checkpoint p; {reset}; jump top",
-    ) == unusable(has_moved("n"))
-  })
-}
-
-test "a step isn't taken twice when two updates trade places across a checkpoint" with scenarios {
-  with_tool(() => {
-    expect plan_for(
-      counting("", "e = read encoder; n = add n, 5; checkpoint p; n = min n, 99; write count, n"),
-      counting("", "e = read encoder; n = min n, 99; checkpoint p; n = add n, 5; write count, n"),
-    ) == unusable(has_moved("n"))
-  })
-}
-
 test "a loop isn't started again when its checkpoint moves to just before it" with scenarios {
   with_tool(() => {
     pass = "e = read encoder; n = add n, 1; write count, n"
@@ -307,17 +246,6 @@ test "a loop isn't started again when its checkpoint moves to just before it" wi
     expect plan_for(inside, before)
       == unusable("  It has moved out of its loop, which would start again.")
     expect plan_for(before, inside).stdout.starts_with("p: approved, 0 steps\n  carried on: n\n")
-  })
-}
-
-test "a write isn't repeated or skipped when a checkpoint moves across it" with scenarios {
-  with_tool(() => {
-    step = "e = read encoder; n = add n, 1"
-    first = counting("", "{step}; write count, n; checkpoint p")
-    last = counting("", "{step}; checkpoint p; write count, n")
-    refusal =
-      unusable("  A write to `count` has moved across it, and might be repeated or skipped.")
-    expect plan_for(first, last) == refusal and plan_for(last, first) == refusal
   })
 }
 

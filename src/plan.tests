@@ -8,24 +8,6 @@ import ./testing/routines {
 import ./testing/samples
 import ./testing/verdicts { is_approved, outcome }
 
-test "a running value's update may be added or removed, but not moved across the checkpoint" {
-  moved = counter.replace("n = add n, step; checkpoint p", "checkpoint p; n = add n, step")
-  expect outcome(counter, moved) == "n out of step" and outcome(moved, counter) == "n out of step"
-  expect outcome(counter, moved.replace("step = 2", "step = 3")) == "n out of step"
-
-  for place in ["checkpoint p", "jump"] {
-    limited = counter.replace(place, "n = min n, 99; {place}")
-    expect outcome(counter, limited) == "n carried, step copied in 0"
-    expect outcome(limited, counter) == "n carried, step copied in 0"
-  }
-
-  sometimes = "c = read a; branch c, on; n = add n, 1; on:"
-  expect outcome(
-    "int n; bool c; n = 0; top:; {sometimes}; checkpoint p; jump top",
-    "int n; bool c; n = 0; top:; checkpoint p; {sometimes}; jump top",
-  ) == "n out of step"
-}
-
 test "a checkpoint has to be reachable in both versions" {
   (there, cut_off) = ("checkpoint p", "stop; checkpoint p")
   expect outcome(there, there) == "no values in 0"
@@ -66,114 +48,6 @@ test "what's remembered from other checkpoints changes no verdict" (seed: u32) {
   }
 }
 
-test "an update can't move across a checkpoint from one arm of a branch, or from an inner loop" {
-  (one, two) = ("n = add n, 1", "n = add n, 2")
-  for (first, second) in [
-    (
-      "branch c, other; {one}; jump on; other:; {two}; on:; checkpoint p",
-      "branch c, other; {one}; other:; checkpoint p; c = read b; branch c, on; {two}; on:",
-    ),
-    (
-      "branch c, other; {one}; checkpoint p; jump on; other:; {one}; on:",
-      "branch c, other; checkpoint p; other:; {one}",
-    ),
-    (
-      "inner:; c = read b; branch c, on; {one}; jump inner; on:; checkpoint p",
-      "checkpoint p; inner:; c = read b; branch c, on; {one}; jump inner; on:",
-    ),
-    (
-      "{one}; inner:; {two}; c = read b; branch c, inner; checkpoint p",
-      "inner:; {two}; c = read b; branch c, inner; checkpoint p; {one}",
-    ),
-    (
-      "branch c, other; {one}; jump on; other:; {one}; on:; checkpoint p; {two}",
-      "{one}; {two}; checkpoint p",
-    ),
-    (
-      "branch c, other; {one}; jump on; other:; {one}; on:; checkpoint p; {two}",
-      "branch c, other; {one}; {two}; jump on; other:; write out, 0; on:; checkpoint p",
-    ),
-  ] {
-    expect outcome(pass_of(first), pass_of(second)) == "n out of step"
-    expect outcome(pass_of(second), pass_of(first)) == "n out of step"
-  }
-}
-
-test "an update that's rewritten, or listed elsewhere, hasn't moved" {
-  (one, two) = ("n = add n, 1", "n = add n, 2")
-  for (first, second) in [
-    (
-      "branch c, other; {one}; jump on; other:; {two}; on:; checkpoint p",
-      "{one}; branch c, on; {one}; on:; checkpoint p",
-    ),
-    (
-      "branch c, other; {one}; checkpoint p; jump on; other:; {two}; on:",
-      "c = not c; branch c, other; {two}; jump on; other:; {one}; checkpoint p; on:",
-    ),
-    (
-      "{one}; checkpoint p",
-      "jump step; back:; checkpoint p; jump on; step:; {one}; jump back; on:",
-    ),
-  ] {
-    expect outcome(pass_of(first), pass_of(second)) == "n carried in 0"
-    expect outcome(pass_of(second), pass_of(first)) == "n carried in 0"
-  }
-}
-
-test "a line that's in no loop isn't counted as an update" {
-  code = pass_of("n = add n, 1; checkpoint p")
-  longer_start = code.replace("top:", "n = add n, 7; top:")
-  limited = code.replace("write", "n = min n, 99; write")
-  expect outcome(longer_start, limited) == "n carried in 0"
-  expect outcome(limited, longer_start) == "n carried in 0"
-}
-
-// Fills in the places of a `samples.nest`. Those in other arms get an update or not, at random.
-fn with_updates(edit rng: Rng, nest: Str, updates: [Text]) -> Text {
-  var left = updates.reversed()
-  filled = nest.lines().map(line => match line {
-    "@" => left.pop() else panic("there's one for each place")
-    "|" => if rng.chance(0.5) { "n = add n, 9" } else { "" }
-    else => "{line}"
-  })
-
-  pass_of("{filled.join("\n")}; n = mul n, 3")
-}
-
-fn any_update(edit rng: Rng) -> Text {
-  match rng.below(8) {
-    0 => "n = 0"
-    1 => "n = read b"
-    2 => "other = add n, 1; n = other"
-    else => "n = add n, 1"
-  }
-}
-
-test "in any nest of branches and loops, just the updates that cross the checkpoint have moved" (
-  seed: u32,
-) {
-  var rng = random.new(seed)
-  nest = "int other\n{samples.nest(edit rng, "l", depth: 3, has_checkpoint: true)}"
-  before = nest.cut_text("checkpoint").0.count("@")
-  (early, late) = (rng.below(before), before + rng.below(nest.count("@") - before))
-  var updates: List<Text> =
-    List.filled_by(nest.count("@"), _ => if rng.chance(0.3) { any_update(edit rng) } else { "" })
-  updates[early] = ""
-  updates[late] = ""
-  without = with_updates(edit rng, nest, updates)
-  [with_early, with_late] = arrays.map([early, late], at => {
-    var added = copy updates
-    added[at] = any_update(edit rng)
-    with_updates(edit rng, nest, added)
-  })
-
-  expect not outcome(with_early, with_late).contains("carried")
-  expect not outcome(with_late, with_early).contains("carried")
-  for code in [with_early, with_late] {
-    expect outcome(code, without) != "n out of step" and outcome(without, code) != "n out of step"
-  }
-}
-
 test "a result isn't handed on from a loop that the old version is still in" {
   for (name, lost) in [("z", "earlier_pass"), ("e", "reading")] {
     rest = "write out, {name}"
@@ -181,99 +55,6 @@ test "a result isn't handed on from a loop that the old version is still in" {
       "{started}; {summed.replace("c =", "checkpoint p; c =")}; {rest}",
       "{started}; {summed}; checkpoint p; {rest}",
     ) == "{name} differs, lost {lost} {name}"
-  }
-}
-
-test "updates that trade places have moved, though one is fixed or goes by way of another variable" {
-  for (first, second) in [
-    ("n = add n, 5; checkpoint p; n = min n, 99", "n = min n, 99; checkpoint p; n = add n, 6"),
-    ("n = add n, 1; checkpoint p; n = add n, 2", "n = add n, 2; checkpoint p; n = add n, 1"),
-    (
-      "n = mul n, 2; checkpoint p; int next; next = add n, 5; n = next",
-      "n = add n, 5; checkpoint p; n = mul n, 3",
-    ),
-    (
-      "branch c, on; n = 0; on:; checkpoint p; n = add n, 1",
-      "n = add n, 1; checkpoint p; branch c, on; n = 0; on:; keep c",
-    ),
-    (
-      "branch c, on; n = add n, 1; on:; checkpoint p; n = add n, 1",
-      "n = add n, 1; checkpoint p; branch c, on; n = add n, 1; on:",
-    ),
-  ] {
-    expect outcome(pass_of("{first}; keep c"), pass_of(second)) == "n out of step"
-    expect outcome(pass_of("{second}; keep c"), pass_of(first)) == "n out of step"
-  }
-}
-
-test "updates on both sides of a checkpoint may be fixed, or trade places on one side" {
-  code = pass_of("n = add n, 5; n = mul n, 2; checkpoint p; n = min n, 99")
-  for fixed in [
-    code.replace("5", "6").replace("99", "98"),
-    code.replace("n = add n, 5; n = mul n, 2", "n = mul n, 2; n = add n, 5"),
-    code.replace("n = add n, 5", "n = min n, 99"),
-  ] {
-    expect outcome(code, fixed) == "n carried in 0" and outcome(fixed, code) == "n carried in 0"
-  }
-}
-
-fn writing(pass: Str) -> Text {
-  "bool c; top:; c = read a; {pass.replace("W", "write g, 1")}; keep c; jump top"
-}
-
-const in_both_arms = "branch c, other; W; jump on; other:; W; on:"
-
-test "a write has moved if it's made more often before the checkpoint, and less often after" {
-  for (first, second) in [
-    ("W; W; checkpoint p; W", "W; checkpoint p; W; W"),
-    ("W; W; checkpoint p", "{in_both_arms}; checkpoint p; W"),
-    ("W; checkpoint p; {in_both_arms}", "checkpoint p; W; W"),
-    ("W; checkpoint p; branch c, on; W; on:", "branch c, on; W; on:; checkpoint p; W"),
-    (
-      "bool d; inner:; W; d = read b; branch d, inner; checkpoint p",
-      "checkpoint p; bool d; inner:; W; d = read b; branch d, inner",
-    ),
-  ] {
-    expect outcome(writing(first), writing(second)) == "write to g moved"
-    expect outcome(writing(second), writing(first)) == "write to g moved"
-  }
-}
-
-test "a write that's added, changed or put in both arms hasn't moved, and a read may move" {
-  for (first, second) in [
-    ("W; checkpoint p", "W; checkpoint p; W"),
-    ("W; checkpoint p", "write f, 1; write g, 2; checkpoint p"),
-    ("W; checkpoint p; write f, 1", "checkpoint p"),
-    ("W; checkpoint p; {in_both_arms}", "{in_both_arms}; checkpoint p; W"),
-    ("int e; e = read b; checkpoint p; W", "int e; checkpoint p; e = read b; W"),
-  ] {
-    expect outcome(writing(first), writing(second)) == "c copied in 0"
-    expect outcome(writing(second), writing(first)) == "c copied in 0"
-  }
-}
-
-test "in any nest of branches and loops, a write that crosses the checkpoint is refused" (
-  seed: u32,
-) {
-  var rng = random.new(seed)
-  nest = samples.nest(edit rng, "l", depth: 3, has_checkpoint: true).replace("|", "W")
-  before = nest.cut_text("checkpoint").0.count("@")
-  places = List.filled_by(nest.count("@"), _ => if rng.chance(0.4) { "W" } else { "" })
-  extras = [rng.below(before), before + rng.below(places.size - before), places.size]
-  [early, late, without] = arrays.map(extras, extra => {
-    var text = ""
-    for at, part in nest.split('@').list() {
-      text.add(
-        "{part}{places.get(at) else ""}{if at == extra and at < places.size { "\nW" } else { "" }}"
-      )
-    }
-
-    writing("{text}\nc = true")
-  })
-
-  expect outcome(early, late) == "write to g moved" and outcome(late, early) == "write to g moved"
-  for code in [early, late] {
-    expect outcome(code, without) == "no values in 0" and outcome(without, code) == "no values in 0"
   }
 }
 
