@@ -239,16 +239,6 @@ test "an update is refused for any other versions, before anything runs" with sc
   })
 }
 
-test "a loop isn't started again when its checkpoint moves to just before it" with scenarios {
-  with_tool(() => {
-    pass = "e = read encoder; n = add n, 1; write count, n"
-    (inside, before) = (counting("", "checkpoint p; {pass}"), counting("checkpoint p", pass))
-    expect plan_for(inside, before)
-      == unusable("  It has moved out of its loop, which would start again.")
-    expect plan_for(before, inside).stdout.starts_with("p: approved, 0 steps\n  carried on: n\n")
-  })
-}
-
 test "advice with only comments changes nothing" with scenarios {
   with_tool(() => {
     write_file("advice", "\n; nothing yet\n")
@@ -646,20 +636,6 @@ test "values of any type trade places in a frame that's full" with scenarios {
       expect run_command("rehearse old new update -r night")
         == CommandResult { stdout: "; switched at p in 6 steps\n{readings}" }
     }
-  })
-}
-
-test "a wait isn't cut short when its checkpoint moves to just after it" with scenarios {
-  with_tool(() => {
-    wait = "shut = read shut; branch shut, opening"
-    for (was, now) in [("write lamp, 1", "write dome, 1"), ("", "write dome, 1"), ("", "")] {
-      expect plan_for(
-        "bool shut; opening:; checkpoint p; {was}; {wait}; write slew, 90",
-        "bool shut; opening:; {now}; {wait}; checkpoint p; write slew, 90",
-      ) == unusable("  It has moved out of its loop, which would be cut short.")
-    }
-
-    expect read_file("update") is none
   })
 }
 

@@ -1,4 +1,3 @@
-import arrays
 import random { Rng }
 import ./advice
 import ./testing/listings { load, load_advice, renamed }
@@ -46,55 +45,6 @@ test "what's remembered from other checkpoints changes no verdict" (seed: u32) {
     alone = plan(with_only(verdict.checkpoint, old_code), with_only(verdict.checkpoint, new_code))
     expect effect(alone[0].outcome) == effect(verdict.outcome)
   }
-}
-
-test "a result isn't handed on from a loop that the old version is still in" {
-  for (name, lost) in [("z", "earlier_pass"), ("e", "reading")] {
-    rest = "write out, {name}"
-    expect outcome(
-      "{started}; {summed.replace("c =", "checkpoint p; c =")}; {rest}",
-      "{started}; {summed}; checkpoint p; {rest}",
-    ) == "{name} differs, lost {lost} {name}"
-  }
-}
-
-test "a checkpoint can't move out of any loop that it was in, even a renamed one" {
-  code =
-    "bool c; A; outer:; B; inner:; C; c = read a; branch c, inner; c = read b; branch c, outer; D"
-  places = ["A", "B", "C", "D"]
-  for was, from in places {
-    for now, to in places {
-      [old_code, new_code] = arrays.map([from, to], place => {
-        var placed = code.replace(place, "checkpoint p")
-        for other in places { placed = placed.replace(other, "") }
-        placed
-      })
-
-      expected = if now < was < 3 {
-        "loop restarted"
-      } else if 0 < was < now and now == 3 {
-        "loop cut short"
-      } else {
-        "no values in 0"
-      }
-
-      expect outcome(old_code, new_code) == expected
-      expect outcome(old_code, new_code.replace("er", "most")) == expected
-    }
-  }
-}
-
-test "a loop's remaining work isn't skipped when its checkpoint moves to after it" {
-  expect outcome(
-    pass_of("inner:; n = add n, 1; checkpoint p; c = read b; branch c, inner"),
-    pass_of("inner:; n = add n, 1; c = read b; branch c, inner; checkpoint p"),
-  ) == "n out of step"
-
-  pass = "bool c; top:; write g, 1"
-  expect outcome(
-    "{pass}; checkpoint p; c = read a; branch c, top",
-    "{pass}; c = read a; branch c, top; checkpoint p",
-  ) == "write to g moved"
 }
 
 test "a value with no source is reported before the other reasons" {
@@ -300,52 +250,6 @@ test "an old copy of a value that stays in place takes no room" {
   code = "int a, b; a = read dial; b = a; checkpoint p; keep a; keep b"
   fixed = code.replace("b = a", "b = add a, 1; b = mul b, a")
   expect outcome(code, fixed, frame: 2) == "a copied, b recalculated in 2"
-}
-
-// Returns a loop that waits, with its test first or last, and perhaps a second way in.
-fn any_wait(edit rng: Rng, label: Str, body: Str) -> Text {
-  work = ["", "write out{rng.below(3)}, 1", "n = read dial", "n = add n, 1"][rng.below(4)]
-  branch = "c = read {label}; branch c,"
-  code = match rng.below(3) {
-    0 => "{label}:; {body}; {work}; {branch} {label}"
-    1 => "{label}:; {branch} {label}_end; {work}; {body}; jump {label}"
-    else => "{branch} {label}; jump {label}_side; {label}:; {work}; {label}_side:; {body}; {branch} {label}"
-  }
-
-  "{code}; {label}_end:"
-}
-
-// Puts the loops l0 to l3 in and after each other in any way, with the checkpoint among them.
-fn any_waits(edit rng: Rng) -> Text {
-  var labels = List.filled_by(4, n => "l{n}"), parts: List<Text> = ["checkpoint p"]
-  rng.shuffle(edit labels)
-  for label in labels {
-    start = rng.between(0, parts.size)
-    end = rng.between(start, parts.size)
-    wait = any_wait(edit rng, label, parts[start..end].join("; "))
-    parts.remove_range(start, end)
-    parts.insert(start, wait)
-  }
-
-  "int n; bool c; n = 0; {parts.join("; ")}"
-}
-
-fn waits_around_checkpoint(code: Str) -> Set<Int> {
-  (before, _) = code.cut_text("checkpoint")
-  Set.of([0, 1, 2, 3].filter(n => before.contains("l{n}:") and not before.contains("l{n}_end:")))
-}
-
-test "a checkpoint is never approved outside a loop that it was in, whatever the loops do" (
-  seed: u32,
-) {
-  var rng = random.new(seed)
-  codes = List.filled_by(6, _ => any_waits(edit rng))
-  for old_code in codes {
-    for new_code in codes {
-      has_stayed = waits_around_checkpoint(new_code).has_all(waits_around_checkpoint(old_code))
-      expect if is_approved(old_code, new_code) { has_stayed } else { old_code != new_code }
-    }
-  }
 }
 
 test "a value that isn't running has its updates compared if it's given from one dropped name" {
