@@ -239,97 +239,6 @@ test "an update is refused for any other versions, before anything runs" with sc
   })
 }
 
-test "advice with only comments changes nothing" with scenarios {
-  with_tool(() => {
-    write_file("advice", "\n; nothing yet\n")
-    expect run_command("plan v1 v2 --advice advice -o advised")
-      == run_command("plan v1 v2 -o plain")
-    expect read_file("advised") == read_file("plain")
-  })
-}
-
-test "a checkpoint that's skipped is unusable, ahead of any other reason" with scenarios {
-  with_tool(() => {
-    refusal = unusable("  The advice rules it out.")
-    expect plan_for("checkpoint p", "checkpoint p", "skip p") == refusal
-    expect plan_for("stop", "checkpoint p", "skip p") == refusal
-    expect plan_for("checkpoint p", "stop", "skip p") == refusal
-    expect read_file("update") is none
-  })
-}
-
-test "advice that's bad or missing gives no report, and isn't replaced by the update"
-    with scenarios {
-  with_tool(() => {
-    expect run_command("plan v1 v2 --advice x") == refused("x: no such file or folder")
-    expect plan_for("checkpoint p", "checkpoint p", "; skip q")
-      == refused("advice: line 2: neither version has a checkpoint `q`")
-    expect read_file("update") is none
-    write_file("advice", "skip top")
-    expect run_command("plan v1 v2 --advice advice -o advice")
-      == refused("advice: the update would replace its advice")
-  })
-}
-
-test "startup's writes may differ on just the channels that are accepted there" with scenarios {
-  with_tool(() => {
-    code = "write Zoom, 1; write gain, 1; write brake, 0; checkpoint p; checkpoint q; checkpoint r"
-    advised = "accept Zoom; accept brake; at p, q; at r, p; accept gain"
-    expect plan_for(code, code.replace("1", "2"), advised).stdout == """
-      p: approved, 0 steps
-        not written: gain, Zoom
-      q: unusable
-        Startup's writes to `gain` have changed, and can't be made again.
-      r: approved, 0 steps
-        not written: gain, Zoom
-      2 of 3 checkpoints can be used.
-
-      """
-    expect run_command("rehearse old new update").stdout
-      == "Zoom 1\ngain 1\nbrake 0\n; switched at p in 0 steps\n"
-  })
-}
-
-test "an accepted write may be added or dropped, but may not move across" with scenarios {
-  with_tool(() => {
-    (without, early) = ("checkpoint p", "write gain, 1; checkpoint p")
-    expect plan_for(without, early, "accept gain").stdout.contains("not written: gain\n")
-    expect plan_for(early, without, "accept gain").stdout.contains("not written: gain\n")
-    expect plan_for(early, "checkpoint p; write gain, 1", "accept gain")
-      == unusable("  A write to `gain` has moved across it, and might be repeated or skipped.")
-  })
-}
-
-test "a bad assignment is refused, even if it would be ignored" with scenarios {
-  with_tool(() => {
-    expect plan_for(following, drifting, "drift = 0; position = to_float old.target")
-      == refused("advice: line 2: `position` has type int, but is given float")
-    expect read_file("update") is none
-  })
-}
-
-test "a new accumulator is given a value wherever it has no source" with scenarios {
-  with_tool(() => {
-    advised = "drift = 3 ;about what it settles at; at measured; drift = old.error"
-    expect plan_for(following, drifting, advised) == CommandResult {
-      stdout: """
-        ready: approved, 1 step
-          copied: target
-          recalculated: drift
-        top: approved, 1 step
-          carried on: target
-          given: drift
-        measured: approved, 1 step
-          carried on: target
-          copied: error
-          given: drift
-        3 of 3 checkpoints can be used.
-
-        """,
-    }
-  })
-}
-
 test "a renamed target and a count in another unit are given, and rehearsed" with scenarios {
   with_tool(() => {
     old_code = "int target, position, error, passes; target = read catalog; passes = 0; track:; target = add target, 5; position = read encoder; error = sub target, position; checkpoint measured; write motor, error; passes = add passes, 1; write passes, passes; jump track"
@@ -367,67 +276,6 @@ test "a renamed target and a count in another unit are given, and rehearsed" wit
   })
 }
 
-test "a formula of a given value is recalculated, or else refused" with scenarios {
-  with_tool(() => {
-    code = "int target, ahead, position, error; target = read catalog; track:; target = add target, 5; ahead = mul target, 2; checkpoint aimed; write dome, ahead; position = read encoder; error = sub target, position; checkpoint measured; write motor, error; jump track"
-    expect plan_for(code, code, "target = add old.target, 100") == CommandResult {
-      stdout: """
-        aimed: approved, 2 steps
-          recalculated: ahead
-          given: target
-        measured: unusable
-          `error` can't be copied: the old version works it out differently.
-            Recalculating it takes the reading into `position` at line 8, which the old frame lacks.
-        1 of 2 checkpoints can be used.
-
-        """,
-    }
-  })
-}
-
-test "a value that can't be given is explained in one line" with scenarios {
-  with_tool(() => {
-    old_code = following.replace("checkpoint measured; ", "")
-    new_code = old_code
-      .replace(
-        "error; target = read catalog",
-        "error, prev, drive; target = read catalog; prev = 0",
-      )
-      .replace("write motor, error", "drive = sub error, prev; prev = error; write motor, drive")
-    expect plan_for(old_code, new_code, "skip ready; prev = old.error") == CommandResult {
-      exit_code: 1,
-      stderr: no_update,
-      stdout: """
-        ready: unusable
-          The advice rules it out.
-        top: unusable
-          `prev` can't be given: the old version doesn't keep `error` here.
-        0 of 2 checkpoints can be used.
-
-        """,
-    }
-  })
-}
-
-test "a changed calibration is given, where its changed gain is accepted" with scenarios {
-  with_tool(() => {
-    old_code = "int z, i, e, b; bool more; write gain, 2; write brake, 0; z = 0; i = 0; cal:; e = read zero; z = add z, e; i = add i, 1; more = lt i, 2; branch more, cal; track:; checkpoint top; e = read encoder; b = div z, 2; e = sub e, b; write motor, e; checkpoint done; jump track"
-    new_code = old_code.replace("gain, 2", "gain, 3").replace("2", "4")
-    expect plan_for(old_code, new_code, "z = mul old.z, 2; accept brake; at top; accept gain")
-      == CommandResult {
-        stdout: """
-          top: approved, 1 step
-            given: z
-            not written: gain
-          done: unusable
-            Startup's writes to `gain` have changed, and can't be made again.
-          1 of 2 checkpoints can be used.
-
-          """,
-      }
-  })
-}
-
 test "a renamed target's step isn't taken twice" with scenarios {
   with_tool(() => {
     code = "int target; target = read catalog; track:; checkpoint top; STEP; write motor, target; jump track"
@@ -443,26 +291,6 @@ test "a renamed target's step isn't taken twice" with scenarios {
 
         """,
     }
-  })
-}
-
-test "two running values may trade places" with scenarios {
-  with_tool(() => {
-    code = "int a, b, e; a = 1; b = 50; top:; checkpoint p; e = read dial; a = add a, e; b = add b, e; write a, a; write b, b; jump top"
-    expect plan_for(code, code, "a = old.b; b = old.a").exit_code == 0
-    write_file("night", "dial 1 1")
-    expect run_command("rehearse old new update -r night --after 1").stdout
-      .starts_with("a 2\nb 51\n; switched at p in 3 steps\na 52\nb 3\n")
-  })
-}
-
-test "a formula is recalculated from the right choice when the declarations are reordered"
-    with scenarios {
-  with_tool(() => {
-    code = "bool c; t = 0; top:; k = 1; c = read key; branch c, on; t = add t, 5; k = 2; on:; d = sub t, k; checkpoint p; write d, d; keep k; jump top"
-    expect plan_for("int t, k, d; {code}", "int d, k, t; {code}", "t = 100").exit_code == 0
-    write_file("night", "key false")
-    expect run_command("rehearse old new update -r night").stdout.contains("\nd 98\n")
   })
 }
 

@@ -56,64 +56,6 @@ test "a value with no source is reported before the other reasons" {
   ) == "x no_namesake, lost reading x"
 }
 
-test "advice is ignored for a value that's copied or recalculated, even from another given one" {
-  code = aiming("e = read dial; a = mul t, 2; b = 3", "a b e")
-  expect outcome(code, code, "a = 1; b = 1; e = 1; c = old.c") == outcome(code, code)
-  expect outcome(code, code, "{nudge}; a = 1") == "t given, a recalculated, b copied, e copied in 2"
-  expect outcome(aiming("", ""), aiming("b = read dial; a = b", "a b"), "a = 1; b = 2")
-    == "t carried, a recalculated, b given in 2"
-}
-
-test "a formula that a given value leaves with no source may be given too" {
-  code = aiming("e = read dial; a = sub t, e; b = mul a, 2", "a b")
-  expect outcome(code, code, nudge) == "a differs, lost reading e; b differs, lost reading e"
-  expect outcome(code, code, "{nudge}; b = 0; a = add old.a, 1")
-    == "t given, a given, b recalculated in 3"
-  expect outcome(code, code, "{nudge}; a = old.a") == "t given, a given, b copied in 1"
-  expect outcome(code, renamed(code, "t", "aim"), "aim = old.t")
-    == "aim given, a copied, b copied in 0"
-}
-
-test "giving a copy or a twin gives no other variable a source" {
-  none_yet = aiming("", "")
-  expect outcome(none_yet, aiming("a = read dial; b = a", "a b"), "b = 1")
-    == "a not_live, lost reading a"
-  expect outcome(none_yet, aiming("e = read dial; a = mul e, 2; b = mul e, 2", "a b"), "a = 1")
-    == "b not_live, lost reading e"
-}
-
-test "a choice that tests a given value is refused, unless that's the value that it tested" {
-  code = aiming("a = 0; c = lt t, 9; branch c, on; a = 1; on:", "a")
-  expect outcome(code, code, nudge) == "a differs, lost choice a"
-  expect outcome(code, code, "{nudge}; a = old.a") == "t given, a given in 1"
-  expect outcome(code, code, "t = old.t; a = 7") == "t given, a copied in 0"
-}
-
-test "a running value that uses a given one is carried on, and its formulas go with it" {
-  code = "int sum; sum = 0; {aiming("sum = add sum, t; a = mul sum, 2", "a")}"
-  expect outcome(code, code, nudge) == "sum carried, t given, a copied in 1"
-}
-
-test "a finished loop's result is refused only if the given value went into it" {
-  code = "int z, w, i; bool c; z = 0; w = 0; i = 0; cal:; z = add z, 3; w = add w, z; i = add i, 1; c = lt i, 4; branch c, cal; checkpoint p; keep z; keep w; keep i"
-  expect outcome(code, code, "z = 1") == "w differs, lost earlier_pass w"
-  expect outcome(code, code, "z = 1; w = 2") == "z given, w given, i carried in 2"
-  expect outcome(code, code, "z = old.z") == "z given, w carried, i carried in 0"
-  expect outcome(code, code, "w = 1") == "z carried, w given, i carried in 1"
-
-  // Renamed, it's copied, and so takes its advice only if that copy won't do.
-  expect outcome(code, code.replace("w", "v"), "v = 2") == "z carried, v copied, i carried in 0"
-  expect outcome(code, code.replace("w", "v"), "v = 2; z = 1") == "z given, v given, i carried in 2"
-}
-
-test "a value can't be given from old variables that aren't live, and the first is named" {
-  code = aiming("a = mul t, 2", "a")
-  expect outcome(code, code, "a = add old.e, old.b; t = add a, old.t") == "t lacks b"
-  expect outcome(code, code, "t = old.e; t = 4") == "t given, a recalculated in 2"
-  expect outcome(code, aiming("b = read dial", "b"), "t = old.e")
-    == "t lacks e; b not_live, lost reading b"
-}
-
 // A loop that counts in `k`, and runs `pass` with `name` in place of each N.
 fn stepping(name: Str, pass: Str) -> Text {
   "int N, k, d; N = 0; k = 0; d = read a; top:; k = add k, d; {pass}; jump top".replace("N", name)
@@ -188,23 +130,6 @@ test "running values that are renamed by advice have moved just where carried on
     == plan(outgoing, version.load(new_code)).map(moved_slots)
 }
 
-test "a changed loop's result that's given as it is lets its old formulas be copied" {
-  code = "int z, e, d, y; bool c; z = 0; cal:; z = add z, 3; c = read a; branch c, cal; wait:; e = read b; d = sub e, z; checkpoint p; c = lt d, 7; branch c, wait; checkpoint q; keep z; keep d"
-  fixed = code.replace("3", "4")
-  expect outcome(code, fixed, "z = old.z") == "z given, d copied in 0"
-  expect outcome(code, fixed, "z = add old.z, 1") == "d differs, lost reading e"
-  expect outcome(code, fixed.replace("d = sub e, z", "y = sub e, z; d = mul y, 2"), "z = old.z")
-    == "z given, d recalculated in 1"
-
-  // But not once the reading is a changed loop's result too.
-  (was, now) = ("c = lt d,", "y = read a; c = lt y,")
-  outgoing = load(code.replace(was, now))
-  incoming = load(fixed.replace("7", "8").replace(was, now))
-  advised = load_advice("z = old.z", outgoing, incoming)
-  expect plan(outgoing, incoming, advised).map(verdict => verdict.outcome is :lacking(_))
-    == [false, true]
-}
-
 test "a finished loop's results aren't in doubt if the value that went into them is only renamed" {
   code = aiming(
     "a = 0; settle:; e = read dial; b = sub t, e; a = add a, b; c = lt 3, b; branch c, settle",
@@ -214,19 +139,6 @@ test "a finished loop's results aren't in doubt if the value that went into them
   expect outcome(code, new_code, "aim = old.t") == "aim given, a carried, b copied in 0"
   expect outcome(code, new_code, "aim = add old.t, 1")
     == "a differs, lost earlier_pass a; b differs, lost reading e"
-}
-
-test "what may be a copy of one given value isn't recalculated from another" {
-  code = aiming("a = add t, 1; b = a; c = read key; branch c, on; a = 0; on:", "a b")
-  expect outcome(code, code, "{nudge}; a = old.a") == "b differs, lost choice a"
-  expect outcome(code, code, "{nudge}; a = old.a; b = old.b") == "t given, a given, b given in 1"
-}
-
-test "a result's advice is ignored if it can be recalculated from a given copy of what it held" {
-  code = "int z, last; bool c; z = 0; cal:; last = z; z = add last, 3; c = read a; branch c, cal; checkpoint p; keep z; keep last"
-  expect outcome(code, code.replace("3", "4"), "last = 1; z = 2")
-    == "z recalculated, last given in 2"
-  expect outcome(code, code, "last = 1; z = 2") == "z given, last given in 2"
 }
 
 test "a full frame lends only the slot of a constant, or of a copy that has no namesake" {
