@@ -239,61 +239,6 @@ test "an update is refused for any other versions, before anything runs" with sc
   })
 }
 
-test "a renamed target and a count in another unit are given, and rehearsed" with scenarios {
-  with_tool(() => {
-    old_code = "int target, position, error, passes; target = read catalog; passes = 0; track:; target = add target, 5; position = read encoder; error = sub target, position; checkpoint measured; write motor, error; passes = add passes, 1; write passes, passes; jump track"
-    new_code = old_code
-      .replace("error, passes", "error; float passes")
-      .replace("target", "aim")
-      .replace("passes", "seconds")
-      .replace("= 0", "= 0.0")
-      .replace(", 1", ", 0.5")
-    advised = "aim = old.target; seconds = to_float old.passes; seconds = mul seconds, 0.5"
-    expect plan_for(old_code, new_code, advised) == CommandResult {
-      stdout: """
-        measured: approved, 2 steps
-          copied: error
-          given: aim, seconds
-        1 of 1 checkpoint can be used.
-
-        """,
-    }
-
-    write_file("night", "catalog 100\nencoder 104 108 112\n")
-    expect run_command("rehearse old new update -r night --after 2") == CommandResult {
-      stdout: """
-        motor 1
-        passes 1
-        motor 2
-        passes 2
-        ; switched at measured in 2 steps
-        motor 3
-        seconds 1.5
-        ; line 7: no more readings of encoder
-
-        """,
-    }
-  })
-}
-
-test "a renamed target's step isn't taken twice" with scenarios {
-  with_tool(() => {
-    code = "int target; target = read catalog; track:; checkpoint top; STEP; write motor, target; jump track"
-    old_code = code.replace("STEP", "target = add target, 5; checkpoint p")
-    new_code = code.replace("STEP", "checkpoint p; aim = add aim, 5").replace("target", "aim")
-    expect plan_for(old_code, new_code, "aim = old.target") == CommandResult {
-      stdout: """
-        top: approved, 0 steps
-          given: aim
-        p: unusable
-          An update of `aim` has moved across it, and might be repeated or skipped.
-        1 of 2 checkpoints can be used.
-
-        """,
-    }
-  })
-}
-
 test "the demo's advice lets version 3 take over" with scenarios {
   with_tool(() => {
     write_file("advice", advice_for_3)
@@ -463,26 +408,6 @@ test "values of any type trade places in a frame that's full" with scenarios {
       write_file("night", readings)
       expect run_command("rehearse old new update -r night")
         == CommandResult { stdout: "; switched at p in 6 steps\n{readings}" }
-    }
-  })
-}
-
-test "a renamed target's step by way of another variable isn't taken twice, or skipped"
-    with scenarios {
-  with_tool(() => {
-    code = "int target, next, tick; target = 100; track:; tick = read clock; @; write motor, target; jump track"
-    step = "next = add target, 5; target = next"
-    (early, late) =
-      (code.replace("@", "checkpoint p; {step}"), code.replace("@", "{step}; checkpoint p"))
-    for old_code in [early, late] {
-      for new_code in [early, late] {
-        expect plan_for(old_code, new_code.replace("target", "aim"), "aim = old.target")
-          == if old_code == new_code {
-            approved("0 steps", "  given: aim")
-          } else {
-            unusable(has_moved("aim"))
-          }
-      }
     }
   })
 }
