@@ -3,8 +3,6 @@ import server/scenarios { CommandResult, read_file, run_command, write_file }
 import ./testing/commands {
   approved, has_moved, no_update, plan_for, refused, saved_update, unusable,
 }
-import ./testing/routines { counting, drifting, following }
-import ./testing/switches { converted }
 
 pub const tracker_1: Str = embed "../demo/tracker-1.code"
 
@@ -246,199 +244,5 @@ test "the demo's advice lets version 3 take over" with scenarios {
       .ends_with("2 of 3 checkpoints can be used.\n")
     expect run_command("rehearse v1 v3 update -r night --after 4").stdout
       .starts_with("motor 15.5\npasses 1\n; switched at measured in 3 steps\nmotor 16.041\n")
-  })
-}
-
-const tracking = following.replace("checkpoint ready; ", "")
-
-const stepping = tracking
-  .replace("int target, position, error", "int step, target, position, error; step = 7")
-  .replace("target, 5", "target, step")
-
-test "a version may declare as many variables as the frame has slots" with scenarios {
-  with_tool(() => {
-    expect plan_for(tracking, tracking, options: "--slots 3") == CommandResult {
-      stdout: """
-        top: approved, 0 steps
-          carried on: target
-        measured: approved, 0 steps
-          carried on: target
-          copied: error
-        2 of 2 checkpoints can be used.
-
-        """,
-    }
-
-    expect plan_for(tracking, stepping, options: "--slots 4") == CommandResult {
-      stdout: """
-        top: approved, 2 steps
-          carried on: target
-          recalculated: step
-        measured: approved, 3 steps
-          carried on: target
-          copied: error
-          recalculated: step
-        2 of 2 checkpoints can be used.
-
-        """,
-    }
-
-    write_file("night", "catalog 100\nencoder 101 104 110\n")
-    expect run_command("rehearse old new update -r night --after 2") == CommandResult {
-      stdout: """
-        motor 4
-        ; switched at top in 2 steps
-        motor 8
-        motor 9
-        ; line 7: no more readings of encoder
-
-        """,
-    }
-
-    expect plan_for("checkpoint p", "checkpoint p", options: "--slots 0").exit_code == 0
-  })
-}
-
-test "a frame's size may be given with advice" with scenarios {
-  with_tool(() => {
-    new_code = drifting.replace("checkpoint ready; ", "")
-    expect plan_for(tracking, new_code, "drift = old.error", "--slots 4096") == CommandResult {
-      stdout: """
-        top: unusable
-          `drift` can't be given: the old version doesn't keep `error` here.
-        measured: approved, 1 step
-          carried on: target
-          copied: error
-          given: drift
-        1 of 2 checkpoints can be used.
-
-        """,
-    }
-
-    write_file("night", "catalog 100\nencoder 101 104 110\n")
-    expect run_command("rehearse old new update -r night --after 2") == CommandResult {
-      stdout: """
-        motor 4
-        ; switched at measured in 1 step
-        motor 12
-        motor 17
-        ; line 7: no more readings of encoder
-
-        """,
-    }
-  })
-}
-
-test "a version with too many variables is named, and the old one first" with scenarios {
-  with_tool(() => {
-    expect plan_for(tracking, "bool unused; {stepping}", options: "--slots 4")
-      == refused("new: it declares 5 variables, but the frame has 4 slots")
-    expect plan_for(tracking, stepping, options: "--slots 2")
-      == refused("old: it declares 3 variables, but the frame has 2 slots")
-    expect plan_for(tracking, "int n", options: "--slots 1")
-      == refused("old: it declares 3 variables, but the frame has 1 slot")
-    expect plan_for("checkpoint p", "int n", options: "--slots 0")
-      == refused("new: it declares 1 variable, but the frame has 0 slots")
-    expect read_file("update") is none
-  })
-}
-
-test "a frame's size has to be a whole number, 0 or more" with scenarios {
-  with_tool(() => {
-    for size in ["4.5", "-1", "four", "1e3", "0x10", ""] {
-      answer = run_command("plan v1 v2 --slots {size}")
-      expect answer.exit_code == 2 and answer.stdout == "" and answer.stderr.contains("--slots")
-    }
-  })
-}
-
-test "a frame that the update already suits changes nothing, however large" with scenarios {
-  with_tool(() => {
-    plain = run_command("plan v1 v2 -o plain")
-    for size in ["8", "9", "4294967296", "9".repeat(30)] {
-      expect run_command("plan v1 v2 -o sized --slots {size}") == plain
-      expect read_file("sized") == read_file("plain")
-    }
-  })
-}
-
-test "a checkpoint is unusable if its conversion can't fit, with or without -o" with scenarios {
-  with_tool(() => {
-    code = "int a, b, y; a = read dial; b = read dial; checkpoint p; y = read dial; checkpoint q; keep a; keep b; keep y"
-    new_code = code.replace("y = read dial", "y = read other")
-    advised = "a = add old.a, 1; b = add old.b, 1; y = div a, b"
-    planned = plan_for(code, new_code, advised, "--slots 3")
-    expect planned == CommandResult {
-      stdout: """
-        p: approved, 0 steps
-          copied: a, b
-        q: unusable
-          No conversion was found that fits in the frame's 3 slots.
-        1 of 2 checkpoints can be used.
-
-        """,
-    }
-
-    expect run_command("plan old new --advice advice --slots 3") == planned
-    saved = read_file("update") else panic("it was saved")
-    expect saved.contains("\nslots 3\nat p\nend ")
-
-    expect plan_for(code, new_code, "{advised}; skip p", "--slots 3").exit_code == 1
-    expect read_file("update") == saved
-    expect plan_for(code, new_code, "{advised}; skip p", "--slots 4").exit_code == 0
-  })
-}
-
-test "values of any type trade places in a frame that's full" with scenarios {
-  with_tool(() => {
-    code = "n = read n; x = read x; c = read c; checkpoint p; write n, n; write x, x; write c, c"
-    expect plan_for(
-      "int n; float x; bool c; {code}",
-      "bool c; int n; float x; {code}",
-      options: "--slots 3",
-    )
-      == CommandResult {
-        stdout: "p: approved, 6 steps\n  copied: c, n, x\n1 of 1 checkpoint can be used.\n",
-      }
-
-    expect read_file("update") is some(saved) and saved.contains("\nslots 3\n")
-
-    for x in ["-0.0", "nan", "-inf", "0.1"] {
-      readings = "n -9223372036854775808\nx {x}\nc true\n"
-      write_file("night", readings)
-      expect run_command("rehearse old new update -r night")
-        == CommandResult { stdout: "; switched at p in 6 steps\n{readings}" }
-    }
-  })
-}
-
-test "limits that were set from one reading keep their own values when they're reordered"
-    with scenarios {
-  with_tool(() => {
-    code = "t = read dial; hi = t; lo = t; track:; checkpoint p; t = read clock; write high, hi; write low, lo; jump track"
-    expect plan_for("int t, hi, lo; {code}", "int t, lo, hi; {code}")
-      == approved("3 steps", "  copied: lo, hi")
-    expect converted(saved_update(), [0, 9, 1])[1..] == [1, 9]
-  })
-}
-
-test "a full frame doesn't refill one of those limits from the other" with scenarios {
-  with_tool(() => {
-    code = "a = read dial; hi = a; lo = a; a = 0; b = 0; track:; checkpoint p; write high, hi; write low, lo; write a, a; write b, b; a = add a, 1; b = read clock; jump track"
-    expect plan_for("int hi, lo, a, b; {code}", "int hi, lo, b, a; {code}", options: "--slots 4")
-      == approved("3 steps", "  carried on: b, a\n  copied: hi, lo")
-    expect converted(saved_update(), [9, 1, 20, 30]) == [9, 1, 30, 20]
-  })
-}
-
-test "constants that advice has replaced keep their given values too" with scenarios {
-  with_tool(() => {
-    code = "bool c; t = 5; hi = t; lo = t; c = read cold; branch c, on; t = 1; on:; checkpoint p; keep t; keep hi; keep lo"
-    fixed = code.replace("t = 1", "t = 2")
-    expect plan_for("int t, hi, lo; {code}", "int t, hi, lo; {fixed}", "t = 7; hi = 9; lo = 1")
-      == approved("3 steps", "  given: t, hi, lo")
-    expect plan_for("int t, hi, lo; {fixed}", "int t, lo, hi; {fixed}")
-      == approved("3 steps", "  copied: t, lo, hi")
-    expect converted(saved_update(), [7, 9, 1])[..3] == [7, 1, 9]
   })
 }

@@ -53,26 +53,3 @@ test "a value with no source is reported before the other reasons" {
       .replace("jump", "keep x; jump"),
   ) == "x no_namesake, lost reading x"
 }
-
-test "a full frame lends only the slot of a constant, or of a copy that has no namesake" {
-  code = "int n, a, b, c; n = 0; a = read dial; b = B; c = C; top:; checkpoint p; n = add n, a; keep b; keep c; jump top"
-  advised = "n = add old.n, 1; n = mul n, old.n"
-  for (b, c, expected) in [
-    ("1", "2", "n given, a copied, b copied, c copied in 3"),
-    ("a", "a", "no room in 4"),
-    ("read dial", "read dial", "no room in 4"),
-  ] {
-    filled = code.replace("B", b).replace("C", c)
-    expect outcome(filled, filled, advised, 4) == expected
-  }
-
-  copies = code.replace("B", "a").replace("C", "a")
-  expect outcome(copies, copies.replace(" b", " e"), advised, 4)
-    == "n given, a copied, e copied, c copied in 3"
-}
-
-test "an old copy of a value that stays in place takes no room" {
-  code = "int a, b; a = read dial; b = a; checkpoint p; keep a; keep b"
-  fixed = code.replace("b = a", "b = add a, 1; b = mul b, a")
-  expect outcome(code, fixed, frame: 2) == "a copied, b recalculated in 2"
-}

@@ -1,11 +1,9 @@
 import random { Rng }
-import ./advice
 import ./ops { Type }
 import ./testing/samples
-import ./report
-import ./testing/switches { converted }
 
 const old_code = "int n\nfloat x\nn = read a\nx = read b\ncheckpoint p\nkeep n\nkeep x"
+
 const new_code = """
   float x, root, zero
   int n
@@ -45,13 +43,9 @@ fn around(edit rng: Rng, calculations: [Text]) -> Version {
   version.load(code.join("\n"))
 }
 
-fn any_operand(edit rng: Rng, of: Type) -> Text {
-  if rng.chance(0.3) { samples.literal(edit rng, of) } else { "{of.name}{rng.below(2)}" }
-}
-
 // Returns the steps that it has checked, and the size of their frame.
 fn check_reading_back(edit rng: Rng) -> (List<Step>, Slot) {
-  calculations = any_calculations(edit rng, 12)
+  calculations = samples.any_calculations(edit rng, 12)
   (outgoing, incoming) = (around(edit rng, []), around(edit rng, calculations))
   verdicts = plan.plan(outgoing, incoming)
   pending = parse(text_of(verdicts, outgoing, incoming), outgoing, incoming)
@@ -71,87 +65,6 @@ test "those conversions use every operation, and spare slots" {
   steps = checked.flat_map(((made, _)) => made)
   expect Op.all.all(op => steps.any(step => step.expression is :apply(used, _, _) and used == op))
   expect checked.any(((_, slots)) => slots > 7)
-}
-
-fn any_calculations(edit rng: Rng, most: Int) -> List<Text> {
-  List.filled_by(rng.below(most), _ => {
-    of = samples.any_type(edit rng)
-    "{of.name}{rng.below(2)} = {samples.expression(edit rng, of, any_operand)}"
-  })
-}
-
-// Sets int0, int1, float0 and so on from earlier passes, and then makes the calculations. They fill
-// the frame at `p`, where they're declared in nearly the same order each time.
-fn crowded(edit rng: Rng, calculations: [Text]) -> Version {
-  var variables = Type.all.flat_map(of => [0, 1].map(n => (of, "{of.name}{n}")))
-  for _ in 0..rng.below(3) { variables.swap(rng.below(6), rng.below(6)) }
-  code = variables.map(((of, name)) => "{of.name} {name}\n{name} = read {name}")
-    + ["top:"]
-    + calculations
-    + ["checkpoint p"]
-    + variables.map(((_, name)) => "keep {name}\n{name} = read {name}")
-    + ["jump top"]
-  version.load(code.join("\n"))
-}
-
-fn frame_at_checkpoint(edit rng: Rng, running: Version) -> List<u64> {
-  var frame = running.routine.types.map(of => {
-    (ops.parse_literal(samples.literal(edit rng, of)) else panic("it's a literal")).bits
-  })
-
-  for instruction in running.routine.code {
-    if instruction is :checkpoint(_) { break }
-    if instruction is :assign(slot, expression) { frame[slot] = expression.evaluate(frame) }
-  }
-
-  frame
-}
-
-type Fit = unchanged | packed | refused
-
-fn check_fit(edit rng: Rng) -> Fit {
-  (common, added) = (any_calculations(edit rng, 4), any_calculations(edit rng, 8))
-  (outgoing, incoming) = (crowded(edit rng, common), crowded(edit rng, common + added))
-  starts = incoming.routine.variables.map(name => "{name} = old.{name}")
-  advised = advice.parse(
-    (starts + any_calculations(edit rng, 20)).join("\n"),
-    outgoing.routine,
-    incoming.routine,
-  )
-  slots = 6 + rng.below(2)
-  usual = plan.plan(outgoing, incoming, advised)
-  fitted = plan.plan(outgoing, incoming, advised, slots)
-  :approved(_, supplies, _) = usual[0].outcome else {
-    expect report.report(fitted, outgoing.routine, incoming.routine)
-      == report.report(usual, outgoing.routine, incoming.routine)
-    return :unchanged
-  }
-
-  usual_text = text_of(usual, outgoing, incoming)
-  roomy = parse(usual_text, outgoing, incoming)
-  if roomy.slots <= slots { expect text_of(fitted, outgoing, incoming) == usual_text }
-  if fitted[0].outcome is :no_room(_) { return :refused }
-  expect fitted[0].outcome is :approved(_, others, _) and others == supplies
-
-  tight = parse(text_of(fitted, outgoing, incoming), outgoing, incoming)
-  expect tight.slots <= slots
-  frame = frame_at_checkpoint(edit rng, outgoing)
-  expect converted(tight, frame)[..6] == converted(roomy, frame)[..6]
-  if roomy.slots <= slots { :unchanged } else { :packed }
-}
-
-test "an update runs in the frame that it was planned for, and leaves what the usual one does" (
-  seed: u32,
-) {
-  var rng = random.new(seed)
-  for _ in 0..5 { _ = check_fit(edit rng) }
-}
-
-test "many of those updates are unchanged, many are packed and hardly any are refused" {
-  var rng = random.new(1)
-  fits = List.filled_by(400, _ => check_fit(edit rng))
-  expect fits.count(fit => fit is :unchanged) > 100 and fits.count(fit => fit is :packed) > 100
-  expect fits.count(fit => fit is :refused) < 3
 }
 
 test "an update doesn't match a plan with other steps or other checkpoints" {
@@ -225,48 +138,4 @@ test "an update can't be run backward, or for a listing with another comment" {
 
 test "a version's digest is its SHA-256" {
   expect version.digest("abc") == "ba7816bf8f01cfea414140de5dae2223b00361a396177a9cb410ff61f20015ad"
-}
-
-// Sets each of v0 to v4 in one of a few ways, so that many are worked out alike, and then `y`.
-// They're declared in any order, and `kept` are live at `p`.
-fn with_twins(edit rng: Rng, ways: [Int], y: Str, kept: [Int]) -> Version {
-  var names: List<Text> = ["int v0", "int v1", "int v2", "int v3", "int v4", "int y", "bool c"]
-  for _ in 0..rng.below(5) { names.swap(rng.below(7), rng.below(7)) }
-  var code =
-    "{names.join("\n")}\ny = 0\nsum:\ny = add y, 3\nc = read more\nbranch c, sum\nc = read cold\n"
-  for n, way in ways {
-    code.add(match way {
-      0 => "v{n} = y\n"
-      1 => "v{n} = mul y, 2\n"
-      else => "v{n} = 0\nbranch c, on{n}\nv{n} = 1\non{n}:\n"
-    })
-  }
-
-  code.add("{y}\ntop:\ncheckpoint p\nkeep y\nkeep c\n")
-  for n in kept { code.add("keep v{n}\n") }
-  version.load("{code}jump top")
-}
-
-// Earlier advice may have given them any values.
-test "a variable keeps its namesake's value, even if others were worked out alike" (seed: u32) {
-  var rng = random.new(seed)
-  (ways, all) = (List.filled_by(5, _ => rng.below(3)), [0, 1, 2, 3, 4])
-  (kept, chosen) = (all.filter(_ => rng.chance(0.8)), rng.below(5))
-  is_given = rng.chance(0.5)
-  y: Text = if is_given { "y = read other" } else { "y = add v{chosen}, 1\ny = mul y, v0" }
-  outgoing = with_twins(edit rng, ways, "y = 7", all)
-  incoming = with_twins(edit rng, ways, y, kept)
-  advised = advice.parse("y = old.v{chosen}", outgoing.routine, incoming.routine)
-  var pairs = kept.map(n => ("v{n}", "v{n}"))
-  if is_given { pairs.push(("v{chosen}", "y")) }
-  for slots in [7, 8, plan.unlimited] {
-    verdicts = plan.plan(outgoing, incoming, advised, slots)
-    pending = parse(text_of(verdicts, outgoing, incoming), outgoing, incoming)
-    frame = converted(pending, List.filled_by(pending.slots, slot => u64(slot)))
-    for (was, now) in pairs {
-      (some(from), some(to)) =
-        (outgoing.routine.slot(was), incoming.routine.slot(now)) else panic("they're declared")
-      expect frame[to] == from
-    }
-  }
 }

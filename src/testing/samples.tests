@@ -288,3 +288,15 @@ pub fn reordered(edit rng: Rng, listing: Str) -> Text {
   rng.shuffle(edit declarations)
   (declarations + code).join("\n")
 }
+
+fn any_operand(edit rng: Rng, of: Type) -> Text {
+  if rng.chance(0.3) { literal(edit rng, of) } else { "{of.name}{rng.below(2)}" }
+}
+
+// Returns fewer than `most` lines that set int0, int1, float0 and so on from each other.
+pub fn any_calculations(edit rng: Rng, most: Int) -> List<Text> {
+  List.filled_by(rng.below(most), _ => {
+    of = any_type(edit rng)
+    "{of.name}{rng.below(2)} = {expression(edit rng, of, any_operand)}"
+  })
+}
