@@ -1,17 +1,11 @@
 // These tests run the real main on a simulated machine.
 import server/scenarios { CommandResult, read_file, run_command, write_file }
-import ./testing/commands {
-  approved, has_moved, no_update, plan_for, refused, saved_update, unusable,
-}
+import ./testing/commands { no_update, refused }
 
 pub const tracker_1: Str = embed "../demo/tracker-1.code"
-
 const tracker_2: Str = embed "../demo/tracker-2.code"
-
 const tracker_3: Str = embed "../demo/tracker-3.code"
-
 const advice_for_3: Str = embed "../demo/tracker-3.advice"
-
 const night: Str = embed "../demo/night.readings"
 
 // Other files' tests use this too, since only this one can name `main`.

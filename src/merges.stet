@@ -5,7 +5,7 @@ import ./dominators { Tree }
 import ./flow { BlockId }
 import ./liveness
 import ./loops { Loops }
-import ./rows { Rows }
+import ./rows
 import ./version { Version }
 
 pub data Merge { join: BlockId, slot: Slot, kind: Kind }

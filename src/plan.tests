@@ -1,9 +1,7 @@
-import random { Rng }
-import ./testing/routines {
-  aiming, counter, counting_to, nudge, pass_of, started, starting, summed, used,
-}
+import random
+import ./testing/routines { counter }
 import ./testing/samples
-import ./testing/verdicts { is_approved, outcome }
+import ./testing/verdicts { outcome }
 
 test "a checkpoint has to be reachable in both versions" {
   (there, cut_off) = ("checkpoint p", "stop; checkpoint p")

@@ -2,9 +2,9 @@
 import server/scenarios { CommandResult, read_file, run_command, write_file }
 import ../main { with_tool }
 import ../plan
-import ../testing/commands { approved, no_update, plan_for, refused, unusable }
+import ../testing/commands { no_update, plan_for, refused, unusable }
 import ../testing/listings { load, load_advice, renamed }
-import ../testing/routines { aiming, drifting, following, nudge, used }
+import ../testing/routines { aiming, drifting, following, nudge }
 import ../testing/verdicts { outcome }
 
 test "advice with only comments changes nothing" with scenarios {

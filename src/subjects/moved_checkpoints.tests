@@ -4,7 +4,7 @@ import random { Rng }
 import server/scenarios { read_file }
 import ../main { with_tool }
 import ../ops { Type }
-import ../testing/commands { approved, plan_for, unusable }
+import ../testing/commands { plan_for, unusable }
 import ../testing/routines { counting, pass_of, started, summed }
 import ../testing/samples
 import ../testing/switches { rehearsed, run_alone, run_ring, too_late, update_between }

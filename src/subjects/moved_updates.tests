@@ -3,8 +3,8 @@ import arrays
 import random { Rng }
 import server/scenarios { CommandResult, read_file, run_command, write_file }
 import ../main { tracker_1, with_tool }
-import ../testing/commands { approved, has_moved, plan_for, unusable }
-import ../testing/routines { counter, counting, pass_of, used }
+import ../testing/commands { has_moved, plan_for, unusable }
+import ../testing/routines { counter, counting, pass_of }
 import ../testing/samples
 import ../testing/switches { run_alone, run_ring }
 import ../testing/verdicts { outcome }

@@ -7,7 +7,7 @@ import ../main { with_tool }
 import ../plan { Verdict }
 import ../testing/commands { approved, has_moved, plan_for, unusable }
 import ../testing/listings { renamed }
-import ../testing/routines { aiming, counter, used }
+import ../testing/routines { aiming, counter }
 import ../testing/samples
 import ../testing/switches { rehearsed, too_late, update_between }
 import ../testing/verdicts { outcome }

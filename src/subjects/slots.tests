@@ -6,8 +6,8 @@ import ../main { with_tool }
 import ../ops { Type }
 import ../plan
 import ../report
-import ../testing/commands { approved, plan_for, refused, unusable }
-import ../testing/routines { drifting, following, used }
+import ../testing/commands { plan_for, refused }
+import ../testing/routines { drifting, following }
 import ../testing/samples
 import ../testing/switches { converted }
 import ../testing/verdicts { outcome }

@@ -3,7 +3,7 @@
 import random { Rng }
 import server/scenarios { CommandResult, read_file, run_command, write_file }
 import ../main { with_tool }
-import ../testing/commands { approved, no_update, plan_for, unusable }
+import ../testing/commands { no_update, plan_for, unusable }
 import ../testing/routines { counting_to, started, starting, summed, used }
 import ../testing/samples
 import ../testing/switches { check_first_switch, run_alone, run_one_way }

@@ -7,15 +7,14 @@ pub fn pass_of(body: Str) -> Text {
   "int n; bool c; n = 0; top:; c = read a; {body}; write out, n; jump top"
 }
 
+// A loop that counts in `n`.
 pub fn counting(before_loop: Str, pass: Str) -> Text {
   "int n, e; n = 0; {before_loop}; top:; {pass}; jump top"
 }
 
 // In this order, these set `z`, add readings to it in a loop, and write it on each pass of another.
 pub const started = "int z, e, saved; bool c; e = read a; c = lt e, 0; z = 0"
-
 pub const summed = "sum:; e = read a; z = add z, e; c = read more; branch c, sum"
-
 pub const used = "top:; checkpoint p; write out, z; jump top"
 
 // Runs `steps` at startup, and tracks unless they jump to `out`.

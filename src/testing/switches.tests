@@ -3,7 +3,7 @@ import ../conversion
 import ../machine { Machine }
 import ../update { Update }
 import ../version { Version }
-import ./listings { load, load_advice }
+import ./listings { load }
 import ./verdicts { verdicts }
 
 // Goes through the file, as a real update would. Returns none if no checkpoint can be used.
