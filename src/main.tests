@@ -1,6 +1,7 @@
 // These tests run the real main on a simulated machine.
 import server/scenarios { CommandResult, read_file, run_command, write_file }
-import ./testing/commands { no_update, refused }
+import ./testing/commands { no_update, plan_for, refused }
+import ./testing/listings { unpack }
 
 pub const tracker_1: Str = embed "../demo/tracker-1.code"
 const tracker_2: Str = embed "../demo/tracker-2.code"
@@ -47,6 +48,25 @@ test "run follows branches, and ends at a stop" with scenarios {
         """,
     )
     expect run_command("run count") == CommandResult { stdout: "n 1\nn 2\nn 3\nmore false\n" }
+  })
+}
+
+test "no operation fails, at the edges of ints and floats" with scenarios {
+  with_tool(() => {
+    code = "int a, b; float x; a = read dial; b = div a, 0; write quotient, b; b = rem a, 0; write remainder, b; b = add a, 9223372036854775807; write wrapped, b; x = read level; b = to_int x; write whole, b; x = min x, nan; write least, x; a = read dial"
+    write_file("edges", unpack(code))
+    write_file("night", "dial 7\nlevel -2.5\n")
+    expect run_command("run edges -r night") == CommandResult {
+      stdout: """
+        quotient 0
+        remainder 7
+        wrapped -9223372036854775802
+        whole -2
+        least -2.5
+        ; line 15: no more readings of dial
+
+        """,
+    }
   })
 }
 
@@ -149,6 +169,33 @@ test "plan explains each kind of refusal, and exits with 1 if that's all there a
 
         """,
     }
+  })
+}
+
+test "a reading that has changed its type can't be copied" with scenarios {
+  with_tool(() => {
+    start = "n = read dial; checkpoint p; write count, n"
+    expect plan_for(
+      "int n; {start}; checkpoint gone; checkpoint late",
+      "float n; {start}; checkpoint added; stop; checkpoint late",
+    )
+      == CommandResult {
+        exit_code: 1,
+        stderr: no_update,
+        stdout: """
+          p: unusable
+            `n` can't be copied: its type was int, and is now float.
+              Recalculating it takes the reading into `n` at line 2, which the old frame lacks.
+          gone: unusable
+            The new version has no such checkpoint.
+          late: unusable
+            The new version never reaches it.
+          added: unusable
+            The old version has no such checkpoint.
+          0 of 4 checkpoints can be used.
+
+          """,
+      }
   })
 }
 

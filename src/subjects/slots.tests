@@ -6,7 +6,7 @@ import ../main { with_tool }
 import ../ops { Type }
 import ../plan
 import ../report
-import ../testing/commands { plan_for, refused }
+import ../testing/commands { approved, no_update, plan_for, refused }
 import ../testing/routines { drifting, following }
 import ../testing/samples
 import ../testing/switches { converted }
@@ -151,6 +151,52 @@ test "a checkpoint is unusable if its conversion can't fit, with or without -o" 
     expect plan_for(code, new_code, "{advised}; skip p", "--slots 3").exit_code == 1
     expect read_file("update") == saved
     expect plan_for(code, new_code, "{advised}; skip p", "--slots 4").exit_code == 0
+  })
+}
+
+test "a loop that would be cut short is reported ahead of a lack of room" with scenarios {
+  with_tool(() => {
+    start = "int a, b, y; bool c; a = read left; b = read right"
+    wait = "keep c; c = read shut; branch c, wait"
+    rest = "checkpoint q; write a, a; write b, b; write y, y; write c, c"
+    expect plan_for(
+      "{start}; y = read dial; c = true; wait:; checkpoint p; {wait}; {rest}",
+      "{start}; y = read other; c = true; wait:; {wait}; checkpoint p; {rest}",
+      "a = add old.a, 1; b = add old.b, 1; y = div a, b; at p; c = old.c",
+      "--slots 4",
+    )
+      == CommandResult {
+        exit_code: 1,
+        stderr: no_update,
+        stdout: """
+          p: unusable
+            It has moved out of its loop, which would be cut short.
+          q: unusable
+            No conversion was found that fits in the frame's 4 slots.
+          0 of 2 checkpoints can be used.
+
+          """,
+      }
+  })
+}
+
+test "an update that trades a float and a bool may come too late, and can't be run backward"
+    with scenarios {
+  with_tool(() => {
+    reading = "x = read level; c = read key"
+    code = "{reading}; track:; checkpoint p; write level, x; write key, c; {reading}; jump track"
+    expect plan_for("float x; bool c; {code}", "bool c; float x; {code}", options: "--slots 2")
+      == approved("3 steps", "  carried on: c, x")
+
+    write_file("night", "level 1.5 2.5\nkey true false\n")
+    expect run_command("rehearse old new update -r night --after 2") == CommandResult {
+      exit_code: 1,
+      stdout: "level 1.5\nkey true\nlevel 2.5\nkey false\n; line 9: no more readings of level\n",
+      stderr: "switchover: the old version ended before it could switch\n",
+    }
+
+    expect run_command("rehearse new old update -r night")
+      == refused("update: line 2: the update was planned for a different old version")
   })
 }
 

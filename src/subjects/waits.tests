@@ -1,7 +1,7 @@
 // A startup loop with a fixed test may hold the routine for good, so that test is part of startup's
 // way to the checkpoint.
 import random { Rng }
-import server/scenarios { read_file }
+import server/scenarios { CommandResult, read_file }
 import ../main { with_tool }
 import ../testing/commands { plan_for, unusable }
 import ../testing/routines { counting_to, starting }
@@ -13,6 +13,27 @@ test "a switch doesn't go on tracking where a fixed wind limit would stay parked
     expect plan_for(code, code.replace("30", "10"))
       == unusable("  Startup's way to it has changed, and can't be taken again.")
     expect read_file("update") is none
+  })
+}
+
+// Stays parked until it's calm or someone overrides that. Each pass then jumps back to `again`.
+fn parking(limit: Int, again: Str) -> Text {
+  "int wind, tick; bool calm, key; star:; wind = read wind; calm = lt wind, {limit}; "
+    + "parked:; branch calm, track; key = read override; branch key, track; write park, 1; "
+    + "jump parked; track:; checkpoint p; tick = read clock; write motor, 5; jump {again}"
+}
+
+test "a fixed test counts though its loop has another way out" with scenarios {
+  with_tool(() => {
+    expect plan_for(parking(30, "track"), parking(10, "track"))
+      == unusable("  Startup's way to it has changed, and can't be taken again.")
+  })
+}
+
+test "a fixed test doesn't count inside a larger loop that holds the checkpoint" with scenarios {
+  with_tool(() => {
+    expect plan_for(parking(30, "star"), parking(10, "star"))
+      == CommandResult { stdout: "p: approved, 0 steps\n1 of 1 checkpoint can be used.\n" }
   })
 }
 
