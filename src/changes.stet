@@ -4,6 +4,7 @@
 // So each value is given the position in the new version from which the old one won't do for it.
 import ./counterparts { Counterparts }
 import ./flow { BlockId }
+import ./loops { forever }
 import ./numbering { Merged, Numbering, Outline }
 import ./ops { Op, Type }
 import ./pairing { Pairing }
@@ -11,8 +12,6 @@ import ./prints { Print, Prints }
 import ./rows
 import ./terms { Name, TermId, Terms }
 import ./work { Aliases, Unknown, Work }
-
-const forever: u32 = u32.max_value()
 
 pub type Changes {
   made: Prints,
@@ -93,14 +92,14 @@ fn find_aliases(was: Numbering, now: Numbering, loops: Counterparts, table: Term
   var paired = Pairing(old_leaves.size, new_leaves.size)
   paired.pair_by(old_leaves.map(leaf => leaf.term), new_leaves.map(leaf => leaf.term))
   paired.pair_by(
-    old_leaves.map(leaf => (leaf.place, leaf.variable)),
-    new_leaves.map(leaf => (leaf.place, leaf.variable)),
+    old_leaves.map(leaf => (leaf.role, leaf.variable)),
+    new_leaves.map(leaf => (leaf.role, leaf.variable)),
   )
   paired.pair_by(
-    old_leaves.map(leaf => (leaf.place, leaf.count)),
-    new_leaves.map(leaf => (leaf.place, leaf.count)),
+    old_leaves.map(leaf => (leaf.role, leaf.count)),
+    new_leaves.map(leaf => (leaf.role, leaf.count)),
   )
-  paired.pair_by(old_leaves.map(leaf => leaf.place), new_leaves.map(leaf => leaf.place))
+  paired.pair_by(old_leaves.map(leaf => leaf.role), new_leaves.map(leaf => leaf.role))
   for at, leaf in new_leaves {
     partner = old_leaves[paired.of_new[at] else continue].term
     if partner != leaf.term { aliases.terms[leaf.term] = partner }
@@ -111,8 +110,12 @@ fn find_aliases(was: Numbering, now: Numbering, loops: Counterparts, table: Term
 
 // A reading is the nth of its channel's, and one of so many that its loop takes.
 data Turn { channel: Name, nth: Int, in_loop: Int }
-data Place { of: Type, loop_number: u32?, turn: Turn? }
-data Leaf { term: TermId, variable: Name, place: Place, count: Count? = none }
+
+// The part that a leaf plays in its loop, whatever its variable is called.
+data Role { of: Type, loop_number: u32?, turn: Turn? }
+
+// A reading, or a value from an earlier pass.
+data Leaf { term: TermId, variable: Name, role: Role, count: Count? = none }
 
 // How a counter starts, and what each pass does to it.
 data Count { start: TermId, op: Op, step: TermId }
@@ -130,14 +133,9 @@ fn leaves(numbering: Numbering, table: Terms, number_of: fn(BlockId) -> u32) -> 
     for at in merged_at.of(head) {
       term = table.at(merged[at].term)
       if term.form is not :earlier_pass(_, _) { continue }
-      place = Place { of: term.of, loop_number: number_of(head), turn: none }
+      role = Role { of: term.of, loop_number: number_of(head), turn: none }
       variable = numbering.names[merged[at].merge.slot]
-      found.push(Leaf {
-        term: merged[at].term,
-        variable,
-        place,
-        count: as_count(merged[at], table),
-      })
+      found.push(Leaf { term: merged[at].term, variable, role, count: as_count(merged[at], table) })
     }
   }
 
@@ -154,8 +152,8 @@ fn leaves(numbering: Numbering, table: Terms, number_of: fn(BlockId) -> u32) -> 
     seen.increment(channel)
     in_loop = if head is none { 0 } else { in_loops[(channel, head)] }
     turn = Turn { channel, nth: seen[channel], in_loop }
-    place = Place { of: reading.of, loop_number: head.map(id => number_of(id)), turn }
-    found.push(Leaf { term, variable: reading.variable, place })
+    role = Role { of: reading.of, loop_number: head.map(id => number_of(id)), turn }
+    found.push(Leaf { term, variable: reading.variable, role })
   }
 
   found

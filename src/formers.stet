@@ -1,5 +1,6 @@
 // Finds the old version's own term for a formula of outdated values. Advice may hand on an outdated
 // result as it is, and then what the old version worked out from that result is good again.
+import ./loops { forever }
 import ./terms { TermId, Terms }
 
 // It's the same value only before the position `until`, where some other part of it is outdated.
@@ -22,8 +23,8 @@ pub fn Formers.of(edit self, wanted: TermId, edit table: Terms) -> Former {
         term: table.apply(op, @known[a].term, @known[b].term, term.owner),
         until: min(@known[a].until, @known[b].until),
       }
-      :outdated(inner) => Former { term: inner, until: u32.max_value() }
-      else => Former { term: TermId(id), until: u32.max_value() }
+      :outdated(inner) => Former { term: inner, until: forever }
+      else => Former { term: TermId(id), until: forever }
     }
 
     @known.push(former)

@@ -5,7 +5,7 @@ import ./lineage { Effect, Lineage, Setting }
 import ./loops { Loops }
 import ./numbering { Held, Numbering }
 import ./offers { Offer }
-import ./sources { Finder, Finding, Need }
+import ./sources { SourceFinder, Finding, Need }
 import ./terms { TermId, Terms }
 import ./version { Version }
 
@@ -37,7 +37,7 @@ pub fn Giver.give(
   edit self,
   offered: Map<Slot, Offer>,
   here: Unadvised,
-  edit finder: Finder,
+  edit finder: SourceFinder,
   edit table: Terms,
 ) -> Gifts {
   settings = copy @lineage.settings[here.nth]
@@ -120,7 +120,7 @@ fn Giver.settle(
   edit self,
   candidates: [Candidate],
   edit taken: Set<Slot>,
-  edit finder: Finder,
+  edit finder: SourceFinder,
   edit table: Terms,
 ) -> Bool {
   var is_settled = true

@@ -115,7 +115,7 @@ pub fn Lineage.pin(edit self, setting: Setting, effect: Effect?) {
 fn Lineage.refresh(edit self, setting: Setting) {
   first_print = u32(@traced.count())
   var is_changed = @pins.get(setting).map(effect => effect.is_change())
-  if is_changed is none and @trails.place_of(setting)?.is_changed == true { is_changed = true }
+  if is_changed is none and @trails.find(setting)?.is_changed == true { is_changed = true }
   @effects.forget(setting)
   @influence.pin(@print_of(setting), is_changed, print => @effects.forget(first_print + print))
 }
@@ -143,8 +143,8 @@ pub fn Lineage.derive(edit self, root: Setting, edit table: Terms) -> Effect {
 // changes either of the two.
 fn Lineage.decide_with_pins(edit self, id: Setting, edit table: Terms) -> Effect? {
   if @pins.get(id) is some(effect) { return effect }
-  if @trails.place_of(id) is some(place) and @has_other_work(id) {
-    return Effect { term: table.doubted(@term_of(place.merge)) }
+  if @trails.find(id) is some(on_trail) and @has_other_work(id) {
+    return Effect { term: table.doubted(@term_of(on_trail.merge)) }
   }
 
   @decide(id, edit table)

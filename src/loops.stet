@@ -24,6 +24,9 @@ pub data Loops {
 // leads to a later block unless it closes a loop.
 pub data Span { start: u32, end: u32 }
 
+// A position after every block, for what never ends or never goes out of date.
+pub const forever: u32 = u32.max_value()
+
 pub fn Span.has(self, position: u32) -> Bool { @start <= position < @end }
 
 // Returns those that it has, of a list in rising order.
@@ -64,7 +67,7 @@ pub fn Loops.blocks(self) -> List<BlockId> {
 }
 
 // Takes inner loops first, and from then on treats each as one block, as Havlak's algorithm does.
-type Finder {
+type Nester {
   around: List<BlockId>,    // the head of a loop that each block is in, or else the block itself
   parents: List<BlockId?>,  // the innermost loop around each block, apart from one that it begins
   ends: Map<BlockId, Node> = Map(),
@@ -75,7 +78,7 @@ type Finder {
 
 pub fn find(graph: Graph) -> Loops {
   count = graph.blocks.size
-  var finder = Finder {
+  var nester = Nester {
     around: List.filled_by(count, id => BlockId(id)),
     parents: List.filled(count, none),
   }
@@ -83,33 +86,33 @@ pub fn find(graph: Graph) -> Loops {
   var side_entered = List<BlockId>()
   for id in reverse 0..count {
     if not graph.predecessors.of(id).any(from => from > id) { continue }
-    finder.gather(graph, BlockId(id))
-    if finder.side_entries.has(BlockId(id)) { side_entered.push(BlockId(id)) }
+    nester.gather(graph, BlockId(id))
+    if nester.side_entries.has(BlockId(id)) { side_entered.push(BlockId(id)) }
   }
 
   var outermost = List<BlockId?>()
   for id, block in graph.blocks {
-    head = finder.largest_around(BlockId(id))
-    outermost.push(if finder.ends.has(head) { head } else { none })
+    head = nester.largest_around(BlockId(id))
+    outermost.push(if nester.ends.has(head) { head } else { none })
     block.each_successor(to => {
-      if to > id { finder.order.push((Node(id), to)) }
-      if finder.largest_around(to) != head { finder.leave(head, to) }
+      if to > id { nester.order.push((Node(id), to)) }
+      if nester.largest_around(to) != head { nester.leave(head, to) }
     })
   }
 
-  spans = lay_out(finder.parents)
+  spans = lay_out(nester.parents)
   side_entered.sort_by_int(head => spans[head].start)
   Loops {
     outermost,
     innermost: List.filled_by(count, id => {
-      if finder.ends.has(BlockId(id)) { BlockId(id) } else { finder.parents[id] }
+      if nester.ends.has(BlockId(id)) { BlockId(id) } else { nester.parents[id] }
     }),
     spans,
     side_entered,
-    parents: take finder.parents,
-    node_count: count + finder.ends.size,
-    order: take finder.order,
-    ends: take finder.ends,
+    parents: take nester.parents,
+    node_count: count + nester.ends.size,
+    order: take nester.order,
+    ends: take nester.ends,
   }
 }
 
@@ -132,7 +135,7 @@ fn lay_out(parents: [BlockId?]) -> List<Span> {
 }
 
 // Follows edges backward from the loop's end to its head.
-fn Finder.gather(edit self, graph: Graph, head: BlockId) {
+fn Nester.gather(edit self, graph: Graph, head: BlockId) {
   end = Node(graph.blocks.size + @ends.size)
   var waiting = graph.predecessors.of(head).filter(from => from > head).map(from => (from, end))
   @order.extend(waiting)
@@ -163,11 +166,11 @@ fn Finder.gather(edit self, graph: Graph, head: BlockId) {
 }
 
 // If `head` begins a loop, this notes that an edge leaves it.
-fn Finder.leave(edit self, head: BlockId, to: Node) {
+fn Nester.leave(edit self, head: BlockId, to: Node) {
   if @ends.get(head) is some(end) { @order.push((end, to)) }
 }
 
-fn Finder.largest_around(edit self, block: BlockId) -> BlockId {
+fn Nester.largest_around(edit self, block: BlockId) -> BlockId {
   var id = block
   while @around[id] != id {
     @around[id] = @around[@around[id]]

@@ -6,10 +6,10 @@ import ./ops { Type, Value }
 import ./update { Update }
 import ./version { Version }
 
-data Reading { value: Value, line: Int }
+data RecordedValue { value: Value, line: Int }
 
 // What each channel will give, in order.
-pub type Readings { queues: Map<Text, Deque<Reading>> = Map() }
+pub type Readings { queues: Map<Text, Deque<RecordedValue>> = Map() }
 
 // Each line has a channel's name, and one or more values for it.
 pub fn parse_readings(text: Str) -> Readings fails BadLine {
@@ -18,7 +18,9 @@ pub fn parse_readings(text: Str) -> Readings fails BadLine {
     lines.check_name(words[0])
     for word in words[1..] {
       value = ops.parse_literal(word) else fail Mistake { message: "`{word}` isn't a literal" }
-      readings.queues.get_or_insert_by(words[0], () => Deque()).push_back(Reading { value, line })
+      readings.queues
+        .get_or_insert_by(words[0], () => Deque())
+        .push_back(RecordedValue { value, line })
     }
   })
 
@@ -28,7 +30,7 @@ pub fn parse_readings(text: Str) -> Readings fails BadLine {
 // Returns none if the channel has run out.
 fn Readings.next(edit self, channel: Str, wanted: Type) -> u64? fails BadLine {
   edit queue = @queues.get(channel) else return none
-  Reading { value, line } = try queue.pop_front()
+  RecordedValue { value, line } = try queue.pop_front()
   if value.of != wanted {
     fail BadLine {
       line,

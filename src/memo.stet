@@ -1,36 +1,36 @@
 // Remembers answers by number, and forgets one along with all those that were worked out from it.
 
 data Link { user: u32, next: u32? }
-data Entry<T> { answer: T?, first_link: u32? }
+data Cell<T> { answer: T?, first_link: u32? }
 
-pub type Memo<T> { entries: List<Entry<T>> = [], links: List<Link> = [], waiting: List<u32> = [] }
+pub type Memo<T> { cells: List<Cell<T>> = [], links: List<Link> = [], waiting: List<u32> = [] }
 
 pub fn new<T: Plain + Copy>() -> Memo<T> { Memo {} }
 
-pub fn Memo.get<T: Plain + Copy>(self, id: u32) -> T? { (try @entries.get(id)).answer }
+pub fn Memo.get<T: Plain + Copy>(self, id: u32) -> T? { (try @cells.get(id)).answer }
 
 pub fn Memo.put<T: Plain + Copy>(edit self, id: u32, answer: T) {
   @make_room(id)
-  @entries[id].answer = answer
+  @cells[id].answer = answer
 }
 
 // The link lasts, so it needn't be made again when the answer is.
 pub fn Memo.link<T: Plain + Copy>(edit self, user: u32, depends_on: u32) {
   @make_room(depends_on)
-  @links.push(Link { user, next: @entries[depends_on].first_link })
-  @entries[depends_on].first_link = u32(@links.size - 1)
+  @links.push(Link { user, next: @cells[depends_on].first_link })
+  @cells[depends_on].first_link = u32(@links.size - 1)
 }
 
 pub fn Memo.forget<T: Plain + Copy>(edit self, id: u32) {
-  if id >= @entries.size { return }
-  @entries[id].answer = none
+  if id >= @cells.size { return }
+  @cells[id].answer = none
   @waiting.push(id)
   while @waiting.pop() is some(forgotten) {
-    var at = @entries[forgotten].first_link
+    var at = @cells[forgotten].first_link
     while at is some(position) {
       Link { user, next } = @links[position]
       if @get(user) is not none {
-        @entries[user].answer = none
+        @cells[user].answer = none
         @waiting.push(user)
       }
 
@@ -40,8 +40,8 @@ pub fn Memo.forget<T: Plain + Copy>(edit self, id: u32) {
 }
 
 fn Memo.make_room<T: Plain + Copy>(edit self, id: u32) {
-  if id >= @entries.size {
-    @entries.grow_to(Int(id) + 1, Entry { answer: none, first_link: none })
+  if id >= @cells.size {
+    @cells.grow_to(Int(id) + 1, Cell { answer: none, first_link: none })
   }
 }
 

@@ -2,7 +2,7 @@
 import ./flow { BlockId }
 import ./ledgers { Ledger, Ledgers, Pair, Range }
 import ./loops { Span }
-import ./numbering { Numbering, Update }
+import ./numbering { Numbering, VariableUpdate }
 import ./prints { mix }
 import ./rows
 import ./terms { Name }
@@ -31,10 +31,15 @@ fn count(edit books: Ledgers, numbering: Numbering, keys: [(BlockId, u32)]) -> M
 
 // Each kind of update that both versions have is counted by itself, so two can't make up for each
 // other by trading places.
-pub type Updates { variables: List<Name>, variable_count: Size, books: Ledgers, counted: Counted }
+pub type UpdateCounts {
+  variables: List<Name>,
+  variable_count: Size,
+  books: Ledgers,
+  counted: Counted,
+}
 
 // Counts the updates of each variable that a new loop hands from pass to pass.
-pub fn of_running_values(was: Numbering, now: Numbering) -> Updates {
+pub fn of_running_values(was: Numbering, now: Numbering) -> UpdateCounts {
   var running = Set<Name>()
   for merged in now.outline.merged {
     if merged.merge.kind is :running { running.add(now.names[merged.merge.slot]) }
@@ -46,10 +51,10 @@ pub fn of_running_values(was: Numbering, now: Numbering) -> Updates {
 pub fn of_updates(
   variables: Set<Name>,
   was: Numbering,
-  old_updates: [Update],
+  old_updates: [VariableUpdate],
   now: Numbering,
-  new_updates: [Update],
-) -> Updates {
+  new_updates: [VariableUpdate],
+) -> UpdateCounts {
   (old_layouts, new_layouts) = (layouts(was, old_updates), layouts(now, new_updates))
   changed = variables.filter(name => old_layouts.get(name) != new_layouts.get(name))
 
@@ -72,12 +77,12 @@ pub fn of_updates(
   var books = Ledgers(kinds.size)
   counted = Counted { was: count(edit books, was, old_keys), now: count(edit books, now, new_keys) }
   variable_count = Set.of(old_keys.map(((_, key)) => kinds.value_at(key))).size
-  Updates { variables: kinds.values(), variable_count, books, counted }
+  UpdateCounts { variables: kinds.values(), variable_count, books, counted }
 }
 
 // Returns a digest of each variable's updates, and of the checkpoints that come before each. Most
 // variables have the same in both versions, and need no counting.
-fn layouts(numbering: Numbering, updates: [Update]) -> Map<Name, u64> {
+fn layouts(numbering: Numbering, updates: [VariableUpdate]) -> Map<Name, u64> {
   var own = List.filled(numbering.outline.nest.node_count, u64(0)), passed = copy own, sum = u64(0)
   for name, block in numbering.blocks { own[block] = mix(0, name) }
   numbering.outline.sweeps.before.run(step => match step {
@@ -97,7 +102,7 @@ fn layouts(numbering: Numbering, updates: [Update]) -> Map<Name, u64> {
 
 // Returns the variables with an update that one version makes more often before the checkpoint, and
 // less often after it.
-pub fn Updates.crossing(self, old_block: BlockId, new_block: BlockId) -> Set<Name> {
+pub fn UpdateCounts.crossing(self, old_block: BlockId, new_block: BlockId) -> Set<Name> {
   (before, after) = @counted.at(old_block, new_block)
   var found = Set<Name>()
   _ = @books.find(before, after, key => {
@@ -108,7 +113,7 @@ pub fn Updates.crossing(self, old_block: BlockId, new_block: BlockId) -> Set<Nam
   found
 }
 
-fn Updates.has_grown(self, pair: Pair, key: u32) -> Bool {
+fn UpdateCounts.has_grown(self, pair: Pair, key: u32) -> Bool {
   @books.get(pair.now, key) > @books.get(pair.was, key)
 }
 

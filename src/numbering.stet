@@ -41,7 +41,7 @@ pub data Merged { merge: Merge, term: TermId, arrivals: List<Arrival>, entered_l
 
 // An instruction in a loop that sets a variable. Two with the same kind make the same update. One
 // that follows a branch is listed again, with that branch's outcome as part of its kind.
-pub data Update { block: BlockId, variable: Name, kind: u64 }
+pub data VariableUpdate { block: BlockId, variable: Name, kind: u64 }
 
 pub data Write { block: BlockId, channel: Name, value: TermId }
 
@@ -53,7 +53,7 @@ pub data Outline {
   merged: List<Merged>,
   merged_at: Rows<u32>,  // by block
   readings: Map<TermId, BlockId>,
-  updates: List<Update>,
+  updates: List<VariableUpdate>,
   writes: List<Write>,
 }
 
@@ -77,7 +77,7 @@ pub data Numbering {
 data Arrivals { changes: List<Arrival>, listed: TermId, histories: Confluence }
 
 // The ways into a loop that have been passed so far, listed with the values that they bring.
-data Entries { listed: TermId, histories: Confluence }
+data WaysIn { listed: TermId, histories: Confluence }
 
 // The latest running value that a variable has had.
 data Run { term: TermId, until: u32 }
@@ -105,7 +105,7 @@ type Walker {
   origins: Map<TermId, Origin> = Map(),
   settings: List<TermId> = [],
   read_in: Map<TermId, BlockId> = Map(),
-  updates: List<Update> = [],
+  updates: List<VariableUpdate> = [],
   writes: List<Write> = [],
   merged: List<TermId>,  // by merge
   nest: read Loops,
@@ -117,7 +117,7 @@ type Walker {
   edges_seen: List<u32>,  // by block
   readings: Map<Int, TermId>,  // by address
   loop_numbers: Map<u32, u32>,  // by running merge
-  brought_in: Map<(BlockId, Slot), Entries> = Map(),  // by loop and variable
+  brought_in: Map<(BlockId, Slot), WaysIn> = Map(),  // by loop and variable
   repeats: Map<TermId, u32> = Map(),
   current: List<Content?>,  // by slot. It's only right for a live variable
   undo: List<(Slot, Content?)> = [],
@@ -290,7 +290,7 @@ fn number_readings(
       variable: table.name(routine.name(slot)),
       of: routine.types[slot],
       channel: table.name(routine.channels.key_at(site.channel)),
-      place: site.in_variable,
+      rank: site.in_variable,
       is_in_loop: site.is_in_loop,
     }
 
@@ -360,10 +360,15 @@ fn Walker.assign(
   edit table: Terms,
 ) {
   if @in_loop() is not none {
-    update = Update { block: @block, variable: @names[slot], kind: mix(@spellings[slot], shape) }
+    update = VariableUpdate {
+      block: @block,
+      variable: @names[slot],
+      kind: mix(@spellings[slot], shape),
+    }
+
     @updates.push(update)
     if @guards[@block] is some(guard) {
-      @updates.push(Update { ..update, kind: mix(update.kind, guard) })
+      @updates.push(VariableUpdate { ..update, kind: mix(update.kind, guard) })
     }
   }
 
@@ -502,7 +507,7 @@ fn Walker.bring_in(edit self, join: BlockId, way: TermId, edit table: Terms) {
     Content { term, history, .. } = @content(slot)
     entry = table.pair(way, term)
     edit entries = @brought_in.get((head, slot)) else {
-      @brought_in[(head, slot)] = Entries { listed: entry, histories: Confluence(history) }
+      @brought_in[(head, slot)] = WaysIn { listed: entry, histories: Confluence(history) }
       continue
     }
 
@@ -526,7 +531,11 @@ fn Walker.merge(
     arrivals = @arrivals[at] else panic("a block follows a predecessor")
     match kind {
       :running => {
-        entry = terms.Entry { values: arrivals.listed, times_set: arrivals.histories.times_set() }
+        entry = terms.FirstPass {
+          values: arrivals.listed,
+          times_set: arrivals.histories.times_set(),
+        }
+
         timing = @passes.timing(@nest, join, slot)
         term = table.earlier_pass(@names[slot], of, @loop_numbers[at], entry, timing)
         end = @end_of_run(slot, join, arrivals.listed, table)
@@ -537,7 +546,7 @@ fn Walker.merge(
         @choose(slot, of, paths, arrivals.histories, line, edit table)
       }
       :brought_in(head) => {
-        Entries { listed, histories } = @brought_in[(head, slot)]
+        WaysIn { listed, histories } = @brought_in[(head, slot)]
         @choose(slot, of, listed, histories, line, edit table)
       }
     }

@@ -28,14 +28,14 @@ pub fn Timing.is_shifted_from(self, other: Timing, is_start_changed: Bool) -> Bo
 // Each block has three points: its checkpoint, its updates and its way out.
 fn point(position: u32, part: Int) -> Int { 3 * Int(position) + part }
 
-data Update { slot: Slot, point: Int }
+data UpdatePoint { slot: Slot, point: Int }
 
-Update is Ordered
+UpdatePoint is Ordered
 
 // `sums` has a running total, over all the updates, of the landmarks that come before each.
 type Landmarks { points: List<Int>, sums: List<Int> }
 
-fn Landmarks.new(take points: List<Int>, updates: [Update]) -> Landmarks {
+fn Landmarks.new(take points: List<Int>, updates: [UpdatePoint]) -> Landmarks {
   points.sort()
   var made = Landmarks { points, sums: [0] }
   for at, update in updates { made.sums.push(made.sums[at] + made.before(update.point)) }
@@ -54,15 +54,15 @@ fn Landmarks.pairs(self, span: Span, first: Int, end: Int) -> Pairs {
 }
 
 pub type Passes {
-  updates: List<Update>,  // in order
-  exits: Landmarks,       // An inner loop's ways out count for those around it too.
+  updates: List<UpdatePoint>,  // in order
+  exits: Landmarks,            // An inner loop's ways out count for those around it too.
   checkpoints: Landmarks,
   can_end: Set<BlockId>,  // of the outermost loops. An inner one always can.
 }
 
 pub fn find(version: Version, nest: Loops) -> Passes {
   Version { routine, graph, .. } = version
-  var updates = List<Update>(), exits = List<Int>(), checkpoints = List<Int>()
+  var updates = List<UpdatePoint>(), exits = List<Int>(), checkpoints = List<Int>()
   var can_end = Set<BlockId>()
   for id, block in graph.blocks {
     (some(inner), some(outer)) = (nest.innermost[id], nest.outermost[id]) else continue
@@ -70,7 +70,7 @@ pub fn find(version: Version, nest: Loops) -> Passes {
     if routine.code[block.start] is :checkpoint(_) { checkpoints.push(point(position, 0)) }
     for instruction in routine.code[block.start..block.end] {
       if instruction.slot_written() is some(slot) {
-        updates.push(Update { slot, point: point(position, 1) })
+        updates.push(UpdatePoint { slot, point: point(position, 1) })
       }
     }
 
@@ -100,5 +100,5 @@ pub fn Passes.timing(self, nest: Loops, head: BlockId, slot: Slot) -> Timing {
 }
 
 fn Passes.updates_before(self, slot: Slot, position: u32) -> Int {
-  @updates.partition_point(update => update < Update { slot, point: point(position, 0) })
+  @updates.partition_point(update => update < UpdatePoint { slot, point: point(position, 0) })
 }

@@ -9,7 +9,7 @@ import ./gifts { Gifts, Giver, Unadvised }
 import ./history
 import ./liveness { is_live }
 import ./marks { Marks }
-import ./moves { Updates, Writes }
+import ./moves { UpdateCounts, Writes }
 import ./numbering { Held, Numbering, Origin }
 import ./offers { Offer }
 import ./ops { Type }
@@ -18,7 +18,7 @@ import ./prints { Print }
 import ./recipe { Layout, Recipe, Source }
 import ./renames { Renames }
 import ./schedule
-import ./sources { Finder, Need, Wanted }
+import ./sources { SourceFinder, Need, Wanted }
 import ./startup { Startups }
 import ./terms { Form, Name, TermId, Terms }
 import ./version { Version }
@@ -83,13 +83,13 @@ type Planner {
   loops: read Counterparts,
   changes: Changes,
   startups: Startups,
-  updates: Updates,
+  updates: UpdateCounts,
   renames: Renames,
   writes: Writes,
   namesakes: List<Slot?>,               // the old slot with the name of each new one
   old_held: Marks<Held> = marks.new(),  // by old slot, at the checkpoint in hand
   giver: Giver?,                        // if the advice gives any values
-  finder: Finder,
+  finder: SourceFinder,
 }
 
 // Every variable that the new code may read before setting it has a source of its own type, and
@@ -142,7 +142,7 @@ pub fn plan(
     advice: advised,
     slots,
     startups: startup.find(old_values, new_values, edit changed, table),
-    finder: if advised.has_values { Finder(changed.term_expiries) } else { Finder([]) },
+    finder: if advised.has_values { SourceFinder(changed.term_expiries) } else { SourceFinder([]) },
     changes: changed,
     updates: moves.of_running_values(old_values, new_values),
     renames: renamed,

@@ -2,8 +2,8 @@
 import ./advice { Advice }
 import ./bytecode { Routine, Slot }
 import ./flow { BlockId }
-import ./moves { Updates }
-import ./numbering { Held, Numbering, Update }
+import ./moves { UpdateCounts }
+import ./numbering { Held, Numbering, VariableUpdate }
 import ./offers { Offer }
 import ./prints { mix }
 import ./terms { Name, Terms }
@@ -15,7 +15,7 @@ data Group { blocks: List<BlockId> = [], old_names: Map<Slot, Name> = Map() }
 pub type Renames {
   namesakes: List<Slot?> = [],            // the new slot with the name of each old one
   updated: Set<(BlockId, Name)> = Set(),  // what each of the new version's outermost loops sets
-  counted: List<Updates> = [],
+  counted: List<UpdateCounts> = [],
   groups: Map<BlockId, Size> = Map(),
 }
 
@@ -114,7 +114,7 @@ fn Renames.find_groups(
 }
 
 // An old variable's updates are counted once for each new one that goes on from it.
-fn count(old_names: Map<Slot, Name>, was: Numbering, now: Numbering) -> Updates {
+fn count(old_names: Map<Slot, Name>, was: Numbering, now: Numbering) -> UpdateCounts {
   var heirs = Map<Name, List<Name>>(), renamed = Set<Name>()
   for slot, old_name in old_names {
     heirs.get_or_insert(old_name, []).push(now.names[slot])
@@ -130,8 +130,8 @@ fn count(old_names: Map<Slot, Name>, was: Numbering, now: Numbering) -> Updates 
   moves.of_updates(renamed, was, old_updates, now, new_updates)
 }
 
-fn credited(update: Update, variable: Name) -> Update {
-  Update { ..update, variable, kind: mix(variable, update.kind) }
+fn credited(update: VariableUpdate, variable: Name) -> VariableUpdate {
+  VariableUpdate { ..update, variable, kind: mix(variable, update.kind) }
 }
 
 // Returns the new names of the renamed variables that have an update which has crossed it.

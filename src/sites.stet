@@ -8,13 +8,13 @@ import ./loops { Loops, Span }
 // The nth of `count` instructions, of which `earlier` are on every path to it. If a version adds
 // one there's no telling which is which, so the count keeps them all from matching. If the arms of
 // a branch change places, `earlier` keeps one from being taken for its neighbor.
-pub data Place { nth: u32, count: u32, earlier: u32 }
+pub data Rank { nth: u32, count: u32, earlier: u32 }
 
 pub data Site {
   channel: u32,
-  in_variable: Place,  // among the readings of its channel into its variable
-  on_channel: Place,   // among all of its channel's
-  position: u32,       // of its block
+  in_variable: Rank,  // among the readings of its channel into its variable
+  on_channel: Rank,   // among all of its channel's
+  position: u32,      // of its block
   is_in_loop: Bool,
   former_loop: Span?,  // the first version's loop with the label of its innermost one
 }
@@ -30,8 +30,8 @@ pub fn find(
   nest: Loops,
   known: KnownLoops,
 ) -> Map<Int, Site> {
-  in_variable = places(routine, graph, tree, (slot, channel) => (slot, channel))
-  on_channel = places(routine, graph, tree, (_, channel) => (none, channel))
+  in_variable = ranks(routine, graph, tree, (slot, channel) => (slot, channel))
+  on_channel = ranks(routine, graph, tree, (_, channel) => (none, channel))
   var found = Map<Int, Site>()
   for block in tree.order {
     for address in graph.blocks[block].start..graph.blocks[block].end {
@@ -86,13 +86,13 @@ pub fn have_moved(found: [(Site?, Site)]) -> List<Bool> {
 // A channel, and a variable or else any.
 type Group = (Slot?, u32)
 
-fn places(
+fn ranks(
   routine: Routine,
   graph: Graph,
   tree: Tree,
   group_of: fn(Slot, u32) -> Group,
-) -> Map<Int, Place> {
-  var groups = Map<Group, Alike>(), found = Map<Int, Place>()
+) -> Map<Int, Rank> {
+  var groups = Map<Group, Alike>(), found = Map<Int, Rank>()
   var depths = List.filled(graph.blocks.size, u32(0))
 
   // The readings from the entry down to the block in hand, each with its depth in the tree.
@@ -108,7 +108,7 @@ fn places(
       :input(slot, channel) = routine.code[address] else continue
       group = group_of(slot, channel)
       edit alike = groups.get_or_insert(group, Alike {})
-      found[address] = Place { nth: u32(alike.addresses.size), count: 0, earlier: alike.open }
+      found[address] = Rank { nth: u32(alike.addresses.size), count: 0, earlier: alike.open }
       alike.addresses.push(address)
       alike.open += 1
       above.push((depths[id], group))

@@ -30,7 +30,7 @@ data Carry { new_term: TermId, old_term: TermId }
 
 // Findings last from one checkpoint to the next, until something that they depend on changes.
 // Otherwise a deep formula would be followed down again at each of them.
-pub type Finder {
+pub type SourceFinder {
   findings: Memo<Finding> = memo.new(),
   last_restated: Marks<TermId> = marks.new(),  // for each formula that has been linked
   waiting: List<TermId> = [],
@@ -48,9 +48,11 @@ pub type Finder {
 }
 
 // `expiries` has the position from which each term is outdated. Only advice needs it.
-pub fn Finder.new(expiries: [u32]) -> Finder { Finder { formers: Formers(expiries) } }
+pub fn SourceFinder.new(expiries: [u32]) -> SourceFinder {
+  SourceFinder { formers: Formers(expiries) }
+}
 
-pub fn Finder.move_to(edit self, position: u32) {
+pub fn SourceFinder.move_to(edit self, position: u32) {
   for id, until in replace(edit @deadlines, Map()) {
     if (position < until) != (@position < until) { @findings.forget(id) }
     if @findings.get(id) is not none { @deadlines[id] = until }
@@ -62,7 +64,7 @@ pub fn Finder.move_to(edit self, position: u32) {
 fn Need.carry(self) -> Carry? { Carry { new_term: @term, old_term: try @stand_in } }
 
 // Returns each need's value as a term over what the old frame holds.
-pub fn Finder.find(
+pub fn SourceFinder.find(
   edit self,
   needs: [Need],
   available: [Held],
@@ -83,7 +85,7 @@ pub fn Finder.find(
   })
 }
 
-fn Finder.set_available(edit self, available: [Held]) {
+fn SourceFinder.set_available(edit self, available: [Held]) {
   for held in available {
     if not @is_held(held.term) { @findings.forget(held.term) }
   }
@@ -100,7 +102,7 @@ fn Finder.set_available(edit self, available: [Held]) {
   }
 }
 
-fn Finder.set_carries(edit self, take carries: List<Carry>) {
+fn SourceFinder.set_carries(edit self, take carries: List<Carry>) {
   for carry in carries {
     if @carried.get(carry.new_term) != carry.old_term { @findings.forget(carry.new_term) }
   }
@@ -113,7 +115,7 @@ fn Finder.set_carries(edit self, take carries: List<Carry>) {
 }
 
 // A formula can be as deep as the routine is long, so this keeps its own stack.
-pub fn Finder.resolve(edit self, root: TermId, edit table: Terms) -> Finding {
+pub fn SourceFinder.resolve(edit self, root: TermId, edit table: Terms) -> Finding {
   @waiting.push(root)
   while @waiting.last() is some(id) {
     if @findings.get(id) is not none {
@@ -127,7 +129,7 @@ pub fn Finder.resolve(edit self, root: TermId, edit table: Terms) -> Finding {
 }
 
 // Returns none if an operand has to be resolved first, and has been put on the stack.
-fn Finder.decide(edit self, id: TermId, edit table: Terms) -> Finding? {
+fn SourceFinder.decide(edit self, id: TermId, edit table: Terms) -> Finding? {
   if @carried.get(id) is some(old_term) { return Finding { term: old_term } }
   term = table.at(id)
   if term.form is :constant(_) { return Finding { term: id } }
@@ -154,7 +156,12 @@ fn Finder.decide(edit self, id: TermId, edit table: Terms) -> Finding? {
 }
 
 // Returns an outdated value in the old frame that's the very result of this formula.
-fn Finder.outdated_result(edit self, id: TermId, restated: TermId, edit table: Terms) -> TermId? {
+fn SourceFinder.outdated_result(
+  edit self,
+  id: TermId,
+  restated: TermId,
+  edit table: Terms,
+) -> TermId? {
   former = @formers.of(restated, edit table)
   if former.term == restated { return none }
   old_term = table.outdated(former.term)
@@ -165,7 +172,7 @@ fn Finder.outdated_result(edit self, id: TermId, restated: TermId, edit table: T
 }
 
 // A formula's finding depends on its operands', and on whether its restated term is held.
-fn Finder.link(edit self, id: TermId, a: TermId, b: TermId, restated: TermId) {
+fn SourceFinder.link(edit self, id: TermId, a: TermId, b: TermId, restated: TermId) {
   before = @last_restated.get(id)
   if before is none {
     @findings.link(id, depends_on: a)
@@ -176,16 +183,16 @@ fn Finder.link(edit self, id: TermId, a: TermId, b: TermId, restated: TermId) {
   @last_restated.put(id, restated)
 }
 
-pub fn Finder.is_held(self, id: TermId) -> Bool { @holders.get(id) is not none }
+pub fn SourceFinder.is_held(self, id: TermId) -> Bool { @holders.get(id) is not none }
 
-fn Finder.finding_or_wait(edit self, id: TermId) -> Finding? {
+fn SourceFinder.finding_or_wait(edit self, id: TermId) -> Finding? {
   finding = @findings.get(id)
   if finding is none { @waiting.push(id) }
   finding
 }
 
 // Turns what `find` just found into a recipe.
-pub fn Finder.recipe(edit self, wanted: [Wanted], table: Terms) -> Recipe {
+pub fn SourceFinder.recipe(edit self, wanted: [Wanted], table: Terms) -> Recipe {
   var made = Recipe {}
   for index, id in @terms_to_calculate(wanted, table) {
     :apply(op, a, b) = table.at(id).form else panic("anything else was found in the old frame")
@@ -203,7 +210,7 @@ pub fn Finder.recipe(edit self, wanted: [Wanted], table: Terms) -> Recipe {
 
 // Returns a recipe for the same values that depends on fewer old slots. Each constant is a literal,
 // and a value that may come from several slots is taken from one that's needed anyway, if any is.
-pub fn Finder.lean_recipe(edit self, wanted: [Wanted], table: Terms) -> Recipe {
+pub fn SourceFinder.lean_recipe(edit self, wanted: [Wanted], table: Terms) -> Recipe {
   for item in wanted {
     if @is_in_place(item) { @holders.put(item.term, item.slot) }
   }
@@ -215,16 +222,16 @@ pub fn Finder.lean_recipe(edit self, wanted: [Wanted], table: Terms) -> Recipe {
   made
 }
 
-fn Finder.is_in_place(self, item: Wanted) -> Bool {
+fn SourceFinder.is_in_place(self, item: Wanted) -> Bool {
   if item.from is some(slot) { slot == item.slot } else { @by_slot.get(item.slot) == item.term }
 }
 
-fn Finder.source_for(self, item: Wanted, table: Terms) -> Source {
+fn SourceFinder.source_for(self, item: Wanted, table: Terms) -> Source {
   if item.from is some(slot) { :original(slot) } else { @source(item.term, table) }
 }
 
 // Returns each term once, after those that it uses.
-fn Finder.terms_to_calculate(edit self, wanted: [Wanted], table: Terms) -> List<TermId> {
+fn SourceFinder.terms_to_calculate(edit self, wanted: [Wanted], table: Terms) -> List<TermId> {
   @formulas.clear()
   var found = List<TermId>()
   for item in wanted { @waiting.push(item.term) }
@@ -240,7 +247,7 @@ fn Finder.terms_to_calculate(edit self, wanted: [Wanted], table: Terms) -> List<
   found
 }
 
-fn Finder.source(self, id: TermId, table: Terms) -> Source {
+fn SourceFinder.source(self, id: TermId, table: Terms) -> Source {
   if table.at(id).form is :constant(value) { return :literal(value) }
   if @holders.get(id) is some(slot) { return :original(slot) }
   :formula(@formulas.get(id) else panic("what isn't held is calculated"))

@@ -2,7 +2,7 @@
 // so two values were worked out in the same way exactly when their terms have the same number.
 import ./ops { Op, Type, Value }
 import ./passes { Timing }
-import ./sites { KnownLoops, Place, Site }
+import ./sites { KnownLoops, Rank, Site }
 
 // A term's parts always have lower numbers than it does.
 pub type TermId = u32
@@ -11,7 +11,7 @@ pub type TermId = u32
 pub type Name = u32
 
 // One that's taken on each pass of a loop is never the same as one that's taken once.
-pub data Reading { variable: Name, of: Type, channel: Name, place: Place, is_in_loop: Bool }
+pub data Reading { variable: Name, of: Type, channel: Name, rank: Rank, is_in_loop: Bool }
 
 pub type Form =
   | constant(Value)
@@ -46,13 +46,13 @@ pub fn Form.each_part(self, visit: fn(TermId)) {
 pub data Term { form: Form, of: Type, owner: Name? = none }
 
 // How a loop's first pass begins for a variable: with what, and after it has been set how often.
-pub data Entry { values: TermId, times_set: u32 }
+pub data FirstPass { values: TermId, times_set: u32 }
 
 pub type Terms {
   ids: Map<Term, TermId> = Map(),
   names: Set<Text> = Set(),
   sites: Map<Reading, Site> = Map(),  // of each reading, in the first version that has it
-  beginnings: Map<TermId, (Entry, Timing)> = Map(),  // of each earlier pass, likewise
+  beginnings: Map<TermId, (FirstPass, Timing)> = Map(),  // of each earlier pass, likewise
   pub loops: KnownLoops = KnownLoops(),
 }
 
@@ -93,7 +93,7 @@ pub fn Terms.earlier_pass(
   owner: Name,
   of: Type,
   loop_number: u32,
-  entry: Entry,
+  entry: FirstPass,
   timing: Timing,
 ) -> TermId {
   id = @add(Term { form: :earlier_pass(loop_number, false), of, owner })

@@ -2,7 +2,7 @@
 // that trail is the present value on some paths, and an earlier one on others.
 import ./bytecode { Slot }
 import ./lineage { Setting }
-import ./loops { Span }
+import ./loops { Span, forever }
 import ./numbering { Outline }
 
 // A trail goes back through the head of a loop only once that loop has finished.
@@ -13,7 +13,7 @@ data Trail {
   start: Setting? = none,
   is_changed: Bool = false,  // The advice changes the value that it starts from.
   settings: Set<Setting> = Set(),
-  positions: Span = Span { start: 0, end: u32.max_value() },
+  positions: Span = Span { start: 0, end: forever },
 }
 
 pub type Trails {
@@ -40,12 +40,12 @@ pub fn Trails.new(outline: Outline) -> Trails {
 }
 
 // A setting on a trail has a merge that it comes to, and that trail's `is_changed`.
-pub data Place { merge: Setting, is_changed: Bool }
+pub data OnTrail { merge: Setting, is_changed: Bool }
 
-pub fn Trails.place_of(self, setting: Setting) -> Place? {
+pub fn Trails.find(self, setting: Setting) -> OnTrail? {
   merge = try @next.get(setting)
   trail = try @by_slot.get(@joins[merge].slot)
-  if trail.settings.has(setting) { Place { merge, is_changed: trail.is_changed } } else { none }
+  if trail.settings.has(setting) { OnTrail { merge, is_changed: trail.is_changed } } else { none }
 }
 
 // Starts its variable's trail from this setting, and returns those that may have come onto the

@@ -20,7 +20,7 @@ pub data Unknown { print: Print, definition: Print, finished_at: u32 }
 pub data Aliases { loops: Map<BlockId, u32> = Map(), terms: Map<TermId, TermId> = Map() }
 
 // The nth edge into a block, where that enters a loop.
-data Entry { edge: Edge, to: BlockId, nth: Size }
+data WayIn { edge: Edge, to: BlockId, nth: Size }
 
 // A way is 1 if a pass of the innermost loop goes there, and 0 if it doesn't.
 pub type Work {
@@ -31,7 +31,7 @@ pub type Work {
   values: Marks<Print> = marks.new(),  // by term
   ways: List<Print>,  // by block
   ways_in: Map<BlockId, Print> = Map(),  // to each loop, in a pass of the one around it
-  entries: Map<BlockId, List<Entry>>,  // of each loop that has several ways in
+  entries: Map<BlockId, List<WayIn>>,  // of each loop that has several ways in
   entered: Map<Edge, Print> = Map(),  // whether a pass began by one that misses the head
   brought_in: Map<(BlockId, Slot), Print> = Map(),  // by loop and variable
   // For each loop that has been traced, an outer one, and what turns a way out into a way in that.
@@ -79,15 +79,15 @@ pub fn trace(
   work
 }
 
-fn find_entries(outline: Outline) -> Map<BlockId, List<Entry>> {
+fn find_entries(outline: Outline) -> Map<BlockId, List<WayIn>> {
   nest = outline.nest
-  var found = Map.of(nest.side_entered, head => (head, List<Entry>()))
+  var found = Map.of(nest.side_entered, head => (head, List<WayIn>()))
   for to, innermost in nest.innermost {
     for nth, edge in outline.branches.edges.of(to) {
       var around = innermost
       while around is some(head) and not nest.has(head, edge.from) {
         if edit found.get(head) is some(entries) {
-          entries.push(Entry { edge, to: BlockId(to), nth })
+          entries.push(WayIn { edge, to: BlockId(to), nth })
         }
 
         around = nest.parents[head]
@@ -201,7 +201,7 @@ fn Work.begin(edit self, head: BlockId, table: Terms, edit made: Prints) {
 fn Work.bring_in(
   edit self,
   head: BlockId,
-  entry: Entry,
+  entry: WayIn,
   share: Print,
   table: Terms,
   edit made: Prints,
