@@ -10,6 +10,7 @@ import ./prints { Print, Prints }
 import ./terms { TermId, Terms }
 import ./trails { Trails }
 import ./version { Version }
+import ./walk
 import ./work { Aliases }
 
 // A term of that second numbering.
@@ -33,7 +34,6 @@ pub type Lineage {
   position: u32 = 0,
   effects: Memo<Effect> = memo.new(),  // The prints are numbered after the settings, for its links.
   pub readonly pins: Map<Setting, Effect> = Map(),
-  waiting: List<Setting> = [],
 }
 
 pub fn Lineage.new(incoming: Version, values: Numbering, edit table: Terms) -> Lineage {
@@ -124,24 +124,19 @@ pub fn Lineage.effect(edit self, setting: Setting, edit table: Terms) -> Effect 
   @pins.get(setting) else @derive(setting, edit table)
 }
 
-// Returns the effect that a setting has from its parts, apart from any pin of its own. A formula
-// can be as deep as the routine is long, so this keeps its own stack.
+// Returns the effect that a setting has from its parts, apart from any pin of its own.
 pub fn Lineage.derive(edit self, root: Setting, edit table: Terms) -> Effect {
-  loop {
-    if @decide(root, edit table) is some(effect) { return effect }
-    while @waiting.last() is some(id) {
-      if @effects.get(id) is not none {
-        @waiting.truncate(@waiting.size - 1)
-      } else if @decide_with_pins(id, edit table) is some(effect) {
-        @effects.put(id, effect)
-      }
-    }
-  }
+  walk.answer(root, id => {
+    if id == root { return @decide(id, edit table) }
+    effect = @decide_with_pins(id, edit table)
+    @effects.put(id, effect)
+    effect
+  })
 }
 
 // A setting on a trail is the pinned value on only some paths. So it's in doubt if the advice
 // changes either of the two.
-fn Lineage.decide_with_pins(edit self, id: Setting, edit table: Terms) -> Effect? {
+fn Lineage.decide_with_pins(edit self, id: Setting, edit table: Terms) -> Effect {
   if @pins.get(id) is some(effect) { return effect }
   if @trails.find(id) is some(on_trail) and @has_other_work(id) {
     return Effect { term: table.doubted(@term_of(on_trail.merge)) }
@@ -150,28 +145,27 @@ fn Lineage.decide_with_pins(edit self, id: Setting, edit table: Terms) -> Effect
   @decide(id, edit table)
 }
 
-// Returns none if a part has to be decided first, and has been put on the stack.
-fn Lineage.decide(edit self, id: Setting, edit table: Terms) -> Effect? {
+fn Lineage.decide(edit self, id: Setting, edit table: Terms) -> Effect {
   match @traced.at(id).form {
     :constant(_) => Effect {}
     :assigned(value, _) => {
-      effect = try @effect_or_wait(value)
+      effect = walk.part(@effects, value)
       if effect.term is none { return effect }
       :apply(op, a, b) = @traced.at(value).form else return effect
-      first = (try @effect_or_wait(a)).term else @term_of(a)
-      second = (try @effect_or_wait(b)).term else @term_of(b)
+      first = walk.part(@effects, a).term else @term_of(a)
+      second = walk.part(@effects, b).term else @term_of(b)
       owner = table.at(@term_of(id)).owner
       Effect { term: table.apply(op, first, second, owner) }
     }
 
     // Of these, it only matters whether some part has changed.
     :apply(_, a, b) | :pair(a, b) => Effect {
-      term: (try @effect_or_wait(a)).term else (try @effect_or_wait(b)).term,
+      term: walk.part(@effects, a).term else walk.part(@effects, b).term,
     }
 
     // Its paths leave out the branches on the way to it, and its work those that make no
     // difference.
-    :choice(paths, _) => if (try @effect_or_wait(paths)).term is none and not @rechosen.has(id) {
+    :choice(paths, _) => if walk.part(@effects, paths).term is none and not @rechosen.has(id) {
       Effect {}
     } else {
       @by_its_work(id, edit table)
@@ -187,10 +181,4 @@ pub fn Lineage.has_other_work(edit self, setting: Setting) -> Bool {
 
 fn Lineage.by_its_work(edit self, id: Setting, edit table: Terms) -> Effect {
   if @has_other_work(id) { Effect { term: table.doubted(@term_of(id)) } } else { Effect {} }
-}
-
-fn Lineage.effect_or_wait(edit self, id: Setting) -> Effect? {
-  effect = @effects.get(id)
-  if effect is none { @waiting.push(id) }
-  effect
 }

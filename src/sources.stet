@@ -9,6 +9,7 @@ import ./memo { Memo }
 import ./numbering { Held }
 import ./recipe { Formula, Goal, Recipe, Source }
 import ./terms { TermId, Terms }
+import ./walk
 
 // A variable of the new version. `namesake` is the old variable with its name, if that's live.
 // `stand_in` is the old value that takes the place of its running value, and `is_carried` says that
@@ -33,7 +34,6 @@ data Carry { new_term: TermId, old_term: TermId }
 pub type SourceFinder {
   findings: Memo<Finding> = memo.new(),
   last_restated: Marks<TermId> = marks.new(),  // for each formula that has been linked
-  waiting: List<TermId> = [],
   formers: Formers,
   deadlines: Map<TermId, u32> = Map(),  // the position at which each of these findings changes
 
@@ -114,22 +114,15 @@ fn SourceFinder.set_carries(edit self, take carries: List<Carry>) {
   }
 }
 
-// A formula can be as deep as the routine is long, so this keeps its own stack.
 pub fn SourceFinder.resolve(edit self, root: TermId, edit table: Terms) -> Finding {
-  @waiting.push(root)
-  while @waiting.last() is some(id) {
-    if @findings.get(id) is not none {
-      @waiting.truncate(@waiting.size - 1)
-    } else if @decide(id, edit table) is some(finding) {
-      @findings.put(id, finding)
-    }
-  }
-
-  @findings.get(root) else panic("the stack is empty")
+  @findings.get(root) else walk.answer(root, id => {
+    finding = @decide(id, edit table)
+    @findings.put(id, finding)
+    finding
+  })
 }
 
-// Returns none if an operand has to be resolved first, and has been put on the stack.
-fn SourceFinder.decide(edit self, id: TermId, edit table: Terms) -> Finding? {
+fn SourceFinder.decide(edit self, id: TermId, edit table: Terms) -> Finding {
   if @carried.get(id) is some(old_term) { return Finding { term: old_term } }
   term = table.at(id)
   if term.form is :constant(_) { return Finding { term: id } }
@@ -140,7 +133,7 @@ fn SourceFinder.decide(edit self, id: TermId, edit table: Terms) -> Finding? {
 
   // A formula is followed down even if the old frame has its result, so that it agrees with the
   // running values that are carried on beside it.
-  (first, second) = (try @finding_or_wait(a), try @finding_or_wait(b))
+  (first, second) = (walk.part(@findings, a), walk.part(@findings, b))
   is_unchanged = first.term == a and second.term == b
   restated = if is_unchanged { id } else { table.apply(op, first.term, second.term, term.owner) }
   @link(id, a, b, restated)
@@ -185,12 +178,6 @@ fn SourceFinder.link(edit self, id: TermId, a: TermId, b: TermId, restated: Term
 
 pub fn SourceFinder.is_held(self, id: TermId) -> Bool { @holders.get(id) is not none }
 
-fn SourceFinder.finding_or_wait(edit self, id: TermId) -> Finding? {
-  finding = @findings.get(id)
-  if finding is none { @waiting.push(id) }
-  finding
-}
-
 // Turns what `find` just found into a recipe.
 pub fn SourceFinder.recipe(edit self, wanted: [Wanted], table: Terms) -> Recipe {
   var made = Recipe {}
@@ -233,14 +220,13 @@ fn SourceFinder.source_for(self, item: Wanted, table: Terms) -> Source {
 // Returns each term once, after those that it uses.
 fn SourceFinder.terms_to_calculate(edit self, wanted: [Wanted], table: Terms) -> List<TermId> {
   @formulas.clear()
-  var found = List<TermId>()
-  for item in wanted { @waiting.push(item.term) }
-  while @waiting.pop() is some(id) {
+  var found = List<TermId>(), waiting = wanted.map(item => item.term)
+  while waiting.pop() is some(id) {
     if @is_held(id) or @formulas.get(id) is not none { continue }
     :apply(_, a, b) = table.at(id).form else continue
     @formulas.put(id, 0)
     found.push(id)
-    @waiting.extend([a, b])
+    waiting.extend([a, b])
   }
 
   found.sort()

@@ -6,12 +6,13 @@
 import ./bytecode { Slot }
 import ./exits { Exits }
 import ./flow { BlockId }
-import ./marks { Marks }
+import ./memo { Memo }
 import ./numbering { Arrival, Merged, Outline }
 import ./ops
 import ./prints { Print, Prints, mix, one, tag, zero }
 import ./routes { Edge }
 import ./terms { TermId, Terms }
+import ./walk
 
 // The definition matters only from `finished_at` on, which is the position after its loop.
 pub data Unknown { print: Print, definition: Print, finished_at: u32 }
@@ -28,7 +29,7 @@ pub type Work {
   aliases: Aliases,
   tells_settings_apart: Bool,  // Each choice has its own print, even if its arms bring the same.
   pub readonly unknowns: List<Unknown> = [],
-  values: Marks<Print> = marks.new(),  // by term
+  values: Memo<Print> = memo.new(),  // by term
   ways: List<Print>,  // by block
   ways_in: Map<BlockId, Print> = Map(),  // to each loop, in a pass of the one around it
   entries: Map<BlockId, List<WayIn>>,  // of each loop that has several ways in
@@ -37,7 +38,6 @@ pub type Work {
   // For each loop that has been traced, an outer one, and what turns a way out into a way in that.
   scales: Map<BlockId, (BlockId?, Print)> = Map(),
   ways_out: Exits? = none,  // once an outermost loop has been traced
-  waiting: List<TermId> = [],
 }
 
 // Traces the blocks before the position `end`.
@@ -106,46 +106,33 @@ pub fn Work.way_to(self, block: BlockId) -> Print {
 // Returns a value's print if it has been asked for, or is a choice that has been traced.
 pub fn Work.known(self, term: TermId) -> Print? { @values.get(term) }
 
-// A formula can be as deep as the routine is long, so this keeps its own stack.
 pub fn Work.of(edit self, root: TermId, table: Terms, edit made: Prints) -> Print {
-  @waiting.push(root)
-  while @waiting.last() is some(id) {
-    if @known(id) is not none {
-      @waiting.truncate(@waiting.size - 1)
-    } else if @decide(id, table, edit made) is some(print) {
-      @values.put(id, print)
-    }
-  }
-
-  @known(root) else panic("the stack is empty")
+  @known(root) else walk.answer(root, id => {
+    print = @decide(id, table, edit made)
+    @values.put(id, print)
+    print
+  })
 }
 
-// Returns none if a part has to be printed first, and has been put on the stack.
-fn Work.decide(edit self, id: TermId, table: Terms, edit made: Prints) -> Print? {
+fn Work.decide(self, id: TermId, table: Terms, edit made: Prints) -> Print {
   match table.at(id).form {
     :constant(value) if value == ops.bool(false) =>
       made.difference(one, made.unknown(constant_tag(ops.bool(true))))
     :constant(value) => made.unknown(constant_tag(value))
-    :apply(:invert, a, _) => made.difference(one, try @known_or_wait(a))
+    :apply(:invert, a, _) => made.difference(one, walk.part(@values, a))
     :apply(op, a, b) =>
-      made.unknown(tag(:operation, u64(Int(op))), try @known_or_wait(a), try @known_or_wait(b))
+      made.unknown(tag(:operation, u64(Int(op))), walk.part(@values, a), walk.part(@values, b))
     :reading(_, _) | :earlier_pass(_, _) => made.unknown(tag(:leaf, @aliases.terms.get(id) else id))
 
     // One that hasn't been traced goes by its term's own list of paths.
-    :choice(paths, nth) => made.unknown(tag(:choice, nth), try @known_or_wait(paths))
-    :pair(a, b) => made.unknown(tag(:list), try @known_or_wait(a), try @known_or_wait(b))
-    :assigned(value, _) => made.unknown(tag(:setting, id), try @known_or_wait(value))
+    :choice(paths, nth) => made.unknown(tag(:choice, nth), walk.part(@values, paths))
+    :pair(a, b) => made.unknown(tag(:list), walk.part(@values, a), walk.part(@values, b))
+    :assigned(value, _) => made.unknown(tag(:setting, id), walk.part(@values, value))
     :outdated(_) | :given(_) | :doubted(_) => panic("no version has such a value")
   }
 }
 
 fn constant_tag(value: ops.Value) -> u64 { tag(:constant, mix(u64(Int(value.of)), value.bits)) }
-
-fn Work.known_or_wait(edit self, id: TermId) -> Print? {
-  print = @known(id)
-  if print is none { @waiting.push(id) }
-  print
-}
 
 fn Work.number_of(self, head: BlockId) -> u32 { @aliases.loops.get(head) else head }
 
