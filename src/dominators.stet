@@ -9,12 +9,11 @@ pub data Meeting { join: BlockId, closes_loop: Bool }
 pub data Tree {
   parents: List<BlockId>,  // each block's nearest dominator
   order: List<BlockId>,    // depth first. A block follows its predecessors, except around a loop
-  frontiers: Rows<Meeting>,
 }
 
 pub fn tree(graph: Graph) -> Tree {
   parents = nearest_dominators(graph)
-  Tree { parents, order: preorder(parents), frontiers: frontiers(graph, parents) }
+  Tree { parents, order: preorder(parents) }
 }
 
 // The algorithm of Cooper, Harvey and Kennedy.
@@ -64,7 +63,7 @@ fn preorder(parents: [BlockId]) -> List<BlockId> {
 
 // A loop's label is left out of its own frontier. It sets nothing, so values that merely meet there
 // on the way in don't count as changed by the loop.
-fn frontiers(graph: Graph, parents: [BlockId]) -> Rows<Meeting> {
+pub fn frontiers(graph: Graph, parents: [BlockId]) -> Rows<Meeting> {
   var found = List<(u32, Meeting)>(), last_join = List.filled(parents.size, BlockId(0))
   for id in 1..parents.size {
     join = BlockId(id)

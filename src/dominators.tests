@@ -18,6 +18,7 @@ test "the tree and the frontiers agree with their definitions" (seed: u32) {
   var rng = random.new(seed)
   graph = flow.graph(listing.parse(samples.tangle(edit rng, 24)).code)
   found = tree(graph)
+  meetings = frontiers(graph, found.parents)
   ids = List.filled_by(graph.blocks.size, id => BlockId(id))
   dominates = ids.map(id => dominated_by(graph, id))
   expect found.order.sorted() == ids
@@ -31,9 +32,9 @@ test "the tree and the frontiers agree with their definitions" (seed: u32) {
       not dominates[id][join] and graph.predecessors.of(join).any(from => dominates[id][from])
     })
 
-    expect found.frontiers.of(id).map(meeting => meeting.join) == frontier
+    expect meetings.of(id).map(meeting => meeting.join) == frontier
 
-    for meeting in found.frontiers.of(id) {
+    for meeting in meetings.of(id) {
       sources = graph.predecessors.of(meeting.join).filter(from => dominates[id][from])
       expect meeting.closes_loop == sources.any(from => from >= meeting.join)
     }

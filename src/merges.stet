@@ -1,11 +1,11 @@
 // Finds the variables that are live at each checkpoint, and those that may have come by more than
 // one path at each label. The latter are the phi functions of pruned SSA form.
 import ./bytecode { Slot }
-import ./dominators { Tree }
+import ./dominators { Meeting, Tree }
 import ./flow { BlockId }
 import ./liveness
 import ./loops { Loops }
-import ./rows
+import ./rows { Rows }
 import ./version { Version }
 
 pub data Merge { join: BlockId, slot: Slot, kind: Kind }
@@ -39,12 +39,13 @@ pub fn survey(version: Version, tree: Tree, nest: Loops) -> Survey {
   }
 
   writers = rows.group(routine.types.size, writes)
+  frontiers = dominators.frontiers(graph, tree.parents)
   var placer = Placer { latest: List.filled(graph.blocks.size, none) }
   live_slots = liveness.at_checkpoints(routine, graph, (first, live) => {
     for slot in first..min(first + liveness.strip_width, routine.types.size) {
       mask = u64(1) << (slot - first)
       placed = placer.merges.size
-      placer.place(Slot(slot), writers.of(slot), tree, join => live[join] & mask != 0)
+      placer.place(Slot(slot), writers.of(slot), frontiers, join => live[join] & mask != 0)
       placer.find_brought_in(placed, writers.of(slot), nest)
     }
   })
@@ -63,13 +64,13 @@ fn Placer.place(
   edit self,
   slot: Slot,
   writers: [BlockId],
-  tree: Tree,
+  frontiers: Rows<Meeting>,
   is_live: fn(BlockId) -> Bool,
 ) {
   @waiting.extend(writers)
   @waiting.dedup()
   while @waiting.pop() is some(block) {
-    for meeting in tree.frontiers.of(block) {
+    for meeting in frontiers.of(block) {
       if not is_live(meeting.join) { continue }
       if @latest[meeting.join] is some(at) and @merges[at].slot == slot {
         if meeting.closes_loop { @merges[at].kind = :running }

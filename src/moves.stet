@@ -1,8 +1,9 @@
 // Finds the updates and the writes that have moved across each checkpoint.
 import ./flow { BlockId }
+import ./kinds { VariableUpdate }
 import ./ledgers { Ledger, Ledgers, Pair, Range }
 import ./loops { Span }
-import ./numbering { Numbering, VariableUpdate }
+import ./numbering { Numbering }
 import ./prints { mix }
 import ./rows
 import ./terms { Name }
@@ -39,13 +40,18 @@ pub type UpdateCounts {
 }
 
 // Counts the updates of each variable that a new loop hands from pass to pass.
-pub fn of_running_values(was: Numbering, now: Numbering) -> UpdateCounts {
+pub fn of_running_values(
+  was: Numbering,
+  old_updates: [VariableUpdate],
+  now: Numbering,
+  new_updates: [VariableUpdate],
+) -> UpdateCounts {
   var running = Set<Name>()
   for merged in now.outline.merged {
     if merged.merge.kind is :running { running.add(now.names[merged.merge.slot]) }
   }
 
-  of_updates(running, was, was.outline.updates, now, now.outline.updates)
+  of_updates(running, was, old_updates, now, new_updates)
 }
 
 pub fn of_updates(
@@ -58,26 +64,28 @@ pub fn of_updates(
   (old_layouts, new_layouts) = (layouts(was, old_updates), layouts(now, new_updates))
   changed = variables.filter(name => old_layouts.get(name) != new_layouts.get(name))
 
-  var kinds = Map<u64, Name>(), old_keys = List<(BlockId, u32)>(), new_keys = List<(BlockId, u32)>()
+  var by_kind = Map<u64, Name>()
+  var old_keys = List<(BlockId, u32)>()
+  var new_keys = List<(BlockId, u32)>()
   for update in new_updates {
     if not changed.has(update.variable) { continue }
-    key = kinds.position_or_insert(update.kind, update.variable)
+    key = by_kind.position_or_insert(update.kind, update.variable)
     new_keys.push((update.block, u32(key)))
   }
 
-  var is_shared = List.filled(kinds.size, false)
+  var is_shared = List.filled(by_kind.size, false)
   for update in old_updates {
     if not changed.has(update.variable) { continue }
-    key = kinds.position(update.kind) else continue
+    key = by_kind.position(update.kind) else continue
     old_keys.push((update.block, u32(key)))
     is_shared[key] = true
   }
 
   new_keys.retain(((_, key)) => is_shared[key])
-  var books = Ledgers(kinds.size)
+  var books = Ledgers(by_kind.size)
   counted = Counted { was: count(edit books, was, old_keys), now: count(edit books, now, new_keys) }
-  variable_count = Set.of(old_keys.map(((_, key)) => kinds.value_at(key))).size
-  UpdateCounts { variables: kinds.values(), variable_count, books, counted }
+  variable_count = Set.of(old_keys.map(((_, key)) => by_kind.value_at(key))).size
+  UpdateCounts { variables: by_kind.values(), variable_count, books, counted }
 }
 
 // Returns a digest of each variable's updates, and of the checkpoints that come before each. Most

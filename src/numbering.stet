@@ -9,9 +9,9 @@ import ./loops { Loops }
 import ./merges { Merge }
 import ./ops { Type }
 import ./passes { Passes }
-import ./prints { mix }
 import ./routes { Branches, Routes }
 import ./rows { Rows }
+import ./scopes { Scopes }
 import ./sites
 import ./sweeps { Sweeps }
 import ./tallies { Tally }
@@ -39,21 +39,17 @@ pub data Arrival { edge: u32, term: TermId }
 // the paths of the first pass, and later ones may choose again.
 pub data Merged { merge: Merge, term: TermId, arrivals: List<Arrival>, entered_loop: BlockId? }
 
-// An instruction in a loop that sets a variable. Two with the same kind make the same update. One
-// that follows a branch is listed again, with that branch's outcome as part of its kind.
-pub data VariableUpdate { block: BlockId, variable: Name, kind: u64 }
-
 pub data Write { block: BlockId, channel: Name, value: TermId }
 
 // What a version does, beyond the formulas that its terms have.
 pub data Outline {
+  tree: Tree,
   nest: Loops,
   sweeps: Sweeps,
   branches: Branches,
   merged: List<Merged>,
   merged_at: Rows<u32>,  // by block
   readings: Map<TermId, BlockId>,
-  updates: List<VariableUpdate>,
   writes: List<Write>,
 }
 
@@ -82,11 +78,8 @@ data WaysIn { listed: TermId, histories: Confluence }
 // The latest running value that a variable has had.
 data Run { term: TermId, until: u32 }
 
-// `shape` is a digest of its formula, in which a variable that a loop hands from pass to pass goes
-// by its name. So unlike a term, it doesn't depend on which of that one's updates came before.
 data Content {
   term: TermId,
-  shape: u64,
   history: History,
   set_in: BlockId,
   last_run: Run?,
@@ -97,40 +90,33 @@ type Walker {
   tells_settings_apart: Bool = false,
   originals: Map<TermId, TermId> = Map(),  // of the copies that are told apart
   names: List<Name>,
-  spellings: List<Name>,
-  goes_by_name: List<Bool>,  // by slot. Some loop hands it from pass to pass, or it has a spelling.
-  has_merge: List<Bool>,     // by slot
+  has_merge: List<Bool>,  // by slot
   snapshots: List<List<Held>?>,
   blocks: Map<Name, BlockId> = Map(),
   origins: Map<TermId, Origin> = Map(),
   settings: List<TermId> = [],
   read_in: Map<TermId, BlockId> = Map(),
-  updates: List<VariableUpdate> = [],
   writes: List<Write> = [],
   merged: List<TermId>,  // by merge
   nest: read Loops,
   passes: Passes,
   merges: List<Merge>,
   merges_at: Rows<u32>,
-  arrivals: List<Arrivals?>,  // by merge
-  guards: List<u64?>,  // by block, the shape of the nearest outcome of a branch that it needs
-  edges_seen: List<u32>,  // by block
-  readings: Map<Int, TermId>,  // by address
-  loop_numbers: Map<u32, u32>,  // by running merge
+  arrivals: List<Arrivals?>,                         // by merge
+  edges_seen: List<u32>,                             // by block
+  readings: Map<Int, TermId>,                        // by address
+  loop_numbers: Map<u32, u32>,                       // by running merge
   brought_in: Map<(BlockId, Slot), WaysIn> = Map(),  // by loop and variable
   repeats: Map<TermId, u32> = Map(),
-  current: List<Content?>,  // by slot. It's only right for a live variable
-  undo: List<(Slot, Content?)> = [],
+  current: Scopes<Content>,
   block: BlockId = 0,  // the one in hand
 }
 
-// `tells_settings_apart` gives every instruction's result a term of its own. `spellings` has
-// names for some variables to go by in the kinds of updates.
+// `tells_settings_apart` gives every instruction's result a term of its own.
 pub fn number(
   version: Version,
   edit table: Terms,
   tells_settings_apart: Bool = false,
-  spellings: Map<Slot, Name> = Map(),
 ) -> Numbering {
   claim liveness.are_live_at_checkpoints(result.live_slots, version.routine)
 
@@ -144,23 +130,10 @@ pub fn number(
   var ways = Routes(graph, tree, edit table)
   var walker = Walker(version, tree, nest, survey.merges, edit table)
   walker.tells_settings_apart = tells_settings_apart
-  for slot, name in spellings {
-    walker.spellings[slot] = name
-    walker.goes_by_name[slot] = true
-  }
-
-  // The blocks from the entry down to this one, with the size of the undo log as each began.
-  var path = List<(BlockId, Size)>()
   for id in tree.order {
-    while path.last() is some((above, size)) and above != tree.parents[id] {
-      walker.undo_to(size)
-      path.truncate(path.size - 1)
-    }
-
-    path.push((id, walker.undo.size))
+    walker.current.enter(id, tree)
     block = graph.blocks[id]
     walker.block = id
-    walker.guards[id] = walker.guards[id] else walker.guards[tree.parents[id]]
     walker.merge(id, ways.enter(id, edit table), routine, routine.lines[block.start], edit table)
     if routine.code[block.start] is :checkpoint(at) {
       walker.blocks[table.name(routine.checkpoints.key_at(at))] = id
@@ -171,10 +144,6 @@ pub fn number(
     if routine.code[block.end - 1] is :branch(slot, _) { ways.branch_on(id, walker.term_in(slot)) }
     block.each_edge((to, is_taken) => {
       walker.arrive(to, edit table)
-      if routine.code[block.end - 1] is :branch(slot, _) and graph.predecessors.of(to).size == 1 {
-        walker.guards[to] = mix(walker.content(slot).shape, u64(is_taken))
-      }
-
       if nest.innermost[to] is some(head) and not nest.has(head, id) {
         walker.bring_in(to, ways.way(id, is_taken, to, edit table), edit table)
       }
@@ -188,7 +157,6 @@ pub fn number(
     origins,
     settings,
     read_in,
-    updates,
     writes,
     merged,
     merges_at,
@@ -208,13 +176,13 @@ pub fn number(
   })
 
   outline = Outline {
+    tree,
     nest,
     sweeps: swept,
     branches: ways.into_branches(),
     merged: all_merged,
     merged_at: merges_at,
     readings: read_in,
-    updates,
     writes,
   }
 
@@ -250,17 +218,11 @@ fn Walker.new(
   var by_name = List.filled_by(found.size, at => (found[at].join, u32(at)))
   by_name.sort_by_int(((_, at)) => names[found[at].slot])
   merges_at = rows.group(block_count, by_name)
-  var is_handed_on = List.filled(names.size, false), has_merge = copy is_handed_on
-  for merge in found {
-    has_merge[merge.slot] = true
-    if merge.kind is :running { is_handed_on[merge.slot] = true }
-  }
-
+  var has_merge = List.filled(names.size, false)
+  for merge in found { has_merge[merge.slot] = true }
   Walker {
     loop_numbers: number_loops(version, tree, found, merges_at, edit table),
-    spellings: names,
     names,
-    goes_by_name: is_handed_on,
     has_merge,
     snapshots: List.filled(routine.checkpoints.size, none),
     merged: List.filled(found.size, TermId(0)),
@@ -269,10 +231,9 @@ fn Walker.new(
     merges: copy found,
     merges_at,
     arrivals: List.filled(found.size, none),
-    guards: List.filled(block_count, none),
     edges_seen: List.filled(block_count, u32(0)),
     readings: number_readings(version, tree, nest, edit table),
-    current: List.filled(routine.types.size, none),
+    current: scopes.new(routine.types.size),
   }
 }
 
@@ -330,51 +291,34 @@ fn number_loops(
 // The outermost one around the block in hand.
 fn Walker.in_loop(self) -> BlockId? { @nest.outermost[@block] }
 
-fn Walker.content(self, slot: Slot) -> Content {
-  @current[slot] else panic("a Version sets a variable before it's live")
-}
+fn Walker.content(self, slot: Slot) -> Content { @current.live(slot) }
 
 fn Walker.term_in(self, slot: Slot) -> TermId { @content(slot).term }
 
-fn Walker.last_run(self, slot: Slot) -> Run? { (try @current[slot]).last_run }
+fn Walker.last_run(self, slot: Slot) -> Run? { (try @current.get(slot)).last_run }
 
-fn Walker.set(edit self, slot: Slot, term: TermId, shape: u64, history: History) {
+fn Walker.set(edit self, slot: Slot, term: TermId, history: History) {
   last_run: Run? = if history.is_running() {
     Run { term, until: history.runs_until }
   } else {
     @last_run(slot)
   }
 
-  content = Content { term, shape, history, set_in: @block, last_run }
   @settings.push(term)
-  @undo.push((slot, replace(edit @current[slot], content)))
+  @current.set(slot, Content { term, history, set_in: @block, last_run })
 }
 
 fn Walker.assign(
   edit self,
   slot: Slot,
   term: TermId,
-  shape: u64,
   line: u32,
   is_in_place: Bool,
   edit table: Terms,
 ) {
-  if @in_loop() is not none {
-    update = VariableUpdate {
-      block: @block,
-      variable: @names[slot],
-      kind: mix(@spellings[slot], shape),
-    }
-
-    @updates.push(update)
-    if @guards[@block] is some(guard) {
-      @updates.push(VariableUpdate { ..update, kind: mix(update.kind, guard) })
-    }
-  }
-
-  before = @current[slot]?.history else History()
+  before = @current.get(slot)?.history else History()
   held = if @tells_settings_apart { @setting(slot, term, line, edit table) } else { term }
-  @set(slot, held, shape, before.after(held, line, @in_loop(), is_in_place))
+  @set(slot, held, before.after(held, line, @in_loop(), is_in_place))
 }
 
 // A running value that's copied out and back is still the setting that it was.
@@ -387,11 +331,6 @@ fn Walker.setting(edit self, slot: Slot, value: TermId, line: u32, edit table: T
 }
 
 fn Walker.original(self, term: TermId) -> TermId { @originals.get(term) else term }
-
-fn Walker.undo_to(edit self, size: Size) {
-  for (slot, content) in reverse @undo[size..] { @current[slot] = content }
-  @undo.truncate(size)
-}
 
 fn Walker.snapshot(edit self, checkpoint: u32, live: [(Slot, Tally)]) {
   @snapshots[checkpoint] = live.map(((slot, tally)) => {
@@ -407,24 +346,22 @@ fn Walker.execute(edit self, block: Block, routine: Routine, edit table: Terms) 
     match routine.code[address] {
       :assign(slot, :just(operand)) => {
         (term, is_certain) = (@term_of(operand, edit table), @is_certain(operand))
-        @assign(slot, term, @shape_of(operand, slot), line, @is_in_place(slot, term), edit table)
+        @assign(slot, term, line, @is_in_place(slot, term), edit table)
         if is_certain { @mark_certain(slot) }
       }
       :assign(slot, :apply(op, first, second)) => {
         (a, b) = (@term_of(first, edit table), @term_of(second, edit table))
         is_in_place = @is_in_place(slot, a) or @is_in_place(slot, b)
         term = table.apply(op, a, b, @owner_if(is_in_place, slot))
-        shape = mix(mix(u64(Int(op)), @shape_of(first, slot)), @shape_of(second, slot))
         is_certain = @is_certain(first) and @is_certain(second)
-        @assign(slot, term, shape, line, is_in_place, edit table)
+        @assign(slot, term, line, is_in_place, edit table)
         if is_certain { @mark_certain(slot) }
       }
-      :input(slot, channel) => {
+      :input(slot, _) => {
         term = @readings[address]
         @origins[term] = Origin { slot, line }
         @read_in[term] = @block
-        shape = mix(@name_shape(slot), table.name(routine.channels.key_at(channel)))
-        @assign(slot, term, shape, line, is_in_place: false, edit table)
+        @assign(slot, term, line, is_in_place: false, edit table)
       }
       :output(number, operand) => {
         channel = table.name(routine.channels.key_at(number))
@@ -441,19 +378,7 @@ fn Walker.is_certain(self, operand: Operand) -> Bool {
 }
 
 fn Walker.mark_certain(edit self, slot: Slot) {
-  edit content = @current[slot] else panic("it has just been set")
-  content.is_certain = true
-}
-
-fn Walker.name_shape(self, slot: Slot) -> u64 { mix(0, @spellings[slot]) }
-
-// For an operand of an instruction that sets `target`.
-fn Walker.shape_of(self, operand: Operand, target: Slot) -> u64 {
-  match operand {
-    :slot(slot) if slot == target or @goes_by_name[slot] => @name_shape(slot)
-    :slot(slot) => @content(slot).shape
-    :literal(value) => mix(1, value.bits)
-  }
+  @current.set(slot, Content { ..@content(slot), is_certain: true })
 }
 
 fn Walker.term_of(self, operand: Operand, edit table: Terms) -> TermId {
@@ -468,7 +393,7 @@ fn Walker.term_of(self, operand: Operand, edit table: Terms) -> TermId {
 // count: a loop that handed it from pass to pass would have a merge for it.
 fn Walker.is_in_place(self, slot: Slot, operand: TermId) -> Bool {
   head = @nest.innermost[@block] else return false
-  Content { term, history, set_in, .. } = @current[slot] else return false
+  Content { term, history, set_in, .. } = @current.get(slot) else return false
   term == @original(operand) and history.is_running() and @nest.has(head, set_in)
 }
 
@@ -539,7 +464,7 @@ fn Walker.merge(
         timing = @passes.timing(@nest, join, slot)
         term = table.earlier_pass(@names[slot], of, @loop_numbers[at], entry, timing)
         end = @end_of_run(slot, join, arrivals.listed, table)
-        @set(slot, term, @name_shape(slot), arrivals.histories.running(term, line, @in_loop(), end))
+        @set(slot, term, arrivals.histories.running(term, line, @in_loop(), end))
       }
       :chosen => {
         paths = table.pair(ways_in, arrivals.listed)
@@ -575,7 +500,7 @@ fn Walker.choose(
 ) {
   owner = @owner_if(histories.is_running(@in_loop()), slot)
   term = @fresh(edit table, nth => Term { form: :choice(paths, nth), of, owner })
-  @set(slot, term, @name_shape(slot), histories.chosen(term, line, @in_loop()))
+  @set(slot, term, histories.chosen(term, line, @in_loop()))
 }
 
 // Returns a term that this version hasn't used yet, since two merges that look alike can still hold

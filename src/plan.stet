@@ -7,6 +7,7 @@ import ./counterparts { Counterparts }
 import ./flow { BlockId }
 import ./gifts { Gifts, Giver, Unadvised }
 import ./history
+import ./kinds
 import ./liveness { is_live }
 import ./marks { Marks }
 import ./moves { UpdateCounts, Writes }
@@ -133,7 +134,10 @@ pub fn plan(
   old_values = numbering.number(outgoing, edit table)
   new_values = numbering.number(incoming, edit table)
   giver: Giver? = if advised.has_values { Giver(incoming, new_values, edit table) } else { none }
-  renamed = renames.find(advised, outgoing, old_values, incoming, new_values, edit table)
+  old_updates = kinds.find(outgoing, old_values, Map(), edit table)
+  new_updates = kinds.find(incoming, new_values, Map(), edit table)
+  renamed =
+    renames.find(advised, outgoing, old_values, incoming, new_values, new_updates, edit table)
   loops = counterparts.find(outgoing, old_values.outline.nest, incoming, new_values.outline.nest)
   var changed = changes.find(old_values, new_values, loops, table)
   var planner = Planner {
@@ -144,7 +148,7 @@ pub fn plan(
     startups: startup.find(old_values, new_values, edit changed, table),
     finder: if advised.has_values { SourceFinder(changed.term_expiries) } else { SourceFinder([]) },
     changes: changed,
-    updates: moves.of_running_values(old_values, new_values),
+    updates: moves.of_running_values(old_values, old_updates, new_values, new_updates),
     renames: renamed,
     writes: moves.of_writes(old_values, new_values),
     giver,

@@ -2,8 +2,9 @@
 import ./advice { Advice }
 import ./bytecode { Routine, Slot }
 import ./flow { BlockId }
+import ./kinds { VariableUpdate }
 import ./moves { UpdateCounts }
-import ./numbering { Held, Numbering, VariableUpdate }
+import ./numbering { Held, Numbering }
 import ./offers { Offer }
 import ./prints { mix }
 import ./terms { Name, Terms }
@@ -25,12 +26,13 @@ pub fn find(
   was: Numbering,
   incoming: Version,
   now: Numbering,
+  new_updates: [VariableUpdate],
   edit table: Terms,
 ) -> Renames {
   var found = Renames {}
   if not advised.has_values { return found }
   found.namesakes = outgoing.routine.variables.map(name => incoming.routine.slot(name))
-  for update in now.outline.updates {
+  for update in new_updates {
     head = now.outline.nest.outermost[update.block] else panic("an update is in a loop")
     found.updated.add((head, update.variable))
   }
@@ -38,29 +40,7 @@ pub fn find(
   groups = found.find_groups(advised, outgoing.routine, was, incoming.routine, now, edit table)
   for group in groups {
     for block in group.blocks { found.groups[block] = found.counted.size }
-    respelled = numbering.number(incoming, edit table, spellings: group.old_names)
-    unnamed = not_handed_on(Set.of(group.old_names.values()), was)
-    if unnamed.is_empty() {
-      found.counted.push(count(group.old_names, was, respelled))
-    } else {
-      named = numbering.number(outgoing, edit table, spellings: unnamed)
-      found.counted.push(count(group.old_names, named, respelled))
-    }
-  }
-
-  found
-}
-
-// A renamed variable has to go by its name in both versions' kinds of update. Returns those of
-// these that don't yet.
-fn not_handed_on(names: Set<Name>, was: Numbering) -> Map<Slot, Name> {
-  var found = Map<Slot, Name>()
-  for slot, name in was.names {
-    if names.has(name) { found[Slot(slot)] = name }
-  }
-
-  for merged in was.outline.merged {
-    if merged.merge.kind is :running { _ = found.swap_remove(merged.merge.slot) }
+    found.counted.push(count(group.old_names, outgoing, was, incoming, now, edit table))
   }
 
   found
@@ -113,18 +93,30 @@ fn Renames.find_groups(
   groups
 }
 
-// An old variable's updates are counted once for each new one that goes on from it.
-fn count(old_names: Map<Slot, Name>, was: Numbering, now: Numbering) -> UpdateCounts {
+// An old variable's updates are counted once for each new one that goes on from it. In both
+// versions' kinds of update, a renamed variable goes by its old name.
+fn count(
+  old_names: Map<Slot, Name>,
+  outgoing: Version,
+  was: Numbering,
+  incoming: Version,
+  now: Numbering,
+  edit table: Terms,
+) -> UpdateCounts {
   var heirs = Map<Name, List<Name>>(), renamed = Set<Name>()
   for slot, old_name in old_names {
     heirs.get_or_insert(old_name, []).push(now.names[slot])
     renamed.add(now.names[slot])
   }
 
-  old_updates = was.outline.updates.flat_map(
-    update => (heirs.get(update.variable) else []).map(heir => credited(update, heir))
-  )
-  new_updates = now.outline.updates
+  var own_names = Map<Slot, Name>()
+  for slot, name in was.names {
+    if heirs.has(name) { own_names[Slot(slot)] = name }
+  }
+
+  old_updates = kinds.find(outgoing, was, own_names, edit table)
+    .flat_map(update => (heirs.get(update.variable) else []).map(heir => credited(update, heir)))
+  new_updates = kinds.find(incoming, now, old_names, edit table)
     .filter(update => renamed.has(update.variable))
     .map(update => credited(update, update.variable))
   moves.of_updates(renamed, was, old_updates, now, new_updates)
