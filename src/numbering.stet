@@ -18,9 +18,7 @@ import ./tallies { Tally }
 import ./terms { Name, Term, TermId, Terms }
 import ./version { Version }
 
-// `is_certain` marks a constant that no earlier advice can have replaced. Advice is taken for one
-// only if it came from a variable that's set again on some paths, and so has a merge.
-pub data Held { slot: Slot, term: TermId, set_in: BlockId, is_certain: Bool, standing: Standing }
+pub data Held { slot: Slot, term: TermId, set_in: BlockId, standing: Standing }
 
 // The list has to be in rising slots.
 pub fn held_in(live: [Held], slot: Slot) -> Held? {
@@ -78,19 +76,12 @@ data WaysIn { listed: TermId, histories: Confluence }
 // The latest running value that a variable has had.
 data Run { term: TermId, until: u32 }
 
-data Content {
-  term: TermId,
-  history: History,
-  set_in: BlockId,
-  last_run: Run?,
-  is_certain: Bool = false,
-}
+data Content { term: TermId, history: History, set_in: BlockId, last_run: Run? }
 
 type Walker {
   tells_settings_apart: Bool = false,
   originals: Map<TermId, TermId> = Map(),  // of the copies that are told apart
   names: List<Name>,
-  has_merge: List<Bool>,  // by slot
   snapshots: List<List<Held>?>,
   blocks: Map<Name, BlockId> = Map(),
   origins: Map<TermId, Origin> = Map(),
@@ -218,12 +209,9 @@ fn Walker.new(
   var by_name = List.filled_by(found.size, at => (found[at].join, u32(at)))
   by_name.sort_by_int(((_, at)) => names[found[at].slot])
   merges_at = rows.group(block_count, by_name)
-  var has_merge = List.filled(names.size, false)
-  for merge in found { has_merge[merge.slot] = true }
   Walker {
     loop_numbers: number_loops(version, tree, found, merges_at, edit table),
     names,
-    has_merge,
     snapshots: List.filled(routine.checkpoints.size, none),
     merged: List.filled(found.size, TermId(0)),
     nest,
@@ -334,9 +322,9 @@ fn Walker.original(self, term: TermId) -> TermId { @originals.get(term) else ter
 
 fn Walker.snapshot(edit self, checkpoint: u32, live: [(Slot, Tally)]) {
   @snapshots[checkpoint] = live.map(((slot, tally)) => {
-    Content { term, history, set_in, is_certain, .. } = @content(slot)
+    Content { term, history, set_in, .. } = @content(slot)
     standing = Standing { history, in_loop: @in_loop(), tally }
-    Held { slot, term, set_in, is_certain, standing }
+    Held { slot, term, set_in, standing }
   })
 }
 
@@ -345,17 +333,14 @@ fn Walker.execute(edit self, block: Block, routine: Routine, edit table: Terms) 
     line = routine.lines[address]
     match routine.code[address] {
       :assign(slot, :just(operand)) => {
-        (term, is_certain) = (@term_of(operand, edit table), @is_certain(operand))
+        term = @term_of(operand, edit table)
         @assign(slot, term, line, @is_in_place(slot, term), edit table)
-        if is_certain { @mark_certain(slot) }
       }
       :assign(slot, :apply(op, first, second)) => {
         (a, b) = (@term_of(first, edit table), @term_of(second, edit table))
         is_in_place = @is_in_place(slot, a) or @is_in_place(slot, b)
         term = table.apply(op, a, b, @owner_if(is_in_place, slot))
-        is_certain = @is_certain(first) and @is_certain(second)
         @assign(slot, term, line, is_in_place, edit table)
-        if is_certain { @mark_certain(slot) }
       }
       :input(slot, _) => {
         term = @readings[address]
@@ -370,15 +355,6 @@ fn Walker.execute(edit self, block: Block, routine: Routine, edit table: Terms) 
       :keep(_) | :checkpoint(_) | :label | :jump(_) | :branch(_, _) | :stop => {}
     }
   }
-}
-
-fn Walker.is_certain(self, operand: Operand) -> Bool {
-  :slot(slot) = operand else return true
-  not @has_merge[slot] and @content(slot).is_certain
-}
-
-fn Walker.mark_certain(edit self, slot: Slot) {
-  @current.set(slot, Content { ..@content(slot), is_certain: true })
 }
 
 fn Walker.term_of(self, operand: Operand, edit table: Terms) -> TermId {

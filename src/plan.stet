@@ -2,6 +2,7 @@
 import ./advice { Advice }
 import ./bytecode { Routine, Slot }
 import ./changes { Changes }
+import ./constants { Constants }
 import ./conversion { Conversion, Proposal }
 import ./counterparts { Counterparts }
 import ./flow { BlockId }
@@ -83,6 +84,7 @@ type Planner {
   new_values: read Numbering,
   loops: read Counterparts,
   changes: Changes,
+  constants: Constants,  // of the old version
   startups: Startups,
   updates: UpdateCounts,
   renames: Renames,
@@ -148,6 +150,7 @@ pub fn plan(
     startups: startup.find(old_values, new_values, edit changed, table),
     finder: if advised.has_values { SourceFinder(changed.term_expiries) } else { SourceFinder([]) },
     changes: changed,
+    constants: constants.find(outgoing, old_values.outline),
     updates: moves.of_running_values(old_values, old_updates, new_values, new_updates),
     renames: renamed,
     writes: moves.of_writes(old_values, new_values),
@@ -487,7 +490,7 @@ fn Planner.own_source(edit self, need: Need, given: Gifts, found: TermId) -> Slo
     some(_) => none
   }
 
-  if own.is_certain { return none }
+  if @constants.is_certain(own) { return none }
   if own.term == found or @are_held_alike(own.term, found) { own.slot } else { none }
 }
 
