@@ -5,7 +5,7 @@ import ./testing/listings { load }
 fn ends_certain(code: Str) -> Bool {
   var table = Terms()
   loaded = load("int x, y; bool c; c = read key; {code}; checkpoint end; keep x")
-  values = numbering.number(loaded, edit table)
+  values = numbering.number_alone(loaded, edit table)
   find(loaded, values.outline).is_certain(values.snapshots[0]?.first() else panic("x is live"))
 }
 

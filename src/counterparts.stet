@@ -1,4 +1,9 @@
 // Finds each loop's counterpart in the other version, and the loops that a checkpoint has left.
+//
+// `Baseline.number_loops` matches loops too, but strictly, since a match there lets a value be
+// copied. A match here only says which two loops to compare, so it pairs as many as it can. A wrong
+// guess shows up as changed work, while a loop with no counterpart loses its results, and lets a
+// checkpoint leave it unnoticed.
 import ./flow { BlockId }
 import ./loops { Loops }
 import ./pairing { Pairing }
@@ -77,7 +82,7 @@ fn describe(version: Version, nest: Loops) -> Described {
     block = graph.blocks[id]
     if head == id {
       found.heads.add(head)
-      found.labels.push(routine.label_at(block.start))
+      found.labels.push(version.label_of(head))
       found.operations.push(0)
       found.channels.push([])
     }

@@ -80,7 +80,7 @@ fn copies_back(code: Str) -> List<Int> {
 
   var table = Terms()
   loaded = version.load(probed)
-  values = numbering.number(loaded, edit table)
+  values = numbering.number_alone(loaded, edit table)
   loaded.routine.checkpoints.filter_map((name, address) => {
     line = try (try name.strip_prefix("line")).to_int()
     [:checkpoint(nth), :keep(slot), ..] = loaded.routine.code[address..] else panic("it's a probe")
@@ -149,7 +149,7 @@ fn check_random_advice(seed: Int) -> Int {
   old_name = if rng.chance(0.3) { "u0" } else { "v0" }
   outgoing = version.load("{old_declarations}\n{code}".replace("v0", old_name))
   incoming = version.load("{declarations}\n{code}")
-  values = numbering.number(incoming, edit table)
+  values = numbering.number_alone(incoming, edit table)
   copied_back = copies_back("{declarations}\n{code}")
   for nth, Verdict { checkpoint, outcome } in verdicts(
     outgoing,

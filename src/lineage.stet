@@ -41,7 +41,7 @@ pub fn Lineage.new(incoming: Version, values: Numbering, edit table: Terms) -> L
 
   // Merges are taken in the order of their names' numbers, and both walks have to keep in step.
   for name in values.names.sorted() { _ = traced.name(table.text(name)) }
-  again = numbering.number(incoming, edit traced, tells_settings_apart: true)
+  again = numbering.number_alone(incoming, edit traced, tells_settings_apart: true)
   outline = again.outline
   end = u32(outline.nest.spans.size)
   var behind = work.trace(outline, Aliases {}, end, traced, edit made, tells_settings_apart: true)

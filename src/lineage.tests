@@ -5,7 +5,7 @@ import ./testing/listings { load }
 fn effects(code: Str) -> Text {
   loaded = load("int x, y, z, i; bool c; {code}; keep x")
   var table = Terms()
-  values = numbering.number(loaded, edit table)
+  values = numbering.number_alone(loaded, edit table)
   var lineage = Lineage(loaded, values, edit table), found = List<Text>()
   settings = copy lineage.settings[0]
   position = values.outline.nest.position(values.blocks.value_at(0))

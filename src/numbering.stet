@@ -1,5 +1,6 @@
 // Gives a term to each variable that's live at each checkpoint. It's global value numbering, in one
 // walk down the dominator tree.
+import ./baseline { Baseline, FirstPass }
 import ./bytecode { Operand, Routine, Slot }
 import ./dominators { Tree }
 import ./flow { Block, BlockId }
@@ -12,7 +13,6 @@ import ./passes { Passes }
 import ./routes { Branches, Routes }
 import ./rows { Rows }
 import ./scopes { Scopes }
-import ./sites
 import ./sweeps { Sweeps }
 import ./tallies { Tally }
 import ./terms { Name, Term, TermId, Terms }
@@ -103,8 +103,35 @@ type Walker {
   block: BlockId = 0,  // the one in hand
 }
 
+// Returns the old version's numbering, and then the new one's.
+pub fn number_both(
+  outgoing: Version,
+  incoming: Version,
+  edit table: Terms,
+) -> (Numbering, Numbering) {
+  claim liveness.are_live_at_checkpoints(result.0.live_slots, outgoing.routine)
+  claim liveness.are_live_at_checkpoints(result.1.live_slots, incoming.routine)
+
+  // The order matters, since the second is matched against the first.
+  var known = Baseline()
+  was = number_against(edit known, outgoing, edit table)
+  now = number_against(edit known, incoming, edit table)
+  (was, now)
+}
+
+// For a version that isn't to be compared with another.
+pub fn number_alone(
+  version: Version,
+  edit table: Terms,
+  tells_settings_apart: Bool = false,
+) -> Numbering {
+  var known = Baseline()
+  number_against(edit known, version, edit table, tells_settings_apart)
+}
+
 // `tells_settings_apart` gives every instruction's result a term of its own.
-pub fn number(
+pub fn number_against(
+  edit known: Baseline,
   version: Version,
   edit table: Terms,
   tells_settings_apart: Bool = false,
@@ -117,15 +144,22 @@ pub fn number(
   survey = merges.survey(version, tree, nest)
   swept = sweeps.both(nest)
   counted = tallies.count(version, nest, swept, survey.live_slots)
-  table.loops.note(routine, graph, nest)
+  known.note_loops(version, nest)
   var ways = Routes(graph, tree, edit table)
-  var walker = Walker(version, tree, nest, survey.merges, edit table)
+  var walker = Walker(version, tree, nest, survey.merges, edit known, edit table)
   walker.tells_settings_apart = tells_settings_apart
   for id in tree.order {
     walker.current.enter(id, tree)
     block = graph.blocks[id]
     walker.block = id
-    walker.merge(id, ways.enter(id, edit table), routine, routine.lines[block.start], edit table)
+    walker.merge(
+      id,
+      ways.enter(id, edit table),
+      routine,
+      routine.lines[block.start],
+      edit known,
+      edit table,
+    )
     if routine.code[block.start] is :checkpoint(at) {
       walker.blocks[table.name(routine.checkpoints.key_at(at))] = id
       walker.snapshot(at, counted[at])
@@ -198,6 +232,7 @@ fn Walker.new(
   tree: Tree,
   nest: Loops,
   found: [Merge],
+  edit known: Baseline,
   edit table: Terms,
 ) -> Walker {
   Version { routine, graph, .. } = version
@@ -210,7 +245,7 @@ fn Walker.new(
   by_name.sort_by_int(((_, at)) => names[found[at].slot])
   merges_at = rows.group(block_count, by_name)
   Walker {
-    loop_numbers: number_loops(version, tree, found, merges_at, edit table),
+    loop_numbers: number_loops(version, tree, found, merges_at, edit known),
     names,
     snapshots: List.filled(routine.checkpoints.size, none),
     merged: List.filled(found.size, TermId(0)),
@@ -220,35 +255,9 @@ fn Walker.new(
     merges_at,
     arrivals: List.filled(found.size, none),
     edges_seen: List.filled(block_count, u32(0)),
-    readings: number_readings(version, tree, nest, edit table),
+    readings: known.readings(version, tree, nest, edit table),
     current: scopes.new(routine.types.size),
   }
-}
-
-fn number_readings(
-  version: Version,
-  tree: Tree,
-  nest: Loops,
-  edit table: Terms,
-) -> Map<Int, TermId> {
-  Version { routine, graph, .. } = version
-  found = sites.find(routine, graph, tree, nest, table.loops)
-  described = found.map((address, site) => {
-    slot = routine.code[address].slot_written() else panic("a reading sets a variable")
-    reading = terms.Reading {
-      variable: table.name(routine.name(slot)),
-      of: routine.types[slot],
-      channel: table.name(routine.channels.key_at(site.channel)),
-      rank: site.in_variable,
-      is_in_loop: site.is_in_loop,
-    }
-
-    (reading, site)
-  })
-
-  var numbered = Map<Int, TermId>()
-  for at, term in table.readings(described) { numbered[found.key_at(at)] = term }
-  numbered
 }
 
 fn number_loops(
@@ -256,9 +265,9 @@ fn number_loops(
   tree: Tree,
   found: [Merge],
   merges_at: Rows<u32>,
-  edit table: Terms,
+  edit known: Baseline,
 ) -> Map<u32, u32> {
-  Version { routine, graph, .. } = version
+  routine = version.routine
   var running = Map<Slot, List<u32>>(), numbers = Map<u32, u32>()
   for id in tree.order {
     for at in merges_at.of(id) {
@@ -267,8 +276,8 @@ fn number_loops(
   }
 
   for slot, positions in running {
-    labels: List<Text> = positions.map(at => routine.label_at(graph.blocks[found[at].join].start))
-    for nth, given in table.loops.number(routine.name(slot), labels, routine) {
+    labels: List<Text> = positions.map(at => version.label_of(found[at].join))
+    for nth, given in known.number_loops(routine.name(slot), labels, routine) {
       numbers[positions[nth]] = given
     }
   }
@@ -423,6 +432,7 @@ fn Walker.merge(
   ways_in: TermId,
   routine: Routine,
   line: u32,
+  edit known: Baseline,
   edit table: Terms,
 ) {
   for position in 0..@merges_at.of(join).size {
@@ -432,13 +442,10 @@ fn Walker.merge(
     arrivals = @arrivals[at] else panic("a block follows a predecessor")
     match kind {
       :running => {
-        entry = terms.FirstPass {
-          values: arrivals.listed,
-          times_set: arrivals.histories.times_set(),
-        }
+        start = FirstPass { values: arrivals.listed, times_set: arrivals.histories.times_set() }
 
         timing = @passes.timing(@nest, join, slot)
-        term = table.earlier_pass(@names[slot], of, @loop_numbers[at], entry, timing)
+        term = known.earlier_pass(@names[slot], of, @loop_numbers[at], start, timing, edit table)
         end = @end_of_run(slot, join, arrivals.listed, table)
         @set(slot, term, arrivals.histories.running(term, line, @in_loop(), end))
       }

@@ -5,10 +5,11 @@ import ./testing/samples
 
 // Whether x has the same term in both at the end of the code.
 fn are_alike(first: Str, second: Str) -> Bool {
-  var table = Terms()
+  var table = Terms(), known = Baseline()
   found = [first, second].map(code => {
     loaded = load("int x, y; bool c, d; {code}; checkpoint end; keep x")
-    (number(loaded, edit table).snapshots.last() else none)?.first()?.term else panic("x is live")
+    (number_against(edit known, loaded, edit table).snapshots.last() else none)?.first()?.term
+      else panic("x is live")
   })
 
   found[0] == found[1]
@@ -44,6 +45,13 @@ test "choices are alike if their values and their conditions are" {
   expect not are_alike(fixed, fixed.replace("true", "false"))
 }
 
+// Either way the loop has a counterpart, which is a looser match.
+test "a loop's value keeps its term if the loop is renamed, but not if another comes before it" {
+  counting = "x = 0; one:; x = add x, 1; c = read a; branch c, one"
+  expect are_alike(counting, counting.replace("one", "two"))
+  expect not are_alike(counting, "{counting.replace("one", "two")}; {counting}")
+}
+
 // Returns a line for position `at` of code that only jumps forward.
 fn any_choice(edit rng: Rng, at: Int, size: Int) -> Text {
   label = "l{rng.between(at + 1, size)}"
@@ -71,7 +79,7 @@ fn choices_of(loaded: Version) -> List<u64> {
 }
 
 test "if a fix to some branches leaves a value's term the same, the value is the same" (seed: u32) {
-  var rng = random.new(seed), table = Terms(), seen = Map<TermId, List<u64>>()
+  var rng = random.new(seed), table = Terms(), known = Baseline(), seen = Map<TermId, List<u64>>()
   size = 7
   original = List.filled_by(size, at => any_choice(edit rng, at, size))
   for _ in 0..20 {
@@ -79,7 +87,8 @@ test "if a fix to some branches leaves a value's term the same, the value is the
     at = rng.below(size)
     statements[at] = any_choice(edit rng, at, size)
     loaded = choosing(statements)
-    term = number(loaded, edit table).snapshots[0]?.first()?.term else panic("x is live")
+    values = number_against(edit known, loaded, edit table)
+    term = values.snapshots[0]?.first()?.term else panic("x is live")
     choices = choices_of(loaded)
     expect seen.get_or_insert(term, choices) == choices
   }
@@ -100,7 +109,7 @@ fn derive(table: Terms, id: TermId, known: Map<TermId, u64>) -> u64? {
 test "what the terms say is true each time that a running routine passes a checkpoint" (seed: u32) {
   var rng = random.new(seed), table = Terms()
   loaded = version.load(samples.with_checkpoint_at_each_label(samples.tangle(edit rng, 20)))
-  numbering = number(loaded, edit table)
+  numbering = number_alone(loaded, edit table)
   var running = machine.start(loaded), readings = machine.parse_readings(samples.dials(edit rng))
   for _ in 0..60 {
     name = running.advance(loaded.routine, edit readings, (_, _) => {}) else break

@@ -133,8 +133,7 @@ pub fn plan(
   }
 
   var table = Terms()
-  old_values = numbering.number(outgoing, edit table)
-  new_values = numbering.number(incoming, edit table)
+  (old_values, new_values) = numbering.number_both(outgoing, incoming, edit table)
   giver: Giver? = if advised.has_values { Giver(incoming, new_values, edit table) } else { none }
   old_updates = kinds.find(outgoing, old_values, Map(), edit table)
   new_updates = kinds.find(incoming, new_values, Map(), edit table)

@@ -1,9 +1,9 @@
-// Tells apart a routine's readings, and its loops, in a way that another version can match. It goes
-// by the paths through the code, and not by the order of the listing.
+// Tells apart a routine's readings, in a way that another version can match. It goes by the paths
+// through the code, and not by the order of the listing.
 import ./bytecode { Routine, Slot }
 import ./dominators { Tree }
-import ./flow { Graph }
-import ./loops { Loops, Span }
+import ./flow { BlockId, Graph }
+import ./loops { Loops }
 
 // The nth of `count` instructions, of which `earlier` are on every path to it. If a version adds
 // one there's no telling which is which, so the count keeps them all from matching. If the arms of
@@ -15,39 +15,26 @@ pub data Site {
   in_variable: Rank,  // among the readings of its channel into its variable
   on_channel: Rank,   // among all of its channel's
   position: u32,      // of its block
-  is_in_loop: Bool,
-  former_loop: Span?,  // the first version's loop with the label of its innermost one
+  in_loop: BlockId?,  // the innermost
 }
 
 // `open` counts those that dominate the block in hand.
 data Alike { addresses: List<Int> = [], open: u32 = 0 }
 
 // Returns the site of each reading that can be reached, by address and in their order.
-pub fn find(
-  routine: Routine,
-  graph: Graph,
-  tree: Tree,
-  nest: Loops,
-  known: KnownLoops,
-) -> Map<Int, Site> {
+pub fn find(routine: Routine, graph: Graph, tree: Tree, nest: Loops) -> Map<Int, Site> {
   in_variable = ranks(routine, graph, tree, (slot, channel) => (slot, channel))
   on_channel = ranks(routine, graph, tree, (_, channel) => (none, channel))
   var found = Map<Int, Site>()
   for block in tree.order {
     for address in graph.blocks[block].start..graph.blocks[block].end {
       :input(_, channel) = routine.code[address] else continue
-      head = nest.innermost[block]
       found[address] = Site {
         channel,
         in_variable: in_variable[address],
         on_channel: on_channel[address],
         position: nest.position(block),
-        is_in_loop: head is not none,
-        former_loop: if head is some(id) {
-          known.span(routine.label_at(graph.blocks[id].start))
-        } else {
-          none
-        },
+        in_loop: nest.innermost[block],
       }
     }
   }
@@ -55,18 +42,11 @@ pub fn find(
   found
 }
 
-// A reading has moved if it's now in a loop that it was outside of. If the channel is read as often
-// as it was, any change of place counts too.
-fn Site.has_moved_from(self, former: Site) -> Bool {
-  (@former_loop is some(span) and not span.has(former.position))
-    or (@on_channel.count == former.on_channel.count and @on_channel != former.on_channel)
-}
-
 // Takes a version's sites in order, each after the one that its reading had before, if any. Returns
-// true for those that have moved, or have changed places with another of their channel, as two do
-// when they trade variables.
-pub fn have_moved(found: [(Site?, Site)]) -> List<Bool> {
-  var moved = found.map(((former, site)) => former is some(was) and site.has_moved_from(was))
+// true for those that have changed places with another of their channel, as two do when they trade
+// variables.
+pub fn are_reordered(found: [(Site?, Site)]) -> List<Bool> {
+  var moved = List.filled(found.size, false)
   var latest = Map<u32, u32>(), earliest = Map<u32, u32>()  // by channel, of the former places
   for at, (former, site) in found {
     was = former?.on_channel else continue
@@ -120,42 +100,4 @@ fn ranks(
   }
 
   found
-}
-
-pub type KnownLoops {
-  by_label: Map<Text, Span>? = none,  // all of the first version's
-  // The labels of the loops that change each variable, in the first version that has any.
-  by_variable: Map<Text, Set<Text>> = Map(),
-}
-
-pub fn KnownLoops.new() -> KnownLoops { KnownLoops {} }
-
-pub fn KnownLoops.note(edit self, routine: Routine, graph: Graph, nest: Loops) {
-  if @by_label is not none { return }
-  var by_label = Map<Text, Span>()
-  for id, block in graph.blocks {
-    if nest.innermost[id] == id { by_label[routine.label_at(block.start)] = nest.spans[id] }
-  }
-
-  @by_label = by_label
-}
-
-fn KnownLoops.span(self, label: Str) -> Span? { (try @by_label).get(label) }
-
-// Returns a number for each loop that changes a variable, given their labels in the order that they
-// run. A loop shares its number with the other version's loop in the same position only if it has
-// that loop's label, or if the label was just renamed. Otherwise one that's added, dropped or moved
-// would be given its neighbor's values.
-pub fn KnownLoops.number(edit self, variable: Str, labels: [Text], routine: Routine) -> List<u32> {
-  known = @by_variable.get_or_insert_by(variable, () => Set.of(labels))
-  List.filled_by(labels.size, nth => {
-    is_same = match known.position(labels[nth]) {
-      some(position) => position == nth
-      none => known.size == labels.size
-        and not routine.labels.has(known.key_at(nth))
-        and @span(labels[nth]) is none
-    }
-
-    u32(if is_same { nth } else { known.size + nth })
-  })
 }

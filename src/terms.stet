@@ -1,8 +1,7 @@
 // A term says how a value was arrived at. Both versions share one table that stores each term once,
 // so two values were worked out in the same way exactly when their terms have the same number.
 import ./ops { Op, Type, Value }
-import ./passes { Timing }
-import ./sites { KnownLoops, Rank, Site }
+import ./sites { Rank }
 
 // A term's parts always have lower numbers than it does.
 pub type TermId = u32
@@ -45,16 +44,7 @@ pub fn Form.each_part(self, visit: fn(TermId)) {
 // of a loop, or a loop's update of it in place. So carrying one on replaces no other value.
 pub data Term { form: Form, of: Type, owner: Name? = none }
 
-// How a loop's first pass begins for a variable: with what, and after it has been set how often.
-pub data FirstPass { values: TermId, times_set: u32 }
-
-pub type Terms {
-  ids: Map<Term, TermId> = Map(),
-  names: Set<Text> = Set(),
-  sites: Map<Reading, Site> = Map(),  // of each reading, in the first version that has it
-  beginnings: Map<TermId, (FirstPass, Timing)> = Map(),  // of each earlier pass, likewise
-  pub loops: KnownLoops = KnownLoops(),
-}
+pub type Terms { ids: Map<Term, TermId> = Map(), names: Set<Text> = Set() }
 
 pub fn Terms.new() -> Terms { Terms {} }
 
@@ -73,33 +63,6 @@ pub fn Terms.text(self, name: Name) -> Str { @names.key_at(name) }
 
 pub fn Terms.constant(edit self, value: Value) -> TermId {
   @add(Term { form: :constant(value), of: value.of })
-}
-
-// Takes all of a version's readings, in the order of their sites. A reading goes by its variable,
-// so that a version can add or drop others. But it's displaced if it has moved among them.
-pub fn Terms.readings(edit self, found: [(Reading, Site)]) -> List<TermId> {
-  moved = sites.have_moved(found.map(((reading, site)) => (@sites.get(reading), site)))
-  List.filled_by(found.size, at => {
-    (reading, site) = found[at]
-    _ = @sites.get_or_insert(reading, site)
-    @add(Term { form: :reading(reading, moved[at]), of: reading.of })
-  })
-}
-
-// If the loop's pass begins at another point than it did, the variable's value there is another
-// one.
-pub fn Terms.earlier_pass(
-  edit self,
-  owner: Name,
-  of: Type,
-  loop_number: u32,
-  entry: FirstPass,
-  timing: Timing,
-) -> TermId {
-  id = @add(Term { form: :earlier_pass(loop_number, false), of, owner })
-  (first_entry, first_timing) = @beginnings.get_or_insert(id, (entry, timing))
-  is_shifted = timing.is_shifted_from(first_timing, is_start_changed: entry != first_entry)
-  @add(Term { form: :earlier_pass(loop_number, is_shifted), of, owner })
 }
 
 // An operation on constants is done now, so that a conversion won't have to.

@@ -17,6 +17,11 @@ pub type Version {
   claim @routine.lists_its_checkpoints()
   claim every slot in 0..@routine.types.size { not liveness.is_live(@routine.code, 0, slot) }
 
+// For a block that's a label, as the head of a loop is.
+pub fn Version.label_of(self, block: BlockId) -> Str {
+  @routine.label_at(@graph.blocks[block].start)
+}
+
 // The text's SHA-256, in hex.
 pub spec fn digest_of(text: [u8]) -> [u8] { codec.hex_of(sha256.sha256_of(text)) }
 

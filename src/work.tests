@@ -1,13 +1,14 @@
 import random
+import ./baseline { Baseline }
 import ./numbering
 import ./testing/listings { load }
 import ./testing/samples
 
 // Returns, for each listing, the prints of the way to its checkpoint and of the first value there.
 fn printed(listings: [Text]) -> List<(Print, Print)> {
-  var table = Terms(), made = Prints()
+  var table = Terms(), known = Baseline(), made = Prints()
   listings.map(code => {
-    found = numbering.number(load(code), edit table)
+    found = numbering.number_against(edit known, load(code), edit table)
     end = u32(found.outline.nest.spans.size)
     var work = trace(found.outline, Aliases {}, end, table, edit made)
     term = found.snapshots[0]?.first()?.term else panic("a value is live")
