@@ -4,8 +4,9 @@
 // So each value is given the position in the new version from which the old one won't do for it.
 import ./counterparts { Counterparts }
 import ./flow { BlockId }
+import ./joins { Merged }
 import ./loops { forever }
-import ./numbering { Merged, Numbering, Outline }
+import ./numbering { Numbering, Outline }
 import ./ops { Op, Type }
 import ./pairing { Pairing }
 import ./prints { Print, Prints }
@@ -23,9 +24,9 @@ pub type Changes {
 
 pub fn find(was: Numbering, now: Numbering, loops: Counterparts, table: Terms) -> Changes {
   var made = Prints()
-  var old_work = work.trace(was.outline, Aliases {}, horizon(was), table, edit made)
+  var old_work = work.trace(was.outline, Aliases {}, horizon(was), :may_hold, table, edit made)
   aliases = find_aliases(was, now, loops, table)
-  var new_work = work.trace(now.outline, aliases, horizon(now), table, edit made)
+  var new_work = work.trace(now.outline, aliases, horizon(now), :may_hold, table, edit made)
 
   // A value that goes by another's name has to have its work too, even while its loop is running.
   var renamed = Set<Print>()

@@ -2,7 +2,8 @@
 // only from values set before its loop, has one outcome on every pass, and may hold the routine for
 // good. Any other test is taken to come out each way sooner or later.
 import ./flow { BlockId }
-import ./numbering { Merged, Outline }
+import ./joins { Merged }
+import ./numbering { Outline }
 import ./prints { Print, Prints, one, tag, zero }
 import ./routes { Edge }
 import ./terms { TermId, Terms }

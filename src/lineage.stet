@@ -41,10 +41,12 @@ pub fn Lineage.new(incoming: Version, values: Numbering, edit table: Terms) -> L
 
   // Merges are taken in the order of their names' numbers, and both walks have to keep in step.
   for name in values.names.sorted() { _ = traced.name(table.text(name)) }
-  again = numbering.number_alone(incoming, edit traced, tells_settings_apart: true)
+  again = numbering.number_alone(incoming, edit traced, :by_setting)
   outline = again.outline
   end = u32(outline.nest.spans.size)
-  var behind = work.trace(outline, Aliases {}, end, traced, edit made, tells_settings_apart: true)
+
+  // A given value plays no part in startup's way, so it doesn't matter whether a loop ends.
+  var behind = work.trace(outline, Aliases {}, end, :always_end, traced, edit made)
   for at, setting in again.settings {
     plain.put(setting, values.settings[at])
     prints.put(setting, behind.of(setting, traced, edit made))

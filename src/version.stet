@@ -22,6 +22,8 @@ pub fn Version.label_of(self, block: BlockId) -> Str {
   @routine.label_at(@graph.blocks[block].start)
 }
 
+pub fn Version.line_of(self, block: BlockId) -> u32 { @routine.lines[@graph.blocks[block].start] }
+
 // The text's SHA-256, in hex.
 pub spec fn digest_of(text: [u8]) -> [u8] { codec.hex_of(sha256.sha256_of(text)) }
 

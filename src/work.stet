@@ -6,8 +6,9 @@
 import ./bytecode { Slot }
 import ./exits { Exits }
 import ./flow { BlockId }
+import ./joins { Arrival, Merged }
 import ./memo { Memo }
-import ./numbering { Arrival, Merged, Outline }
+import ./numbering { Outline }
 import ./ops
 import ./prints { Print, Prints, mix, one, tag, zero }
 import ./routes { Edge }
@@ -27,7 +28,6 @@ data WayIn { edge: Edge, to: BlockId, nth: Size }
 pub type Work {
   outline: read Outline,
   aliases: Aliases,
-  tells_settings_apart: Bool,  // Each choice has its own print, even if its arms bring the same.
   pub readonly unknowns: List<Unknown> = [],
   values: Memo<Print> = memo.new(),  // by term
   ways: List<Print>,  // by block
@@ -40,18 +40,23 @@ pub type Work {
   ways_out: Exits? = none,  // once an outermost loop has been traced
 }
 
+// What the ways after an outermost loop make of its fixed tests.
+pub type Waits =
+  | may_hold  // Those ways are taken only if the tests let the routine through.
+  | always_end
+
 // Traces the blocks before the position `end`.
 pub fn trace(
   outline: Outline,
   take aliases: Aliases,
   end: u32,
+  waits: Waits,
   table: Terms,
   edit made: Prints,
-  tells_settings_apart: Bool = false,
 ) -> Work {
   nest = outline.nest
   ways = List.filled(nest.spans.size, one)
-  var work = Work { outline, aliases, tells_settings_apart, ways, entries: find_entries(outline) }
+  var work = Work { outline, aliases, ways, entries: find_entries(outline) }
 
   blocks = nest.blocks()
   var open = List<BlockId>()
@@ -61,9 +66,7 @@ pub fn trace(
     while open.last() is some(head) and nest.spans[head].end == nest.position(id) + 1 {
       work.finish(head, table, edit made)
       open.truncate(open.size - 1)
-
-      // Settings are told apart for given values, which play no part in startup's way.
-      if open.is_empty() and not tells_settings_apart {
+      if open.is_empty() and waits is :may_hold {
         work.let_through(blocks[nest.position(head)..nest.spans[head].end], table, edit made)
       }
     }
@@ -159,7 +162,12 @@ fn Work.enter(edit self, block: BlockId, table: Terms, edit made: Prints) {
       :running => continue
     }
 
-    print = if @tells_settings_apart { made.unknown(tag(:setting, term), chosen) } else { chosen }
+    // Each setting has a print of its own, even if the arms of its choice bring the same.
+    print = match outline.grain {
+      :by_value => chosen
+      :by_setting => made.unknown(tag(:setting, term), chosen)
+    }
+
     @values.put(term, print)
   }
 }

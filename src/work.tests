@@ -10,7 +10,7 @@ fn printed(listings: [Text]) -> List<(Print, Print)> {
   listings.map(code => {
     found = numbering.number_against(edit known, load(code), edit table)
     end = u32(found.outline.nest.spans.size)
-    var work = trace(found.outline, Aliases {}, end, table, edit made)
+    var work = trace(found.outline, Aliases {}, end, :may_hold, table, edit made)
     term = found.snapshots[0]?.first()?.term else panic("a value is live")
     (work.way_to(found.blocks.value_at(0)), work.of(term, table, edit made))
   })
