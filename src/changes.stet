@@ -11,6 +11,7 @@ import ./ops { Op, Type }
 import ./pairing { Pairing }
 import ./prints { Print, Prints }
 import ./rows
+import ./side_entries
 import ./terms { Name, TermId, Terms }
 import ./work { Aliases, Unknown, Work }
 
@@ -42,7 +43,7 @@ pub fn find(was: Numbering, now: Numbering, loops: Counterparts, table: Terms) -
 
   expiries = spread(old_work.unknowns, unknowns, made)
   var changes = Changes { made, was: old_work, now: new_work, expiries, term_expiries: [] }
-  deadlines = choice_deadlines(was.outline, now.outline, loops)
+  deadlines = side_entries.deadlines(was.outline.open_choices, now.outline.open_choices, loops)
   for id in 0..table.count() {
     changes.term_expiries.push(changes.term_expiry(TermId(id), deadlines, table))
   }
@@ -50,21 +51,8 @@ pub fn find(was: Numbering, now: Numbering, loops: Counterparts, table: Terms) -
   changes
 }
 
-// A loop with several ways in may make a choice again on a later pass, which its term leaves out.
-// So the term will do only until that loop has finished, and not at all if the loop is dropped.
-fn choice_deadlines(was: Outline, now: Outline, loops: Counterparts) -> Map<TermId, u32> {
-  old_loops = was.entered_loops()
-  var found = Map.of(old_loops.keys(), term => (term, u32(0)))
-  for term, head in now.entered_loops() {
-    is_dropped = old_loops.get(term) is some(old_head) and old_head != loops.number(head)
-    if not is_dropped { found[term] = now.nest.spans[head].end }
-  }
-
-  found
-}
-
 // Returns the position that tracing can stop at. It leaves out the loop that has the last
-// checkpoint, unless one inside it finishes before that, or it makes a choice by a finished one.
+// checkpoint, unless one inside it finishes before that, or a choice in it has closed by then.
 fn horizon(numbering: Numbering) -> u32 {
   nest = numbering.outline.nest
   block = numbering.blocks.values().max_by(id => nest.position(id)) else return 0
@@ -74,12 +62,11 @@ fn horizon(numbering: Numbering) -> u32 {
     if nest.is_head(BlockId(id)) and span.has(inner.start) and inner.end <= last { return span.end }
   }
 
-  for Merged { merge, entered_loop, .. } in numbering.outline.merged {
-    has_finished = nest.spans[entered_loop else continue].end <= last
-    if has_finished and span.has(nest.position(merge.join)) { return span.end }
+  if numbering.outline.open_choices.any_closed(span, last, nest) {
+    span.end
+  } else {
+    span.start + 1
   }
-
-  span.start + 1
 }
 
 // A loop's unknowns are paired more freely than their terms are, since it's their definitions that

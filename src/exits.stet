@@ -6,6 +6,7 @@ import ./joins { Merged }
 import ./numbering { Outline }
 import ./prints { Print, Prints, one, tag, zero }
 import ./routes { Edge }
+import ./side_entries
 import ./terms { TermId, Terms }
 
 // Where a pass can go from a block. It's round a loop again, out by a test that isn't fixed, or
@@ -24,8 +25,7 @@ pub type Exits {
 // An outermost loop, as it's followed backward from its ways out.
 type Maze {
   exits: read Exits,
-  // It has inner loops, and some loop has several ways in. Going round one may then lead somewhere
-  // new, so every branch is taken to matter if any fixed test does.
+  // In a tangle (`side_entries`), every branch is taken to matter if any fixed test does.
   is_tangled: Bool,
   targets: Map<Edge, BlockId> = Map(),  // of the edges into its blocks
   outlooks: Map<BlockId, Outlook> = Map(),
@@ -39,8 +39,11 @@ pub fn Exits.new(outline: Outline, table: Terms) -> Exits {
   nest = outline.nest
   var own = List.filled(table.count(), u32(0))
   for term, block in outline.readings { own[term] = nest.position(block) + 1 }
-  for Merged { merge, term, entered_loop, .. } in outline.merged {
-    if entered_loop is not none { own[term] = nest.position(merge.chosen_at()) }
+  for term, choice in outline.open_choices.by_term {
+    own[term] = nest.position(choice.merge.chosen_at())
+  }
+
+  for Merged { merge, term, .. } in outline.merged {
     if merge.kind is :running { own[term] = nest.position(merge.join) + 1 }
   }
 
@@ -177,9 +180,7 @@ fn union(a: Print, b: Print, edit made: Prints) -> Print {
 
 fn Maze.new(exits: Exits, blocks: [BlockId]) -> Maze {
   Outline { nest, branches, .. } = exits.outline
-  heads = blocks.filter(block => nest.is_head(block))
-  is_tangled = heads.size > 1 and heads.any(head => nest.is_side_entered(head))
-  var maze = Maze { exits, is_tangled }
+  var maze = Maze { exits, is_tangled: side_entries.is_tangle(blocks, nest) }
   for to in blocks {
     for edge in branches.edges.of(to) { maze.targets[edge] = to }
   }
@@ -192,7 +193,7 @@ fn Maze.along(self, edge: Edge, edit made: Prints) -> Outlook? {
   (nest, to) = (@exits.outline.nest, try @targets.get(edge))
   if to < edge.from { return :round(to) }
 
-  // If it enters a loop past the head, only the first pass begins there.
+  // If it's a side entry, only the first pass begins there.
   var outlook = @outlooks[to], around = nest.parents[to]
   while around is some(head) and not nest.has(head, edge.from) {
     later = @outlooks[head]
@@ -265,7 +266,7 @@ fn Maze.either(
 }
 
 // Returns true if no way out is fixed, and each block leads to one however the fixed tests come
-// out. A second way in can make a plain branch look like the way out of an inner loop.
+// out. A side entry can make a plain branch look like the way out of an inner loop.
 fn Maze.always_ends(self, blocks: [BlockId]) -> Bool {
   if not @forced.all(edge => @targets.has(edge)) { return false }
   branches = @exits.outline.branches

@@ -10,6 +10,7 @@ import ./merges { Merge }
 import ./ops
 import ./passes { Passes }
 import ./rows { Rows }
+import ./side_entries { BroughtIn }
 import ./terms { Name, Term, TermId, Terms }
 import ./version { Version }
 
@@ -17,16 +18,11 @@ import ./version { Version }
 // these.
 pub data Arrival { edge: u32, term: TermId }
 
-// `entered_loop` is a loop with several ways in that a choice's paths lead into. Its term has only
-// the paths of the first pass, and later ones may choose again.
-pub data Merged { merge: Merge, term: TermId, arrivals: List<Arrival>, entered_loop: BlockId? }
+pub data Merged { merge: Merge, term: TermId, arrivals: List<Arrival> }
 
 // The values that have reached a merge so far. Only a change from one edge to the next is listed,
 // with its edge's number, so a label with many edges costs little.
 data Arrivals { changes: List<Arrival>, listed: TermId, histories: Confluence }
-
-// The ways into a loop that have been passed so far, listed with the values that they bring.
-data WaysIn { listed: TermId, histories: Confluence }
 
 pub type Joins {
   version: read Version,
@@ -35,12 +31,12 @@ pub type Joins {
   merges: [Merge],
   merges_at: Rows<u32>,  // by block
   passes: Passes,
-  loop_numbers: Map<u32, u32>,                       // by running merge
-  edges_seen: List<u32>,                             // by block
-  arrivals: List<Arrivals?>,                         // by merge
-  brought_in: Map<(BlockId, Slot), WaysIn> = Map(),  // by loop and variable
-  terms: List<TermId>,                               // by merge
-  repeats: Map<TermId, u32> = Map(),                 // how many choices have looked like each
+  loop_numbers: Map<u32, u32>,  // by running merge
+  edges_seen: List<u32>,        // by block
+  arrivals: List<Arrivals?>,    // by merge
+  brought_in: BroughtIn = BroughtIn(),
+  terms: List<TermId>,                // by merge
+  repeats: Map<TermId, u32> = Map(),  // how many choices have looked like each
 }
 
 pub fn Joins.new(
@@ -114,22 +110,14 @@ pub fn Joins.arrive(edit self, join: BlockId, held: Holdings, edit table: Terms)
   }
 }
 
-// Notes what an edge from outside brings to a loop that has several ways in. The walk passes all
-// such edges before any block of the loop.
+// Notes what an entrance brings in. The walk passes all of a loop's entrances before its blocks.
 pub fn Joins.bring_in(edit self, join: BlockId, way: TermId, held: Holdings, edit table: Terms) {
   for at in @merges_at.of(join) {
     Merge { slot, kind, .. } = @merges[at]
     :brought_in(head) = kind else continue
-    if @nest.has(head, held.block) { continue }
-    Content { term, history, .. } = held.content(slot)
-    entry = table.pair(way, term)
-    edit entries = @brought_in.get((head, slot)) else {
-      @brought_in[(head, slot)] = WaysIn { listed: entry, histories: Confluence(history) }
-      continue
+    if not @nest.has(head, held.block) {
+      @brought_in.add(head, slot, way, held.content(slot), edit table)
     }
-
-    entries.listed = table.pair(entries.listed, entry)
-    entries.histories.add(history)
   }
 }
 
@@ -151,8 +139,8 @@ pub fn Joins.settle(
       :running => @begin_run(at, listed, histories, edit held, edit known, edit table)
       :chosen => @choose(slot, table.pair(ways_in, listed), histories, edit held, edit table)
       :brought_in(head) => {
-        brought = @brought_in[(head, slot)]
-        @choose(slot, brought.listed, brought.histories, edit held, edit table)
+        brought = @brought_in.of(head, slot)
+        @choose(slot, brought.paths, brought.histories, edit held, edit table)
       }
     }
 
@@ -212,22 +200,11 @@ fn Joins.fresh(edit self, edit table: Terms, make: fn(u32) -> Term) -> TermId {
 }
 
 // Returns the merges with their terms, and the positions in that list of each block's.
-pub fn Joins.finish(take self, tree: Tree) -> (List<Merged>, Rows<u32>) {
+pub fn Joins.finish(take self) -> (List<Merged>, Rows<u32>) {
   merged = List.filled_by(@merges.size, at => {
     arrivals = @arrivals[at].take() else panic("a block follows a predecessor")
-    merge = @merges[at]
-    Merged {
-      merge,
-      term: @terms[at],
-      arrivals: take arrivals.changes,
-      entered_loop: entered_loop(merge, tree, @nest),
-    }
+    Merged { merge: @merges[at], term: @terms[at], arrivals: take arrivals.changes }
   })
 
   (merged, take @merges_at)
-}
-
-fn entered_loop(merge: Merge, tree: Tree, nest: Loops) -> BlockId? {
-  if merge.kind is :running { return none }
-  nest.side_entered_between(tree.parents[merge.chosen_at()], merge.chosen_at())
 }

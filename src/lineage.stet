@@ -7,6 +7,7 @@ import ./marks { Marks }
 import ./memo { Memo }
 import ./numbering { Numbering }
 import ./prints { Print, Prints }
+import ./side_entries { OpenChoices }
 import ./terms { TermId, Terms }
 import ./trails { Trails }
 import ./version { Version }
@@ -28,7 +29,7 @@ pub type Lineage {
   pub readonly settings: List<List<Setting>>,  // by checkpoint, for each live variable in order
   plain: Marks<TermId> = marks.new(),          // each setting's term in the first numbering
   prints: Marks<Print> = marks.new(),
-  rechosen: Set<Setting>,  // A loop's later passes may make these choices again.
+  open_choices: OpenChoices,
   influence: Influence,
   trails: Trails,  // of the pins
   position: u32 = 0,
@@ -61,7 +62,7 @@ pub fn Lineage.new(incoming: Version, values: Numbering, edit table: Terms) -> L
     traced,
     plain,
     prints,
-    rechosen: Set.of(outline.entered_loops().keys()),
+    open_choices: outline.open_choices,
     influence: Influence(made, behind.unknowns),
     trails: Trails(outline),
   }
@@ -166,11 +167,14 @@ fn Lineage.decide(edit self, id: Setting, edit table: Terms) -> Effect {
     }
 
     // Its paths leave out the branches on the way to it, and its work those that make no
-    // difference.
-    :choice(paths, _) => if walk.part(@effects, paths).term is none and not @rechosen.has(id) {
-      Effect {}
-    } else {
-      @by_its_work(id, edit table)
+    // difference. But an open choice's paths don't have all that may have gone into it.
+    :choice(paths, _) => {
+      is_touched = walk.part(@effects, paths).term is not none
+      if is_touched or @open_choices.by_term.has(id) {
+        @by_its_work(id, edit table)
+      } else {
+        Effect {}
+      }
     }
     :reading(_, _) | :earlier_pass(_, _) => @by_its_work(id, edit table)
     :outdated(_) | :given(_) | :doubted(_) => panic("no version has such a value")

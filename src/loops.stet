@@ -14,7 +14,7 @@ pub data Loops {
   innermost: List<BlockId?>,    // by block
   parents: List<BlockId?>,      // by block, the innermost loop apart from one that it begins
   spans: List<Span>,            // by block. A head's covers its whole loop
-  side_entered: List<BlockId>,  // the loops that an edge enters past the head, by position
+  side_entered: List<BlockId>,  // the heads of the loops that `side_entries` is about, by position
   order: List<(Node, Node)>,
   ends: Map<BlockId, Node>,
   node_count: Size,
@@ -42,23 +42,6 @@ pub fn Loops.has(self, head: BlockId, block: BlockId) -> Bool { @spans[head].has
 
 pub fn Loops.is_head(self, block: BlockId) -> Bool { @innermost[block] == block }
 
-// How many of the loops with several ways in begin before this position.
-fn Loops.side_entered_before(self, position: u32) -> Size {
-  @side_entered.partition_point(head => @position(head) < position)
-}
-
-pub fn Loops.is_side_entered(self, head: BlockId) -> Bool {
-  @side_entered.get(@side_entered_before(@position(head))) == head
-}
-
-// Of the loops that begin between two blocks and have several ways in, returns one that has
-// finished by the second, or else the innermost.
-pub fn Loops.side_entered_between(self, first: BlockId, second: BlockId) -> BlockId? {
-  start = @side_entered_before(@position(first) + 1)
-  heads = @side_entered[start..@side_entered_before(@position(second))]
-  heads.first_where(head => not @has(head, second)) else heads.last()
-}
-
 // Returns the blocks in the order of their positions.
 pub fn Loops.blocks(self) -> List<BlockId> {
   var found = List.filled(@spans.size, BlockId(0))
@@ -71,7 +54,7 @@ type Nester {
   around: List<BlockId>,    // the head of a loop that each block is in, or else the block itself
   parents: List<BlockId?>,  // the innermost loop around each block, apart from one that it begins
   ends: Map<BlockId, Node> = Map(),
-  // edges into a loop that miss its head
+  // By loop, the edges that miss its head. The loop around it takes them over.
   side_entries: Map<BlockId, List<(BlockId, Node)>> = Map(),
   order: List<(Node, Node)> = [],
 }

@@ -6,6 +6,7 @@ import ./flow { BlockId }
 import ./liveness
 import ./loops { Loops }
 import ./rows { Rows }
+import ./side_entries
 import ./version { Version }
 
 pub data Merge { join: BlockId, slot: Slot, kind: Kind }
@@ -13,7 +14,7 @@ pub data Merge { join: BlockId, slot: Slot, kind: Kind }
 pub type Kind =
   | chosen   // by the branches that lead to the label
   | running  // A loop that comes back to the label changes the variable.
-  // This loop around it never sets it, but has several ways in, which bring different values.
+  // This loop around it never sets it, but its entrances bring different values (`side_entries`).
   | brought_in(head: BlockId)
 
 // The label at which the value is settled.
@@ -46,7 +47,7 @@ pub fn survey(version: Version, tree: Tree, nest: Loops) -> Survey {
       mask = u64(1) << (slot - first)
       placed = placer.merges.size
       placer.place(Slot(slot), writers.of(slot), frontiers, join => live[join] & mask != 0)
-      placer.find_brought_in(placed, writers.of(slot), nest)
+      side_entries.mark_brought_in(edit placer.merges[placed..], writers.of(slot), nest)
     }
   })
 
@@ -81,28 +82,6 @@ fn Placer.place(
       kind: Kind = if meeting.closes_loop { :running } else { :chosen }
       @merges.push(Merge { join: meeting.join, slot, kind })
       @waiting.push(meeting.join)
-    }
-  }
-}
-
-// Looks over one variable's merges, from `first` on. A merge at a second way into a loop comes
-// round to its head just as an update would, so it takes the writers to tell them apart.
-fn Placer.find_brought_in(edit self, first: Size, writers: [BlockId], nest: Loops) {
-  var heads =
-    @merges[first..].filter_map(merge => if merge.kind is :running { merge.join } else { none })
-  if heads.is_empty() { return }
-  written = writers.map(block => nest.position(block)).sorted()
-  heads.retain(head => nest.spans[head].among(written).is_empty())
-  heads.sort_by_int(head => nest.position(head))
-  var largest = List<BlockId>()
-  for head in heads {
-    if not (largest.last() is some(outer) and nest.has(outer, head)) { largest.push(head) }
-  }
-
-  for edit merge in @merges[first..] {
-    begun = largest.partition_point(head => nest.position(head) <= nest.position(merge.join))
-    if largest.get(begun - 1) is some(head) and nest.has(head, merge.join) {
-      merge.kind = :brought_in(head)
     }
   }
 }

@@ -14,6 +14,7 @@ import ./loops { Loops }
 import ./merges
 import ./routes { Branches, Routes }
 import ./rows { Rows }
+import ./side_entries { OpenChoices }
 import ./sweeps { Sweeps }
 import ./tallies { Tally }
 import ./terms { Name, TermId, Terms }
@@ -41,13 +42,9 @@ pub data Outline {
   branches: Branches,
   merged: List<Merged>,
   merged_at: Rows<u32>,  // by block
+  open_choices: OpenChoices,
   readings: Map<TermId, BlockId>,
   writes: List<Write>,
-}
-
-// Returns the `entered_loop` of each choice that has one.
-pub fn Outline.entered_loops(self) -> Map<TermId, BlockId> {
-  Map.of_pairs(@merged.filter_map(merged => (merged.term, try merged.entered_loop)))
 }
 
 pub data Numbering {
@@ -130,7 +127,7 @@ pub fn number_against(
     })
   }
 
-  (merged, merged_at) = meetings.finish(tree)
+  (merged, merged_at) = meetings.finish()
   for Merged { merge, term, .. } in merged {
     notes.origins[term] = Origin { slot: merge.slot, line: version.line_of(merge.join) }
   }
@@ -143,6 +140,7 @@ pub fn number_against(
     blocks: take notes.blocks,
     origins: take notes.origins,
     outline: Outline {
+      open_choices: OpenChoices(merged, tree, nest),
       grain,
       tree,
       nest,

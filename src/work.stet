@@ -3,7 +3,6 @@
 //
 // What a loop hands from pass to pass, or reads, is an unknown with a definition. So prints have no
 // cycles, and two that are equal stand for one value so long as their unknowns' definitions agree.
-import ./bytecode { Slot }
 import ./exits { Exits }
 import ./flow { BlockId }
 import ./joins { Arrival, Merged }
@@ -12,6 +11,7 @@ import ./numbering { Outline }
 import ./ops
 import ./prints { Print, Prints, mix, one, tag, zero }
 import ./routes { Edge }
+import ./side_entries { Shares }
 import ./terms { TermId, Terms }
 import ./walk
 
@@ -21,20 +21,15 @@ pub data Unknown { print: Print, definition: Print, finished_at: u32 }
 // What this version's loops, readings and earlier passes are called in the other one.
 pub data Aliases { loops: Map<BlockId, u32> = Map(), terms: Map<TermId, TermId> = Map() }
 
-// The nth edge into a block, where that enters a loop.
-data WayIn { edge: Edge, to: BlockId, nth: Size }
-
 // A way is 1 if a pass of the innermost loop goes there, and 0 if it doesn't.
 pub type Work {
   outline: read Outline,
   aliases: Aliases,
   pub readonly unknowns: List<Unknown> = [],
-  values: Memo<Print> = memo.new(),  // by term
-  ways: List<Print>,  // by block
+  values: Memo<Print> = memo.new(),      // by term
+  ways: List<Print>,                     // by block
   ways_in: Map<BlockId, Print> = Map(),  // to each loop, in a pass of the one around it
-  entries: Map<BlockId, List<WayIn>>,  // of each loop that has several ways in
-  entered: Map<Edge, Print> = Map(),  // whether a pass began by one that misses the head
-  brought_in: Map<(BlockId, Slot), Print> = Map(),  // by loop and variable
+  shares: Shares,
   // For each loop that has been traced, an outer one, and what turns a way out into a way in that.
   scales: Map<BlockId, (BlockId?, Print)> = Map(),
   ways_out: Exits? = none,  // once an outermost loop has been traced
@@ -56,7 +51,7 @@ pub fn trace(
 ) -> Work {
   nest = outline.nest
   ways = List.filled(nest.spans.size, one)
-  var work = Work { outline, aliases, ways, entries: find_entries(outline) }
+  var work = Work { outline, aliases, ways, shares: Shares(outline) }
 
   blocks = nest.blocks()
   var open = List<BlockId>()
@@ -80,25 +75,6 @@ pub fn trace(
   }
 
   work
-}
-
-fn find_entries(outline: Outline) -> Map<BlockId, List<WayIn>> {
-  nest = outline.nest
-  var found = Map.of(nest.side_entered, head => (head, List<WayIn>()))
-  for to, innermost in nest.innermost {
-    for nth, edge in outline.branches.edges.of(to) {
-      var around = innermost
-      while around is some(head) and not nest.has(head, edge.from) {
-        if edit found.get(head) is some(entries) {
-          entries.push(WayIn { edge, to: BlockId(to), nth })
-        }
-
-        around = nest.parents[head]
-      }
-    }
-  }
-
-  found
 }
 
 // Returns the way from the routine's start to a block, or to the outermost loop that it's in.
@@ -158,7 +134,7 @@ fn Work.enter(edit self, block: BlockId, table: Terms, edit made: Prints) {
     Merged { merge, term, arrivals, .. } = outline.merged[at]
     chosen = match merge.kind {
       :chosen => @blend(arrivals, 0, rests, table, edit made)
-      :brought_in(head) => @brought_in[(head, merge.slot)]
+      :brought_in(head) => @shares.value_brought_in(head, merge.slot)
       :running => continue
     }
 
@@ -172,43 +148,27 @@ fn Work.enter(edit self, block: BlockId, table: Terms, edit made: Prints) {
   }
 }
 
-// Shares out a loop's first pass among its ways in.
+// Every pass begins at the head, apart from the shares of the first that any side entries take.
 fn Work.begin(edit self, head: BlockId, table: Terms, edit made: Prints) {
   var way_in = replace(edit @ways[head], one)
-  entries = @entries.swap_remove(head) else []
-  ways = entries.map(entry => @way_along(entry.edge, table, edit made))
-  for at, entry in entries {
-    if entry.to != head { way_in = made.sum(way_in, ways[at]) }
+  entrances = @shares.take_entrances(head)
+  ways = entrances.map(entrance => @way_along(entrance.edge, table, edit made))
+  for at, entrance in entrances {
+    if entrance.to != head { way_in = made.sum(way_in, ways[at]) }
   }
 
   @ways_in[head] = way_in
-  for at, entry in entries {
+  for at, entrance in entrances {
     share = made.quotient(ways[at], way_in)
-    @bring_in(head, entry, share, table, edit made)
-    if entry.to == head { continue }
-    began_there = made.unknown(tag(:side_entry), share, @of_loop(head, edit made))
-    @ways[head] = made.difference(@ways[head], began_there)
-    @entered[entry.edge] = began_there
-  }
-}
+    for (slot, term) in entrance.brings(head, @outline) {
+      value = @of(term, table, edit made)
+      @shares.bring_in(head, slot, share, value, edit made)
+    }
 
-// Adds an entry's share to each value that the loop never sets.
-fn Work.bring_in(
-  edit self,
-  head: BlockId,
-  entry: WayIn,
-  share: Print,
-  table: Terms,
-  edit made: Prints,
-) {
-  outline = @outline
-  for at in outline.merged_at.of(entry.to) {
-    Merged { merge, arrivals, .. } = outline.merged[at]
-    if merge.kind != :brought_in(head) { continue }
-    arrival = arrivals[arrivals.partition_point(other => other.edge <= entry.nth) - 1]
-    value = @of(arrival.term, table, edit made)
-    edit total = @brought_in.get_or_insert((head, merge.slot), zero)
-    total = made.sum(total, made.product(share, value))
+    if entrance.to == head { continue }
+    last_pass = @of_loop(head, edit made)
+    side_way = @shares.add_side_way(entrance.edge, share, last_pass, edit made)
+    @ways[head] = made.difference(@ways[head], side_way)
   }
 }
 
@@ -248,16 +208,8 @@ fn Work.let_through(edit self, blocks: [BlockId], table: Terms, edit made: Print
     ways_out.passages(blocks, table, edit made, (term, edit all) => @of(term, table, edit all))
   @ways_out = ways_out
 
-  (head, passages) = (blocks[0], found else return)
-  var passage = passages[head]
-  for to, from_there in passages {
-    for edge in @outline.branches.edges.of(to) {
-      if to == head or @outline.nest.has(head, edge.from) { continue }
-      extra = made.product(@entered[edge], made.difference(from_there, passages[head]))
-      passage = made.sum(passage, extra)
-    }
-  }
-
+  head = blocks[0]
+  passage = @shares.as_entered(head, found else return, @outline, edit made)
   @scales[head].1 = made.product(@scales[head].1, passage)
 }
 
@@ -295,7 +247,7 @@ fn Work.blend(
 }
 
 fn Work.way_along(edit self, edge: Edge, table: Terms, edit made: Prints) -> Print {
-  if @entered.get(edge) is some(began_there) { return began_there }
+  if @shares.side_way(edge) is some(side_way) { return side_way }
   var way = @ways[edge.from]
   if @outline.branches.conditions[edge.from] is some(condition) {
     tested = @of(condition, table, edit made)

@@ -1,4 +1,4 @@
-// Loops with several ways in.
+// Loops with several ways in. src/side_entries.stet says how they differ from others.
 import random { Rng }
 import server/scenarios
 import ../machine
