@@ -4,6 +4,7 @@ import ./kinds { VariableUpdate }
 import ./ledgers { Ledger, Ledgers, Pair, Range }
 import ./loops { Span }
 import ./numbering { Numbering }
+import ./points { Point }
 import ./prints { mix }
 import ./rows
 import ./terms { Name }
@@ -181,8 +182,14 @@ fn Writes.amounts(self, counts: Pair, ranges: Pair, key: u32) -> (Amount, Amount
   )
 }
 
+// Returns a channel with a write that has moved across the checkpoint, or that's in a pass which a
+// switch would skip.
+pub fn Writes.moved(self, point: Point) -> Name? {
+  @crossing(point.old_block, point.new_block) else @in_loop(point.skipped_passes())
+}
+
 // Returns a channel that one version writes more often before the checkpoint, and less often after.
-pub fn Writes.crossing(self, old_block: BlockId, new_block: BlockId) -> Name? {
+fn Writes.crossing(self, old_block: BlockId, new_block: BlockId) -> Name? {
   (counts, ranges) = (@counted.at(old_block, new_block), @ranged.at(old_block, new_block))
   for before in [counts.0, ranges.0] {
     for after in [counts.1, ranges.1] {
@@ -201,7 +208,7 @@ pub fn Writes.crossing(self, old_block: BlockId, new_block: BlockId) -> Name? {
 }
 
 // Returns a channel that both versions write, and that the new one writes in this loop.
-pub fn Writes.in_loop(self, span: Span) -> Name? {
+fn Writes.in_loop(self, span: Span) -> Name? {
   (position, channel) = try @placed.get(@placed.partition_point(write => write.0 < span.start))
   if span.has(position) { channel } else { none }
 }

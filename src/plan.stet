@@ -5,7 +5,6 @@ import ./changes { Changes }
 import ./constants { Constants }
 import ./conversion { Conversion, Proposal }
 import ./counterparts { Counterparts }
-import ./flow { BlockId }
 import ./gifts { Gifts, Giver, Unadvised }
 import ./history
 import ./kinds
@@ -16,6 +15,7 @@ import ./numbering { Held, Numbering, Origin }
 import ./offers { Offer }
 import ./ops { Type }
 import ./packing
+import ./points { Point }
 import ./prints { Print }
 import ./recipe { Layout, Recipe, Source }
 import ./renames { Renames }
@@ -58,17 +58,6 @@ pub type Cause =
 
 pub type Obstacle = no_namesake | other_type(Type) | not_live | differs
 pub type Lost = reading | earlier_pass | choice
-
-// Where a checkpoint is.
-data Point {
-  old_block: BlockId,
-  new_block: BlockId,
-  position: u32,  // in the new version
-  // The old and new heads of the outermost loop that holds it in the old version, and has finished
-  // in the new.
-  cut_short: (BlockId, BlockId)?,
-  is_before_its_loop: Bool,  // A loop that holds it in the old version is still to come in the new.
-}
 
 // The work behind each old variable at a checkpoint, and a variable for each that's a running value
 // or a copy of one.
@@ -171,6 +160,7 @@ spec fn Planner.knows_what_is_live(self) -> Bool {
     and liveness.are_live_at_checkpoints(@new_values.live_slots, @incoming)
 }
 
+// This has every reason to refuse a checkpoint, in the order that NOTES.md gives them.
 fn Planner.judge(edit self, checkpoint: Str) -> Outcome {
   proved require @knows_what_is_live()
   claim @knows_what_is_live()
@@ -181,8 +171,7 @@ fn Planner.judge(edit self, checkpoint: Str) -> Outcome {
   new_at = @incoming.checkpoints.position(checkpoint) else return :absent_from(:incoming)
   kept = @old_values.snapshots[old_at] else return :unreachable_in(:outgoing)
   needed = @new_values.snapshots[new_at] else return :unreachable_in(:incoming)
-  name = @table.name(checkpoint)
-  point = @point(@old_values.blocks[name], @new_values.blocks[name])
+  point = Point(@table.name(checkpoint), @old_values, @new_values, @loops)
 
   available = kept.map(held => Held { ..held, term: @term_at(point, held) })
   @old_held.clear()
@@ -211,10 +200,14 @@ fn Planner.judge(edit self, checkpoint: Str) -> Outcome {
   }
 
   if not gaps.is_empty() { return :lacking(gaps) }
-  if @objection(point, needed, given) is some(refusal) { return refusal }
+  traded = @moved_updates(point, needed, given)
+  if not traded.is_empty() { return :out_of_step(traded) }
+  if point.restarts_its_loop { return :loop_restarted }
+  if @writes.moved(point) is some(channel) { return :write_moved(@table.text(channel)) }
+  if @startups.is_way_changed(point) { return :way_changed }
   (unaccepted, not_written) = @changed_channels(point, checkpoint)
   if unaccepted is some(channel) { return :writes_changed(@table.text(channel)) }
-  if point.cut_short is not none { return :loop_cut_short }
+  if point.cuts_its_loop_short() { return :loop_cut_short }
 
   made = @finder.recipe(wanted, @table)
   checked = @convert(made, wanted, checkpoint) else return :no_room(@slots)
@@ -237,9 +230,7 @@ fn Planner.gifts(
   offered = offers.find(@advice, checkpoint, needed, available, edit @table)
   if offered.is_empty() { return Gifts {} }
   needs = @needs(point, needed, kept)
-
-  // What an unfinished loop has left in the old frame is no result, whatever is given.
-  @finder.move_to(if point.cut_short is none { point.position } else { u32.max_value() })
+  @finder.move_to(point.position_for_results())
   findings = @finder.find(needs, available, edit @table)
   var same_work = Set<Slot>()
   for held in needed {
@@ -258,32 +249,18 @@ fn Planner.gifts(
 fn Planner.is_same_work(edit self, point: Point, held: Held, offer: Offer, kept: [Held]) -> Bool {
   :just(slot) = offer.used else return false
   old_held = numbering.held_in(kept, slot) else panic("only a live one counts as used")
-  if offer.value != :term(@term_at(point, old_held)) or @is_unfinished(point, old_held) {
+  if offer.value != :term(@term_at(point, old_held)) or point.is_unfinished(old_held) {
     return false
   }
 
   @changes.new_work(held.term, point.position, @table) == @changes.old_work(old_held.term, @table)
 }
 
-// Returns a reason not to switch, though every value has a source.
-fn Planner.objection(edit self, point: Point, needed: [Held], given: Gifts) -> Outcome? {
-  claim result is not some(:approved(_, _, _))
-
-  Point { old_block, new_block, position, .. } = point
-  moved = @moved_updates(point, needed, given)
-  if not moved.is_empty() { return :out_of_step(moved) }
-
-  if point.is_before_its_loop { return :loop_restarted }
-  if @moved_write(point) is some(channel) { return :write_moved(@table.text(channel)) }
-  if @changes.new_way(new_block, position) != @changes.old_way(old_block) { return :way_changed }
-  none
-}
-
 // Of the channels that the startups write differently, returns one that the advice doesn't accept,
 // or else all of them.
 fn Planner.changed_channels(self, point: Point, checkpoint: Str) -> (Name?, List<Text>) {
   var accepted = List<Text>()
-  unaccepted = @startups.changed_channel(point.old_block, point.new_block, channel => {
+  unaccepted = @startups.changed_channel(point, channel => {
     is_accepted = @advice.accepts(checkpoint, @table.text(channel))
     if is_accepted { accepted.push(@table.text(channel)) }
     not is_accepted
@@ -295,7 +272,7 @@ fn Planner.changed_channels(self, point: Point, checkpoint: Str) -> (Name?, List
 fn Planner.moved_updates(self, point: Point, needed: [Held], given: Gifts) -> List<Slot> {
   by_name = @updates.crossing(point.old_block, point.new_block)
   renamed = @renames.crossing(point.old_block, point.new_block)
-  skipped = @skipped_updates(point)
+  skipped = point.skipped_updates()
   needed.filter_map(held => {
     name = @new_values.names[held.slot]
     if not (by_name.has(name) or renamed.has(name) or skipped.has(name)) { return none }
@@ -303,25 +280,6 @@ fn Planner.moved_updates(self, point: Point, needed: [Held], given: Gifts) -> Li
     has_crossed = if is_renamed { renamed.has(name) } else { by_name.has(name) }
     if has_crossed or skipped.has(name) { held.slot } else { none }
   })
-}
-
-// If it has moved to after its loop, the updates of the passes that are left have crossed it too.
-fn Planner.skipped_updates(self, point: Point) -> Set<Name> {
-  var found = Set<Name>()
-  (_, head) = point.cut_short else return found
-  for at in @new_values.outline.merged_at.of(head) {
-    merge = @new_values.outline.merged[at].merge
-    if merge.kind is :running { found.add(@new_values.names[merge.slot]) }
-  }
-
-  found
-}
-
-// The writes of those passes count too.
-fn Planner.moved_write(self, point: Point) -> Name? {
-  if @writes.crossing(point.old_block, point.new_block) is some(channel) { return channel }
-  (_, head) = try point.cut_short
-  @writes.in_loop(@new_values.outline.nest.spans[head])
 }
 
 // Keeps the usual steps wherever they fit the frame. Returns none if no steps are found that do.
@@ -381,29 +339,12 @@ fn layout(live_slots: [List<Slot>?], routine: Routine, checkpoint: Str) -> Layou
 
 fn Planner.namesake(self, held: Held) -> Held? { @old_held.get(try @namesakes[held.slot]) }
 
-fn Planner.point(self, old_block: BlockId, new_block: BlockId) -> Point {
-  nest = @new_values.outline.nest
-  position = nest.position(new_block)
-  left = @loops.left(old_block, new_block)
-  Point {
-    old_block,
-    new_block,
-    position,
-    cut_short: left.last_where(((_, now)) => nest.position(now) < position),
-    is_before_its_loop: left.any(((_, now)) => nest.position(now) > position),
-  }
-}
-
-fn Planner.is_unfinished(self, point: Point, old_held: Held) -> Bool {
-  point.cut_short is some((head, _)) and @old_values.outline.nest.has(head, old_held.set_in)
-}
-
 // Keeps an old value from being taken for a new one with the same term, unless they share their
 // work.
 fn Planner.term_at(edit self, point: Point, old_held: Held) -> TermId {
   term = old_held.term
   if @table.at(term).form is :constant(_) { return term }
-  is_outdated = @is_unfinished(point, old_held) or @changes.is_outdated(term, point.position)
+  is_outdated = point.is_unfinished(old_held) or @changes.is_outdated(term, point.position)
   if is_outdated { @table.outdated(term) } else { term }
 }
 
@@ -442,7 +383,7 @@ fn is_result(point: Point, held: Held) -> Bool {
 fn Planner.results(edit self, point: Point, kept: [Held]) -> Results {
   var found = Results {}
   for held in kept {
-    if @is_unfinished(point, held) { continue }
+    if point.is_unfinished(held) { continue }
     work = @changes.old_work(held.term, @table)
     found.works[held.slot] = work
     if @table.at(held.term).owner is not none { found.holders[work] = held.slot }

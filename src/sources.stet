@@ -38,7 +38,7 @@ pub type SourceFinder {
   deadlines: Map<TermId, u32> = Map(),  // the position at which each of these findings changes
 
   // The rest is about the latest checkpoint.
-  position: u32 = 0,
+  position: u32? = 0,
   available: List<Held> = [],
   by_slot: Marks<TermId> = marks.new(),
   holders: Marks<Slot> = marks.new(),
@@ -52,14 +52,17 @@ pub fn SourceFinder.new(expiries: [u32]) -> SourceFinder {
   SourceFinder { formers: Formers(expiries) }
 }
 
-pub fn SourceFinder.move_to(edit self, position: u32) {
+// Sets the position at which an outdated result may be good again. With none, no such result is.
+pub fn SourceFinder.move_to(edit self, position: u32?) {
   for id, until in replace(edit @deadlines, Map()) {
-    if (position < until) != (@position < until) { @findings.forget(id) }
+    if is_before(position, until) != is_before(@position, until) { @findings.forget(id) }
     if @findings.get(id) is not none { @deadlines[id] = until }
   }
 
   @position = position
 }
+
+fn is_before(position: u32?, deadline: u32) -> Bool { position is some(at) and at < deadline }
 
 fn Need.carry(self) -> Carry? { Carry { new_term: @term, old_term: try @stand_in } }
 
@@ -161,7 +164,7 @@ fn SourceFinder.outdated_result(
   @findings.link(id, depends_on: old_term)
   if not @is_held(old_term) { return none }
   @deadlines[id] = former.until
-  if @position < former.until { old_term } else { none }
+  if is_before(@position, former.until) { old_term } else { none }
 }
 
 // A formula's finding depends on its operands', and on whether its restated term is held.

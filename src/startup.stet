@@ -1,26 +1,34 @@
-// Compares what the versions' startups write. Startup is the code that's in no loop, on the way to
-// a checkpoint, and a switch can't run it again.
+// Compares the versions' startups, by their way to each checkpoint and by what they write. Startup
+// is the code that's in no loop, on the way to a checkpoint, and a switch can't run it again.
 import ./changes { Changes }
 import ./flow { BlockId }
 import ./ledgers { Ledger, Ledgers, Pair }
 import ./loops { Loops, Node }
 import ./numbering { Numbering, Write }
-import ./prints { mix }
+import ./points { Point }
+import ./prints { Print, mix }
 import ./rows
 import ./terms { Name, Terms }
 
-// Each channel has the sum of its writes' digests.
+// The maps are by the checkpoint's block.
 pub type Startups {
+  old_ways: Map<BlockId, Print> = Map(),
+  new_ways: Map<BlockId, Print?> = Map(),  // none if it depends on work that has changed
   channels: Set<Name>,
-  books: Ledgers,
-  was: Map<BlockId, Ledger>,  // by the checkpoint's block
-  now: Map<BlockId, Ledger>,
+  books: Ledgers,  // Each channel has the sum of its writes' digests.
+  was: Map<BlockId, Ledger> = Map(),
+  now: Map<BlockId, Ledger> = Map(),
 }
 
 pub fn find(was: Numbering, now: Numbering, edit changes: Changes, table: Terms) -> Startups {
   (old_writes, new_writes) = (writes_of(was), writes_of(now))
   channels = Set.of((old_writes + new_writes).map(write => write.channel))
-  var found = Startups { channels, books: Ledgers(channels.size), was: Map(), now: Map() }
+  var found = Startups { channels, books: Ledgers(channels.size) }
+  for _, block in was.blocks { found.old_ways[block] = changes.old_way(block) }
+  for _, block in now.blocks {
+    found.new_ways[block] = changes.new_way(block, now.outline.nest.position(block))
+  }
+
   found.was = found.add_up(was, old_writes, write => {
     mix(changes.old_way(write.block), changes.old_work(write.value, table))
   })
@@ -82,14 +90,13 @@ fn after_startup(nest: Loops, block: BlockId) -> Node {
   if nest.outermost[block] is some(head) { nest.ends[head] } else { block }
 }
 
+pub fn Startups.is_way_changed(self, point: Point) -> Bool {
+  @new_ways[point.new_block] != @old_ways[point.old_block]
+}
+
 // Returns the first channel that the startups write differently, on the way to a checkpoint, and
 // that `matters` returns true for.
-pub fn Startups.changed_channel(
-  self,
-  old_block: BlockId,
-  new_block: BlockId,
-  matters: fn(Name) -> Bool,
-) -> Name? {
-  pair = Pair { was: @was[old_block], now: @now[new_block] }
+pub fn Startups.changed_channel(self, point: Point, matters: fn(Name) -> Bool) -> Name? {
+  pair = Pair { was: @was[point.old_block], now: @now[point.new_block] }
   @channels.key_at(try @books.find(pair, pair, key => matters(@channels.key_at(key))))
 }
