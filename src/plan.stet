@@ -5,20 +5,17 @@ import ./changes { Changes }
 import ./constants { Constants }
 import ./conversion { Conversion, Proposal }
 import ./counterparts { Counterparts }
+import ./crossings { Crossings }
+import ./frames { Obstacle, OldFrame }
 import ./gifts { Gifts, Giver, Unadvised }
-import ./history
-import ./kinds
 import ./liveness { is_live }
-import ./marks { Marks }
-import ./moves { UpdateCounts, Writes }
+import ./moves { Writes }
 import ./numbering { Held, Numbering, Origin }
 import ./offers { Offer }
-import ./ops { Type }
 import ./packing
 import ./points { Point }
 import ./prints { Print }
 import ./recipe { Layout, Recipe, Source }
-import ./renames { Renames }
 import ./schedule
 import ./sources { SourceFinder, Need, Wanted }
 import ./startup { Startups }
@@ -56,7 +53,6 @@ pub type Cause =
   | not_found(Obstacle, Lost, Origin)
   | not_given(Slot)  // Its given value uses this old variable, which isn't live.
 
-pub type Obstacle = no_namesake | other_type(Type) | not_live | differs
 pub type Lost = reading | earlier_pass | choice
 
 // The work behind each old variable at a checkpoint, and a variable for each that's a running value
@@ -75,12 +71,10 @@ type Planner {
   changes: Changes,
   constants: Constants,  // of the old version
   startups: Startups,
-  updates: UpdateCounts,
-  renames: Renames,
+  crossings: Crossings,
   writes: Writes,
-  namesakes: List<Slot?>,               // the old slot with the name of each new one
-  old_held: Marks<Held> = marks.new(),  // by old slot, at the checkpoint in hand
-  giver: Giver?,                        // if the advice gives any values
+  frame: OldFrame,
+  giver: Giver?,  // if the advice gives any values
   finder: SourceFinder,
 }
 
@@ -124,10 +118,7 @@ pub fn plan(
   var table = Terms()
   (old_values, new_values) = numbering.number_both(outgoing, incoming, edit table)
   giver: Giver? = if advised.has_values { Giver(incoming, new_values, edit table) } else { none }
-  old_updates = kinds.find(outgoing, old_values, Map(), edit table)
-  new_updates = kinds.find(incoming, new_values, Map(), edit table)
-  renamed =
-    renames.find(advised, outgoing, old_values, incoming, new_values, new_updates, edit table)
+  crossed = crossings.find(advised, outgoing, old_values, incoming, new_values, edit table)
   loops = counterparts.find(outgoing, old_values.outline.nest, incoming, new_values.outline.nest)
   var changed = changes.find(old_values, new_values, loops, table)
   var planner = Planner {
@@ -139,15 +130,14 @@ pub fn plan(
     finder: if advised.has_values { SourceFinder(changed.term_expiries) } else { SourceFinder([]) },
     changes: changed,
     constants: constants.find(outgoing, old_values.outline),
-    updates: moves.of_running_values(old_values, old_updates, new_values, new_updates),
-    renames: renamed,
+    crossings: crossed,
     writes: moves.of_writes(old_values, new_values),
     giver,
     table,
     old_values,
     new_values,
     loops,
-    namesakes: incoming.routine.variables.map(name => outgoing.routine.slot(name)),
+    frame: OldFrame(outgoing.routine, incoming.routine),
   }
 
   var names = Set.of(outgoing.routine.checkpoints.keys())
@@ -171,13 +161,12 @@ fn Planner.judge(edit self, checkpoint: Str) -> Outcome {
   new_at = @incoming.checkpoints.position(checkpoint) else return :absent_from(:incoming)
   kept = @old_values.snapshots[old_at] else return :unreachable_in(:outgoing)
   needed = @new_values.snapshots[new_at] else return :unreachable_in(:incoming)
-  point = Point(@table.name(checkpoint), @old_values, @new_values, @loops)
+  point = Point(@table.name(checkpoint), kept, needed, @old_values, @new_values, @loops)
 
   available = kept.map(held => Held { ..held, term: @term_at(point, held) })
-  @old_held.clear()
-  for held in available { @old_held.put(held.slot, held) }
+  @frame.fill(available)
   given = @gifts(checkpoint, new_at, point, needed, kept, available)
-  moved = needed.filter_map(held => if @is_out_of_step(held, given) { held.slot } else { none })
+  moved = @crossings.by_count(point, @frame, given)
   if not moved.is_empty() { return :out_of_step(moved) }
 
   needs = @needs(point, needed, kept)
@@ -200,7 +189,7 @@ fn Planner.judge(edit self, checkpoint: Str) -> Outcome {
   }
 
   if not gaps.is_empty() { return :lacking(gaps) }
-  traded = @moved_updates(point, needed, given)
+  traded = @crossings.by_kind(point, @frame, given)
   if not traded.is_empty() { return :out_of_step(traded) }
   if point.restarts_its_loop { return :loop_restarted }
   if @writes.moved(point) is some(channel) { return :write_moved(@table.text(channel)) }
@@ -269,19 +258,6 @@ fn Planner.changed_channels(self, point: Point, checkpoint: Str) -> (Name?, List
   (unaccepted, accepted.sorted().sorted_by(channel => channel.lower_ascii()))
 }
 
-fn Planner.moved_updates(self, point: Point, needed: [Held], given: Gifts) -> List<Slot> {
-  by_name = @updates.crossing(point.old_block, point.new_block)
-  renamed = @renames.crossing(point.old_block, point.new_block)
-  skipped = point.skipped_updates()
-  needed.filter_map(held => {
-    name = @new_values.names[held.slot]
-    if not (by_name.has(name) or renamed.has(name) or skipped.has(name)) { return none }
-    is_renamed = (try @forerunner(held, given)).slot != @namesakes[held.slot]
-    has_crossed = if is_renamed { renamed.has(name) } else { by_name.has(name) }
-    if has_crossed or skipped.has(name) { held.slot } else { none }
-  })
-}
-
 // Keeps the usual steps wherever they fit the frame. Returns none if no steps are found that do.
 fn Planner.convert(edit self, made: Recipe, wanted: [Wanted], checkpoint: Str) -> Conversion? {
   proved require @knows_what_is_live()
@@ -337,8 +313,6 @@ fn layout(live_slots: [List<Slot>?], routine: Routine, checkpoint: Str) -> Layou
   Map.of(slots, slot => (slot, routine.types[slot]))
 }
 
-fn Planner.namesake(self, held: Held) -> Held? { @old_held.get(try @namesakes[held.slot]) }
-
 // Keeps an old value from being taken for a new one with the same term, unless they share their
 // work.
 fn Planner.term_at(edit self, point: Point, old_held: Held) -> TermId {
@@ -357,8 +331,7 @@ fn Planner.needs(edit self, point: Point, needed: [Held], kept: [Held]) -> List<
 // A running value goes by its name if a loop around the checkpoint hands it from pass to pass. One
 // that a finished loop has left goes by its work.
 fn Planner.need(edit self, point: Point, held: Held, results: Results) -> Need {
-  namesake = @namesake(held)
-  by_name: Slot? = if @may_carry(held) { namesake?.slot } else { none }
+  by_name = @frame.carrier(held)?.slot
   source: Slot? = if not is_result(point, held) {
     by_name
   } else if @changes.new_work(held.term, point.position, @table) is some(work) {
@@ -370,9 +343,9 @@ fn Planner.need(edit self, point: Point, held: Held, results: Results) -> Need {
   Need {
     slot: held.slot,
     term: held.term,
-    stand_in: if source is some(slot) { @old_held.get(slot)?.term } else { none },
+    stand_in: if source is some(slot) { @frame.get(slot)?.term } else { none },
     is_carried: source is not none and source == by_name,
-    namesake,
+    namesake: @frame.namesake(held.slot),
   }
 }
 
@@ -397,36 +370,12 @@ fn Results.holder(self, work: Print, preferred: Slot?) -> Slot? {
   if preferred is some(slot) and @works.get(slot) == work { slot } else { @holders.get(work) }
 }
 
-// Returns true for a running value whose namesake has its type, and is as far along.
-fn Planner.may_carry(self, held: Held) -> Bool {
-  namesake = @namesake(held) else return false
-  held.standing.history.is_running()
-    and @table.at(held.term).of == @table.at(namesake.term).of
-    and history.may_carry(namesake.standing, held.standing)
-}
-
-// Returns the old variable whose updates a new one's are compared with.
-fn Planner.forerunner(self, held: Held, given: Gifts) -> Held? {
-  carried: Held? = if @may_carry(held) { @namesake(held) } else { none }
-  offer = given.taken.get(held.slot) else return carried
-  if carried is some(namesake) and offer.used == :just(namesake.slot) { return namesake }
-  @old_held.get(try @renames.forerunner(held, @new_values.names[held.slot], offer))
-}
-
-// Returns true if one version updates the variable more often before the checkpoint, and less often
-// after it. An update has then moved across, and a switch might repeat it or skip it.
-fn Planner.is_out_of_step(self, held: Held, given: Gifts) -> Bool {
-  forerunner = @forerunner(held, given) else return false
-  (was, now) = (forerunner.standing, held.standing)
-  history.is_ahead(was, now) or history.is_ahead(now, was)
-}
-
 // Returns the old variable that a new one is given from, or else its namesake, if that holds the
 // value which was found for it. A constant that's certain may as well be written afresh.
 fn Planner.own_source(edit self, need: Need, given: Gifts, found: TermId) -> Slot? {
   own = try match given.taken.get(need.slot)?.used {
     none => need.namesake
-    some(:just(slot)) => @old_held.get(slot)
+    some(:just(slot)) => @frame.get(slot)
     some(_) => none
   }
 
@@ -455,13 +404,7 @@ fn Planner.supply(self, need: Need, given: Gifts, found: TermId, source: Source)
 }
 
 fn Planner.gap(self, need: Need, lost: TermId) -> Gap {
-  obstacle: Obstacle = match @namesakes[need.slot] {
-    none => :no_namesake
-    some(slot) if @outgoing.types[slot] != @incoming.types[need.slot] =>
-      :other_type(@outgoing.types[slot])
-    some(_) => if need.namesake is none { :not_live } else { :differs }
-  }
-
+  obstacle = @frame.obstacle(need.slot)
   Gap {
     slot: need.slot,
     cause: :not_found(obstacle, kind_of(@table.at(lost).form), @new_values.origins[lost]),

@@ -13,6 +13,8 @@ data CutLoop { old_head: BlockId, new_head: BlockId }
 pub type Point {
   was: read Numbering,
   now: read Numbering,
+  pub readonly kept: [Held],    // the old version's live variables, in rising slots
+  pub readonly needed: [Held],  // and the new one's
   pub readonly old_block: BlockId,
   pub readonly new_block: BlockId,
   pub readonly position: u32,  // in the new version
@@ -21,8 +23,15 @@ pub type Point {
   cut: CutLoop?,
 }
 
-pub fn Point.new(checkpoint: Name, was: Numbering, now: Numbering, loops: Counterparts) -> Point {
-  from was, now
+pub fn Point.new(
+  checkpoint: Name,
+  kept: [Held],
+  needed: [Held],
+  was: Numbering,
+  now: Numbering,
+  loops: Counterparts,
+) -> Point {
+  from kept, needed, was, now
 
   (old_block, new_block, nest) = (was.blocks[checkpoint], now.blocks[checkpoint], now.outline.nest)
   position = nest.position(new_block)
@@ -31,6 +40,8 @@ pub fn Point.new(checkpoint: Name, was: Numbering, now: Numbering, loops: Counte
   Point {
     was,
     now,
+    kept,
+    needed,
     old_block,
     new_block,
     position,

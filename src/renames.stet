@@ -1,4 +1,4 @@
-// Finds the updates that have moved across a checkpoint, of variables that the advice renames.
+// Finds the variables that the advice renames, and counts their updates for `crossings`.
 import ./advice { Advice }
 import ./bytecode { Routine, Slot }
 import ./flow { BlockId }
@@ -50,7 +50,7 @@ pub fn find(
 // That's the only one that the offer uses, if its name has been dropped and a loop around the
 // checkpoint sets the new one. For a running value, it's also the only running one that the offer
 // uses, if that has its name or a dropped one.
-pub fn Renames.forerunner(self, held: Held, name: Name, offer: Offer) -> Slot? {
+pub fn Renames.handed_on_by(self, offer: Offer, held: Held, name: Name) -> Slot? {
   if offer.used is :just(only) and @namesakes[only] is none {
     if held.standing.in_loop is some(head) and @updated.has((head, name)) { return only }
   }
@@ -75,7 +75,7 @@ fn Renames.find_groups(
     kept = was.snapshots[outgoing.checkpoints.position(checkpoint) else continue] else continue
     offered = offers.find(advised, checkpoint, needed, kept, edit table)
     var pairs = needed.filter_map(held => {
-      old_slot = try @forerunner(held, now.names[held.slot], try offered.get(held.slot))
+      old_slot = try @handed_on_by(try offered.get(held.slot), held, now.names[held.slot])
       (held.slot, was.names[old_slot])
     })
 
@@ -126,7 +126,7 @@ fn credited(update: VariableUpdate, variable: Name) -> VariableUpdate {
   VariableUpdate { ..update, variable, kind: mix(variable, update.kind) }
 }
 
-// Returns the new names of the renamed variables that have an update which has crossed it.
-pub fn Renames.crossing(self, old_block: BlockId, new_block: BlockId) -> Set<Name> {
-  @counted[@groups.get(new_block) else return Set()].crossing(old_block, new_block)
+// Returns none if no variable is renamed at that checkpoint.
+pub fn Renames.counts_at(self, new_block: BlockId) -> read UpdateCounts? {
+  @counted[try @groups.get(new_block)]
 }

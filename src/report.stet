@@ -1,7 +1,8 @@
 // Explains a plan to the person who asked for it.
 import ./bytecode { Routine }
+import ./frames { Obstacle }
 import ./ops { Type }
-import ./plan { Gap, Lost, Means, Obstacle, Side, Supply, Verdict }
+import ./plan { Gap, Lost, Means, Side, Supply, Verdict }
 
 pub fn report(verdicts: [Verdict], outgoing: Routine, incoming: Routine) -> Text {
   var out = ""
