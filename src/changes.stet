@@ -24,6 +24,8 @@ pub type Changes {
 }
 
 pub fn find(was: Numbering, now: Numbering, loops: Counterparts, table: Terms) -> Changes {
+  from was, now
+
   var made = Prints()
   var old_work = work.trace(was.outline, Aliases {}, horizon(was), :may_hold, table, edit made)
   aliases = find_aliases(was, now, loops, table)

@@ -2,7 +2,8 @@
 import ./bytecode { Routine }
 import ./frames { Obstacle }
 import ./ops { Type }
-import ./plan { Gap, Lost, Means, Side, Supply, Verdict }
+import ./plan { Side, Verdict }
+import ./supplies { Gap, Lost, Means, Supply }
 
 pub fn report(verdicts: [Verdict], outgoing: Routine, incoming: Routine) -> Text {
   var out = ""

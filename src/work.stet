@@ -49,6 +49,8 @@ pub fn trace(
   table: Terms,
   edit made: Prints,
 ) -> Work {
+  from outline
+
   nest = outline.nest
   ways = List.filled(nest.spans.size, one)
   var work = Work { outline, aliases, ways, shares: Shares(outline) }
