@@ -101,6 +101,7 @@ pub type Shares {
 pub fn Shares.new(outline: Outline) -> Shares {
   nest = outline.nest
   var entrances = Map.of(nest.side_entered, head => (head, List<Entrance>()))
+  if entrances.is_empty() { return Shares { entrances } }
   for to, innermost in nest.innermost {
     for nth, edge in outline.branches.edges.of(to) {
       var around = innermost
