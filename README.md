@@ -1,9 +1,13 @@
 # switchover
 
-Plans a live code update. It compares an old and a new version of a routine's bytecode, finds the checkpoints at which the running routine can switch, and writes a short conversion of its frame for each. It explains the checkpoints that can't be used, and writes no update if that's all of them.
+A telescope's tracking loop runs all night, and restarting it for a fix loses the target. switchover plans how such a routine can change to a new version of its code while it keeps running.
+
+A routine is written in a small bytecode, and keeps its variables in a **frame**, which has one slot for each. Its author marks the lines at which it may pause, and gives each a name. Those are its **checkpoints**. At a checkpoint, a variable is **live** if the code may go on to read it before setting it again.
+
+You give switchover the old version and the new one. At each checkpoint that they share, it looks for a way to give every live variable of the new version its value, using only the live variables of the old one. If it's safe to switch there, it writes a **conversion**, which is a few steps that turn the old frame into the new. If not, it says why. The conversions are saved together as an **update**, and there's no update if no checkpoint can be used.
 
 ## Try it
-The demo is a telescope's tracking loop. Version 2 corrects the sky's rate, changes the gain and reads the wind.
+The demo is a telescope's tracking loop, with the checkpoints `top`, `measured` and `computed`. Version 2 corrects the sky's rate, changes the gain and reads the wind. Run these commands from the top of the project, to build the program and plan the switch from version 1:
 
     $ stet build -o tmp/switchover
     $ tmp/switchover plan demo/tracker-1.code demo/tracker-2.code -o tmp/update
@@ -18,7 +22,9 @@ The demo is a telescope's tracking loop. Version 2 corrects the sky's rate, chan
         Recalculating it takes the reading into `gust` at line 16, which the old frame lacks.
     2 of 3 checkpoints can be used.
 
-The update is text, and src/update.stet gives its format. A conversion works in place on the frame's slots:
+So the routine can switch at `top` or at `measured`. It keeps its target and its count of passes, and works out the other values afresh. It can't switch at `computed`, since by then the new code would have read the wind.
+
+The update is a text file, whose format is given in src/update.stet. A conversion works in place on the frame's slots, which are called `s0`, `s1` and so on. This is part of tmp/update:
 
     at measured
       s3 = mul_float s4, 0.75
@@ -27,7 +33,7 @@ The update is text, and src/update.stet gives its format. A conversion works in 
       s1 = 15.041
       s7 = s6
 
-`rehearse` runs the old version on recorded readings, and applies the update once it has passed `--after` checkpoints. `run CODE -r READINGS` runs one version alone.
+You can try the update away from the telescope. `rehearse` runs the old version on recorded readings, lets `--after` checkpoints pass, and switches at the next one that the update has:
 
     $ tmp/switchover rehearse demo/tracker-1.code demo/tracker-2.code tmp/update -r demo/night.readings --after 4
     motor 15.5
@@ -39,10 +45,10 @@ The update is text, and src/update.stet gives its format. A conversion works in 
     passes 3
     ; line 16: no more readings of wind
 
-Planning from version 1 to demo/tracker-3.code gives no update without advice. The exit code is 0 for success, 1 if there's no update or a rehearsal never switched, and 2 for a bad file or option.
+To run one version alone, use `run CODE -r READINGS`. The exit code is 0 for success, 1 if there's no update or a rehearsal never switched, and 2 for a bad file or option.
 
 ## The bytecode
-A listing has an instruction on each line, and `;` begins a comment. Each variable has a 64-bit slot in the frame, in the order declared, and has to be set on every path before it's read.
+A version's listing has an instruction on each line, and `;` begins a comment. Each variable has a 64-bit slot in the frame, in the order declared, and has to be set on every path before it's read. The routine takes readings from named channels, and writes values to them.
 
 | Line | Meaning |
 |-|-|
@@ -57,31 +63,31 @@ A listing has an instruction on each line, and `;` begins a comment. Each variab
 Each line of a readings file has a channel's name and the values that it gives, in order.
 
 ## Where values come from
-The new code needs the variables that it may read before setting them. Only the old variables that are live in the same sense can supply them. Each is:
+Each live variable of the new version needs a source, and gets its value in one of three ways. Its **namesake** is the old variable with the same name, and a **pass** is one time round a loop.
 
-- **carried on,** if it's a running value: one that came from an earlier pass of a loop, and that loops have since updated only in place, as by `target = add target, step`. If a loop around the checkpoint hands it from pass to pass, it's taken from the old variable of the same name and type, so rename it if you change its meaning or its unit. If it's a finished loop's result, that variable has to have come from the same work.
-- **copied,** if the old frame has a value that was worked out in the same way, from the same readings and by the same branches. If the old variable of the same name has it, that's the one that's copied.
-- **recalculated** by the new code's own instructions, from constants and the values above. Nothing is read again, and no branch is taken again.
+- It's **carried on** if it's a running value: one that came from an earlier pass of a loop, and that loops have since updated only in place, as by `target = add target, step`. If a loop around the checkpoint hands it from pass to pass, it's taken from its namesake, which has to have its type. If it's a finished loop's result, the namesake has to have come from the same work.
+- It's **copied** if the old frame has a value that was worked out in the same way, from the same readings and by the same branches. If its namesake has it, that's the one that's copied.
+- Otherwise it's **recalculated** by the new code's own instructions, from constants and the values above. Nothing is read again, and no branch is taken again.
 
-Every instruction in a loop that sets a variable is an update of it, whether it works in place, copies, calculates, takes a reading or sets a constant.
+An **update of a variable** is any instruction in a loop that sets it, whether it works in place, copies, calculates, takes a reading or sets a constant.
 
-Only a running value goes by its name, and a new one has no default. So an update that adds an accumulator has no usable checkpoint inside that loop, unless advice gives it a value.
+Only a running value goes by its name, and a new one has no default. So a version that adds an accumulator has no usable checkpoint inside that loop, unless advice gives it a value.
 
 An instruction that's in no loop isn't an update. Its result is copied, recalculated or refused, just as if it had gone into a variable of another name, and isn't handed on if the new version drops the instruction. So a fix to it takes effect or makes the checkpoint unusable, unless a later loop updates its result.
 
 A loop has finished if the checkpoint comes after it, even when a larger loop holds both. Its result is handed on only if the old value came from the same work: the same starting value, the same steps, and the same tests to enter, end or skip the loop. Otherwise it's copied from an old variable that does hold that result, or refused. Other changes in that loop, or after it, don't matter.
 
 ## Other reasons to refuse
-Startup is the code that's in no loop, on the way to the checkpoint. Even if every value has a source, a checkpoint is unusable if:
+**Startup** is the code that's in no loop, on the way to the checkpoint. Even if every value has a source, a checkpoint is unusable in these cases:
 
-- one version updates a carried variable more often before it and less often after it, or two updates have traded places across it.
-- one version writes a channel more often before it and less often after it. A read may move across.
-- it's in a loop in the old version, and before or after that loop in the new, whatever the loop does.
-- startup writes a channel differently, by a changed, added or dropped write.
-- startup decides to come there by other conditions. A branch whose arms rejoin first decides no such thing. A finished loop's way out does, if its test comes only from values set before the loop, since it may stay shut for good.
+- One version updates a carried variable more often before it and less often after it, or two updates have traded places across it.
+- One version writes a channel more often before it and less often after it. A read may move across.
+- It's in a loop in the old version, and before or after that loop in the new, whatever the loop does.
+- Startup writes a channel differently, by a changed, added or dropped write.
+- Startup decides to come there by other conditions. A branch whose arms rejoin first decides no such thing. A finished loop's way out does if its test is **fixed**, which means that it comes only from values set before the loop, since it may then stay shut for good.
 
 ## Advice
-If you know the right values, tell the planner with `--advice FILE`. The demo's version 3 adds up its errors in `drift`, which version 1 never did. demo/tracker-3.advice starts that sum at the switch:
+If you know the right values, tell the planner with `--advice FILE`. The demo's version 3 adds up its errors in `drift`, which version 1 never did, so there's no update without advice. demo/tracker-3.advice starts that sum at the switch:
 
     drift = 0.0
 
@@ -141,19 +147,31 @@ If that's still not enough, the checkpoint is unusable:
 Such a conversion may exist even so. The planner doesn't rewrite a formula by algebra, or give up an old value to work it out again, and its search for an order stops after 50,000 tries and 32 more for each formula.
 
 ## Limits
-These are approved, but may not do what you meant:
+NOTES.md has the exact rules behind these.
 
+### Approved, but perhaps not what you meant
 - **A fix to a running value's starting value, or to its earlier passes, doesn't take effect** if a loop around the checkpoint updates it. That goes for a startup sum that tracking goes on to adjust. The code that uses the value is still the new code, so don't change both in one update.
-- A branch inside a loop around the checkpoint isn't taken again, even if it tests a finished loop's result. The checkpoint may also move across such a branch, or from outside a loop into it. A wait that jumps back to the tracking loop's own label is such a branch.
+- A running value's new meaning or unit goes unnoticed, so rename it if you change either.
+- A branch inside a loop around the checkpoint isn't taken again, even if it tests a finished loop's result. The checkpoint may also move across such a branch, which skips or repeats its test, or from outside a loop into it. A wait that jumps back to the tracking loop's own label is such a branch.
 - A wait is taken to end in time if its test depends on what the loop reads, counts or sets on only some passes. So a fix to the limit of a loop that reads the wind until it drops is approved, and that wait isn't made again.
+- What a loop has written isn't compared, or written again. So a fix to `write gain, 5` doesn't reach the controller if a loop retries that write, or if tracking can jump back to it after a fault.
+- Two writes to one channel may trade places across the checkpoint, so that one is repeated and the other skipped. So may two updates that are both changed as well.
+- Readings are matched by their channel, their variable and their order, and not by how many were taken before. So a stale first reading stays in use if the fix is to throw it away, and one that moves out of a wait keeps the value from the wait's last pass. One that moves across the checkpoint is repeated or skipped, and one can be given its neighbor's value if it takes over that one's variable while others are added or dropped.
+- There's no warning when advice is ignored for a variable that's copied, so look for `given` in the report. If the target is in `next` at the checkpoint, between `next = add t, 5` and `t = next`, advice to move it is lost. So is advice for a saved earlier value, as after `prev = t`.
 - Unless both variables are running, a moved update can go unnoticed if the advice uses several old variables, or one whose name the new version still declares.
 - A given value plays no part in comparing startups, and doesn't change the way that the routine has come, or what it has written. A later plan knows nothing of it either. If you gave different values to two variables that the code works out alike, each keeps its own, but a new formula or a variable of a new name may use either.
-- What a finished loop wrote isn't written again. Two writes to one channel may trade places across the checkpoint, and so may two updates that are both changed as well.
-- Readings are matched by their channel, their variable and their order, and not by how many were taken before. One that moves across the checkpoint is repeated or skipped, and one can be given its neighbor's value if it takes over that one's variable while others are added or dropped.
 
-Work that's written another way is refused, even if it gives the same result. So can a result be whose loop or counter is renamed while another just like it is added. An unchanged flag may be needlessly refused as "worked out differently" if another flag is chosen in the same way, and that one is added or changed. The verdict can then depend on the order of the declarations. A change to a startup loop that has a fixed test may be refused, even if both versions get through on the same nights. NOTES.md has the exact rules.
+### Refused, though a switch might be safe
+- Work that's written another way is refused, even if it gives the same result. So can a result be whose loop or counter is renamed while another just like it is added.
+- An unchanged flag may be refused as "worked out differently" if another flag is chosen in the same way, and that one is added or changed. The verdict can then depend on the order of the declarations.
+- A value that a branch chooses may be refused in the same words if an unrelated branch or wait is added inside one of its arms.
+- A change to a startup loop that has a fixed test may be refused, even if both versions get through on the same nights.
 
-Planning is slow when advice merges many counters into one, as `t = old.t7` at one checkpoint and `t = old.t8` at the next do. With 1,000 counters in 606,000 lines it takes over two minutes, where renaming them one for one takes under two seconds.
+### Time and memory
+- Two versions of a million lines each, with 1,000 checkpoints that each move 1,000 values, take about 3 seconds and 720 MB. With advice that gives all of those values, they take about 7 seconds and 1.3 GB.
+- A search for room that gives up takes about 2 ms at a checkpoint with 60 formulas.
+- Planning is slow when advice merges many counters into one, as `t = old.t7` at one checkpoint and `t = old.t8` at the next do. With 1,000 counters in 606,000 lines it takes about 45 seconds, where renaming them one for one takes under two. Splitting one counter into 3,000 takes about 7 seconds and 1.7 GB.
+- Thousands of nested loops that each test at the bottom need a lot of memory. With 16,000, a plan takes about 10 seconds and 3.4 GB.
 
 ## What's proved, and what's tested
 The numbers are those of the rules in NOTES.md. The proofs take some jobs on trust, which are only tested: reading a listing's text and the options, working out each operation, and running the code between switches. What they say of reading and applying an update is about `rehearse`, and not the telescope's controller.
@@ -171,27 +189,13 @@ The numbers are those of the rules in NOTES.md. The proofs take some jobs on tru
 - The saved file reads back as exactly those steps, for exactly the approved checkpoints.
 - With `--slots N`, the saved file's `slots` line says N or less, and its steps name no slot beyond those (9). Without `-o` there's no file to check, so the fit is only tested.
 
-**Only tested.** Nothing proves that a source is the *right* one, so rules 4, 5, 7, 8 and 11 rest on tests. For example, neither check would notice if a given value weren't what the advice says, or if a borrowed slot were filled again from the wrong variable. It's also only tested that a usable checkpoint is approved, that the two checks pass, that a good update is accepted, and that `--slots` leaves alone an update that already fits (10). Work, ways and updates are compared by fingerprints of 61 or 64 bits, so two that differ could match by a very small chance.
-- Random routines switch versions at every checkpoint, and have to write what they would have anyway (5). The versions differ in their frames, the order of their listings, which way their branches test, the steps by which they reach a value, or where their checkpoints stand among the calculations and writes.
-- After a random fix in a loop, the converted frame has to be the one that the new code would have built for itself (4). One such loop has five running values, of all three types, whose updates are fixed too, and uses every operation.
-- A value that branches choose counts as unchanged by a random fix only if it's the same for every outcome of their conditions (4).
-- When loops that share a variable are added, dropped, reordered or given other variables, no saved result may be taken from another loop (4).
-- A pass that reuses startup's variables has to give the same verdict and output as one that has its own (4, 5).
-- A loop that's rewritten to begin at another point in its pass has to write the same (5). So do readings whose variables are shuffled, and one that moves between loops may never be staler than the new code's (4).
-- After a random fix to code that's in no loop, an approved switch has to write what the new version writes alone (4). The verdict has to be the one that variables of other names would get.
-- It also has to write that after a random fix to a startup that branches, waits and writes, channel by channel (4), or to a finished loop's start, steps or tests (4). An unchanged result has to be carried on, whatever other work is mixed into its loop.
-- After a fix to any branch in a maze of loops with several ways in and out, an approved switch has to leave the value that the new version would have (4).
-- After a random fix to a startup that may wait for ever, a switch is approved only if both versions can come to the checkpoint on the same nights (4).
-- An update that's moved across a checkpoint, in a random nest of branches and loops, has to stop its variable being carried on, and a write that's moved has to be refused (5). One that's only added or removed mustn't count as moved.
-- A checkpoint that moves between any two lines in or around a loop, or has a pass's updates shuffled around it, has to change no output if it's approved (5).
-- However some loops are nested afresh, and whatever they do, a checkpoint may not be approved outside one that it was in (5).
-- With random advice, each given variable has to get what its lines give when they're run as code (8). The rest of the frame has to be what the pass would have left if it had had those values (7). The advice for other checkpoints may change no verdict.
-- Running values that advice renames have to be refused for just the moves that carried ones are (5). However a renamed variable's updates are written and shuffled, a switch has to take each just once (5).
-- From a frame with no two values equal, each variable has to get its namesake's, however many the code works out alike, and with or without `--slots` (11).
-- Random conversions, with every operation and awkward literals, read back as they were planned.
-- A random update that's planned with `--slots` has to run in just that frame, and leave the values that the usual one does (9). It has to be the usual one if that fits (10).
-- A random conversion of up to ten formulas is refused for lack of room only if trying every order, with repeats, finds none that fits.
-- Liveness, dominators and loops are compared with plain versions, on random code.
-- A conversion that only copies takes the fewest steps possible, in every case with five slots. One with formulas, or one that was changed to fit `--slots`, may take more than it has to.
+**Only tested.** Nothing proves that a source is the *right* one. For example, neither check would notice if a given value weren't what the advice says, or if a borrowed slot were filled again from the wrong variable. So these rules rest on tests, which have worked examples as well as random routines:
+- A fix takes effect or is refused (4). After a random fix, an approved switch has to leave the values, or write the output, that the new version would have by itself.
+- The telescope keeps its target (5). Random routines switch between versions that do the same thing, or whose checkpoints have moved, and have to write what they would have anyway.
+- Advice gives just what it says (7, 8). Random advice is run as code, and the converted frame has to agree with it.
+- `--slots` leaves alone an update that already fits (10). Any other random update has to leave the same values in the smaller frame.
+- A variable keeps its namesake's value (11). That's tried on frames in which no two values are equal.
 
-test/large.sh plans for large routines. Two versions of a million lines each, with 1,000 checkpoints that each move 1,000 values, take about 3 seconds and 740 MB. With advice that gives all of those values, they take about 7 seconds and 1.3 GB. A search for room that gives up takes about 2 ms at a checkpoint with 60 formulas.
+It's also only tested that a usable checkpoint is approved, that the two checks pass, and that a good update is accepted. Work, ways and updates are compared by fingerprints of 61 or 64 bits, so two that differ could match by a very small chance.
+
+A conversion that only copies takes the fewest steps possible, in every case with five slots. One with formulas, or one that was changed to fit `--slots`, may take more than it has to. For random conversions of up to ten formulas, the search for room is compared with trying every order. test/large.sh plans for large routines, and prints how long each takes.
