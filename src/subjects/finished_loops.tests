@@ -3,7 +3,7 @@ import arrays
 import random { Rng }
 import server/scenarios { CommandResult, read_file }
 import ../main { with_tool }
-import ../testing/commands { approved, plan_for, unusable }
+import ../testing/commands { plan_for, unusable }
 import ../testing/routines { started, summed, used }
 import ../testing/samples
 import ../testing/switches { check_first_switch, check_value_at_end }

@@ -5,7 +5,7 @@ import ../machine
 import ../plan
 import ../testing/routines { counter }
 import ../testing/switches { run_pass, update_between }
-import ../testing/verdicts { outcome, verdicts }
+import ../testing/verdicts { outcome }
 import ../version { Version }
 
 test "the same code needs no steps" {

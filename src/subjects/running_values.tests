@@ -9,7 +9,7 @@ import ../testing/routines { counter, pass_of, started, summed, used }
 import ../testing/samples
 import ../testing/switches { check_first_switch, run_pass, run_to_end, update_between }
 import ../testing/typed { running_values, typed_operand, typed_startup }
-import ../testing/verdicts { outcome, verdicts }
+import ../testing/verdicts { outcome }
 import ../version { Version }
 
 test "a new running value has no source" {

@@ -7,7 +7,7 @@ import ../testing/commands { no_update, plan_for, unusable }
 import ../testing/routines { counting_to, started, starting, summed, used }
 import ../testing/samples
 import ../testing/switches { check_first_switch, run_alone, run_one_way }
-import ../testing/verdicts { is_approved, outcome }
+import ../testing/verdicts { outcome }
 
 // Adds up two readings in `zero`, runs `averaging` once, and then tracks.
 fn calibrating(averaging: Str) -> Text {
