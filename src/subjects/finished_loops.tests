@@ -1,5 +1,4 @@
 // A finished loop's result is handed on only if it came from the same work.
-import arrays
 import random { Rng }
 import server/scenarios { CommandResult, read_file }
 import ../main { with_tool }
@@ -8,7 +7,7 @@ import ../testing/routines { started, summed, used }
 import ../testing/samples
 import ../testing/switches { check_first_switch, check_value_at_end }
 import ../testing/verdicts { outcome }
-import ../version
+import ../version { Version }
 
 // Sums `count` readings into `z`, and runs `extra` on each pass. The loop begins at line 5.
 fn summing(count: Int, extra: Str, rest: Str) -> Text {
@@ -293,6 +292,12 @@ test "many of those fixes leave a result that can be handed on" {
   expect List.filled_by(30, seed => check_finished_loop_fix(seed)).sum() > 100
 }
 
+// Ends a tangle with the checkpoint `end`, at which just this variable is live.
+fn ending_with(tangle: [Text], variable: Str) -> Version {
+  listing = samples.with_checkpoint_at_each_label(tangle.join("\n"))
+  version.load("{listing}\ncheckpoint end\nkeep {variable}")
+}
+
 // Returns how many times it compared the frames.
 fn check_tangle_fix(seed: Int) -> Int {
   var rng = random.new(seed), compared = 0
@@ -306,11 +311,7 @@ fn check_tangle_fix(seed: Int) -> Int {
   }
 
   for n in 0..5 {
-    [outgoing, incoming] = arrays.map([code, fixed], lines => {
-      listing = samples.with_checkpoint_at_each_label(lines.join("\n"))
-      version.load("{listing}\ncheckpoint end\nkeep v{n}")
-    })
-
+    (outgoing, incoming) = (ending_with(code, "v{n}"), ending_with(fixed, "v{n}"))
     compared += check_value_at_end(outgoing, incoming, "v{n}", 4, () => samples.dials(edit rng))
   }
 

@@ -1,5 +1,4 @@
 // A checkpoint can't move out of its loop, and a switch at one that has moved changes no output.
-import arrays
 import random { Rng }
 import server/scenarios { read_file }
 import ../main { with_tool }
@@ -36,18 +35,18 @@ test "a wait isn't cut short when its checkpoint moves to just after it" with sc
   })
 }
 
-test "a checkpoint can't move out of any loop that it was in, even a renamed one" {
-  code =
-    "bool c; A; outer:; B; inner:; C; c = read a; branch c, inner; c = read b; branch c, outer; D"
-  places = ["A", "B", "C", "D"]
-  for was, from in places {
-    for now, to in places {
-      [old_code, new_code] = arrays.map([from, to], place => {
-        var placed = code.replace(place, "checkpoint p")
-        for other in places { placed = placed.replace(other, "") }
-        placed
-      })
+// Places 0 to 3 are before both loops, in just the outer one, in the inner one and after both.
+fn among_two_loops(place: Int) -> Text {
+  code = "bool c; @0; outer:; @1; inner:; @2; c = read a; branch c, inner; c = read b; branch c, outer; @3"
+  var placed = code.replace("@{place}", "checkpoint p")
+  for other in 0..4 { placed = placed.replace("@{other}", "") }
+  placed
+}
 
+test "a checkpoint can't move out of any loop that it was in, even a renamed one" {
+  for was in 0..4 {
+    for now in 0..4 {
+      (old_code, new_code) = (among_two_loops(was), among_two_loops(now))
       expected = if now < was < 3 {
         "loop restarted"
       } else if 0 < was < now and now == 3 {

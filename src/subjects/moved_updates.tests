@@ -1,5 +1,4 @@
 // A checkpoint is refused if an update of a carried variable has moved across it.
-import arrays
 import random { Rng }
 import server/scenarios { CommandResult, read_file, run_command, write_file }
 import ../main { tracker_1, with_tool }
@@ -205,6 +204,11 @@ fn any_update(edit rng: Rng) -> Text {
   }
 }
 
+fn with_one_more(edit rng: Rng, nest: Str, take updates: List<Text>, at: Int) -> Text {
+  updates[at] = any_update(edit rng)
+  with_updates(edit rng, nest, updates)
+}
+
 test "in any nest of branches and loops, just the updates that cross the checkpoint have moved" (
   seed: u32,
 ) {
@@ -217,12 +221,8 @@ test "in any nest of branches and loops, just the updates that cross the checkpo
   updates[early] = ""
   updates[late] = ""
   without = with_updates(edit rng, nest, updates)
-  [with_early, with_late] = arrays.map([early, late], at => {
-    var added = copy updates
-    added[at] = any_update(edit rng)
-    with_updates(edit rng, nest, added)
-  })
-
+  with_early = with_one_more(edit rng, nest, updates, early)
+  with_late = with_one_more(edit rng, nest, updates, late)
   expect not outcome(with_early, with_late).contains("carried")
   expect not outcome(with_late, with_early).contains("carried")
   for code in [with_early, with_late] {

@@ -1,5 +1,4 @@
 // A checkpoint is refused if a write has moved across it.
-import arrays
 import random
 import server/scenarios
 import ../main { with_tool }
@@ -54,6 +53,16 @@ test "a write that's added, changed or put in both arms hasn't moved, and a read
   }
 }
 
+// Fills in the places of a `samples.nest`, and adds one more write at the place `extra`.
+fn with_writes(nest: Str, places: [Str], extra: Int?) -> Text {
+  var text = ""
+  for at, part in nest.split('@').list() {
+    text.add("{part}{places.get(at) else ""}{if extra == at { "\nW" } else { "" }}")
+  }
+
+  writing("{text}\nc = true")
+}
+
 test "in any nest of branches and loops, a write that crosses the checkpoint is refused" (
   seed: u32,
 ) {
@@ -61,18 +70,9 @@ test "in any nest of branches and loops, a write that crosses the checkpoint is 
   nest = samples.nest(edit rng, "l", depth: 3, has_checkpoint: true).replace("|", "W")
   before = nest.cut_text("checkpoint").0.count("@")
   places = List.filled_by(nest.count("@"), _ => if rng.chance(0.4) { "W" } else { "" })
-  extras = [rng.below(before), before + rng.below(places.size - before), places.size]
-  [early, late, without] = arrays.map(extras, extra => {
-    var text = ""
-    for at, part in nest.split('@').list() {
-      text.add(
-        "{part}{places.get(at) else ""}{if at == extra and at < places.size { "\nW" } else { "" }}"
-      )
-    }
-
-    writing("{text}\nc = true")
-  })
-
+  early = with_writes(nest, places, extra: rng.below(before))
+  late = with_writes(nest, places, extra: before + rng.below(places.size - before))
+  without = with_writes(nest, places, extra: none)
   expect outcome(early, late) == "write to g moved" and outcome(late, early) == "write to g moved"
   for code in [early, late] {
     expect outcome(code, without) == "no values in 0" and outcome(without, code) == "no values in 0"

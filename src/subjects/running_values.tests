@@ -1,5 +1,4 @@
 // A value that a loop around the checkpoint hands from pass to pass is carried on by its name.
-import arrays
 import random { Rng }
 import ../bytecode { Routine }
 import ../machine { Machine }
@@ -173,14 +172,16 @@ test "a fix to a pass takes effect, whichever variables it works in" (seed: u32)
   at = rng.below(steps.size)
   fixed[at] = scratch_step(edit rng, at)
   for ending in ["jump top", "c = lt e, 5\nbranch c, top\njump star"] {
-    [apart, reused] = arrays.map(["t", "v"], scratch => {
-      check_first_switch(
-        tracking_with(sampling, steps, "w", scratch, ending),
-        tracking_with(sampling, fixed, "w", scratch, ending),
-        dials,
-      )
-    })
-
+    apart = check_first_switch(
+      tracking_with(sampling, steps, "w", "t", ending),
+      tracking_with(sampling, fixed, "w", "t", ending),
+      dials,
+    )
+    reused = check_first_switch(
+      tracking_with(sampling, steps, "w", "v", ending),
+      tracking_with(sampling, fixed, "w", "v", ending),
+      dials,
+    )
     expect reused == apart
   }
 }

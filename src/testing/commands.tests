@@ -1,5 +1,4 @@
 // Helpers for the tests that run the command, inside `main.with_tool`.
-import arrays
 import server/scenarios { CommandResult, read_file, run_command, write_file }
 import ../update { Update }
 import ../version
@@ -21,10 +20,10 @@ pub fn plan_for(
 
 // Reads back what `plan_for` has saved.
 pub fn saved_update() -> Update {
-  [old_code, new_code, saved] =
-    arrays.map(["old", "new", "update"], name => read_file(name) else panic("it was written"))
-  update.parse(saved, version.load(old_code), version.load(new_code))
+  update.parse(text_of("update"), version.load(text_of("old")), version.load(text_of("new")))
 }
+
+fn text_of(file: Str) -> Text { read_file(file) else panic("it was written") }
 
 // For a bad file or option.
 pub fn refused(message: Str) -> CommandResult {

@@ -1,5 +1,4 @@
 // Random listings for the tests.
-import arrays
 import random { Rng }
 import ../ops { Op, Type }
 
@@ -170,10 +169,8 @@ pub fn nest(edit rng: Rng, name: Str, depth: Int, has_checkpoint: Bool) -> Text 
     0 => "{first}\n{second}"
     1 => "{branch} {end}\n{first}\n{end}:\n{second}"
     2 => {
-      [one, other] = arrays.map([first, second], arm => {
-        if has_checkpoint and not arm.contains("checkpoint") { arm.replace("@", "|") } else { arm }
-      })
-
+      one = if has_checkpoint and not is_in_first { first.replace("@", "|") } else { first }
+      other = if is_in_first { second.replace("@", "|") } else { second }
       "@\n{branch} {body}\n{one}\njump {end}\n{body}:\n{other}\n{end}:\n@"
     }
     3 => "{head}:\n{first}\n{branch} {head}\n{second}"
